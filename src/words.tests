@@ -1,0 +1,26 @@
+fn spaced(line: Str) -> Text { split(line).join(" ") }
+
+test "words are in lower case, apart from names" {
+  expect spaced("People in Shediac LOVE lobsters!") == "people in Shediac love lobsters"
+  expect spaced("ASK GRANDMA") == "ask Grandma"
+}
+
+test "contractions are spelled out, and owners are left alone" {
+  expect spaced("It’s big and they can't stop") == "it is big and they can not stop"
+  expect spaced("the town's mayor doesn't care") == "the town's mayor does not care"
+}
+
+test "only the punctuation between clauses is kept" {
+  expect spaced("... \"Well\", it cost $3.50!! Really.") == "well , it cost $3.50 . really"
+  expect split(" \t?! ").is_empty()
+}
+
+test "no word is empty or could control the terminal" (line: Text) {
+  for word in split("a\u{1b}[2Jb {line}") { expect not word.is_empty() and not word.has_controls() }
+}
+
+test "plurals" {
+  expect list("cows berries boxes buses grass people Paris").map(noun => singular(noun))
+    == list("cow berry box bus grass people Paris")
+  expect is_plural("people") and not is_plural("octopus")
+}
