@@ -126,3 +126,12 @@ pub table denied(helper: Str) -> Text {
   "may" or "might" => "{helper} not"
   else             => "{helper}n't"
 }
+
+// Returns a verb in the past tense, given its base form.
+pub fn in_past(base: Str) -> Verb {
+  for _, verb in by_form {
+    if verb.base == base and verb.past is not none { return verb }
+  }
+
+  Verb { base, past: regular_past(base) }
+}

@@ -1,0 +1,177 @@
+// Finds the subject and the verb of a simple sentence.
+import ./verbs { Person, Verb }
+import ./words
+
+// The words are the driver's, so "i" is the driver and "you" is the child.
+pub data Clause {
+  subject: List<Text>,
+  person: Person,
+  adverbs: List<Text> = [],  // These come between the subject and the verb.
+  verb: Verb,
+  is_helper: Bool = false,  // Like "is" and "can", the verb needs no "do" to ask or deny.
+  is_denied: Bool = false,
+  rest: List<Text> = [],
+}
+
+const pronouns = words.set("""
+  i you we they he she it there everybody everyone everything somebody someone something nobody
+  nothing
+  """)
+
+const relatives = words.set("that who which")
+const openers = words.set("if when and but so or not how why what where")
+
+// Returns none if the words don't look like a sentence.
+pub fn parse(heard: [Text]) -> Clause? {
+  first = try heard.first()
+  if words.prepositions.has(first) or openers.has(first) { return none }
+  at = try find_verb(heard)
+  subject = without_adverbs(heard[..at])
+  var clause = Clause {
+    subject,
+    person: person_of(subject, heard[at]),
+    adverbs: heard[subject.size..at],
+    verb: verbs.read(heard[at]),
+    rest: heard[at + 1..],
+  }
+
+  clause.is_helper = is_helper(clause.verb, clause.rest)
+  clause.take_out_denial()
+  clause.take_out_do()
+  clause
+}
+
+fn is_adverb(word: Str) -> Bool {
+  words.adverbs.has(word) or word is "never" | "actually" | "probably" | "totally" | "finally"
+}
+
+// Drops the adverbs at the end, but never the first word.
+fn without_adverbs(heard: [Text]) -> [Text] {
+  var end = heard.size
+  while end > 1 and is_adverb(heard[end - 1]) { end -= 1 }
+  heard[..end]
+}
+
+// Prefers a common verb, and otherwise guesses from the shapes of the words.
+fn find_verb(heard: [Text]) -> Int? {
+  find_main(heard, at => is_common_verb(heard, at))
+    else find_main(heard, at => may_be_verb(heard, at))
+}
+
+// Passes over the verb of a relative clause, such as the "eat" in "things that eat grass are slow".
+fn find_main(heard: [Text], is_verb: fn(Int) -> Bool) -> Int? {
+  for at in 1..heard.size {
+    is_relative = heard[1..at].last() is some(before) and relatives.has(before)
+    if not is_relative and not is_adverb(heard[at]) and is_verb(at) { return at }
+  }
+
+  none
+}
+
+fn is_common_verb(heard: [Text], at: Int) -> Bool {
+  verb = verbs.known(heard[at]) else return false
+  if verb.base == "be" or verbs.modals.has(verb.base) { return heard[at - 1] is not "a" | "the" }
+
+  // In "lobster traps are cheap", the real verb comes next.
+  if heard.get(at + 1) is some(next) and next is "is" | "are" | "was" | "were" { return false }
+  ends_like_subject(heard[..at]) and agrees(heard[..at], heard[at], verb)
+}
+
+fn may_be_verb(heard: [Text], at: Int) -> Bool {
+  word = heard[at]
+  subject = without_adverbs(heard[..at])
+  is_small_word =
+    [words.determiners, words.prepositions, words.adjectives, openers].any(small => small.has(word))
+  if is_small_word or pronouns.has(word) or not ends_like_subject(subject) { return false }
+  if subject.size == 1 and pronouns.has(subject[0]) { return true }
+  if word.ends_with("ing") or not agrees(subject, word, verbs.read(word)) { return false }
+
+  // Without more to go on, "lobster rolls" is a thing and not a sentence.
+  at + 1 < heard.size or words.determiners.has(heard[0]) or number_of(subject) is :plural
+}
+
+fn ends_like_subject(before: [Text]) -> Bool {
+  subject = without_adverbs(before)
+  last = subject[subject.size - 1]
+  if subject.size == 1 and last is "this" | "that" | "these" | "those" { return true }
+  if subject.any(word => relatives.has(word)) and words.adjectives.has(last) { return true }
+  not words.determiners.has(last)
+    and not words.prepositions.has(last)
+    and not words.adjectives.has(last)
+    and not last.ends_with("'s")
+}
+
+fn agrees(before: [Text], word: Str, verb: Verb) -> Bool {
+  word == verb.form(number_of(without_adverbs(before)))
+}
+
+// Returns the noun that a phrase is about, such as "cows" in "big cows with spots".
+pub fn head(phrase: [Text]) -> Str {
+  require not phrase.is_empty()
+
+  for at in 1..phrase.size {
+    is_quantity = phrase[at] == "of" and phrase[at - 1] is "lots" | "lot" | "all" | "some" | "most"
+    starts_detail = words.prepositions.has(phrase[at]) or relatives.has(phrase[at])
+    if starts_detail and not is_quantity { return phrase[at - 1] }
+  }
+
+  phrase[phrase.size - 1]
+}
+
+pub fn number_of(phrase: [Text]) -> Person {
+  require not phrase.is_empty()
+
+  noun = head(phrase)
+  if phrase.has("and") or noun is "you" | "we" | "they" | "them" | "these" | "those" {
+    return :plural
+  }
+
+  if noun == "i" { :first } else if words.is_plural(noun) { :plural } else { :singular }
+}
+
+// A verb such as "are" shows the number more surely than the noun does.
+fn person_of(subject: [Text], verb: Str) -> Person {
+  match (number_of(subject), verb) {
+    (:first, _) => :first
+    (_, "are" | "were") => :plural
+    (_, "is" | "was") => :singular
+    (number, _) => number
+  }
+}
+
+fn is_helper(verb: Verb, rest: [Text]) -> Bool {
+  if verb.base == "be" or verbs.modals.has(verb.base) { return true }
+  next = rest.first_where(word => not is_adverb(word)) else return false
+  match verb.base {
+    "do" => next == "not" or verbs.known(next)?.base == next
+    "have" => next is "not" | "been" | "seen" | "gone" | "done" or is_past_form(next)
+    else => false
+  }
+}
+
+fn is_past_form(word: Str) -> Bool { verbs.known(word)?.past is not none }
+
+// "Never" becomes "not ever", so that there's one way to say no.
+fn Clause.take_out_denial(edit self) {
+  if @adverbs.find("never") is some(at) {
+    @adverbs[at] = "ever"
+    @is_denied = true
+  } else if @is_helper and @rest.find_where(word => not words.adverbs.has(word)) is some(at) {
+    @is_denied = @rest[at] is "not" | "never"
+    if @rest[at] == "not" {
+      _ = @rest.remove(at)
+    } else if @rest[at] == "never" {
+      @rest[at] = "ever"
+    }
+  }
+}
+
+// In "cows do not fly", the verb is "fly".
+fn Clause.take_out_do(edit self) {
+  if not @is_helper or @verb.base != "do" { return }
+  at = @rest.find_where(word => not is_adverb(word)) else return
+  @verb = if @verb.past is none { Verb { base: @rest[at] } } else { verbs.in_past(@rest[at]) }
+  @adverbs.extend(@rest[..at])
+  @rest.remove_range(0, at + 1)
+  @is_helper = false
+}
