@@ -1,0 +1,166 @@
+// A claim that the child can hold in her head, repeat and ask about.
+import unicode
+import ./clause { Clause, head, parse }
+import ./verbs { Person }
+import ./words
+
+// What she can't parse she keeps as a phrase, and repeats word for word.
+pub type Form = clause(Clause) | phrase(List<Text>)
+
+pub type Fact {
+  pub readonly form: Form,
+  pub readonly key: Text,    // Two facts with the same key are the same claim.
+  pub readonly topic: Text,  // The noun that it's about, in the singular.
+}
+
+pub type Listener = driver | grandma
+
+pub fn of_clause(clause: Clause) -> Fact {
+  topic = words.singular(unicode.lower(head(subject_of(clause))))
+  Fact { form: :clause(clause), key: key_of(clause), topic }
+}
+
+pub fn of_words(heard: [Text]) -> Fact {
+  require not heard.is_empty()
+
+  if parse(heard) is some(parsed) { return of_clause(parsed) }
+  topic = words.singular(unicode.lower(head(heard)))
+  Fact { form: :phrase(heard), key: "\"{gist(heard)}\"", topic }
+}
+
+pub fn of(sentence: Str) -> Fact { of_words(words.split(sentence)) }
+
+// The subject of "there is a lobster" is the lobster.
+pub fn subject_of(clause: Clause) -> [Text] {
+  if is_existence(clause) { clause.rest } else { clause.subject }
+}
+
+pub fn is_existence(clause: Clause) -> Bool {
+  clause.subject == ["there"] and clause.verb.base == "be" and not clause.rest.is_empty()
+}
+
+// Leaves out the tense. It keeps the number, since "lobsters are big" is a fair reason why the
+// lobster is big.
+fn key_of(clause: Clause) -> Text {
+  is_there = clause.verb.base == "be" and (clause.rest == ["there"] or clause.rest == ["here"])
+  said = if is_existence(clause) or is_there {
+    subject_of(clause) + ["exist"]
+  } else {
+    clause.subject + clause.adverbs + [clause.verb.base] + clause.rest
+  }
+
+  if clause.is_denied { "not: {gist(said)}" } else { gist(said) }
+}
+
+const padding =
+  words.set("a an the this that these those all always ever very really so just also simply will")
+
+fn gist(said: [Text]) -> Text {
+  kept = said.filter(word => not padding.has(word)).map(word => plainest(unicode.lower(word)))
+
+  // There's only one lobster around here.
+  " {kept.join(" ")} ".replace(" big lobster ", " lobster ").trim()
+}
+
+pub table plainest(word: Str) -> Text {
+  "giant" or "huge" or "large" or "enormous" or "gigantic" => "big"
+  "little" or "tiny"     => "small"
+  "love" or "enjoy"      => "like"
+  "delicious" or "yummy" => "tasty"
+  "everyone"             => "everybody"
+  "someone"              => "somebody"
+  "sea"                  => "ocean"
+  else                   => word
+}
+
+// Returns the fact as the child would state it, with no capital or period.
+pub fn Fact.stated(self, listener: Listener) -> Text {
+  match @form {
+    :phrase(heard) => "\"{heard.join(" ")}\""
+    :clause(clause) => {
+      parts = parts_of(clause, listener)
+      joined(
+        if clause.is_helper or clause.is_denied {
+          [parts.subject, parts.before_helper, parts.helper, parts.after_helper]
+        } else {
+          [parts.subject, clause.adverbs.join(" "), clause.verb.form(parts.person), parts.rest]
+        }
+      )
+    }
+  }
+}
+
+// Returns the fact as a yes-or-no question to the driver, which can also follow "why".
+pub fn Fact.asked(self) -> Text {
+  :clause(clause) = @form else return @stated(:driver)
+  parts = parts_of(clause, :driver)
+  (helper, denial) = parts.helper.cut(' ')
+  joined([helper, parts.subject, denial else "", parts.before_helper, parts.after_helper])
+}
+
+// The pieces of a clause in the child's words. `after_helper` ends with `rest`.
+type Parts {
+  subject: Text,
+  person: Person,
+  before_helper: Text,
+  helper: Text,
+  after_helper: Text,
+  rest: Text,
+}
+
+fn parts_of(clause: Clause, listener: Listener) -> Parts {
+  person: Person = match (clause.person, listener) {
+    (:first, :driver) => :plural
+    (:first, :grandma) => :singular
+    else => if clause.subject == ["you"] { :first } else { clause.person }
+  }
+
+  helper = (if clause.is_helper { clause.verb } else { clause.verb.stand_in() }).form(person)
+  adverbs = clause.adverbs.join(" ")
+  rest = turned(clause.rest, listener, is_subject: false)
+  Parts {
+    subject: turned(clause.subject, listener, is_subject: true),
+    person,
+    before_helper: if clause.is_helper { adverbs } else { "" },
+    helper: if clause.is_denied { verbs.denied(helper) } else { helper },
+    after_helper: if clause.is_helper { rest } else { joined([adverbs, clause.verb.base, rest]) },
+    rest,
+  }
+}
+
+// Swaps the driver's "I" and "you" for the child's.
+fn turned(heard: [Text], listener: Listener, is_subject: Bool = false) -> Text {
+  var said = List<Text>(), subject: Person? = none
+  for at, word in heard {
+    if subject.take() is some(person) and verbs.known(word) is some(verb) {
+      said.push(verb.form(person))
+    } else if word == "you" {
+      leads_clause = heard.get(at + 1) is some(next) and verbs.known(next) is not none
+      said.push(if is_subject or leads_clause { "I" } else { "me" })
+      subject = :first
+    } else {
+      said.push(in_her_words(word, listener))
+      if word == "i" {
+        subject = if listener is :driver { :plural } else { :singular }
+      }
+    }
+  }
+
+  said.join(" ")
+}
+
+table in_her_words(word: Str, listener: Listener) -> Str {
+  "i" or "me"    | :driver  => "you"
+  "i" or "me"    | :grandma => "my grown-up"
+  "my"           | :driver  => "your"
+  "mine"         | :driver  => "yours"
+  "my" or "mine" | :grandma => "my grown-up's"
+  "myself"       | :driver  => "yourself"
+  "myself"       | :grandma => "themself"
+  "your"         | _        => "my"
+  "yours"        | _        => "mine"
+  "yourself"     | _        => "myself"
+  _              | _        => word
+}
+
+fn joined(parts: [Str]) -> Text { parts.filter(part => not part.is_empty()).join(" ") }

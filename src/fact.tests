@@ -1,0 +1,42 @@
+test "a statement becomes a question" {
+  expect of("There is a giant lobster.").asked() == "is there a giant lobster"
+  expect of("People really like big things").asked() == "do people really like big things"
+  expect of("The town built a statue").asked() == "did the town build a statue"
+  expect of("The mayor has a boat").asked() == "does the mayor have a boat"
+  expect of("The fish have left").asked() == "have the fish left"
+  expect of("Cows can't swim").asked() == "can't cows swim"
+  expect of("Cows never fly").asked() == "don't cows ever fly"
+  expect of("Lobsters may not vote").asked() == "may lobsters not vote"
+  expect of("Money!").asked() == "\"money\""
+}
+
+test "she says it from her own side" {
+  expect of("I like my car").asked() == "do you like your car"
+  expect of("I like my car").stated(:grandma) == "my grown-up likes my grown-up's car"
+  expect of("You're five").asked() == "am I five"
+  expect of("I love you").stated(:driver) == "you love me"
+  expect of("Food helps when you are hungry").stated(:driver) == "food helps when I am hungry"
+}
+
+test "the same claim in other words has the same key" {
+  lobster = each("there's a lobster", "the huge lobster is there", "the lobster exists")
+  expect of(lobster).key == of("there is a giant lobster").key
+  expect of("All people really love giant things").key == of("people like big things").key
+}
+
+test "different claims have different keys" {
+  keys = [
+    "the lobster is big",
+    "lobsters are big",
+    "the lobster isn't big",
+    "the lobster can be big",
+    "people eat lobsters",
+    "lobsters eat people",
+    "some people eat lobsters",
+  ].map(sentence => of(sentence).key)
+  expect Set.of(keys).size == keys.size
+}
+
+test "a fact's topic is the noun of its subject" {
+  expect of(each("there is a giant lobster", "lobsters in Maine are red")).topic == "lobster"
+}
