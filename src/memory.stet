@@ -1,0 +1,65 @@
+// The child's web of causes. It holds only what the driver has told her.
+import ./fact { Fact }
+
+// The answers that end a line of questions without giving a cause.
+pub type Shrug = unknown | just_because | said_so | ask_grandma | when_older
+
+pub type Answer = because(Fact) | shrug(Shrug)
+
+pub data Link { about: Fact, answer: Answer }
+
+// One strand of the web. Every line is said at a different mile.
+pub data Told { mile: Int, about: Fact, answer: Answer }
+
+pub fn Told.reason(self) -> Fact? {
+  match @answer {
+    :because(reason) => reason
+    :shrug(_) => none
+  }
+}
+
+pub type Memory { pub readonly told: List<Told> }  // Oldest first.
+
+pub fn Memory.new() -> Memory { Memory { told: [] } }
+
+pub fn Memory.learn(edit self, take told: Told) {
+  claim @told == old @told + [old told]
+
+  @told.push(told)
+}
+
+pub fn Memory.is_answered(self, fact: Fact) -> Bool {
+  claim result == any told in @told { told.about.key == fact.key }
+
+  @told.any(told => told.about.key == fact.key)
+}
+
+// Says whether she has heard this very answer before, in any words.
+pub fn Memory.knows(self, link: Link) -> Bool {
+  @told.any(told => told.about.key == link.about.key and is_same(told.answer, link.answer))
+}
+
+fn is_same(a: Answer, b: Answer) -> Bool {
+  if a is :because(one) and b is :because(other) { one.key == other.key } else { a == b }
+}
+
+// Returns every reason that she's been given, oldest first.
+pub fn Memory.claims(self) -> List<Fact> { @told.filter_map(told => told.reason()) }
+
+// Returns how many answers she has about the same subject.
+pub fn Memory.explained(self, fact: Fact) -> Int {
+  @told.count(told => told.about.topic == fact.topic)
+}
+
+// Picks one of the claims that have no answer. The later one wins a tie.
+pub fn Memory.least_explained(self, claims: [Fact]) -> Fact? {
+  claim (result is none) == every each in claims { @is_answered(each) }
+  claim if result is some(chosen) { claims.has(chosen) and not @is_answered(chosen) }
+  claim if result is some(chosen) {
+    every other in claims {
+      @is_answered(other) or @explained(chosen) <= @explained(other)
+    }
+  }
+
+  claims.reversed().filter(each => not @is_answered(each)).min_by(each => @explained(each))
+}
