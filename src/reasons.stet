@@ -1,0 +1,128 @@
+// Takes an answer apart into reasons, and reasons for those reasons.
+import ./clause { parse }
+import ./fact { Fact }
+import ./memory { Answer, Link }
+import ./verbs
+import ./words
+
+// An answer to her question, and whatever else the same line explained.
+pub data Explanation { answer: Answer, further: List<Link> = [] }
+
+// In "A and B because C", both A and B answer the question, and C explains B. Returns none if the
+// words give no reason.
+pub fn explain(question: Fact, heard: [Text]) -> Explanation? {
+  var layers = layers_of(question, heard)
+
+  // Repeating the question before "because" is a full sentence, and not a circle.
+  if layers.size > 1 and layers[0].all(reason => reason.key == question.key) {
+    _ = layers.remove(0)
+  }
+
+  var links = List<Link>(), about = question
+  for layer in layers {
+    for reason in layer {
+      links.push(Link { about: copy about, answer: :because(reason) })
+    }
+
+    about = layer[layer.size - 1]
+  }
+
+  first = try links.first()
+  Explanation { answer: first.answer, further: links[1..] }
+}
+
+// Returns groups of facts, none of them empty. Each group explains the one before it.
+fn layers_of(question: Fact, heard: [Text]) -> List<List<Fact>> {
+  var layers = List<List<Fact>>(), context = question
+  for part in split_at(heard, at => heard[at] == "because" or starts_purpose(heard, at)) {
+    // "A, so B" is "B because A".
+    start = layers.size
+    for step in split_at(part, at => starts_result(part, at)) {
+      var layer = List<Fact>()
+      for sentence in sentences(step) {
+        reason = to_fact(sentence, context)
+        layer.push(reason)
+        context = reason
+      }
+
+      if not layer.is_empty() { layers.insert(start, layer) }
+    }
+  }
+
+  layers
+}
+
+// As in "they stop so they can eat". Both words of "so that" count.
+fn starts_purpose(heard: [Text], at: Int) -> Bool {
+  if heard[at] == "that" { return heard[..at].last() == "so" }
+  if heard[at] != "so" { return false }
+  after = heard[at + 1..]
+  after.first() == "that" or (parse(after) is some(clause) and verbs.modals.has(clause.verb.base))
+}
+
+// As in "they are hungry, so they stop", but not "they are so hungry".
+fn starts_result(heard: [Text], at: Int) -> Bool {
+  is_degree = at > 0 and verbs.known(heard[at - 1])?.base == "be"
+  heard[at] == "so" and not is_degree and parse(heard[at + 1..]) is not none
+}
+
+// Leaves out the words that it splits at.
+fn split_at(heard: [Text], is_joint: fn(Int) -> Bool) -> List<List<Text>> {
+  var parts: List<List<Text>> = [[]]
+  for at, word in heard {
+    if is_joint(at) { parts.push([]) } else { parts[parts.size - 1].push(word) }
+  }
+
+  parts
+}
+
+fn is_joint(word: Str) -> Bool {
+  words.is_mark(word) or word is "and" | "but" | "also" | "then"
+}
+
+// Splits "it is big and people like it", but not "it is big and red". No sentence is empty.
+fn sentences(heard: [Text]) -> List<List<Text>> {
+  var found = List<List<Text>>(), joints = List<Text>()
+  for piece in heard.chunks_by(word => is_joint(word)) {
+    if is_joint(piece[0]) {
+      joints = piece
+    } else if found.is_empty() or joints.has(words.stop) {
+      found.push(piece)
+    } else if new_sentence(found[found.size - 1], piece) is some(sentence) {
+      found.push(sentence)
+    } else {
+      found[found.size - 1].append(joints.filter(word => not words.is_mark(word)) + piece)
+    }
+  }
+
+  found
+}
+
+// Returns the sentence that `piece` makes, unless it only goes on with the one before it. In
+// "lobsters are red and have claws", it borrows the subject.
+fn new_sentence(before: [Text], piece: [Text]) -> List<Text>? {
+  earlier = try parse(before)
+  verb = verbs.known(piece[0]) else return parse(piece).map(_ => copy piece)
+  shares_subject = piece.size > 1 and piece[0] == verb.form(earlier.person)
+  if shares_subject and not earlier.is_denied { earlier.subject + piece } else { none }
+}
+
+// `context` is the fact that came just before this one.
+fn to_fact(sentence: [Text], context: Fact) -> Fact {
+  match sentence {
+    ["in", "order", "to", _, ..] => wish(sentence[2..], context)
+    ["to", _, ..] => wish(sentence, context)
+    ["of", _, ..] => fact.of_words(sentence[1..])
+    else => fact.of_words(sentence)
+  }
+}
+
+// Turns a purpose, such as "to get milk", into a wish of whoever acted.
+fn wish(purpose: [Text], action: Fact) -> Fact {
+  if action.form is :clause(done) and not done.is_helper {
+    want = if done.verb.past is none { verbs.read("want").form(done.person) } else { "wanted" }
+    return fact.of_words(done.subject + [want] + purpose)
+  }
+
+  fact.of_words(words.list("somebody wanted") + purpose)
+}

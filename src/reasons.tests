@@ -1,0 +1,44 @@
+// Returns each link that an answer makes, as "effect < cause".
+fn links(question: Str, answer: Str) -> List<Text> {
+  about = fact.of(question)
+  explanation = explain(about, words.split(answer)) else return []
+  ([Link { about, answer: explanation.answer }] + explanation.further).map(link => {
+    :because(reason) = link.answer else panic("a reason is never a shrug")
+    "{link.about.stated(:driver)} < {reason.stated(:driver)}"
+  })
+}
+
+test "two sentences are two reasons" {
+  answer = each("grass is dull and days are long", "Grass is dull. Days are long.")
+  expect links("cows moo", answer) == ["cows moo < grass is dull", "cows moo < days are long"]
+  expect links("cows moo", "cows are big and have lungs")
+    == ["cows moo < cows are big", "cows moo < cows have lungs"]
+}
+
+test "a list inside one sentence is one reason" {
+  expect links("cows moo", "cows and sheep are big, sad and slow")
+    == ["cows moo < cows and sheep are big sad and slow"]
+}
+
+test "because and so make a chain" {
+  answer = each("cows are sad because grass is dull", "grass is dull, so cows are sad")
+  expect links("cows moo", answer) == ["cows moo < cows are sad", "cows are sad < grass is dull"]
+  expect links("cows moo", "cows are so sad") == ["cows moo < cows are so sad"]
+}
+
+test "repeating the question before the reason adds nothing" {
+  answer = each("cows moo because grass is dull", "grass is dull so cows moo")
+  expect links("cows moo", answer) == ["cows moo < grass is dull"]
+}
+
+test "a purpose is a reason" {
+  expect links("cows moo", "to get food") == ["cows moo < cows want to get food"]
+  expect links("there is a sign", "to sell pie")
+    == ["there is a sign < somebody wanted to sell pie"]
+  expect links("cows moo", each("so that people will come", "cows moo so people will come"))
+    == ["cows moo < people will come"]
+}
+
+test "joining words alone are no reason" {
+  expect links("cows moo", each("", "because", "and, because but")).is_empty()
+}
