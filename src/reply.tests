@@ -1,0 +1,42 @@
+fn heard(line: Str) -> Reply { hear(line, fact.of("cows moo")) }
+
+fn reason_in(line: Str) -> Text? {
+  :answer(Explanation { answer: :because(reason), .. }) = heard(line) else return none
+  reason.stated(:driver)
+}
+
+test "what's said around an answer is dropped" {
+  line = each(
+    "grass is dull",
+    "Well, honey, it's because grass is dull, I guess.",
+    "I don't know, maybe grass is dull?",
+    "just because grass is dull",
+  )
+  expect reason_in(line) == "grass is dull"
+}
+
+test "giving up is an answer" {
+  shrugs: List<(Text, Shrug)> = [
+    ("I dunno", :unknown),
+    ("I don't know, sweetie.", :unknown),
+    ("Because.", :just_because),
+    ("Because they just do", :just_because),
+    ("Because I said so!", :said_so),
+    ("ask grandma", :ask_grandma),
+    ("I'll tell you when you're older", :when_older),
+  ]
+  for (line, shrug) in shrugs {
+    expect heard(line) == :answer(Explanation { answer: :shrug(shrug) })
+  }
+}
+
+test "some lines are no answer" {
+  expect heard("  ") == :silence and heard("Help!") == :help and heard("quit") == :quit
+  expect heard(each("Why do you think?", "are you hungry?")) == :muddle(:asked_back)
+  expect heard(each("yes", "um...", "?!", "and")) == :muddle(:no_reason)
+}
+
+test "a sentence has to be short" {
+  expect heard("moo ".repeat(50)) is :answer(_)
+  expect heard("moo ".repeat(51)) == :muddle(:too_long)
+}
