@@ -1,0 +1,57 @@
+// What the child says on the road. Each Text is one line, before it's wrapped.
+import ./fact { Fact }
+import ./memory { Shrug }
+import ./reply { Muddle }
+import ./ride { Ride }
+
+pub const opening: List<Text> = [
+  "WHY IS THERE A LOBSTER",
+  "",
+  "Grandma is waiting at the giant lobster, forty miles up the coast. You are driving. Winnie is "
+    + "five, and is in the back seat, and has just seen the billboard.",
+  "(Answer in short sentences. Type \"help\" for more.)",
+]
+
+pub const help: List<Text> = [
+  "(Give a reason, such as \"people like big things\". Join reasons with \"and\" or \"because\".)",
+  "(\"I don't know\" and \"just because\" are answers too. She'll remember them.)",
+  "(An empty line keeps your eyes on the road, and \"quit\" skips to the lobster.)",
+]
+
+pub const silence = "(You watch the road. You can feel her waiting.)"
+
+pub fn says(sentence: Str) -> Text { "Winnie: {sentence}" }
+
+pub fn milepost(ride: Ride) -> Text { "-- LOBSTER {ride.miles_left} MILES --" }
+
+// She varies her words by the mile, so the same answers always make the same ride.
+fn vary(ride: Ride, choices: [Str]) -> Text { choices[ride.miles_left / 2 % choices.size] }
+
+pub fn why(ride: Ride, asked: Fact) -> Text {
+  heard_at = ride.memory.told.last_where(told => told.reason()?.key == asked.key)?.mile
+  lead = if ride.memory.told.is_empty() {
+    "Why"
+  } else if heard_at is none {
+    vary(ride, ["Hey. Why", "I have a new question. Why", "Um. Also. Why"])
+  } else if heard_at == ride.memory.told.last()?.mile {
+    vary(ride, ["Why", "But why", "Oh. Why", "Okay, but WHY", "Huh. Why"])
+  } else {
+    vary(ride, ["Wait, go back. Why", "You still didn't say. Why"])
+  }
+
+  says("{lead} {asked.asked()}?")
+}
+
+pub table on_shrug(shrug: Shrug) -> Str {
+  :unknown      => "But you're a GROWN-UP."
+  :just_because => "Just because. Okay. I'm going to use that at bedtime."
+  :said_so      => "Wow. I didn't know you were in charge of that."
+  :ask_grandma  => "Okay. I'm making her a list."
+  :when_older   => "I'm older now. ...How about now?"
+}
+
+pub table on_muddle(muddle: Muddle) -> Str {
+  :too_long   => "That's too many words. I'm FIVE."
+  :asked_back => "I asked first."
+  :no_reason  => "That's not a because."
+}
