@@ -2,6 +2,7 @@
 import ./clause { parse }
 import ./fact { Fact }
 import ./memory { Answer, Link }
+import ./pronouns
 import ./verbs
 import ./words
 
@@ -113,8 +114,22 @@ fn to_fact(sentence: [Text], context: Fact) -> Fact {
     ["in", "order", "to", _, ..] => wish(sentence[2..], context)
     ["to", _, ..] => wish(sentence, context)
     ["of", _, ..] => fact.of_words(sentence[1..])
-    else => fact.of_words(sentence)
+    ["if" | "when", "something" | "anything" | "things", "is" | "are", quality, ..] =>
+      rule_for(quality, sentence[4..]) else fact.of_words(sentence)
+    ["its", ..] if parse(sentence) is none => in_context(["it", "is"] + sentence[1..], context)
+    else => in_context(sentence, context)
   }
+}
+
+fn in_context(sentence: [Text], context: Fact) -> Fact {
+  said = parse(sentence) else return fact.of_words(sentence)
+  fact.of_clause(pronouns.resolved(said, context))
+}
+
+// "If something is big, then people like it" is the rule "people like big things".
+fn rule_for(quality: Str, result: [Text]) -> Fact? {
+  said = try parse(if result.first() == "then" { result[1..] } else { result })
+  fact.of_clause(pronouns.standing_for(said, [quality, "things"]))
 }
 
 // Turns a purpose, such as "to get milk", into a wish of whoever acted.

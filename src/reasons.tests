@@ -42,3 +42,15 @@ test "a purpose is a reason" {
 test "joining words alone are no reason" {
   expect links("cows moo", each("", "because", "and, because but")).is_empty()
 }
+
+test "a pronoun points to the sentence before it" {
+  expect links("cows moo", "grass is dull because its green")
+    == ["cows moo < grass is dull", "grass is dull < grass is green"]
+}
+
+test "an if is a general rule" {
+  expect links("cows moo", "If something is big, then it makes noise")
+    == ["cows moo < big things make noise"]
+  expect links("cows moo", "when things are loud people feed them")
+    == ["cows moo < people feed loud things"]
+}

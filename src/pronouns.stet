@@ -1,0 +1,136 @@
+// Works out what "it" and "they" stand for, so that a claim still makes sense miles later.
+import ./clause { Clause, number_of }
+import ./fact { Fact }
+import ./verbs { Person }
+import ./words
+
+data Referent { name: List<Text>, person: Person }
+
+// Replaces the pronouns that point back into `context`. Any that she can't place are left alone.
+pub fn resolved(take said: Clause, context: Fact) -> Clause {
+  :clause(before) = context.form else return said
+  subject = referent(fact.subject_of(before))
+  object = referent(object_of(before))
+  if said.subject is [pronoun] {
+    if meant_by(pronoun, said, before, subject, object) is some(meant) {
+      said.subject = meant.name
+      said.person = meant.person
+    }
+  } else if said.subject[0] is "its" | "their" | "his" | "her" and subject is some(owner) {
+    said.subject = possessive(owner.name) + said.subject[1..]
+  }
+
+  others = [object, subject].filter_map(other => other).filter(other => other.name != said.subject)
+  said.rest =
+    with_objects(said.rest, pronoun => { others.first_where(other => fits(pronoun, other))?.name })
+  said
+}
+
+// Makes every "it", "they" and "them" stand for the same things.
+pub fn standing_for(take said: Clause, things: [Text]) -> Clause {
+  if said.subject is ["it" | "they"] {
+    said.subject = things
+    said.person = :plural
+  }
+
+  said.rest = with_objects(said.rest, _ => copy things)
+  said
+}
+
+fn meant_by(
+  pronoun: Str,
+  said: Clause,
+  before: Clause,
+  subject: Referent?,
+  object: Referent?,
+) -> Referent? {
+  if pronoun == "it" and is_impersonal(said) { return none }
+  in_order = if is_description(said) { [object, subject] } else { [subject, object] }
+  if in_order.filter_map(each => each).first_where(each => fits(pronoun, each)) is some(meant) {
+    return meant
+  }
+
+  // Whoever acted can be "he", "she" or, like a town, "they".
+  is_person = pronoun is "he" | "she" or (pronoun == "they" and not before.is_helper)
+  if is_person and subject?.person is some(:singular) { subject } else { none }
+}
+
+fn fits(pronoun: Str, referent: Referent) -> Bool {
+  match pronoun {
+    "it" => referent.person is :singular
+    "they" | "them" => referent.person is :plural
+    else => false
+  }
+}
+
+const weather = words.set("raining snowing sunny cloudy summer winter late dark night saturday")
+
+const feelings =
+  words.set("hungry bored happy sad tired curious greedy lonely poor rich broke proud")
+
+// As in "it is raining" and "it is fun to stop".
+fn is_impersonal(said: Clause) -> Bool {
+  said.verb.base is "rain" | "snow"
+    or (said.verb.base == "be"
+      and (said.rest.get(1) == "to" or said.rest is [one] and weather.has(one)))
+}
+
+// People like lobsters because "they are tasty", and eat them because "they are hungry".
+fn is_description(said: Clause) -> Bool {
+  said.verb.base is "be" | "look" | "taste" | "smell" | "cost"
+    and not said.rest.any(word => feelings.has(word))
+}
+
+// The "it" of "when it rains" is a subject, and is left alone.
+fn with_objects(rest: [Text], name_for: fn(Str) -> List<Text>?) -> List<Text> {
+  var named = List<Text>()
+  for at, word in rest {
+    is_subject = rest[..at].last() is some("when" | "if" | "until" | "think" | "say")
+    name = if word is "it" | "them" and not is_subject { name_for(word) } else { none }
+    named.append(name else [word])
+  }
+
+  named
+}
+
+fn referent(phrase: [Text]) -> Referent? {
+  first = try phrase.first()
+  if first is "i" | "you" | "me" | "it" | "them" | "no" | "nobody" | "nothing" { return none }
+  var name = copy phrase
+  if first is "a" | "an" { name[0] = "the" }
+  Referent { name, person: number_of(phrase) }
+}
+
+const not_nouns = words.set("away up down out off here there home too again")
+
+// Returns the first noun phrase after the verb, which may be empty.
+fn object_of(said: Clause) -> [Text] {
+  if fact.is_existence(said) { return [] }
+  var rest = said.rest[..]
+  if said.is_helper and not rest.is_empty() {
+    // This passes over the "full" of "is full of fish", or the "eat" of "can eat fish".
+    skipped = if said.verb.base == "be" { rest.find_where(word => ends_phrase(word)) } else { 1 }
+    rest = rest[(skipped else rest.size)..]
+  }
+
+  if rest is ["to", next, ..] and not words.determiners.has(next) { rest = rest[2..] }
+  if rest is [first, ..] and words.prepositions.has(first) { rest = rest[1..] }
+  phrase = rest[..(rest.find_where(word => ends_phrase(word)) else rest.size)]
+  last = phrase.last() else return []
+  if words.adjectives.has(last) or not_nouns.has(last) or last.ends_with("ly") {
+    []
+  } else {
+    phrase
+  }
+}
+
+fn ends_phrase(word: Str) -> Bool {
+  words.prepositions.has(word) or word is "when" | "if" | "who"
+}
+
+fn possessive(name: [Text]) -> List<Text> {
+  var owner = copy name
+  edit last = owner[owner.size - 1]
+  last.add(if last.ends_with("s") { "'" } else { "'s" })
+  owner
+}
