@@ -1,4 +1,6 @@
 // Connects the lines that are typed to the lines that are printed.
+import ./circle
+import ./memory { Answer, Memory }
 import ./reply
 import ./ride { Ride }
 import ./voice
@@ -21,8 +23,15 @@ pub fn play(edit ride: Ride, line: Str) -> List<Text>? {
       [voice.silence]
     }
     :answer(explanation) => {
+      mile = ride.miles_left
       ride.answer(explanation)
-      if explanation.answer is :shrug(shrug) { [voice.says(voice.on_shrug(shrug))] } else { [] }
+      reaction(ride.memory, mile, explanation.answer)
     }
   }
+}
+
+// Returns what she makes of the answer that she was given at this mile.
+fn reaction(memory: Memory, mile: Int, answer: Answer) -> List<Text> {
+  if circle.closed_at(mile, memory.told) is some(found) { return [voice.on_circle(found)] }
+  if answer is :shrug(shrug) { [voice.says(voice.on_shrug(shrug))] } else { [] }
 }

@@ -30,3 +30,15 @@ test "near the end she asks about the universe" {
   lines = List.filled(16, "") + ["people like lobsters"]
   expect after(lines.map(line => line[..])).ends_with("is there a universe?")
 }
+
+test "she recites a circle, and then moves on" {
+  printed = after(["people like it", "it is famous", "people love it"])
+  expect printed.lines()[0]
+    == "Winnie: Wait. The giant lobster is famous because people like the giant lobster, and people "
+      + "like the giant lobster because the giant lobster is famous. That's a CIRCLE!"
+  expect printed.ends_with("Why is the lobster so big?")
+}
+
+test "a claim can't be its own reason" {
+  expect after(["because it's there"]).contains("That's a very small circle.")
+}

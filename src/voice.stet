@@ -1,8 +1,10 @@
 // What the child says on the road. Each Text is one line, before it's wrapped.
-import ./fact { Fact }
+import ./circle { Circle }
+import ./fact { Fact, Listener }
 import ./memory { Shrug }
 import ./reply { Muddle }
 import ./ride { Ride }
+import ./words
 
 pub const opening: List<Text> = [
   "WHY IS THERE A LOBSTER",
@@ -40,6 +42,18 @@ pub fn why(ride: Ride, asked: Fact) -> Text {
   }
 
   says("{lead} {asked.asked()}?")
+}
+
+pub fn on_circle(circle: Circle) -> Text {
+  verdict = if circle.steps.size == 1 { "That's a very small circle." } else { "That's a CIRCLE!" }
+  says("Wait. {recited(circle, :driver)} {verdict}")
+}
+
+pub fn recited(circle: Circle, listener: Listener) -> Text {
+  claims = circle.steps.map(step => step.about.stated(listener))
+  links =
+    List.filled_by(claims.size, at => { "{claims[at]} because {claims[(at + 1) % claims.size]}" })
+  words.capitalized("{links.join(", and ")}.")
 }
 
 pub table on_shrug(shrug: Shrug) -> Str {

@@ -117,6 +117,7 @@ fn spell_out(typed: Str, may_be_name: Bool = false) -> List<Text> {
 }
 
 pub fn capitalized(text: Str) -> Text {
+  if text.strip_prefix("\"") is some(quoted) { return "\"{capitalized(quoted)}" }
   var rest = text
   first = rest.next_char() else return ""
   "{unicode.upper_char(first)}{rest}"
