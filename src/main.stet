@@ -3,6 +3,7 @@ import cli
 import io
 import unicode
 import unicode/wrapping
+import ./arrival
 import ./game
 import ./ride { Ride }
 import ./voice
@@ -42,5 +43,6 @@ fn main() -> u8 {
   var ride = Ride.new()
   print(voice.opening)
   drive(edit ride) catch e { return io.report(2, "lobster: {e}") }
+  print(arrival.scene(ride))
   0
 }

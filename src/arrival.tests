@@ -1,0 +1,39 @@
+import ./game
+
+fn speech_after(lines: [Str]) -> Text {
+  var ride = Ride.new()
+  for line in lines { _ = game.play(edit ride, line) }
+  address(ride.memory).join("\n")
+}
+
+test "she builds up to the lobster, and says where she heard each step" {
+  expect speech_after(["people like big things", "they are rare", "I hid them"]) == """
+    Winnie: Sit down, Grandma. I'm going to explain the whole universe.
+
+    [mile 36] In the beginning, my grown-up hid big things, so big things are rare.
+    [mile 38] And so people like big things.
+    [mile 40] And THAT'S why there is a giant lobster.
+
+    Grandma: My goodness. But there's one thing I don't see: why my grown-up hid big things.
+    Winnie: That's for the ride home.
+    (It is forty miles home.)
+    """
+}
+
+test "she passes on a second reason, and a shrug" {
+  told = speech_after(["towns need money and metal is cheap", "I said so", "dunno"])
+  expect told.contains("] Metal is cheap, because my grown-up said so.")
+  expect told.contains("] That's ALSO because metal is cheap.")
+  expect told.contains("And that's everything.")
+}
+
+test "she recites any circle that she mentions" {
+  expect speech_after(["money", "there is a lobster"]).contains(
+    "a circle, so it never runs out. \"Money\" because there is a giant lobster, and there is a "
+      + "giant lobster because \"money\"."
+  )
+}
+
+test "told nothing, she invents nothing" {
+  expect speech_after(["", ""]).starts_with("Winnie: Grandma, nobody told me ANYTHING.")
+}

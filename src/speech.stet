@@ -1,0 +1,40 @@
+// Puts what she's been told in the order that she tells it to Grandma.
+import ./fact { Fact }
+import ./memory { Told }
+import ./wonders
+
+// Causes come before their effects, from the universe down to the lobster.
+pub fn steps(told: [Told]) -> List<Told> {
+  // She makes nothing up, and leaves nothing out.
+  claim is_permutation(result, told)
+
+  places = places_in_speech(told)
+  told.sorted_by(step => places.get(step.about.key) else panic("every claim has a place"))
+}
+
+fn places_in_speech(told: [Told]) -> Map<Text, Int> {
+  explained = told.map(step => step.about)
+  asides = explained.filter(about => {
+    about.key != wonders.lobster.key and not told.any(step => step.reason()?.key == about.key)
+  })
+
+  var begun = Set<Text>(), places = Map<Text, Int>()
+  for about in wonders.all[1..].reversed() + asides + [wonders.lobster] + explained {
+    place(about, told, edit begun, edit places)
+  }
+
+  places
+}
+
+// Gives a claim the next place after those of its causes.
+fn place(about: Fact, told: [Told], edit begun: Set<Text>, edit places: Map<Text, Int>) {
+  if begun.has(about.key) { return }
+  begun.add(about.key)
+  for step in told {
+    if step.about.key == about.key and step.reason() is some(reason) {
+      place(reason, told, edit begun, edit places)
+    }
+  }
+
+  places[about.key] = places.size
+}
