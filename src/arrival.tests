@@ -37,3 +37,8 @@ test "she recites any circle that she mentions" {
 test "told nothing, she invents nothing" {
   expect speech_after(["", ""]).starts_with("Winnie: Grandma, nobody told me ANYTHING.")
 }
+
+test "she doesn't repeat what was taken back, or what hung from it" {
+  told = speech_after(["towns need money", "roads are long", "take back towns need money", "art"])
+  expect not told.contains("money") and not told.contains("roads") and told.contains("art")
+}

@@ -42,3 +42,21 @@ test "she recites a circle, and then moves on" {
 test "a claim can't be its own reason" {
   expect after(["because it's there"]).contains("That's a very small circle.")
 }
+
+test "she asks again once you take an answer back" {
+  expect after(["people like it", "it is famous and it is red", each("Take that back.", "oops")])
+    == "Winnie: Okay. I'm un-knowing that the giant lobster is famous.\n\n-- LOBSTER 36 MILES --\n"
+      + "Winnie: Okay, but WHY do people like the giant lobster?"
+  expect after(["dunno", "never mind"]).ends_with("Why is there a giant lobster?")
+}
+
+test "an older claim can be taken back by name" {
+  expect after(["towns need money", "roads are long", "I take back that all towns need money"])
+    .ends_with("is there a giant lobster?")
+}
+
+test "you can't take back what you never said" {
+  expect after(["oops"]).contains("You haven't told me anything.")
+  expect after(["towns need money", "take back there is a lobster"])
+    .contains("You never said that.")
+}

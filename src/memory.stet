@@ -1,5 +1,7 @@
 // The child's web of causes. It holds only what the driver has told her.
+import graph
 import ./fact { Fact }
+import ./wonders
 
 // The answers that end a line of questions without giving a cause.
 pub type Shrug = unknown | just_because | said_so | ask_grandma | when_older
@@ -18,6 +20,16 @@ pub fn Told.reason(self) -> Fact? {
   }
 }
 
+// What the driver takes back: all of one line, or one claim wherever it was given as a reason.
+pub type Retraction = line(mile: Int) | reason(Fact)
+
+pub fn Told.falls_to(self, retraction: Retraction) -> Bool {
+  match retraction {
+    :line(mile) => @mile == mile
+    :reason(taken) => @reason()?.key == taken.key
+  }
+}
+
 pub type Memory { pub readonly told: List<Told> }  // Oldest first.
 
 pub fn Memory.new() -> Memory { Memory { told: [] } }
@@ -26,6 +38,27 @@ pub fn Memory.learn(edit self, take told: Told) {
   claim @told == old @told + [old told]
 
   @told.push(told)
+}
+
+pub fn Memory.take_back(edit self, retraction: Retraction) {
+  claim @told == (old @told).filter(told => not told.falls_to(retraction))
+
+  @told.retain(told => not told.falls_to(retraction))
+}
+
+// Returns the answers that still lead to one of her own questions. Those that only explained a
+// claim that was taken back are left out, but kept, in case that claim is made again.
+pub fn Memory.standing(self) -> List<Told> {
+  claim every told in result { @told.has(told) }
+
+  live = live_keys(@told)
+  @told.filter(told => live.has(told.about.key))
+}
+
+fn live_keys(told: [Told]) -> Set<Text> {
+  graph.reachable(wonders.all.map(wonder => wonder.key), key => {
+    told.filter(each => each.about.key == key).filter_map(each => each.reason()?.key)
+  })
 }
 
 pub fn Memory.is_answered(self, fact: Fact) -> Bool {
@@ -43,8 +76,8 @@ fn is_same(a: Answer, b: Answer) -> Bool {
   if a is :because(one) and b is :because(other) { one.key == other.key } else { a == b }
 }
 
-// Returns every reason that she's been given, oldest first.
-pub fn Memory.claims(self) -> List<Fact> { @told.filter_map(told => told.reason()) }
+// Returns every reason that stands, oldest first.
+pub fn Memory.claims(self) -> List<Fact> { @standing().filter_map(told => told.reason()) }
 
 // Returns how many answers she has about the same subject.
 pub fn Memory.explained(self, fact: Fact) -> Int {

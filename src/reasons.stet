@@ -32,6 +32,11 @@ pub fn explain(question: Fact, heard: [Text]) -> Explanation? {
   Explanation { answer: first.answer, further: links[1..] }
 }
 
+// Returns the deepest reason in the words, which is the B of "A because B".
+pub fn last_claim(question: Fact, heard: [Text]) -> Fact? {
+  layers_of(question, heard).last()?.last()
+}
+
 // Returns groups of facts, none of them empty. Each group explains the one before it.
 fn layers_of(question: Fact, heard: [Text]) -> List<List<Fact>> {
   var layers = List<List<Fact>>(), context = question

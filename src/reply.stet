@@ -10,7 +10,14 @@ pub const max_words = 50
 // Why she can't use a line.
 pub type Muddle = too_long | asked_back | no_reason
 
-pub type Reply = silence | help | quit | muddle(Muddle) | answer(Explanation)
+pub type Reply =
+  | silence
+  | help
+  | quit
+  | muddle(Muddle)
+  | answer(Explanation)
+  | take_back_last
+  | take_back(Fact)
 
 // `question` is the claim that she has just asked about.
 pub fn hear(line: Str, question: Fact) -> Reply {
@@ -24,6 +31,7 @@ pub fn hear(line: Str, question: Fact) -> Reply {
     else => {}
   }
 
+  if retraction_in(core, question) is some(retraction) { return retraction }
   if shrug_in(heard) is some(shrug) { return :answer(Explanation { answer: :shrug(shrug) }) }
   if is_question(line, core) { return :muddle(:asked_back) }
   if plain(core) is "yes" | "no" | "yeah" | "nope" { return :muddle(:no_reason) }
@@ -37,7 +45,7 @@ fn phrases(listed: Str) -> List<List<Text>> { listed.split('/').map(phrase => wo
 
 // What people say around an answer. Where one phrase starts another, the longer comes first.
 const openings = phrases("""
-  , / . / well / um / uh / oh / hmm / ok / okay / honey / sweetie / sweetheart / kiddo / winnie /
+  , / . / well / wait / sorry / um / uh / oh / hmm / ok / okay / honey / sweetie / sweetheart / kiddo / winnie /
   Winnie / maybe / probably / actually / basically / i think / i guess / i suppose / you see , /
   good question / it is because / that is because / just because / because / cause / since / but /
   i do not know , / i do not know but / yes , / no ,
@@ -59,6 +67,21 @@ fn without_padding(heard: [Text]) -> [Text] {
   }
 
   core
+}
+
+const retractions = phrases("""
+  take that back / take it back / i take that back / i take it back / take back that / take back /
+  i take back that / i take back / forget that / forget it / never mind / nevermind / i was wrong /
+  scratch that / i lied / oops / undo
+  """)
+
+// After a phrase such as "take back" comes the claim, or nothing for the last line.
+fn retraction_in(core: [Text], question: Fact) -> Reply? {
+  phrase = try retractions.first_where(each => core.first_items(each.size) == each)
+  rest = core[phrase.size..]
+  if rest.is_empty() or words.is_mark(rest[0]) { return :take_back_last }
+  if not phrase.has("back") { return none }  // "I lied to the mayor" is a reason.
+  :take_back(reasons.last_claim(question, rest) else return :take_back_last)
 }
 
 fn shrug_in(heard: [Text]) -> Shrug? {

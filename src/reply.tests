@@ -40,3 +40,10 @@ test "a sentence has to be short" {
   expect heard("moo ".repeat(50)) is :answer(_)
   expect heard("moo ".repeat(51)) == :muddle(:too_long)
 }
+
+test "a retraction has to be the whole sentence, unless it names a claim" {
+  expect heard(each("Wait, I lied.", "Sorry, I was wrong, okay?")) == :take_back_last
+  expect heard("take back cows are sad because grass is dull")
+    == :take_back(fact.of("grass is dull"))
+  expect reason_in("I lied to the cows") == "you lied to the cows"
+}

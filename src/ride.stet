@@ -1,6 +1,6 @@
 // The forty miles, one question at a time.
 import ./fact { Fact }
-import ./memory { Memory, Told }
+import ./memory { Memory, Retraction, Told }
 import ./reasons { Explanation }
 import ./wonders
 
@@ -36,6 +36,17 @@ pub fn Ride.answer(edit self, explanation: Explanation) {
   }
 
   @drive_on()
+}
+
+// This takes no time, so a slip of the tongue costs no miles.
+pub fn Ride.take_back(edit self, retraction: Retraction) {
+  require @question is not none
+
+  // She forgets what was taken back, and nothing else.
+  claim @memory.told == (old @memory.told).filter(told => not told.falls_to(retraction))
+
+  @memory.take_back(retraction)
+  @question = next_why(@memory, @miles_left)
 }
 
 // The car moves whether or not you answer.

@@ -1,7 +1,7 @@
 // What the child says on the road. Each Text is one line, before it's wrapped.
 import ./circle { Circle }
 import ./fact { Fact, Listener }
-import ./memory { Shrug }
+import ./memory { Shrug, Told }
 import ./reply { Muddle }
 import ./ride { Ride }
 import ./words
@@ -17,6 +17,7 @@ pub const opening: List<Text> = [
 pub const help: List<Text> = [
   "(Give a reason, such as \"people like big things\". Join reasons with \"and\" or \"because\".)",
   "(\"I don't know\" and \"just because\" are answers too. She'll remember them.)",
+  "(\"Take that back\" undoes your last answer. For an older one, try \"take back cows are big\".)",
   "(An empty line keeps your eyes on the road, and \"quit\" skips to the lobster.)",
 ]
 
@@ -54,6 +55,16 @@ pub fn recited(circle: Circle, listener: Listener) -> Text {
   links =
     List.filled_by(claims.size, at => { "{claims[at]} because {claims[(at + 1) % claims.size]}" })
   words.capitalized("{links.join(", and ")}.")
+}
+
+pub const nothing_said = "Take WHAT back? You haven't told me anything."
+pub const never_said = "You never said that. I would remember."
+
+pub fn on_take_back(taken: Told) -> Text {
+  match taken.answer {
+    :because(reason) => says("Okay. I'm un-knowing that {reason.stated(:driver)}.")
+    :shrug(_) => says("I KNEW there was a real reason.")
+  }
 }
 
 pub table on_shrug(shrug: Shrug) -> Str {
