@@ -67,6 +67,17 @@ pub fn Memory.is_answered(self, fact: Fact) -> Bool {
   @told.any(told => told.about.key == fact.key)
 }
 
+// Says whether the claim has come up at all, on either side of a because.
+pub fn Memory.mentions(self, fact: Fact) -> Bool {
+  claim if @is_answered(fact) { result }
+
+  @told.any(told => told.about.key == fact.key or told.reason()?.key == fact.key)
+}
+
+pub fn Memory.reasons_for(self, fact: Fact) -> List<Fact> {
+  @told.filter(told => told.about.key == fact.key).filter_map(told => told.reason())
+}
+
 // Says whether she has heard this very answer before, in any words.
 pub fn Memory.knows(self, link: Link) -> Bool {
   @told.any(told => told.about.key == link.about.key and is_same(told.answer, link.answer))

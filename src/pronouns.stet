@@ -104,7 +104,7 @@ fn referent(phrase: [Text]) -> Referent? {
 const not_nouns = words.set("away up down out off here there home too again")
 
 // Returns the first noun phrase after the verb, which may be empty.
-fn object_of(said: Clause) -> [Text] {
+pub fn object_of(said: Clause) -> [Text] {
   if fact.is_existence(said) { return [] }
   var rest = said.rest[..]
   if said.is_helper and not rest.is_empty() {

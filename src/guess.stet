@@ -1,0 +1,105 @@
+// Tries the driver's reasons on something by the road.
+import ./clause { Clause }
+import ./fact { Fact }
+import ./memory { Memory }
+import ./pronouns
+import ./roadside { Sight }
+
+// How she gets from what you said to the thing that she sees.
+pub type Leap =
+  | member(evidence: Text)                    // You spoke of all big things, and it's big.
+  | same_reason(cause: Fact, evidence: Text)  // It has the cause, so it should have the effect.
+  | stretch                                   // It's true of something else, so why not?
+
+// She always asks without a "not", so that yes and no are clear.
+pub data Guess { sight: Sight, basis: Fact, leap: Leap, if_yes: Fact, if_no: Fact }
+
+// Returns what the driver has claimed by saying yes or no.
+pub fn Guess.verdict(self, is_yes: Bool) -> Fact {
+  if is_yes { @if_yes } else { @if_no }
+}
+
+pub fn Guess.expects_yes(self) -> Bool { not (@basis.form is :clause(said) and said.is_denied) }
+
+// Returns her soundest guess about any of the sights, from a claim that she hasn't tried before.
+// A newer claim wins a tie, and then an earlier sight.
+pub fn best(memory: Memory, sights: [Sight], tried: [Text]) -> Guess? {
+  claim if result is some(guess) {
+    not memory.mentions(guess.if_yes) and not memory.mentions(guess.if_no)
+  }
+
+  all_guesses(memory, sights, tried)
+    .filter(guess => not memory.mentions(guess.if_yes) and not memory.mentions(guess.if_no))
+    .min_by(guess => wildness(guess))
+}
+
+fn all_guesses(memory: Memory, sights: [Sight], tried: [Text]) -> List<Guess> {
+  var guesses = List<Guess>()
+  for basis in memory.claims().reversed() {
+    :clause(said) = basis.form else continue
+    if tried.has(basis.key) or not can_transfer(said) { continue }
+    for sight in sights {
+      (leap, applied) = leap_to(sight, said, memory.reasons_for(basis))
+      if_yes = fact.of_clause(Clause { ..applied, is_denied: false })
+      if_no = fact.of_clause(Clause { ..applied, is_denied: true })
+      guesses.push(Guess { sight, basis, leap, if_yes, if_no })
+    }
+  }
+
+  guesses
+}
+
+fn wildness(guess: Guess) -> Int {
+  match guess.leap {
+    :member(_) | :same_reason(_, _) => 0
+    :stretch => if guess.basis.form is :clause(said) and roadside.is_general(said.subject) {
+      1
+    } else {
+      2
+    }
+  }
+}
+
+fn can_transfer(said: Clause) -> Bool {
+  is_sighting = said.subject[0] == "that"
+  not is_sighting and said.subject[0] is not "there" | "it" | "this" | "no" | "nobody" | "nothing"
+}
+
+// `causes` are the reasons that were given for the claim.
+fn leap_to(sight: Sight, said: Clause, causes: [Fact]) -> (Leap, Clause) {
+  object = pronouns.object_of(said)
+  if sight.is_among(said.subject) {
+    return (:member(sight.evidence(said.subject)), as_subject(sight, said))
+  }
+
+  if sight.is_among(object) {
+    return (:member(sight.evidence(object)), as_object(sight, said, object))
+  }
+
+  for cause in causes {
+    :clause(why) = cause.form else continue
+    description = [why.verb.base] + why.rest
+    if why.is_denied or not sight.fits(description) { continue }
+    leap = Leap.same_reason(cause, sight.evidence(description))
+    if why.subject == said.subject { return (leap, as_subject(sight, said)) }
+    if why.subject == object { return (leap, as_object(sight, said, object)) }
+  }
+
+  (:stretch, as_subject(sight, said))
+}
+
+fn as_subject(sight: Sight, said: Clause) -> Clause {
+  adverbs = said.adverbs.filter(word => word != "all")
+  Clause { ..said, subject: sight.pointed_at(), person: :singular, adverbs }
+}
+
+fn as_object(sight: Sight, said: Clause, object: [Text]) -> Clause {
+  for at in 0..said.rest.size {
+    if said.rest[at..].first_items(object.size) == object {
+      rest = said.rest[..at] + sight.pointed_at() + said.rest[at + object.size..]
+      return Clause { ..said, rest }
+    }
+  }
+
+  panic("the object is a part of the clause")
+}
