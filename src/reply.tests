@@ -1,3 +1,5 @@
+import ./memory { Shrug }
+
 fn heard(line: Str) -> Reply { hear(line, fact.of("cows moo")) }
 
 fn reason_in(line: Str) -> Text? {
