@@ -45,7 +45,13 @@ fn meant_by(
   object: Referent?,
 ) -> Referent? {
   if pronoun == "it" and is_impersonal(said) { return none }
-  in_order = if is_description(said) { [object, subject] } else { [subject, object] }
+  is_pointed_at = before.subject[0] == "that"
+  in_order = if is_description(said) and not is_pointed_at {
+    [object, subject]
+  } else {
+    [subject, object]
+  }
+
   if in_order.filter_map(each => each).first_where(each => fits(pronoun, each)) is some(meant) {
     return meant
   }

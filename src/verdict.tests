@@ -1,0 +1,32 @@
+import ./helpers { remembering }
+import ./words
+
+// Answers the question "does that cow want money?"
+fn answering(line: Str) -> Verdict? {
+  memory = remembering(["there is a lobster because everybody wants money"])
+  read(words.split(line), guess.best(memory, [:cow], []) else panic("the rule covers a cow"))
+}
+
+test "ways to say yes" {
+  line =
+    each("Yes!", "um, I guess so", "probably", "yes, it does", "it does", "yep, it wants money")
+  expect answering(line) == Verdict { is_yes: true }
+}
+
+test "ways to say no" {
+  line = each("no way", "No, silly.", "probably not", "it doesn't", "that cow doesn't want money")
+  expect answering(line) == Verdict { is_yes: false }
+  expect answering("no cows want money") == Verdict { is_yes: false }
+}
+
+test "a reason can come with the verdict" {
+  line = each("no, it is a cow", "No because it's a cow")
+  about = fact.of("that cow doesn't want money")
+  link = Link { about, answer: :because(fact.of("that cow is a cow")) }
+  expect answering(line) == Verdict { is_yes: false, further: [link] }
+}
+
+test "other lines are no verdict" {
+  expect answering(each("cows are nice", "look at the barn")) is none
+  expect is_unsure(words.split(each("maybe", "no idea", "I'm not sure")))
+}
