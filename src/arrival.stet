@@ -44,9 +44,14 @@ fn sentence(step: Told, before: Told?, at: Int) -> Text {
   effect = step.about.stated(:grandma)
   match step.answer {
     :shrug(shrug) => capitalized(shrugged(shrug, effect))
+    :agreed(basis) => "And {basis.stated(:grandma)}, so {effect}. I checked."
+    :objected(basis) => "And {basis.stated(:grandma)}, but {effect}. I checked."
     :because(reason) => {
       cause = reason.stated(:grandma)
-      if before?.about.key == step.about.key { return "That's ALSO because {cause}." }
+      if before is some(last) and last.is_answer() and last.about.key == step.about.key {
+        return "That's ALSO because {cause}."
+      }
+
       if before?.about.key == reason.key {
         return "{["So", "And so", "And THAT'S why"][at % 3]} {effect}."
       }

@@ -42,3 +42,10 @@ test "she doesn't repeat what was taken back, or what hung from it" {
   told = speech_after(["towns need money", "roads are long", "take back towns need money", "art"])
   expect not told.contains("money") and not told.contains("roads") and told.contains("art")
 }
+
+test "she reports what she found out on the road" {
+  road = ["red things are lucky", "I don't know", ""]
+  expect speech_after(road + ["yes"])
+    .contains("[mile 34] And red things are lucky, so that truck is lucky.")
+  expect speech_after(road + ["no"]).contains("red things are lucky, but that truck isn't lucky.")
+}

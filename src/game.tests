@@ -36,7 +36,8 @@ test "she recites a circle, and then moves on" {
   expect printed.lines()[0]
     == "Winnie: Wait. The giant lobster is famous because people like the giant lobster, and people "
       + "like the giant lobster because the giant lobster is famous. That's a CIRCLE!"
-  expect printed.ends_with("Why is the lobster so big?")
+  expect after(["people like it", "it is famous", "people love it", "maybe"])
+    .ends_with("Why is the lobster so big?")
 }
 
 test "a claim can't be its own reason" {
@@ -59,4 +60,33 @@ test "you can't take back what you never said" {
   expect after(["oops"]).contains("You haven't told me anything.")
   expect after(["towns need money", "take back there is a lobster"])
     .contains("You never said that.")
+}
+
+const to_the_truck = ["red things are lucky", "I don't know", ""]
+
+fn at_the_truck(lines: [Str]) -> Text { after(to_the_truck + lines) }
+
+test "she tries a rule on a passing truck" {
+  expect at_the_truck([]).ends_with(
+    "34 MILES --\n(A red truck roars past.)\n"
+      + "Winnie: TRUCK! You said red things are lucky. And that truck is red. So is that truck lucky?"
+  )
+  expect at_the_truck(["trucks are loud"]).starts_with("Winnie: Is that a yes or a no?")
+}
+
+test "a yes explains itself, and a no needs explaining" {
+  expect not at_the_truck([each("yes", "maybe", "no, because I said so")])
+    .contains("that truck lucky?")
+  expect at_the_truck(["no"]).starts_with("Winnie: But you SAID red things are lucky.")
+  expect at_the_truck(["no"]).ends_with("isn't that truck lucky?")
+}
+
+test "a rule that she throws back at you can be taken back" {
+  for printed in [at_the_truck(["I take it back"]), at_the_truck(["no", "I take it back"])] {
+    expect printed.starts_with("Winnie: Okay. I'm un-knowing that red things are lucky.")
+    expect printed.ends_with("is there a giant lobster?")
+  }
+
+  expect at_the_truck(["no", "oops"])
+    .starts_with("Winnie: Okay. I'm un-knowing that that truck isn't")
 }

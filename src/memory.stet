@@ -6,7 +6,11 @@ import ./wonders
 // The answers that end a line of questions without giving a cause.
 pub type Shrug = unknown | just_because | said_so | ask_grandma | when_older
 
-pub type Answer = because(Fact) | shrug(Shrug)
+pub type Answer =
+  | because(Fact)
+  | shrug(Shrug)
+  | agreed(basis: Fact)    // She guessed the claim from this one, and the driver confirmed it.
+  | objected(basis: Fact)  // The driver made the claim against her guess, and has yet to say why.
 
 pub data Link { about: Fact, answer: Answer }
 
@@ -15,10 +19,24 @@ pub data Told { mile: Int, about: Fact, answer: Answer }
 
 pub fn Told.reason(self) -> Fact? {
   match @answer {
-    :because(reason) => reason
-    :shrug(_) => none
+    :because(reason) | :agreed(reason) => reason
+    :shrug(_) | :objected(_) => none
   }
 }
+
+// Returns the claim that this would make no sense without.
+pub fn Told.basis(self) -> Fact? {
+  if @answer is :objected(basis) { basis } else { @reason() }
+}
+
+// Returns the claim that this gives her to ask about.
+pub fn Told.claimed(self) -> Fact? {
+  if @is_answer() { @reason() } else { @about }
+}
+
+pub fn Told.is_answer(self) -> Bool { @answer is not :objected(_) }
+
+fn Told.is_verdict(self) -> Bool { @answer is :agreed(_) | :objected(_) }
 
 // What the driver takes back: all of one line, or one claim wherever it was given as a reason.
 pub type Retraction = line(mile: Int) | reason(Fact)
@@ -26,7 +44,7 @@ pub type Retraction = line(mile: Int) | reason(Fact)
 pub fn Told.falls_to(self, retraction: Retraction) -> Bool {
   match retraction {
     :line(mile) => @mile == mile
-    :reason(taken) => @reason()?.key == taken.key
+    :reason(taken) => @basis()?.key == taken.key
   }
 }
 
@@ -38,6 +56,30 @@ pub fn Memory.learn(edit self, take told: Told) {
   claim @told == old @told + [old told]
 
   @told.push(told)
+}
+
+// Learns what one line said: its first link, and then any further ones that are news.
+pub fn Memory.learn_line(edit self, mile: Int, first: Link, further: [Link]) {
+  claim @told.has(Told { mile, about: first.about, answer: first.answer })
+  claim every told in old @told { @told.has(told) }
+
+  // She learns nothing that wasn't said.
+  claim every told in @told {
+    (old @told).has(told)
+      or (told.mile == mile
+        and (is_link(told, first) or any link in further { is_link(told, link) }))
+  }
+
+  @learn(Told { mile, about: first.about, answer: first.answer })
+  for link in further {
+    if not @knows(link) {
+      @learn(Told { mile, about: link.about, answer: link.answer })
+    }
+  }
+}
+
+spec fn is_link(told: Told, link: Link) -> Bool {
+  told.about == link.about and told.answer == link.answer
 }
 
 pub fn Memory.take_back(edit self, retraction: Retraction) {
@@ -56,15 +98,16 @@ pub fn Memory.standing(self) -> List<Told> {
 }
 
 fn live_keys(told: [Told]) -> Set<Text> {
-  graph.reachable(wonders.all.map(wonder => wonder.key), key => {
+  roots = wonders.all + told.filter(each => each.is_verdict()).map(each => each.about)
+  graph.reachable(roots.map(root => root.key), key => {
     told.filter(each => each.about.key == key).filter_map(each => each.reason()?.key)
   })
 }
 
 pub fn Memory.is_answered(self, fact: Fact) -> Bool {
-  claim result == any told in @told { told.about.key == fact.key }
+  claim result == any told in @told { told.about.key == fact.key and told.is_answer() }
 
-  @told.any(told => told.about.key == fact.key)
+  @told.any(told => told.about.key == fact.key and told.is_answer())
 }
 
 // Says whether the claim has come up at all, on either side of a because.
@@ -84,15 +127,19 @@ pub fn Memory.knows(self, link: Link) -> Bool {
 }
 
 fn is_same(a: Answer, b: Answer) -> Bool {
-  if a is :because(one) and b is :because(other) { one.key == other.key } else { a == b }
+  if a is :because(one) | :agreed(one) and b is :because(other) {
+    one.key == other.key
+  } else {
+    a == b
+  }
 }
 
-// Returns every reason that stands, oldest first.
-pub fn Memory.claims(self) -> List<Fact> { @standing().filter_map(told => told.reason()) }
+// Returns every reason and objection that stands, oldest first.
+pub fn Memory.claims(self) -> List<Fact> { @standing().filter_map(told => told.claimed()) }
 
 // Returns how many answers she has about the same subject.
 pub fn Memory.explained(self, fact: Fact) -> Int {
-  @told.count(told => told.about.topic == fact.topic)
+  @told.count(told => told.about.topic == fact.topic and told.is_answer())
 }
 
 // Picks one of the claims that have no answer. The later one wins a tie.

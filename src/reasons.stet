@@ -8,6 +8,7 @@ import ./words
 
 // An answer to her question, and whatever else the same line explained.
 pub data Explanation { answer: Answer, further: List<Link> = [] }
+  where answer is :because(_) | :shrug(_)
 
 // In "A and B because C", both A and B answer the question, and C explains B. Returns none if the
 // words give no reason.

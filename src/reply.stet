@@ -2,13 +2,15 @@
 import ./chatter { phrases, plain, shrug_in, starting, without_padding }
 import ./fact { Fact }
 import ./reasons { Explanation }
+import ./ride { Question }
+import ./verdict { Verdict }
 import ./words
 
 // The spec asks for short sentences.
 pub const max_words = 50
 
 // Why she can't use a line.
-pub type Muddle = too_long | asked_back | no_reason
+pub type Muddle = too_long | asked_back | no_reason | no_verdict
 
 pub type Reply =
   | silence
@@ -16,11 +18,13 @@ pub type Reply =
   | quit
   | muddle(Muddle)
   | answer(Explanation)
-  | take_back_last
+  | verdict(Verdict)
+  | unsure
   | take_back(Fact)
+  | take_back_that  // This is the claim that she has just quoted, or else the last line.
+  | take_back_last
 
-// `question` is the claim that she has just asked about.
-pub fn hear(line: Str, question: Fact) -> Reply {
+pub fn hear(line: Str, question: Question) -> Reply {
   if line.is_blank() { return :silence }
   if line.words().count() > max_words { return :muddle(:too_long) }
   heard = words.split(line)
@@ -31,12 +35,27 @@ pub fn hear(line: Str, question: Fact) -> Reply {
     else => {}
   }
 
-  if retraction_in(core, question) is some(retraction) { return retraction }
+  topic = match question {
+    :why(asked) => asked
+    :whether(guess) => guess.basis
+  }
+
+  if retraction_in(core, topic) is some(retraction) { return retraction }
+  match question {
+    :why(asked) => explanation_in(line, heard, asked)
+    :whether(guess) => {
+      if verdict.is_unsure(heard) { return :unsure }
+      :verdict(verdict.read(heard, guess) else return :muddle(:no_verdict))
+    }
+  }
+}
+
+fn explanation_in(line: Str, heard: [Text], question: Fact) -> Reply {
+  core = without_padding(heard)
   if shrug_in(heard) is some(shrug) { return :answer(Explanation { answer: :shrug(shrug) }) }
   if is_question(line, core) { return :muddle(:asked_back) }
   if plain(core) is "yes" | "no" | "yeah" | "nope" { return :muddle(:no_reason) }
-  explanation = reasons.explain(question, core) else return :muddle(:no_reason)
-  :answer(explanation)
+  :answer(reasons.explain(question, core) else return :muddle(:no_reason))
 }
 
 const retractions = phrases("""
@@ -45,13 +64,16 @@ const retractions = phrases("""
   scratch that / i lied / oops / undo
   """)
 
-// After a phrase such as "take back" comes the claim, or nothing for the last line.
+// After a phrase such as "take back" comes the claim, or else nothing.
 fn retraction_in(core: [Text], question: Fact) -> Reply? {
   phrase = try starting(core, retractions)
   rest = core[phrase.size..]
-  if rest.is_empty() or words.is_mark(rest[0]) { return :take_back_last }
+  if rest.is_empty() or words.is_mark(rest[0]) {
+    return if phrase is ["oops" | "undo"] { :take_back_last } else { :take_back_that }
+  }
+
   if not phrase.has("back") { return none }  // "I lied to the mayor" is a reason.
-  :take_back(reasons.last_claim(question, rest) else return :take_back_last)
+  :take_back(reasons.last_claim(question, rest) else return :take_back_that)
 }
 
 // "People like lobsters?" is a hesitant answer, and not a question.

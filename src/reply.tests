@@ -1,6 +1,6 @@
 import ./memory { Shrug }
 
-fn heard(line: Str) -> Reply { hear(line, fact.of("cows moo")) }
+fn heard(line: Str) -> Reply { hear(line, :why(fact.of("cows moo"))) }
 
 fn reason_in(line: Str) -> Text? {
   :answer(Explanation { answer: :because(reason), .. }) = heard(line) else return none
@@ -44,7 +44,7 @@ test "a sentence has to be short" {
 }
 
 test "a retraction has to be the whole sentence, unless it names a claim" {
-  expect heard(each("Wait, I lied.", "Sorry, I was wrong, okay?")) == :take_back_last
+  expect heard(each("Wait, I lied.", "Sorry, I was wrong, okay?")) == :take_back_that
   expect heard("take back cows are sad because grass is dull")
     == :take_back(fact.of("grass is dull"))
   expect reason_in("I lied to the cows") == "you lied to the cows"

@@ -1,40 +1,81 @@
 // The forty miles, one question at a time.
 import ./fact { Fact }
-import ./memory { Memory, Retraction, Told }
+import ./guess { Guess, best }
+import ./memory { Answer, Link, Memory, Retraction, Told }
 import ./reasons { Explanation }
+import ./roadside { Sight }
+import ./verdict { Verdict }
 import ./wonders
 
-pub const trip_miles = 40
+const trip_miles = 40
 const miles_per_turn = 2
-const universe_mile = 6  // This near the end, she starts to think big.
+const first_sight_mile = 34
+const miles_between_sights = 8
+const universe_mile = 6  // This near the end, she stops looking outside and starts to think big.
+
+pub type Question = why(Fact) | whether(Guess)
+
+spec fn is_open(question: Question, memory: Memory) -> Bool {
+  match question {
+    :why(asked) => not memory.is_answered(asked)
+    :whether(guess) => not memory.mentions(guess.if_yes) and not memory.mentions(guess.if_no)
+  }
+}
 
 pub type Ride {
-  pub readonly miles_left: Int,
+  pub readonly miles_left: Int = trip_miles,
   pub readonly memory: Memory,
-  pub readonly question: Fact?,  // There's none once the ride is over, or she's out of whys.
+  pub readonly question: Question?,  // There's none once the ride is over, or she's out of whys.
+  guesses: List<Guess> = [],         // Those that she has made so far.
+  next_sight_mile: Int = first_sight_mile,
 }
   // She never asks about something that has an answer.
-  claim if @question is some(asked) { not @memory.is_answered(asked) }
+  claim if @question is some(question) { is_open(question, @memory) }
 
 pub fn Ride.new() -> Ride {
-  Ride { miles_left: trip_miles, memory: Memory.new(), question: wonders.lobster }
+  Ride { memory: Memory.new(), question: :why(wonders.lobster) }
 }
 
+pub fn Ride.was_just_said(self, told: Told) -> Bool { told.mile == @miles_left + miles_per_turn }
+
 pub fn Ride.answer(edit self, explanation: Explanation) {
-  require @question is not none
+  require @question is some(:why(_))
 
   // The question now has an answer, and nothing that she knew is lost.
-  claim if old @question is some(asked) { @memory.is_answered(asked) }
+  claim if old @question is some(:why(asked)) { @memory.is_answered(asked) }
   claim every told in old @memory.told { @memory.told.has(told) }
 
-  asked = @question.take() else panic("it's required")
-  @memory.learn(Told { mile: @miles_left, about: asked, answer: explanation.answer })
-  for link in explanation.further {
-    if not @memory.knows(link) {
-      @memory.learn(Told { mile: @miles_left, about: link.about, answer: link.answer })
-    }
+  some(:why(asked)) = @question.take() else panic("it's required")
+  @memory.learn_line(
+    @miles_left,
+    Link { about: asked, answer: explanation.answer },
+    explanation.further,
+  )
+  @drive_on()
+}
+
+pub fn Ride.judge(edit self, verdict: Verdict) {
+  require @question is some(:whether(_))
+
+  // The verdict is remembered, and nothing that she knew is lost.
+  claim if old @question is some(:whether(guess)) {
+    @memory.mentions(guess.verdict(verdict.is_yes))
   }
 
+  claim every told in old @memory.told { @memory.told.has(told) }
+
+  some(:whether(guess)) = @question.take() else panic("it's required")
+  answer: Answer = if verdict.is_yes == guess.expects_yes() {
+    :agreed(guess.basis)
+  } else {
+    :objected(guess.basis)
+  }
+
+  @memory.learn_line(
+    @miles_left,
+    Link { about: guess.verdict(verdict.is_yes), answer },
+    verdict.further,
+  )
   @drive_on()
 }
 
@@ -46,7 +87,7 @@ pub fn Ride.take_back(edit self, retraction: Retraction) {
   claim @memory.told == (old @memory.told).filter(told => not told.falls_to(retraction))
 
   @memory.take_back(retraction)
-  @question = next_why(@memory, @miles_left)
+  @question = next_why(@memory, @miles_left).map(asked => Question.why(asked))
 }
 
 // The car moves whether or not you answer.
@@ -56,7 +97,16 @@ pub fn Ride.drive_on(edit self) {
   claim if @miles_left <= 0 { @question is none }
 
   @miles_left -= miles_per_turn
-  @question = if @miles_left > 0 { next_why(@memory, @miles_left) } else { none }
+  if @miles_left <= 0 {
+    @question = none
+  } else if universe_mile < @miles_left <= @next_sight_mile
+      and next_guess(@memory, @guesses) is some(guess) {
+    @guesses.push(guess)
+    @next_sight_mile = @miles_left - miles_between_sights
+    @question = :whether(guess)
+  } else {
+    @question = next_why(@memory, @miles_left).map(asked => Question.why(asked))
+  }
 }
 
 fn next_why(memory: Memory, miles_left: Int) -> Fact? {
@@ -66,4 +116,12 @@ fn next_why(memory: Memory, miles_left: Int) -> Fact? {
   if miles_left <= universe_mile { claims.push(wonders.universe) }
   if memory.least_explained(claims) is some(chosen) { return chosen }
   wonders.all.first_where(wonder => not memory.is_answered(wonder))
+}
+
+// Nothing is passed twice. The cow and the truck come first, and then whatever suits your reasons.
+fn next_guess(memory: Memory, earlier: [Guess]) -> Guess? {
+  unseen = Sight.all.filter(sight => not earlier.any(guess => guess.sight == sight))
+  regulars = unseen.filter(sight => sight is :cow | :truck)
+  sights = if regulars.is_empty() { unseen } else { regulars }
+  best(memory, sights, earlier.map(guess => guess.basis.key))
 }

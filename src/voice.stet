@@ -1,6 +1,7 @@
 // What the child says on the road. Each Text is one line, before it's wrapped.
 import ./circle { Circle }
 import ./fact { Fact, Listener }
+import ./guess { Guess }
 import ./memory { Shrug, Told }
 import ./reply { Muddle }
 import ./ride { Ride }
@@ -31,7 +32,7 @@ pub fn milepost(ride: Ride) -> Text { "-- LOBSTER {ride.miles_left} MILES --" }
 fn vary(ride: Ride, choices: [Str]) -> Text { choices[ride.miles_left / 2 % choices.size] }
 
 pub fn why(ride: Ride, asked: Fact) -> Text {
-  heard_at = ride.memory.told.last_where(told => told.reason()?.key == asked.key)?.mile
+  heard_at = ride.memory.told.last_where(told => told.claimed()?.key == asked.key)?.mile
   lead = if ride.memory.told.is_empty() {
     "Why"
   } else if heard_at is none {
@@ -44,6 +45,39 @@ pub fn why(ride: Ride, asked: Fact) -> Text {
 
   says("{lead} {asked.asked()}?")
 }
+
+pub fn whether(guess: Guess) -> List<Text> {
+  thing = "that {guess.sight.name}"
+  basis = guess.basis.stated(:driver)
+  argument = match guess.leap {
+    :member(evidence) => "You said {basis}. And {thing} {evidence}. So"
+    :same_reason(cause, evidence) =>
+      "You said {basis} because {cause.stated(:driver)}. And {thing} {evidence} too. So"
+    :stretch => "You said {basis}. What about {thing}?"
+  }
+
+  asked = if guess.leap is :stretch {
+    words.capitalized(guess.if_yes.asked())
+  } else {
+    guess.if_yes.asked()
+  }
+
+  ["({guess.sight.scene})", says("{guess.sight.name.upper_ascii()}! {argument} {asked}?")]
+}
+
+// `told` is the first thing that the driver's line said.
+pub fn on_answer(ride: Ride, told: Told) -> List<Text> {
+  match told.answer {
+    :because(_) => []
+    :shrug(shrug) => [says(on_shrug(shrug))]
+    :agreed(_) => [says(vary(ride, ["I KNEW it.", "I'm telling Grandma.", "I'm good at this."]))]
+    :objected(basis) => [
+      says("But you SAID {basis.stated(:driver)}. You can take it back, you know."),
+    ]
+  }
+}
+
+pub const on_unsure = "We should have stopped and asked."
 
 pub fn on_circle(circle: Circle) -> Text {
   verdict = if circle.steps.size == 1 { "That's a very small circle." } else { "That's a CIRCLE!" }
@@ -63,11 +97,12 @@ pub const never_said = "You never said that. I would remember."
 pub fn on_take_back(taken: Told) -> Text {
   match taken.answer {
     :because(reason) => says("Okay. I'm un-knowing that {reason.stated(:driver)}.")
+    :agreed(_) | :objected(_) => says("Okay. I'm un-knowing that {taken.about.stated(:driver)}.")
     :shrug(_) => says("I KNEW there was a real reason.")
   }
 }
 
-pub table on_shrug(shrug: Shrug) -> Str {
+table on_shrug(shrug: Shrug) -> Str {
   :unknown      => "But you're a GROWN-UP."
   :just_because => "Just because. Okay. I'm going to use that at bedtime."
   :said_so      => "Wow. I didn't know you were in charge of that."
@@ -79,4 +114,5 @@ pub table on_muddle(muddle: Muddle) -> Str {
   :too_long   => "That's too many words. I'm FIVE."
   :asked_back => "I asked first."
   :no_reason  => "That's not a because."
+  :no_verdict => "Is that a yes or a no?"
 }
