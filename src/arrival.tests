@@ -29,7 +29,7 @@ test "she passes on a second reason, and a shrug" {
 
 test "she recites any circle that she mentions" {
   expect speech_after(["money", "there is a lobster"]).contains(
-    "a circle, so it never runs out. \"Money\" because there is a giant lobster, and there is a "
+    "a circle, so it never runs out. \"Money\" because there is a lobster, and there is a "
       + "giant lobster because \"money\"."
   )
 }

@@ -30,6 +30,10 @@ pub fn of_words(heard: [Text]) -> Fact {
 
 pub fn of(sentence: Str) -> Fact { of_words(words.split(sentence)) }
 
+pub fn Fact.contradicts(self, other: Fact) -> Bool {
+  @key == "not: {other.key}" or other.key == "not: {@key}"
+}
+
 // The subject of "there is a lobster" is the lobster.
 pub fn subject_of(clause: Clause) -> [Text] {
   if is_existence(clause) { clause.rest } else { clause.subject }
@@ -39,21 +43,23 @@ pub fn is_existence(clause: Clause) -> Bool {
   clause.subject == ["there"] and clause.verb.base == "be" and not clause.rest.is_empty()
 }
 
-// Leaves out the tense. It keeps the number, since "lobsters are big" is a fair reason why the
-// lobster is big.
+// Keeps the number and the tense, since "lobsters are big" and "the lobster was always big" are
+// fair reasons why the lobster is big.
 fn key_of(clause: Clause) -> Text {
   is_there = clause.verb.base == "be" and (clause.rest == ["there"] or clause.rest == ["here"])
   said = if is_existence(clause) or is_there {
     subject_of(clause) + ["exist"]
   } else {
-    clause.subject + clause.adverbs + [clause.verb.base] + clause.rest
+    clause.subject + [clause.verb.base] + clause.adverbs + clause.rest
   }
 
-  if clause.is_denied { "not: {gist(said)}" } else { gist(said) }
+  denial = if clause.is_denied { "not: " } else { "" }
+  tense = if clause.verb.past is none { "" } else { "past: " }
+  "{denial}{tense}{gist(said)}"
 }
 
 const padding =
-  words.set("a an the this that these those all always ever very really so just also simply will")
+  words.set("a an the this that these those all always ever very really so just also simply")
 
 fn gist(said: [Text]) -> Text {
   kept = said.filter(word => not padding.has(word)).map(word => plainest(unicode.lower(word)))

@@ -22,6 +22,7 @@ test "the same claim in other words has the same key" {
   lobster = each("there's a lobster", "the huge lobster is there", "the lobster exists")
   expect of(lobster).key == of("there is a giant lobster").key
   expect of("All people really love giant things").key == of("people like big things").key
+  expect of("cows usually are big").key == of("cows are usually big").key
 }
 
 test "different claims have different keys" {
@@ -30,6 +31,8 @@ test "different claims have different keys" {
     "lobsters are big",
     "the lobster isn't big",
     "the lobster can be big",
+    "the lobster was always big",
+    "the lobster will be big",
     "people eat lobsters",
     "lobsters eat people",
     "some people eat lobsters",

@@ -52,8 +52,21 @@ fn reaction(ride: Ride, mile: Int) -> List<Text> {
   told = ride.memory.told
   first = told.first_where(each => each.mile == mile) else panic("an answer is always remembered")
   var lines = voice.on_answer(ride, first)
-  if circle.closed_at(mile, told) is some(found) { lines.push(voice.on_circle(found)) }
+  if circle.closed_at(mile, told) is some(found) {
+    lines.push(voice.on_circle(found))
+  } else if ride.memory.contradicted_at(mile) is some((earlier, heard_at)) {
+    lines.push(voice.on_contradiction(earlier, heard_at))
+  } else if first.answer is :because(reason) and earlier_cause(ride, reason, mile) is some(cause) {
+    lines.push(voice.on_known(cause))
+  }
+
   lines
+}
+
+fn earlier_cause(ride: Ride, claimed: Fact, mile: Int) -> Fact? {
+  ride.memory.told
+    .first_where(told => told.about.key == claimed.key and told.mile != mile)
+    ?.reason()
 }
 
 // Returns the claim that she has just thrown back at the driver, if there is one.
@@ -72,5 +85,5 @@ fn take_back(edit ride: Ride, retraction: Retraction) -> List<Text> {
   taken = copy ride.memory.told.first_where(told => told.falls_to(retraction))
     else return [says(voice.never_said)]
   ride.take_back(retraction)
-  [voice.on_take_back(taken)]
+  [voice.on_take_back(retraction, taken)]
 }

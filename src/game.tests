@@ -34,7 +34,7 @@ test "near the end she asks about the universe" {
 test "she recites a circle, and then moves on" {
   printed = after(["people like it", "it is famous", "people love it"])
   expect printed.lines()[0]
-    == "Winnie: Wait. The giant lobster is famous because people like the giant lobster, and people "
+    == "Winnie: Wait. The giant lobster is famous because people love the giant lobster, and people "
       + "like the giant lobster because the giant lobster is famous. That's a CIRCLE!"
   expect after(["people like it", "it is famous", "people love it", "maybe"])
     .ends_with("Why is the lobster so big?")
@@ -42,11 +42,12 @@ test "she recites a circle, and then moves on" {
 
 test "a claim can't be its own reason" {
   expect after(["because it's there"]).contains("That's a very small circle.")
+  expect not after(["the town is poor", "it was always poor"]).contains("circle")
 }
 
 test "she asks again once you take an answer back" {
   expect after(["people like it", "it is famous and it is red", each("Take that back.", "oops")])
-    == "Winnie: Okay. I'm un-knowing that the giant lobster is famous.\n\n-- LOBSTER 36 MILES --\n"
+    == "Winnie: Okay. I'm un-knowing the part where the giant lobster is famous.\n\n-- LOBSTER 36 MILES --\n"
       + "Winnie: Okay, but WHY do people like the giant lobster?"
   expect after(["dunno", "never mind"]).ends_with("Why is there a giant lobster?")
 }
@@ -83,10 +84,22 @@ test "a yes explains itself, and a no needs explaining" {
 
 test "a rule that she throws back at you can be taken back" {
   for printed in [at_the_truck(["I take it back"]), at_the_truck(["no", "I take it back"])] {
-    expect printed.starts_with("Winnie: Okay. I'm un-knowing that red things are lucky.")
+    expect printed.starts_with("Winnie: Okay. I'm un-knowing the part where red things are lucky.")
     expect printed.ends_with("is there a giant lobster?")
   }
 
   expect at_the_truck(["no", "oops"])
-    .starts_with("Winnie: Okay. I'm un-knowing that that truck isn't")
+    .starts_with("Winnie: Okay. I'm un-knowing the part where that truck isn't")
+}
+
+test "she notices a contradiction, and a reason that she can already explain" {
+  expect after(["cows are sad", "grass is dull because cows aren't sad"])
+    .starts_with("Winnie: But at mile 40 you said cows are sad.")
+  expect after(["cows are sad because grass is dull", "dunno", "cows are sad"])
+    .starts_with("Winnie: I know that one! That's because grass is dull.")
+}
+
+test "denying the claim that she asks about takes it back" {
+  expect after(["cows are sad", "they aren't sad"]).ends_with("is there a giant lobster?")
+  expect at_the_truck(["no", "it is lucky"]).contains("the part where that truck isn't lucky")
 }

@@ -38,13 +38,13 @@ pub fn Told.is_answer(self) -> Bool { @answer is not :objected(_) }
 
 fn Told.is_verdict(self) -> Bool { @answer is :agreed(_) | :objected(_) }
 
-// What the driver takes back: all of one line, or one claim wherever it was given as a reason.
+// What the driver takes back: all of one line, or one claim wherever it was made.
 pub type Retraction = line(mile: Int) | reason(Fact)
 
 pub fn Told.falls_to(self, retraction: Retraction) -> Bool {
   match retraction {
     :line(mile) => @mile == mile
-    :reason(taken) => @basis()?.key == taken.key
+    :reason(taken) => @basis()?.key == taken.key or (@is_verdict() and @about.key == taken.key)
   }
 }
 
@@ -136,6 +136,19 @@ fn is_same(a: Answer, b: Answer) -> Bool {
 
 // Returns every reason and objection that stands, oldest first.
 pub fn Memory.claims(self) -> List<Fact> { @standing().filter_map(told => told.claimed()) }
+
+// Returns an earlier claim that the line at this mile denies, and the mile that it was made at.
+pub fn Memory.contradicted_at(self, mile: Int) -> (Fact, Int)? {
+  news = @told.filter(told => told.mile == mile).filter_map(told => told.claimed())
+  for told in @standing() {
+    earlier = told.claimed() else continue
+    if told.mile != mile and news.any(claimed => claimed.contradicts(earlier)) {
+      return (earlier, told.mile)
+    }
+  }
+
+  none
+}
 
 // Returns how many answers she has about the same subject.
 pub fn Memory.explained(self, fact: Fact) -> Int {

@@ -2,7 +2,7 @@
 import ./circle { Circle }
 import ./fact { Fact, Listener }
 import ./guess { Guess }
-import ./memory { Shrug, Told }
+import ./memory { Retraction, Shrug, Told }
 import ./reply { Muddle }
 import ./ride { Ride }
 import ./words
@@ -77,6 +77,14 @@ pub fn on_answer(ride: Ride, told: Told) -> List<Text> {
   }
 }
 
+pub fn on_contradiction(earlier: Fact, mile: Int) -> Text {
+  says("But at mile {mile} you said {earlier.stated(:driver)}. Now I have to know BOTH.")
+}
+
+pub fn on_known(cause: Fact) -> Text {
+  says("I know that one! That's because {cause.stated(:driver)}.")
+}
+
 pub const on_unsure = "We should have stopped and asked."
 
 pub fn on_circle(circle: Circle) -> Text {
@@ -84,22 +92,29 @@ pub fn on_circle(circle: Circle) -> Text {
   says("Wait. {recited(circle, :driver)} {verdict}")
 }
 
+// Each step is in the words that it was told in.
 pub fn recited(circle: Circle, listener: Listener) -> Text {
-  claims = circle.steps.map(step => step.about.stated(listener))
-  links =
-    List.filled_by(claims.size, at => { "{claims[at]} because {claims[(at + 1) % claims.size]}" })
+  links = circle.steps.map(step => {
+    reason = step.reason() else panic("each step of a circle leads to the next")
+    "{step.about.stated(listener)} because {reason.stated(listener)}"
+  })
+
   words.capitalized("{links.join(", and ")}.")
 }
 
 pub const nothing_said = "Take WHAT back? You haven't told me anything."
 pub const never_said = "You never said that. I would remember."
 
-pub fn on_take_back(taken: Told) -> Text {
-  match taken.answer {
-    :because(reason) => says("Okay. I'm un-knowing that {reason.stated(:driver)}.")
-    :agreed(_) | :objected(_) => says("Okay. I'm un-knowing that {taken.about.stated(:driver)}.")
-    :shrug(_) => says("I KNEW there was a real reason.")
+// `first` is the oldest thing that the retraction removes.
+pub fn on_take_back(retraction: Retraction, first: Told) -> Text {
+  taken = match (retraction, first.answer) {
+    (:reason(named), _) => named
+    (_, :because(reason)) => reason
+    (_, :agreed(_) | :objected(_)) => first.about
+    (_, :shrug(_)) => return says("I KNEW there was a real reason.")
   }
+
+  says("Okay. I'm un-knowing the part where {taken.stated(:driver)}.")
 }
 
 table on_shrug(shrug: Shrug) -> Str {
