@@ -5,6 +5,7 @@ import ./memory { Retraction }
 import ./reply
 import ./ride { Ride }
 import ./voice { says }
+import ./words
 
 // Returns her question, or nothing if she has none.
 pub fn prompt(ride: Ride) -> List<Text> {
@@ -15,13 +16,19 @@ pub fn prompt(ride: Ride) -> List<Text> {
   }
 }
 
-// Plays one line, and returns her reaction. Returns none if the driver has quit.
+// Plays one line, and returns her reaction and her next question. Returns none if the driver quits.
 pub fn play(edit ride: Ride, line: Str) -> List<Text>? {
   mile = ride.miles_left
-  match reply.hear(line, try ride.question) {
-    :quit => none
-    :help => voice.help
-    :muddle(muddle) => [says(voice.on_muddle(muddle))]
+  lines: List<Text> = match reply.hear(line, try ride.question) {
+    :quit => return none
+    :help => return voice.help + repeated(ride)
+    :muddle(muddle) => return rebuffed(ride, voice.on_muddle(muddle))
+    :take_back(claimed) => return take_back(edit ride, :reason(claimed))
+    :take_back_last => return take_back_last(edit ride)
+    :take_back_that => {
+      quoted = ride.just_quoted() else return take_back_last(edit ride)
+      return take_back(edit ride, :reason(quoted))
+    }
     :silence => {
       ride.drive_on()
       [voice.silence]
@@ -38,14 +45,21 @@ pub fn play(edit ride: Ride, line: Str) -> List<Text>? {
       ride.judge(verdict)
       reaction(ride, mile)
     }
-    :take_back(claimed) => take_back(edit ride, :reason(claimed))
-    :take_back_that => match just_quoted(ride) {
-      some(quoted) => take_back(edit ride, :reason(quoted))
-      none => take_back_last(edit ride)
-    }
-    :take_back_last => take_back_last(edit ride)
+  }
+
+  lines + prompt(ride)
+}
+
+// After a line that changed nothing, she repeats just the question.
+fn repeated(ride: Ride) -> List<Text> {
+  match ride.question {
+    some(:why(asked)) => [says("Why {asked.asked()}?")]
+    some(:whether(guess)) => [says("{words.capitalized(guess.if_yes.asked())}?")]
+    none => []
   }
 }
+
+fn rebuffed(ride: Ride, remark: Str) -> List<Text> { [says(remark)] + repeated(ride) }
 
 // Returns what she makes of the line that was said at this mile.
 fn reaction(ride: Ride, mile: Int) -> List<Text> {
@@ -69,21 +83,14 @@ fn earlier_cause(ride: Ride, claimed: Fact, mile: Int) -> Fact? {
     ?.reason()
 }
 
-// Returns the claim that she has just thrown back at the driver, if there is one.
-fn just_quoted(ride: Ride) -> Fact? {
-  if ride.question is some(:whether(guess)) { return guess.basis }
-  objection = try ride.memory.told.last_where(told => told.answer is :objected(_))
-  if ride.was_just_said(objection) { objection.basis() } else { none }
-}
-
 fn take_back_last(edit ride: Ride) -> List<Text> {
-  last = copy ride.memory.standing().last() else return [says(voice.nothing_said)]
+  last = copy ride.memory.standing().last() else return rebuffed(ride, voice.nothing_said)
   take_back(edit ride, :line(last.mile))
 }
 
 fn take_back(edit ride: Ride, retraction: Retraction) -> List<Text> {
   taken = copy ride.memory.told.first_where(told => told.falls_to(retraction))
-    else return [says(voice.never_said)]
+    else return rebuffed(ride, voice.never_said)
   ride.take_back(retraction)
-  [voice.on_take_back(retraction, taken)]
+  [voice.on_take_back(retraction, taken)] + prompt(ride)
 }

@@ -1,7 +1,7 @@
 // Plays the lines, and returns all that's printed after the last of them.
 fn after(lines: [Str]) -> Text {
-  var ride = Ride.new(), printed = List<Text>()
-  for line in lines { printed = (play(edit ride, line) else []) + prompt(ride) }
+  var ride = Ride.new(), printed = prompt(ride)
+  for line in lines { printed = play(edit ride, line) else [] }
   printed.join("\n")
 }
 
@@ -22,8 +22,9 @@ test "with nothing left to ask, she thinks of something" {
 
 test "silence takes two miles, and a muddle takes none" {
   expect after([""]).ends_with("38 MILES --\nWinnie: Why is there a giant lobster?")
-  expect after([each("help", "why not a crab?")])
-    .ends_with("40 MILES --\nWinnie: Why is there a giant lobster?")
+  expect after(["why not a crab?"])
+    == "Winnie: I asked first.\nWinnie: Why is there a giant lobster?"
+  expect after([each("help", "why not a crab?"), ""]).contains("38 MILES")
 }
 
 test "near the end she asks about the universe" {
@@ -72,7 +73,8 @@ test "she tries a rule on a passing truck" {
     "34 MILES --\n(A red truck roars past.)\n"
       + "Winnie: TRUCK! You said red things are lucky. And that truck is red. So is that truck lucky?"
   )
-  expect at_the_truck(["trucks are loud"]).starts_with("Winnie: Is that a yes or a no?")
+  expect at_the_truck(["trucks are loud"])
+    == "Winnie: Is that a yes or a no?\nWinnie: Is that truck lucky?"
 }
 
 test "a yes explains itself, and a no needs explaining" {
@@ -102,4 +104,10 @@ test "she notices a contradiction, and a reason that she can already explain" {
 test "denying the claim that she asks about takes it back" {
   expect after(["cows are sad", "they aren't sad"]).ends_with("is there a giant lobster?")
   expect at_the_truck(["no", "it is lucky"]).contains("the part where that truck isn't lucky")
+}
+
+test "turning down a stretch contradicts nothing" {
+  road = ["lobsters are lucky", "I don't know", "", "no"]
+  expect not after(road).contains("SAID")
+  expect after(road + ["take that back"]).contains("the part where that cow isn't lucky")
 }

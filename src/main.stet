@@ -31,8 +31,8 @@ fn wrapped(line: Str) -> List<Text> {
 
 fn drive(edit ride: Ride) {
   var input = io.stdin()
+  print(game.prompt(ride))
   while ride.question is not none {
-    print(game.prompt(ride))
     line = input.read_line() else return
     print(game.play(edit ride, line.utf8_lossy()) else return)
   }

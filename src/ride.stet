@@ -36,7 +36,18 @@ pub fn Ride.new() -> Ride {
   Ride { memory: Memory.new(), question: :why(wonders.lobster) }
 }
 
-pub fn Ride.was_just_said(self, told: Told) -> Bool { told.mile == @miles_left + miles_per_turn }
+// Returns the claim that the driver's last line went against. To turn down a mere stretch is no
+// contradiction.
+pub fn Ride.just_defied(self) -> Fact? {
+  objection = try @memory.told.last_where(told => told.answer is :objected(_))
+  is_fresh = objection.mile == @miles_left + miles_per_turn
+  if is_fresh and @guesses.last()?.leap is not some(:stretch) { objection.basis() } else { none }
+}
+
+// Returns the claim that she has just thrown back at the driver, if there is one.
+pub fn Ride.just_quoted(self) -> Fact? {
+  if @question is some(:whether(guess)) { guess.basis } else { @just_defied() }
+}
 
 pub fn Ride.answer(edit self, explanation: Explanation) {
   require @question is some(:why(_))

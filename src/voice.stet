@@ -71,10 +71,13 @@ pub fn on_answer(ride: Ride, told: Told) -> List<Text> {
     :because(_) => []
     :shrug(shrug) => [says(on_shrug(shrug))]
     :agreed(_) => [says(vary(ride, ["I KNEW it.", "I'm telling Grandma.", "I'm good at this."]))]
-    :objected(basis) => [
-      says("But you SAID {basis.stated(:driver)}. You can take it back, you know."),
-    ]
+    :objected(_) => [says(on_objection(ride))]
   }
+}
+
+fn on_objection(ride: Ride) -> Text {
+  defied = ride.just_defied() else return vary(ride, ["That's not FAIR.", "Hm.", "Oh. That's sad."])
+  "But you SAID {defied.stated(:driver)}. You can take it back, you know."
 }
 
 pub fn on_contradiction(earlier: Fact, mile: Int) -> Text {
