@@ -4,7 +4,7 @@ import ./memory { Memory, Shrug, Told }
 import ./ride { Ride }
 import ./speech
 import ./voice { says }
-import ./words { capitalized }
+import ./wonders
 
 pub fn scene(ride: Ride) -> List<Text> {
   ["", last_miles(ride), "", "-- THE LOBSTER --", at_the_lobster, ""] + address(ride.memory)
@@ -19,7 +19,7 @@ fn last_miles(ride: Ride) -> Text {
     return "(You turn up the radio for {ride.miles_left} miles.)"
   }
 
-  "(Winnie opens her mouth, and finds that she's out of whys. She sleeps for {ride.miles_left} miles.)"
+  "(Winnie finds that she's out of whys. She sleeps for {ride.miles_left} miles.)"
 }
 
 fn address(memory: Memory) -> List<Text> {
@@ -39,25 +39,30 @@ fn address(memory: Memory) -> List<Text> {
     + closing(memory)
 }
 
-// `before` is the step that she has just told, and `at` counts the steps so far.
+// `before` is the step that she has just told, and `at` counts the steps so far. She doesn't repeat
+// a claim that the step before has just ended on.
 fn sentence(step: Told, before: Told?, at: Int) -> Text {
   effect = step.about.stated(:grandma)
+  follows_on = step.basis() is some(basis) and before?.about.key == basis.key
+  opening = if at == 0 { "In the beginning," } else { ["Also,", "Now,", "Meanwhile,"][at % 3] }
   match step.answer {
-    :shrug(shrug) => capitalized(shrugged(shrug, effect))
-    :agreed(basis) => "And {basis.stated(:grandma)}, so {effect}. I checked."
-    :objected(basis) => "And {basis.stated(:grandma)}, but {effect}. I checked."
+    :shrug(shrug) => "{opening} {shrugged(shrug, effect)}"
+    :agreed(_) if follows_on => "So {effect}, too. I asked."
+    :agreed(basis) => "{opening} {basis.stated(:grandma)}, so {effect}. I asked."
+    :objected(_) if follows_on => "But {effect}. I asked."
+    :objected(basis) => "{opening} {basis.stated(:grandma)}, but {effect}. I asked."
     :because(reason) => {
       cause = reason.stated(:grandma)
-      if before is some(last) and last.is_answer() and last.about.key == step.about.key {
-        return "That's ALSO because {cause}."
+      if before is some(last) and last.about.key == step.about.key {
+        if last.is_answer() { "That's ALSO because {cause}." } else { "That's because {cause}." }
+      } else if step.about.key == wonders.lobster.key {
+        lead = if follows_on { "And" } else { "{opening} {cause}, and" }
+        "{lead} THAT, Grandma, is why {effect}."
+      } else if follows_on {
+        "{["So", "And so", "Which is why"][at % 3]} {effect}."
+      } else {
+        "{opening} {cause}, so {effect}."
       }
-
-      if before?.about.key == reason.key {
-        return "{["So", "And so", "And THAT'S why"][at % 3]} {effect}."
-      }
-
-      opening = if at == 0 { "In the beginning," } else { ["Also,", "Now,", "Meanwhile,"][at % 3] }
-      "{opening} {cause}, so {effect}."
     }
   }
 }
@@ -87,8 +92,9 @@ fn closing(memory: Memory) -> List<Text> {
   ]
 
   [
-    "Grandma: My goodness. But there's one thing I don't see: why {loose_end.stated(:grandma)}.",
-    says("That's for the ride home."),
+    "Grandma: My goodness. I had no idea.",
+    "(Winnie climbs down, and takes your hand, and thinks.)",
+    says("But why {loose_end.asked()}?"),
     "(It is forty miles home.)",
   ]
 }

@@ -12,17 +12,18 @@ test "she builds up to the lobster, and says where she heard each step" {
 
     [mile 36] In the beginning, my grown-up hid big things, so big things are rare.
     [mile 38] And so people like big things.
-    [mile 40] And THAT'S why there is a giant lobster.
+    [mile 40] And THAT, Grandma, is why there is a giant lobster.
 
-    Grandma: My goodness. But there's one thing I don't see: why my grown-up hid big things.
-    Winnie: That's for the ride home.
+    Grandma: My goodness. I had no idea.
+    (Winnie climbs down, and takes your hand, and thinks.)
+    Winnie: But why did you hide big things?
     (It is forty miles home.)
     """
 }
 
 test "she passes on a second reason, and a shrug" {
   told = speech_after(["towns need money and metal is cheap", "I said so", "dunno"])
-  expect told.contains("] Metal is cheap, because my grown-up said so.")
+  expect told.contains(" metal is cheap, because my grown-up said so.")
   expect told.contains("] That's ALSO because metal is cheap.")
   expect told.contains("And that's everything.")
 }
@@ -45,7 +46,6 @@ test "she doesn't repeat what was taken back, or what hung from it" {
 
 test "she reports what she found out on the road" {
   road = ["red things are lucky", "I don't know", ""]
-  expect speech_after(road + ["yes"])
-    .contains("[mile 34] And red things are lucky, so that truck is lucky.")
-  expect speech_after(road + ["no"]).contains("red things are lucky, but that truck isn't lucky.")
+  expect speech_after(road + ["yes"]).contains("[mile 34] So that truck is lucky, too.")
+  expect speech_after(road + ["no"]).contains("[mile 34] But that truck isn't lucky.")
 }

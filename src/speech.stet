@@ -26,13 +26,13 @@ fn places_in_speech(told: [Told]) -> Map<Text, Int> {
   places
 }
 
-// Gives a claim the next place after those of its causes.
+// Gives a claim the next place after those of the claims that it rests on.
 fn place(about: Fact, told: [Told], edit begun: Set<Text>, edit places: Map<Text, Int>) {
   if begun.has(about.key) { return }
   begun.add(about.key)
   for step in told {
-    if step.about.key == about.key and step.reason() is some(reason) {
-      place(reason, told, edit begun, edit places)
+    if step.about.key == about.key and step.basis() is some(basis) {
+      place(basis, told, edit begun, edit places)
     }
   }
 

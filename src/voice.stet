@@ -10,8 +10,9 @@ import ./words
 pub const opening: List<Text> = [
   "WHY IS THERE A LOBSTER",
   "",
-  "Grandma is waiting at the giant lobster, forty miles up the coast. You are driving. Winnie is "
-    + "five, and is in the back seat, and has just seen the billboard.",
+  "Grandma is waiting at the giant lobster, forty miles up the coast.",
+  "You are driving. Winnie is five, and has just seen the billboard.",
+  "",
   "(Answer in short sentences. Type \"help\" for more.)",
 ]
 

@@ -9,7 +9,7 @@ expect_text() {
 echo 'Because people like big things.' | "$PROGRAM" > out
 expect_text 'Why is there a giant lobster?'
 expect_text 'do people like big things?'
-expect_text 'people like big things, so there is a giant'
+expect_text 'In the beginning, people like big things, and THAT, Grandma'
 
 "$PROGRAM" --help > out
 expect_text usage
