@@ -18,7 +18,8 @@ pub const openings = phrases("""
   , / . / well / wait / sorry / um / uh / oh / hmm / ok / okay / honey / sweetie / sweetheart / kiddo / winnie /
   Winnie / maybe / probably / actually / basically / i think / i guess / i suppose / you see , /
   good question / it is because / that is because / just because / because / cause / since / but /
-  i do not know , / i do not know but / yes , / no ,
+  i do not know , / i do not know but / yes , / no , / that is a good question /
+  a long time ago / long ago / once upon a time / one day / obviously / apparently
   """)
 
 const closings = phrases("""
@@ -40,7 +41,13 @@ pub fn without_padding(heard: [Text]) -> [Text] {
 pub fn shrug_in(heard: [Text]) -> Shrug? {
   core = plain(without_padding(heard))
   if not core.is_empty() { return shrug_for(core) }
-  if heard.has("know") { :unknown } else if heard.has("because") { :just_because } else { none }
+  if heard.has("know") or heard.has("question") {
+    :unknown
+  } else if heard.has("because") {
+    :just_because
+  } else {
+    none
+  }
 }
 
 table shrug_for(core: Str) -> Shrug? {
@@ -50,6 +57,7 @@ table shrug_for(core: Str) -> Shrug? {
   "it just is" or "it just does" or "they just are" or "they just do" or "no reason" => :just_because
   "there just is" or "it is" or "it does" or "they are" or "they do" or "why not" => :just_because
   "that is just how it is" or "that is how it is" or "that is the way it is" => :just_because
+  "do not ask me" or "i forget" or "i forgot" or "i can not remember" => :unknown
   "i said so" or "i say so" => :said_so
   "ask Grandma" or "ask your Grandma" or "go ask Grandma" => :ask_grandma
   "i will tell you when you are older" or "you will understand when you are older" => :when_older

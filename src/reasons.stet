@@ -83,9 +83,7 @@ fn split_at(heard: [Text], is_joint: fn(Int) -> Bool) -> List<List<Text>> {
   parts
 }
 
-fn is_joint(word: Str) -> Bool {
-  words.is_mark(word) or word is "and" | "but" | "also" | "then"
-}
+fn is_joint(word: Str) -> Bool { words.is_mark(word) or word is "and" | "but" | "also" }
 
 // Splits "it is big and people like it", but not "it is big and red". No sentence is empty.
 fn sentences(heard: [Text]) -> List<List<Text>> {
@@ -118,6 +116,7 @@ fn new_sentence(before: [Text], piece: [Text]) -> List<Text>? {
 fn to_fact(sentence: [Text], context: Fact) -> Fact {
   match sentence {
     ["in", "order", "to", _, ..] => wish(sentence[2..], context)
+    ["then", _, ..] => to_fact(sentence[1..], context)
     ["to", _, ..] => wish(sentence, context)
     ["of", _, ..] => fact.of_words(sentence[1..])
     ["if" | "when", "something" | "anything" | "things", "is" | "are", quality, ..] =>

@@ -54,3 +54,8 @@ test "an if is a general rule" {
   expect links("cows moo", "when things are loud people feed them")
     == ["cows moo < people feed loud things"]
 }
+
+test "then joins sentences, and can also end one" {
+  expect links("cows moo", "hay was cheap back then, and then cows got greedy")
+    == ["cows moo < hay was cheap back then", "cows moo < cows got greedy"]
+}

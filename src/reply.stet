@@ -10,7 +10,7 @@ import ./words
 pub const max_words = 50
 
 // Why she can't use a line.
-pub type Muddle = too_long | asked_back | no_reason | no_verdict
+pub type Muddle = too_long | asked_back | no_reason | no_verdict | there_yet | hush
 
 pub type Reply =
   | silence
@@ -32,6 +32,9 @@ pub fn hear(line: Str, question: Question) -> Reply {
   match plain(core) {
     "help" => return :help
     "quit" | "exit" => return :quit
+    "are we there yet" => return :muddle(:there_yet)
+    "stop asking" | "stop asking why" | "stop" | "be quiet" | "hush" | "shh" =>
+      return :muddle(:hush)
     else => {}
   }
 

@@ -12,6 +12,7 @@ test "what's said around an answer is dropped" {
     "grass is dull",
     "Well, honey, it's because grass is dull, I guess.",
     "I don't know, maybe grass is dull?",
+    "Good question. Apparently grass is dull",
     "just because grass is dull",
   )
   expect reason_in(line) == "grass is dull"
@@ -21,6 +22,7 @@ test "giving up is an answer" {
   shrugs: List<(Text, Shrug)> = [
     ("I dunno", :unknown),
     ("I don't know, sweetie.", :unknown),
+    ("That's a good question!", :unknown),
     ("Because.", :just_because),
     ("Because they just do", :just_because),
     ("Because I said so!", :said_so),
@@ -35,6 +37,7 @@ test "giving up is an answer" {
 test "some lines are no answer" {
   expect heard("  ") == :silence and heard("Help!") == :help and heard("quit") == :quit
   expect heard(each("Why do you think?", "are you hungry?")) == :muddle(:asked_back)
+  expect heard("Are we there yet?") == :muddle(:there_yet) and heard("shh") == :muddle(:hush)
   expect heard(each("yes", "um...", "?!", "and")) == :muddle(:no_reason)
 }
 

@@ -134,4 +134,6 @@ pub table on_muddle(muddle: Muddle) -> Str {
   :asked_back => "I asked first."
   :no_reason  => "That's not a because."
   :no_verdict => "Is that a yes or a no?"
+  :there_yet  => "That's MY line."
+  :hush       => "I will. Right after this one."
 }

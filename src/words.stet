@@ -28,7 +28,7 @@ pub const adjectives = set("""
   """)
 
 const names = set("grandma grandpa mom mommy mum dad daddy god santa maine canada america")
-const irregular_plurals = set("people children men women fish sheep geese mice feet teeth cattle")
+const irregular_plurals = set("people children fish sheep geese mice feet teeth cattle")
 const singulars_in_s = set("is was has does its his always sometimes news gas physics yes as")
 
 // Words after which "'s" means "is", and doesn't mark an owner.
@@ -91,7 +91,24 @@ pub fn split(line: Str) -> List<Text> {
   }
 
   if words.last() is some(last) and is_mark(last) { _ = words.pop() }
-  words
+  settle_apostrophes(words)
+}
+
+// It takes the next word to show that "it's been" has a "has", and "the town's a mess" an "is".
+fn settle_apostrophes(heard: [Text]) -> List<Text> {
+  var settled = List<Text>()
+  for at, word in heard {
+    next = heard.get(at + 1) else ""
+    is_perfect = next is "been" | "got"
+    if word.strip_suffix("'s") is some(noun)
+        and (is_perfect or next is "a" | "an" | "the" | "not") {
+      settled.append([noun, if is_perfect { "has" } else { "is" }])
+    } else {
+      settled.push(if word == "is" and is_perfect { "has" } else { word })
+    }
+  }
+
+  settled
 }
 
 fn is_edge(c: Char) -> Bool { unicode.is_punctuation_or_symbol(c) and c is not '$' | '%' }
@@ -126,7 +143,7 @@ pub fn capitalized(text: Str) -> Text {
 pub fn is_name(word: Str) -> Bool { word != unicode.lower(word) }
 
 pub fn is_plural(noun: Str) -> Bool {
-  if irregular_plurals.has(noun) { return true }
+  if irregular_plurals.has(noun) or noun.ends_with("men") { return true }
   noun.ends_with("s")
     and not ["ss", "us", "'s"].any(ending => noun.ends_with(ending))
     and not singulars_in_s.has(noun)

@@ -7,6 +7,7 @@ test "words are in lower case, apart from names" {
 
 test "contractions are spelled out, and owners are left alone" {
   expect spaced("It’s big and they can't stop") == "it is big and they can not stop"
+  expect spaced("it's been said the town's a mess") == "it has been said the town is a mess"
   expect spaced("the town's mayor doesn't care") == "the town's mayor does not care"
 }
 
@@ -22,5 +23,5 @@ test "no word is empty or could control the terminal" (line: Text) {
 test "plurals" {
   expect list("cows berries boxes buses grass people Paris").map(noun => singular(noun))
     == list("cow berry box bus grass people Paris")
-  expect is_plural("people") and not is_plural("octopus")
+  expect is_plural("people") and is_plural("fishermen") and not is_plural("octopus")
 }
