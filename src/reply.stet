@@ -1,4 +1,5 @@
 // Works out what the driver meant by a line.
+import unicode
 import ./chatter { phrases, plain, shrug_in, starting, without_padding }
 import ./fact { Fact }
 import ./reasons { Explanation }
@@ -7,7 +8,7 @@ import ./verdict { Verdict }
 import ./words
 
 // The spec asks for short sentences.
-pub const max_words = 50
+const max_words = 50
 
 // Why she can't use a line.
 pub type Muddle = too_long | asked_back | no_reason | no_verdict | there_yet | hush
@@ -26,7 +27,7 @@ pub type Reply =
 
 pub fn hear(line: Str, question: Question) -> Reply {
   if line.is_blank() { return :silence }
-  if line.words().count() > max_words { return :muddle(:too_long) }
+  if unicode.words(line).size > max_words { return :muddle(:too_long) }
   heard = words.split(line)
   core = without_padding(heard)
   match plain(core) {

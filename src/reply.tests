@@ -43,7 +43,7 @@ test "some lines are no answer" {
 
 test "a sentence has to be short" {
   expect heard("moo ".repeat(50)) is :answer(_)
-  expect heard("moo ".repeat(51)) == :muddle(:too_long)
+  expect heard(each("moo ", "moo\u{2003}").repeat(51)) == :muddle(:too_long)
 }
 
 test "a retraction has to be the whole sentence, unless it names a claim" {

@@ -11,5 +11,29 @@ expect_text 'Why is there a giant lobster?'
 expect_text 'do people like big things?'
 expect_text 'In the beginning, people like big things, and THAT, Grandma'
 
+# The longest ride: twenty lines of fifty words, each a chain of twenty-five reasons.
+awk 'BEGIN {
+  for (line = 0; line < 20; line++) {
+    for (link = 0; link < 25; link++) printf "because w%d-%d ", line, link
+    print ""
+  }
+}' | "$PROGRAM" > out
+expect_text 'Two antennae rise over the trees.'
+[ "$(grep -c '^\[mile ' out)" = 500 ]
+
+# A million words are refused, and one word of a megabyte is repeated.
+yes lobster | head -n 1000000 | tr '\n' ' ' | "$PROGRAM" > out
+expect_text "That's too many words."
+head -c 1000000 /dev/zero | tr '\0' a | "$PROGRAM" > out
+expect_text 'THAT, Grandma'
+
+# Bytes that aren't text never reach the terminal.
+printf 'people like \377 \033[2J things\n' | "$PROGRAM" > out
+expect_text 'THAT, Grandma'
+if LC_ALL=C grep -q "$(printf '[\377\033]')" out; then echo 'raw bytes were printed'; exit 1; fi
+
+"$PROGRAM" < /dev/null > out
+expect_text 'nobody told me ANYTHING'
+
 "$PROGRAM" --help > out
 expect_text usage
