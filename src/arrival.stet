@@ -23,7 +23,7 @@ fn last_miles(ride: Ride) -> Text {
 }
 
 fn address(memory: Memory) -> List<Text> {
-  steps = speech.steps(memory.standing())
+  steps = speech.steps(memory)
   if steps.is_empty() {
     return [says("Grandma, nobody told me ANYTHING."), "(Grandma gives you a look.)"]
   }

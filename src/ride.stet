@@ -22,6 +22,12 @@ spec fn is_open(question: Question, memory: Memory) -> Bool {
   }
 }
 
+spec fn is_least_explained(asked: Fact, memory: Memory) -> Bool {
+  every other in memory.claims() {
+    memory.is_answered(other) or memory.explained(asked) <= memory.explained(other)
+  }
+}
+
 pub type Ride {
   pub readonly miles_left: Int = trip_miles,
   pub readonly memory: Memory,
@@ -31,6 +37,11 @@ pub type Ride {
 }
   // She never asks about something that has an answer.
   claim if @question is some(question) { is_open(question, @memory) }
+
+  claim if @question is some(:why(asked)) { is_least_explained(asked, @memory) }
+
+  // The questions stop at the lobster.
+  claim if @miles_left <= 0 { @question is none }
 
 pub fn Ride.new() -> Ride {
   Ride { memory: Memory.new(), question: :why(wonders.lobster) }
@@ -105,7 +116,6 @@ pub fn Ride.take_back(edit self, retraction: Retraction) {
 pub fn Ride.drive_on(edit self) {
   claim @memory == old @memory
   claim @miles_left == old @miles_left - miles_per_turn
-  claim if @miles_left <= 0 { @question is none }
 
   @miles_left -= miles_per_turn
   if @miles_left <= 0 {
@@ -121,7 +131,14 @@ pub fn Ride.drive_on(edit self) {
 }
 
 fn next_why(memory: Memory, miles_left: Int) -> Fact? {
-  claim if result is some(chosen) { not memory.is_answered(chosen) }
+  claim if result is some(chosen) {
+    not memory.is_answered(chosen) and is_least_explained(chosen, memory)
+  }
+
+  // She doesn't run out of questions while a claim is unexplained.
+  claim if result is none {
+    every each in memory.claims() { memory.is_answered(each) }
+  }
 
   var claims = [wonders.lobster] + memory.claims()
   if miles_left <= universe_mile { claims.push(wonders.universe) }

@@ -1,11 +1,18 @@
 // Puts what she's been told in the order that she tells it to Grandma.
 import ./fact { Fact }
-import ./memory { Told }
+import ./memory { Memory, Told }
 import ./wonders
 
 // Causes come before their effects, from the universe down to the lobster.
-pub fn steps(told: [Told]) -> List<Told> {
-  // She makes nothing up, and leaves nothing out.
+pub fn steps(memory: Memory) -> List<Told> {
+  // She makes nothing up, and leaves out nothing that stands.
+  claim every step in result { memory.told.has(step) }
+  claim is_permutation(result, memory.standing())
+
+  in_order(memory.standing())
+}
+
+fn in_order(told: [Told]) -> List<Told> {
   claim is_permutation(result, told)
 
   places = places_in_speech(told)

@@ -1,6 +1,6 @@
 import ./helpers { remembering }
 
-fn miles(lines: [Str]) -> List<Int> { steps(remembering(lines).told).map(step => step.mile) }
+fn miles(lines: [Str]) -> List<Int> { in_order(remembering(lines).told).map(step => step.mile) }
 
 test "causes come first, the universe opens and the lobster closes" {
   lines = [
