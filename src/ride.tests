@@ -88,6 +88,11 @@ test "a ride agrees with a plain model of what was said" (moves: List<Move>) {
 
   // The speech has one step for each answer that stands, and names the mile that it was given at.
   cited = arrival.scene(ride).filter_map(line => line.strip_prefix("[mile ")?.cut(']').0.to_int())
+  has_loop = standing(model).any(said => {
+    said.reason is some(reason) and reached(model, ["{reason.asked}"]).has(said.question)
+  })
+
+  expect arrival.scene(ride).any(line => line.contains("circle")) == has_loop
   expect cited.sorted() == standing(model).map(said => said.mile).sorted()
 }
 
