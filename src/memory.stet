@@ -61,6 +61,7 @@ pub fn Memory.learn(edit self, take told: Told) {
 // Learns what one line said: its first link, and then any further ones that are news.
 pub fn Memory.learn_line(edit self, mile: Int, first: Link, further: [Link]) {
   claim @told.has(Told { mile, about: first.about, answer: first.answer })
+  claim every link in further { @knows(link) }
   claim every told in old @told { @told.has(told) }
 
   // She learns nothing that wasn't said.
@@ -78,7 +79,7 @@ pub fn Memory.learn_line(edit self, mile: Int, first: Link, further: [Link]) {
   }
 }
 
-spec fn is_link(told: Told, link: Link) -> Bool {
+pub spec fn is_link(told: Told, link: Link) -> Bool {
   told.about == link.about and told.answer == link.answer
 }
 

@@ -1,7 +1,7 @@
 // The forty miles, one question at a time.
 import ./fact { Fact }
 import ./guess { Guess, best }
-import ./memory { Answer, Link, Memory, Retraction, Told }
+import ./memory { Answer, Link, Memory, Retraction, Told, is_link }
 import ./reasons { Explanation }
 import ./roadside { Sight }
 import ./verdict { Verdict }
@@ -67,6 +67,17 @@ pub fn Ride.answer(edit self, explanation: Explanation) {
   claim if old @question is some(:why(asked)) { @memory.is_answered(asked) }
   claim every told in old @memory.told { @memory.told.has(told) }
 
+  // She learns all that the line said, and nothing else.
+  claim every link in explanation.further { @memory.knows(link) }
+  claim if old @question is some(:why(asked)) {
+    first = Link { about: asked, answer: explanation.answer }
+    @memory.knows(first) and every told in @memory.told {
+      (old @memory.told).has(told)
+        or is_link(told, first)
+        or any link in explanation.further { is_link(told, link) }
+    }
+  }
+
   some(:why(asked)) = @question.take() else panic("it's required")
   @memory.learn_line(
     @miles_left,
@@ -85,6 +96,16 @@ pub fn Ride.judge(edit self, verdict: Verdict) {
   }
 
   claim every told in old @memory.told { @memory.told.has(told) }
+
+  // She learns the reasons that came with it, and nothing else.
+  claim every link in verdict.further { @memory.knows(link) }
+  claim if old @question is some(:whether(guess)) {
+    every told in @memory.told {
+      (old @memory.told).has(told)
+        or (told.about == guess.verdict(verdict.is_yes) and told.basis() == guess.basis)
+        or any link in verdict.further { is_link(told, link) }
+    }
+  }
 
   some(:whether(guess)) = @question.take() else panic("it's required")
   answer: Answer = if verdict.is_yes == guess.expects_yes() {
