@@ -14,3 +14,20 @@
 4. She remembers every because until I take it back.
 5. When she asks why, it's about the least explained claim.
 6. Nothing that I type crashes the car, and the ride always ends with her speech.
+
+## Other rules
+- An answer or an empty line takes two miles. Help, taking back and a line that she can't use take
+  none. The end of the input is the same as `quit`, and input that can't be read exits with 2.
+- Nothing is random or saved: the same answers make the same ride.
+- Two wordings are the same claim if they differ only in case, small words such as "the" and
+  "really", or a few synonyms such as "huge" and "big". Number, tense and "not" all count.
+- In "A and B because C", C explains only B.
+- To answer a why by denying its claim takes that claim back. Her own questions can't be taken back.
+- When a claim is taken back, the answers that only explained it leave her questions and her
+  speech. They return if the claim is made again, so she doesn't ask twice.
+- If you contradict an earlier claim, she says so, and keeps both.
+- She makes up to four guesses, at least eight miles apart, from mile 34 until mile 8. The cow and
+  the truck come first. She tries each claim once, and prefers one that really covers the thing.
+- Agreeing with a guess explains it. Disagreeing makes a new claim for her to ask about.
+- From mile 6, why there's a universe is one of her open questions. With no open claim she turns to
+  her own questions, and when those run out she sleeps until the lobster.
