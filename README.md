@@ -51,5 +51,5 @@ These are about the claims as she understood them.
 - Her English: parsing, pronouns, when two wordings are the same claim, and all that she prints.
 - That she finds every circle, which answers a retraction matches, and which still stand after it.
   Whole rides are compared with a plain model for these.
-- Her guesses, and the order of her speech.
+- How she scores a claim as explained, her guesses, and the order of her speech.
 - That no input crashes the program or sends control characters to the terminal.
