@@ -20,3 +20,111 @@ test "long lines are wrapped" with scenarios {
     expect ride.stdout.count("very") >= 40 and ride.stdout.lines().all(row => row.size <= 78)
   })
 }
+
+const departure = """
+  WHY IS THERE A LOBSTER
+
+  Grandma is waiting at the giant lobster, forty miles up the coast.
+  You are driving. Winnie is five, and has just seen the billboard.
+
+  (Answer in short sentences. Type "help" for more.)
+
+  -- LOBSTER 40 MILES --
+  Winnie: Why is there a giant lobster?
+  """
+
+const destination = """
+  -- THE LOBSTER --
+  (It is thirty-five feet long and very red. Grandma is waiting under the left
+    claw. Winnie climbs onto a picnic table.)
+  """
+
+// Compares all that a ride prints. `road` is what follows her first question.
+fn expect_ride(input: Str, road: Str, speech: Str) {
+  with_game(() => {
+    ride = run_command("", input: input)
+    expect ride.stdout == "{departure}\n{road}\n\n{destination}\n\n{speech}\n"
+    expect ride.exit_code == 0
+  })
+}
+
+test "a short denial takes the claim back" with scenarios {
+  road = """
+
+    -- LOBSTER 38 MILES --
+    Winnie: Huh. Why is the town poor?
+    Winnie: Okay. I'm un-knowing the part where the town is poor.
+
+    -- LOBSTER 38 MILES --
+    Winnie: Why is there a giant lobster?
+
+    (You turn up the radio for 38 miles.)
+    """
+  speech = """
+    Winnie: Grandma, nobody told me ANYTHING.
+    (Grandma gives you a look.)
+    """
+  expect_ride("the town is poor\nit isn't\n", road, speech)
+}
+
+test "a short denial can follow a no" with scenarios {
+  road = """
+
+    -- LOBSTER 38 MILES --
+    Winnie: Huh. Why do people like big things?
+    Winnie: Okay. I'm un-knowing the part where people like big things.
+
+    -- LOBSTER 38 MILES --
+    Winnie: Why is there a giant lobster?
+
+    -- LOBSTER 36 MILES --
+    Winnie: Okay, but WHY is the town poor?
+
+    (You turn up the radio for 36 miles.)
+    """
+  speech = """
+    Winnie: Sit down, Grandma. I'm going to explain the whole universe.
+
+    [mile 38] In the beginning, the town is poor, and THAT, Grandma, is why
+      there is a giant lobster.
+
+    Grandma: My goodness. I had no idea.
+    (Winnie climbs down, and takes your hand, and thinks.)
+    Winnie: But why is the town poor?
+    (It is forty miles home.)
+    """
+  expect_ride("people like big things\nNo they don't\nthe town is poor\n", road, speech)
+}
+
+test "a short answer can deny a denial, or agree with it" with scenarios {
+  road = """
+
+    -- LOBSTER 38 MILES --
+    Winnie: Huh. Why can't cows fly?
+    Winnie: Okay. I'm un-knowing the part where cows can't fly.
+
+    -- LOBSTER 38 MILES --
+    Winnie: Why is there a giant lobster?
+
+    -- LOBSTER 36 MILES --
+    Winnie: Okay, but WHY can't cows swim?
+    Winnie: Just because. Okay. I'm going to use that at bedtime.
+
+    -- LOBSTER 34 MILES --
+    (A cow watches you go by.)
+    Winnie: COW! You said cows can't swim. And that cow is a cow. So can that
+      cow swim?
+
+    (You turn up the radio for 34 miles.)
+    """
+  speech = """
+    Winnie: Sit down, Grandma. I'm going to explain the whole universe.
+
+    [mile 36] In the beginning, cows can't swim, just because.
+    [mile 38] And THAT, Grandma, is why there is a giant lobster.
+
+    Winnie: And that's everything. The end.
+    Grandma: Seventy-one years, and nobody ever told me.
+    """
+  expect_ride("cows can't fly\nthey can\ncows can't swim\nthey can't\n", road, speech)
+}
