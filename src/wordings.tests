@@ -1,0 +1,99 @@
+// These build every wording of one kind from its parts, and judge by what she says on the road and
+// tells Grandma.
+import ./arrival
+import ./game
+import ./ride { Ride }
+
+// Returns all that's printed in a ride with these answers.
+fn transcript(lines: [Text]) -> Text {
+  var ride = Ride.new(), printed = game.prompt(ride)
+  for line in lines { printed.append(game.play(edit ride, line) else []) }
+  (printed + arrival.scene(ride)).join("\n")
+}
+
+table Claim | stated: Str | denied: Str | pronoun: Str | helper: Str | contracted: Str
+    | is_negative: Bool {
+  poor | "the town is poor"     | "the town isn't poor"   | "it"    | "is"   | "isn't"  | false
+  rich | "the town wasn't rich" | "the town was rich"     | "it"    | "was"  | "wasn't" | true
+  like | "people like pie"      | "people don't like pie" | "they"  | "do"   | "don't"  | false
+  fly  | "cows can't fly"       | "cows can fly"          | "they"  | "can"  | "can't"  | true
+  moo  | "cows never moo"       | "cows moo"              | "they"  | "do"   | "don't"  | true
+  paid | "a man paid"           | "a man didn't pay"      | "he"    | "did"  | "didn't" | false
+  left | "the mayor has gone"   | "the mayor hasn't gone" | "she"   | "has"  | "hasn't" | false
+  come | "we will come"         | "we won't come"         | "we"    | "will" | "won't"  | false
+  care | "I don't care"         | "I care"                | "I"     | "do"   | "don't"  | true
+  five | "you are five"         | "you aren't five"       | "you"   | "are"  | "aren't" | false
+  fair | "there is a fair"      | "there isn't a fair"    | "there" | "is"   | "isn't"  | false
+  life | "that is life"         | "that isn't life"       | "that"  | "is"   | "isn't"  | false
+}
+
+table Lead | text: Str {
+  bare     | ""
+  yes      | "yes "
+  no       | "No "
+  no_comma | "no, "
+  no_stop  | "No. "
+  padded   | "Well, because "
+}
+
+table Stress | text: Str {
+  plain      | ""
+  really     | " really"
+  just       | " just"
+  actually   | " actually"
+}
+
+table Tail | text: Str {
+  bare     | ""
+  loud     | "!"
+  fond     | ", sweetie"
+}
+
+type Polarity = affirmed | contracted | spelled_out
+
+data ShortAnswer {
+  lead: Lead,
+  stress: Stress,
+  is_stressed_late: Bool,
+  polarity: Polarity,
+  tail: Tail,
+}
+
+fn ShortAnswer.about(self, claimed: Claim) -> Text {
+  (early, late) = if @is_stressed_late { ("", @stress.text) } else { (@stress.text, "") }
+  verb = match @polarity {
+    :affirmed => "{claimed.helper}{late}"
+    :contracted => "{claimed.contracted}{late}"
+    :spelled_out => "{claimed.helper}{late} not"
+  }
+
+  "{@lead.text}{claimed.pronoun}{early} {verb}{@tail.text}"
+}
+
+fn ShortAnswer.agrees_with(self, claimed: Claim) -> Bool {
+  (@polarity is not :affirmed) == claimed.is_negative
+}
+
+test "a short answer is a full denial, or else just because" (short: ShortAnswer) {
+  for claimed in Claim.all {
+    meant = if short.agrees_with(claimed) { "just because" } else { claimed.denied }
+    expect transcript([claimed.stated, short.about(claimed)]) == transcript([claimed.stated, meant])
+  }
+}
+
+test "a short answer is no reason when the line goes on" (claimed: Claim, short: ShortAnswer) {
+  meant = if short.agrees_with(claimed) { "hay is dull" } else { claimed.denied }
+  bare = ShortAnswer { ..short, tail: :bare }.about(claimed)
+  for joint in [". ", ", ", " because "] {
+    expect transcript([claimed.stated, "{bare}{joint}hay is dull"])
+      == transcript([claimed.stated, meant])
+  }
+}
+
+test "a short answer is no reason after another one" (claimed: Claim, short: ShortAnswer) {
+  bare = ShortAnswer { ..short, lead: :bare }.about(claimed)
+  for joint in [". ", " and ", " because "] {
+    told = transcript([claimed.stated, "hay is dull{joint}{bare}"])
+    expect told.count("[mile 38]") - told.count("hay is dull, just because") == 1
+  }
+}
