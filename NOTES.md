@@ -1,11 +1,9 @@
 # Notes
 
 ## Open questions about the spec
-- **Is a circular answer an answer?** Here it is. She recites the loop, keeps it, and doesn't ask
-  that question again unless you take it back. "I don't know" and "just because" count too.
-- **What is "least explained"?** She may only ask about claims that have no answer, so among those
-  it's the one whose subject she has the fewest answers about. The newest wins a tie.
-- **How short is a short sentence?** Up to 50 words on a line. She refuses a longer line whole.
+- **What if a short answer has the wrong pronoun or helping verb?** Only its "not" counts, so "they
+  don't" denies "the town is poor". But "it just is" and the like stay "just because", unless they
+  echo the very verb that was denied.
 
 ## Rules that must always hold
 1. She calls my explanation a circle only when she can recite the loop, from things that I said.
@@ -14,8 +12,14 @@
 4. She remembers every because until I take it back.
 5. When she asks why, it's about the least explained claim.
 6. Nothing that I type crashes the car, and the ride always ends with her speech.
+7. A short answer to a why never turns up in her speech as a reason.
 
 ## Other rules
+- A circular answer is an answer. She recites the loop, keeps it, and doesn't ask that question
+  again unless you take it back. "I don't know" and "just because" count too.
+- Among the claims that have no answer, the least explained is the one whose subject she has the
+  fewest answers about. The newest wins a tie.
+- A line has at most 50 words. She refuses a longer one whole.
 - An answer or an empty line takes two miles. Help, taking back and a line that she can't use take
   none. The end of the input is the same as `quit`, and input that can't be read exits with 2.
 - Nothing is random or saved: the same answers make the same ride.
@@ -23,6 +27,12 @@
   "really", or a few synonyms such as "huge" and "big". Number, tense and "not" all count.
 - In "A and B because C", C explains only B.
 - To answer a why by denying its claim takes that claim back. Her own questions can't be taken back.
+- A short answer is a pronoun and a helping verb, with or without "not", perhaps with a yes or a no
+  before it, or "really", "just" or "actually" in it. If it goes against the claim that she asked
+  about, it denies that claim in full. If it agrees, it's "just because". A claim such as "there is
+  no money" counts as having a "not".
+- Beside a real reason, a short answer is dropped, unless it opens the line with a denial. Alone
+  after a later "because", it's "just because".
 - When a claim is taken back, the answers that only explained it leave her questions and her
   speech. They return if the claim is made again, so she doesn't ask twice.
 - If you contradict an earlier claim, she says so, and keeps both.

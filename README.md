@@ -28,6 +28,7 @@ Type one short English sentence on each line. Part of a ride, with your lines ma
 | `all red things are lucky` | give a rule, which she'll try on something |
 | `yes`, `no`, `maybe` or `no, because it is a truck` | answer one of her guesses |
 | `I don't know`, `just because`, `I said so`, `ask Grandma` | close a question without a cause |
+| `it isn't`, `no they don't`, `they can` | take back the claim that she asks about, if this goes against it, or else say "just because" |
 | `oops` | take back your last answer |
 | `take that back` | the same, or take back the claim that she has just quoted at you |
 | `take back the town is poor` | take back an older claim |

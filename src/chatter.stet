@@ -54,8 +54,7 @@ table shrug_for(core: Str) -> Shrug? {
   "i do not know" or "do not know" or "i do not know why" or "i really do not know" => :unknown
   "no idea" or "i have no idea" or "no clue" or "i am not sure" or "not sure" => :unknown
   "who knows" or "nobody knows" or "no one knows" or "beats me" or "it is a mystery" => :unknown
-  "it just is" or "it just does" or "they just are" or "they just do" or "no reason" => :just_because
-  "there just is" or "it is" or "it does" or "they are" or "they do" or "why not" => :just_because
+  "no reason" or "why not"  => :just_because
   "that is just how it is" or "that is how it is" or "that is the way it is" => :just_because
   "do not ask me" or "i forget" or "i forgot" or "i can not remember" => :unknown
   "i said so" or "i say so" => :said_so

@@ -18,6 +18,10 @@ const pronouns = words.set("""
   nothing
   """)
 
+pub fn is_pronoun(word: Str) -> Bool {
+  pronouns.has(word) or word is "this" | "that" | "these" | "those"
+}
+
 const relatives = words.set("that who which")
 const openers = words.set("if when and but so or not how why what where")
 

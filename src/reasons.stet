@@ -3,6 +3,7 @@ import ./clause { parse }
 import ./fact { Fact }
 import ./memory { Answer, Link }
 import ./pronouns
+import ./short_answer { ShortAnswer }
 import ./verbs
 import ./words
 
@@ -10,46 +11,74 @@ import ./words
 pub data Explanation { answer: Answer, further: List<Link> = [] }
   where answer is :because(_) | :shrug(_)
 
-// In "A and B because C", both A and B answer the question, and C explains B. Returns none if the
-// words give no reason.
-pub fn explain(question: Fact, heard: [Text]) -> Explanation? {
-  var layers = layers_of(question, heard)
+// One sentence of an answer. If it's a short answer, its claim is only a stump.
+data Sentence { claimed: Fact, short: ShortAnswer? }
 
-  // Repeating the question before "because" is a full sentence, and not a circle.
-  if layers.size > 1 and layers[0].all(reason => reason.key == question.key) {
-    _ = layers.remove(0)
+fn Sentence.denies(self, question: Fact) -> Bool {
+  if @short is some(short) { short.goes_against(question) } else { @claimed.contradicts(question) }
+}
+
+fn Sentence.repeats(self, question: Fact) -> Bool {
+  if @short is some(short) {
+    not short.goes_against(question)
+  } else {
+    @claimed.key == question.key
   }
+}
 
+// In "A and B because C", both A and B answer the question, and C explains B. A short answer is no
+// reason, so where nothing better is given, it's "just because". Returns none if the words give no
+// answer.
+pub fn explain(question: Fact, heard: [Text]) -> Explanation? {
+  layers = layers_answering(question, heard)
   var links = List<Link>(), about = question
-  for layer in layers {
-    for reason in layer {
+  for at, layer in layers {
+    given = layer.filter(said => said.short is none).map(said => said.claimed)
+    for reason in given {
       links.push(Link { about: copy about, answer: :because(reason) })
     }
 
-    about = layer[layer.size - 1]
+    if given.last() is some(last) {
+      about = last
+    } else if at == layers.size - 1 {
+      links.push(Link { about: copy about, answer: :shrug(:just_because) })
+    }
   }
 
   first = try links.first()
   Explanation { answer: first.answer, further: links[1..] }
 }
 
-// Returns the deepest reason in the words, which is the B of "A because B".
-pub fn last_claim(question: Fact, heard: [Text]) -> Fact? {
-  layers_of(question, heard).last()?.last()
+// Says whether the answer begins by denying the claim that she asked about, in full or in short.
+pub fn denies(question: Fact, heard: [Text]) -> Bool {
+  layers_answering(question, heard).first() is some(layer) and layer[0].denies(question)
 }
 
-// Returns groups of facts, none of them empty. Each group explains the one before it.
-fn layers_of(question: Fact, heard: [Text]) -> List<List<Fact>> {
-  var layers = List<List<Fact>>(), context = question
+// Returns the deepest reason in the words, which is the B of "A because B".
+pub fn last_claim(question: Fact, heard: [Text]) -> Fact? {
+  layers_of(question, heard).last()?.last()?.claimed
+}
+
+// Repeating the question before "because" is a full sentence, and not a circle.
+fn layers_answering(question: Fact, heard: [Text]) -> List<List<Sentence>> {
+  var layers = layers_of(question, heard)
+  if layers.size > 1 and layers[0].all(said => said.repeats(question)) { _ = layers.remove(0) }
+  layers
+}
+
+// Returns groups of sentences, none of them empty. Each group explains the one before it.
+fn layers_of(question: Fact, heard: [Text]) -> List<List<Sentence>> {
+  var layers = List<List<Sentence>>(), context = question
   for part in split_at(heard, at => heard[at] == "because" or starts_purpose(heard, at)) {
     // "A, so B" is "B because A".
     start = layers.size
     for step in split_at(part, at => starts_result(part, at)) {
-      var layer = List<Fact>()
+      var layer = List<Sentence>()
       for sentence in sentences(step) {
-        reason = to_fact(sentence, context)
-        layer.push(reason)
-        context = reason
+        claimed = to_fact(sentence, context)
+        short = short_answer.read(if sentence[0] == "then" { sentence[1..] } else { sentence[..] })
+        if short is none { context = claimed }
+        layer.push(Sentence { claimed, short })
       }
 
       if not layer.is_empty() { layers.insert(start, layer) }
@@ -91,6 +120,9 @@ fn sentences(heard: [Text]) -> List<List<Text>> {
   for piece in heard.chunks_by(word => is_joint(word)) {
     if is_joint(piece[0]) {
       joints = piece
+    } else if not found.is_empty()
+        and short_answer.read(found[found.size - 1] + piece) is not none {
+      found[found.size - 1].append(piece)  // "No. It isn't." is one answer.
     } else if found.is_empty() or joints.has(words.stop) {
       found.push(piece)
     } else if new_sentence(found[found.size - 1], piece) is some(sentence) {
@@ -106,10 +138,15 @@ fn sentences(heard: [Text]) -> List<List<Text>> {
 // Returns the sentence that `piece` makes, unless it only goes on with the one before it. In
 // "lobsters are red and have claws", it borrows the subject.
 fn new_sentence(before: [Text], piece: [Text]) -> List<Text>? {
+  verb = verbs.known(piece[0])
+    else return if is_sentence(before) and is_sentence(piece) { copy piece } else { none }
   earlier = try parse(before)
-  verb = verbs.known(piece[0]) else return parse(piece).map(_ => copy piece)
   shares_subject = piece.size > 1 and piece[0] == verb.form(earlier.person)
   if shares_subject and not earlier.is_denied { earlier.subject + piece } else { none }
+}
+
+fn is_sentence(heard: [Text]) -> Bool {
+  parse(heard) is not none or short_answer.read(heard) is not none
 }
 
 // `context` is the fact that came just before this one.

@@ -5,6 +5,7 @@ import ./fact { Fact }
 import ./guess { Guess }
 import ./memory { Link }
 import ./reasons { Explanation }
+import ./short_answer
 
 // `further` has any reasons that came with the verdict.
 pub data Verdict { is_yes: Bool, further: List<Link> = [] }
@@ -45,12 +46,12 @@ fn verdict_at(heard: [Text], guess: Guess) -> Verdict? {
   match plain(heard) {
     "y" | "ok" | "okay" | "probably" | "i guess" => Verdict { is_yes: true }
     "n" => Verdict { is_yes: false }
-    else => Verdict { is_yes: try short_answer(heard) }
+    else => Verdict { is_yes: try echoed(heard) }
   }
 }
 
 // Reads an answer such as "it does" or "they are not" as a yes or a no.
-fn short_answer(heard: [Text]) -> Bool? {
+fn echoed(heard: [Text]) -> Bool? {
   said = try parse(heard)
   is_short = said.subject.size == 1 and said.rest.is_empty()
   if is_short and (said.is_helper or said.verb.base == "do") { not said.is_denied } else { none }
@@ -63,8 +64,8 @@ fn with_reasons(is_yes: Bool, rest: [Text], guess: Guess) -> Verdict {
   given = answer_in(rest, about) else return Verdict { is_yes }
   is_apart = rest.first() is some("," | "." | "it" | "he" | "she" | "they" | "that")
   restates = given.answer is :because(reason) and reason.key == about.key
-  is_new_sentence =
-    is_apart and parse(core) is not none and short_answer(core) is none and not restates
+  is_short = echoed(core) is not none or short_answer.read(core) is not none
+  is_new_sentence = is_apart and parse(core) is not none and not is_short and not restates
   if not rest.has("because") and not is_new_sentence { return Verdict { is_yes } }
   Verdict { is_yes, further: [Link { about, answer: given.answer }] + given.further }
 }

@@ -30,3 +30,9 @@ test "other lines are no verdict" {
   expect answering(each("cows are nice", "look at the barn")) is none
   expect is_unsure(words.split(each("maybe", "no idea", "I'm not sure")))
 }
+
+test "a short answer is no reason for a verdict" {
+  link = Link { about: fact.of("that cow doesn't want money"), answer: :shrug(:just_because) }
+  expect answering("no, because it doesn't") == Verdict { is_yes: false, further: [link] }
+  expect answering("no, it doesn't really") == Verdict { is_yes: false }
+}

@@ -20,6 +20,8 @@ pub const prepositions =
 pub const adverbs =
   set("always usually often sometimes really just also only still mostly simply all ever even once")
 
+pub const negatives = set("no not never none nobody nothing")
+
 pub const adjectives = set("""
   big giant huge large enormous little small tiny tall short long old new young red blue green
   yellow white black brown orange good bad nice pretty ugly fast slow loud quiet hot cold warm wet
