@@ -128,3 +128,50 @@ test "a short answer can deny a denial, or agree with it" with scenarios {
     """
   expect_ride("cows can't fly\nthey can\ncows can't swim\nthey can't\n", road, speech)
 }
+
+test "doubt about a guess is no verdict" with scenarios {
+  road = """
+
+    -- LOBSTER 38 MILES --
+    Winnie: Huh. Why are red things lucky?
+    Winnie: But you're a GROWN-UP.
+
+    -- LOBSTER 36 MILES --
+    Winnie: Hey. Why is the lobster so big?
+    (You watch the road. You can feel her waiting.)
+
+    -- LOBSTER 34 MILES --
+    (A red truck roars past.)
+    Winnie: TRUCK! You said red things are lucky. And that truck is red. So is
+      that truck lucky?
+    Winnie: Is that a yes or a no?
+    Winnie: Is that truck lucky?
+    Winnie: Is that a yes or a no?
+    Winnie: Is that truck lucky?
+    Winnie: But you SAID red things are lucky. You can take it back, you know.
+
+    -- LOBSTER 32 MILES --
+    Winnie: But why isn't that truck lucky?
+
+    (You turn up the radio for 32 miles.)
+    """
+  speech = """
+    Winnie: Sit down, Grandma. I'm going to explain the whole universe.
+
+    [mile 38] In the beginning, red things are lucky, and even grown-ups don't
+      know why.
+    [mile 34] But that truck isn't lucky. I asked.
+    [mile 40] Meanwhile, red things are lucky, and THAT, Grandma, is why there
+      is a giant lobster.
+
+    Grandma: My goodness. I had no idea.
+    (Winnie climbs down, and takes your hand, and thinks.)
+    Winnie: But why isn't that truck lucky?
+    (It is forty miles home.)
+    """
+  expect_ride(
+    "red things are lucky\nI don't know\n\nnever thought about it\nright now it isn't\nno way\n",
+    road,
+    speech,
+  )
+}
