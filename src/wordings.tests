@@ -97,3 +97,85 @@ test "a short answer is no reason after another one" (claimed: Claim, short: Sho
     expect told.count("[mile 38]") - told.count("hay is dull, just because") == 1
   }
 }
+
+// Returns what she tells Grandma after this answer to "is that truck lucky?": true for a yes, false
+// for a no, and none if she has asked again.
+fn reported(line: Str) -> Bool? {
+  told = transcript(["red things are lucky", "I don't know", "", line])
+  if told.contains("Is that a yes or a no?") {
+    expect not told.contains("32 MILES") and not told.contains("I asked.")
+    return none
+  }
+
+  is_yes = told.contains("that truck is lucky, too. I asked.")
+  expect is_yes != told.contains("that truck isn't lucky. I asked.")
+  is_yes
+}
+
+const stock_yeses = """
+  yes/yeah/yep/yup/sure/right/correct/exactly/of course/definitely/absolutely/certainly/I guess so/
+  I think so/I suppose so/why not/uh huh/uh-huh/true/y
+  """
+
+const stock_noes = """
+  no/nope/nah/never/not/of course not/probably not/maybe not/I guess not/definitely not/n/
+  absolutely not/certainly not/I don't think so/I doubt it/wrong/no way/not really/not at all
+  """
+
+// `keeps_verdict` says whether the words before it still stand as a whole answer.
+table Sequel | text: Str                  | keeps_verdict: Bool {
+  nothing    | ""                         | true
+  comma      | ", silly"                  | true
+  stop       | "! Trucks are loud"        | true
+  dash       | " - look at it"            | true
+  because    | " because trucks are loud" | true
+  but        | " but who cares"           | true
+  pet_name   | " sweetie"                 | true
+  it         | " it's a truck"            | true
+  he         | " he drives it"            | true
+  she        | " she said so"             | true
+  they       | " they crash"              | true
+  that       | " that's silly"            | true
+  thought    | " thought about it"        | false
+  now        | " now it isn't"            | false
+  noun       | " trucks are loud"         | false
+  helper     | " was"                     | false
+  thing      | " that truck"              | false
+  degree     | " that lucky"              | false
+  hedge      | " that I know of"          | false
+  owner      | " its wheels are flat"     | false
+}
+
+test "opening words are a verdict only if they're a whole answer" (sequel: Sequel) {
+  for (listed, is_yes) in [(stock_yeses, true), (stock_noes, false)] {
+    for stock in listed.split('/') {
+      for padding in ["", "Well, "] {
+        line = "{padding}{stock.trim()}{sequel.text}"
+        expect (line, reported(line)) == (line, if sequel.keeps_verdict { is_yes } else { none })
+      }
+    }
+  }
+}
+
+test "a yes that's also padding never overrules what follows it" {
+  padding = each("ok", "Okay", "probably", "I guess")
+  for sequel in ["", " sweetie", ", because it's red", " but who cares", ", it's red"] {
+    expect reported(padding + sequel) == true
+  }
+
+  for sequel in [" no", ", it isn't", " it isn't lucky", ", but it isn't"] {
+    expect reported(padding + sequel) == false
+  }
+
+  for sequel in [", never thought about it", ", maybe", " it depends", ", it isn't, honey"] {
+    expect reported(padding + sequel) is none
+  }
+}
+
+test "a short answer, or the whole claim, is a verdict" {
+  expect reported(each("it is", "yes I do", "that truck is lucky", "yes the truck is lucky"))
+    == true
+  expect reported(each("it isn't", "it never is", "no there isn't", "nothing is", "it isn't lucky"))
+    == false
+  expect reported(each("some are", "maybe yes, maybe no", "maybe, maybe not")) is none
+}
