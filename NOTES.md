@@ -4,6 +4,11 @@
 - **What if a short answer has the wrong pronoun or helping verb?** Only its "not" counts, so "they
   don't" denies "the town is poor". But "it just is" and the like stay "just because", unless they
   echo the very verb that was denied.
+- **Is "okay, let me think" a yes?** "OK", "okay", "probably" and "I guess" are stock yeses, but they
+  also lead into other answers, so rule 8 makes her stricter with them. A verdict after one wins.
+  Otherwise it's a yes if the line ends or goes on with "because", "but", a pet name, or punctuation
+  and then a sentence about "it" or the like, and has no "not" or "never" before its "because".
+- **Is "right, it isn't" a yes?** Here it is: any other stock answer wins over what follows it.
 
 ## Rules that must always hold
 1. She calls my explanation a circle only when she can recite the loop, from things that I said.
@@ -13,6 +18,7 @@
 5. When she asks why, it's about the least explained claim.
 6. Nothing that I type crashes the car, and the ride always ends with her speech.
 7. A short answer to a why never turns up in her speech as a reason.
+8. She tells Grandma that I said yes or no to a guess only if I did.
 
 ## Other rules
 - A circular answer is an answer. She recites the loop, keeps it, and doesn't ask that question
@@ -38,6 +44,11 @@
 - If you contradict an earlier claim, she says so, and keeps both.
 - She makes up to four guesses, at least eight miles apart, from mile 34 until mile 8. The cow and
   the truck come first. She tries each claim once, and prefers one that really covers the thing.
+- The opening words are a verdict on a guess only if they're a whole stock answer, and then the line
+  ends or goes on with punctuation (`. , ; : ! ? - —`), "because", "but", a pet name, or a sentence
+  whose subject is "it", "he", "she", "they", "that" or "that truck". Padding such as "well" may
+  come first, but not "maybe". A short answer, or the whole claim said back, is a verdict too. To
+  anything else she says "Is that a yes or a no?"
 - Agreeing with a guess explains it. Disagreeing makes a new claim for her to ask about.
 - From mile 6, why there's a universe is one of her open questions. With no open claim she turns to
   her own questions, and when those run out she sleeps until the lobster.

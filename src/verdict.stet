@@ -1,11 +1,13 @@
 // Reads the driver's yes or no to one of her guesses.
+import unicode
 import ./chatter { phrases, plain, shrug_in, starting, without_padding }
-import ./clause { parse }
+import ./clause { Clause, parse }
 import ./fact { Fact }
 import ./guess { Guess }
 import ./memory { Link }
 import ./reasons { Explanation }
 import ./short_answer
+import ./words
 
 // `further` has any reasons that came with the verdict.
 pub data Verdict { is_yes: Bool, further: List<Link> = [] }
@@ -17,54 +19,123 @@ pub fn is_unsure(heard: [Text]) -> Bool {
 // Returns none if the words say neither yes nor no.
 pub fn read(heard: [Text], guess: Guess) -> Verdict? {
   // The verdict may follow some padding, or look like padding itself, as "probably not" does.
-  var rest = heard
+  var rest = heard, padded: Verdict? = none
   loop {
-    if verdict_at(rest, guess) is some(verdict) { return verdict }
+    is_doubted = heard[..heard.size - rest.size].has("maybe")  // As in "maybe, maybe not".
+    if not is_doubted {
+      if stock_verdict(rest, guess) is some(verdict) { return verdict }
+      if padded is none { padded = padded_yes(rest, guess) }
+    }
+
+    if short_verdict(rest) is some(is_yes) { return Verdict { is_yes } }
     opening = starting(rest, chatter.openings) else break
     rest = rest[opening.size..]
   }
 
-  // She also takes the whole claim for an answer, as in "that cow is not famous".
-  claimed = try reasons.last_claim(guess.if_yes, rest)
-  is_yes = claimed.key == guess.if_yes.key
-  if is_yes or claimed.key == guess.if_no.key { Verdict { is_yes } } else { none }
+  if said_back(rest, guess) is some(is_yes) { Verdict { is_yes } } else { padded }
 }
 
 const noes = phrases("""
   no / nope / nah / never / not / of course not / probably not / maybe not / i guess not /
-  definitely not / absolutely not / certainly not / i do not think so / i doubt it / wrong
+  definitely not / absolutely not / certainly not / i do not think so / i doubt it / wrong / n /
+  no way / not really / not at all
   """)
 
 const yeses = phrases("""
   yes / yeah / yep / yup / sure / right / correct / exactly / of course / definitely / absolutely /
-  certainly / i guess so / i think so / i suppose so / why not / uh huh / uh-huh / true
+  certainly / i guess so / i think so / i suppose so / why not / uh huh / uh-huh / true / y
   """)
 
-fn verdict_at(heard: [Text], guess: Guess) -> Verdict? {
-  if starting(heard, noes) is some(no) { return with_reasons(false, heard[no.size..], guess) }
-  if starting(heard, yeses) is some(yes) { return with_reasons(true, heard[yes.size..], guess) }
-  match plain(heard) {
-    "y" | "ok" | "okay" | "probably" | "i guess" => Verdict { is_yes: true }
-    "n" => Verdict { is_yes: false }
-    else => Verdict { is_yes: try echoed(heard) }
+fn stock_verdict(heard: [Text], guess: Guess) -> Verdict? {
+  for (answers, is_yes) in [(noes, false), (yeses, true)] {
+    for answer in answers {
+      if heard.first_items(answer.size) == answer and is_whole(heard, answer.size, is_yes, guess) {
+        return with_reasons(is_yes, heard[answer.size..], guess)
+      }
+    }
+  }
+
+  none
+}
+
+// Says whether the stock answer that ends at `end` stands by itself, unlike the "never" of "never
+// thought about it". A short answer or the whole claim may back it up.
+fn is_whole(heard: [Text], end: Int, is_yes: Bool, guess: Guess) -> Bool {
+  rest = heard[end..]
+  if moves_on(rest) or words.is_mark(rest[0]) or starts_sentence(rest, guess) { return true }
+  size = rest.find_where(word => words.is_mark(word) or word is "because" | "but") else rest.size
+  short_answer.read(heard[..end + size]) is not none or said_back(rest[..size], guess) == is_yes
+}
+
+const padded_yeses = phrases("ok / okay / probably / i guess")
+
+// These also lead into other answers, as in "okay, let me think" and "I guess it depends", so it
+// takes more to show that one is a yes.
+fn padded_yes(heard: [Text], guess: Guess) -> Verdict? {
+  answer = try starting(heard, padded_yeses)
+  rest = heard[answer.size..]
+  has_pause = rest.first() is some(next) and words.is_mark(next)
+  stands = if has_pause {
+    moves_on(rest[1..]) or starts_sentence(rest[1..], guess)
+  } else {
+    moves_on(rest)
+  }
+
+  before_reason = rest[..(rest.find("because") else rest.size)]
+  if not stands or before_reason.any(word => words.negatives.has(word)) { return none }
+  with_reasons(true, rest, guess)
+}
+
+const pet_names = words.set("honey sweetie sweetheart kiddo winnie hon dear darling pumpkin buddy")
+
+// Says whether the line ends here, or goes on with "because", "but" or a pet name.
+fn moves_on(rest: [Text]) -> Bool {
+  next = unicode.lower(rest.first() else return true)
+  next is "because" | "but" or pet_names.has(next)
+}
+
+// Says whether a sentence starts here, with "it", "he", "she", "they" or "that" as its subject.
+fn starts_sentence(rest: [Text], guess: Guess) -> Bool {
+  [first, second, ..] = rest else return false
+  match unicode.lower(first) {
+    "it" | "he" | "she" | "they" => not words.is_mark(second)
+    "its" => parse(rest) is none  // This is a slip for "it's".
+    "that" => parse(rest)?.subject.last() is some(last)
+      and (last is "that" | "one" or last == guess.sight.name)
+    else => false
   }
 }
 
 // Reads an answer such as "it does" or "they are not" as a yes or a no.
-fn echoed(heard: [Text]) -> Bool? {
-  said = try parse(heard)
-  is_short = said.subject.size == 1 and said.rest.is_empty()
-  if is_short and (said.is_helper or said.verb.base == "do") { not said.is_denied } else { none }
+fn short_verdict(heard: [Text]) -> Bool? {
+  said = try stump(heard)
+  subject = unicode.lower(said.subject[0])
+  if not clause.is_pronoun(subject) { return none }
+  not said.is_denied and not words.negatives.has(subject)
 }
 
-// In "no, it is too small", the rest is a reason. In "no way" and "yes, it is", it's not.
+// Returns the clause if it's one word and a helping verb, such as "cows never do".
+fn stump(heard: [Text]) -> Clause? {
+  said = try parse(heard)
+  is_short = said.subject.size == 1 and said.rest.is_empty()
+  if is_short and (said.is_helper or said.verb.base == "do") { said } else { none }
+}
+
+// She also takes the whole claim for an answer, as in "that cow is not famous".
+fn said_back(heard: [Text], guess: Guess) -> Bool? {
+  claimed = try reasons.last_claim(guess.if_yes, heard)
+  is_yes = claimed.key == guess.if_yes.key
+  if is_yes or claimed.key == guess.if_no.key { is_yes } else { none }
+}
+
+// In "no, it is too small", the rest is a reason. In "no, silly" and "yes, it is", it's not.
 fn with_reasons(is_yes: Bool, rest: [Text], guess: Guess) -> Verdict {
   about = guess.verdict(is_yes)
   core = without_padding(rest)
   given = answer_in(rest, about) else return Verdict { is_yes }
   is_apart = rest.first() is some("," | "." | "it" | "he" | "she" | "they" | "that")
   restates = given.answer is :because(reason) and reason.key == about.key
-  is_short = echoed(core) is not none or short_answer.read(core) is not none
+  is_short = stump(core) is not none or short_answer.read(core) is not none
   is_new_sentence = is_apart and parse(core) is not none and not is_short and not restates
   if not rest.has("because") and not is_new_sentence { return Verdict { is_yes } }
   Verdict { is_yes, further: [Link { about, answer: given.answer }] + given.further }

@@ -16,18 +16,17 @@ test "ways to say yes" {
 test "ways to say no" {
   line = each("no way", "No, silly.", "probably not", "it doesn't", "that cow doesn't want money")
   expect answering(line) == Verdict { is_yes: false }
-  expect answering("no cows want money") == Verdict { is_yes: false }
 }
 
 test "a reason can come with the verdict" {
-  line = each("no, it is a cow", "No because it's a cow")
+  line = each("no, it is a cow", "No because it's a cow", "no way, it's a cow")
   about = fact.of("that cow doesn't want money")
   link = Link { about, answer: :because(fact.of("that cow is a cow")) }
   expect answering(line) == Verdict { is_yes: false, further: [link] }
 }
 
 test "other lines are no verdict" {
-  expect answering(each("cows are nice", "look at the barn")) is none
+  expect answering(each("cows are nice", "look at the barn", "no cows want money")) is none
   expect is_unsure(words.split(each("maybe", "no idea", "I'm not sure")))
 }
 
