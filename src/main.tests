@@ -175,3 +175,70 @@ test "doubt about a guess is no verdict" with scenarios {
     speech,
   )
 }
+
+test "not really knowing is no cause" with scenarios {
+  road = """
+    Winnie: But you're a GROWN-UP.
+
+    -- LOBSTER 38 MILES --
+    Winnie: I have a new question. Why is the lobster so big?
+    Winnie: But you're a GROWN-UP.
+
+    -- LOBSTER 36 MILES --
+    Winnie: Hey. Why is the lobster red?
+    Winnie: But you're a GROWN-UP.
+
+    -- LOBSTER 34 MILES --
+    Winnie: Um. Also. Why do lobsters have claws?
+
+    (You turn up the radio for 34 miles.)
+    """
+  speech = """
+    Winnie: Sit down, Grandma. I'm going to explain the whole universe.
+
+    [mile 36] In the beginning, the lobster is red, and even grown-ups don't
+      know why.
+    [mile 38] Now, the lobster is so big, and even grown-ups don't know why.
+    [mile 40] Meanwhile, there is a giant lobster, and even grown-ups don't know
+      why.
+
+    Winnie: And that's everything. The end.
+    Grandma: Seventy-one years, and nobody ever told me.
+    """
+  expect_ride("I don't really know\nHonestly I have no idea\nI'm not sure why\n", road, speech)
+}
+
+test "not being sure about a guess is no verdict" with scenarios {
+  road = """
+
+    -- LOBSTER 38 MILES --
+    Winnie: Huh. Why are red things lucky?
+    Winnie: But you're a GROWN-UP.
+
+    -- LOBSTER 36 MILES --
+    Winnie: Hey. Why is the lobster so big?
+    (You watch the road. You can feel her waiting.)
+
+    -- LOBSTER 34 MILES --
+    (A red truck roars past.)
+    Winnie: TRUCK! You said red things are lucky. And that truck is red. So is
+      that truck lucky?
+    Winnie: We should have stopped and asked.
+
+    -- LOBSTER 32 MILES --
+    Winnie: I have a new question. Why is the lobster so big?
+
+    (You turn up the radio for 32 miles.)
+    """
+  speech = """
+    Winnie: Sit down, Grandma. I'm going to explain the whole universe.
+
+    [mile 38] In the beginning, red things are lucky, and even grown-ups don't
+      know why.
+    [mile 40] And THAT, Grandma, is why there is a giant lobster.
+
+    Winnie: And that's everything. The end.
+    Grandma: Seventy-one years, and nobody ever told me.
+    """
+  expect_ride("red things are lucky\nI don't know\n\nnot sure about that\n", road, speech)
+}
