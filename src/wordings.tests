@@ -179,3 +179,59 @@ test "a short answer, or the whole claim, is a verdict" {
     == false
   expect reported(each("some are", "maybe yes, maybe no", "maybe, maybe not")) is none
 }
+
+const not_knowing = """
+  I don't know/don't know/dunno/idk/I don't know why/no idea/I have no idea/no clue/I'm not sure/
+  not sure/who knows/nobody knows/no one knows/beats me/it's a mystery/don't ask me/I forget/
+  I forgot/I can't remember/good question/that's a good question
+  """
+
+table Candor | text: Str {
+  bare       | ""
+  really     | "really"
+  honestly   | "honestly"
+}
+
+table Ending | text: Str {
+  bare       | ""
+  why        | " why"
+  that       | " that"
+  about      | " about that"
+}
+
+type Place = Int where 0 <= it <= 4
+
+// `place` counts the words that come before the added one.
+data Dressing { candor: Candor, place: Place, has_comma: Bool, ending: Ending }
+
+fn Dressing.on(self, phrase: Str) -> Text {
+  var said = (phrase + @ending.text).words().map(word => "{word}")
+  if @candor is :bare { return said.join(" ") }
+  at = @place % (said.size + 1)
+  said.insert(at, if @has_comma and at == 0 { "{@candor.text}," } else { @candor.text })
+  if @has_comma and at > 0 and at == said.size - 1 { said[at - 1].add(",") }
+  said.join(" ")
+}
+
+// These lead up to a why, and to a guess.
+const roads: List<List<Text>> = [["hay is dull"], ["red things are lucky", "I don't know", ""]]
+
+test "every way of not knowing means the same" (dressing: Dressing, tail: Tail) {
+  for road in roads {
+    meant = transcript(road + ["I don't know"])
+    for phrase in not_knowing.split('/') {
+      line = dressing.on(phrase) + tail.text
+      expect (line, transcript(road + [line])) == (line, meant)
+    }
+  }
+}
+
+test "not knowing means the same before an answer" (dressing: Dressing) {
+  for (road, answer) in [(roads[0], "roads are long"), (roads[1], "yes")] {
+    meant = transcript(road + [answer])
+    for (phrase, joint) in [("I don't know", ", "), ("I dunno", " but "), ("good question", ". ")] {
+      line = dressing.on(phrase) + joint + answer
+      expect (line, transcript(road + [line])) == (line, meant)
+    }
+  }
+}
