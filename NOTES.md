@@ -31,6 +31,8 @@
 - Nothing is random or saved: the same answers make the same ride.
 - Two wordings are the same claim if they differ only in case, small words such as "the" and
   "really", or a few synonyms such as "huge" and "big". Number, tense and "not" all count.
+- Each phrase for "I don't know" means the same with "really" or "honestly" added, or with "why",
+  "that" or "about that" at its end, after a why or a guess.
 - In "A and B because C", C explains only B.
 - To answer a why by denying its claim takes that claim back. Her own questions can't be taken back.
 - A short answer is a pronoun and a helping verb, with or without "not", perhaps with a yes or a no

@@ -1,4 +1,5 @@
 // The stock phrases that grown-ups put around an answer, or in place of one.
+import unicode
 import ./memory { Shrug }
 import ./words
 
@@ -14,11 +15,11 @@ pub fn starting(heard: [Text], known: [List<Text>]) -> List<Text>? {
 }
 
 // What people say around an answer. Where one phrase starts another, the longer comes first.
-pub const openings = phrases("""
+const openings = phrases("""
   , / . / well / wait / sorry / um / uh / oh / hmm / ok / okay / honey / sweetie / sweetheart / kiddo / winnie /
   Winnie / maybe / probably / actually / basically / i think / i guess / i suppose / you see , /
   good question / it is because / that is because / just because / because / cause / since / but /
-  i do not know , / i do not know but / yes , / no , / that is a good question /
+  yes , / no , / that is a good question /
   a long time ago / long ago / once upon a time / one day / obviously / apparently
   """)
 
@@ -27,9 +28,25 @@ const closings = phrases("""
   i guess / i suppose / that is why / , you know / , too
   """)
 
+// Returns the words after one opening, if they start with one.
+pub fn after_opening(heard: [Text]) -> [Text]? {
+  // Not knowing can lead into an answer, as in "I don't really know, maybe hay is dull".
+  for end in reverse 1..heard.size {
+    if not words.is_mark(heard[end]) and heard[end] != "but" { continue }
+    lead = without_object(without_candor(heard[..end]))
+    if lead is "good question" | "that is a good question"
+        or (lead == "i do not know" and heard[end] != words.stop) {
+      return heard[end + 1..]
+    }
+  }
+
+  opening = try starting(heard, openings)
+  heard[opening.size..]
+}
+
 pub fn without_padding(heard: [Text]) -> [Text] {
   var core = heard
-  while starting(core, openings) is some(opening) { core = core[opening.size..] }
+  while after_opening(core) is some(rest) { core = rest }
 
   while closings.first_where(phrase => core.last_items(phrase.size) == phrase) is some(closing) {
     core = core[..core.size - closing.size]
@@ -38,8 +55,25 @@ pub fn without_padding(heard: [Text]) -> [Text] {
   core
 }
 
+// A phrase for "I don't know" means the same with or without the words that these two drop.
+fn without_candor(heard: [Text]) -> List<Text> {
+  heard.filter(word => unicode.lower(word) is not "really" | "honestly")
+}
+
+fn without_object(heard: [Text]) -> Text {
+  said = " {plain(heard)}"
+  object = [" about that", " that", " why"].first_where(each => said.ends_with(each)) else ""
+  said.trim_suffix(object).trim()
+}
+
 pub fn shrug_in(heard: [Text]) -> Shrug? {
-  core = plain(without_padding(heard))
+  bare = without_object(without_padding(without_candor(heard)))
+  if shrug_with(bare, heard) is some(:unknown) { return :unknown }
+  shrug_with(plain(without_padding(heard)), heard)
+}
+
+// `core` is what's left of the words without their padding.
+fn shrug_with(core: Str, heard: [Text]) -> Shrug? {
   if not core.is_empty() { return shrug_for(core) }
   if heard.has("know") or heard.has("question") {
     :unknown
@@ -51,7 +85,7 @@ pub fn shrug_in(heard: [Text]) -> Shrug? {
 }
 
 table shrug_for(core: Str) -> Shrug? {
-  "i do not know" or "do not know" or "i do not know why" or "i really do not know" => :unknown
+  "i do not know" or "do not know" or "i do not know why" => :unknown
   "no idea" or "i have no idea" or "no clue" or "i am not sure" or "not sure" => :unknown
   "who knows" or "nobody knows" or "no one knows" or "beats me" or "it is a mystery" => :unknown
   "no reason" or "why not"  => :just_because

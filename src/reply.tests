@@ -52,3 +52,8 @@ test "a retraction has to be the whole sentence, unless it names a claim" {
     == :take_back(fact.of("grass is dull"))
   expect reason_in("I lied to the cows") == "you lied to the cows"
 }
+
+test "a reason can be about not knowing, and keeps its words" {
+  line = each("cows really like that", "nobody really knows the way", "farmers do not know why")
+  expect reason_in(line) == line.replace("do not", "don't")
+}

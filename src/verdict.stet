@@ -28,8 +28,7 @@ pub fn read(heard: [Text], guess: Guess) -> Verdict? {
     }
 
     if short_verdict(rest) is some(is_yes) { return Verdict { is_yes } }
-    opening = starting(rest, chatter.openings) else break
-    rest = rest[opening.size..]
+    rest = chatter.after_opening(rest) else break
   }
 
   if said_back(rest, guess) is some(is_yes) { Verdict { is_yes } } else { padded }
