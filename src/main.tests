@@ -242,3 +242,25 @@ test "not being sure about a guess is no verdict" with scenarios {
     """
   expect_ride("red things are lucky\nI don't know\n\nnot sure about that\n", road, speech)
 }
+
+test "a title doesn't cut a sentence in two" with scenarios {
+  road = """
+
+    -- LOBSTER 38 MILES --
+    Winnie: Huh. Why did Mr. Brown build the giant lobster?
+
+    (You turn up the radio for 38 miles.)
+    """
+  speech = """
+    Winnie: Sit down, Grandma. I'm going to explain the whole universe.
+
+    [mile 40] In the beginning, Mr. Brown built the giant lobster, and THAT,
+      Grandma, is why there is a giant lobster.
+
+    Grandma: My goodness. I had no idea.
+    (Winnie climbs down, and takes your hand, and thinks.)
+    Winnie: But why did Mr. Brown build the giant lobster?
+    (It is forty miles home.)
+    """
+  expect_ride("Mr. Brown built it\n", road, speech)
+}
