@@ -37,6 +37,9 @@ Type one short English sentence on each line. Part of a ride, with your lines ma
 Each step of her speech names the mile at which you said it. She knows a little grammar and no
 more: what she can't parse she repeats in quotes, and if she mishears you, `oops` is free.
 
+The period of Mr., Mrs., Ms., Dr., St. or Mt. doesn't end a sentence, and she prints the title with
+its capital and period. These six are the limit: the period of any other abbreviation ends one.
+
 ## What's proved
 These are about the claims as she understood them.
 - A circle that she finds is a closed loop, and each of its steps is in her memory.

@@ -87,6 +87,7 @@ fn may_be_verb(heard: [Text], at: Int) -> Bool {
   is_small_word =
     [words.determiners, words.prepositions, words.adjectives, openers].any(small => small.has(word))
   if is_small_word or pronouns.has(word) or not ends_like_subject(subject) { return false }
+  if words.titles.has(heard[at - 1]) { return false }  // "Alfred" only looks like a verb.
   if subject.size == 1 and pronouns.has(subject[0]) { return true }
   if word.ends_with("ing") or not agrees(subject, word, verbs.read(word)) { return false }
 
@@ -98,10 +99,11 @@ fn ends_like_subject(before: [Text]) -> Bool {
   subject = without_adverbs(before)
   last = subject[subject.size - 1]
   if subject.size == 1 and last is "this" | "that" | "these" | "those" { return true }
+  is_titled = subject is [.., title, _] and words.titles.has(title)  // As in "mr. brown".
   if subject.any(word => relatives.has(word)) and words.adjectives.has(last) { return true }
   not words.determiners.has(last)
     and not words.prepositions.has(last)
-    and not words.adjectives.has(last)
+    and (is_titled or not words.adjectives.has(last))
     and not last.ends_with("'s")
 }
 

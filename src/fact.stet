@@ -62,7 +62,10 @@ const padding =
   words.set("a an the this that these those all always ever very really so just also simply")
 
 fn gist(said: [Text]) -> Text {
-  kept = said.filter(word => not padding.has(word)).map(word => plainest(unicode.lower(word)))
+  // A title is the same with or without its period.
+  kept = said
+    .filter(word => not padding.has(word))
+    .map(word => plainest(unicode.lower(word).trim_suffix(".")))
 
   // There's only one lobster around here.
   " {kept.join(" ")} ".replace(" big lobster ", " lobster ").trim()

@@ -43,3 +43,7 @@ test "different claims have different keys" {
 test "a fact's topic is the noun of its subject" {
   expect of(each("there is a giant lobster", "lobsters in Maine are red")).topic == "lobster"
 }
+
+test "a title's period doesn't make a new claim" {
+  expect of("Mr Brown built it").key == of("Mr. Brown built it").key
+}

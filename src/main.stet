@@ -7,6 +7,7 @@ import ./arrival
 import ./game
 import ./ride { Ride }
 import ./voice
+import ./words
 
 const columns = 78
 
@@ -17,7 +18,7 @@ Options is cli.Cli
 
 fn print(lines: [Text]) {
   for line in lines {
-    for row in wrapped(line) { Console.print(row) }
+    for row in wrapped(words.with_single_periods(line)) { Console.print(row) }
   }
 }
 

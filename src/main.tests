@@ -264,3 +264,10 @@ test "a title doesn't cut a sentence in two" with scenarios {
     """
   expect_ride("Mr. Brown built it\n", road, speech)
 }
+
+test "a title at the end of her sentence has one period" with scenarios {
+  with_game(() => {
+    ride = run_command("", input: "people shop on Main St.\nit is cheap\n")
+    expect ride.stdout.contains("Main St.\n") and not ride.stdout.contains("St..")
+  })
+}

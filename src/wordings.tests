@@ -244,7 +244,7 @@ const about_somebody = [
   "the town paid @ and roads are long",
   "Roads are long. @ is bored.",
   "hay is dull because @ doesn't water it",
-  "@'s boat sank",
+  "Well, @'s works attract people",
   "@ and @ built it",
 ]
 

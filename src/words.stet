@@ -30,6 +30,7 @@ pub const adjectives = set("""
   """)
 
 const names = set("grandma grandpa mom mommy mum dad daddy god santa maine canada america")
+pub const titles = set("Mr. Mrs. Ms. Dr. St. Mt.")
 const irregular_plurals = set("people children fish sheep geese mice feet teeth cattle")
 const singulars_in_s = set("is was has does its his always sometimes news gas physics yes as")
 
@@ -71,19 +72,22 @@ const endings: List<(Text, Text)> = [
 ]
 
 // Returns the line's words and its marks between clauses, with contractions spelled out. Words are
-// in lower case, apart from names, and are safe to print.
+// in lower case, apart from names and titles, and are safe to print.
 pub fn split(line: Str) -> List<Text> {
   is_shouted = line == unicode.upper(line)
   var words = List<Text>(), starts_sentence = true
   for typed in unicode.words(line) {
     safe = printf.replace_control_chars(typed).replace("’", "'")
     bare = unicode.trim_where(safe, c => is_edge(c))
-    if not bare.is_empty() {
+    var trailing = unicode.split_suffix_where(safe, c => is_edge(c)).1
+    if title_for(bare) is some(title) and trailing.strip_prefix(".") is some(after_title) {
+      words.push(title)
+      trailing = after_title
+    } else if not bare.is_empty() {
       words.append(spell_out(bare, may_be_name: not is_shouted and not starts_sentence))
-      starts_sentence = false
     }
 
-    (_, trailing) = unicode.split_suffix_where(safe, c => is_edge(c))
+    if not bare.is_empty() { starts_sentence = false }
     if not words.is_empty()
         and not is_mark(words[words.size - 1])
         and mark_for(trailing) is some(mark) {
@@ -94,6 +98,18 @@ pub fn split(line: Str) -> List<Text> {
 
   if words.last() is some(last) and is_mark(last) { _ = words.pop() }
   settle_apostrophes(words)
+}
+
+fn title_for(bare: Str) -> Text? {
+  title = "{capitalized(bare.lower_ascii())}."
+  if titles.has(title) { title } else { none }
+}
+
+// A sentence that ends with a title, such as "Main St.", needs no second period.
+pub fn with_single_periods(line: Str) -> Text {
+  var single: Text = line
+  for title in titles { single = single.replace(" {title}.", " {title}") }
+  single
 }
 
 // It takes the next word to show that "it's been" has a "has", and "the town's a mess" an "is".

@@ -25,3 +25,10 @@ test "plurals" {
     == list("cow berry box bus grass people Paris")
   expect is_plural("people") and is_plural("fishermen") and not is_plural("octopus")
 }
+
+test "only the period of one of the six titles is part of its word" {
+  expect spaced("ask mrs. Brown on Main St., not (DR. Lee)")
+    == "ask Mrs. Brown on Main St. , not Dr. Lee"
+  expect spaced("Prof. Lee came 1st. Ask the dr! He knows")
+    == "prof . lee came 1st . ask the dr . he knows"
+}
