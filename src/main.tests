@@ -271,3 +271,40 @@ test "a title at the end of her sentence has one period" with scenarios {
     expect ride.stdout.contains("Main St.\n") and not ride.stdout.contains("St..")
   })
 }
+
+test "one cow is one animal" with scenarios {
+  road = """
+
+    -- LOBSTER 38 MILES --
+    Winnie: Huh. Why are cows farm animals?
+    Winnie: But you're a GROWN-UP.
+
+    -- LOBSTER 36 MILES --
+    Winnie: Hey. Why is the lobster so big?
+    (You watch the road. You can feel her waiting.)
+
+    -- LOBSTER 34 MILES --
+    (A cow watches you go by.)
+    Winnie: COW! You said cows are farm animals. And that cow is a cow. So is
+      that cow a farm animal?
+    Winnie: I'm telling Grandma.
+
+    -- LOBSTER 32 MILES --
+    Winnie: I have a new question. Why is the lobster so big?
+
+    (You turn up the radio for 32 miles.)
+    """
+  speech = """
+    Winnie: Sit down, Grandma. I'm going to explain the whole universe.
+
+    [mile 38] In the beginning, cows are farm animals, and even grown-ups don't
+      know why.
+    [mile 34] So that cow is a farm animal, too. I asked.
+    [mile 40] Meanwhile, cows are farm animals, and THAT, Grandma, is why there
+      is a giant lobster.
+
+    Winnie: And that's everything. The end.
+    Grandma: Seventy-one years, and nobody ever told me.
+    """
+  expect_ride("cows are farm animals\nI don't know\n\nyes\n", road, speech)
+}
