@@ -260,3 +260,89 @@ test "a name with a title is heard like any other name" {
     }
   }
 }
+
+table Noun  | several: Str | one: Str    | article: Str {
+  pet       | "pets"       | "pet"       | "a"
+  animal    | "animals"    | "animal"    | "an"
+  baby      | "babies"     | "baby"      | "a"
+  bus       | "buses"      | "bus"       | "a"
+  horse     | "horses"     | "horse"     | "a"
+  person    | "people"     | "person"    | "a"
+  child     | "children"   | "child"     | "a"
+  fisherman | "fishermen"  | "fisherman" | "a"
+  sheep     | "sheep"      | "sheep"     | "a"
+  hero      | "heroes"     | "hero"      | "a"
+  thief     | "thieves"    | "thief"     | "a"
+  zombie    | "zombies"    | "zombie"    | "a"
+  unicorn   | "unicorns"   | "unicorn"   | "a"
+  holstein  | "Holsteins"  | "Holstein"  | "a"
+}
+
+// Where `one` is empty, the noun chooses the article.
+table Modifier | several: Str       | one: Str {
+  bare         | ""                 | ""
+  farm         | "farm "            | "a farm "
+  old          | "old "             | "an old "
+  very         | "really very big " | "a really very big "
+  useful       | "useful "          | "a useful "
+  honest       | "honest "          | "an honest "
+  amazing      | "amazing "         | "an amazing "
+  sports       | "sports "          | "a sports "
+  usually      | "usually big "     | "usually a big "
+  all          | "all big "         | "a big "
+  the          | "the best "        | "the best "
+  owned        | "Grandma's "       | "Grandma's "
+}
+
+table Detail | several: Str        | one: Str {
+  bare       | ""                  | ""
+  horns      | " with horns"       | " with horns"
+  eat        | " that eat apples"  | " that eats apples"
+  graze      | " who never graze"  | " who never grazes"
+  liked      | " that people like" | " that people like"
+  loved      | " people love"      | " people love"
+  friends    | " and good friends" | " and a good friend"
+}
+
+// Expects her to ask about one cow in these words, and then to tell Grandma the same.
+fn expect_of_one_cow(several: Str, one: Str) {
+  for (verb, verdict, asked, told) in [
+    ("are", "yes", "is", "is"),
+    ("aren't", "no", "is", "isn't"),
+    ("were", "yes", "was", "was"),
+  ] {
+    printed = transcript(["cows {verb} {several}", "I don't know", "", verdict])
+    expect printed.contains("{asked} that cow {one}?")
+    expect printed.contains("So that cow {told} {one}, too. I asked.")
+  }
+}
+
+test "what cows are, one cow is in the singular" (noun: Noun, modifier: Modifier, detail: Detail) {
+  before = if modifier is :bare { "{noun.article} " } else { modifier.one }
+  expect_of_one_cow(
+    modifier.several + noun.several + detail.several,
+    before + noun.one + detail.one,
+  )
+}
+
+test "a plural that isn't what the cows are stays plural" {
+  described = each(
+    "afraid of dogs",
+    "in fields",
+    "behind fences",
+    "like dogs",
+    "bigger than dogs",
+    "eating apples",
+    "fed apples",
+    "slow when it rains",
+    "happy these days",
+    "ten years old",
+    "900 pounds",
+    "miles away",
+    "lots of fun",
+    "the reason people stop",
+    "outdoors",
+    "dangerous",
+  )
+  expect_of_one_cow(described, described)
+}
