@@ -46,6 +46,8 @@
 - If you contradict an earlier claim, she says so, and keeps both.
 - She makes up to four guesses, at least eight miles apart, from mile 34 until mile 8. The cow and
   the truck come first. She tries each claim once, and prefers one that really covers the thing.
+- When she moves "are", "aren't" or "were" and a plural noun onto one thing, the noun becomes singular,
+  with "a" or "an" unless it has "the" or an owner. Other plurals stay, as in "afraid of dogs".
 - The opening words are a verdict on a guess only if they're a whole stock answer, and then the line
   ends or goes on with punctuation (`. , ; : ! ? - —`), "because", "but", a pet name, or a sentence
   whose subject is "it", "he", "she", "they", "that" or "that truck". Padding such as "well" may

@@ -45,7 +45,7 @@ pub fn parse(heard: [Text]) -> Clause? {
   clause
 }
 
-fn is_adverb(word: Str) -> Bool {
+pub fn is_adverb(word: Str) -> Bool {
   words.adverbs.has(word) or word is "never" | "actually" | "probably" | "totally" | "finally"
 }
 

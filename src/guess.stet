@@ -2,6 +2,7 @@
 import ./clause { Clause }
 import ./fact { Fact }
 import ./memory { Memory }
+import ./nouns
 import ./pronouns
 import ./roadside { Sight }
 
@@ -90,7 +91,9 @@ fn leap_to(sight: Sight, said: Clause, causes: [Fact]) -> (Leap, Clause) {
 
 fn as_subject(sight: Sight, said: Clause) -> Clause {
   adverbs = said.adverbs.filter(word => word != "all")
-  Clause { ..said, subject: sight.pointed_at(), person: :singular, adverbs }
+  says_what_they_are = said.verb.base == "be" and said.person is :plural
+  rest = if says_what_they_are { nouns.of_one(said.rest) } else { said.rest }
+  Clause { ..said, subject: sight.pointed_at(), person: :singular, adverbs, rest }
 }
 
 fn as_object(sight: Sight, said: Clause, object: [Text]) -> Clause {

@@ -37,3 +37,8 @@ test "the sight that a rule covers is chosen" {
 test "she doesn't guess what she's been told, or from what she can't parse" {
   expect asked(:cow, each("the cow is sad", "the cow isn't sad", "money", "nobody cares")) is none
 }
+
+test "only what the things are becomes singular" {
+  expect asked(:truck, "cows are animals") == "is that truck an animal"
+  expect asked(:cow, "cows have horns") == "does that cow have horns"
+}

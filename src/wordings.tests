@@ -287,7 +287,7 @@ table Modifier | several: Str       | one: Str {
   useful       | "useful "          | "a useful "
   honest       | "honest "          | "an honest "
   amazing      | "amazing "         | "an amazing "
-  sports       | "sports "          | "a sports "
+  sports       | "sports utility "  | "a sports utility "
   usually      | "usually big "     | "usually a big "
   all          | "all big "         | "a big "
   the          | "the best "        | "the best "
@@ -342,6 +342,7 @@ test "a plural that isn't what the cows are stays plural" {
     "lots of fun",
     "the reason people stop",
     "outdoors",
+    "this big",
     "dangerous",
   )
   expect_of_one_cow(described, described)
