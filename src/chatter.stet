@@ -30,18 +30,24 @@ const closings = phrases("""
 
 // Returns the words after one opening, if they start with one.
 pub fn after_opening(heard: [Text]) -> [Text]? {
-  // Not knowing can lead into an answer, as in "I don't really know, maybe hay is dull".
-  for end in reverse 1..heard.size {
+  size = doubt_size(heard) else try starting(heard, openings)?.size
+  heard[size..]
+}
+
+// Not knowing can lead into an answer, as in "I don't really know, maybe hay is dull". Returns how
+// many words that takes, up to and including its mark or its "but".
+fn doubt_size(heard: [Text]) -> Int? {
+  keyword = try heard.find_where(word => word is "know" | "question")
+  for end in reverse keyword + 1..heard.size {
     if not words.is_mark(heard[end]) and heard[end] != "but" { continue }
     lead = without_object(without_candor(heard[..end]))
     if lead is "good question" | "that is a good question"
         or (lead == "i do not know" and heard[end] != words.stop) {
-      return heard[end + 1..]
+      return end + 1
     }
   }
 
-  opening = try starting(heard, openings)
-  heard[opening.size..]
+  none
 }
 
 pub fn without_padding(heard: [Text]) -> [Text] {

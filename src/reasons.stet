@@ -7,8 +7,9 @@ import ./short_answer { ShortAnswer }
 import ./verbs
 import ./words
 
-// An answer to her question, and whatever else the same line explained.
-pub data Explanation { answer: Answer, further: List<Link> = [] }
+// An answer to her question, and whatever else the same line explained. `is_denial` says that the
+// line began by denying the claim that she asked about, in full or in short.
+pub data Explanation { answer: Answer, further: List<Link> = [], is_denial: Bool = false }
   where answer is :because(_) | :shrug(_)
 
 // One sentence of an answer. If it's a short answer, its claim is only a stump.
@@ -30,7 +31,11 @@ fn Sentence.repeats(self, question: Fact) -> Bool {
 // reason, so where nothing better is given, it's "just because". Returns none if the words give no
 // answer.
 pub fn explain(question: Fact, heard: [Text]) -> Explanation? {
-  layers = layers_answering(question, heard)
+  var layers = layers_of(question, heard)
+
+  // Repeating the question before "because" is a full sentence, and not a circle.
+  if layers.size > 1 and layers[0].all(said => said.repeats(question)) { _ = layers.remove(0) }
+
   var links = List<Link>(), about = question
   for at, layer in layers {
     given = layer.filter(said => said.short is none).map(said => said.claimed)
@@ -46,24 +51,16 @@ pub fn explain(question: Fact, heard: [Text]) -> Explanation? {
   }
 
   first = try links.first()
-  Explanation { answer: first.answer, further: links[1..] }
-}
-
-// Says whether the answer begins by denying the claim that she asked about, in full or in short.
-pub fn denies(question: Fact, heard: [Text]) -> Bool {
-  layers_answering(question, heard).first() is some(layer) and layer[0].denies(question)
+  Explanation {
+    answer: first.answer,
+    further: links[1..],
+    is_denial: layers[0][0].denies(question),
+  }
 }
 
 // Returns the deepest reason in the words, which is the B of "A because B".
 pub fn last_claim(question: Fact, heard: [Text]) -> Fact? {
   layers_of(question, heard).last()?.last()?.claimed
-}
-
-// Repeating the question before "because" is a full sentence, and not a circle.
-fn layers_answering(question: Fact, heard: [Text]) -> List<List<Sentence>> {
-  var layers = layers_of(question, heard)
-  if layers.size > 1 and layers[0].all(said => said.repeats(question)) { _ = layers.remove(0) }
-  layers
 }
 
 // Returns groups of sentences, none of them empty. Each group explains the one before it.

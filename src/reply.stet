@@ -59,10 +59,10 @@ fn explanation_in(line: Str, heard: [Text], question: Fact) -> Reply {
   if shrug_in(heard) is some(shrug) { return :answer(Explanation { answer: :shrug(shrug) }) }
   if is_question(line, core) { return :muddle(:asked_back) }
   if plain(core) is "yes" | "no" | "yeah" | "nope" { return :muddle(:no_reason) }
+  explanation = reasons.explain(question, core) else return :muddle(:no_reason)
 
   // To answer "why are cows sad?" with "they aren't sad" or "they aren't" is to take it back.
-  if reasons.denies(question, core) { return :take_back(question) }
-  :answer(reasons.explain(question, core) else return :muddle(:no_reason))
+  if explanation.is_denial { :take_back(question) } else { :answer(explanation) }
 }
 
 const retractions = phrases("""
