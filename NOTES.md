@@ -9,6 +9,7 @@
   Otherwise it's a yes if the line ends or goes on with "because", "but", a pet name, or punctuation
   and then a sentence about "it" or the like, and has no "not" or "never" before its "because".
 - **Is "right, it isn't" a yes?** Here it is: any other stock answer wins over what follows it.
+- **Is "it might" a yes?** Here it is, like "maybe it is", since both are short answers to a guess.
 
 ## Rules that must always hold
 1. She calls my explanation a circle only when she can recite the loop, from things that I said.
@@ -46,8 +47,9 @@
 - If you contradict an earlier claim, she says so, and keeps both.
 - She makes up to four guesses, at least eight miles apart, from mile 34 until mile 8. The cow and
   the truck come first. She tries each claim once, and prefers one that really covers the thing.
-- When she moves "are", "aren't" or "were" and a plural noun onto one thing, the noun becomes singular,
-  with "a" or "an" unless it has "the" or an owner. Other plurals stay, as in "afraid of dogs".
+- When she moves "are", "aren't" or "were" and a plural noun onto one thing, the noun becomes
+  singular, with "a" or "an" unless it has "the", "no" or an owner. Other plurals stay, as in
+  "afraid of dogs".
 - The opening words are a verdict on a guess only if they're a whole stock answer, and then the line
   ends or goes on with punctuation (`. , ; : ! ? - —`), "because", "but", a pet name, or a sentence
   whose subject is "it", "he", "she", "they", "that" or "that truck". Padding such as "well" may
