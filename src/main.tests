@@ -308,3 +308,49 @@ test "one cow is one animal" with scenarios {
     """
   expect_ride("cows are farm animals\nI don't know\n\nyes\n", road, speech)
 }
+
+test "a hedge doesn't make an old reason new" with scenarios {
+  road = """
+
+    -- LOBSTER 38 MILES --
+    Winnie: Huh. Why is the town poor?
+    Winnie: Just because. Okay. I'm going to use that at bedtime.
+
+    -- LOBSTER 36 MILES --
+    Winnie: Hey. Why is the lobster so big?
+
+    -- LOBSTER 34 MILES --
+    (A cow watches you go by.)
+    Winnie: COW! You said people like lobsters. What about that cow? Does that
+      cow like lobsters?
+    Winnie: We should have stopped and asked.
+
+    -- LOBSTER 32 MILES --
+    Winnie: But why do people like lobsters?
+    (You watch the road. You can feel her waiting.)
+
+    -- LOBSTER 30 MILES --
+    Winnie: Why do people like lobsters?
+
+    (You turn up the radio for 30 miles.)
+    """
+  speech = """
+    Winnie: Sit down, Grandma. I'm going to explain the whole universe.
+
+    [mile 38] In the beginning, the town is poor, just because.
+    [mile 36] Now, people like lobsters, so the lobster is so big.
+    [mile 36] That's ALSO because the town is poor.
+    [mile 40] Also, the town is poor, and THAT, Grandma, is why there is a giant
+      lobster.
+
+    Grandma: My goodness. I had no idea.
+    (Winnie climbs down, and takes your hand, and thinks.)
+    Winnie: But why do people like lobsters?
+    (It is forty miles home.)
+    """
+  expect_ride(
+    "the town is poor\njust because\nPeople like lobsters. Maybe the town is poor.\nmaybe\n\n",
+    road,
+    speech,
+  )
+}
