@@ -236,6 +236,59 @@ test "not knowing means the same before an answer" (dressing: Dressing) {
   }
 }
 
+const hedges = [
+  "maybe",
+  "Perhaps",
+  "probably",
+  "I think",
+  "I guess",
+  "I suppose",
+  "well,",
+  "Well, I think, maybe",
+]
+
+// A reason starts at each @.
+const with_reasons = [
+  "@the town is poor",
+  "Roads are long. @the town is poor.",
+  "Roads are long; @money",
+  "roads are long, @the town is poor",
+  "@roads are long and @the town is poor but @it has a beach",
+  "roads are long and also @the town is poor",
+  "roads are long and @have bumps",
+  "roads are long and then @people got bored",
+  "roads are long because @the town is poor",
+  "roads are long because @of money",
+  "roads are long, @because the town is poor",
+  "the town is poor, so @roads are long",
+  "people stop so @they can eat",
+  "people stop so that @they can eat",
+  "Roads are long. @it is.",
+  "No, @it is a truck",
+  "no because @it is a truck. @trucks are loud",
+]
+
+test "a reason means the same after a hedge, wherever it stands" {
+  hedge = hedges[each(0..hedges.size)]
+  for road in [["the town is poor", "just because"], roads[1]] {
+    for sentence in with_reasons {
+      line = sentence.replace("@", "{hedge} ")
+      expect (line, transcript(road + [line]))
+        == (line, transcript(road + [sentence.replace("@", "")]))
+    }
+  }
+}
+
+test "a hedge inside a reason is kept" {
+  line = each(
+    "people like lobsters and maybe crabs",
+    "tourists and perhaps locals like lobsters",
+    "people probably like lobsters",
+    "lobsters sell well",
+  )
+  expect transcript([line]).contains("In the beginning, {line}, and THAT")
+}
+
 // The @ stands for a name.
 const about_somebody = [
   "@ built it",
