@@ -34,6 +34,9 @@
   "really", or a few synonyms such as "huge" and "big". Number, tense and "not" all count.
 - Each phrase for "I don't know" means the same with "really" or "honestly" added, or with "why",
   "that" or "about that" at its end, after a why or a guess.
+- A hedge is skipped where a reason starts, along with the "that" of "I think that", and just before
+  a "because". Inside a reason it stays, as in "people like lobsters and maybe crabs". "Perhaps"
+  counts wherever "maybe" does, so "perhaps I was wrong" takes something back too.
 - In "A and B because C", C explains only B.
 - To answer a why by denying its claim takes that claim back. Her own questions can't be taken back.
 - A short answer is a pronoun and a helping verb, with or without "not", perhaps with a yes or a no

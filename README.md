@@ -37,6 +37,9 @@ Type one short English sentence on each line. Part of a ride, with your lines ma
 Each step of her speech names the mile at which you said it. She knows a little grammar and no
 more: what she can't parse she repeats in quotes, and if she mishears you, `oops` is free.
 
+She skips "maybe", "perhaps", "probably", "I think", "I guess", "I suppose" and "well," at the start
+of any reason.
+
 The period of Mr., Mrs., Ms., Dr., St. or Mt. doesn't end a sentence, and she prints the title with
 its capital and period. These six are the limit: the period of any other abbreviation ends one.
 

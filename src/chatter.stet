@@ -17,7 +17,7 @@ pub fn starting(heard: [Text], known: [List<Text>]) -> List<Text>? {
 // What people say around an answer. Where one phrase starts another, the longer comes first.
 const openings = phrases("""
   , / . / well / wait / sorry / um / uh / oh / hmm / ok / okay / honey / sweetie / sweetheart / kiddo / winnie /
-  Winnie / maybe / probably / actually / basically / i think / i guess / i suppose / you see , /
+  Winnie / maybe / perhaps / probably / actually / basically / i think / i guess / i suppose / you see , /
   good question / it is because / that is because / just because / because / cause / since / but /
   yes , / no , / that is a good question /
   a long time ago / long ago / once upon a time / one day / obviously / apparently

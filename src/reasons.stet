@@ -109,13 +109,11 @@ fn split_at(heard: [Text], is_joint: fn(Int) -> Bool) -> List<List<Text>> {
   parts
 }
 
-fn is_joint(word: Str) -> Bool { words.is_mark(word) or word is "and" | "but" | "also" }
-
 // Splits "it is big and people like it", but not "it is big and red". No sentence is empty.
 fn sentences(heard: [Text]) -> List<List<Text>> {
   var found = List<List<Text>>(), joints = List<Text>()
-  for piece in heard.chunks_by(word => is_joint(word)) {
-    if is_joint(piece[0]) {
+  for piece in heard.chunks_by(word => words.is_joint(word)) {
+    if words.is_joint(piece[0]) {
       joints = piece
     } else if not found.is_empty()
         and short_answer.read(found[found.size - 1] + piece) is not none {

@@ -2,6 +2,7 @@
 import unicode
 import ./chatter { phrases, plain, shrug_in, starting, without_padding }
 import ./fact { Fact }
+import ./hedges { without_hedges }
 import ./reasons { Explanation }
 import ./ride { Question }
 import ./verdict { Verdict }
@@ -55,7 +56,7 @@ pub fn hear(line: Str, question: Question) -> Reply {
 }
 
 fn explanation_in(line: Str, heard: [Text], question: Fact) -> Reply {
-  core = without_padding(heard)
+  core = without_padding(without_hedges(heard))
   if shrug_in(heard) is some(shrug) { return :answer(Explanation { answer: :shrug(shrug) }) }
   if is_question(line, core) { return :muddle(:asked_back) }
   if plain(core) is "yes" | "no" | "yeah" | "nope" { return :muddle(:no_reason) }
@@ -80,7 +81,7 @@ fn retraction_in(core: [Text], question: Fact) -> Reply? {
   }
 
   if not phrase.has("back") { return none }  // "I lied to the mayor" is a reason.
-  :take_back(reasons.last_claim(question, rest) else return :take_back_that)
+  :take_back(reasons.last_claim(question, without_hedges(rest)) else return :take_back_that)
 }
 
 // "People like lobsters?" is a hesitant answer, and not a question.

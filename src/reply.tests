@@ -57,3 +57,7 @@ test "a reason can be about not knowing, and keeps its words" {
   line = each("cows really like that", "nobody really knows the way", "farmers do not know why")
   expect reason_in(line) == line.replace("do not", "don't")
 }
+
+test "a claim can be taken back with the hedge that it was said with" {
+  expect heard("take back maybe grass is dull") == :take_back(fact.of("grass is dull"))
+}

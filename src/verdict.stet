@@ -4,6 +4,7 @@ import ./chatter { phrases, plain, shrug_in, starting, without_padding }
 import ./clause { Clause, parse }
 import ./fact { Fact }
 import ./guess { Guess }
+import ./hedges { without_hedges }
 import ./memory { Link }
 import ./reasons { Explanation }
 import ./short_answer
@@ -21,7 +22,7 @@ pub fn read(heard: [Text], guess: Guess) -> Verdict? {
   // The verdict may follow some padding, or look like padding itself, as "probably not" does.
   var rest = heard, padded: Verdict? = none
   loop {
-    is_doubted = heard[..heard.size - rest.size].has("maybe")  // As in "maybe, maybe not".
+    is_doubted = heard[..heard.size - rest.size].any(word => word is "maybe" | "perhaps")
     if not is_doubted {
       if stock_verdict(rest, guess) is some(verdict) { return verdict }
       if padded is none { padded = padded_yes(rest, guess) }
@@ -142,5 +143,5 @@ fn with_reasons(is_yes: Bool, rest: [Text], guess: Guess) -> Verdict {
 
 fn answer_in(heard: [Text], question: Fact) -> Explanation? {
   if shrug_in(heard) is some(shrug) { return Explanation { answer: :shrug(shrug) } }
-  reasons.explain(question, without_padding(heard))
+  reasons.explain(question, without_padding(without_hedges(heard)))
 }

@@ -138,6 +138,9 @@ fn mark_for(punctuation: Str) -> Str? {
 
 pub fn is_mark(word: Str) -> Bool { word == pause or word == stop }
 
+// Says whether a new sentence can start after this word.
+pub fn is_joint(word: Str) -> Bool { is_mark(word) or word is "and" | "but" | "also" }
+
 fn spell_out(typed: Str, may_be_name: Bool = false) -> List<Text> {
   word = unicode.lower(typed)
   if spelled_out.get(word) is some(full) { return list(full) }
