@@ -354,3 +354,128 @@ test "a hedge doesn't make an old reason new" with scenarios {
     speech,
   )
 }
+
+test "not knowing is dropped before a reason" with scenarios {
+  road = """
+
+    -- LOBSTER 38 MILES --
+    Winnie: Huh. Why do people like lobsters?
+    (You watch the road. You can feel her waiting.)
+
+    -- LOBSTER 36 MILES --
+    Winnie: Okay, but WHY do people like lobsters?
+
+    (You turn up the radio for 36 miles.)
+    """
+  speech = """
+    Winnie: Sit down, Grandma. I'm going to explain the whole universe.
+
+    [mile 40] In the beginning, people like lobsters, and THAT, Grandma, is why
+      there is a giant lobster.
+
+    Grandma: My goodness. I had no idea.
+    (Winnie climbs down, and takes your hand, and thinks.)
+    Winnie: But why do people like lobsters?
+    (It is forty miles home.)
+    """
+  expect_ride("I don't know. Maybe people like lobsters.\n\n", road, speech)
+}
+
+test "not knowing is dropped on either side of a reason" with scenarios {
+  road = """
+
+    -- LOBSTER 38 MILES --
+    Winnie: Huh. Why did the town want money?
+
+    -- LOBSTER 36 MILES --
+    Winnie: Okay, but WHY is the town poor?
+    (You watch the road. You can feel her waiting.)
+
+    -- LOBSTER 34 MILES --
+    (A cow watches you go by.)
+    Winnie: COW! You said the town is poor. What about that cow? Is that cow poor?
+
+    (You turn up the radio for 34 miles.)
+    """
+  speech = """
+    Winnie: Sit down, Grandma. I'm going to explain the whole universe.
+
+    [mile 38] In the beginning, the town is poor, so the town wanted money.
+    [mile 40] And THAT, Grandma, is why there is a giant lobster.
+
+    Grandma: My goodness. I had no idea.
+    (Winnie climbs down, and takes your hand, and thinks.)
+    Winnie: But why is the town poor?
+    (It is forty miles home.)
+    """
+  expect_ride(
+    "No idea, perhaps the town wanted money\nThe town is poor but I'm not sure why\n\n",
+    road,
+    speech,
+  )
+}
+
+test "the last way to close a question counts" with scenarios {
+  road = """
+    Winnie: But you're a GROWN-UP.
+
+    -- LOBSTER 38 MILES --
+    Winnie: I have a new question. Why is the lobster so big?
+    Winnie: Okay. I'm making her a list.
+
+    -- LOBSTER 36 MILES --
+    Winnie: Hey. Why is the lobster red?
+    Winnie: But you're a GROWN-UP.
+
+    -- LOBSTER 34 MILES --
+    Winnie: Um. Also. Why do lobsters have claws?
+    Winnie: But you're a GROWN-UP.
+
+    -- LOBSTER 32 MILES --
+    Winnie: I have a new question. Why does Grandma live so far away?
+
+    (You turn up the radio for 32 miles.)
+    """
+  speech = """
+    Winnie: Sit down, Grandma. I'm going to explain the whole universe.
+
+    [mile 34] In the beginning, lobsters have claws, and even grown-ups don't
+      know why.
+    [mile 36] Now, the lobster is red, and even grown-ups don't know why.
+    [mile 38] Meanwhile, the lobster is so big, and YOU'RE supposed to know why.
+    [mile 40] Also, there is a giant lobster, and even grown-ups don't know why.
+
+    Winnie: And that's everything. The end.
+    Grandma: Seventy-one years, and nobody ever told me.
+    """
+  expect_ride(
+    "I don't know why they built it\nI don't know. Ask Grandma.\nI have no clue\nI don't remember\n",
+    road,
+    speech,
+  )
+}
+
+test "not knowing closes the claim before its because" with scenarios {
+  road = """
+
+    -- LOBSTER 38 MILES --
+    Winnie: I have a new question. Why is the lobster so big?
+    (You watch the road. You can feel her waiting.)
+
+    -- LOBSTER 36 MILES --
+    Winnie: Hey. Why is the lobster so big?
+
+    (You turn up the radio for 36 miles.)
+    """
+  speech = """
+    Winnie: Sit down, Grandma. I'm going to explain the whole universe.
+
+    [mile 40] In the beginning, people like lobsters, and even grown-ups don't
+      know why.
+    [mile 40] And THAT, Grandma, is why there is a giant lobster.
+
+    Winnie: And that's everything. The end.
+    Grandma: Seventy-one years, and nobody ever told me.
+    """
+  expect_ride("people like lobsters because I don't know\n\n", road, speech)
+}
