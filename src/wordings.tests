@@ -183,7 +183,7 @@ test "a short answer, or the whole claim, is a verdict" {
 const not_knowing = """
   I don't know/don't know/dunno/idk/I don't know why/no idea/I have no idea/no clue/I'm not sure/
   not sure/who knows/nobody knows/no one knows/beats me/it's a mystery/don't ask me/I forget/
-  I forgot/I can't remember/good question/that's a good question
+  I forgot/I can't remember/good question/that's a good question/I have no clue/I don't remember
   """
 
 table Candor | text: Str {
@@ -232,6 +232,116 @@ test "not knowing means the same before an answer" (dressing: Dressing) {
     for (phrase, joint) in [("I don't know", ", "), ("I dunno", " but "), ("good question", ". ")] {
       line = dressing.on(phrase) + joint + answer
       expect (line, transcript(road + [line])) == (line, meant)
+    }
+  }
+}
+
+// Expects each line to make the same ride as the one beside it, with any phrase for "I don't know"
+// in place of its @.
+fn expect_same_with_doubt(road: [Text], dressing: Dressing, pairs: [(Text, Text)]) {
+  for (typed, meant) in pairs {
+    expected = transcript(road + [meant])
+    for phrase in not_knowing.split('/') {
+      line = typed.replace("@", dressing.on(phrase))
+      expect (line, transcript(road + [line])) == (line, expected)
+    }
+  }
+}
+
+table Joint | text: Str {
+  stop      | ". "
+  query     | "? "
+  comma     | ", "
+  semicolon | "; "
+  dash      | " - "
+  long_dash | "—"
+  dots      | "..."
+  plus      | " and "
+  but       | " but "
+  comma_but | ", but "
+  padded    | ", honey. Well, "
+}
+
+test "not knowing is dropped beside a real reason" (dressing: Dressing, joint: Joint) {
+  apart = joint.text
+  expect_same_with_doubt(roads[0], dressing, [
+    ("@{apart}it is dry", "it is dry"),
+    ("it is dry{if joint is :padded { ". Well, " } else { apart }}@", "it is dry"),
+    ("Roads are long. @{apart}they are flat", "Roads are long. They are flat"),
+    ("roads are long because @{apart}they are flat", "roads are long because they are flat"),
+  ])
+}
+
+const other_closers: List<Text> = [
+  "just because", "because I said so", "ask Grandma", "when you're older", "it just is",
+]
+
+test "of several ways to close a question, the last counts" (dressing: Dressing, joint: Joint) {
+  for closer in other_closers {
+    expect_same_with_doubt(roads[0], dressing, [
+      ("@{joint.text}{closer}", closer),
+      ("{closer}{joint.text}@", "I don't know"),
+    ])
+  }
+}
+
+test "not knowing closes the claim before its because" (dressing: Dressing) {
+  expect_same_with_doubt(roads[0], dressing, [("hay is dull because @", "I don't know")])
+  for phrase in not_knowing.split('/') {
+    told = transcript(["roads are long because {dressing.on(phrase)}"])
+    expect told.contains("roads are long, and even grown-ups don't know why.\n[mile 40] And THAT")
+    expect told.count("[mile ") == 2
+  }
+}
+
+test "not knowing why goes on to the end of its sentence" (candor: Candor, place: Place) {
+  dressing = Dressing { candor, place, has_comma: false, ending: :why }
+  for more in ["they cut it", "it is dry, and cows eat it because it's cheap"] {
+    expect_same_with_doubt(roads[0], dressing, [
+      ("@ {more}", "I don't know"),
+      ("@ {more}. Roads are long.", "roads are long"),
+      ("roads are long but @ {more}", "roads are long"),
+      ("roads are long because @ {more}", "roads are long because I don't know"),
+    ])
+  }
+}
+
+table Bond | text: Str {
+  stop     | ". "
+  comma    | ", "
+  plus     | " and "
+  but      | " but "
+  also     | ", also "
+  because  | " because "
+  so       | ", so "
+  then     | ". Then "
+  hedged   | " and maybe "
+}
+
+// `choice` picks one of the phrases for "I don't know", or else a real reason.
+data Part { bond: Bond, choice: u8, has_why: Bool }
+
+test "no phrase for not knowing is ever a reason" (parts: [Part; 4]) {
+  doubts = not_knowing.split('/').map(phrase => phrase.trim())
+  real = ["roads are long", "people like pie", "the town is poor"]
+  var line = ""
+  for at, part in parts {
+    if at > 0 { line.add(part.bond.text) }
+    if part.choice % 2 == 0 {
+      line.add(
+        doubts[part.choice / 2 % doubts.size] + (if part.has_why { " why it is" } else { "" })
+      )
+    } else {
+      line.add(real[part.choice / 2 % real.size])
+    }
+  }
+
+  for (road, lead) in [(roads[0], ""), (roads[1], "nope, ")] {
+    var ride = Ride.new()
+    for each in road + [lead + line] { _ = game.play(edit ride, each) }
+    for reason in ride.memory.told.filter_map(told => told.reason()) {
+      stated = reason.stated(:driver)
+      expect real.has(stated) or stated is "hay is dull" | "red things are lucky"
     }
   }
 }
