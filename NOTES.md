@@ -20,6 +20,7 @@
 6. Nothing that I type crashes the car, and the ride always ends with her speech.
 7. A short answer to a why never turns up in her speech as a reason.
 8. She tells Grandma that I said yes or no to a guess only if I did.
+9. None of her phrases for "I don't know" ever turns up in her speech as a reason.
 
 ## Other rules
 - A circular answer is an answer. She recites the loop, keeps it, and doesn't ask that question
@@ -34,6 +35,13 @@
   "really", or a few synonyms such as "huge" and "big". Number, tense and "not" all count.
 - Each phrase for "I don't know" means the same with "really" or "honestly" added, or with "why",
   "that" or "about that" at its end, after a why or a guess.
+- In an answer to a why, or in the reason for a verdict, a phrase for "I don't know" that's set apart
+  by punctuation, "and" or "but" is dropped beside a real reason, along with the padding around it.
+  So is one that runs straight into "maybe" or "perhaps". Alone after a later "because", it closes
+  the claim before it. With "why" and more words, it lasts until a `.`, `!`, `?` or `;`. It does so
+  too with an excuse that has "I" or "me" in it, as in "I don't know because I wasn't there".
+- If a line has only ways to close a question, the last one counts. To repeat her question's claim
+  and then not know why is "I don't know", and not a circle.
 - A hedge is skipped where a reason starts, along with the "that" of "I think that", and just before
   a "because". Inside a reason it stays, as in "people like lobsters and maybe crabs". "Perhaps"
   counts wherever "maybe" does, so "perhaps I was wrong" takes something back too.

@@ -37,6 +37,11 @@ Type one short English sentence on each line. Part of a ride, with your lines ma
 Each step of her speech names the mile at which you said it. She knows a little grammar and no
 more: what she can't parse she repeats in quotes, and if she mishears you, `oops` is free.
 
+She goes by a list of phrases for "I don't know", and takes any other wording as a reason. The list
+is: (I) don't know, dunno, idk, (I have) no idea, (I have) no clue, (I'm) not sure, I forget,
+I forgot, I can't remember, I don't remember, who knows, nobody knows, no one knows, beats me, it's
+a mystery, don't ask me, and (that's a) good question. Beside a real reason, she drops the phrase.
+
 She skips "maybe", "perhaps", "probably", "I think", "I guess", "I suppose" and "well," at the start
 of any reason.
 

@@ -28,6 +28,10 @@ const closings = phrases("""
   i guess / i suppose / that is why / , you know / , too
   """)
 
+const pet_names = words.set("honey sweetie sweetheart kiddo winnie hon dear darling pumpkin buddy")
+
+pub fn is_pet_name(word: Str) -> Bool { pet_names.has(unicode.lower(word)) }
+
 // Returns the words after one opening, if they start with one.
 pub fn after_opening(heard: [Text]) -> [Text]? {
   size = doubt_size(heard) else try starting(heard, openings)?.size
@@ -62,7 +66,7 @@ pub fn without_padding(heard: [Text]) -> [Text] {
 }
 
 // A phrase for "I don't know" means the same with or without the words that these two drop.
-fn without_candor(heard: [Text]) -> List<Text> {
+pub fn without_candor(heard: [Text]) -> List<Text> {
   heard.filter(word => unicode.lower(word) is not "really" | "honestly")
 }
 
@@ -94,12 +98,13 @@ table shrug_for(core: Str) -> Shrug? {
   "i do not know" or "do not know" or "i do not know why" => :unknown
   "no idea" or "i have no idea" or "no clue" or "i am not sure" or "not sure" => :unknown
   "who knows" or "nobody knows" or "no one knows" or "beats me" or "it is a mystery" => :unknown
-  "no reason" or "why not"  => :just_because
+  "no reason" or "why not"                => :just_because
   "that is just how it is" or "that is how it is" or "that is the way it is" => :just_because
   "do not ask me" or "i forget" or "i forgot" or "i can not remember" => :unknown
-  "i said so" or "i say so" => :said_so
+  "i have no clue" or "i do not remember" => :unknown
+  "i said so" or "i say so"               => :said_so
   "ask Grandma" or "ask your Grandma" or "go ask Grandma" => :ask_grandma
   "i will tell you when you are older" or "you will understand when you are older" => :when_older
   "when you are older" or "i will tell you later" => :when_older
-  else                      => none
+  else                                    => none
 }

@@ -43,12 +43,8 @@ fn leads_reason(before: [Text], hedge: [Text], after: [Text]) -> Bool {
   next = first_piece(after)
   if next is ["so" | "not"] { return false }
 
-  start = before.find_last_where(word => word == words.stop or word == "because") else -1
-  so_far = before[start + 1..].filter(word => word != words.pause)
-  if so_far.all(word => words.is_joint(word))
-      or so_far is [.., "so" | "then"] | [.., "so", "that"] {
-    return true
-  }
+  so_far = sentence_so_far(before)
+  if so_far is [] | [.., "so" | "then"] | [.., "so", "that"] { return true }
 
   joint = before[before.size - 1]
   if after.first() == "because" { return words.is_joint(joint) or hedge.size == 1 }
@@ -58,6 +54,13 @@ fn leads_reason(before: [Text], hedge: [Text], after: [Text]) -> Bool {
   if joint is "and" | "also" and parse(so_far) is none { return false }
   borrows_subject = next is [verb, _, ..] and verbs.known(verb) is not none
   borrows_subject or parse(next) is not none or parse(hedge + next) is not none
+}
+
+// Returns the words since the last period or "because", less the joints that they open with.
+fn sentence_so_far(heard: [Text]) -> List<Text> {
+  start = heard.find_last_where(word => word == words.stop or word == "because") else -1
+  said = heard[start + 1..].filter(word => word != words.pause)
+  said[(said.find_where(word => not words.is_joint(word) and word != "so") else said.size)..]
 }
 
 fn first_piece(heard: [Text]) -> [Text] {

@@ -1,7 +1,8 @@
 // Takes an answer apart into reasons, and reasons for those reasons.
 import ./clause { parse }
+import ./doubts { Sifted }
 import ./fact { Fact }
-import ./memory { Answer, Link }
+import ./memory { Answer, Link, Shrug }
 import ./pronouns
 import ./short_answer { ShortAnswer }
 import ./verbs
@@ -12,8 +13,11 @@ import ./words
 pub data Explanation { answer: Answer, further: List<Link> = [], is_denial: Bool = false }
   where answer is :because(_) | :shrug(_)
 
-// One sentence of an answer. If it's a short answer, its claim is only a stump.
-data Sentence { claimed: Fact, short: ShortAnswer? }
+// One sentence of an answer. If it's a short answer, its claim is only a stump. A doubt gets this
+// far if nothing set it apart, as in "I don't know so people stop".
+data Sentence { claimed: Fact, short: ShortAnswer?, is_doubt: Bool }
+
+fn Sentence.is_reason(self) -> Bool { @short is none and not @is_doubt }
 
 fn Sentence.denies(self, question: Fact) -> Bool {
   if @short is some(short) { short.goes_against(question) } else { @claimed.contradicts(question) }
@@ -30,31 +34,35 @@ fn Sentence.repeats(self, question: Fact) -> Bool {
 // In "A and B because C", both A and B answer the question, and C explains B. A short answer is no
 // reason, so where nothing better is given, it's "just because". Returns none if the words give no
 // answer.
-pub fn explain(question: Fact, heard: [Text]) -> Explanation? {
-  var layers = layers_of(question, heard)
+pub fn explain(question: Fact, sifted: Sifted) -> Explanation? {
+  var layers = layers_of(question, sifted.core)
 
-  // Repeating the question before "because" is a full sentence, and not a circle.
-  if layers.size > 1 and layers[0].all(said => said.repeats(question)) { _ = layers.remove(0) }
+  // Repeating the question before "because" or a doubt is a full sentence, and not a circle.
+  goes_on = layers.size > 1 or (layers.size == 1 and sifted.closing is not none)
+  if goes_on and layers[0].all(said => said.repeats(question)) { _ = layers.remove(0) }
 
-  var links = List<Link>(), about = question
-  for at, layer in layers {
-    given = layer.filter(said => said.short is none).map(said => said.claimed)
+  var links = List<Link>(), about = question, closing: Shrug? = none
+  for layer in layers {
+    given = layer.filter(said => said.is_reason()).map(said => said.claimed)
     for reason in given {
       links.push(Link { about: copy about, answer: :because(reason) })
     }
 
     if given.last() is some(last) {
       about = last
-    } else if at == layers.size - 1 {
-      links.push(Link { about: copy about, answer: :shrug(:just_because) })
+      closing = none
+    } else {
+      closing = if layer[layer.size - 1].is_doubt { :unknown } else { :just_because }
     }
   }
 
+  if links.is_empty() or sifted.is_after_because { closing = sifted.closing else closing }
+  if closing is some(shrug) { links.push(Link { about, answer: :shrug(shrug) }) }
   first = try links.first()
   Explanation {
     answer: first.answer,
     further: links[1..],
-    is_denial: layers[0][0].denies(question),
+    is_denial: layers.first() is some(layer) and layer[0].denies(question),
   }
 }
 
@@ -75,7 +83,7 @@ fn layers_of(question: Fact, heard: [Text]) -> List<List<Sentence>> {
         claimed = to_fact(sentence, context)
         short = short_answer.read(if sentence[0] == "then" { sentence[1..] } else { sentence[..] })
         if short is none { context = claimed }
-        layer.push(Sentence { claimed, short })
+        layer.push(Sentence { claimed, short, is_doubt: doubts.size_of(sentence) == sentence.size })
       }
 
       if not layer.is_empty() { layers.insert(start, layer) }

@@ -1,7 +1,7 @@
 // Returns each link that an answer makes, as "effect < cause".
 fn links(question: Str, answer: Str) -> List<Text> {
   about = fact.of(question)
-  explanation = explain(about, words.split(answer)) else return []
+  explanation = explain(about, Sifted { core: words.split(answer) }) else return []
   ([Link { about, answer: explanation.answer }] + explanation.further).map(link => {
     :because(reason) = link.answer else panic("a reason is never a shrug")
     "{link.about.stated(:driver)} < {reason.stated(:driver)}"
@@ -58,4 +58,8 @@ test "an if is a general rule" {
 test "then joins sentences, and can also end one" {
   expect links("cows moo", "hay was cheap back then, and then cows got greedy")
     == ["cows moo < hay was cheap back then", "cows moo < cows got greedy"]
+}
+
+test "a doubt is no reason, even if nothing sets it apart" {
+  expect links("cows moo", "hay is dull so I don't know") == ["cows moo < hay is dull"]
 }

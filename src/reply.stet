@@ -1,6 +1,7 @@
 // Works out what the driver meant by a line.
 import unicode
-import ./chatter { phrases, plain, shrug_in, starting, without_padding }
+import ./chatter { phrases, plain, starting, without_padding }
+import ./doubts
 import ./fact { Fact }
 import ./hedges { without_hedges }
 import ./reasons { Explanation }
@@ -29,7 +30,7 @@ pub type Reply =
 pub fn hear(line: Str, question: Question) -> Reply {
   if line.is_blank() { return :silence }
   if unicode.words(line).size > max_words { return :muddle(:too_long) }
-  heard = words.split(line)
+  heard = doubts.words_of(line)
   core = without_padding(heard)
   match plain(core) {
     "help" => return :help
@@ -56,11 +57,10 @@ pub fn hear(line: Str, question: Question) -> Reply {
 }
 
 fn explanation_in(line: Str, heard: [Text], question: Fact) -> Reply {
-  core = without_padding(without_hedges(heard))
-  if shrug_in(heard) is some(shrug) { return :answer(Explanation { answer: :shrug(shrug) }) }
-  if is_question(line, core) { return :muddle(:asked_back) }
-  if plain(core) is "yes" | "no" | "yeah" | "nope" { return :muddle(:no_reason) }
-  explanation = reasons.explain(question, core) else return :muddle(:no_reason)
+  sifted = doubts.sift(heard, question)
+  if is_question(line, sifted.core) { return :muddle(:asked_back) }
+  if plain(sifted.core) is "yes" | "no" | "yeah" | "nope" { return :muddle(:no_reason) }
+  explanation = reasons.explain(question, sifted) else return :muddle(:no_reason)
 
   // To answer "why are cows sad?" with "they aren't sad" or "they aren't" is to take it back.
   if explanation.is_denial { :take_back(question) } else { :answer(explanation) }

@@ -61,3 +61,12 @@ test "a reason can be about not knowing, and keeps its words" {
 test "a claim can be taken back with the hedge that it was said with" {
   expect heard("take back maybe grass is dull") == :take_back(fact.of("grass is dull"))
 }
+
+test "repeating the question is no reason to drop a doubt for" {
+  expect heard("cows moo, but I don't know why") == heard("I don't know")
+}
+
+test "a doubt hides no denial or question" {
+  expect heard("No idea. They don't!") == :take_back(fact.of("cows moo"))
+  expect heard("I don't know. Why do you think?") == :muddle(:asked_back)
+}

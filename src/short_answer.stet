@@ -8,7 +8,7 @@ import ./words
 // One that says "just" is insistent.
 pub type ShortAnswer { helper: Verb, is_denied: Bool, is_insistent: Bool }
 
-const yes_or_no = words.set("yes yeah yep yup no nope nah")
+pub const yes_or_no = words.set("yes yeah yep yup no nope nah")
 const stresses = words.set("really just actually")
 
 // Returns none unless the words are a short answer and nothing more.

@@ -2,11 +2,11 @@
 import unicode
 import ./chatter { phrases, plain, shrug_in, starting, without_padding }
 import ./clause { Clause, parse }
+import ./doubts
 import ./fact { Fact }
 import ./guess { Guess }
-import ./hedges { without_hedges }
 import ./memory { Link }
-import ./reasons { Explanation }
+import ./reasons
 import ./short_answer
 import ./words
 
@@ -86,12 +86,10 @@ fn padded_yes(heard: [Text], guess: Guess) -> Verdict? {
   with_reasons(true, rest, guess)
 }
 
-const pet_names = words.set("honey sweetie sweetheart kiddo winnie hon dear darling pumpkin buddy")
-
 // Says whether the line ends here, or goes on with "because", "but" or a pet name.
 fn moves_on(rest: [Text]) -> Bool {
   next = unicode.lower(rest.first() else return true)
-  next is "because" | "but" or pet_names.has(next)
+  next is "because" | "but" or chatter.is_pet_name(next)
 }
 
 // Says whether a sentence starts here, with "it", "he", "she", "they" or "that" as its subject.
@@ -131,17 +129,13 @@ fn said_back(heard: [Text], guess: Guess) -> Bool? {
 // In "no, it is too small", the rest is a reason. In "no, silly" and "yes, it is", it's not.
 fn with_reasons(is_yes: Bool, rest: [Text], guess: Guess) -> Verdict {
   about = guess.verdict(is_yes)
-  core = without_padding(rest)
-  given = answer_in(rest, about) else return Verdict { is_yes }
+  sifted = doubts.sift(rest, about)
+  given = reasons.explain(about, sifted) else return Verdict { is_yes }
+  core = if sifted.core.is_empty() { without_padding(rest) } else { sifted.core[..] }
   is_apart = rest.first() is some("," | "." | "it" | "he" | "she" | "they" | "that")
   restates = given.answer is :because(reason) and reason.key == about.key
   is_short = stump(core) is not none or short_answer.read(core) is not none
   is_new_sentence = is_apart and parse(core) is not none and not is_short and not restates
   if not rest.has("because") and not is_new_sentence { return Verdict { is_yes } }
   Verdict { is_yes, further: [Link { about, answer: given.answer }] + given.further }
-}
-
-fn answer_in(heard: [Text], question: Fact) -> Explanation? {
-  if shrug_in(heard) is some(shrug) { return Explanation { answer: :shrug(shrug) } }
-  reasons.explain(question, without_padding(without_hedges(heard)))
 }

@@ -364,6 +364,7 @@ const with_reasons = [
   "Roads are long; @money",
   "roads are long, @the town is poor",
   "@roads are long and @the town is poor but @it has a beach",
+  "Roads are long. And so people stop and @the town is poor",
   "roads are long and also @the town is poor",
   "roads are long and @have bumps",
   "roads are long and then @people got bored",

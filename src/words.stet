@@ -100,6 +100,23 @@ pub fn split(line: Str) -> List<Text> {
   settle_apostrophes(words)
 }
 
+// Returns the line with a space after each mark, and marks for its brackets, if that changes it.
+// Numbers and hyphenated words stay whole.
+pub fn spaced_out(line: Str) -> Text? {
+  var spaced = "", follows_mark = false
+  for c in line.replace("--", "—").chars {
+    if follows_mark and unicode.is_letter(c) { spaced.push(' ') }
+    follows_mark = c is '.' | ',' | ';' | ':' | '!' | '?' | '—'
+    match c {
+      '(' | ')' | '–' => spaced.add(", ")
+      '…' => spaced.add(". ")
+      else => spaced.push_char(c)
+    }
+  }
+
+  if spaced == line { none } else { spaced }
+}
+
 fn title_for(bare: Str) -> Text? {
   title = "{capitalized(bare.lower_ascii())}."
   if titles.has(title) { title } else { none }
