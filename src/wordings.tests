@@ -118,7 +118,7 @@ const stock_yeses = """
   """
 
 const stock_noes = """
-  no/nope/nah/never/not/of course not/probably not/maybe not/I guess not/definitely not/n/
+  no/nope/nah/never/not/of course not/probably not/I guess not/definitely not/n/
   absolutely not/certainly not/I don't think so/I doubt it/wrong/no way/not really/not at all
   """
 
@@ -167,9 +167,11 @@ test "a yes that's also padding never overrules what follows it" {
     expect reported(padding + sequel) == false
   }
 
-  for sequel in [", never thought about it", ", maybe", " it depends", ", it isn't, honey"] {
+  for sequel in [", never thought about it", " it depends", ", it isn't, honey"] {
     expect reported(padding + sequel) is none
   }
+
+  expect_maybe(padding + ", maybe")
 }
 
 test "a short answer, or the whole claim, is a verdict" {
@@ -177,7 +179,84 @@ test "a short answer, or the whole claim, is a verdict" {
     == true
   expect reported(each("it isn't", "it never is", "no there isn't", "nothing is", "it isn't lucky"))
     == false
-  expect reported(each("some are", "maybe yes, maybe no", "maybe, maybe not")) is none
+  expect reported("some are") is none
+  expect_maybe(each("maybe yes, maybe no", "maybe, maybe not"))
+}
+
+// Expects this answer to "is that truck lucky?" to make the same ride as "maybe" does.
+fn expect_maybe(line: Str) {
+  expect (line, transcript(roads[1] + [line])) == (line, transcript(roads[1] + ["maybe"]))
+}
+
+table Preface | text: Str {
+  bare        | ""
+  well        | "Well, "
+  fond        | "um, okay honey "
+  guessed     | "I guess "
+  doubt       | "I don't know, "
+  doubt_stop  | "I really don't know. "
+  doubt_but   | "no idea, but "
+  doubt_bare  | "I dunno "
+}
+
+test "an answer that opens with maybe is maybe" (preface: Preface, sequel: Sequel) {
+  for opening in ["maybe", "Perhaps"] {
+    for rest in ["", " not", " so", " it is", " it isn't", ", yes", " no", " that truck is lucky"] {
+      expect_maybe("{preface.text}{opening}{rest}{sequel.text}")
+    }
+  }
+}
+
+test "a short answer with might, may or could is maybe" (preface: Preface, short: ShortAnswer) {
+  for pronoun in ["it", "they", "that", "I"] {
+    for verb in ["might", "may", "could"] {
+      denial = if short.polarity is :affirmed { "" } else { " not" }
+      said = if short.polarity is :contracted { "{verb}n't" } else { "{verb}{denial}" }
+      expect_maybe(
+        "{preface.text}{short.lead.text}{pronoun}{short.stress.text} {said}{short.tail.text}"
+      )
+    }
+  }
+}
+
+test "a verb of doubt is a verdict if she asked with that very verb" {
+  asked = each("might", "may", "could", "can")
+  road: List<Text> = ["cows {asked} fly", "I don't know", ""]
+  for verb in ["might", "may", "could"] {
+    for (line, verdict) in [("it {verb}", "yes"), ("no, it {verb} not", "no")] {
+      meant = if verb == asked { verdict } else { "maybe" }
+      expect transcript(road + [line]) == transcript(road + [meant])
+    }
+
+    expect transcript(road + ["maybe it {verb}"]) == transcript(road + ["maybe"])
+  }
+}
+
+test "she reports no verdict if I also said maybe" {
+  verdict = each("yes", "no", "sure", "okay", "yes, it is", "nope, it's a truck")
+  for joint in [", ", ". ", ", but ", ". Well, ", ", or "] {
+    for doubt in [
+      "maybe", "perhaps not", "maybe it is", "it might", "it could be", "it may be lucky",
+    ] {
+      line = "{verdict}{joint}{doubt}"
+      expect (line, transcript(roads[1] + [line]).contains("I asked.")) == (line, false)
+    }
+  }
+}
+
+test "a doubt about the reason leaves the verdict" {
+  line = each(
+    "no, maybe it is too small",
+    "No, perhaps because it's a truck",
+    "no, because maybe it is",
+    "no, it might crash",
+    "no, it couldn't be",
+  )
+  expect reported(line) == false
+}
+
+test "a maybe doesn't stop me from taking something back" {
+  expect transcript(roads[1] + ["maybe I was wrong"]) == transcript(roads[1] + ["take that back"])
 }
 
 const not_knowing = """
