@@ -9,7 +9,6 @@
   Otherwise it's a yes if the line ends or goes on with "because", "but", a pet name, or punctuation
   and then a sentence about "it" or the like, and has no "not" or "never" before its "because".
 - **Is "right, it isn't" a yes?** Here it is: any other stock answer wins over what follows it.
-- **Is "it might" a yes?** Here it is, like "maybe it is", since both are short answers to a guess.
 
 ## Rules that must always hold
 1. She calls my explanation a circle only when she can recite the loop, from things that I said.
@@ -19,7 +18,7 @@
 5. When she asks why, it's about the least explained claim.
 6. Nothing that I type crashes the car, and the ride always ends with her speech.
 7. A short answer to a why never turns up in her speech as a reason.
-8. She tells Grandma that I said yes or no to a guess only if I did.
+8. She tells Grandma that I said yes or no to a guess only if I did, and never if I said maybe.
 9. None of her phrases for "I don't know" ever turns up in her speech as a reason.
 
 ## Other rules
@@ -64,8 +63,13 @@
 - The opening words are a verdict on a guess only if they're a whole stock answer, and then the line
   ends or goes on with punctuation (`. , ; : ! ? - —`), "because", "but", a pet name, or a sentence
   whose subject is "it", "he", "she", "they", "that" or "that truck". Padding such as "well" may
-  come first, but not "maybe". A short answer, or the whole claim said back, is a verdict too. To
-  anything else she says "Is that a yes or a no?"
+  come first. A short answer, or the whole claim said back, is a verdict too. To anything else she
+  says "Is that a yes or a no?"
+- An answer to a guess is "maybe" if it opens with "maybe" or "perhaps", also after padding or "I
+  don't know". So is a short answer with "might", "may" or "could", with or without "not", unless her
+  question began with that verb. Either one overrules a verdict just before it, as in "yes, maybe".
+  To "yes, it might be", or to a maybe after other talk, she asks again. A "maybe" that only leads
+  into a reason leaves the verdict, as in "no, maybe it's too small".
 - Agreeing with a guess explains it. Disagreeing makes a new claim for her to ask about.
 - From mile 6, why there's a universe is one of her open questions. With no open claim she turns to
   her own questions, and when those run out she sleeps until the lobster.

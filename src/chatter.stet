@@ -32,11 +32,17 @@ const pet_names = words.set("honey sweetie sweetheart kiddo winnie hon dear darl
 
 pub fn is_pet_name(word: Str) -> Bool { pet_names.has(unicode.lower(word)) }
 
+pub fn is_maybe(word: Str) -> Bool {
+  word.equals_no_case_ascii("maybe") or word.equals_no_case_ascii("perhaps")
+}
+
 // Returns the words after one opening, if they start with one.
 pub fn after_opening(heard: [Text]) -> [Text]? {
-  size = doubt_size(heard) else try starting(heard, openings)?.size
+  size = doubt_size(heard) else try opening_size(heard)
   heard[size..]
 }
+
+pub fn opening_size(heard: [Text]) -> Int? { starting(heard, openings)?.size }
 
 // Not knowing can lead into an answer, as in "I don't really know, maybe hay is dull". Returns how
 // many words that takes, up to and including its mark or its "but".

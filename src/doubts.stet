@@ -98,7 +98,7 @@ pub fn size_of(heard: [Text]) -> Int? {
   // The phrase may run on, as in "no idea why it's there" and "no idea maybe it's art".
   var core = without_links(said)
   while chatter.after_opening(core) is some(rest) { core = without_links(rest) }
-  at = said.size - core.size + try core.find_where(word => word is "why" | "maybe" | "perhaps")
+  at = said.size - core.size + try core.find_where(word => word == "why" or chatter.is_maybe(word))
   if not is_phrase(said[..at]) { return none }
   if said[at] == "why" { sentence_size } else { at }
 }

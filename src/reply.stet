@@ -50,7 +50,7 @@ pub fn hear(line: Str, question: Question) -> Reply {
   match question {
     :why(asked) => explanation_in(line, heard, asked)
     :whether(guess) => {
-      if verdict.is_unsure(heard) { return :unsure }
+      if verdict.is_unsure(heard, guess) { return :unsure }
       :verdict(verdict.read(heard, guess) else return :muddle(:no_verdict))
     }
   }

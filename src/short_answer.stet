@@ -6,7 +6,7 @@ import ./verbs { Verb }
 import ./words
 
 // One that says "just" is insistent.
-pub type ShortAnswer { helper: Verb, is_denied: Bool, is_insistent: Bool }
+pub type ShortAnswer { pub readonly helper: Verb, pub readonly is_denied: Bool, is_insistent: Bool }
 
 pub const yes_or_no = words.set("yes yeah yep yup no nope nah")
 const stresses = words.set("really just actually")

@@ -1,6 +1,6 @@
 // Reads the driver's yes or no to one of her guesses.
 import unicode
-import ./chatter { phrases, plain, shrug_in, starting, without_padding }
+import ./chatter { phrases, shrug_in, starting, without_padding }
 import ./clause { Clause, parse }
 import ./doubts
 import ./fact { Fact }
@@ -8,26 +8,35 @@ import ./guess { Guess }
 import ./memory { Link }
 import ./reasons
 import ./short_answer
+import ./stances
 import ./words
 
 // `further` has any reasons that came with the verdict.
 pub data Verdict { is_yes: Bool, further: List<Link> = [] }
 
-pub fn is_unsure(heard: [Text]) -> Bool {
-  shrug_in(heard) is some(:unknown) or plain(heard) is "maybe" | "perhaps"
+pub fn is_unsure(heard: [Text], guess: Guess) -> Bool {
+  shrug_in(heard) is some(:unknown) or stances.taken_in(heard, guess).has(:maybe)
 }
 
-// Returns none if the words say neither yes nor no.
+// Returns none if the words say neither yes nor no, or cast doubt on it.
 pub fn read(heard: [Text], guess: Guess) -> Verdict? {
+  verdict = try first_verdict(heard, guess)
+  if stances.taken_in(heard, guess).any(stance => stance is :maybe | :unclear) {
+    none
+  } else {
+    verdict
+  }
+}
+
+fn first_verdict(heard: [Text], guess: Guess) -> Verdict? {
   // The verdict may follow some padding, or look like padding itself, as "probably not" does.
   var rest = heard, padded: Verdict? = none
   loop {
-    is_doubted = heard[..heard.size - rest.size].any(word => word is "maybe" | "perhaps")
-    if not is_doubted {
-      if stock_verdict(rest, guess) is some(verdict) { return verdict }
-      if padded is none { padded = padded_yes(rest, guess) }
+    if stock_answer(rest, guess) is some((is_yes, size)) {
+      return with_reasons(is_yes, rest[size..], guess)
     }
 
+    if padded is none { padded = padded_yes(rest, guess) }
     if short_verdict(rest) is some(is_yes) { return Verdict { is_yes } }
     rest = chatter.after_opening(rest) else break
   }
@@ -36,7 +45,7 @@ pub fn read(heard: [Text], guess: Guess) -> Verdict? {
 }
 
 const noes = phrases("""
-  no / nope / nah / never / not / of course not / probably not / maybe not / i guess not /
+  no / nope / nah / never / not / of course not / probably not / i guess not /
   definitely not / absolutely not / certainly not / i do not think so / i doubt it / wrong / n /
   no way / not really / not at all
   """)
@@ -46,11 +55,12 @@ const yeses = phrases("""
   certainly / i guess so / i think so / i suppose so / why not / uh huh / uh-huh / true / y
   """)
 
-fn stock_verdict(heard: [Text], guess: Guess) -> Verdict? {
+// If the words start with a whole stock answer, returns whether it's a yes, and its size.
+pub fn stock_answer(heard: [Text], guess: Guess) -> (Bool, Int)? {
   for (answers, is_yes) in [(noes, false), (yeses, true)] {
     for answer in answers {
       if heard.first_items(answer.size) == answer and is_whole(heard, answer.size, is_yes, guess) {
-        return with_reasons(is_yes, heard[answer.size..], guess)
+        return (is_yes, answer.size)
       }
     }
   }

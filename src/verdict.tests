@@ -1,11 +1,13 @@
 import ./helpers { remembering }
 import ./words
 
-// Answers the question "does that cow want money?"
-fn answering(line: Str) -> Verdict? {
+// This is the question "does that cow want money?"
+fn about_the_cow() -> Guess {
   memory = remembering(["there is a lobster because everybody wants money"])
-  read(words.split(line), guess.best(memory, [:cow], []) else panic("the rule covers a cow"))
+  guess.best(memory, [:cow], []) else panic("the rule covers a cow")
 }
+
+fn answering(line: Str) -> Verdict? { read(words.split(line), about_the_cow()) }
 
 test "ways to say yes" {
   line =
@@ -27,7 +29,7 @@ test "a reason can come with the verdict" {
 
 test "other lines are no verdict" {
   expect answering(each("cows are nice", "look at the barn", "no cows want money")) is none
-  expect is_unsure(words.split(each("maybe", "no idea", "I'm not sure")))
+  expect is_unsure(words.split(each("maybe", "no idea", "I'm not sure")), about_the_cow())
 }
 
 test "a short answer is no reason for a verdict" {

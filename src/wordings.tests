@@ -212,9 +212,8 @@ test "a short answer with might, may or could is maybe" (preface: Preface, short
     for verb in ["might", "may", "could"] {
       denial = if short.polarity is :affirmed { "" } else { " not" }
       said = if short.polarity is :contracted { "{verb}n't" } else { "{verb}{denial}" }
-      expect_maybe(
-        "{preface.text}{short.lead.text}{pronoun}{short.stress.text} {said}{short.tail.text}"
-      )
+      line = "{preface.text}{short.lead.text}{pronoun}{short.stress.text} {said}{short.tail.text}"
+      if preface is :doubt_bare { expect reported(line) is none } else { expect_maybe(line) }
     }
   }
 }
@@ -462,6 +461,7 @@ test "a reason means the same after a hedge, wherever it stands" {
   hedge = hedges[each(0..hedges.size)]
   for road in [["the town is poor", "just because"], roads[1]] {
     for sentence in with_reasons {
+      if road == roads[1] and sentence.starts_with("@") { continue }  // That would be a maybe.
       line = sentence.replace("@", "{hedge} ")
       expect (line, transcript(road + [line]))
         == (line, transcript(road + [sentence.replace("@", "")]))
