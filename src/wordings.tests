@@ -183,6 +183,75 @@ test "a short answer, or the whole claim, is a verdict" {
   expect_maybe(each("maybe yes, maybe no", "maybe, maybe not"))
 }
 
+// The ways to go on after a stock answer, as a yes and as a no.
+table Echo | yes: Str              | no: Str {
+  short    | "it is"               | "it isn't"
+  stressed | "it really is"        | "it never is"
+  misfit   | "they do"             | "I don't"
+  named    | "that truck is"       | "that truck isn't"
+  whole    | "it's lucky"          | "it isn't lucky"
+  in_full  | "that truck is lucky" | "that truck is not lucky"
+  stock    | "Yeah"                | "no"
+  phrase   | "I think so"          | "of course not"
+}
+
+table Aside | text: Str {
+  bare      | ""
+  fond      | ", honey"
+  glued     | " dear"
+  because   | " because trucks are loud"
+  stop      | ". Trucks are loud"
+}
+
+test "a stock answer that's contradicted at once is no verdict" (echo: Echo, aside: Aside) {
+  for (listed, is_yes) in [(stock_yeses, true), (stock_noes, false)] {
+    (same, other) = if is_yes { (echo.yes, echo.no) } else { (echo.no, echo.yes) }
+    for stock in listed.split('/').map(each => each.trim()) {
+      for mark in [" ", ", ", ". ", " - "] {
+        line = "{stock}{mark}{other}{aside.text}"
+        expect (line, reported(line)) == (line, none)
+      }
+
+      line = "{stock}, {same}{aside.text}"
+      expect (line, reported(line)) == (line, is_yes)
+    }
+  }
+}
+
+test "she reports no verdict if I said both" {
+  yes = each("yes", "sure, it is", "it's lucky", "yes, it's red", "yep, because it's red")
+  no = each("no", "no, it isn't", "that truck isn't lucky", "nope, it's a truck")
+  for joint in [". ", ". Well, ", ". But ", ". No wait, sorry, "] {
+    for line in ["{yes}{joint}{no}", "{no}{joint}{yes}"] {
+      expect (line, reported(line)) == (line, none)
+    }
+  }
+
+  expect reported(each("yes but it isn't", "no, but yes", "yes, or no")) is none
+}
+
+test "a claim with an and in it can be contradicted too" {
+  road: List<Text> = ["red things are loud, old and lucky", "I don't know", ""]
+  expect transcript(road + ["no, it's loud, old and lucky"]).contains("Is that a yes or a no?")
+}
+
+test "what only sounds like the other answer leaves the verdict" {
+  line = each(
+    "no, it is a truck",
+    "No, that's because it's a truck",
+    "no, it's just because it's a truck",
+    "no, it isn't, right?",
+    "no, but you are",
+    "no, but it was",
+    "No, it's too old. It really is.",
+    "no, right now it isn't",
+    "no, I guess",
+    "no, okay?",
+  )
+  expect reported(line) == false
+  expect reported(each("yes, no doubt", "yes, it isn't blue", "yes, it's loud and wrong")) == true
+}
+
 // Expects this answer to "is that truck lucky?" to make the same ride as "maybe" does.
 fn expect_maybe(line: Str) {
   expect (line, transcript(roads[1] + [line])) == (line, transcript(roads[1] + ["maybe"]))
