@@ -1,14 +1,12 @@
 # Notes
 
 ## Open questions about the spec
-- **What if a short answer has the wrong pronoun or helping verb?** Only its "not" counts, so "they
-  don't" denies "the town is poor". But "it just is" and the like stay "just because", unless they
-  echo the very verb that was denied.
-- **Is "okay, let me think" a yes?** "OK", "okay", "probably" and "I guess" are stock yeses, but they
-  also lead into other answers, so rule 8 makes her stricter with them. A verdict after one wins.
-  Otherwise it's a yes if the line ends or goes on with "because", "but", a pet name, or punctuation
-  and then a sentence about "it" or the like, and has no "not" or "never" before its "because".
-- **Is "right, it isn't" a yes?** Here it is: any other stock answer wins over what follows it.
+- **Where does "I don't know why they built it, but people like lobsters" end?** Here the doubt lasts
+  to the period, as "to the end of its sentence" reads, so the reason after the "but" is lost.
+- **Are "ask Grandma" and "I said so" dropped beside a real reason?** Not here, since the ticket
+  names only "I don't know". So "People like lobsters. Ask Grandma." still gives two reasons.
+- **Is "right, cows can't fly" a yes to "can that cow fly?"** Here it is, since it says back her rule
+  and not her guess.
 
 ## Rules that must always hold
 1. She calls my explanation a circle only when she can recite the loop, from things that I said.
@@ -18,7 +16,8 @@
 5. When she asks why, it's about the least explained claim.
 6. Nothing that I type crashes the car, and the ride always ends with her speech.
 7. A short answer to a why never turns up in her speech as a reason.
-8. She tells Grandma that I said yes or no to a guess only if I did, and never if I said maybe.
+8. She tells Grandma that I said yes or no to a guess only if I did, and never if I said maybe or
+   both.
 9. None of her phrases for "I don't know" ever turns up in her speech as a reason.
 
 ## Other rules
@@ -50,6 +49,9 @@
   before it, or "really", "just" or "actually" in it. If it goes against the claim that she asked
   about, it denies that claim in full. If it agrees, it's "just because". A claim such as "there is
   no money" counts as having a "not".
+- If a short answer has the wrong pronoun or helping verb, only its "not" counts, so "they don't"
+  denies "the town is poor". But "it just is" and the like stay "just because", unless they echo the
+  very verb that was denied.
 - Beside a real reason, a short answer is dropped, unless it opens the line with a denial. Alone
   after a later "because", it's "just because".
 - When a claim is taken back, the answers that only explained it leave her questions and her
@@ -65,6 +67,14 @@
   whose subject is "it", "he", "she", "they", "that" or "that truck". Padding such as "well" may
   come first. A short answer, or the whole claim said back, is a verdict too. To anything else she
   says "Is that a yes or a no?"
+- "OK", "okay", "probably" and "I guess" also lead into other answers, so a verdict after one wins.
+  Otherwise it's a yes if the line ends or goes on with "because", "but", a pet name, or punctuation
+  and then a sentence about "it" or the like, and has no "not" or "never" before its "because".
+- She also asks again if a stock yes or no is followed at once by a short answer, the whole claim or
+  a stock answer that goes the other way. Later in the line, a stock answer or the whole claim does
+  the same, unless it's a last "right?" or in a "because". So does a short answer with her own verb,
+  before any other talk: "yes, but it isn't" is both, while "no, but it was" and "no, but you are"
+  are noes.
 - An answer to a guess is "maybe" if it opens with "maybe" or "perhaps", also after padding or "I
   don't know". So is a short answer with "might", "may" or "could", with or without "not", unless her
   question began with that verb. Either one overrules a verdict just before it, as in "yes, maybe".

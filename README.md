@@ -26,7 +26,8 @@ Type one short English sentence on each line. Part of a ride, with your lines ma
 | `the town is poor and tourists have money` | give two reasons |
 | `the town is poor because the fish left` | give a reason, and the reason for that |
 | `all red things are lucky` | give a rule, which she'll try on something |
-| `yes`, `no`, `maybe` or `no, because it is a truck` | answer one of her guesses. If it's no clear yes or no, she asks again |
+| `yes`, `no` or `no, because it is a truck` | answer one of her guesses. If it's no clear yes or no, or it's both, she asks again |
+| `maybe`, `maybe not`, `it might` | leave her guess open |
 | `I don't know`, `just because`, `I said so`, `ask Grandma` | close a question without a cause |
 | `it isn't`, `no they don't`, `they can` | take back the claim that she asks about, if this goes against it, or else say "just because" |
 | `oops` | take back your last answer |
@@ -61,9 +62,9 @@ These are about the claims as she understood them.
 
 ## What's only tested
 - Her English: parsing, pronouns, when two wordings are the same claim, and all that she prints.
-- That a short answer never becomes a reason, and that she reports a yes or a no only if you gave
-  one. These, the ways to say "I don't know", titles and singular nouns are tried on wordings that
-  are built from their parts.
+- That a short answer or a phrase for "I don't know" never becomes a reason, and that she reports a
+  yes or a no only if you gave one, and not if you said maybe or both. These, hedges, titles and
+  singular nouns are tried on wordings that are built from their parts.
 - That she finds every circle, which answers a retraction matches, and which still stand after it.
   Whole rides are compared with a plain model for these.
 - How she scores a claim as explained, her guesses, and the order of her speech.

@@ -63,7 +63,11 @@ fn doubt_size(heard: [Text]) -> Int? {
 pub fn without_padding(heard: [Text]) -> [Text] {
   var core = heard
   while after_opening(core) is some(rest) { core = rest }
+  without_closings(core)
+}
 
+pub fn without_closings(heard: [Text]) -> [Text] {
+  var core = heard
   while closings.first_where(phrase => core.last_items(phrase.size) == phrase) is some(closing) {
     core = core[..core.size - closing.size]
   }

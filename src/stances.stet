@@ -1,9 +1,11 @@
 // Finds all that an answer to a guess says about it, since its first word may not be its last.
 import unicode
-import ./chatter { without_padding }
+import ./chatter
 import ./clause { Clause, parse }
 import ./doubts
+import ./fact
 import ./guess { Guess }
+import ./pronouns
 import ./short_answer
 import ./verbs { Verb }
 import ./verdict
@@ -12,11 +14,19 @@ import ./words
 // One that's unclear is a doubt, but not so plain a one that she lets her question go.
 pub type Stance = yes | no | maybe | unclear
 
-// How far the line has come: nothing but padding, then answers, and then talk of something else.
-type Stage = opening | answered | strayed
+pub fn of_verdict(is_yes: Bool) -> Stance {
+  if is_yes { :yes } else { :no }
+}
+
+// How far the line has come: only padding, then a stock yes or no, then a longer answer or a "but",
+// and then talk of something else.
+type Stage = opening | after_stock | answered | strayed
 
 pub fn taken_in(heard: [Text], guess: Guess) -> List<Stance> {
-  lowered = heard.map(word => unicode.lower(word))  // The "Yes" of "No, Yes" looks like a name.
+  // The "Yes" of "No, Yes" only looks like a name.
+  subject = asked(guess).subject
+  lowered = heard.map(word => if subject.has(word) { word } else { unicode.lower(word) })
+
   var found = List<Stance>(), rest = lowered[..], stage = Stage.opening
   while rest is [first, ..] {
     if chatter.is_maybe(first) and (stage is :opening or is_about_guess(rest[1..], guess)) {
@@ -25,25 +35,32 @@ pub fn taken_in(heard: [Text], guess: Guess) -> List<Stance> {
 
     if stage is not :opening and starts_reason(rest) {
       stage = :strayed
-      rest = rest[(rest.find(words.stop) else rest.size)..]
-    } else if answer_at(rest, guess) is some(answer) {
-      found.push(
-        if stage is :strayed and answer.stance is :maybe { :unclear } else { answer.stance }
-      )
-      if stage is :opening { stage = :answered }
+      rest = from_first(rest, word => word == words.stop)
+    } else if answer_at(rest, stage, guess) is some(answer) {
+      is_late_doubt = stage is :strayed and answer.stance is :maybe
+      found.push(if is_late_doubt { :unclear } else { answer.stance })
+      if stage is :opening | :after_stock {
+        stage = if answer.is_stock { :after_stock } else { :answered }
+      }
+
       rest = rest[answer.size..]
     } else if after_padding(rest) is some(after) {
+      if stage is :after_stock and first == "but" { stage = :answered }
       rest = after
     } else {
       stage = :strayed
-      rest = rest[
-        (rest.find_where(word => words.is_mark(word) or word is "but" | "because") else rest.size)..
-      ]
+      rest = from_first(rest, word => ends_answer(word))
     }
   }
 
   found
 }
+
+fn from_first(heard: [Text], is_wanted: fn(Text) -> Bool) -> [Text] {
+  heard[(heard.find_where(is_wanted) else heard.size)..]
+}
+
+fn ends_answer(word: Str) -> Bool { words.is_mark(word) or word is "but" | "because" }
 
 // Tells the "maybe" of "no, maybe it is" from that of "no, maybe it is too small".
 fn is_about_guess(after: [Text], guess: Guess) -> Bool {
@@ -51,7 +68,7 @@ fn is_about_guess(after: [Text], guess: Guess) -> Bool {
   words.is_joint(next)
     or chatter.is_pet_name(next)
     or first_piece(after) == ["so"]
-    or answer_at(after, guess) is not none
+    or answer_at(after, :opening, guess) is not none
 }
 
 // The "it is" of "no, it's just because it's a truck" is no answer.
@@ -77,22 +94,60 @@ fn after_padding(heard: [Text]) -> [Text]? {
 }
 
 // `size` counts its words.
-data Answer { stance: Stance, size: Int }
+data Answer { stance: Stance, size: Int, is_stock: Bool = false }
 
-fn answer_at(heard: [Text], guess: Guess) -> Answer? {
+fn answer_at(heard: [Text], stage: Stage, guess: Guess) -> Answer? {
+  is_at_once = stage is :opening | :after_stock
+  if heard == ["right"] and not is_at_once { return none }  // As in "no, it isn't, right?"
   if heard is not ["no", "one", ..] and verdict.stock_answer(heard, guess) is some((is_yes, size)) {
-    return Answer { stance: if is_yes { :yes } else { :no }, size }
+    return Answer { stance: of_verdict(is_yes), size, is_stock: true }
   }
 
-  if chatter.opening_size(heard) is not none { return none }
   piece = first_piece(heard)
-  Answer { stance: try of_short(without_tail(piece), guess), size: piece.size }
+  if piece.is_empty() or chatter.opening_size(heard) is not none { return none }
+  if of_short(without_tail(piece), guess) is some(stance) {
+    // Further on, "no, but it was" and "no, it's old. It really is" are about something else.
+    counts =
+      is_at_once or stance is :maybe | :unclear or (stage is :answered and echoes(piece, guess))
+    return if counts { Answer { stance, size: piece.size } } else { none }
+  }
+
+  if verdict.said_back(without_tail(piece), guess) is some(is_yes) {
+    return Answer { stance: of_verdict(is_yes), size: piece.size }
+  }
+
+  if stage is :strayed { none } else { listed_claim(heard, guess) }
+}
+
+// The whole claim may go on past a joint, as "it is loud, old and lucky" does.
+fn listed_claim(heard: [Text], guess: Guess) -> Answer? {
+  after_piece = from_first(heard, word => ends_answer(word))
+  after_sentence = from_first(heard, word => word is "." | "because")
+  for after in [after_piece, after_sentence] {
+    size = heard.size - after.size
+    said = parse(without_tail(heard[..size]).filter(word => word != words.pause)) else continue
+    key = fact.of_clause(pronouns.resolved(said, guess.if_yes)).key
+    if key == guess.if_yes.key or key == guess.if_no.key {
+      return Answer { stance: of_verdict(key == guess.if_yes.key), size }
+    }
+  }
+
+  none
+}
+
+// Says whether a short answer has her helping verb, and isn't about the two of us.
+fn echoes(short: [Text], guess: Guess) -> Bool {
+  said = parse(short) else return false
+  question = asked(guess)
+  helper = if question.is_helper { question.verb } else { question.verb.stand_in() }
+  said.subject is not ["i" | "you" | "we"]
+    and said.verb.base == helper.base
+    and (said.verb.past is none) == (helper.past is none)
 }
 
 fn without_tail(said: [Text]) -> [Text] {
-  without_padding(
-    if said is [_, .., last] and chatter.is_pet_name(last) { said[..said.size - 1] } else { said }
-  )
+  is_fond = said is [_, .., last] and chatter.is_pet_name(last)
+  chatter.without_closings(if is_fond { said[..said.size - 1] } else { said })
 }
 
 fn of_short(heard: [Text], guess: Guess) -> Stance? {
@@ -101,21 +156,15 @@ fn of_short(heard: [Text], guess: Guess) -> Stance? {
   }
 
   said = try parse(heard)
-  if said.subject is not [_] or not clause.is_pronoun(said.subject[0]) { return none }
-
+  is_pronoun = said.subject is [word] and clause.is_pronoun(word)
+  if not is_pronoun and said.subject != asked(guess).subject { return none }
   stance = of_verb(said.verb, said.is_denied or words.negatives.has(said.subject[0]), guess)
   if said.rest.is_empty() and (said.is_helper or said.verb.base == "do") { return stance }
 
   // "It might be" and "it may be lucky" are doubts too, but "it couldn't be" is none.
   is_firm = said.is_denied and said.verb.base == "could"
-  if stance is :maybe
-      and not is_firm
-      and said.is_helper
-      and predicate(guess).starts_with(said.rest) {
-    :unclear
-  } else {
-    none
-  }
+  is_doubt = stance is :maybe and not is_firm and predicate(guess).starts_with(said.rest)
+  if is_doubt { :unclear } else { none }
 }
 
 // "It could" is a yes only to "could that cow fly?"
@@ -124,7 +173,7 @@ fn of_verb(helper: Verb, is_denied: Bool, guess: Guess) -> Stance {
     return :maybe
   }
 
-  if is_denied { :no } else { :yes }
+  of_verdict(not is_denied)
 }
 
 // Returns what would follow "might" in her guess, such as "be lucky".

@@ -18,14 +18,11 @@ pub fn is_unsure(heard: [Text], guess: Guess) -> Bool {
   shrug_in(heard) is some(:unknown) or stances.taken_in(heard, guess).has(:maybe)
 }
 
-// Returns none if the words say neither yes nor no, or cast doubt on it.
+// Returns none unless the words say yes or no, and nothing in them says otherwise.
 pub fn read(heard: [Text], guess: Guess) -> Verdict? {
   verdict = try first_verdict(heard, guess)
-  if stances.taken_in(heard, guess).any(stance => stance is :maybe | :unclear) {
-    none
-  } else {
-    verdict
-  }
+  meant = stances.of_verdict(verdict.is_yes)
+  if stances.taken_in(heard, guess).all(stance => stance == meant) { verdict } else { none }
 }
 
 fn first_verdict(heard: [Text], guess: Guess) -> Verdict? {
@@ -130,7 +127,7 @@ fn stump(heard: [Text]) -> Clause? {
 }
 
 // She also takes the whole claim for an answer, as in "that cow is not famous".
-fn said_back(heard: [Text], guess: Guess) -> Bool? {
+pub fn said_back(heard: [Text], guess: Guess) -> Bool? {
   claimed = try reasons.last_claim(guess.if_yes, heard)
   is_yes = claimed.key == guess.if_yes.key
   if is_yes or claimed.key == guess.if_no.key { is_yes } else { none }

@@ -107,7 +107,7 @@ fn reported(line: Str) -> Bool? {
     return none
   }
 
-  is_yes = told.contains("that truck is lucky, too. I asked.")
+  is_yes = told.replace(", too. I asked.", ". I asked.").contains("that truck is lucky. I asked.")
   expect is_yes != told.contains("that truck isn't lucky. I asked.")
   is_yes
 }
@@ -209,7 +209,8 @@ test "a stock answer that's contradicted at once is no verdict" (echo: Echo, asi
     for stock in listed.split('/').map(each => each.trim()) {
       for mark in [" ", ", ", ". ", " - "] {
         line = "{stock}{mark}{other}{aside.text}"
-        expect (line, reported(line)) == (line, none)
+        gives_reason = line.contains(" it is because ")  // That's no short answer.
+        expect (line, reported(line)) == (line, if gives_reason { is_yes } else { none })
       }
 
       line = "{stock}, {same}{aside.text}"
@@ -274,6 +275,12 @@ test "an answer that opens with maybe is maybe" (preface: Preface, sequel: Seque
       expect_maybe("{preface.text}{opening}{rest}{sequel.text}")
     }
   }
+}
+
+test "the whole claim doesn't hide a maybe before it" {
+  expect_maybe(
+    each("I don't know, maybe it's lucky", "I don't know, maybe, and that truck is lucky")
+  )
 }
 
 test "a short answer with might, may or could is maybe" (preface: Preface, short: ShortAnswer) {
