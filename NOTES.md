@@ -38,6 +38,8 @@
   So is one that runs straight into "maybe" or "perhaps". Alone after a later "because", it closes
   the claim before it. With "why" and more words, it lasts until a `.`, `!`, `?` or `;`. It does so
   too with an excuse that has "I" or "me" in it, as in "I don't know because I wasn't there".
+- Brackets, and punctuation with no space after it, set a doubt apart too, as in "no idea...people
+  like it". In any other line they divide nothing.
 - If a line has only ways to close a question, the last one counts. To repeat her question's claim
   and then not know why is "I don't know", and not a circle.
 - A hedge is skipped where a reason starts, along with the "that" of "I think that", and just before

@@ -151,10 +151,13 @@ fn is_in_doubt(roles: [Role], at: Int) -> Bool {
 }
 
 // Returns the words of a line. Brackets, and punctuation with no space after it, count as marks
-// only in a line where they set a doubt apart, as in "no idea...people like it".
-pub fn words_of(line: Str) -> List<Text> {
+// only in a line where they set a doubt apart, as in "no idea...people like it". A line that
+// they'd break into more than `max_words` is left as it is.
+pub fn words_of(line: Str, max_words: Int) -> List<Text> {
   heard = words.split(line)
-  spaced = words.split(words.spaced_out(line) else return heard)
+  spaced_line = words.spaced_out(line) else return heard
+  if unicode.words(spaced_line).size > max_words { return heard }
+  spaced = words.split(spaced_line)
   has_doubt = pieces(spaced).any(piece => piece.is_doubt)
   if has_doubt and asides(spaced) != asides(heard) { spaced } else { heard }
 }

@@ -30,7 +30,9 @@ pub type Reply =
 pub fn hear(line: Str, question: Question) -> Reply {
   if line.is_blank() { return :silence }
   if unicode.words(line).size > max_words { return :muddle(:too_long) }
-  heard = doubts.words_of(line)
+
+  // Each word may have a mark that joins it to another.
+  heard = doubts.words_of(line, 2 * max_words)
   core = without_padding(heard)
   match plain(core) {
     "help" => return :help

@@ -27,6 +27,10 @@ expect_text "That's too many words."
 head -c 1000000 /dev/zero | tr '\0' a | "$PROGRAM" > out
 expect_text 'THAT, Grandma'
 
+# A million doubts with no spaces between them are still one word.
+yes idk | head -n 1000000 | tr '\n' . | timeout 20 "$PROGRAM" > out
+expect_text 'THE LOBSTER'
+
 # Bytes that aren't text never reach the terminal.
 printf 'people like \377 \033[2J things\n' | "$PROGRAM" > out
 expect_text 'THAT, Grandma'
