@@ -1,12 +1,12 @@
 # Notes
 
 ## Open questions about the spec
-- **Where does "I don't know why they built it, but people like lobsters" end?** Here the doubt lasts
-  to the period, as "to the end of its sentence" reads, so the reason after the "but" is lost.
+- **Where does "I don't know why they built it, but people like lobsters" end?** Here the doubt
+  lasts to the period, as "to the end of its sentence" reads, so the reason after the "but" is lost.
 - **Are "ask Grandma" and "I said so" dropped beside a real reason?** Not here, since the ticket
   names only "I don't know". So "People like lobsters. Ask Grandma." still gives two reasons.
-- **Is "right, cows can't fly" a yes to "can that cow fly?"** Here it is, since it says back her rule
-  and not her guess.
+- **Is "right, cows can't fly" a yes to "can that cow fly?"** Here it is, since it says back her
+  rule and not her guess.
 
 ## Rules that must always hold
 1. She calls my explanation a circle only when she can recite the loop, from things that I said.
@@ -33,11 +33,12 @@
   "really", or a few synonyms such as "huge" and "big". Number, tense and "not" all count.
 - Each phrase for "I don't know" means the same with "really" or "honestly" added, or with "why",
   "that" or "about that" at its end, after a why or a guess.
-- In an answer to a why, or in the reason for a verdict, a phrase for "I don't know" that's set apart
-  by punctuation, "and" or "but" is dropped beside a real reason, along with the padding around it.
-  So is one that runs straight into "maybe" or "perhaps". Alone after a later "because", it closes
-  the claim before it. With "why" and more words, it lasts until a `.`, `!`, `?` or `;`. It does so
-  too with an excuse that has "I" or "me" in it, as in "I don't know because I wasn't there".
+- In an answer to a why, or in the reason for a verdict, a phrase for "I don't know" that's set
+  apart by punctuation, "and" or "but" is dropped beside a real reason, along with the padding
+  around it. So is one that runs straight into "maybe" or "perhaps". Alone after a later "because",
+  it closes the claim before it. With "why" and more words, it lasts until a `.`, `!`, `?` or `;`.
+  It does so too with an excuse that has "I" or "me" in it, as in "I don't know because I wasn't
+  there".
 - Brackets, and punctuation with no space after it, set a doubt apart too, as in "no idea...people
   like it". In any other line they divide nothing.
 - If a line has only ways to close a question, the last one counts. To repeat her question's claim
@@ -78,10 +79,10 @@
   before any other talk: "yes, but it isn't" is both, while "no, but it was" and "no, but you are"
   are noes.
 - An answer to a guess is "maybe" if it opens with "maybe" or "perhaps", also after padding or "I
-  don't know". So is a short answer with "might", "may" or "could", with or without "not", unless her
-  question began with that verb. Either one overrules a verdict just before it, as in "yes, maybe".
-  To "yes, it might be", or to a maybe after other talk, she asks again. A "maybe" that only leads
-  into a reason leaves the verdict, as in "no, maybe it's too small".
+  don't know". So is a short answer with "might", "may" or "could", with or without "not", unless
+  her question began with that verb. Either one overrules a verdict just before it, as in "yes,
+  maybe". To "yes, it might be", or to a maybe after other talk, she asks again. A "maybe" that only
+  leads into a reason leaves the verdict, as in "no, maybe it's too small".
 - Agreeing with a guess explains it. Disagreeing makes a new claim for her to ask about.
 - From mile 6, why there's a universe is one of her open questions. With no open claim she turns to
   her own questions, and when those run out she sleeps until the lobster.
