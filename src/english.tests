@@ -1,0 +1,65 @@
+// The few sentences that the model of a ride speaks. It shares none of her grammar.
+
+// Each verb has a form and a helping verb for one thing, and the same for many.
+pub table Verb | one: Str  | many: Str | one_helper: Str | many_helper: Str | base: Str {
+  be           | "is"      | "are"     | "is"            | "are"            | ""
+  can          | "can"     | "can"     | "can"           | "can"            | ""
+  like         | "likes"   | "like"    | "does"          | "do"             | "like"
+  wanted       | "wanted"  | "wanted"  | "did"           | "did"            | "want"
+  have         | "has"     | "have"    | "does"          | "do"             | "have"
+  live         | "lives"   | "live"    | "does"          | "do"             | "live"
+  follow       | "follows" | "follow"  | "does"          | "do"             | "follow"
+  get          | "gets"    | "get"     | "does"          | "do"             | "get"
+}
+
+pub data Claim { subject: Text, verb: Verb, rest: Text, is_denied: Bool = false }
+
+fn Claim.is_plural(self) -> Bool { @subject == "people" or @subject.ends_with("s") }
+
+fn Claim.helper(self) -> Text {
+  helper = if @is_plural() { @verb.many_helper } else { @verb.one_helper }
+  if @is_denied { "{helper}n't".replace("cann't", "can't") } else { helper }
+}
+
+fn spaced(parts: [Str]) -> Text { parts.filter(part => not part.is_empty()).join(" ") }
+
+pub fn Claim.stated(self) -> Text {
+  if @is_denied { return spaced([@subject, @helper(), @verb.base, @rest]) }
+  spaced([@subject, if @is_plural() { @verb.many } else { @verb.one }, @rest])
+}
+
+pub fn Claim.asked(self) -> Text { spaced([@helper(), @subject, @verb.base, @rest]) }
+
+fn plain(subject: Str, verb: Verb, rest: Str) -> Claim { Claim { subject, verb, rest } }
+
+pub fn Claim.opposite(self) -> Claim { Claim { ..self, is_denied: not @is_denied } }
+
+pub const lobster = plain("there", :be, "a giant lobster")
+pub const universe = plain("there", :be, "a universe")
+
+// The questions that she thinks of by herself, in order.
+pub const hers: List<Claim> = [
+  lobster,
+  plain("the lobster", :be, "so big"),
+  plain("the lobster", :be, "red"),
+  plain("lobsters", :have, "claws"),
+  plain("Grandma", :live, "so far away"),
+  plain("the ocean", :be, "salty"),
+  plain("the sky", :be, "blue"),
+  plain("the moon", :follow, "our car"),
+  plain("I", :can, "drive").opposite(),
+  plain("people", :get, "old"),
+  universe,
+]
+
+// What the driver can say. With so few claims, the answers often repeat and loop.
+pub type Sample = lobster | hay | roads | people | town | cows
+
+pub table claim_of(sample: Sample) -> Claim {
+  :lobster => lobster
+  :hay     => plain("hay", :be, "dull")
+  :roads   => plain("roads", :be, "long")
+  :people  => plain("people", :like, "big things")
+  :town    => plain("the town", :wanted, "money")
+  :cows    => plain("cows", :can, "fly").opposite()
+}
