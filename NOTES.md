@@ -47,6 +47,9 @@
   a "because". Inside a reason it stays, as in "people like lobsters and maybe crabs". "Perhaps"
   counts wherever "maybe" does, so "perhaps I was wrong" takes something back too.
 - In "A and B because C", C explains only B.
+- In "A, so B", A explains B. But with "so that", or if B has "can", "will" or the like, B is the
+  purpose of A, and explains it. Punctuation before such a plain "so" makes B a result again, unless
+  A only repeats her question.
 - To answer a why by denying its claim takes that claim back. Her own questions can't be taken back.
 - A short answer is a pronoun and a helping verb, with or without "not", perhaps with a yes or a no
   before it, or "really", "just" or "actually" in it. If it goes against the claim that she asked

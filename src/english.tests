@@ -30,6 +30,12 @@ pub fn Claim.stated(self) -> Text {
 
 pub fn Claim.asked(self) -> Text { spaced([@helper(), @subject, @verb.base, @rest]) }
 
+// Returns the noun that it's about.
+pub fn Claim.topic(self) -> Text {
+  noun = if @subject == "there" { @rest } else { @subject }
+  (noun.cut_last(' ').1 else noun).trim_suffix("s")
+}
+
 fn plain(subject: Str, verb: Verb, rest: Str) -> Claim { Claim { subject, verb, rest } }
 
 pub fn Claim.opposite(self) -> Claim { Claim { ..self, is_denied: not @is_denied } }
@@ -53,13 +59,15 @@ pub const hers: List<Claim> = [
 ]
 
 // What the driver can say. With so few claims, the answers often repeat and loop.
-pub type Sample = lobster | hay | roads | people | town | cows
+pub type Sample = lobster | hay | long | not_long | people | money | old_town | cows
 
 pub table claim_of(sample: Sample) -> Claim {
-  :lobster => lobster
-  :hay     => plain("hay", :be, "dull")
-  :roads   => plain("roads", :be, "long")
-  :people  => plain("people", :like, "big things")
-  :town    => plain("the town", :wanted, "money")
-  :cows    => plain("cows", :can, "fly").opposite()
+  :lobster  => lobster
+  :hay      => plain("hay", :be, "dull")
+  :long     => plain("roads", :be, "long")
+  :not_long => plain("roads", :be, "long").opposite()
+  :people   => plain("people", :like, "big things")
+  :money    => plain("the town", :wanted, "money")
+  :old_town => plain("the town", :be, "old")
+  :cows     => plain("cows", :can, "fly").opposite()
 }

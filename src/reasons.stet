@@ -17,6 +17,15 @@ pub data Explanation { answer: Answer, further: List<Link> = [], is_denial: Bool
 // far if nothing set it apart, as in "I don't know so people stop".
 data Sentence { claimed: Fact, short: ShortAnswer?, is_doubt: Bool }
 
+// `context` is the fact that came just before it.
+fn Sentence.new(heard: [Text], context: Fact) -> Sentence {
+  Sentence {
+    claimed: to_fact(heard, context),
+    short: short_answer.read(if heard[0] == "then" { heard[1..] } else { heard }),
+    is_doubt: doubts.size_of(heard) == heard.size,
+  }
+}
+
 fn Sentence.is_reason(self) -> Bool { @short is none and not @is_doubt }
 
 fn Sentence.denies(self, question: Fact) -> Bool {
@@ -74,16 +83,15 @@ pub fn last_claim(question: Fact, heard: [Text]) -> Fact? {
 // Returns groups of sentences, none of them empty. Each group explains the one before it.
 fn layers_of(question: Fact, heard: [Text]) -> List<List<Sentence>> {
   var layers = List<List<Sentence>>(), context = question
-  for part in split_at(heard, at => heard[at] == "because" or starts_purpose(heard, at)) {
+  for part in split_at(heard, at => heard[at] == "because" or starts_purpose(heard, at, question)) {
     // "A, so B" is "B because A".
     start = layers.size
     for step in split_at(part, at => starts_result(part, at)) {
       var layer = List<Sentence>()
       for sentence in sentences(step) {
-        claimed = to_fact(sentence, context)
-        short = short_answer.read(if sentence[0] == "then" { sentence[1..] } else { sentence[..] })
-        if short is none { context = claimed }
-        layer.push(Sentence { claimed, short, is_doubt: doubts.size_of(sentence) == sentence.size })
+        said = Sentence(sentence, context)
+        if said.short is none { context = said.claimed }
+        layer.push(said)
       }
 
       if not layer.is_empty() { layers.insert(start, layer) }
@@ -94,11 +102,18 @@ fn layers_of(question: Fact, heard: [Text]) -> List<List<Sentence>> {
 }
 
 // As in "they stop so they can eat". Both words of "so that" count.
-fn starts_purpose(heard: [Text], at: Int) -> Bool {
+fn starts_purpose(heard: [Text], at: Int, question: Fact) -> Bool {
   if heard[at] == "that" { return heard[..at].last() == "so" }
   if heard[at] != "so" { return false }
   after = heard[at + 1..]
-  after.first() == "that" or (parse(after) is some(clause) and verbs.modals.has(clause.verb.base))
+  if after.first() == "that" { return true }
+  has_modal = parse(after) is some(clause) and verbs.modals.has(clause.verb.base)
+
+  // "Cows are heavy, so they can't fly" is a result, unless she asked why cows are heavy.
+  has_pause = heard[..at].last() is some(before) and words.is_mark(before)
+  has_modal
+    and (not has_pause
+      or sentences(heard[..at]).all(said => Sentence(said, question).repeats(question)))
 }
 
 // As in "they are hungry, so they stop", but not "they are so hungry".

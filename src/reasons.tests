@@ -39,6 +39,13 @@ test "a purpose is a reason" {
     == ["cows moo < people will come"]
 }
 
+test "after punctuation, so starts a result even with can or will" {
+  expect links("cows moo", "cows are heavy{each(", so", ". So")} they can't fly")
+    == ["cows moo < cows can't fly", "cows can't fly < cows are heavy"]
+  expect links("cows moo", "{each("cows moo", "they do")}, so people will come")
+    == ["cows moo < people will come"]
+}
+
 test "joining words alone are no reason" {
   expect links("cows moo", each("", "because", "and, because but")).is_empty()
 }
