@@ -5,13 +5,17 @@ import ./game
 import ./grandma
 import ./ride { Ride }
 
-type Answer = because(Claim) | shrug
+type Answer = because(Claim) | shrug | agreed(rule: Claim) | objected(rule: Claim)
 
 data Said { mile: Int, about: Claim, answer: Answer }
 
 fn Said.reason(self) -> Claim? {
-  if @answer is :because(reason) { reason } else { none }
+  if @answer is :because(reason) | :agreed(reason) { reason } else { none }
 }
+
+fn Said.is_objection(self) -> Bool { @answer is :objected(_) }
+
+fn Said.is_verdict(self) -> Bool { @answer is :agreed(_) | :objected(_) }
 
 // Returns the step that Grandma should hear.
 fn Said.step(self) -> Text {
@@ -19,6 +23,8 @@ fn Said.step(self) -> Text {
   "[{@mile}] " + match @answer {
     :because(reason) => "{reason.stated()}, so {effect}"
     :shrug => "{effect}, and even grown-ups don't know why"
+    :agreed(rule) => "{rule.stated()}, so {effect}. I asked"
+    :objected(rule) => "{rule.stated()}, but {effect}. I asked"
   }
 }
 
@@ -34,7 +40,7 @@ fn reached(web: [Said], take from: List<Claim>) -> List<Claim> {
 }
 
 fn standing(web: [Said]) -> List<Said> {
-  live = reached(web, hers)
+  live = reached(web, hers + web.filter(said => said.is_verdict()).map(said => said.about))
   web.filter(said => live.has(said.about))
 }
 
@@ -42,13 +48,15 @@ fn is_in_loop(said: Said, web: [Said]) -> Bool {
   said.reason() is some(reason) and reached(web, [reason]).has(said.about)
 }
 
-fn is_answered(claimed: Claim, web: [Said]) -> Bool { web.any(said => said.about == claimed) }
+fn is_answered(claimed: Claim, web: [Said]) -> Bool {
+  web.any(said => said.about == claimed and not said.is_objection())
+}
 
 // Of the open claims, returns the newest one whose subject has the fewest answers.
 fn least_explained(claims: [Claim], web: [Said]) -> Claim? {
   var best: Claim? = none, fewest = web.size
   for claimed in claims {
-    answers = web.count(said => said.about.topic() == claimed.topic())
+    answers = web.count(said => said.about.topic() == claimed.topic() and not said.is_objection())
     if not is_answered(claimed, web) and answers <= fewest {
       best = claimed
       fewest = answers
@@ -58,9 +66,14 @@ fn least_explained(claims: [Claim], web: [Said]) -> Claim? {
   best
 }
 
-fn claims_in(web: [Said]) -> List<Claim> { standing(web).filter_map(said => said.reason()) }
+fn claims_in(web: [Said]) -> List<Claim> {
+  standing(web).filter_map(said => if said.is_objection() { said.about } else { said.reason() })
+}
 
-data Model { mile: Int = 40, web: List<Said> = [] }
+// `claimed` is what a yes would say. For a stretch, she doesn't argue that the rule covers it.
+data Guess { mile: Int, sight: Text, rule: Claim, claimed: Claim, is_stretch: Bool }
+
+data Model { mile: Int = 40, web: List<Said> = [], guesses: List<Guess> = [] }
 
 fn Model.next_why(self) -> Claim? {
   if @mile == 0 { return none }
@@ -72,8 +85,9 @@ fn Model.next_why(self) -> Claim? {
 // She notes the answer to her question, and the rest of the line only where it's news.
 fn Model.note(edit self, about: Claim, answer: Answer) {
   is_first = not @web.any(said => said.mile == @mile)
-  if is_first or not @web.any(said => said.about == about and said.answer == answer) {
-    @web.push(Said { mile: @mile, about, answer })
+  news = Said { mile: @mile, about, answer }
+  if is_first or not @web.any(said => said.about == about and said.reason() == news.reason()) {
+    @web.push(news)
   }
 }
 
@@ -89,7 +103,35 @@ fn Model.explain(edit self, about: Claim, reasons: [Claim], deeper: Claim?) {
   @mile -= 2
 }
 
-fn Model.take_back(edit self, claimed: Claim) { @web.retain(said => said.reason() != claimed) }
+// To agree with a rule that has a "not" is to say no.
+fn Model.judge(edit self, guess: Guess, is_yes: Bool, reason: Claim?) {
+  about = if is_yes { guess.claimed } else { guess.claimed.opposite() }
+  agrees = about.is_denied == guess.rule.is_denied
+  @note(about, if agrees { :agreed(guess.rule) } else { :objected(guess.rule) })
+  if reason is some(cause) { @note(about, :because(cause)) }
+  @mile -= 2
+}
+
+// A verdict goes with its own claim, or with the rule that she guessed from.
+fn Model.take_back(edit self, claimed: Claim) {
+  @web.retain(said => match said.answer {
+    :because(reason) => reason != claimed
+    :shrug => true
+    :agreed(rule) | :objected(rule) => rule != claimed and said.about != claimed
+  })
+}
+
+// After "But you SAID", this is the rule that she quoted.
+fn Model.take_that_back(edit self) {
+  guess = @guesses.last() else return @oops()
+  has_objected = @web.any(said => said.mile == guess.mile and said.is_objection())
+  is_quoted = has_objected and guess.mile == @mile + 2 and not guess.is_stretch
+  if is_quoted { @take_back(guess.rule) } else { @oops() }
+}
+
+fn Model.last_verdict(self) -> Claim {
+  @web.last_where(said => said.is_verdict())?.about else universe
+}
 
 fn Model.oops(edit self) {
   last = standing(@web).last()?.mile else return
@@ -107,10 +149,12 @@ type Move =
   | deny
   | oops
   | take_back(Sample)
+  | take_that_back
+  | take_back_verdict
 
 fn typed(sample: Sample) -> Text { claim_of(sample).stated() }
 
-fn Move.line(self, about: Claim) -> Text {
+fn Move.line(self, about: Claim, model: Model) -> Text {
   match self {
     :give(one) => typed(one)
     :both(one, other) => "{typed(one)} and {typed(other)}"
@@ -122,6 +166,8 @@ fn Move.line(self, about: Claim) -> Text {
     :deny => about.opposite().stated().replace("I can", "you can")
     :oops => "oops"
     :take_back(one) => "take back {typed(one)}"
+    :take_that_back => "take that back"
+    :take_back_verdict => "take back {model.last_verdict().stated()}"
   }
 }
 
@@ -142,6 +188,74 @@ fn Model.play(edit self, about: Claim, move: Move) {
     :deny => @take_back(about)
     :oops => @oops()
     :take_back(one) => @take_back(claim_of(one))
+    :take_that_back => @take_that_back()
+    :take_back_verdict => @take_back(@last_verdict())
+  }
+}
+
+// What the driver says to a guess.
+type Reply =
+  | verdict(is_yes: Bool)
+  | said_back(is_yes: Bool)
+  | reasoned(is_yes: Bool, Sample)
+  | maybe
+  | oops
+  | take_back(Sample)
+  | take_that_back
+
+fn Reply.line(self, guess: Guess) -> Text {
+  match self {
+    :verdict(is_yes) => if is_yes { "yes" } else { "no" }
+    :said_back(is_yes) => (if is_yes { guess.claimed } else { guess.claimed.opposite() }).stated()
+    :reasoned(is_yes, one) => "{Reply.verdict(is_yes).line(guess)}, because {typed(one)}"
+    :maybe => "maybe"
+    :oops => "oops"
+    :take_back(one) => "take back {typed(one)}"
+    :take_that_back => "take that back"
+  }
+}
+
+fn Model.reply(edit self, guess: Guess, reply: Reply) {
+  match reply {
+    :verdict(is_yes) | :said_back(is_yes) => @judge(guess, is_yes, none)
+    :reasoned(is_yes, one) => @judge(guess, is_yes, claim_of(one))
+    :maybe => @mile -= 2
+    :oops => @oops()
+    :take_back(one) => @take_back(claim_of(one))
+    :take_that_back => @take_back(guess.rule)
+  }
+}
+
+// If she ended on a guess, it has to be a standing claim with the sight as its subject or object.
+fn last_guess(printed: [Text], model: Model) -> Guess? {
+  (shout, argument) = (try printed.last()).trim_prefix("Winnie: ").cut_text("! You said ")
+  (quoted, cause) = (try argument).cut('.').0.cut_text(" because ")
+  rule = claims_in(model.web).first_where(each => each.stated() == quoted)
+    else panic("she made a rule up")
+  expect cause is none
+    or model.web.any(said => said.about == rule and said.reason()?.stated() == cause)
+
+  sight = "that {shout.lower_ascii()}"
+  plain = Claim { ..rule, is_denied: false }
+  claimed = [Claim { ..plain, subject: sight }, Claim { ..plain, rest: sight }].first_where(
+    each => (argument else "").lower_ascii().ends_with(" {each.asked()}?")
+  ) else panic("her guess isn't her rule")
+  Guess {
+    mile: model.mile,
+    sight,
+    rule,
+    claimed,
+    is_stretch: (try argument).contains("What about"),
+  }
+}
+
+fn expect_fair_guess(guess: Guess, model: Model) {
+  expect not model.web.any(said => [guess.claimed, guess.claimed.opposite()].has(said.about))
+  expect 8 <= guess.mile <= 34
+  expect model.guesses.size >= 2 or guess.sight is "that cow" | "that truck"
+  for earlier in model.guesses {
+    expect earlier.mile >= guess.mile + 8
+    expect earlier.sight != guess.sight and earlier.rule != guess.rule
   }
 }
 
@@ -180,29 +294,51 @@ fn expect_true_reaction(printed: [Text], mile: Int, web: [Said]) {
   if recital is some(recited) { expect_true_recital(recited, web) }
 }
 
-fn expect_true_ride(moves: [Move]) {
-  var ride = Ride.new(), printed = game.prompt(ride), model = Model {}
-  for move in moves {
-    if ride.question is some(:whether(_)) {
-      printed = game.play(edit ride, "maybe") else []
-      model.mile -= 2
+// The driver has an answer ready for either kind of question.
+data Turn { move: Move, reply: Reply }
+
+fn expect_true_ride(turns: [Turn]) {
+  var ride = Ride.new(), printed = game.prompt(ride), model = Model {}, guess: Guess? = none
+  for turn in turns {
+    mile = model.mile
+    known = model.web.size
+    var line = ""
+    if guess is some(asked) {
+      line = turn.reply.line(asked)
+      model.reply(asked, turn.reply)
+    } else {
+      about = model.next_why() else break
+      line = turn.move.line(about, model)
+      model.play(about, turn.move)
     }
 
-    expect last_why(printed) == model.next_why()?.asked()
-    about = model.next_why() else break
-    mile = model.mile
-    printed = game.play(edit ride, move.line(about)) else panic("nobody quit")
-    model.play(about, move)
+    printed = game.play(edit ride, line) else panic("nobody quit")
     expect ride.miles_left == model.mile
     expect_true_reaction(printed, mile, model.web)
+
+    // If there was nothing to take back, her question stays.
+    if model.mile == mile and model.web.size == known {
+      question = guess?.claimed else model.next_why() else panic("she has just asked it")
+      expect printed.size == 2
+        and printed[1].lower_ascii().ends_with(" {question.asked().lower_ascii()}?")
+      continue
+    }
+
+    guess = last_guess(printed, model)
+    if guess is some(asked) {
+      expect_fair_guess(asked, model)
+      model.guesses.push(asked)
+    } else {
+      expect last_why(printed) == model.next_why()?.asked()
+    }
   }
 
   expect_true_speech(arrival.scene(ride), model.web)
 }
 
-test "a short ride agrees with a plain model of what was said" (moves: List<Move>) {
-  expect_true_ride(moves)
+test "a short ride agrees with a plain model of what was said" (turns: List<Turn>) {
+  expect_true_ride(turns)
 }
 
 // Few drawn lists are long enough to get to the lobster.
-test "so does a whole ride" (moves: [Move; 30]) { expect_true_ride(moves) }
+test "so does a whole ride" (turns: [Turn; 30]) { expect_true_ride(turns) }
