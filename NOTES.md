@@ -46,7 +46,8 @@
 - A hedge is skipped where a reason starts, along with the "that" of "I think that", and just before
   a "because". Inside a reason it stays, as in "people like lobsters and maybe crabs". "Perhaps"
   counts wherever "maybe" does, so "perhaps I was wrong" takes something back too.
-- In "A and B because C", C explains only B.
+- In "A and B because C", C explains only B. So it does in "A, so B because C". But in "A and
+  because B", B is one more reason for whatever A explains.
 - In "A, so B", A explains B. But with "so that", or if B has "can", "will" or the like, B is the
   purpose of A, and explains it. Punctuation before such a plain "so" makes B a result again, unless
   A only repeats her question.

@@ -91,15 +91,16 @@ fn Model.note(edit self, about: Claim, answer: Answer) {
   }
 }
 
-// Each of the reasons answers her question, and `deeper` explains the last of them.
-fn Model.explain(edit self, about: Claim, reasons: [Claim], deeper: Claim?) {
-  if deeper is some(cause) and reasons.all(reason => reason == about) {
-    return @explain(about, [cause], none)
+// Each of the reasons answers her question, and each of the `deeper` ones explains the last of
+// them.
+fn Model.explain(edit self, about: Claim, reasons: [Claim], deeper: [Claim]) {
+  if not deeper.is_empty() and reasons.all(reason => reason == about) {
+    return @explain(about, deeper, [])
   }
 
   if reasons[0] == about.opposite() { return @take_back(about) }
   for reason in reasons { @note(about, :because(reason)) }
-  if deeper is some(cause) { @note(reasons[reasons.size - 1], :because(cause)) }
+  for cause in deeper { @note(reasons[reasons.size - 1], :because(cause)) }
   @mile -= 2
 }
 
@@ -144,6 +145,8 @@ type Move =
   | chain(Sample, cause: Sample)
   | result(Sample, cause: Sample)
   | both_and_cause(Sample, Sample, cause: Sample)
+  | two_causes(Sample, cause: Sample, other: Sample)
+  | result_and_cause(Sample, other: Sample)
   | shrug
   | silence
   | deny
@@ -161,6 +164,9 @@ fn Move.line(self, about: Claim, model: Model) -> Text {
     :chain(one, cause) => "{typed(one)} because {typed(cause)}"
     :result(one, cause) => "{typed(cause)}, so {typed(one)}"
     :both_and_cause(one, other, cause) => "{typed(one)} and {typed(other)} because {typed(cause)}"
+    :two_causes(one, cause, other) =>
+      "{typed(one)} because {typed(cause)} and because {typed(other)}"
+    :result_and_cause(one, other) => "{typed(:hay)}, so {typed(one)} because {typed(other)}"
     :shrug => "I don't know"
     :silence => ""
     :deny => about.opposite().stated().replace("I can", "you can")
@@ -173,13 +179,19 @@ fn Move.line(self, about: Claim, model: Model) -> Text {
 
 fn Model.play(edit self, about: Claim, move: Move) {
   match move {
-    :give(one) => @explain(about, [claim_of(one)], none)
-    :both(one, other) => @explain(about, [claim_of(one), claim_of(other)], none)
+    :give(one) => @explain(about, [claim_of(one)], [])
+    :both(one, other) => @explain(about, [claim_of(one), claim_of(other)], [])
     // After her own claim, "so cows can't fly" is its purpose.
-    :result(:cows, cause) if claim_of(cause) == about => @explain(about, [claim_of(:cows)], none)
-    :chain(one, cause) | :result(one, cause) => @explain(about, [claim_of(one)], claim_of(cause))
+    :result(:cows, cause) if claim_of(cause) == about => @explain(about, [claim_of(:cows)], [])
+    :chain(one, cause) | :result(one, cause) => @explain(about, [claim_of(one)], [claim_of(cause)])
     :both_and_cause(one, other, cause) =>
-      @explain(about, [claim_of(one), claim_of(other)], claim_of(cause))
+      @explain(about, [claim_of(one), claim_of(other)], [claim_of(cause)])
+    :two_causes(one, cause, other) =>
+      @explain(about, [claim_of(one)], [claim_of(cause), claim_of(other)])
+    :result_and_cause(:cows, other) if claim_of(:hay) == about =>
+      @explain(about, [claim_of(:cows)], [claim_of(other)])
+    :result_and_cause(one, other) =>
+      @explain(about, [claim_of(one)], [claim_of(:hay), claim_of(other)])
     :shrug => {
       @note(about, :shrug)
       @mile -= 2

@@ -40,6 +40,13 @@ fn Sentence.repeats(self, question: Fact) -> Bool {
   }
 }
 
+// How some sentences tie in with the rest of the line. In "A, so B because C and because D", A
+// explains B, which was typed after it. So does C, and D explains whatever C does.
+type Tie = before_so | because | and_because
+
+// Sentences that explain the same claim. There's at least one.
+data Layer { sentences: List<Sentence>, tie: Tie }
+
 // In "A and B because C", both A and B answer the question, and C explains B. A short answer is no
 // reason, so where nothing better is given, it's "just because". Returns none if the words give no
 // answer.
@@ -48,11 +55,21 @@ pub fn explain(question: Fact, sifted: Sifted) -> Explanation? {
 
   // Repeating the question before "because" or a doubt is a full sentence, and not a circle.
   goes_on = layers.size > 1 or (layers.size == 1 and sifted.closing is not none)
-  if goes_on and layers[0].all(said => said.repeats(question)) { _ = layers.remove(0) }
+  if goes_on and layers[0].sentences.all(said => said.repeats(question)) { _ = layers.remove(0) }
 
   var links = List<Link>(), about = question, closing: Shrug? = none
+  var last_typed = question, last_explained = question
   for layer in layers {
-    given = layer.filter(said => said.is_reason()).map(said => said.claimed)
+    match layer.tie {
+      :before_so => {}
+      :because => {
+        about = last_typed
+        last_explained = last_typed
+      }
+      :and_because => about = last_explained
+    }
+
+    given = layer.sentences.filter(said => said.is_reason()).map(said => said.claimed)
     for reason in given {
       links.push(Link { about: copy about, answer: :because(reason) })
     }
@@ -61,28 +78,31 @@ pub fn explain(question: Fact, sifted: Sifted) -> Explanation? {
       about = last
       closing = none
     } else {
-      closing = if layer[layer.size - 1].is_doubt { :unknown } else { :just_because }
+      closing = if layer.sentences.last()?.is_doubt == true { :unknown } else { :just_because }
     }
+
+    if layer.tie is not :before_so { last_typed = about }
   }
 
+  if sifted.is_after_because { about = last_typed }
   if links.is_empty() or sifted.is_after_because { closing = sifted.closing else closing }
   if closing is some(shrug) { links.push(Link { about, answer: :shrug(shrug) }) }
   first = try links.first()
   Explanation {
     answer: first.answer,
     further: links[1..],
-    is_denial: layers.first() is some(layer) and layer[0].denies(question),
+    is_denial: layers.first() is some(layer) and layer.sentences[0].denies(question),
   }
 }
 
 // Returns the deepest reason in the words, which is the B of "A because B".
 pub fn last_claim(question: Fact, heard: [Text]) -> Fact? {
-  layers_of(question, heard).last()?.last()?.claimed
+  layers_of(question, heard).last()?.sentences.last()?.claimed
 }
 
-// Returns groups of sentences, none of them empty. Each group explains the one before it.
-fn layers_of(question: Fact, heard: [Text]) -> List<List<Sentence>> {
-  var layers = List<List<Sentence>>(), context = question
+// Returns the layers of a line, with each effect before its cause.
+fn layers_of(question: Fact, heard: [Text]) -> List<Layer> {
+  var layers = List<Layer>(), context = question, tie = Tie.because
   for part in split_at(heard, at => heard[at] == "because" or starts_purpose(heard, at, question)) {
     // "A, so B" is "B because A".
     start = layers.size
@@ -94,8 +114,17 @@ fn layers_of(question: Fact, heard: [Text]) -> List<List<Sentence>> {
         layer.push(said)
       }
 
-      if not layer.is_empty() { layers.insert(start, layer) }
+      if not layer.is_empty() {
+        layers.insert(start, Layer { sentences: layer, tie: :before_so })
+      }
     }
+
+    if start < layers.size {
+      layers[start].tie = tie
+      tie = :because
+    }
+
+    if part.last() is some("and" | "also") { tie = :and_because }
   }
 
   layers

@@ -26,6 +26,20 @@ test "because and so make a chain" {
   expect links("cows moo", "cows are so sad") == ["cows moo < cows are so sad"]
 }
 
+test "a because after a so explains the result" {
+  expect links("cows moo", "hay is dull, so cows are sad because days are long")
+    == ["cows moo < cows are sad", "cows are sad < hay is dull", "cows are sad < days are long"]
+}
+
+test "and because gives a second reason for the same claim" {
+  expect links(
+    "cows moo",
+    "hay is dull{each(" and", ", and also", ". Also")} because days are long",
+  ) == ["cows moo < hay is dull", "cows moo < days are long"]
+  expect links("cows moo", "cows are sad because hay is dull and because days are long")
+    == ["cows moo < cows are sad", "cows are sad < hay is dull", "cows are sad < days are long"]
+}
+
 test "repeating the question before the reason adds nothing" {
   answer = each("cows moo because grass is dull", "grass is dull so cows moo")
   expect links("cows moo", answer) == ["cows moo < grass is dull"]

@@ -448,6 +448,11 @@ test "not knowing closes the claim before its because" (dressing: Dressing) {
   }
 }
 
+test "not knowing closes the result of a so, and not its cause" {
+  expect transcript(["hay is dull, so cows are sad because I don't know"])
+    .contains("cows are sad, and even grown-ups don't know why")
+}
+
 test "not knowing why goes on to the end of its sentence" (candor: Candor, place: Place) {
   dressing = Dressing { candor, place, has_comma: false, ending: :why }
   for more in ["they cut it", "it is dry, and cows eat it because it's cheap"] {
