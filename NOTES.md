@@ -48,6 +48,8 @@
   counts wherever "maybe" does, so "perhaps I was wrong" takes something back too.
 - In "A and B because C", C explains only B. So it does in "A, so B because C". But in "A and
   because B", B is one more reason for whatever A explains.
+- She drops "not because B", as far as its punctuation or its "but". After a helping verb, the "not"
+  goes with that verb instead, so "it's not because B" denies the claim that she asked about.
 - In "A, so B", A explains B. But with "so that", or if B has "can", "will" or the like, B is the
   purpose of A, and explains it. Punctuation before such a plain "so" makes B a result again, unless
   A only repeats her question.

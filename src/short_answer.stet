@@ -25,8 +25,7 @@ pub fn read(heard: [Text]) -> ShortAnswer? {
 
   [pronoun, verb] = core else return none
   helper = try verbs.known(verb)
-  is_helper = helper.base is "be" | "do" | "have" or verbs.modals.has(helper.base)
-  if not is_helper or not clause.is_pronoun(pronoun) { return none }
+  if not helper.can_help() or not clause.is_pronoun(pronoun) { return none }
   is_denied = has_not or words.negatives.has(pronoun)
   ShortAnswer { helper, is_denied, is_insistent: heard.has("just") }
 }

@@ -115,6 +115,8 @@ table be(person: Person, is_past: Bool) -> Str {
   :plural   | false => "are"
 }
 
+pub fn Verb.can_help(self) -> Bool { @base is "be" | "do" | "have" or modals.has(@base) }
+
 // Returns the "do" that stands in for this verb in a question or a denial.
 pub fn Verb.stand_in(self) -> Verb { Verb { base: "do", past: @past.map(_ => "did") } }
 
