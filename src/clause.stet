@@ -162,7 +162,7 @@ fn Clause.take_out_denial(edit self) {
   if @adverbs.find("never") is some(at) {
     @adverbs[at] = "ever"
     @is_denied = true
-  } else if @is_helper and @rest.find_where(word => not words.adverbs.has(word)) is some(at) {
+  } else if @is_helper and @rest.find_where(word => not can_precede_not(word, @verb)) is some(at) {
     @is_denied = @rest[at] is "not" | "never"
     if @rest[at] == "not" {
       _ = @rest.remove(at)
@@ -170,6 +170,11 @@ fn Clause.take_out_denial(edit self) {
       @rest[at] = "ever"
     }
   }
+}
+
+// After "do", a "not" that was left in would be taken for the verb.
+fn can_precede_not(word: Str, helper: Verb) -> Bool {
+  if helper.base == "do" { is_adverb(word) and word != "never" } else { words.adverbs.has(word) }
 }
 
 // In "cows do not fly", the verb is "fly".

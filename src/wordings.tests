@@ -2,6 +2,7 @@
 // tells Grandma.
 import ./arrival
 import ./game
+import ./grandma
 import ./ride { Ride }
 
 // Returns all that's printed in a ride with these answers.
@@ -670,4 +671,40 @@ test "a plural that isn't what the cows are stays plural" {
     "dangerous",
   )
   expect_of_one_cow(described, described)
+}
+
+// Each has a subject as I say it and as Grandma hears it, and a helping verb in the same two ways.
+table Statement | typed: Str  | told: Str     | helper: Str | told_helper: Str | rest: Str {
+  poor          | "the town"  | "the town"    | "is"        | "is"             | "poor"
+  rich          | "people"    | "people"      | "were"      | "were"           | "rich"
+  fly           | "cows"      | "cows"        | "can"       | "can"            | "fly"
+  come          | "tourists"  | "tourists"    | "will"      | "will"           | "come"
+  moo           | "the cow"   | "the cow"     | "does"      | "does"           | "moo"
+  like          | "people"    | "people"      | "do"        | "do"             | "like pie"
+  paid          | "a man"     | "a man"       | "did"       | "did"            | "pay"
+  gone          | "the mayor" | "the mayor"   | "has"       | "has"            | "gone"
+  care          | "I"         | "my grown-up" | "do"        | "does"           | "care"
+  tired         | "I"         | "my grown-up" | "am"        | "is"             | "tired"
+  six           | "you"       | "I"           | "are"       | "am"             | "six"
+}
+
+fn sorted_words(said: Str) -> List<Text> {
+  spelled = said.replace("can't", "can not").replace("won't", "will not").replace("n't", " not")
+  spelled.replace("never", "not ever").words().map(word => "{word}").sorted()
+}
+
+test "a denial gets to Grandma with its not, and with every other word" {
+  said = each(Statement.all)
+  for adverb in ["", "really", "just", "still", "often", "actually", "totally"] {
+    for form in ["* HELPER not", "HELPER * not", "HELPER not *", "HELPER * never"] {
+      verb = form.replace("*", adverb)
+      var ride = Ride.new()
+      _ = game.play(edit ride, "{said.typed} {verb.replace("HELPER", said.helper)} {said.rest}")
+      [step] = grandma.steps_in(arrival.scene(ride)) else panic("one claim is one step")
+      told = step.trim_prefix("[40] ").trim_suffix(", so there is a giant lobster")
+      expect told.starts_with(said.told) and told.ends_with(said.rest)
+      expect sorted_words(told)
+        == sorted_words("{said.told} {verb.replace("HELPER", said.told_helper)} {said.rest}")
+    }
+  }
 }
