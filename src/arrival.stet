@@ -76,16 +76,8 @@ table shrugged(shrug: Shrug, claimed: Str) -> Text {
 }
 
 fn circle_aside(steps: [Told]) -> List<Text> {
-  for at, step in steps {
-    // Causes come first, so every loop has a step whose reason she hasn't explained yet.
-    looks_ahead =
-      step.reason() is some(reason) and steps[at..].any(later => later.about.key == reason.key)
-    if looks_ahead and circle.through(step, steps) is some(found) {
-      return [says("One part is a circle, so it never runs out. {voice.recited(found, :grandma)}")]
-    }
-  }
-
-  []
+  found = circle.among(steps) else return []
+  [says("One part is a circle, so it never runs out. {voice.recited(found, :grandma)}")]
 }
 
 fn closing(memory: Memory) -> List<Text> {

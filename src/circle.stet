@@ -14,11 +14,21 @@ spec fn is_chain(steps: [Told]) -> Bool {
 pub type Circle { pub readonly steps: List<Told> }
   claim @steps.size > 0 and is_chain(@steps) and leads_to(@steps[@steps.size - 1], @steps[0])
 
+// Says whether all of the circle is made of things that she's been told.
+pub spec fn is_told(circle: Circle, told: [Told]) -> Bool {
+  every step in circle.steps { told.has(step) }
+}
+
 // Returns the shortest loop that begins with `start`, and goes on through what she's been told.
 pub fn through(start: Told, told: [Told]) -> Circle? {
   claim if result is some(circle) { circle.steps[0] == start }
   claim if result is some(circle) {
     every step in circle.steps { step == start or told.has(step) }
+  }
+
+  // She misses none.
+  claim if result is none {
+    every circle: Circle { not (circle.steps.has(start) and is_told(circle, told)) }
   }
 
   var trails: List<List<Told>> = [[start]], reached = Set<Text>(), next = 0
@@ -30,6 +40,17 @@ pub fn through(start: Told, told: [Told]) -> Circle? {
         and every step in trail { step == start or told.has(step) }
     }
 
+    // A trail that she has been down ended at a reason that she has reached, if it had one. Every
+    // step that explains such a reason ends another trail.
+    invariant 0 <= next <= trails.size and trails.size > 0 and trails[0] == [start]
+    invariant not reached.has(start.about.key)
+    invariant every at in 0..next { stays_in(trails[at][trails[at].size - 1], reached) }
+    invariant every step in told {
+      if reached.has(step.about.key) {
+        any trail in trails { trail[trail.size - 1] == step }
+      }
+    }
+
     trail = copy trails[next]
     next += 1
     reason = trail[trail.size - 1].reason() else continue
@@ -39,7 +60,33 @@ pub fn through(start: Told, told: [Told]) -> Circle? {
     trails.append(longer_trails(trail, told))
   }
 
+  prove every circle: Circle { not (circle.steps.has(start) and is_told(circle, told)) } by {
+    if circle.steps.find(start) is some(at) and is_told(circle, told) {
+      no_way_out(circle.steps, at, told, reached)
+      no_way_out(circle.steps, 0, told, reached)
+      prove leads_to(circle.steps[if at == 0 { circle.steps.size - 1 } else { at - 1 }], start)
+    }
+  }
+
   none
+}
+
+spec fn stays_in(step: Told, keys: Set<Text>) -> Bool {
+  if step.reason() is some(reason) { keys.has(reason.key) } else { true }
+}
+
+// A chain can't leave a set of claims that holds all of their own reasons.
+proof fn no_way_out(steps: [Told], from: Int, told: [Told], keys: Set<Text>) {
+  require 0 <= from < steps.size and is_chain(steps) and stays_in(steps[from], keys)
+  require every step in steps { told.has(step) }
+  require every step in told {
+    if keys.has(step.about.key) { stays_in(step, keys) }
+  }
+
+  claim every at in from..steps.size { stays_in(steps[at], keys) }
+  decreases steps.size - from
+
+  if from + 1 < steps.size { no_way_out(steps, from + 1, told, keys) }
 }
 
 // Returns the trail with each step that could come next.
@@ -52,18 +99,59 @@ fn longer_trails(trail: [Told], told: [Told]) -> List<List<Told>> {
       and leads_to(trail[trail.size - 1], longer[trail.size])
   }
 
+  claim every step in told {
+    if leads_to(trail[trail.size - 1], step) {
+      any longer in result { longer[longer.size - 1] == step }
+    }
+  }
+
   reason = trail[trail.size - 1].reason() else return []
   told.filter(step => step.about.key == reason.key).map(step => trail + [step])
 }
 
 // Returns a loop that the line said at this mile is part of.
 pub fn closed_at(mile: Int, told: [Told]) -> Circle? {
-  claim if result is some(circle) {
-    every step in circle.steps { told.has(step) }
+  claim if result is some(circle) { circle.steps[0].mile == mile and is_told(circle, told) }
+
+  // She misses none.
+  claim if result is none {
+    every circle: Circle {
+      not (is_told(circle, told) and any step in circle.steps { step.mile == mile })
+    }
   }
 
   for start in told {
     if start.mile == mile and through(start, told) is some(circle) { return circle }
+  }
+
+  none
+}
+
+// Returns the first loop that a speech with these steps runs into.
+pub fn among(steps: [Told]) -> Circle? {
+  claim if result is some(circle) { is_told(circle, steps) }
+  claim if result is none {
+    every circle: Circle { not is_told(circle, steps) }
+  }
+
+  for at, step in steps {
+    invariant every circle: Circle {
+      if is_told(circle, steps) {
+        every done in 0..at { not circle.steps.has(steps[done]) }
+      }
+    }
+
+    // Every loop has a step whose reason she hasn't explained yet.
+    looks_ahead =
+      step.reason() is some(reason) and steps[at..].any(later => later.about.key == reason.key)
+    if looks_ahead and through(step, steps) is some(circle) { return circle }
+    prove every circle: Circle { not (is_told(circle, steps) and circle.steps.has(step)) } by {
+      if circle.steps.find(step) is some(here) and is_told(circle, steps) {
+        next = circle.steps[if here + 1 == circle.steps.size { 0 } else { here + 1 }]
+        prove leads_to(step, next)
+        prove steps[at..].has(next)
+      }
+    }
   }
 
   none
