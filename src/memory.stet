@@ -1,4 +1,6 @@
 // The child's web of causes. It holds only what the driver has told her.
+part proofs/memory
+
 import graph
 import ./fact { Fact }
 import ./wonders
@@ -83,26 +85,94 @@ pub spec fn is_link(told: Told, link: Link) -> Bool {
   told.about == link.about and told.answer == link.answer
 }
 
+// Says whether an answer puts the claim forward, and doesn't just respond to a why about it.
+pub spec fn asserts(told: Told, key: Text) -> Bool {
+  match told.answer {
+    :because(reason) => reason.key == key
+    :shrug(_) => false
+    :agreed(basis) | :objected(basis) => basis.key == key or told.about.key == key
+  }
+}
+
 pub fn Memory.take_back(edit self, retraction: Retraction) {
   claim @told == (old @told).filter(told => not told.falls_to(retraction))
 
+  // Nothing that she still knows says what was taken back, or rests on it.
+  claim match retraction {
+    :line(mile) => every told in @told { told.mile != mile }
+    :reason(taken) => every told in @told { not asserts(told, taken.key) }
+  }
+
+  // She forgets nothing else.
+  claim every told in old @told {
+    @told.has(told) or match retraction {
+      :line(mile) => told.mile == mile
+      :reason(taken) => asserts(told, taken.key)
+    }
+  }
+
   @told.retain(told => not told.falls_to(retraction))
+}
+
+// A claim needs no support if it's one of her own questions, or a verdict on a guess.
+pub spec fn is_root(key: Text, told: [Told]) -> Bool {
+  (any wonder in wonders.all { wonder.key == key }) or any each in told {
+    each.answer is :agreed(_) | :objected(_) and each.about.key == key
+  }
+}
+
+pub spec data Depth { links: Int }
+
+// Says whether at most this many reasons in a row lead from a root to the claim.
+pub spec fn hangs_within(key: Text, told: [Told], links: Int) -> Bool {
+  decreases links
+
+  if links <= 0 { return is_root(key, told) }
+  is_root(key, told) or any each in told {
+    gives(each, key) and hangs_within(each.about.key, told, links - 1)
+  }
+}
+
+pub spec fn gives(told: Told, key: Text) -> Bool {
+  told.answer is :because(reason) | :agreed(reason) and reason.key == key
+}
+
+// A claim stands if some line of reasons leads to it from a root. A circle can't hold itself up.
+pub spec fn stands(key: Text, told: [Told]) -> Bool {
+  any depth: Depth { hangs_within(key, told, depth.links) }
 }
 
 // Returns the answers that still lead to one of her own questions. Those that only explained a
 // claim that was taken back are left out, but kept, in case that claim is made again.
 pub fn Memory.standing(self) -> List<Told> {
   claim every told in result { @told.has(told) }
+  claim result == @told.filter(told => stands(told.about.key, @told))
 
   live = live_keys(@told)
   @told.filter(told => live.has(told.about.key))
 }
 
 fn live_keys(told: [Told]) -> Set<Text> {
+  claim every key: Text { result.has(key) == stands(key, told) }
+
+  live = graph.reachable(root_keys(told), key => reason_keys(key, told))
+  proof finds_what_stands(live, told)
+  live
+}
+
+fn root_keys(told: [Told]) -> List<Text> {
+  claim every key: Text { result.has(key) == is_root(key, told) }
+
   roots = wonders.all + told.filter(each => each.is_verdict()).map(each => each.about)
-  graph.reachable(roots.map(root => root.key), key => {
-    told.filter(each => each.about.key == key).filter_map(each => each.reason()?.key)
-  })
+  roots.map(root => root.key)
+}
+
+fn reason_keys(about: Text, told: [Told]) -> List<Text> {
+  claim every key: Text {
+    result.has(key) == any each in told { each.about.key == about and gives(each, key) }
+  }
+
+  told.filter(each => each.about.key == about).filter_map(each => each.reason()?.key)
 }
 
 pub fn Memory.is_answered(self, fact: Fact) -> Bool {

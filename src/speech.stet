@@ -1,6 +1,6 @@
 // Puts what she's been told in the order that she tells it to Grandma.
 import ./fact { Fact }
-import ./memory { Memory, Told }
+import ./memory { Memory, Told, stands }
 import ./wonders
 
 // Causes come before their effects, from the universe down to the lobster.
@@ -8,6 +8,7 @@ pub fn steps(memory: Memory) -> List<Told> {
   // She makes nothing up, and leaves out nothing that stands.
   claim every step in result { memory.told.has(step) }
   claim is_permutation(result, memory.standing())
+  claim every told in memory.told { result.has(told) == stands(told.about.key, memory.told) }
 
   in_order(memory.standing())
 }
