@@ -30,6 +30,8 @@ pub fn of_words(heard: [Text]) -> Fact {
 
 pub fn of(sentence: Str) -> Fact { of_words(words.split(sentence)) }
 
+pub spec fn has_not(fact: Fact) -> Bool { fact.form is :clause(said) and said.is_denied }
+
 pub fn Fact.contradicts(self, other: Fact) -> Bool {
   @key == "not: {other.key}" or other.key == "not: {@key}"
 }

@@ -12,8 +12,17 @@ pub type Leap =
   | same_reason(cause: Fact, evidence: Text)  // It has the cause, so it should have the effect.
   | stretch                                   // It's true of something else, so why not?
 
-// She always asks without a "not", so that yes and no are clear.
-pub data Guess { sight: Sight, basis: Fact, leap: Leap, if_yes: Fact, if_no: Fact }
+pub type Guess {
+  pub readonly sight: Sight,
+  pub readonly basis: Fact,
+  pub readonly leap: Leap,
+  pub readonly if_yes: Fact,
+  pub readonly if_no: Fact,
+}
+  // She always asks without a "not", so that yes and no are clear.
+  claim @if_yes.form is :clause(said)
+    and not said.is_denied
+    and @if_no.form == :clause(Clause { ..said, is_denied: true })
 
 // Returns what the driver has claimed by saying yes or no.
 pub fn Guess.verdict(self, is_yes: Bool) -> Fact {
@@ -29,12 +38,16 @@ pub fn best(memory: Memory, sights: [Sight], tried: [Text]) -> Guess? {
     not memory.mentions(guess.if_yes) and not memory.mentions(guess.if_no)
   }
 
+  claim if result is some(guess) { memory.claims().has(guess.basis) }
+
   all_guesses(memory, sights, tried)
     .filter(guess => not memory.mentions(guess.if_yes) and not memory.mentions(guess.if_no))
     .min_by(guess => wildness(guess))
 }
 
 fn all_guesses(memory: Memory, sights: [Sight], tried: [Text]) -> List<Guess> {
+  claim every guess in result { memory.claims().has(guess.basis) }
+
   var guesses = List<Guess>()
   for basis in memory.claims().reversed() {
     :clause(said) = basis.form else continue

@@ -16,6 +16,11 @@ pub type Answer =
 
 pub data Link { about: Fact, answer: Answer }
 
+// Only a yes or a no to her guess is a verdict, and not the reasons that come with an answer.
+pub fn has_no_verdict(links: [Link]) -> Bool {
+  links.all(link => link.answer is :because(_) | :shrug(_))
+}
+
 // One strand of the web. Every line is said at a different mile.
 pub data Told { mile: Int, about: Fact, answer: Answer }
 

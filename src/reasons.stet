@@ -2,7 +2,7 @@
 import ./clause { parse }
 import ./doubts { Sifted }
 import ./fact { Fact }
-import ./memory { Answer, Link, Shrug }
+import ./memory { Answer, Link, Shrug, has_no_verdict }
 import ./pronouns
 import ./short_answer { ShortAnswer }
 import ./verbs
@@ -11,7 +11,7 @@ import ./words
 // An answer to her question, and whatever else the same line explained. `is_denial` says that the
 // line began by denying the claim that she asked about, in full or in short.
 pub data Explanation { answer: Answer, further: List<Link> = [], is_denial: Bool = false }
-  where answer is :because(_) | :shrug(_)
+  where answer is :because(_) | :shrug(_) and has_no_verdict(further)
 
 // One sentence of an answer. If it's a short answer, its claim is only a stump. A doubt gets this
 // far if nothing set it apart, as in "I don't know so people stop".

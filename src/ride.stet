@@ -1,5 +1,5 @@
 // The forty miles, one question at a time.
-import ./fact { Fact }
+import ./fact { Fact, has_not }
 import ./guess { Guess, best }
 import ./memory { Answer, Link, Memory, Retraction, Told, is_link }
 import ./reasons { Explanation }
@@ -22,6 +22,13 @@ spec fn is_open(question: Question, memory: Memory) -> Bool {
   }
 }
 
+// A yes agrees with her, and a no objects, unless she guessed from a claim that has a "not".
+pub spec fn is_verdict_on(told: Told, guess: Guess, is_yes: Bool) -> Bool {
+  agrees = if has_not(guess.basis) { not is_yes } else { is_yes }
+  told.about == (if is_yes { guess.if_yes } else { guess.if_no })
+    and told.answer == (if agrees { :agreed(guess.basis) } else { :objected(guess.basis) })
+}
+
 spec fn is_least_explained(asked: Fact, memory: Memory) -> Bool {
   every other in memory.claims() {
     memory.is_answered(other) or memory.explained(asked) <= memory.explained(other)
@@ -39,6 +46,18 @@ pub type Ride {
   claim if @question is some(question) { is_open(question, @memory) }
 
   claim if @question is some(:why(asked)) { is_least_explained(asked, @memory) }
+
+  // She guesses only from what was said, and still stands.
+  claim if @question is some(:whether(guess)) { @memory.claims().has(guess.basis) }
+
+  // She'll never say "cows can't fly, so that cow can", or "cows moo, but that cow moos".
+  claim every told in @memory.told {
+    match told.answer {
+      :agreed(basis) => has_not(told.about) == has_not(basis)
+      :objected(basis) => has_not(told.about) != has_not(basis)
+      :because(_) | :shrug(_) => true
+    }
+  }
 
   // The questions stop at the lobster.
   claim if @miles_left <= 0 { @question is none }
@@ -93,6 +112,7 @@ pub fn Ride.judge(edit self, verdict: Verdict) {
   // The verdict is remembered, and nothing that she knew is lost.
   claim if old @question is some(:whether(guess)) {
     @memory.mentions(guess.verdict(verdict.is_yes))
+      and any told in @memory.told { is_verdict_on(told, guess, verdict.is_yes) }
   }
 
   claim every told in old @memory.told { @memory.told.has(told) }
@@ -102,7 +122,7 @@ pub fn Ride.judge(edit self, verdict: Verdict) {
   claim if old @question is some(:whether(guess)) {
     every told in @memory.told {
       (old @memory.told).has(told)
-        or (told.about == guess.verdict(verdict.is_yes) and told.basis() == guess.basis)
+        or is_verdict_on(told, guess, verdict.is_yes)
         or any link in verdict.further { is_link(told, link) }
     }
   }

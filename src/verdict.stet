@@ -5,14 +5,14 @@ import ./clause { Clause, parse }
 import ./doubts
 import ./fact { Fact }
 import ./guess { Guess }
-import ./memory { Link }
+import ./memory { Link, has_no_verdict }
 import ./reasons
 import ./short_answer
 import ./stances
 import ./words
 
 // `further` has any reasons that came with the verdict.
-pub data Verdict { is_yes: Bool, further: List<Link> = [] }
+pub data Verdict { is_yes: Bool, further: List<Link> = [] } where has_no_verdict(further)
 
 pub fn is_unsure(heard: [Text], guess: Guess) -> Bool {
   shrug_in(heard) is some(:unknown) or stances.taken_in(heard, guess).has(:maybe)
