@@ -181,7 +181,9 @@ fn reason_keys(about: Text, told: [Told]) -> List<Text> {
 }
 
 pub fn Memory.is_answered(self, fact: Fact) -> Bool {
-  claim result == any told in @told { told.about.key == fact.key and told.is_answer() }
+  claim result == any told in @told {
+    told.about.key == fact.key and told.answer is not :objected(_)
+  }
 
   @told.any(told => told.about.key == fact.key and told.is_answer())
 }
@@ -211,7 +213,19 @@ fn is_same(a: Answer, b: Answer) -> Bool {
 }
 
 // Returns every reason and objection that stands, oldest first.
-pub fn Memory.claims(self) -> List<Fact> { @standing().filter_map(told => told.claimed()) }
+pub fn Memory.claims(self) -> List<Fact> {
+  claim every claimed: Fact {
+    result.has(claimed) == any told in @told {
+      stands(told.about.key, @told) and match told.answer {
+        :because(reason) | :agreed(reason) => claimed == reason
+        :objected(_) => claimed == told.about
+        :shrug(_) => false
+      }
+    }
+  }
+
+  @standing().filter_map(told => told.claimed())
+}
 
 // Returns an earlier claim that the line at this mile denies, and the mile that it was made at.
 pub fn Memory.contradicted_at(self, mile: Int) -> (Fact, Int)? {
@@ -228,18 +242,29 @@ pub fn Memory.contradicted_at(self, mile: Int) -> (Fact, Int)? {
 
 // Returns how many answers she has about the same subject.
 pub fn Memory.explained(self, fact: Fact) -> Int {
+  claim result
+    == @told.count(told => told.about.topic == fact.topic and told.answer is not :objected(_))
+
   @told.count(told => told.about.topic == fact.topic and told.is_answer())
+}
+
+// No open claim has fewer answers about its subject, and none after it has as few.
+pub spec fn Memory.is_best_of(self, chosen: Fact, claims: [Fact]) -> Bool {
+  (any at in 0..claims.size {
+    claims[at] == chosen and every later in at + 1..claims.size {
+      @is_answered(claims[later]) or @explained(chosen) < @explained(claims[later])
+    }
+  })
+    and every other in claims {
+      @is_answered(other) or @explained(chosen) <= @explained(other)
+    }
 }
 
 // Picks one of the claims that have no answer. The later one wins a tie.
 pub fn Memory.least_explained(self, claims: [Fact]) -> Fact? {
   claim (result is none) == every each in claims { @is_answered(each) }
   claim if result is some(chosen) { claims.has(chosen) and not @is_answered(chosen) }
-  claim if result is some(chosen) {
-    every other in claims {
-      @is_answered(other) or @explained(chosen) <= @explained(other)
-    }
-  }
+  claim if result is some(chosen) { @is_best_of(chosen, claims) }
 
   claims.reversed().filter(each => not @is_answered(each)).min_by(each => @explained(each))
 }

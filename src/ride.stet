@@ -35,6 +35,23 @@ spec fn is_least_explained(asked: Fact, memory: Memory) -> Bool {
   }
 }
 
+// All that she might ask about before she turns to her own questions, oldest first.
+spec fn candidates(memory: Memory, miles_left: Int) -> [Fact] {
+  [wonders.lobster] + memory.claims() + if miles_left <= 6 { [wonders.universe] } else { [] }
+}
+
+spec fn is_next_why(asked: Fact, memory: Memory, miles_left: Int) -> Bool {
+  if any each in candidates(memory, miles_left) { not memory.is_answered(each) } {
+    memory.is_best_of(asked, candidates(memory, miles_left))
+  } else {
+    wonders.all.first_where(wonder => not memory.is_answered(wonder)) == asked
+  }
+}
+
+pub spec fn is_out_of_whys(memory: Memory) -> Bool {
+  every each in wonders.all + memory.claims() { memory.is_answered(each) }
+}
+
 pub type Ride {
   pub readonly miles_left: Int = trip_miles,
   pub readonly memory: Memory,
@@ -46,6 +63,7 @@ pub type Ride {
   claim if @question is some(question) { is_open(question, @memory) }
 
   claim if @question is some(:why(asked)) { is_least_explained(asked, @memory) }
+  claim if @question is some(:why(asked)) { is_next_why(asked, @memory, @miles_left) }
 
   // She guesses only from what was said, and still stands.
   claim if @question is some(:whether(guess)) { @memory.claims().has(guess.basis) }
@@ -148,6 +166,8 @@ pub fn Ride.take_back(edit self, retraction: Retraction) {
 
   // She forgets what was taken back, and nothing else.
   claim @memory.told == (old @memory.told).filter(told => not told.falls_to(retraction))
+  claim @miles_left == old @miles_left
+  claim if @question is none { is_out_of_whys(@memory) }
 
   @memory.take_back(retraction)
   @question = next_why(@memory, @miles_left).map(asked => Question.why(asked))
@@ -157,6 +177,7 @@ pub fn Ride.take_back(edit self, retraction: Retraction) {
 pub fn Ride.drive_on(edit self) {
   claim @memory == old @memory
   claim @miles_left == old @miles_left - miles_per_turn
+  claim if @question is none { @miles_left <= 0 or is_out_of_whys(@memory) }
 
   @miles_left -= miles_per_turn
   if @miles_left <= 0 {
@@ -176,10 +197,10 @@ fn next_why(memory: Memory, miles_left: Int) -> Fact? {
     not memory.is_answered(chosen) and is_least_explained(chosen, memory)
   }
 
+  claim if result is some(chosen) { is_next_why(chosen, memory, miles_left) }
+
   // She doesn't run out of questions while a claim is unexplained.
-  claim if result is none {
-    every each in memory.claims() { memory.is_answered(each) }
-  }
+  claim if result is none { is_out_of_whys(memory) }
 
   var claims = [wonders.lobster] + memory.claims()
   if miles_left <= universe_mile { claims.push(wonders.universe) }
