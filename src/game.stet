@@ -1,9 +1,9 @@
 // Connects the lines that are typed to the lines that are printed.
 import ./circle
 import ./fact { Fact }
-import ./memory { Retraction }
-import ./reply
-import ./ride { Ride }
+import ./memory { Link, Retraction, asserts, is_link }
+import ./reply { Reply }
+import ./ride { Question, Ride, is_one_line_on, is_verdict_on }
 import ./voice { says }
 import ./words
 
@@ -16,8 +16,62 @@ pub fn prompt(ride: Ride) -> List<Text> {
   }
 }
 
+// Says whether her memory and the miles went from `before` to `after` as this reply calls for.
+spec fn obeys(heard: Reply, question: Question, before: Ride, after: Ride) -> Bool {
+  match heard {
+    :quit | :help | :muddle(_) => identical(after, before)
+    :silence | :unsure =>
+      after.memory == before.memory and after.miles_left == before.miles_left - 2
+    :answer(explanation) => question is :why(asked)
+      and is_one_line_on(after, before)
+      and learned(before, after, explanation.further)
+      and after.memory.told[before.memory.told.size].about == asked
+      and after.memory.told[before.memory.told.size].answer == explanation.answer
+    :verdict(verdict) => question is :whether(guess)
+      and is_one_line_on(after, before)
+      and learned(before, after, verdict.further)
+      and is_verdict_on(after.memory.told[before.memory.told.size], guess, verdict.is_yes)
+    :take_back(claimed) => forgot_claim(before, after, claimed)
+    :take_back_last => forgot_last_line(before, after)
+    :take_back_that => if before.just_quoted() is some(quoted) {
+      forgot_claim(before, after, quoted)
+    } else {
+      forgot_last_line(before, after)
+    }
+  }
+}
+
+// She has one new answer, and after it just what's news among the line's further links.
+spec fn learned(before: Ride, after: Ride, further: [Link]) -> Bool {
+  before.memory.told.size < after.memory.told.size
+    and (every link in further { after.memory.knows(link) })
+    and every at in before.memory.told.size + 1..after.memory.told.size {
+      any link in further { is_link(after.memory.told[at], link) }
+    }
+}
+
+spec fn forgot_claim(before: Ride, after: Ride, claimed: Fact) -> Bool {
+  after.miles_left == before.miles_left
+    and after.memory.told == before.memory.told.filter(told => not asserts(told, claimed.key))
+}
+
+spec fn forgot_line(before: Ride, after: Ride, mile: Int) -> Bool {
+  after.miles_left == before.miles_left
+    and after.memory.told == before.memory.told.filter(told => told.mile != mile)
+}
+
+spec fn forgot_last_line(before: Ride, after: Ride) -> Bool {
+  last = before.memory.standing().last() else return identical(after, before)
+  forgot_line(before, after, last.mile)
+}
+
 // Plays one line, and returns her reaction and her next question. Returns none if the driver quits.
 pub fn play(edit ride: Ride, line: Str) -> List<Text>? {
+  claim match old ride.question {
+    some(question) => obeys(reply.hear(line, question), question, old ride, ride)
+    none => identical(ride, old ride)
+  }
+
   mile = ride.miles_left
   lines: List<Text> = match reply.hear(line, try ride.question) {
     :quit => return none
@@ -84,11 +138,20 @@ fn earlier_cause(ride: Ride, claimed: Fact, mile: Int) -> Fact? {
 }
 
 fn take_back_last(edit ride: Ride) -> List<Text> {
+  proved require ride.question is not none
+  claim forgot_last_line(old ride, ride)
+
   last = copy ride.memory.standing().last() else return rebuffed(ride, voice.nothing_said)
   take_back(edit ride, :line(last.mile))
 }
 
 fn take_back(edit ride: Ride, retraction: Retraction) -> List<Text> {
+  proved require ride.question is not none
+  claim match retraction {
+    :line(mile) => forgot_line(old ride, ride, mile)
+    :reason(claimed) => forgot_claim(old ride, ride, claimed)
+  }
+
   taken = copy ride.memory.told.first_where(told => told.falls_to(retraction))
     else return rebuffed(ride, voice.never_said)
   ride.take_back(retraction)

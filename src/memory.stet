@@ -70,6 +70,11 @@ pub fn Memory.learn_line(edit self, mile: Int, first: Link, further: [Link]) {
   claim @told.has(Told { mile, about: first.about, answer: first.answer })
   claim every link in further { @knows(link) }
   claim every told in old @told { @told.has(told) }
+  claim (old @told).is_prefix_of(@told) and (old @told).size < @told.size
+  claim @told[(old @told).size] == Told { mile, about: first.about, answer: first.answer }
+  claim every at in (old @told).size + 1..@told.size {
+    any link in further { is_link(@told[at], link) }
+  }
 
   // She learns nothing that wasn't said.
   claim every told in @told {

@@ -77,6 +77,12 @@ pub type Ride {
     }
   }
 
+  // Each answer bears a mile of the road behind, so a new line can't be mixed up with an old one.
+  claim 0 <= @miles_left <= trip_miles and @miles_left % miles_per_turn == 0
+  claim every told in @memory.told {
+    @miles_left <= told.mile <= trip_miles and (@question is none or @miles_left < told.mile)
+  }
+
   // The questions stop at the lobster.
   claim if @miles_left <= 0 { @question is none }
 
@@ -97,8 +103,20 @@ pub fn Ride.just_quoted(self) -> Fact? {
   if @question is some(:whether(guess)) { guess.basis } else { @just_defied() }
 }
 
+// Two miles have gone by. She has all that she had, and something new from the mile of that line.
+pub spec fn is_one_line_on(ride: Ride, before: Ride) -> Bool {
+  ride.miles_left == before.miles_left - 2
+    and before.memory.told.is_prefix_of(ride.memory.told)
+    and (any told in ride.memory.told { told.mile == before.miles_left })
+    and every told in ride.memory.told {
+      before.memory.told.has(told) or told.mile == before.miles_left
+    }
+}
+
 pub fn Ride.answer(edit self, explanation: Explanation) {
   require @question is some(:why(_))
+
+  claim is_one_line_on(self, old self)
 
   // The question now has an answer, and nothing that she knew is lost.
   claim if old @question is some(:why(asked)) { @memory.is_answered(asked) }
@@ -126,6 +144,8 @@ pub fn Ride.answer(edit self, explanation: Explanation) {
 
 pub fn Ride.judge(edit self, verdict: Verdict) {
   require @question is some(:whether(_))
+
+  claim is_one_line_on(self, old self)
 
   // The verdict is remembered, and nothing that she knew is lost.
   claim if old @question is some(:whether(guess)) {
@@ -175,6 +195,7 @@ pub fn Ride.take_back(edit self, retraction: Retraction) {
 
 // The car moves whether or not you answer.
 pub fn Ride.drive_on(edit self) {
+  require @miles_left > 0
   claim @memory == old @memory
   claim @miles_left == old @miles_left - miles_per_turn
   claim if @question is none { @miles_left <= 0 or is_out_of_whys(@memory) }
