@@ -76,6 +76,13 @@ pub fn Memory.learn_line(edit self, mile: Int, first: Link, further: [Link]) {
     any link in further { is_link(@told[at], link) }
   }
 
+  // To hear more never takes a step out of her speech.
+  claim every key: Text {
+    if stands(key, old @told) { stands(key, @told) }
+  } by {
+    more_told_still_stands(old @told, @told)
+  }
+
   // She learns nothing that wasn't said.
   claim every told in @told {
     (old @told).has(told)
@@ -228,6 +235,8 @@ pub fn Memory.claims(self) -> List<Fact> {
       }
     }
   }
+
+  claim every claimed in result { stands(claimed.key, @told) } by { claims_stand(@told) }
 
   @standing().filter_map(told => told.claimed())
 }

@@ -1,7 +1,7 @@
 // The forty miles, one question at a time.
 import ./fact { Fact, has_not }
 import ./guess { Guess, best }
-import ./memory { Answer, Link, Memory, Retraction, Told, is_link }
+import ./memory { Answer, Link, Memory, Retraction, Told, is_link, root_stands, stands }
 import ./reasons { Explanation }
 import ./roadside { Sight }
 import ./verdict { Verdict }
@@ -65,6 +65,9 @@ pub type Ride {
   claim if @question is some(:why(asked)) { is_least_explained(asked, @memory) }
   claim if @question is some(:why(asked)) { is_next_why(asked, @memory, @miles_left) }
 
+  // What she asks about stands, so the answer will be in her speech.
+  claim if @question is some(:why(asked)) { stands(asked.key, @memory.told) }
+
   // She guesses only from what was said, and still stands.
   claim if @question is some(:whether(guess)) { @memory.claims().has(guess.basis) }
 
@@ -119,7 +122,10 @@ pub fn Ride.answer(edit self, explanation: Explanation) {
   claim is_one_line_on(self, old self)
 
   // The question now has an answer, and nothing that she knew is lost.
-  claim if old @question is some(:why(asked)) { @memory.is_answered(asked) }
+  claim if old @question is some(:why(asked)) {
+    @memory.is_answered(asked) and stands(asked.key, @memory.told)
+  }
+
   claim every told in old @memory.told { @memory.told.has(told) }
 
   // She learns all that the line said, and nothing else.
@@ -219,6 +225,10 @@ fn next_why(memory: Memory, miles_left: Int) -> Fact? {
   }
 
   claim if result is some(chosen) { is_next_why(chosen, memory, miles_left) }
+
+  claim if result is some(chosen) { stands(chosen.key, memory.told) } by {
+    if result is some(chosen) and wonders.all.has(chosen) { root_stands(chosen.key, memory.told) }
+  }
 
   // She doesn't run out of questions while a claim is unexplained.
   claim if result is none { is_out_of_whys(memory) }

@@ -71,7 +71,7 @@ pub proof fn root_stands(key: Text, told: [Told]) {
   stands_at(key, told, Depth { links: 0 })
 }
 
-pub proof fn reason_stands(each: Told, key: Text, told: [Told]) {
+proof fn reason_stands(each: Told, key: Text, told: [Told]) {
   require told.has(each) and stands(each.about.key, told) and gives(each, key)
   claim stands(key, told)
 
@@ -86,4 +86,46 @@ pub proof fn reason_stands(each: Told, key: Text, told: [Told]) {
 proof fn stands_at(key: Text, told: [Told], depth: Depth) {
   require hangs_within(key, told, depth.links)
   claim stands(key, told)
+}
+
+proof fn more_told_still_stands(before: [Told], after: [Told]) {
+  require every told in before { after.has(told) }
+  claim every key: Text {
+    if stands(key, before) { stands(key, after) }
+  }
+
+  prove every depth: Depth {
+    every key: Text {
+      if hangs_within(key, before, depth.links) { stands(key, after) }
+    }
+  } by {
+    still_hangs(before, after, depth.links)
+  }
+}
+
+proof fn still_hangs(before: [Told], after: [Told], links: Int) {
+  require every told in before { after.has(told) }
+  claim every key: Text {
+    if hangs_within(key, before, links) { hangs_within(key, after, links) }
+  }
+
+  decreases links
+
+  if links > 0 { still_hangs(before, after, links - 1) }
+}
+
+proof fn claims_stand(told: [Told]) {
+  claim every key: Text {
+    if is_root(key, told) { stands(key, told) }
+  } by {
+    root_stands(key, told)
+  }
+
+  claim every each in told {
+    if stands(each.about.key, told) and each.answer is :because(reason) | :agreed(reason) {
+      stands(reason.key, told)
+    }
+  } by {
+    if each.answer is :because(reason) | :agreed(reason) { reason_stands(each, reason.key, told) }
+  }
 }
