@@ -111,3 +111,8 @@ test "turning down a stretch contradicts nothing" {
   expect not after(road).contains("SAID")
   expect after(road + ["take that back"]).contains("the part where that cow isn't lucky")
 }
+
+test "a noun whose singular looks like a small word doesn't crash the car" {
+  noun = each("theses", "somes", "some theses")
+  expect after(["cows are {noun}", "I don't know", ""]).contains("So is that cow a ")
+}
