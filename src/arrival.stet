@@ -41,7 +41,7 @@ fn address(memory: Memory) -> List<Text> {
 
 // `before` is the step that she has just told, and `at` counts the steps so far. She doesn't repeat
 // a claim that the step before has just ended on.
-fn sentence(step: Told, before: Told?, at: Int) -> Text {
+fn sentence(step: Told, before: Told?, at: Size) -> Text {
   effect = step.about.stated(:grandma)
   follows_on = step.basis() is some(basis) and before?.about.key == basis.key
   opening = if at == 0 { "In the beginning," } else { ["Also,", "Now,", "Meanwhile,"][at % 3] }

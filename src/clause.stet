@@ -11,7 +11,7 @@ pub data Clause {
   is_helper: Bool = false,  // Like "is" and "can", the verb needs no "do" to ask or deny.
   is_denied: Bool = false,
   rest: List<Text> = [],
-}
+} where not subject.is_empty()
 
 const pronouns = words.set("""
   i you we they he she it there everybody everyone everything somebody someone something nobody
@@ -51,6 +51,8 @@ pub fn is_adverb(word: Str) -> Bool {
 
 // Drops the adverbs at the end, but never the first word.
 fn without_adverbs(heard: [Text]) -> [Text] {
+  claim result.is_empty() == heard.is_empty()
+
   var end = heard.size
   while end > 1 and is_adverb(heard[end - 1]) { end -= 1 }
   heard[..end]
@@ -73,6 +75,8 @@ fn find_main(heard: [Text], is_verb: fn(Int) -> Bool) -> Int? {
 }
 
 fn is_common_verb(heard: [Text], at: Int) -> Bool {
+  require 0 < at < heard.size
+
   verb = verbs.known(heard[at]) else return false
   if verb.base == "be" or verbs.modals.has(verb.base) { return heard[at - 1] is not "a" | "the" }
 
@@ -82,6 +86,8 @@ fn is_common_verb(heard: [Text], at: Int) -> Bool {
 }
 
 fn may_be_verb(heard: [Text], at: Int) -> Bool {
+  require 0 < at < heard.size
+
   word = heard[at]
   subject = without_adverbs(heard[..at])
   is_small_word =
@@ -96,6 +102,8 @@ fn may_be_verb(heard: [Text], at: Int) -> Bool {
 }
 
 fn ends_like_subject(before: [Text]) -> Bool {
+  require not before.is_empty()
+
   subject = without_adverbs(before)
   last = subject[subject.size - 1]
   if subject.size == 1 and last is "this" | "that" | "these" | "those" { return true }
@@ -108,6 +116,8 @@ fn ends_like_subject(before: [Text]) -> Bool {
 }
 
 fn agrees(before: [Text], word: Str, verb: Verb) -> Bool {
+  require not before.is_empty()
+
   word == verb.form(number_of(without_adverbs(before)))
 }
 
@@ -137,6 +147,8 @@ pub fn number_of(phrase: [Text]) -> Person {
 
 // A verb such as "are" shows the number more surely than the noun does.
 fn person_of(subject: [Text], verb: Str) -> Person {
+  require not subject.is_empty()
+
   match (number_of(subject), verb) {
     (:first, _) => :first
     (_, "are" | "were") => :plural

@@ -129,6 +129,8 @@ pub fn is_filler(said: [Text]) -> Bool {
 
 // The filler on each side of a doubt goes with it, and so does its "and" or "but".
 fn without_doubts(all: [Piece], roles: [Role]) -> List<Text> {
+  require roles.size == all.size
+
   var kept = List<Text>(), joints = List<Text>()
   for at, piece in all {
     if piece.lead.any(word => not words.is_mark(word)) {
@@ -146,6 +148,8 @@ fn without_doubts(all: [Piece], roles: [Role]) -> List<Text> {
 }
 
 fn is_in_doubt(roles: [Role], at: Int) -> Bool {
+  require 0 <= at < roles.size
+
   roles[..at + 1].last_where(role => role is not :filler | :bare_because) == :closer(:unknown)
     or roles[at..].first_where(role => role is not :filler | :bare_because) == :closer(:unknown)
 }

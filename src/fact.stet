@@ -28,7 +28,11 @@ pub fn of_words(heard: [Text]) -> Fact {
   Fact { form: :phrase(heard), key: "\"{gist(heard)}\"", topic }
 }
 
-pub fn of(sentence: Str) -> Fact { of_words(words.split(sentence)) }
+pub fn of(sentence: Str) -> Fact {
+  heard = words.split(sentence)
+  if heard.is_empty() { panic("this is for fixed sentences, which have words") }
+  of_words(heard)
+}
 
 pub spec fn has_not(fact: Fact) -> Bool { fact.form is :clause(said) and said.is_denied }
 

@@ -117,8 +117,10 @@ fn rebuffed(ride: Ride, remark: Str) -> List<Text> { [says(remark)] + repeated(r
 
 // Returns what she makes of the line that was said at this mile.
 fn reaction(ride: Ride, mile: Int) -> List<Text> {
+  proved require any told in ride.memory.told { told.mile == mile }
+
   told = ride.memory.told
-  first = told.first_where(each => each.mile == mile) else panic("an answer is always remembered")
+  first = told.first_where(each => each.mile == mile) else never
   var lines = voice.on_answer(ride, first)
   if circle.closed_at(mile, told) is some(found) {
     lines.push(voice.on_circle(found))

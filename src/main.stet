@@ -1,4 +1,6 @@
 // Plays the game on standard input and output, a whole line at a time.
+must only panic explicitly
+
 import cli
 import io
 import unicode

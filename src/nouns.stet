@@ -100,6 +100,8 @@ fn is_definite(word: Str) -> Bool {
 fn is_vague(word: Str) -> Bool { word is "some" | "these" | "those" }
 
 fn with_article(phrase: [Text]) -> List<Text> {
+  require not phrase.is_empty()
+
   if phrase.size > 1 and is_vague(phrase[0]) { return with_article(phrase[1..]) }
   if is_definite(phrase[0]) { copy phrase } else { [article_for(phrase[0])] + phrase }
 }

@@ -4,7 +4,7 @@ import ./fact { Fact }
 import ./verbs { Person }
 import ./words
 
-data Referent { name: List<Text>, person: Person }
+data Referent { name: List<Text>, person: Person } where not name.is_empty()
 
 // Replaces the pronouns that point back into `context`. Any that she can't place are left alone.
 pub fn resolved(take said: Clause, context: Fact) -> Clause {
@@ -28,6 +28,8 @@ pub fn resolved(take said: Clause, context: Fact) -> Clause {
 
 // Makes every "it", "they" and "them" stand for the same things.
 pub fn standing_for(take said: Clause, things: [Text]) -> Clause {
+  require not things.is_empty()
+
   if said.subject is ["it" | "they"] {
     said.subject = things
     said.person = :plural
@@ -135,6 +137,8 @@ fn ends_phrase(word: Str) -> Bool {
 }
 
 fn possessive(name: [Text]) -> List<Text> {
+  require not name.is_empty()
+
   var owner = copy name
   edit last = owner[owner.size - 1]
   last.add(if last.ends_with("s") { "'" } else { "'s" })

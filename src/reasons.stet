@@ -19,6 +19,8 @@ data Sentence { claimed: Fact, short: ShortAnswer?, is_doubt: Bool }
 
 // `context` is the fact that came just before it.
 fn Sentence.new(heard: [Text], context: Fact) -> Sentence {
+  require not heard.is_empty()
+
   Sentence {
     claimed: to_fact(heard, context),
     short: short_answer.read(if heard[0] == "then" { heard[1..] } else { heard }),
@@ -44,8 +46,8 @@ fn Sentence.repeats(self, question: Fact) -> Bool {
 // explains B, which was typed after it. So does C, and D explains whatever C does.
 type Tie = before_so | because | and_because
 
-// Sentences that explain the same claim. There's at least one.
-data Layer { sentences: List<Sentence>, tie: Tie }
+// Sentences that explain the same claim.
+data Layer { sentences: List<Sentence>, tie: Tie } where not sentences.is_empty()
 
 // In "A and B because C", both A and B answer the question, and C explains B. A short answer is no
 // reason, so where nothing better is given, it's "just because". Returns none if the words give no
@@ -150,6 +152,8 @@ fn layers_of(question: Fact, heard: [Text]) -> List<Layer> {
 
 // As in "they stop so they can eat". Both words of "so that" count.
 fn starts_purpose(heard: [Text], at: Int, question: Fact) -> Bool {
+  require 0 <= at < heard.size
+
   if heard[at] == "that" { return heard[..at].last() == "so" }
   if heard[at] != "so" { return false }
   after = heard[at + 1..]
@@ -165,6 +169,8 @@ fn starts_purpose(heard: [Text], at: Int, question: Fact) -> Bool {
 
 // As in "they are hungry, so they stop", but not "they are so hungry".
 fn starts_result(heard: [Text], at: Int) -> Bool {
+  require 0 <= at < heard.size
+
   is_degree = at > 0 and verbs.known(heard[at - 1])?.base == "be"
   heard[at] == "so" and not is_degree and parse(heard[at + 1..]) is not none
 }
@@ -179,8 +185,10 @@ fn split_at(heard: [Text], is_joint: fn(Int) -> Bool) -> List<List<Text>> {
   parts
 }
 
-// Splits "it is big and people like it", but not "it is big and red". No sentence is empty.
+// Splits "it is big and people like it", but not "it is big and red".
 fn sentences(heard: [Text]) -> List<List<Text>> {
+  claim every sentence in result { not sentence.is_empty() }
+
   var found = List<List<Text>>(), joints = List<Text>()
   for piece in heard.chunks_by(word => words.is_joint(word)) {
     if words.is_joint(piece[0]) {
@@ -203,6 +211,8 @@ fn sentences(heard: [Text]) -> List<List<Text>> {
 // Returns the sentence that `piece` makes, unless it only goes on with the one before it. In
 // "lobsters are red and have claws", it borrows the subject.
 fn new_sentence(before: [Text], piece: [Text]) -> List<Text>? {
+  require not piece.is_empty()
+
   verb = verbs.known(piece[0])
     else return if is_sentence(before) and is_sentence(piece) { copy piece } else { none }
   earlier = try parse(before)
@@ -216,6 +226,8 @@ fn is_sentence(heard: [Text]) -> Bool {
 
 // `context` is the fact that came just before this one.
 fn to_fact(sentence: [Text], context: Fact) -> Fact {
+  require not sentence.is_empty()
+
   match sentence {
     ["in", "order", "to", _, ..] => wish(sentence[2..], context)
     ["then", _, ..] => to_fact(sentence[1..], context)
@@ -229,6 +241,8 @@ fn to_fact(sentence: [Text], context: Fact) -> Fact {
 }
 
 fn in_context(sentence: [Text], context: Fact) -> Fact {
+  require not sentence.is_empty()
+
   said = parse(sentence) else return fact.of_words(sentence)
   fact.of_clause(pronouns.resolved(said, context))
 }

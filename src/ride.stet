@@ -139,7 +139,7 @@ pub fn Ride.answer(edit self, explanation: Explanation) {
     }
   }
 
-  some(:why(asked)) = @question.take() else panic("it's required")
+  some(:why(asked)) = @question.take() else never
   @memory.learn_line(
     @miles_left,
     Link { about: asked, answer: explanation.answer },
@@ -171,7 +171,7 @@ pub fn Ride.judge(edit self, verdict: Verdict) {
     }
   }
 
-  some(:whether(guess)) = @question.take() else panic("it's required")
+  some(:whether(guess)) = @question.take() else never
   answer: Answer = if verdict.is_yes == guess.expects_yes() {
     :agreed(guess.basis)
   } else {

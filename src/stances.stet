@@ -86,6 +86,8 @@ fn first_piece(heard: [Text]) -> [Text] {
 }
 
 fn after_padding(heard: [Text]) -> [Text]? {
+  require not heard.is_empty()
+
   piece = first_piece(heard)
   if piece.is_empty() or chatter.is_pet_name(piece[0]) { return heard[1..] }
   if chatter.opening_size(heard) is some(size) { return heard[size..] }
@@ -183,6 +185,6 @@ fn predicate(guess: Guess) -> List<Text> {
 }
 
 fn asked(guess: Guess) -> Clause {
-  :clause(said) = guess.if_yes.form else panic("a guess is made from a clause")
+  :clause(said) = guess.if_yes.form else never
   said
 }

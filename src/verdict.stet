@@ -68,6 +68,8 @@ pub fn stock_answer(heard: [Text], guess: Guess) -> (Bool, Int)? {
 // Says whether the stock answer that ends at `end` stands by itself, unlike the "never" of "never
 // thought about it". A short answer or the whole claim may back it up.
 fn is_whole(heard: [Text], end: Int, is_yes: Bool, guess: Guess) -> Bool {
+  require 0 <= end <= heard.size
+
   rest = heard[end..]
   if moves_on(rest) or words.is_mark(rest[0]) or starts_sentence(rest, guess) { return true }
   size = rest.find_where(word => words.is_mark(word) or word is "because" | "but") else rest.size

@@ -30,7 +30,11 @@ pub fn says(sentence: Str) -> Text { "Winnie: {sentence}" }
 pub fn milepost(ride: Ride) -> Text { "-- LOBSTER {ride.miles_left} MILES --" }
 
 // She varies her words by the mile, so the same answers always make the same ride.
-fn vary(ride: Ride, choices: [Str]) -> Text { choices[ride.miles_left / 2 % choices.size] }
+fn vary(ride: Ride, choices: [Str]) -> Text {
+  require not choices.is_empty()
+
+  choices[ride.miles_left / 2 % choices.size]
+}
 
 pub fn why(ride: Ride, asked: Fact) -> Text {
   heard_at = ride.memory.told.last_where(told => told.claimed()?.key == asked.key)?.mile
@@ -99,7 +103,7 @@ pub fn on_circle(circle: Circle) -> Text {
 // Each step is in the words that it was told in.
 pub fn recited(circle: Circle, listener: Listener) -> Text {
   links = circle.steps.map(step => {
-    reason = step.reason() else panic("each step of a circle leads to the next")
+    reason = step.reason() else never
     "{step.about.stated(listener)} because {reason.stated(listener)}"
   })
 
