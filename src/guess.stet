@@ -110,12 +110,18 @@ fn as_subject(sight: Sight, said: Clause) -> Clause {
 }
 
 fn as_object(sight: Sight, said: Clause, object: [Text]) -> Clause {
+  proved require not object.is_empty() and pronouns.is_part(object, said.rest)
+
   for at in 0..said.rest.size {
+    invariant every before in 0..at {
+      before + object.size > said.rest.size or said.rest[before..before + object.size] != object
+    }
+
     if said.rest[at..].first_items(object.size) == object {
       rest = said.rest[..at] + sight.pointed_at() + said.rest[at + object.size..]
       return Clause { ..said, rest }
     }
   }
 
-  panic("the object is a part of the clause")
+  never
 }

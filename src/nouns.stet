@@ -126,15 +126,14 @@ fn singular(noun: Str) -> Text {
 }
 
 fn irregular(noun: Str) -> Text? {
-  for pair in endings {
-    (several, some(one)) = pair.cut('/') else panic("each ending has a singular")
+  for (several, one) in endings {
     if noun.strip_suffix(several) is some(stem) { return "{stem}{one}" }
   }
 
   none
 }
 
-const endings = words.list("""
+const endings = words.pairs("""
   people/person children/child men/man geese/goose mice/mouse feet/foot teeth/tooth species/species
   calves/calf wolves/wolf elves/elf thieves/thief leaves/leaf knives/knife wives/wife loaves/loaf
   heroes/hero atoes/ato mosquitoes/mosquito volcanoes/volcano buffaloes/buffalo puses/pus

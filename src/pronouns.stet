@@ -111,8 +111,14 @@ fn referent(phrase: [Text]) -> Referent? {
 
 const not_nouns = words.set("away up down out off here there home too again")
 
+pub spec fn is_part(part: [Text], whole: [Text]) -> Bool {
+  any at in 0..=whole.size - part.size { whole[at..at + part.size] == part }
+}
+
 // Returns the first noun phrase after the verb, which may be empty.
 pub fn object_of(said: Clause) -> [Text] {
+  claim result.is_empty() or is_part(result, said.rest)
+
   if fact.is_existence(said) { return [] }
   var rest = said.rest[..]
   if said.is_helper and not rest.is_empty() {

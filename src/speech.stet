@@ -21,13 +21,22 @@ fn in_order(told: [Told]) -> List<Told> {
 }
 
 fn places_in_speech(told: [Told]) -> Map<Text, Int> {
+  claim every step in told { result.has(step.about.key) }
+
   explained = told.map(step => step.about)
   asides = explained.filter(about => {
     about.key != wonders.lobster.key and not told.any(step => step.reason()?.key == about.key)
   })
 
   var begun = Set<Text>(), places = Map<Text, Int>()
-  for about in wonders.all[1..].reversed() + asides + [wonders.lobster] + explained {
+  starts = wonders.all[1..].reversed() + asides + [wonders.lobster] + explained
+  for at, about in starts {
+    invariant every key: Text {
+      if begun.has(key) { places.has(key) }
+    }
+
+    invariant every done in starts[..at] { places.has(done.key) }
+
     place(about, told, edit begun, edit places)
   }
 
@@ -36,6 +45,20 @@ fn places_in_speech(told: [Told]) -> Map<Text, Int> {
 
 // Gives a claim the next place after those of the claims that it rests on.
 fn place(about: Fact, told: [Told], edit begun: Set<Text>, edit places: Map<Text, Int>) {
+  claim begun.has(about.key)
+  claim every key: Text {
+    if (old begun).has(key) { begun.has(key) }
+  }
+
+  claim every key: Text {
+    if (old places).has(key) { places.has(key) }
+  }
+
+  // What this call begins, it finishes.
+  claim every key: Text {
+    if begun.has(key) { (old begun).has(key) or places.has(key) }
+  }
+
   if begun.has(about.key) { return }
   begun.add(about.key)
   for step in told {

@@ -21,7 +21,7 @@ const regular = words.list("""
   """)
 
 // Each is a base form and its past.
-const irregular = words.list("""
+const irregular = words.pairs("""
   have/had do/did go/went get/got make/made build/built eat/ate buy/bought sell/sold pay/paid
   come/came see/saw say/said tell/told think/thought know/knew give/gave take/took bring/brought
   catch/caught find/found lose/lost win/won grow/grew run/ran swim/swam fly/flew drive/drove
@@ -36,10 +36,7 @@ const by_form = index_forms()
 fn index_forms() -> Map<Text, Verb> {
   var forms = Map<Text, Verb>()
   for base in regular { add_forms(edit forms, base, regular_past(base)) }
-  for pair in irregular {
-    (base, some(past)) = pair.cut('/') else panic("each irregular verb has a past")
-    add_forms(edit forms, base, past)
-  }
+  for (base, past) in irregular { add_forms(edit forms, base, past) }
 
   for form in ["am", "is", "are"] { forms[form] = Verb { base: "be" } }
   for form in ["was", "were"] { forms[form] = Verb { base: "be", past: "{form}" } }

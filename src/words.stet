@@ -10,6 +10,14 @@ pub fn set(listed: Str) -> Set<Text> { Set.of(list(listed)) }
 
 pub fn list(listed: Str) -> List<Text> { listed.words().map(word => "{word}") }
 
+// Reads a constant such as "mice/mouse feet/foot".
+pub fn pairs(listed: Str) -> List<(Text, Text)> {
+  listed.words().map(pair => {
+    (first, some(second)) = pair.cut('/') else panic("each pair has a slash")
+    ("{first}", "{second}")
+  })
+}
+
 pub const determiners = set(
   "a an the this that these those my your his her its our their some all every each any no most"
 )
