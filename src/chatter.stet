@@ -38,11 +38,17 @@ pub fn is_maybe(word: Str) -> Bool {
 
 // Returns the words after one opening, if they start with one.
 pub fn after_opening(heard: [Text]) -> [Text]? {
+  claim if result is some(rest) { rest.size < heard.size }
+
   size = doubt_size(heard) else try opening_size(heard)
   heard[size..]
 }
 
-pub fn opening_size(heard: [Text]) -> Int? { starting(heard, openings)?.size }
+pub fn opening_size(heard: [Text]) -> Int? {
+  claim if result is some(size) { size > 0 }
+
+  starting(heard, openings)?.size
+}
 
 // Not knowing can lead into an answer, as in "I don't really know, maybe hay is dull". Returns how
 // many words that takes, up to and including its mark or its "but".

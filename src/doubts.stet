@@ -66,6 +66,8 @@ fn Piece.role(self, question: Fact) -> Role {
 fn pieces(heard: [Text]) -> List<Piece> {
   var found = List<Piece>(), rest = heard
   while not rest.is_empty() {
+    decreases rest.size
+
     var start = 0
     while start < rest.size and is_joint(rest[start..]) { start += 1 }
     doubt = size_of(rest[start..])
@@ -89,6 +91,8 @@ fn piece_size(heard: [Text]) -> Int {
 
 // If the words start with a phrase for "I don't know" that stands by itself, returns its size.
 pub fn size_of(heard: [Text]) -> Int? {
+  claim if result is some(size) { size > 0 }
+
   said = heard[..piece_size(heard)]
   sentence_size = heard.find(words.stop) else heard.size
   if is_phrase(said) {
@@ -110,6 +114,7 @@ fn is_excused(phrase: [Text], after: [Text]) -> Bool {
 }
 
 fn is_phrase(said: [Text]) -> Bool {
+  if said.is_empty() { return false }
   shrug_in(without_links(said).map(word => unicode.lower(word))) is some(:unknown)
 }
 

@@ -28,6 +28,8 @@ pub type Reply =
   | take_back_last
 
 pub fn hear(line: Str, question: Question) -> Reply {
+  claim terminates
+
   if line.is_blank() { return :silence }
   if unicode.words(line).size > max_words { return :muddle(:too_long) }
 

@@ -29,6 +29,8 @@ pub fn taken_in(heard: [Text], guess: Guess) -> List<Stance> {
 
   var found = List<Stance>(), rest = lowered[..], stage = Stage.opening
   while rest is [first, ..] {
+    decreases rest.size
+
     if chatter.is_maybe(first) and (stage is :opening or is_about_guess(rest[1..], guess)) {
       return found + [if stage is :strayed { :unclear } else { :maybe }]
     }
@@ -87,6 +89,7 @@ fn first_piece(heard: [Text]) -> [Text] {
 
 fn after_padding(heard: [Text]) -> [Text]? {
   require not heard.is_empty()
+  claim if result is some(after) { after.size < heard.size } else { not ends_answer(heard[0]) }
 
   piece = first_piece(heard)
   if piece.is_empty() or chatter.is_pet_name(piece[0]) { return heard[1..] }
@@ -99,6 +102,8 @@ fn after_padding(heard: [Text]) -> [Text]? {
 data Answer { stance: Stance, size: Int, is_stock: Bool = false }
 
 fn answer_at(heard: [Text], stage: Stage, guess: Guess) -> Answer? {
+  claim if result is some(answer) { answer.size > 0 }
+
   is_at_once = stage is :opening | :after_stock
   if heard == ["right"] and not is_at_once { return none }  // As in "no, it isn't, right?"
   if heard is not ["no", "one", ..] and verdict.stock_answer(heard, guess) is some((is_yes, size)) {

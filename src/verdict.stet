@@ -54,6 +54,8 @@ const yeses = phrases("""
 
 // If the words start with a whole stock answer, returns whether it's a yes, and its size.
 pub fn stock_answer(heard: [Text], guess: Guess) -> (Bool, Int)? {
+  claim if result is some((_, size)) { size > 0 }
+
   for (answers, is_yes) in [(noes, false), (yeses, true)] {
     for answer in answers {
       if heard.first_items(answer.size) == answer and is_whole(heard, answer.size, is_yes, guess) {
