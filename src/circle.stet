@@ -1,10 +1,8 @@
 // Finds explanations that end up explaining themselves.
-import ./memory { Told }
+import ./memory { Told, gives }
 
 // The reason that one step gives is the claim that the next explains.
-spec fn leads_to(step: Told, next: Told) -> Bool {
-  step.reason() is some(reason) and reason.key == next.about.key
-}
+spec fn leads_to(step: Told, next: Told) -> Bool { gives(step, next.about.key) }
 
 spec fn is_chain(steps: [Told]) -> Bool {
   every at in 1..steps.size { leads_to(steps[at - 1], steps[at]) }

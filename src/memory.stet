@@ -150,6 +150,7 @@ pub spec fn hangs_within(key: Text, told: [Told], links: Int) -> Bool {
   }
 }
 
+// Says whether an answer gives this claim as a cause.
 pub spec fn gives(told: Told, key: Text) -> Bool {
   told.answer is :because(reason) | :agreed(reason) and reason.key == key
 }
@@ -203,6 +204,7 @@ pub fn Memory.is_answered(self, fact: Fact) -> Bool {
 // Says whether the claim has come up at all, on either side of a because.
 pub fn Memory.mentions(self, fact: Fact) -> Bool {
   claim if @is_answered(fact) { result }
+  claim result == any told in @told { told.about.key == fact.key or gives(told, fact.key) }
 
   @told.any(told => told.about.key == fact.key or told.reason()?.key == fact.key)
 }
@@ -213,6 +215,15 @@ pub fn Memory.reasons_for(self, fact: Fact) -> List<Fact> {
 
 // Says whether she has heard this very answer before, in any words.
 pub fn Memory.knows(self, link: Link) -> Bool {
+  claim result == any told in @told {
+    told.about.key == link.about.key
+      and if link.answer is :because(reason) {
+        gives(told, reason.key)
+      } else {
+        told.answer == link.answer
+      }
+  }
+
   @told.any(told => told.about.key == link.about.key and is_same(told.answer, link.answer))
 }
 
