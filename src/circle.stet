@@ -143,13 +143,6 @@ pub fn among(steps: [Told]) -> Circle? {
     looks_ahead =
       step.reason() is some(reason) and steps[at..].any(later => later.about.key == reason.key)
     if looks_ahead and through(step, steps) is some(circle) { return circle }
-    prove every circle: Circle { not (is_told(circle, steps) and circle.steps.has(step)) } by {
-      if circle.steps.find(step) is some(here) and is_told(circle, steps) {
-        next = circle.steps[if here + 1 == circle.steps.size { 0 } else { here + 1 }]
-        prove leads_to(step, next)
-        prove steps[at..].has(next)
-      }
-    }
   }
 
   none

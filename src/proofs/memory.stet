@@ -55,7 +55,6 @@ proof fn adds_none(keys: [Text], told: [Told], count: Int) {
   if count > 0 {
     adds_none(keys, told, count - 1)
     key = keys[count - 1]
-    if is_root(key, told) { root_stands(key, told) }
     prove every each in told {
       if stands(each.about.key, told) and gives(each, key) { stands(key, told) }
     } by {
@@ -67,8 +66,6 @@ proof fn adds_none(keys: [Text], told: [Told], count: Int) {
 pub proof fn root_stands(key: Text, told: [Told]) {
   require is_root(key, told)
   claim stands(key, told)
-
-  stands_at(key, told, Depth { links: 0 })
 }
 
 proof fn reason_stands(each: Told, key: Text, told: [Told]) {
@@ -117,8 +114,6 @@ proof fn still_hangs(before: [Told], after: [Told], links: Int) {
 proof fn claims_stand(told: [Told]) {
   claim every key: Text {
     if is_root(key, told) { stands(key, told) }
-  } by {
-    root_stands(key, told)
   }
 
   claim every each in told {
