@@ -51,8 +51,8 @@
 - She drops "not because B", as far as its punctuation or its "but". After a helping verb, the "not"
   goes with that verb instead, so "it's not because B" denies the claim that she asked about.
 - In "A, so B", A explains B. But with "so that", or if B has "can", "will" or the like, B is the
-  purpose of A, and explains it. Punctuation before such a plain "so" makes B a result again, unless
-  A only repeats her question.
+  purpose of A, and explains it. Punctuation or "and" before such a plain "so" makes B a result
+  again, unless A only repeats her question.
 - To answer a why by denying its claim takes that claim back. Her own questions can't be taken back.
 - A short answer is a pronoun and a helping verb, with or without "not", perhaps with a yes or a no
   before it, or "really", "just" or "actually" in it. If it goes against the claim that she asked

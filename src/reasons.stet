@@ -141,10 +141,8 @@ fn layers_of(question: Fact, heard: [Text]) -> List<Layer> {
 
     if start < layers.size {
       layers[start].tie = tie
-      tie = :because
+      tie = if part.last() is some("and" | "also") { :and_because } else { :because }
     }
-
-    if part.last() is some("and" | "also") { tie = :and_because }
   }
 
   layers
@@ -161,7 +159,7 @@ fn starts_purpose(heard: [Text], at: Int, question: Fact) -> Bool {
   has_modal = parse(after) is some(said) and verbs.modals.has(said.verb.base)
 
   // "Cows are heavy, so they can't fly" is a result, unless she asked why cows are heavy.
-  has_pause = heard[..at].last() is some(before) and words.is_mark(before)
+  has_pause = heard[..at].last() is some(before) and (words.is_mark(before) or before == "and")
   has_modal
     and (not has_pause
       or sentences(heard[..at]).all(said => Sentence(said, question).repeats(question)))

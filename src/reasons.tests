@@ -70,8 +70,8 @@ test "a purpose is a reason" {
     == ["cows moo < people will come"]
 }
 
-test "after punctuation, so starts a result even with can or will" {
-  expect links("cows moo", "cows are heavy{each(", so", ". So")} they can't fly")
+test "after punctuation or an and, so starts a result even with can or will" {
+  expect links("cows moo", "cows are heavy{each(", so", ". So", " and so")} they can't fly")
     == ["cows moo < cows can't fly", "cows can't fly < cows are heavy"]
   expect links("cows moo", "{each("cows moo", "they do")}, so people will come")
     == ["cows moo < people will come"]

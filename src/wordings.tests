@@ -454,6 +454,11 @@ test "not knowing closes the result of a so, and not its cause" {
     .contains("cows are sad, and even grown-ups don't know why")
 }
 
+test "a dropped doubt doesn't move the because after it" {
+  expect transcript(["cows are sad because no idea and because hay is dull"])
+    == transcript(["cows are sad because hay is dull"])
+}
+
 test "not knowing why goes on to the end of its sentence" (candor: Candor, place: Place) {
   dressing = Dressing { candor, place, has_comma: false, ending: :why }
   for more in ["they cut it", "it is dry, and cows eat it because it's cheap"] {
