@@ -3,7 +3,7 @@ import ./circle
 import ./fact { Fact }
 import ./memory { Link, Retraction, asserts, is_link }
 import ./reply { Reply }
-import ./ride { Question, Ride, is_one_line_on, is_verdict_on }
+import ./ride { Question, Ride, is_one_line_on, is_out_of_whys, is_verdict_on }
 import ./voice { says }
 import ./words
 
@@ -70,6 +70,11 @@ pub fn play(edit ride: Ride, line: Str) -> List<Text>? {
   claim match old ride.question {
     some(question) => obeys(reply.hear(line, question), question, old ride, ride)
     none => identical(ride, old ride)
+  }
+
+  // No line ends the ride early.
+  claim if old ride.question is not none and ride.question is none {
+    ride.miles_left == 0 or is_out_of_whys(ride.memory)
   }
 
   mile = ride.miles_left
