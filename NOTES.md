@@ -7,6 +7,12 @@
   names only "I don't know". So "People like lobsters. Ask Grandma." still gives two reasons.
 - **Is "right, cows can't fly" a yes to "can that cow fly?"** Here it is, since it says back her
   rule and not her guess.
+- **Is "cows are heavy so they can't fly" a result or a purpose?** With no comma it has the shape of
+  "they hide so we can't see them", so here it's a purpose, and she tells it backwards.
+- **In "A because B so C", what does C do?** Here it comes between them: B explains C, and C
+  explains A. It could as well be a result of A.
+- **Should a word stay before its "not"?** Here "people just don't care" is told as "people don't
+  just care", which has the same words and sign, but not quite the same sense.
 
 ## Rules that must always hold
 1. She calls my explanation a circle only when she can recite the loop, from things that I said.

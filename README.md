@@ -50,22 +50,46 @@ The period of Mr., Mrs., Ms., Dr., St. or Mt. doesn't end a sentence, and she pr
 its capital and period. These six are the limit: the period of any other abbreviation ends one.
 
 ## What's proved
-These are about the claims as she understood them.
-- A circle that she finds is a closed loop, and each of its steps is in her memory.
-- She never asks why about a claim that has an answer in her memory, and answering puts one there.
-  She never guesses at a claim that has already come up.
-- She learns all that an answer said, and nothing else. Answering and driving on make her forget
-  nothing, and taking back removes only what it matches.
-- When she asks why, no unanswered claim that still stands is less explained.
-- Every step of her speech is in her memory, and every answer that still stands is one step.
-- She asks nothing more on the road once the miles run out.
+The proofs start from a line as she understood it, and stop before she puts anything into words.
+Two claims count as the same if she takes them to be.
+- **Circles.** A circle that she finds is a closed loop, and each of its steps is in her memory. Her
+  search misses no loop that the latest line is a step of, and none among the steps of her speech.
+  That she then says so is only tested.
+- **Each line.** She learns all that an answer said, and nothing else, with the mile that it was
+  said at. Only taking back makes her forget. An answer, a maybe or an empty line takes two miles,
+  and nothing else takes any.
+- **Verdicts.** A yes is stored as agreeing with her guess and a no as objecting, or the other way
+  round if she guessed from a claim with a "not". Nothing else is stored as a verdict.
+- **Taking back.** To take back a claim removes just the answers that give it as a reason, and the
+  verdicts that say it or were guessed from it. `oops` removes just the last line that stands.
+- **What stands.** An answer stands just if a line of reasons leads to its claim from one of her own
+  questions or from a verdict. An answer to a why stands when it's given, and hearing more never
+  makes one fall.
+- **Her questions on the road.** She never asks why about a claim that has an answer in her memory,
+  and answering puts one there. She asks about the open claim whose subject has the fewest answers,
+  the newest on a tie, or else the next of her own questions. She stops only when those or the miles
+  run out. She guesses only from a claim that stands, and never at one that she already holds as a
+  cause or an effect.
+- **Her speech.** Its steps are just the answers that stand, each of them once.
+- **Crashes.** No index, range or requirement in the program can fail, and reading a line always
+  comes to an end.
+
+## What's checked at run time
+The program stops with a panic if one of these fails. No input is known to do that.
+- That there's enough stack and memory. A line's 50 words keep the stack shallow, and test/run.sh
+  plays the longest ride.
+- That each step has a place in her speech. This is proved too, but the sort still checks it.
 
 ## What's only tested
-- Her English: parsing, pronouns, when two wordings are the same claim, and all that she prints.
-- That a short answer or a phrase for "I don't know" never becomes a reason, and that she reports a
-  yes or a no only if you gave one, and not if you said maybe or both. These, hedges, titles and
-  singular nouns are tried on wordings that are built from their parts.
-- That she finds every circle, which answers a retraction matches, and which still stand after it.
-  Whole rides are compared with a plain model for these.
-- How she scores a claim as explained, her guesses, and the order of her speech.
-- That no input crashes the program or sends control characters to the terminal.
+- Her English: parsing, pronouns, which claim a "because" or a "so" is about, what a claim's subject
+  is, when two wordings are the same claim, and all that she prints.
+- Drawn rides are compared with a plain model, in src/model.tests, whose driver makes eight claims
+  in a few shapes of line. It checks each question, each circle that she recites, when she may
+  guess, which claim `take that back` means, and the words, direction and sign of each printed step
+  of her speech.
+- That a short answer or a phrase for "I don't know" never becomes a reason, and that she hears a
+  yes or a no only if you gave one, and not if you said maybe or both. These, denials, hedges,
+  titles and singular nouns are tried on wordings that are built from their parts.
+- Which guess she prefers, and the order of her speech.
+- That her searches for circles and for what stands come to an end, that the speech is printed
+  however the ride ends, and that no input sends control characters to the terminal.
