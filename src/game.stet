@@ -1,9 +1,9 @@
 // Connects the lines that are typed to the lines that are printed.
 import ./circle
 import ./fact { Fact }
-import ./memory { Link, Retraction, asserts, is_link }
+import ./memory { Retraction, asserts }
 import ./reply { Reply }
-import ./ride { Question, Ride, is_one_line_on, is_out_of_whys, is_verdict_on }
+import ./ride { Question, Ride, took_answer, took_verdict }
 import ./voice { says }
 import ./words
 
@@ -22,15 +22,9 @@ spec fn obeys(heard: Reply, question: Question, before: Ride, after: Ride) -> Bo
     :quit | :help | :muddle(_) => identical(after, before)
     :silence | :unsure =>
       after.memory == before.memory and after.miles_left == before.miles_left - 2
-    :answer(explanation) => question is :why(asked)
-      and is_one_line_on(after, before)
-      and learned(before, after, explanation.further)
-      and after.memory.told[before.memory.told.size].about == asked
-      and after.memory.told[before.memory.told.size].answer == explanation.answer
-    :verdict(verdict) => question is :whether(guess)
-      and is_one_line_on(after, before)
-      and learned(before, after, verdict.further)
-      and is_verdict_on(after.memory.told[before.memory.told.size], guess, verdict.is_yes)
+    :answer(explanation) =>
+      question is :why(asked) and took_answer(before, after, asked, explanation)
+    :verdict(verdict) => question is :whether(guess) and took_verdict(before, after, guess, verdict)
     :take_back(claimed) => forgot_claim(before, after, claimed)
     :take_back_last => forgot_last_line(before, after)
     :take_back_that => if before.just_quoted() is some(quoted) {
@@ -39,15 +33,6 @@ spec fn obeys(heard: Reply, question: Question, before: Ride, after: Ride) -> Bo
       forgot_last_line(before, after)
     }
   }
-}
-
-// She has one new answer, and after it just what's news among the line's further links.
-spec fn learned(before: Ride, after: Ride, further: [Link]) -> Bool {
-  before.memory.told.size < after.memory.told.size
-    and (every link in further { after.memory.knows(link) })
-    and every at in before.memory.told.size + 1..after.memory.told.size {
-      any link in further { is_link(after.memory.told[at], link) }
-    }
 }
 
 spec fn forgot_claim(before: Ride, after: Ride, claimed: Fact) -> Bool {
@@ -73,9 +58,7 @@ pub fn play(edit ride: Ride, line: Str) -> List<Text>? {
   }
 
   // No line ends the ride early.
-  claim if old ride.question is not none and ride.question is none {
-    ride.miles_left == 0 or is_out_of_whys(ride.memory)
-  }
+  claim if old ride.question is not none { ride.goes_on_if_it_can() }
 
   mile = ride.miles_left
   lines: List<Text> = match reply.hear(line, try ride.question) {
@@ -146,6 +129,7 @@ fn earlier_cause(ride: Ride, claimed: Fact, mile: Int) -> Fact? {
 
 fn take_back_last(edit ride: Ride) -> List<Text> {
   proved require ride.question is not none
+  claim ride.goes_on_if_it_can()
   claim forgot_last_line(old ride, ride)
 
   last = copy ride.memory.standing().last() else return rebuffed(ride, voice.nothing_said)
@@ -154,6 +138,7 @@ fn take_back_last(edit ride: Ride) -> List<Text> {
 
 fn take_back(edit ride: Ride, retraction: Retraction) -> List<Text> {
   proved require ride.question is not none
+  claim ride.goes_on_if_it_can()
   claim match retraction {
     :line(mile) => forgot_line(old ride, ride, mile)
     :reason(claimed) => forgot_claim(old ride, ride, claimed)

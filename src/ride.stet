@@ -23,7 +23,7 @@ spec fn is_open(question: Question, memory: Memory) -> Bool {
 }
 
 // A yes agrees with her, and a no objects, unless she guessed from a claim that has a "not".
-pub spec fn is_verdict_on(told: Told, guess: Guess, is_yes: Bool) -> Bool {
+spec fn is_verdict_on(told: Told, guess: Guess, is_yes: Bool) -> Bool {
   agrees = if has_not(guess.basis) { not is_yes } else { is_yes }
   told.about == (if is_yes { guess.if_yes } else { guess.if_no })
     and told.answer == (if agrees { :agreed(guess.basis) } else { :objected(guess.basis) })
@@ -48,7 +48,7 @@ spec fn is_next_why(asked: Fact, memory: Memory, miles_left: Int) -> Bool {
   }
 }
 
-pub spec fn is_out_of_whys(memory: Memory) -> Bool {
+spec fn is_out_of_whys(memory: Memory) -> Bool {
   every each in wonders.all + memory.claims() { memory.is_answered(each) }
 }
 
@@ -107,7 +107,7 @@ pub fn Ride.just_quoted(self) -> Fact? {
 }
 
 // Two miles have gone by. She has all that she had, and something new from the mile of that line.
-pub spec fn is_one_line_on(ride: Ride, before: Ride) -> Bool {
+spec fn is_one_line_on(ride: Ride, before: Ride) -> Bool {
   ride.miles_left == before.miles_left - 2
     and before.memory.told.is_prefix_of(ride.memory.told)
     and (any told in ride.memory.told { told.mile == before.miles_left })
@@ -116,10 +116,43 @@ pub spec fn is_one_line_on(ride: Ride, before: Ride) -> Bool {
     }
 }
 
+// She has one new answer, and after it just what's news among the line's further links.
+spec fn learned(before: Ride, after: Ride, further: [Link]) -> Bool {
+  before.memory.told.size < after.memory.told.size
+    and (every link in further { after.memory.knows(link) })
+    and every at in before.memory.told.size + 1..after.memory.told.size {
+      any link in further { is_link(after.memory.told[at], link) }
+    }
+}
+
+pub spec fn took_answer(before: Ride, after: Ride, asked: Fact, explanation: Explanation) -> Bool {
+  opaque
+
+  is_one_line_on(after, before)
+    and learned(before, after, explanation.further)
+    and after.memory.told[before.memory.told.size].about == asked
+    and after.memory.told[before.memory.told.size].answer == explanation.answer
+}
+
+pub spec fn took_verdict(before: Ride, after: Ride, guess: Guess, verdict: Verdict) -> Bool {
+  opaque
+
+  is_one_line_on(after, before)
+    and learned(before, after, verdict.further)
+    and is_verdict_on(after.memory.told[before.memory.told.size], guess, verdict.is_yes)
+}
+
+pub spec fn Ride.goes_on_if_it_can(self) -> Bool {
+  opaque
+
+  @question is not none or @miles_left == 0 or is_out_of_whys(@memory)
+}
+
 pub fn Ride.answer(edit self, explanation: Explanation) {
   require @question is some(:why(_))
 
-  claim is_one_line_on(self, old self)
+  claim if old @question is some(:why(asked)) { took_answer(old self, self, asked, explanation) }
+  claim @goes_on_if_it_can()
 
   // The question now has an answer, and nothing that she knew is lost.
   claim if old @question is some(:why(asked)) {
@@ -151,7 +184,8 @@ pub fn Ride.answer(edit self, explanation: Explanation) {
 pub fn Ride.judge(edit self, verdict: Verdict) {
   require @question is some(:whether(_))
 
-  claim is_one_line_on(self, old self)
+  claim if old @question is some(:whether(guess)) { took_verdict(old self, self, guess, verdict) }
+  claim @goes_on_if_it_can()
 
   // The verdict is remembered, and nothing that she knew is lost.
   claim if old @question is some(:whether(guess)) {
@@ -193,7 +227,7 @@ pub fn Ride.take_back(edit self, retraction: Retraction) {
   // She forgets what was taken back, and nothing else.
   claim @memory.told == (old @memory.told).filter(told => not told.falls_to(retraction))
   claim @miles_left == old @miles_left
-  claim if @question is none { is_out_of_whys(@memory) }
+  claim @goes_on_if_it_can()
 
   @memory.take_back(retraction)
   @question = next_why(@memory, @miles_left).map(asked => Question.why(asked))
@@ -204,7 +238,7 @@ pub fn Ride.drive_on(edit self) {
   require @miles_left > 0
   claim @memory == old @memory
   claim @miles_left == old @miles_left - miles_per_turn
-  claim if @question is none { @miles_left <= 0 or is_out_of_whys(@memory) }
+  claim @goes_on_if_it_can()
 
   @miles_left -= miles_per_turn
   if @miles_left <= 0 {
