@@ -605,3 +605,34 @@ test "an answer that goes both ways is no verdict" with scenarios {
     speech,
   )
 }
+
+test "ruling out a cause takes nothing back" with scenarios {
+  road = """
+
+    -- LOBSTER 38 MILES --
+    Winnie: Huh. Why is the town poor?
+    Winnie: That's not a because.
+    Winnie: Why is the town poor?
+
+    -- LOBSTER 36 MILES --
+    Winnie: Okay, but WHY did the factory close?
+
+    (You turn up the radio for 36 miles.)
+    """
+  speech = """
+    Winnie: Sit down, Grandma. I'm going to explain the whole universe.
+
+    [mile 38] In the beginning, the factory closed, so the town is poor.
+    [mile 40] And THAT, Grandma, is why there is a giant lobster.
+
+    Grandma: My goodness. I had no idea.
+    (Winnie climbs down, and takes your hand, and thinks.)
+    Winnie: But why did the factory close?
+    (It is forty miles home.)
+    """
+  expect_ride(
+    "the town is poor\nThat's not because the fish left\nIt's not because the fish left, it's because the factory closed\n",
+    road,
+    speech,
+  )
+}
