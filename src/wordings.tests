@@ -713,3 +713,42 @@ test "a denial gets to Grandma with its not, and with every other word" {
     }
   }
 }
+
+const ways_to_rule_out = [
+  "not because",
+  "It's not because",
+  "it isn't because",
+  "that's not because",
+  "That isn't because",
+  "its not because",
+  "it's really not because",
+  "it just isn't because",
+]
+
+// The @ rules out a cause. Beside each line is what's left of it.
+const around_ruled_out = [
+  ("@ pie is cheap", "no"),
+  ("No, @ pie is cheap, honey", "no"),
+  ("@ I said so", "no"),
+  ("@ pie is cheap, it's because hay is dull", "hay is dull"),
+  ("Well, I think @ of pie. That's just because hay is dull", "hay is dull"),
+  ("@ pie is cheap but because hay is dull", "hay is dull"),
+  ("@ pie is cheap, and @ it rains. Hay is dull.", "hay is dull"),
+  ("Hay is dull. @ pie is cheap.", "hay is dull"),
+  (
+    "hay is dull, but @ pie is cheap, it's because roads are long",
+    "hay is dull because roads are long",
+  ),
+  ("@ pie is cheap. I don't know.", "I don't know"),
+]
+
+test "a cause that's ruled out leaves the rest of the line, and her claim, as they were" {
+  claimed = each(Claim.all)
+  for (typed, meant) in around_ruled_out {
+    expected = transcript([claimed.stated, meant])
+    for way in ways_to_rule_out {
+      line = typed.replace("@", way)
+      expect (line, transcript([claimed.stated, line])) == (line, expected)
+    }
+  }
+}
