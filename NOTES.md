@@ -54,8 +54,10 @@
   counts wherever "maybe" does, so "perhaps I was wrong" takes something back too.
 - In "A and B because C", C explains only B. So it does in "A, so B because C". But in "A and
   because B", B is one more reason for whatever A explains.
-- She drops "not because B", as far as its punctuation or its "but". After a helping verb, the "not"
-  goes with that verb instead, so "it's not because B" denies the claim that she asked about.
+- She drops "not because B", as far as its punctuation or its "but". So she does "it's not because
+  B", "it isn't because B" and "that's not because B", also with a word such as "really" before the
+  "not". After any other helping verb, the "not" goes with that verb, so "they don't because B"
+  denies the claim that she asked about. So does "it's not, because B", with its comma.
 - In "A, so B", A explains B. But with "so that", or if B has "can", "will" or the like, B is the
   purpose of A, and explains it. Punctuation or "and" before such a plain "so" makes B a result
   again, unless A only repeats her question.

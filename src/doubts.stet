@@ -4,15 +4,17 @@ import ./chatter { shrug_in, without_padding }
 import ./fact { Fact }
 import ./hedges { without_hedges }
 import ./memory { Shrug }
+import ./ruled_out { without_ruled_out }
 import ./short_answer
 import ./words
 
-// `core` is an answer without its doubts, hedges and padding. `closing` is the shrug that it ended
-// on. That closes her question if the core gives no reason, or else the last reason if it came
-// after a "because".
+// `core` is an answer without its doubts, hedges, padding and ruled-out causes. `closing` is the
+// shrug that it ended on. That closes her question if the core gives no reason, or else the last
+// reason if it came after a "because".
 pub data Sifted { core: List<Text>, closing: Shrug? = none, is_after_because: Bool = false }
 
-pub fn sift(heard: [Text], question: Fact) -> Sifted {
+pub fn sift(typed: [Text], question: Fact) -> Sifted {
+  heard = without_ruled_out(typed)
   all = pieces(heard)
   roles = all.map(piece => piece.role(question))
   tail = (roles.find_last_where(role => role is :content) else -1) + 1

@@ -53,7 +53,7 @@ data Layer { sentences: List<Sentence>, tie: Tie } where not sentences.is_empty(
 // reason, so where nothing better is given, it's "just because". Returns none if the words give no
 // answer.
 pub fn explain(question: Fact, sifted: Sifted) -> Explanation? {
-  var layers = layers_of(question, without_ruled_out(sifted.core))
+  var layers = layers_of(question, sifted.core)
 
   // Repeating the question before "because" or a doubt is a full sentence, and not a circle.
   goes_on = layers.size > 1 or (layers.size == 1 and sifted.closing is not none)
@@ -95,24 +95,6 @@ pub fn explain(question: Fact, sifted: Sifted) -> Explanation? {
     further: links[1..],
     is_denial: layers.first() is some(layer) and layer.sentences[0].denies(question),
   }
-}
-
-// Drops each "not because B", as far as its punctuation or its "but", since B is no cause.
-fn without_ruled_out(heard: [Text]) -> List<Text> {
-  var kept = List<Text>(), is_ruled_out = false
-  for at, word in heard {
-    if words.is_mark(word) or word == "but" { is_ruled_out = false }
-    if heard[at..] is ["not", "because", ..] and not ends_on_verb(kept) { is_ruled_out = true }
-    if not is_ruled_out { kept.push(word) }
-  }
-
-  kept
-}
-
-// The "not" of "they really do not because ..." belongs to its verb.
-fn ends_on_verb(heard: [Text]) -> Bool {
-  last = heard.last_where(word => not clause.is_adverb(word)) else return false
-  last == "its" or (verbs.known(last) is some(verb) and verb.can_help())
 }
 
 // Returns the deepest reason in the words, which is the B of "A because B".

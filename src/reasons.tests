@@ -1,7 +1,10 @@
+import ./ruled_out { without_ruled_out }
+
 // Returns each link that an answer makes, as "effect < cause".
 fn links(question: Str, answer: Str) -> List<Text> {
   about = fact.of(question)
-  explanation = explain(about, Sifted { core: words.split(answer) }) else return []
+  explanation =
+    explain(about, Sifted { core: without_ruled_out(words.split(answer)) }) else return []
   ([Link { about, answer: explanation.answer }] + explanation.further).map(link => {
     :because(reason) = link.answer else panic("a reason is never a shrug")
     "{link.about.stated(:driver)} < {reason.stated(:driver)}"
@@ -50,6 +53,11 @@ test "a cause that's ruled out is no reason" {
     == ["cows moo < cows are sad"]
   expect links("cows moo", "cows are sad not because hay is dull but because days are long")
     == ["cows moo < cows are sad", "cows are sad < days are long"]
+}
+
+test "the so before a cause that's ruled out goes with it" {
+  expect links("cows moo", "cows are sad, so it's not because hay is dull")
+    == ["cows moo < cows are sad"]
 }
 
 test "a not that belongs to a verb rules nothing out" {

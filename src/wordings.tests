@@ -85,10 +85,15 @@ test "a short answer is a full denial, or else just because" (short: ShortAnswer
 test "a short answer is no reason when the line goes on" (claimed: Claim, short: ShortAnswer) {
   meant = if short.agrees_with(claimed) { "hay is dull" } else { claimed.denied }
   bare = ShortAnswer { ..short, tail: :bare }.about(claimed)
-  for joint in [". ", ", ", " because "] {
+  for joint in [". ", ", ", ", because "] {
     expect transcript([claimed.stated, "{bare}{joint}hay is dull"])
       == transcript([claimed.stated, meant])
   }
+
+  // With no comma, "it isn't because" only rules a cause out.
+  rules_out = claimed is :poor | :life and (bare.ends_with(" not") or bare.ends_with("n't"))
+  expect transcript([claimed.stated, "{bare} because hay is dull"])
+    == transcript([claimed.stated, if rules_out { "not because hay is dull" } else { meant }])
 }
 
 test "a short answer is no reason after another one" (claimed: Claim, short: ShortAnswer) {
