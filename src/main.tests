@@ -636,3 +636,38 @@ test "ruling out a cause takes nothing back" with scenarios {
     speech,
   )
 }
+
+test "asides neither become reasons nor swallow them" with scenarios {
+  road = """
+
+    -- LOBSTER 38 MILES --
+    Winnie: Huh. Why do people like lobsters?
+
+    -- LOBSTER 36 MILES --
+    Winnie: Okay, but WHY are lobsters tasty?
+
+    -- LOBSTER 34 MILES --
+    (A cow watches you go by.)
+    Winnie: COW! You said lobsters are tasty. What about that cow? Is that cow
+      tasty?
+
+    (You turn up the radio for 34 miles.)
+    """
+  speech = """
+    Winnie: Sit down, Grandma. I'm going to explain the whole universe.
+
+    [mile 36] In the beginning, butter is good, so lobsters are tasty.
+    [mile 38] And so people like lobsters.
+    [mile 40] And THAT, Grandma, is why there is a giant lobster.
+
+    Grandma: My goodness. I had no idea.
+    (Winnie climbs down, and takes your hand, and thinks.)
+    Winnie: But why is butter good?
+    (It is forty miles home.)
+    """
+  expect_ride(
+    "I don't know why they built it, but people like lobsters\nLobsters are tasty, though I don't know why\nButter is good. Ask Grandma.\n",
+    road,
+    speech,
+  )
+}

@@ -18,6 +18,16 @@ test "what's said around an answer is dropped" {
   expect reason_in(line) == "grass is dull"
 }
 
+test "an aside leaves just the reason" {
+  line = each(
+    "Grass is dull, though I don't know why",
+    "I don't know why they do it, but grass is dull",
+    "Grass is dull. Ask Grandma.",
+    "Grass is dull, maybe",
+  )
+  expect heard(line) == heard("grass is dull")
+}
+
 test "giving up is an answer" {
   shrugs: List<(Text, Shrug)> = [
     ("I dunno", :unknown),
