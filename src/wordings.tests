@@ -419,6 +419,9 @@ table Joint | text: Str {
   plus      | " and "
   but       | " but "
   comma_but | ", but "
+  though    | " though "
+  although  | ", although "
+  even      | ", even though "
   padded    | ", honey. Well, "
 }
 
@@ -445,6 +448,55 @@ test "of several ways to close a question, the last counts" (dressing: Dressing,
   }
 }
 
+// Every way to close a question but the phrases for "I don't know", and what Grandma hears of it.
+const closers = [
+  ("just because/it's just because/no reason/why not", "just because"),
+  ("that's just how it is/that's how it is/that's the way it is", "just because"),
+  ("I said so/I say so", "because my grown-up said so"),
+  ("ask Grandma/Ask your grandma/go ask Grandma", "and YOU'RE supposed to know why"),
+  ("I'll tell you when you're older/when you're older", "and I get to find out why when I'm older"),
+  (
+    "you'll understand when you're older/I'll tell you later",
+    "and I get to find out why when I'm older",
+  ),
+]
+
+test "every way to close a question is dropped beside a real reason" (joint: Joint, tail: Tail) {
+  apart = joint.text
+  for closer in closers.flat_map(((listed, _)) => listed.split('/').list()) {
+    for (line, meant) in [
+      ("{closer}{apart}it is dry", "it is dry"),
+      ("it is dry{apart}{closer}{tail.text}", "it is dry"),
+      ("it is dry ({closer})", "it is dry"),
+      ("it is dry so {closer}", "it is dry"),
+      ("Roads are long. {closer}{apart}they are flat", "Roads are long. They are flat"),
+      (
+        "roads are long because {closer}{apart}they are flat",
+        "roads are long because they are flat",
+      ),
+    ] {
+      if joint is :padded and line.starts_with("it is dry, honey") { continue }
+      expect (line, transcript(roads[0] + [line])) == (line, transcript(roads[0] + [meant]))
+    }
+  }
+}
+
+test "every way to close a question closes the claim before its because" (tail: Tail) {
+  for (listed, ending) in closers {
+    for closer in listed.split('/') {
+      for claimed in ["roads are long", "cows can't fly"] {
+        line = "{claimed} because {closer}{tail.text}"
+        expect (line, grandma.steps_in(transcript([line]).lines().map(row => "{row}")))
+          == (line, ["[40] {claimed}, {ending}", "[40] {claimed}, so there is a giant lobster"])
+        for repeated in [line, "{claimed}. {closer}"] {
+          expect (repeated, transcript([claimed, repeated]))
+            == (repeated, transcript([claimed, closer]))
+        }
+      }
+    }
+  }
+}
+
 test "not knowing closes the claim before its because" (dressing: Dressing) {
   expect_same_with_doubt(roads[0], dressing, [("hay is dull because @", "I don't know")])
   for phrase in not_knowing.split('/') {
@@ -464,12 +516,17 @@ test "a dropped doubt doesn't move the because after it" {
     == transcript(["cows are sad because hay is dull"])
 }
 
-test "not knowing why goes on to the end of its sentence" (candor: Candor, place: Place) {
+test "not knowing why goes on to the end of its sentence, or a comma and a but" (
+  candor: Candor,
+  place: Place,
+) {
   dressing = Dressing { candor, place, has_comma: false, ending: :why }
   for more in ["they cut it", "it is dry, and cows eat it because it's cheap"] {
     expect_same_with_doubt(roads[0], dressing, [
       ("@ {more}", "I don't know"),
       ("@ {more}. Roads are long.", "roads are long"),
+      ("@ {more}, but roads are long", "roads are long"),
+      ("@ {more}, though roads are long", "roads are long"),
       ("roads are long but @ {more}", "roads are long"),
       ("roads are long because @ {more}", "roads are long because I don't know"),
     ])
@@ -488,22 +545,22 @@ table Bond | text: Str {
   hedged   | " and maybe "
 }
 
-// `choice` picks one of the phrases for "I don't know", or else a real reason.
+// `choice` picks one of the ways to close a question, or else a real reason.
 data Part { bond: Bond, choice: u8, has_why: Bool }
 
-test "no phrase for not knowing is ever a reason" (parts: [Part; 4]) {
+test "no way to close a question is ever a reason" (parts: [Part; 4]) {
   doubts = not_knowing.split('/').map(phrase => phrase.trim())
+  others = closers.flat_map(((listed, _)) => listed.split('/').list())
   real = ["roads are long", "people like pie", "the town is poor"]
   var line = ""
   for at, part in parts {
     if at > 0 { line.add(part.bond.text) }
-    if part.choice % 2 == 0 {
-      line.add(
-        doubts[part.choice / 2 % doubts.size] + (if part.has_why { " why it is" } else { "" })
-      )
-    } else {
-      line.add(real[part.choice / 2 % real.size])
-    }
+    pick = part.choice / 3
+    line.add(match part.choice % 3 {
+      0 => doubts[pick % doubts.size] + (if part.has_why { " why it is" } else { "" })
+      1 => others[pick % others.size]
+      else => real[pick % real.size]
+    })
   }
 
   for (road, lead) in [(roads[0], ""), (roads[1], "nope, ")] {
@@ -561,12 +618,35 @@ test "a reason means the same after a hedge, wherever it stands" {
   }
 }
 
+// A reason ends at each @.
+const with_ends = [
+  "the town is poor@",
+  "money@",
+  "the town is poor@, sweetie",
+  "Roads are long@. The town is poor@!",
+  "roads are long@, and the town is poor",
+  "roads are long@, but it has a beach",
+  "roads are long@, because the town is poor@",
+  "the town is poor@, so roads are long@",
+  "roads are long@, but I don't know why",
+]
+
+test "a reason means the same with a comma and a hedge at its end" {
+  hedge = each("maybe", "Perhaps", "probably", "I think", "I guess", "I suppose", "I think, maybe")
+  for sentence in with_ends {
+    line = sentence.replace("@", ", {hedge}")
+    expect (line, transcript(roads[0] + [line]))
+      == (line, transcript(roads[0] + [sentence.replace("@", "")]))
+  }
+}
+
 test "a hedge inside a reason is kept" {
   line = each(
     "people like lobsters and maybe crabs",
     "tourists and perhaps locals like lobsters",
     "people probably like lobsters",
     "lobsters sell well",
+    "people like lobsters maybe",
   )
   expect transcript([line]).contains("In the beginning, {line}, and THAT")
 }
