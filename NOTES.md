@@ -1,10 +1,6 @@
 # Notes
 
 ## Open questions about the spec
-- **Where does "I don't know why they built it, but people like lobsters" end?** Here the doubt
-  lasts to the period, as "to the end of its sentence" reads, so the reason after the "but" is lost.
-- **Are "ask Grandma" and "I said so" dropped beside a real reason?** Not here, since the ticket
-  names only "I don't know". So "People like lobsters. Ask Grandma." still gives two reasons.
 - **Is "right, cows can't fly" a yes to "can that cow fly?"** Here it is, since it says back her
   rule and not her guess.
 - **Is "cows are heavy so they can't fly" a result or a purpose?** With no comma it has the shape of
@@ -24,7 +20,7 @@
 7. A short answer to a why never turns up in her speech as a reason.
 8. She tells Grandma that I said yes or no to a guess only if I did, and never if I said maybe or
    both.
-9. None of her phrases for "I don't know" ever turns up in her speech as a reason.
+9. None of her ways to close a question ever turns up in her speech as a reason.
 
 ## Other rules
 - A circular answer is an answer. She recites the loop, keeps it, and doesn't ask that question
@@ -39,19 +35,26 @@
   "really", or a few synonyms such as "huge" and "big". Number, tense and "not" all count.
 - Each phrase for "I don't know" means the same with "really" or "honestly" added, or with "why",
   "that" or "about that" at its end, after a why or a guess.
-- In an answer to a why, or in the reason for a verdict, a phrase for "I don't know" that's set
-  apart by punctuation, "and" or "but" is dropped beside a real reason, along with the padding
-  around it. So is one that runs straight into "maybe" or "perhaps". Alone after a later "because",
-  it closes the claim before it. With "why" and more words, it lasts until a `.`, `!`, `?` or `;`.
-  It does so too with an excuse that has "I" or "me" in it, as in "I don't know because I wasn't
-  there".
-- Brackets, and punctuation with no space after it, set a doubt apart too, as in "no idea...people
-  like it". In any other line they divide nothing.
+- The ways to close a question are the phrases for "I don't know", "just because", "I said so", "ask
+  Grandma", "when you're older", and a few wordings of each, such as "no reason" and "I'll tell you
+  later".
+- In an answer to a why, or in the reason for a verdict, a way to close a question is dropped beside
+  a real reason, along with the padding around it, if it's set apart by punctuation, "and", "but",
+  "though", "although" or "so". So is one that runs straight into "maybe" or "perhaps". Alone after
+  a later "because", it closes the claim before it. "A, just because" has no later "because", and
+  gives only A.
+- With "why" and more words, a way to close a question lasts until a `.`, `!`, `?` or `;`, or a
+  comma with "but", "though" or "although". After an opening "Although", any comma ends it. A phrase
+  for "I don't know" lasts as long with an excuse that has "I" or "me" in it, as in "I don't know
+  because I wasn't there".
+- Brackets, and punctuation with no space after it, set these apart too, as in "no idea...people
+  like it". In any other line they divide nothing, and neither do "though" and "although".
 - If a line has only ways to close a question, the last one counts. To repeat her question's claim
-  and then not know why is "I don't know", and not a circle.
-- A hedge is skipped where a reason starts, along with the "that" of "I think that", and just before
-  a "because". Inside a reason it stays, as in "people like lobsters and maybe crabs". "Perhaps"
-  counts wherever "maybe" does, so "perhaps I was wrong" takes something back too.
+  and then close the question is no circle.
+- A hedge is skipped where a reason starts, along with the "that" of "I think that", just before a
+  "because", and after a comma at the end of a reason. Inside a reason it stays, as in "people like
+  lobsters and maybe crabs". "Perhaps" counts wherever "maybe" does, so "perhaps I was wrong" takes
+  something back too.
 - In "A and B because C", C explains only B. So it does in "A, so B because C". But in "A and
   because B", B is one more reason for whatever A explains.
 - She drops "not because B", as far as its punctuation or its "but". So she does "it's not because

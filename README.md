@@ -41,10 +41,11 @@ more: what she can't parse she repeats in quotes, and if she mishears you, `oops
 She goes by a list of phrases for "I don't know", and takes any other wording as a reason. The list
 is: (I) don't know, dunno, idk, (I have) no idea, (I have) no clue, (I'm) not sure, I forget,
 I forgot, I can't remember, I don't remember, who knows, nobody knows, no one knows, beats me, it's
-a mystery, don't ask me, and (that's a) good question. Beside a real reason, she drops the phrase.
+a mystery, don't ask me, and (that's a) good question. Beside a real reason, she drops the phrase,
+and any other way to close a question. Alone after a later "because", it closes the claim before it.
 
 She skips "maybe", "perhaps", "probably", "I think", "I guess", "I suppose" and "well," at the start
-of any reason.
+of any reason, and after a comma at its end.
 
 The period of Mr., Mrs., Ms., Dr., St. or Mt. doesn't end a sentence, and she prints the title with
 its capital and period. These six are the limit: the period of any other abbreviation ends one.
@@ -87,7 +88,7 @@ The program stops with a panic if one of these fails. No input is known to do th
   in a few shapes of line. It checks each question, each circle that she recites, when she may
   guess, which claim `take that back` means, and the words, direction and sign of each printed step
   of her speech.
-- That a short answer or a phrase for "I don't know" never becomes a reason, and that she hears a
+- That a short answer or a way to close a question never becomes a reason, and that she hears a
   yes or a no only if you gave one, and not if you said maybe or both. These, denials, hedges,
   titles and singular nouns are tried on wordings that are built from their parts.
 - Which guess she prefers, and the order of her speech.

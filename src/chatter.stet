@@ -32,6 +32,10 @@ const pet_names = words.set("honey sweetie sweetheart kiddo winnie hon dear darl
 
 pub fn is_pet_name(word: Str) -> Bool { pet_names.has(unicode.lower(word)) }
 
+pub fn without_pet_name(said: [Text]) -> [Text] {
+  if said is [_, .., last] and is_pet_name(last) { said[..said.size - 1] } else { said }
+}
+
 pub fn is_maybe(word: Str) -> Bool {
   word.equals_no_case_ascii("maybe") or word.equals_no_case_ascii("perhaps")
 }
@@ -100,7 +104,7 @@ pub fn shrug_in(heard: [Text]) -> Shrug? {
 
 // `core` is what's left of the words without their padding.
 fn shrug_with(core: Str, heard: [Text]) -> Shrug? {
-  if not core.is_empty() { return shrug_for(core) }
+  if not core.is_empty() { return shrug_for(unicode.lower(core)) }
   if heard.has("know") or heard.has("question") {
     :unknown
   } else if heard.has("because") {
@@ -119,7 +123,7 @@ table shrug_for(core: Str) -> Shrug? {
   "do not ask me" or "i forget" or "i forgot" or "i can not remember" => :unknown
   "i have no clue" or "i do not remember" => :unknown
   "i said so" or "i say so"               => :said_so
-  "ask Grandma" or "ask your Grandma" or "go ask Grandma" => :ask_grandma
+  "ask grandma" or "ask your grandma" or "go ask grandma" => :ask_grandma
   "i will tell you when you are older" or "you will understand when you are older" => :when_older
   "when you are older" or "i will tell you later" => :when_older
   else                                    => none

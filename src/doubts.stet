@@ -1,4 +1,5 @@
-// Takes each "I don't know" out of an answer, so that it can't become a reason.
+// Takes each closer out of an answer, so that it can't become a reason. A closer is a phrase that
+// closes a question without a cause, such as "ask Grandma". A doubt is one for "I don't know".
 import unicode
 import ./chatter { shrug_in, without_padding }
 import ./fact { Fact }
@@ -8,7 +9,7 @@ import ./ruled_out { without_ruled_out }
 import ./short_answer
 import ./words
 
-// `core` is an answer without its doubts, hedges, padding and ruled-out causes. `closing` is the
+// `core` is an answer without its closers, hedges, padding and ruled-out causes. `closing` is the
 // shrug that it ended on. That closes her question if the core gives no reason, or else the last
 // reason if it came after a "because".
 pub data Sifted { core: List<Text>, closing: Shrug? = none, is_after_because: Bool = false }
@@ -18,51 +19,50 @@ pub fn sift(typed: [Text], question: Fact) -> Sifted {
   all = pieces(heard)
   roles = all.map(piece => piece.role(question))
   tail = (roles.find_last_where(role => role is :content) else -1) + 1
-  shrugs = roles[tail..].filter_map(role => shrug_of(role))
-  has_doubt = shrugs.has(:unknown)
-  if tail == 0 and (has_doubt or shrugs.size > 1) {
+  shrugs = roles[tail..].filter_map(role => if role is :closes(shrug) { shrug } else { none })
+  has_closer = all[tail..].any(piece => piece.is_closer())
+  if tail == 0 and (has_closer or shrugs.size > 1) {
     return Sifted { core: [], closing: shrugs.last() }
   }
 
   if shrug_in(heard) is some(shrug) { return Sifted { core: [], closing: shrug } }
 
   end = tail + (all[tail..].find_where(piece => piece.lead.has("because")) else all.size - tail)
-  is_after_because = roles[end..].has(:closer(:unknown))
+  is_after_because = all[end..].any(piece => piece.is_closer())
   kept = if is_after_because {
-    without_doubts(all[..end], roles[..end]) + ["because"]
+    without_closers(all[..end]) + ["because"]
   } else {
-    without_doubts(all, roles)
+    without_closers(all)
   }
 
   Sifted {
     core: without_padding(without_hedges(kept)),
-    closing: if has_doubt { shrugs.last() } else { none },
+    closing: if has_closer { shrugs.last() } else { none },
     is_after_because,
   }
 }
 
-// The words between two joints, and the joints that lead up to them.
-data Piece { lead: [Text], said: [Text], is_doubt: Bool }
+// The words between two joints, and the joints that lead up to them. A closer has a shrug.
+data Piece { lead: [Text], said: [Text], shrug: Shrug? }
 
-type Role = content | filler | bare_because | closer(Shrug)
+fn Piece.is_closer(self) -> Bool { @shrug is not none }
 
-table shrug_of(role: Role) -> Shrug? {
-  :closer(shrug)      => shrug
-  :bare_because       => :just_because
-  :content or :filler => none
+fn Piece.says_nothing(self) -> Bool {
+  // "Wax and honey".
+  is_listed = @lead == ["and"] and @said is [name] and chatter.is_pet_name(name)
+  not @is_closer() and not is_listed and is_filler(@said)
 }
 
+type Role = content | filler | closes(Shrug)
+
 fn Piece.role(self, question: Fact) -> Role {
-  if @is_doubt { return :closer(:unknown) }
-  said = without_links(@said)
-  if shrug_in(said) is some(shrug) { return :closer(shrug) }
-  if short_answer.read(without_padding(said)) is some(short) {
-    return if short.goes_against(question) { :content } else { :closer(:just_because) }
+  if @shrug is some(shrug) { return :closes(shrug) }
+  if short_answer.read(without_padding(without_links(@said))) is some(short) {
+    return if short.goes_against(question) { :content } else { :closes(:just_because) }
   }
 
-  is_listed = @lead == ["and"] and said is [name] and chatter.is_pet_name(name)  // "Wax and honey".
-  if is_listed or not is_filler(said) { return :content }
-  if @lead.has("because") { :bare_because } else { :filler }
+  if not @says_nothing() { return :content }
+  if @lead.has("because") { :closes(:just_because) } else { :filler }
 }
 
 fn pieces(heard: [Text]) -> List<Piece> {
@@ -71,10 +71,15 @@ fn pieces(heard: [Text]) -> List<Piece> {
     decreases rest.size
 
     var start = 0
-    while start < rest.size and is_joint(rest[start..]) { start += 1 }
-    doubt = size_of(rest[start..])
-    end = start + (doubt else piece_size(rest[start..]))
-    found.push(Piece { lead: rest[..start], said: rest[start..end], is_doubt: doubt is not none })
+    while start < rest.size
+        and is_joint(rest[start..])
+        and just_because_size(rest[start..]) is none {
+      start += 1
+    }
+
+    closer = closer_at(rest[start..])
+    end = start + (closer?.size else size_before_closer(rest[start..]))
+    found.push(Piece { lead: rest[..start], said: rest[start..end], shrug: closer?.shrug })
     rest = rest[end..]
   }
 
@@ -82,7 +87,11 @@ fn pieces(heard: [Text]) -> List<Piece> {
 }
 
 fn is_joint(heard: [Text]) -> Bool {
-  heard is ["," | "." | "and" | "but" | "because", ..] | ["just", "because", ..]
+  heard is ["," | "." | "and" | "because", ..] | ["just", "because", ..] or is_but(heard)
+}
+
+fn is_but(heard: [Text]) -> Bool {
+  heard is ["but" | "though" | "although", ..] | ["even", "though", ..]
 }
 
 fn piece_size(heard: [Text]) -> Int {
@@ -91,22 +100,59 @@ fn piece_size(heard: [Text]) -> Int {
   size
 }
 
-// If the words start with a phrase for "I don't know" that stands by itself, returns its size.
-pub fn size_of(heard: [Text]) -> Int? {
-  claim if result is some(size) { size > 0 }
+// A piece also ends at a "so" that leads to a closer, as in "it's old so ask Grandma".
+fn size_before_closer(heard: [Text]) -> Int {
+  size = piece_size(heard)
+  for at in 1..size {
+    if heard[at] == "so" and closer_at(heard[at + 1..]) is not none { return at }
+  }
 
+  size
+}
+
+// `size` counts its words.
+pub data Closer { shrug: Shrug, size: Int }
+
+// Returns the closer that the words start with, if it stands by itself.
+pub fn closer_at(heard: [Text]) -> Closer? {
+  claim if result is some(closer) { 0 < closer.size <= heard.size }
+
+  if just_because_size(heard) is some(size) { return Closer { shrug: :just_because, size } }
   said = heard[..piece_size(heard)]
-  sentence_size = heard.find(words.stop) else heard.size
-  if is_phrase(said) {
-    return if is_excused(said, heard[said.size..]) { sentence_size } else { said.size }
+  if shrug_for(said) is some(shrug) {
+    goes_on = shrug is :unknown and is_excused(said, heard[said.size..])
+    return Closer { shrug, size: if goes_on { sentence_size(heard) } else { said.size } }
   }
 
   // The phrase may run on, as in "no idea why it's there" and "no idea maybe it's art".
   var core = without_links(said)
   while chatter.after_opening(core) is some(rest) { core = without_links(rest) }
   at = said.size - core.size + try core.find_where(word => word == "why" or chatter.is_maybe(word))
-  if not is_phrase(said[..at]) { return none }
-  if said[at] == "why" { sentence_size } else { at }
+  size = match said[at..] {
+    ["why"] => said.size
+    ["why", ..] => sentence_size(heard)
+    else => at
+  }
+
+  Closer { shrug: try shrug_for(said[..at]), size }
+}
+
+// Counts the words before a period or a ", but".
+fn sentence_size(heard: [Text]) -> Int {
+  for at, word in heard {
+    if word == words.stop or (word == words.pause and is_but(heard[at + 1..])) { return at }
+  }
+
+  heard.size
+}
+
+// A "just because" or an "it's just because" is a closer only if it leads into no reason.
+fn just_because_size(heard: [Text]) -> Int? {
+  size = if heard is ["it" | "that", "is", ..] { 4 } else { 2 }
+  if heard.size < size or heard[size - 1] != "because" { return none }
+  after = heard[size..]
+  is_just = heard[size - 2].equals_no_case_ascii("just")
+  if is_just and is_filler(after[..piece_size(after)]) { size } else { none }
 }
 
 // "I don't know because I wasn't there" explains the doubt, and not what she asked about.
@@ -115,9 +161,9 @@ fn is_excused(phrase: [Text], after: [Text]) -> Bool {
   phrase.last() == "why" or reason[..piece_size(reason)].any(word => word is "i" | "me")
 }
 
-fn is_phrase(said: [Text]) -> Bool {
-  if said.is_empty() { return false }
-  shrug_in(without_links(said).map(word => unicode.lower(word))) is some(:unknown)
+fn shrug_for(said: [Text]) -> Shrug? {
+  if said.is_empty() { return none }
+  shrug_in(chatter.without_pet_name(without_links(said)).map(word => unicode.lower(word)))
 }
 
 // Drops the small words that tie a piece to the one before it.
@@ -134,10 +180,8 @@ pub fn is_filler(said: [Text]) -> Bool {
     or (core is [word] and (chatter.is_pet_name(word) or short_answer.yes_or_no.has(word)))
 }
 
-// The filler on each side of a doubt goes with it, and so does its "and" or "but".
-fn without_doubts(all: [Piece], roles: [Role]) -> List<Text> {
-  require roles.size == all.size
-
+// The filler on each side of a closer goes with it, and so does its "and" or "but".
+fn without_closers(all: [Piece]) -> List<Text> {
   var kept = List<Text>(), joints = List<Text>()
   for at, piece in all {
     if piece.lead.any(word => not words.is_mark(word)) {
@@ -145,7 +189,7 @@ fn without_doubts(all: [Piece], roles: [Role]) -> List<Text> {
     }
 
     joints.extend(piece.lead)
-    if is_in_doubt(roles, at) { continue }
+    if is_aside(all, at) { continue }
     if at == 0 or not kept.is_empty() { kept.extend(joints) }
     kept.extend(piece.said)
     joints.clear()
@@ -154,25 +198,52 @@ fn without_doubts(all: [Piece], roles: [Role]) -> List<Text> {
   kept
 }
 
-fn is_in_doubt(roles: [Role], at: Int) -> Bool {
-  require 0 <= at < roles.size
+// Says whether a piece is a closer, or the filler beside one.
+fn is_aside(all: [Piece], at: Int) -> Bool {
+  require 0 <= at < all.size
 
-  roles[..at + 1].last_where(role => role is not :filler | :bare_because) == :closer(:unknown)
-    or roles[at..].first_where(role => role is not :filler | :bare_because) == :closer(:unknown)
+  all[..at + 1].last_where(piece => not piece.says_nothing())?.shrug is not none
+    or all[at..].first_where(piece => not piece.says_nothing())?.shrug is not none
 }
 
 // Returns the words of a line. Brackets, and punctuation with no space after it, count as marks
-// only in a line where they set a doubt apart, as in "no idea...people like it". A line that
+// only in a line where they set a closer apart, as in "no idea...people like it". A line that
 // they'd break into more than `max_words` is left as it is.
 pub fn words_of(line: Str, max_words: Int) -> List<Text> {
-  heard = words.split(line)
+  heard = with_buts(words.split(line))
   spaced_line = words.spaced_out(line) else return heard
   if unicode.words(spaced_line).size > max_words { return heard }
-  spaced = words.split(spaced_line)
-  has_doubt = pieces(spaced).any(piece => piece.is_doubt)
-  if has_doubt and asides(spaced) != asides(heard) { spaced } else { heard }
+  spaced = with_buts(words.split(spaced_line))
+  has_closer = pieces(spaced).any(piece => piece.is_closer())
+  if has_closer and asides(spaced) != asides(heard) { spaced } else { heard }
 }
 
 fn asides(heard: [Text]) -> List<[Text]> {
-  pieces(heard).filter(piece => piece.is_doubt or is_filler(piece.said)).map(piece => piece.said)
+  pieces(heard).filter(piece => piece.is_closer() or is_filler(piece.said)).map(piece => piece.said)
+}
+
+// Turns each "though" or "although" that sets a closer apart into a "but".
+fn with_buts(heard: [Text]) -> List<Text> {
+  all = pieces(heard)
+  var turned = List<Text>()
+  for at, piece in all {
+    is_apart = is_aside(all, at) or (at > 0 and is_aside(all, at - 1))
+    for word in piece.lead {
+      if not is_apart or word != "even" {
+        turned.push(if is_apart and is_but([word]) { "but" } else { word })
+      }
+    }
+
+    // In "Although I don't know why it's there, people like it", the comma ends the doubt.
+    is_opening = at == 0 or piece.lead.has(words.stop)
+    if is_opening
+        and piece.lead is [.., "though" | "although"]
+        and piece.said.find(words.pause) is some(comma) {
+      turned.append(piece.said[..comma + 1] + ["but"] + piece.said[comma + 1..])
+    } else {
+      turned.extend(piece.said)
+    }
+  }
+
+  turned
 }

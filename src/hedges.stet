@@ -1,4 +1,4 @@
-// Skips the "maybe" or "I think" at the start of a reason, so that it isn't a part of the claim.
+// Skips the "maybe" or "I think" at either end of a reason, so that it isn't a part of the claim.
 import ./chatter { phrases }
 import ./clause { parse }
 import ./verbs
@@ -12,6 +12,8 @@ pub fn without_hedges(heard: [Text]) -> List<Text> {
     size = hedge_size(rest)
     if size > 0 and leads_reason(kept, rest[..size], rest[size..]) {
       rest = without_that(rest[size..])
+    } else if size > 0 and kept.last() == words.pause and ends_reason(rest[size - 1..]) {
+      rest = rest[size..]
     } else {
       kept.push(word)
       rest = rest[1..]
@@ -52,8 +54,24 @@ fn leads_reason(before: [Text], hedge: [Text], after: [Text]) -> Bool {
 
   // "Tourists and maybe locals like it" has one subject.
   if joint is "and" | "also" and parse(so_far) is none { return false }
-  borrows_subject = next is [verb, _, ..] and verbs.known(verb) is not none
-  borrows_subject or parse(next) is not none or parse(hedge + next) is not none
+  is_clause(next) or parse(hedge + next) is not none
+}
+
+// Tells "people like it, maybe, but it is old" from "people like lobsters, maybe, and crabs". The
+// words start at the hedge's last one, which may be its comma.
+fn ends_reason(heard: [Text]) -> Bool {
+  require not heard.is_empty()
+
+  if chatter.without_closings(heard).is_empty() { return true }
+  after = heard[1..]
+  start = after.find_where(word => not words.is_joint(word) and word is not "so" | "because")
+    else return after.last() != "so"
+  start > 0 and (after[..start].has(words.stop) or is_clause(first_piece(after[start..])))
+}
+
+// It may borrow the subject of the clause before it.
+fn is_clause(heard: [Text]) -> Bool {
+  (heard is [verb, _, ..] and verbs.known(verb) is not none) or parse(heard) is not none
 }
 
 // Returns the words since the last period or "because", less the joints that they open with.

@@ -13,22 +13,23 @@ import ./words
 pub data Explanation { answer: Answer, further: List<Link> = [], is_denial: Bool = false }
   where answer is :because(_) | :shrug(_) and has_no_verdict(further)
 
-// One sentence of an answer. If it's a short answer, its claim is only a stump. A doubt gets this
-// far if nothing set it apart, as in "I don't know so people stop".
-data Sentence { claimed: Fact, short: ShortAnswer?, is_doubt: Bool }
+// One sentence of an answer. If it's a short answer, its claim is only a stump. A closer gets this
+// far if nothing set it apart, as in "I don't know so people stop", and it has a shrug.
+data Sentence { claimed: Fact, short: ShortAnswer?, shrug: Shrug? }
 
 // `context` is the fact that came just before it.
 fn Sentence.new(heard: [Text], context: Fact) -> Sentence {
   require not heard.is_empty()
 
+  closer = doubts.closer_at(heard)
   Sentence {
     claimed: to_fact(heard, context),
     short: short_answer.read(if heard[0] == "then" { heard[1..] } else { heard }),
-    is_doubt: doubts.size_of(heard) == heard.size,
+    shrug: if closer?.size == heard.size { closer?.shrug } else { none },
   }
 }
 
-fn Sentence.is_reason(self) -> Bool { @short is none and not @is_doubt }
+fn Sentence.is_reason(self) -> Bool { @short is none and @shrug is none }
 
 fn Sentence.denies(self, question: Fact) -> Bool {
   if @short is some(short) { short.goes_against(question) } else { @claimed.contradicts(question) }
@@ -55,7 +56,7 @@ data Layer { sentences: List<Sentence>, tie: Tie } where not sentences.is_empty(
 pub fn explain(question: Fact, sifted: Sifted) -> Explanation? {
   var layers = layers_of(question, sifted.core)
 
-  // Repeating the question before "because" or a doubt is a full sentence, and not a circle.
+  // Repeating the question before "because" or a closer is a full sentence, and not a circle.
   goes_on = layers.size > 1 or (layers.size == 1 and sifted.closing is not none)
   if goes_on and layers[0].sentences.all(said => said.repeats(question)) { _ = layers.remove(0) }
 
@@ -80,7 +81,7 @@ pub fn explain(question: Fact, sifted: Sifted) -> Explanation? {
       about = last
       closing = none
     } else {
-      closing = if layer.sentences.last()?.is_doubt == true { :unknown } else { :just_because }
+      closing = layer.sentences.last()?.shrug else :just_because
     }
 
     if layer.tie is not :before_so { last_typed = about }

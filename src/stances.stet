@@ -94,7 +94,10 @@ fn after_padding(heard: [Text]) -> [Text]? {
   piece = first_piece(heard)
   if piece.is_empty() or chatter.is_pet_name(piece[0]) { return heard[1..] }
   if chatter.opening_size(heard) is some(size) { return heard[size..] }
-  if doubts.size_of(heard) is some(size) { return heard[size..] }
+  if doubts.closer_at(heard) is some(closer) and closer.shrug is :unknown {
+    return heard[closer.size..]
+  }
+
   if doubts.is_filler(piece) { heard[piece.size..] } else { none }
 }
 
@@ -152,10 +155,7 @@ fn echoes(short: [Text], guess: Guess) -> Bool {
     and (said.verb.past is none) == (helper.past is none)
 }
 
-fn without_tail(said: [Text]) -> [Text] {
-  is_fond = said is [_, .., last] and chatter.is_pet_name(last)
-  chatter.without_closings(if is_fond { said[..said.size - 1] } else { said })
-}
+fn without_tail(said: [Text]) -> [Text] { chatter.without_closings(chatter.without_pet_name(said)) }
 
 fn of_short(heard: [Text], guess: Guess) -> Stance? {
   if short_answer.read(heard) is some(short) {
