@@ -671,3 +671,79 @@ test "asides neither become reasons nor swallow them" with scenarios {
     speech,
   )
 }
+
+test "a reason that ends with her question after a so is no circle" with scenarios {
+  road = """
+
+    -- LOBSTER 38 MILES --
+    Winnie: Huh. Why can't cows fly?
+
+    -- LOBSTER 36 MILES --
+    Winnie: Okay, but WHY are cows heavy?
+
+    (You turn up the radio for 36 miles.)
+    """
+  speech = """
+    Winnie: Sit down, Grandma. I'm going to explain the whole universe.
+
+    [mile 38] In the beginning, cows are heavy, so cows can't fly.
+    [mile 40] And THAT, Grandma, is why there is a giant lobster.
+
+    Grandma: My goodness. I had no idea.
+    (Winnie climbs down, and takes your hand, and thinks.)
+    Winnie: But why are cows heavy?
+    (It is forty miles home.)
+    """
+  expect_ride("cows can't fly\nThey are heavy so they can't fly\n", road, speech)
+}
+
+test "an opening because that ends with her question is no circle" with scenarios {
+  road = """
+
+    -- LOBSTER 38 MILES --
+    Winnie: Huh. Why is the town poor?
+
+    -- LOBSTER 36 MILES --
+    Winnie: Okay, but WHY did the fish leave?
+
+    (You turn up the radio for 36 miles.)
+    """
+  speech = """
+    Winnie: Sit down, Grandma. I'm going to explain the whole universe.
+
+    [mile 38] In the beginning, the fish left, so the town is poor.
+    [mile 40] And THAT, Grandma, is why there is a giant lobster.
+
+    Grandma: My goodness. I had no idea.
+    (Winnie climbs down, and takes your hand, and thinks.)
+    Winnie: But why did the fish leave?
+    (It is forty miles home.)
+    """
+  expect_ride("the town is poor\nBecause the fish left, the town is poor\n", road, speech)
+}
+
+test "a plain so that leads to can't gives a result" with scenarios {
+  road = """
+
+    -- LOBSTER 38 MILES --
+    Winnie: Huh. Why is the town poor?
+
+    -- LOBSTER 36 MILES --
+    Winnie: Okay, but WHY did the fish leave?
+
+    (You turn up the radio for 36 miles.)
+    """
+  speech = """
+    Winnie: Sit down, Grandma. I'm going to explain the whole universe.
+
+    [mile 38] In the beginning, the fish left, so people can't work.
+    [mile 38] And so the town is poor.
+    [mile 40] And THAT, Grandma, is why there is a giant lobster.
+
+    Grandma: My goodness. I had no idea.
+    (Winnie climbs down, and takes your hand, and thinks.)
+    Winnie: But why did the fish leave?
+    (It is forty miles home.)
+    """
+  expect_ride("the town is poor\nThe fish left so people can't work\n", road, speech)
+}
