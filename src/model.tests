@@ -147,6 +147,7 @@ type Move =
   | both_and_cause(Sample, Sample, cause: Sample)
   | two_causes(Sample, cause: Sample, other: Sample)
   | result_and_cause(Sample, other: Sample)
+  | concluded(Sample, is_fronted: Bool)
   | shrug
   | silence
   | deny
@@ -156,6 +157,8 @@ type Move =
   | take_back_verdict
 
 fn typed(sample: Sample) -> Text { claim_of(sample).stated() }
+
+fn in_my_words(claimed: Claim) -> Text { claimed.stated().replace("I can", "you can") }
 
 fn Move.line(self, about: Claim, model: Model) -> Text {
   match self {
@@ -167,9 +170,11 @@ fn Move.line(self, about: Claim, model: Model) -> Text {
     :two_causes(one, cause, other) =>
       "{typed(one)} because {typed(cause)} and because {typed(other)}"
     :result_and_cause(one, other) => "{typed(:hay)}, so {typed(one)} because {typed(other)}"
+    :concluded(one, true) => "Because {typed(one)}, {in_my_words(about)}"
+    :concluded(one, false) => "{typed(one)} so {in_my_words(about)}"
     :shrug => "I don't know"
     :silence => ""
-    :deny => about.opposite().stated().replace("I can", "you can")
+    :deny => in_my_words(about.opposite())
     :oops => "oops"
     :take_back(one) => "take back {typed(one)}"
     :take_that_back => "take that back"
@@ -179,7 +184,7 @@ fn Move.line(self, about: Claim, model: Model) -> Text {
 
 fn Model.play(edit self, about: Claim, move: Move) {
   match move {
-    :give(one) => @explain(about, [claim_of(one)], [])
+    :give(one) | :concluded(one, _) => @explain(about, [claim_of(one)], [])
     :both(one, other) => @explain(about, [claim_of(one), claim_of(other)], [])
     // After her own claim, "so cows can't fly" is its purpose.
     :result(:cows, cause) if claim_of(cause) == about => @explain(about, [claim_of(:cows)], [])

@@ -837,3 +837,96 @@ test "a cause that's ruled out leaves the rest of the line, and her claim, as th
     }
   }
 }
+
+// Reasons of each shape, as they'd stand alone.
+const whole_reasons = [
+  "hay is dull",
+  "wings are small",
+  "hay is dull and roads are long",
+  "hay is dull because roads are long",
+  "roads are long, so hay is dull",
+  "roads are long so people can rest",
+  "of money",
+  "I said so",
+]
+
+// The @ is a reason, and the # is the claim that she asked about.
+const concluding = [
+  "@ so #",
+  "@, so #",
+  "@. So, #",
+  "@ and so #",
+  "@ so that #",
+  "@, so maybe #",
+  "Because @, #",
+  "Since @, #",
+  "Well, because @, I think #",
+  "I don't know. Since @, then #",
+  "# because @, so #",
+]
+
+test "a reason that ends with her question gives just that reason" (claimed: Claim, tail: Tail) {
+  in_short =
+    "{claimed.pronoun} {if claimed.is_negative { claimed.contracted } else { claimed.helper }}"
+  for reason in whole_reasons {
+    expected = transcript([claimed.stated, reason])
+    for shape in concluding {
+      for ending in [claimed.stated, in_short] {
+        line = shape.replace("@", reason).replace("#", ending) + tail.text
+        expect (line, transcript([claimed.stated, line])) == (line, expected)
+      }
+    }
+  }
+}
+
+test "her question can end a reason with a pronoun, or before more is said" {
+  for (asked, line, meant) in [
+    ("cows can't fly", "Their bones are heavy so they can't fly", "their bones are heavy"),
+    ("the town is poor", "Because the fish left, it's poor", "the fish left"),
+    ("cows are in fields", "Because cows are shy, they are in fields", "cows are shy"),
+    ("cows are big, sad and slow", "Since hay is dull, they are big, sad and slow", "hay is dull"),
+    ("cows moo", "Hay is dull so cows moo. Roads are long.", "hay is dull and roads are long"),
+    ("cows moo", "Hay is dull. Since roads are long, cows moo", "hay is dull and roads are long"),
+    ("cows will moo", "hay is dull so they will moo because it rains", "hay is dull and it rains"),
+    ("cows moo", "hay is dull, so cows are sad and they moo", "hay is dull, so cows are sad"),
+  ] {
+    expect (line, transcript([asked, line])) == (line, transcript([asked, meant]))
+  }
+}
+
+test "her question is still a circle where it's given as a reason" {
+  line = each(
+    "so cows moo",
+    "cows moo, so cows moo",
+    "because cows moo",
+    "because hay is dull and cows moo",
+    "because hay is dull, and cows moo",
+    "Because hay is dull. Cows moo.",
+    "hay is dull, cows moo",
+    "hay is so dull and cows moo",
+    "roads are long, so hay is dull because cows moo",
+  )
+  expect transcript(["cows moo", line]).lower_ascii().contains("circle")
+}
+
+test "a plain so that leads to can't gives a result, unless no reason comes before it" {
+  claimed = each(Claim.all)
+  for verb in ["can't", "cannot", "couldn't", "could not", "really can't"] {
+    ending = "sheep {verb} sleep"
+    for before in [
+      "hay is dull",
+      "hay is dull because it rains",
+      "{claimed.stated} because it rains",
+    ] {
+      expect transcript([claimed.stated, "{before} so {ending}"])
+        == transcript([claimed.stated, "{before}, so {ending}"])
+    }
+
+    expect transcript([claimed.stated, "hay is dull so that {ending}"])
+      == transcript([claimed.stated, "hay is dull because {ending}"])
+    for before in ["", claimed.stated] {
+      expect transcript([claimed.stated, "{before} so {ending}"])
+        == transcript([claimed.stated, ending])
+    }
+  }
+}
