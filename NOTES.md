@@ -3,10 +3,6 @@
 ## Open questions about the spec
 - **Is "right, cows can't fly" a yes to "can that cow fly?"** Here it is, since it says back her
   rule and not her guess.
-- **Is "cows are heavy so they can't fly" a result or a purpose?** With no comma it has the shape of
-  "they hide so we can't see them", so here it's a purpose, and she tells it backwards.
-- **In "A because B so C", what does C do?** Here it comes between them: B explains C, and C
-  explains A. It could as well be a result of A.
 - **Should a word stay before its "not"?** Here "people just don't care" is told as "people don't
   just care", which has the same words and sign, but not quite the same sense.
 
@@ -21,6 +17,7 @@
 8. She tells Grandma that I said yes or no to a guess only if I did, and never if I said maybe or
    both.
 9. None of her ways to close a question ever turns up in her speech as a reason.
+10. Ending a reason with her question never makes a circle by itself.
 
 ## Other rules
 - A circular answer is an answer. She recites the loop, keeps it, and doesn't ask that question
@@ -63,7 +60,10 @@
   denies the claim that she asked about. So does "it's not, because B", with its comma.
 - In "A, so B", A explains B. But with "so that", or if B has "can", "will" or the like, B is the
   purpose of A, and explains it. Punctuation or "and" before such a plain "so" makes B a result
-  again, unless A only repeats her question.
+  again, and so does a "can't" or "couldn't" in B, unless A is missing or only repeats her question.
+- If Q is the claim that she asked about, "A so Q", "A so that Q", "Because A, Q" and "Since A, Q"
+  give only A, whatever shape A has. Q may be a short answer, or have a pronoun for something in her
+  question. Whatever follows Q answers her question too. "A and Q" and "Q, so Q" are still circles.
 - To answer a why by denying its claim takes that claim back. Her own questions can't be taken back.
 - A short answer is a pronoun and a helping verb, with or without "not", perhaps with a yes or a no
   before it, or "really", "just" or "actually" in it. If it goes against the claim that she asked

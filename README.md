@@ -25,6 +25,7 @@ Type one short English sentence on each line. Part of a ride, with your lines ma
 |-|-|
 | `the town is poor and tourists have money` | give two reasons |
 | `the town is poor because the fish left` | give a reason, and the reason for that |
+| `it's not because the fish left, it's because the factory closed` | rule out one cause, and give another. `it's not, because ...` denies her claim |
 | `all red things are lucky` | give a rule, which she'll try on something |
 | `yes`, `no` or `no, because it is a truck` | answer one of her guesses. If it's no clear yes or no, or it's both, she asks again |
 | `maybe`, `maybe not`, `it might` | leave her guess open |
@@ -37,6 +38,21 @@ Type one short English sentence on each line. Part of a ride, with your lines ma
 
 Each step of her speech names the mile at which you said it. She knows a little grammar and no
 more: what she can't parse she repeats in quotes, and if she mishears you, `oops` is free.
+
+"So" can lead to a result or to a purpose, and the words can't always settle which:
+
+| Line | She takes it that |
+|-|-|
+| `the fish left so people moved` | the fish leaving explains the moving |
+| `people stop so they can eat` | the eating explains the stopping. Before "can", "will" and the like, a plain "so" gives a purpose, unless it follows a comma |
+| `the fish left so people can't work` | the fish leaving explains the rest. Before "can't" or "couldn't", a plain "so" gives a result, unless nothing comes before it, or only her question |
+| `they hide so that we can't see them` | our not seeing them explains the hiding. "So that" marks a purpose |
+| `A because B so C` | B explains C, and C explains A. If you mean that C is a result of A, say `B, so A, so C` |
+
+The limit is that "they hide so we can't see them" is heard as a result, so say "so that" there.
+
+You can end a reason with the claim that she asked about. To "why can't cows fly?", `they are heavy
+so they can't fly` and `because they are heavy, they can't fly` give just the one reason.
 
 She goes by a list of phrases for "I don't know", and takes any other wording as a reason. The list
 is: (I) don't know, dunno, idk, (I have) no idea, (I have) no clue, (I'm) not sure, I forget,

@@ -70,10 +70,14 @@ fn doubt_size(heard: [Text]) -> Int? {
   none
 }
 
-pub fn without_padding(heard: [Text]) -> [Text] {
+pub fn without_padding(heard: [Text]) -> [Text] { without_closings(without_openings(heard)) }
+
+pub fn without_openings(heard: [Text]) -> [Text] {
+  claim result.size <= heard.size
+
   var core = heard
   while after_opening(core) is some(rest) { core = rest }
-  without_closings(core)
+  core
 }
 
 pub fn without_closings(heard: [Text]) -> [Text] {

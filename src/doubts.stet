@@ -10,9 +10,14 @@ import ./short_answer
 import ./words
 
 // `core` is an answer without its closers, hedges, padding and ruled-out causes. `closing` is the
-// shrug that it ended on. That closes her question if the core gives no reason, or else the last
-// reason if it came after a "because".
-pub data Sifted { core: List<Text>, closing: Shrug? = none, is_after_because: Bool = false }
+// shrug that it ended on, or led up to the core with. That closes her question if the core gives no
+// reason, or else the last reason if it came after a "because".
+pub data Sifted {
+  core: List<Text>,
+  closing: Shrug? = none,
+  is_after_because: Bool = false,
+  opens_with_because: Bool = false,
+}
 
 pub fn sift(typed: [Text], question: Fact) -> Sifted {
   heard = without_ruled_out(typed)
@@ -35,11 +40,26 @@ pub fn sift(typed: [Text], question: Fact) -> Sifted {
     without_closers(all)
   }
 
+  padded = without_hedges(kept)
+  opening = padded[..padded.size - chatter.without_openings(padded).size]
   Sifted {
-    core: without_padding(without_hedges(kept)),
-    closing: if has_closer { shrugs.last() } else { none },
+    core: without_padding(padded),
+    closing: if has_closer { shrugs.last() } else { leading_shrug(all) },
     is_after_because,
+    opens_with_because: opening.any(word => word is "because" | "since" | "cause"),
   }
+}
+
+// As in "Because I said so, cows moo" and "I said so, so cows moo".
+fn leading_shrug(all: [Piece]) -> Shrug? {
+  for at in reverse 1..all.size {
+    closer = all[at - 1]
+    is_fronted = closer.lead.has("because") or closer.said.has("since")
+    leads = all[at].said.first() == "so" or (is_fronted and all[at].lead == [words.pause])
+    if leads and closer.is_closer() { return closer.shrug }
+  }
+
+  none
 }
 
 // The words between two joints, and the joints that lead up to them. A closer has a shrug.
@@ -190,7 +210,8 @@ fn without_closers(all: [Piece]) -> List<Text> {
 
     joints.extend(piece.lead)
     if is_aside(all, at) { continue }
-    if at == 0 or not kept.is_empty() { kept.extend(joints) }
+    if at > 0 and kept.is_empty() { joints.retain(word => word == "because") }
+    kept.extend(joints)
     kept.extend(piece.said)
     joints.clear()
   }

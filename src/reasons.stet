@@ -1,4 +1,5 @@
 // Takes an answer apart into reasons, and reasons for those reasons.
+import ./chatter { without_closings }
 import ./clause { parse }
 import ./doubts { Sifted }
 import ./fact { Fact }
@@ -44,8 +45,9 @@ fn Sentence.repeats(self, question: Fact) -> Bool {
 }
 
 // How some sentences tie in with the rest of the line. In "A, so B because C and because D", A
-// explains B, which was typed after it. So does C, and D explains whatever C does.
-type Tie = before_so | because | and_because
+// explains B, which was typed after it. So does C, and D explains whatever C does. A
+// conclusion only says her question again, so what follows it is about that.
+type Tie = before_so | because | and_because | conclusion
 
 // Sentences that explain the same claim.
 data Layer { sentences: List<Sentence>, tie: Tie } where not sentences.is_empty()
@@ -54,7 +56,7 @@ data Layer { sentences: List<Sentence>, tie: Tie } where not sentences.is_empty(
 // reason, so where nothing better is given, it's "just because". Returns none if the words give no
 // answer.
 pub fn explain(question: Fact, sifted: Sifted) -> Explanation? {
-  var layers = layers_of(question, sifted.core)
+  var layers = concluded_layers(question, sifted)
 
   // Repeating the question before "because" or a closer is a full sentence, and not a circle.
   goes_on = layers.size > 1 or (layers.size == 1 and sifted.closing is not none)
@@ -70,6 +72,11 @@ pub fn explain(question: Fact, sifted: Sifted) -> Explanation? {
         last_explained = last_typed
       }
       :and_because => about = last_explained
+      :conclusion => {
+        last_typed = question
+        last_explained = question
+        continue
+      }
     }
 
     given = layer.sentences.filter(said => said.is_reason()).map(said => said.claimed)
@@ -96,6 +103,90 @@ pub fn explain(question: Fact, sifted: Sifted) -> Explanation? {
     further: links[1..],
     is_denial: layers.first() is some(layer) and layer.sentences[0].denies(question),
   }
+}
+
+// In "A so Q" and "Because A, Q", where Q is her question, the only reason is A.
+fn concluded_layers(question: Fact, sifted: Sifted) -> List<Layer> {
+  var layers = List<Layer>(), rest = sifted.core[..], is_fronted = sifted.opens_with_because
+  while conclusion_in(rest, question, is_fronted, sifted.closing is not none) is some(found) {
+    decreases rest.size
+
+    conclusion = Layer { sentences: [found.sentence], tie: :conclusion }
+    layers.append(layers_of(question, found.earlier))
+    if not layers.is_empty() { layers.push(conclusion) }
+    layers.append(found.given + [conclusion])
+    rest = rest[found.end..]
+    is_fronted = false
+  }
+
+  layers + layers_of(question, rest)
+}
+
+// The words that lead to a conclusion, and any that come before their opening "because".
+data Lead { earlier: [Text] = [], reason: [Text] }
+
+// `given` is the reason that leads to it.
+data Conclusion { earlier: [Text], given: List<Layer>, sentence: Sentence, end: Int }
+
+// Finds the first place where a reason ends with her question.
+fn conclusion_in(heard: [Text], question: Fact, is_fronted: Bool, is_closed: Bool) -> Conclusion? {
+  claim if result is some(found) { 0 < found.end <= heard.size }
+
+  for start in 0..heard.size {
+    if words.is_joint(heard[start]) { continue }
+    lead = lead_to(heard, start, is_fronted) else continue
+    given = layers_of(question, without_closings(lead.reason))
+
+    // "Q, so Q" is a real circle, but not if it's all that's left of "Q because I said so, so Q".
+    only_repeats = given.all(layer => layer.sentences.all(said => said.repeats(question)))
+    if only_repeats and not is_closed { continue }
+
+    var end = start + 1
+    while end < heard.size and not is_sentence_over(heard[end..]) { end += 1 }
+    [ending] = sentences(heard[start..end]) else continue
+
+    // Its "they" may stand for something in her question, or in the reason.
+    last_typed = given.last_where(layer => layer.tie is not :before_so)?.sentences.last()?.claimed
+    readings = [Sentence(ending, question), Sentence(ending, last_typed else question)]
+    sentence = readings.first_where(said => said.repeats(question)) else continue
+    return Conclusion { earlier: lead.earlier, given, sentence, end }
+  }
+
+  none
+}
+
+// Returns none unless `start` comes after a "so", or after the comma of an opening "because".
+// `is_fronted` says that the words had one before them.
+fn lead_to(heard: [Text], start: Int, is_fronted: Bool) -> Lead? {
+  require 0 <= start <= heard.size
+
+  before = heard[..start]
+  if before is [.., "so"] { return Lead { reason: before[..start - 1] } }
+  if before is [.., "so", "that" | ","] { return Lead { reason: before[..start - 2] } }
+  if not words.is_joint(try before.last()) { return none }
+
+  // As in "A, so B and Q".
+  joint = before.find_last_where(word => word is "." | "because" | "so")
+  if joint is some(at) and starts_result(heard, at) { return Lead { reason: before } }
+
+  if before.last() != words.pause { return none }
+  for at in reverse 1..start {
+    if before[at] == words.stop { return none }
+    if before[at] is "because" | "since" and before[at - 1] is "." | "and" {
+      return Lead { earlier: before[..at], reason: before[at + 1..] }
+    }
+  }
+
+  if is_fronted { Lead { reason: before } } else { none }
+}
+
+// Says whether the sentence before these words is over, and leads to no result.
+pub fn is_sentence_over(after: [Text]) -> Bool {
+  start = after.find_where(word => not words.is_joint(word)) else return true
+  next = after[start..]
+  if next[0] is "because" | "so" { return next[0] == "because" }
+  piece = next[..(next.find_where(word => words.is_joint(word)) else next.size)]
+  start > 0 and (after[..start].has(words.stop) or is_sentence(piece))
 }
 
 // Returns the deepest reason in the words, which is the B of "A because B".
@@ -139,13 +230,18 @@ fn starts_purpose(heard: [Text], at: Int, question: Fact) -> Bool {
   if heard[at] != "so" { return false }
   after = heard[at + 1..]
   if after.first() == "that" { return true }
-  has_modal = parse(after) is some(said) and verbs.modals.has(said.verb.base)
+  said = parse(after) else return false
+  if not verbs.modals.has(said.verb.base) { return false }
 
-  // "Cows are heavy, so they can't fly" is a result, unless she asked why cows are heavy.
+  // "Cows are heavy, so they will sink" and "cows are heavy so they can't fly" give results, unless
+  // she asked why cows are heavy.
   has_pause = heard[..at].last() is some(before) and (words.is_mark(before) or before == "and")
-  has_modal
-    and (not has_pause
-      or sentences(heard[..at]).all(said => Sentence(said, question).repeats(question)))
+  has_cannot =
+    after.find(said.verb.base) is some(verb) and after[verb..] is ["can" | "could", "not", ..]
+  (not has_pause and not has_cannot)
+    or sentences(heard[..at])
+      .map(each => Sentence(each, question))
+      .all(each => each.repeats(question) or each.shrug is not none)
 }
 
 // As in "they are hungry, so they stop", but not "they are so hungry".

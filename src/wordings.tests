@@ -860,6 +860,7 @@ const concluding = [
   "@, so maybe #",
   "Because @, #",
   "Since @, #",
+  "Because @, honey, #",
   "Well, because @, I think #",
   "I don't know. Since @, then #",
   "# because @, so #",
@@ -872,6 +873,8 @@ test "a reason that ends with her question gives just that reason" (claimed: Cla
     expected = transcript([claimed.stated, reason])
     for shape in concluding {
       for ending in [claimed.stated, in_short] {
+        // These are two ways to close a question, so the last one counts.
+        if reason == "I said so" and ending == in_short { continue }
         line = shape.replace("@", reason).replace("#", ending) + tail.text
         expect (line, transcript([claimed.stated, line])) == (line, expected)
       }
@@ -924,7 +927,7 @@ test "a plain so that leads to can't gives a result, unless no reason comes befo
 
     expect transcript([claimed.stated, "hay is dull so that {ending}"])
       == transcript([claimed.stated, "hay is dull because {ending}"])
-    for before in ["", claimed.stated] {
+    for before in ["", "no idea", claimed.stated] {
       expect transcript([claimed.stated, "{before} so {ending}"])
         == transcript([claimed.stated, ending])
     }
