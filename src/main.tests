@@ -747,3 +747,89 @@ test "a plain so that leads to can't gives a result" with scenarios {
     """
   expect_ride("the town is poor\nThe fish left so people can't work\n", road, speech)
 }
+
+test "a verdict isn't its own reason" with scenarios {
+  road = """
+
+    -- LOBSTER 38 MILES --
+    Winnie: Huh. Why are red things lucky?
+    Winnie: But you're a GROWN-UP.
+
+    -- LOBSTER 36 MILES --
+    Winnie: Hey. Why is the lobster so big?
+    (You watch the road. You can feel her waiting.)
+
+    -- LOBSTER 34 MILES --
+    (A red truck roars past.)
+    Winnie: TRUCK! You said red things are lucky. And that truck is red. So is
+      that truck lucky?
+    Winnie: But you SAID red things are lucky. You can take it back, you know.
+
+    -- LOBSTER 32 MILES --
+    Winnie: But why isn't that truck lucky?
+
+    -- LOBSTER 30 MILES --
+    Winnie: Why is that truck too old?
+
+    (You turn up the radio for 30 miles.)
+    """
+  speech = """
+    Winnie: Sit down, Grandma. I'm going to explain the whole universe.
+
+    [mile 38] In the beginning, red things are lucky, and even grown-ups don't
+      know why.
+    [mile 34] But that truck isn't lucky. I asked.
+    [mile 32] That's because that truck is too old.
+    [mile 40] Also, red things are lucky, and THAT, Grandma, is why there is a
+      giant lobster.
+
+    Grandma: My goodness. I had no idea.
+    (Winnie climbs down, and takes your hand, and thinks.)
+    Winnie: But why is that truck too old?
+    (It is forty miles home.)
+    """
+  expect_ride(
+    "red things are lucky\nI don't know\n\nNo, I don't think so\nit is too old\n",
+    road,
+    speech,
+  )
+}
+
+test "a verdict stands though I don't know why" with scenarios {
+  road = """
+
+    -- LOBSTER 38 MILES --
+    Winnie: Huh. Why are red things lucky?
+    Winnie: But you're a GROWN-UP.
+
+    -- LOBSTER 36 MILES --
+    Winnie: Hey. Why is the lobster so big?
+    (You watch the road. You can feel her waiting.)
+
+    -- LOBSTER 34 MILES --
+    (A red truck roars past.)
+    Winnie: TRUCK! You said red things are lucky. And that truck is red. So is
+      that truck lucky?
+    Winnie: But you SAID red things are lucky. You can take it back, you know.
+
+    -- LOBSTER 32 MILES --
+    Winnie: I have a new question. Why is the lobster so big?
+
+    (You turn up the radio for 32 miles.)
+    """
+  speech = """
+    Winnie: Sit down, Grandma. I'm going to explain the whole universe.
+
+    [mile 38] In the beginning, red things are lucky, and even grown-ups don't
+      know why.
+    [mile 34] But that truck isn't lucky. I asked.
+    [mile 34] Meanwhile, that truck isn't lucky, and even grown-ups don't know
+      why.
+    [mile 40] Also, red things are lucky, and THAT, Grandma, is why there is a
+      giant lobster.
+
+    Winnie: And that's everything. The end.
+    Grandma: Seventy-one years, and nobody ever told me.
+    """
+  expect_ride("red things are lucky\nI don't know\n\nNo, but I don't know why\n", road, speech)
+}
