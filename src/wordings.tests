@@ -933,3 +933,84 @@ test "a plain so that leads to can't gives a result, unless no reason comes befo
     }
   }
 }
+
+// A guess for each sign of rule, with the same verdict in the ways that aren't stock answers.
+table Asked | rule: Str              | yes: Str | no: Str {
+  truck     | "red things are lucky" | "it is/it's lucky/that truck is lucky/okay"
+    | "it isn't/it never is/it isn't lucky/that truck isn't lucky/I don't think it is"
+  cow       | "cows can't fly"       | "it can/it really can/that cow can fly/I guess"
+    | "it can't/it can't fly/that cow can't fly/I don't think that it can"
+}
+
+fn Asked.after(self, line: Str) -> (Text, Text) {
+  (line, transcript([@rule, "I don't know", "", line]))
+}
+
+fn Asked.expect_same(self, line: Str, meant: Str) { expect @after(line) == (line, @after(meant).1) }
+
+fn Asked.verdicts(self, is_yes: Bool) -> List<Text> {
+  listed = if is_yes { "{stock_yeses}/{@yes}" } else { "{stock_noes}/{@no}" }
+  listed.split('/').map(each => "{each.trim()}")
+}
+
+test "the same verdict again adds nothing" {
+  asked = each(Asked.all)
+  is_yes = each(true, false)
+  plain = if is_yes { "yes" } else { "no" }
+  for again in asked.verdicts(is_yes) + ["that's right", "you're right"] {
+    for shape in ["{plain}, @", "{plain}. Well, @, honey", "{plain}, @, @!", "{plain}, but @"] {
+      asked.expect_same(shape.replace("@", again), plain)
+    }
+
+    for shape in ["@, it is old", "@ because it is old", "it is old. @", "it is old, @. @."] {
+      asked.expect_same("{plain}, {shape.replace("@", again)}", "{plain}, it is old")
+    }
+  }
+
+  for verdict in asked.verdicts(is_yes) {
+    asked.expect_same(verdict, plain)
+    if verdict is not "okay" | "I guess" { asked.expect_same("{verdict}, that's right", plain) }
+  }
+}
+
+test "what only begins like the same verdict is still a reason" {
+  for (line, reason) in [
+    ("no, it's loud and wrong", "that truck is loud and wrong"),
+    ("yes, it's lucky and fast", "that truck is lucky and fast"),
+    ("no, no trucks are lucky", "no trucks are lucky"),
+    ("no, I don't think it is new", "my grown-up doesn't think that truck is new"),
+    ("no, because it isn't lucky", "very small circle"),
+  ] {
+    expect (line, Asked.truck.after(line).1.contains(reason)) == (line, true)
+  }
+}
+
+test "I don't think, before a short answer, goes against a yes" {
+  expect reported(each("yes, I don't think it is", "I don't think it isn't", "you're right"))
+    is none
+}
+
+test "a verdict stands if I don't know why" (asked: Asked, is_yes: Bool, candor: Candor) {
+  plain = if is_yes { "yes" } else { "no" }
+  agrees = is_yes == (asked is :truck)
+  meant = if agrees { plain } else { "{plain}, because I don't know" }
+  closed = asked.after(meant).1.count("even grown-ups don't know why")
+  expect closed == (if agrees { 1 } else { 2 })
+
+  dressing = Dressing { candor, place: 0, has_comma: false, ending: :bare }
+  for phrase in not_knowing.split('/').map(each => dressing.on(each.trim_suffix(" why"))) {
+    for shape in [
+      ", @ why", " but @ why", ". @ why.", ", though @ why", " because @", ", because @",
+    ] {
+      asked.expect_same(plain + shape.replace("@", phrase), meant)
+    }
+  }
+
+  for verdict in asked.verdicts(is_yes) {
+    for doubt in [", but I don't know why", " because I don't know"] {
+      asked.expect_same(verdict + doubt, meant)
+    }
+  }
+
+  asked.expect_same("{plain}, I don't know", "maybe")
+}
