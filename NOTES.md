@@ -100,6 +100,13 @@
   her question began with that verb. Either one overrules a verdict just before it, as in "yes,
   maybe". To "yes, it might be", or to a maybe after other talk, she asks again. A "maybe" that only
   leads into a reason leaves the verdict, as in "no, maybe it's too small".
+- "I don't think" before a short answer with no "not" is a stock no.
+- After a verdict, anything that alone would be the same verdict adds nothing, and neither do
+  "that's right" and "you're right". After "because", a short answer is still "just because", and
+  the whole claim is still a circle.
+- A verdict stands if a phrase for "I don't know" follows it that has a "why" or comes after
+  "because". With no real reason beside it, that closes the new claim if I went against her, and
+  adds nothing if I agreed. "No, I don't know" and "okay, I don't know why" are "maybe".
 - Agreeing with a guess explains it. Disagreeing makes a new claim for her to ask about.
 - From mile 6, why there's a universe is one of her open questions. With no open claim she turns to
   her own questions, and when those run out she sleeps until the lobster.

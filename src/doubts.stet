@@ -62,6 +62,17 @@ fn leading_shrug(all: [Piece]) -> Shrug? {
   none
 }
 
+// Says whether a doubt is about a reason, as "I don't know why" and "because I don't know" are.
+pub fn doubts_why(heard: [Text]) -> Bool {
+  var has_because = false
+  for piece in pieces(heard) {
+    has_because = has_because or piece.lead.has("because")
+    if piece.shrug == :unknown and (has_because or piece.said.has("why")) { return true }
+  }
+
+  false
+}
+
 // The words between two joints, and the joints that lead up to them. A closer has a shrug.
 data Piece { lead: [Text], said: [Text], shrug: Shrug? }
 

@@ -20,7 +20,7 @@ pub fn of_verdict(is_yes: Bool) -> Stance {
 
 // How far the line has come: only padding, then a stock yes or no, then a longer answer or a "but",
 // and then talk of something else.
-type Stage = opening | after_stock | answered | strayed
+pub type Stage = opening | after_stock | answered | strayed
 
 pub fn taken_in(heard: [Text], guess: Guess) -> List<Stance> {
   // The "Yes" of "No, Yes" only looks like a name.
@@ -82,7 +82,7 @@ fn starts_reason(heard: [Text]) -> Bool {
   }
 }
 
-fn first_piece(heard: [Text]) -> [Text] {
+pub fn first_piece(heard: [Text]) -> [Text] {
   end = heard.find_where(word => words.is_joint(word) or word is "or" | "because")
   heard[..(end else heard.size)]
 }
@@ -102,10 +102,10 @@ fn after_padding(heard: [Text]) -> [Text]? {
 }
 
 // `size` counts its words.
-data Answer { stance: Stance, size: Int, is_stock: Bool = false }
+pub data Answer { stance: Stance, size: Int, is_stock: Bool = false }
 
-fn answer_at(heard: [Text], stage: Stage, guess: Guess) -> Answer? {
-  claim if result is some(answer) { answer.size > 0 }
+pub fn answer_at(heard: [Text], stage: Stage, guess: Guess) -> Answer? {
+  claim if result is some(answer) { 0 < answer.size <= heard.size }
 
   is_at_once = stage is :opening | :after_stock
   if heard == ["right"] and not is_at_once { return none }  // As in "no, it isn't, right?"
@@ -155,7 +155,9 @@ fn echoes(short: [Text], guess: Guess) -> Bool {
     and (said.verb.past is none) == (helper.past is none)
 }
 
-fn without_tail(said: [Text]) -> [Text] { chatter.without_closings(chatter.without_pet_name(said)) }
+pub fn without_tail(said: [Text]) -> [Text] {
+  chatter.without_closings(chatter.without_pet_name(said))
+}
 
 fn of_short(heard: [Text], guess: Guess) -> Stance? {
   if short_answer.read(heard) is some(short) {

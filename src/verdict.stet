@@ -3,6 +3,7 @@ import unicode
 import ./chatter { phrases, shrug_in, starting, without_padding }
 import ./clause { Clause, parse }
 import ./doubts
+import ./echoes { without_echoes }
 import ./fact { Fact }
 import ./guess { Guess }
 import ./memory { Link, has_no_verdict }
@@ -14,32 +15,60 @@ import ./words
 // `further` has any reasons that came with the verdict.
 pub data Verdict { is_yes: Bool, further: List<Link> = [] } where has_no_verdict(further)
 
+// "No, I don't know" is a doubt about her guess, but "no, I don't know why" is a no.
 pub fn is_unsure(heard: [Text], guess: Guess) -> Bool {
-  shrug_in(heard) is some(:unknown) or stances.taken_in(heard, guess).has(:maybe)
+  if stances.taken_in(heard, guess).has(:maybe) { return true }
+  shrug_in(heard) is some(:unknown)
+    and not (sole_verdict(heard, guess) is some(given) and doubts.doubts_why(given.rest))
 }
 
 // Returns none unless the words say yes or no, and nothing in them says otherwise.
 pub fn read(heard: [Text], guess: Guess) -> Verdict? {
-  verdict = try first_verdict(heard, guess)
-  meant = stances.of_verdict(verdict.is_yes)
-  if stances.taken_in(heard, guess).all(stance => stance == meant) { verdict } else { none }
+  given = try sole_verdict(heard, guess)
+  with_reasons(given.is_yes, without_echoes(given.rest, given.is_yes, guess), guess)
 }
 
-fn first_verdict(heard: [Text], guess: Guess) -> Verdict? {
+// A verdict, and the words after it.
+data Given { is_yes: Bool, rest: [Text] = [] }
+
+fn sole_verdict(heard: [Text], guess: Guess) -> Given? {
+  given = try first_verdict(heard, guess)
+  meant = stances.of_verdict(given.is_yes)
+  if stances.taken_in(heard, guess).all(stance => stance == meant) { given } else { none }
+}
+
+fn first_verdict(heard: [Text], guess: Guess) -> Given? {
   // The verdict may follow some padding, or look like padding itself, as "probably not" does.
-  var rest = heard, padded: Verdict? = none
+  var rest = heard, padded: Given? = none
   loop {
     if stock_answer(rest, guess) is some((is_yes, size)) {
-      return with_reasons(is_yes, rest[size..], guess)
+      return Given { is_yes, rest: rest[size..] }
     }
 
     if padded is none { padded = padded_yes(rest, guess) }
-    if short_verdict(rest) is some(is_yes) { return Verdict { is_yes } }
+    if short_verdict(rest) is some(is_yes) { return Given { is_yes } }
     rest = chatter.after_opening(rest) else break
   }
 
-  if said_back(rest, guess) is some(is_yes) { Verdict { is_yes } } else { padded }
+  if verdict_with_asides(rest, guess) is some(given) { return given }
+  if said_back(rest, guess) is some(is_yes) { Given { is_yes } } else { padded }
 }
+
+// A short answer or the whole claim takes no reasons, but it may go on with the same verdict, or
+// with "I don't know why".
+fn verdict_with_asides(heard: [Text], guess: Guess) -> Given? {
+  size = (try stances.answer_at(heard, :opening, guess)).size
+  is_yes = short_verdict(heard[..size]) else try said_back(heard[..size], guess)
+  rest = without_echoes(heard[size..], is_yes, guess)
+  has_aside = rest != heard[size..] or doubts.doubts_why(rest)
+  if has_aside and says_no_more(rest, guess.verdict(is_yes)) {
+    Given { is_yes, rest: heard[size..] }
+  } else {
+    none
+  }
+}
+
+fn says_no_more(rest: [Text], claimed: Fact) -> Bool { doubts.sift(rest, claimed).core.is_empty() }
 
 const noes = phrases("""
   no / nope / nah / never / not / of course not / probably not / i guess not /
@@ -54,8 +83,9 @@ const yeses = phrases("""
 
 // If the words start with a whole stock answer, returns whether it's a yes, and its size.
 pub fn stock_answer(heard: [Text], guess: Guess) -> (Bool, Int)? {
-  claim if result is some((_, size)) { size > 0 }
+  claim if result is some((_, size)) { 0 < size <= heard.size }
 
+  if disbelief_size(heard) is some(size) { return (false, size) }
   for (answers, is_yes) in [(noes, false), (yeses, true)] {
     for answer in answers {
       if heard.first_items(answer.size) == answer and is_whole(heard, answer.size, is_yes, guess) {
@@ -65,6 +95,26 @@ pub fn stock_answer(heard: [Text], guess: Guess) -> (Bool, Int)? {
   }
 
   none
+}
+
+// "I don't think it is" counts as a stock no. "I don't think it isn't" is no clear answer.
+fn disbelief_size(heard: [Text]) -> Int? {
+  claim if result is some(size) { 0 < size <= heard.size }
+
+  piece = stances.first_piece(heard)
+  said = try stances.without_tail(piece).strip_prefix(["i", "do", "not", "think"])
+  short = short_answer.read(said) else try short_answer.read(try said.strip_prefix(["that"]))
+  if short.is_denied { none } else { piece.size }
+}
+
+const agreements = phrases("that is right / you are right")
+
+// These go along with whichever verdict came before them.
+pub fn agreement_size(heard: [Text], guess: Guess) -> Int? {
+  claim if result is some(size) { 0 < size <= heard.size }
+
+  size = (try starting(heard, agreements)).size
+  if is_whole(heard, size, guess.expects_yes(), guess) { size } else { none }
 }
 
 // Says whether the stock answer that ends at `end` stands by itself, unlike the "never" of "never
@@ -82,7 +132,7 @@ const padded_yeses = phrases("ok / okay / probably / i guess")
 
 // These also lead into other answers, as in "okay, let me think" and "I guess it depends", so it
 // takes more to show that one is a yes.
-fn padded_yes(heard: [Text], guess: Guess) -> Verdict? {
+fn padded_yes(heard: [Text], guess: Guess) -> Given? {
   answer = try starting(heard, padded_yeses)
   rest = heard[answer.size..]
   has_pause = rest.first() is some(next) and words.is_mark(next)
@@ -93,8 +143,17 @@ fn padded_yes(heard: [Text], guess: Guess) -> Verdict? {
   }
 
   before_reason = rest[..(rest.find("because") else rest.size)]
-  if not stands or before_reason.any(word => words.negatives.has(word)) { return none }
-  with_reasons(true, rest, guess)
+  only_doubts_why = doubts.doubts_why(rest) and says_no_more(rest, guess.if_yes)
+  is_denied = before_reason.any(word => words.negatives.has(word)) and not only_doubts_why
+  if stands and not is_denied { Given { is_yes: true, rest } } else { none }
+}
+
+// Returns the size of a first "okay" or the like, if it's all of its sentence.
+pub fn lone_padded_yes(heard: [Text]) -> Int? {
+  claim if result is some(size) { 0 < size <= heard.size }
+
+  size = (try starting(heard, padded_yeses)).size
+  if heard.get(size) is none | some("," | ".") { size } else { none }
 }
 
 // Says whether the line ends here, or goes on with "because", "but" or a pet name.
@@ -142,11 +201,17 @@ fn with_reasons(is_yes: Bool, rest: [Text], guess: Guess) -> Verdict {
   about = guess.verdict(is_yes)
   sifted = doubts.sift(rest, about)
   given = reasons.explain(about, sifted) else return Verdict { is_yes }
+  explained = Verdict { is_yes, further: [Link { about, answer: given.answer }] + given.further }
+
+  // To agree with her is to give her rule as the reason.
+  if given.answer == :shrug(:unknown) and doubts.doubts_why(rest) {
+    return if is_yes == guess.expects_yes() { Verdict { is_yes } } else { explained }
+  }
+
   core = if sifted.core.is_empty() { without_padding(rest) } else { sifted.core[..] }
   is_apart = rest.first() is some("," | "." | "it" | "he" | "she" | "they" | "that")
   restates = given.answer is :because(reason) and reason.key == about.key
   is_short = stump(core) is not none or short_answer.read(core) is not none
   is_new_sentence = is_apart and parse(core) is not none and not is_short and not restates
-  if not rest.has("because") and not is_new_sentence { return Verdict { is_yes } }
-  Verdict { is_yes, further: [Link { about, answer: given.answer }] + given.further }
+  if rest.has("because") or is_new_sentence { explained } else { Verdict { is_yes } }
 }

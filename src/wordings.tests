@@ -178,6 +178,7 @@ test "a yes that's also padding never overrules what follows it" {
   }
 
   expect_maybe(padding + ", maybe")
+  expect_maybe(padding + ", I don't know why")
 }
 
 test "a short answer, or the whole claim, is a verdict" {
@@ -963,7 +964,9 @@ test "the same verdict again adds nothing" {
     }
 
     for shape in ["@, it is old", "@ because it is old", "it is old. @", "it is old, @. @."] {
-      asked.expect_same("{plain}, {shape.replace("@", again)}", "{plain}, it is old")
+      rest = shape.replace("@", again)
+      rules_out = rest.starts_with("not because") or rest.starts_with("it isn't because")
+      asked.expect_same("{plain}, {rest}", if rules_out { plain } else { "{plain}, it is old" })
     }
   }
 

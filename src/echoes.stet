@@ -1,0 +1,81 @@
+// Takes out the words that only give a verdict again, so that it can't become its own reason.
+import ./chatter
+import ./doubts
+import ./guess { Guess }
+import ./reasons
+import ./ruled_out { without_ruled_out }
+import ./stances
+import ./verdict
+import ./words
+
+// `heard` is all that follows the verdict.
+pub fn without_echoes(heard: [Text], is_yes: Bool, guess: Guess) -> List<Text> {
+  var kept = List<Text>(), rest = heard
+  while rest is [word, ..] {
+    decreases rest.size
+
+    if echo_after(kept.last() else words.pause, rest, is_yes, guess) is some(size) {
+      rest = rest[size..]
+      if kept.last() == "because" { _ = kept.pop() }
+
+      // In "No, it's old. It isn't lucky because it's slow", both explain the no.
+      if kept.last() == words.stop and rest.first() == "because" { kept.push("and") }
+    } else {
+      kept.push(word)
+      rest = rest[1..]
+    }
+  }
+
+  kept
+}
+
+// If the words start with an echo, returns its size, along with that of any padding before it.
+fn echo_after(joint: Str, heard: [Text], is_yes: Bool, guess: Guess) -> Int? {
+  claim if result is some(size) { 0 < size <= heard.size }
+
+  if not words.is_joint(joint) and joint != "because" { return none }
+  var start = 0
+  while start < heard.size {
+    decreases heard.size - start
+
+    if echo_size(joint, heard[start..], is_yes, guess) is some(size) { return start + size }
+    if words.is_joint(heard[start]) and start == 0 { return none }
+    padding = if heard[start] == "so" { 1 } else { try chatter.opening_size(heard[start..]) }
+    if heard[start..][..padding].any(word => word is "." | "because" | "since" | "cause") {
+      return none
+    }
+
+    start += padding
+  }
+
+  none
+}
+
+fn echo_size(joint: Str, heard: [Text], is_yes: Bool, guess: Guess) -> Int? {
+  claim if result is some(size) { 0 < size <= heard.size }
+
+  if verdict.agreement_size(heard, guess) is some(size) { return size }
+  if is_yes and verdict.lone_padded_yes(heard) is some(size) { return size }
+  answer = try stances.answer_at(heard, :opening, guess)
+  if answer.stance != stances.of_verdict(is_yes) { return none }
+
+  // "It isn't because it's old" rules out a cause.
+  after = heard[answer.size..]
+  if after.first() == "because" and without_ruled_out(heard[..answer.size + 1]).is_empty() {
+    return none
+  }
+
+  is_echo = if answer.is_stock {
+    // "It's loud and wrong" is a reason, and "because why not" closes the claim.
+    not (joint == "and" and answer.size == 1)
+      and not (joint == "because" and doubts.closer_at(heard) is not none)
+  } else {
+    // "Because it isn't lucky" is a real circle. "It's lucky and fast" and "it's slow so it won't
+    // win" say more than the claim.
+    joint != "because"
+      and (after.first() is not some("and" | "or") or reasons.is_sentence_over(after))
+      and not heard[..answer.size].has("so")
+  }
+
+  if is_echo { answer.size } else { none }
+}
