@@ -833,3 +833,45 @@ test "a verdict stands though I don't know why" with scenarios {
     """
   expect_ride("red things are lucky\nI don't know\n\nNo, but I don't know why\n", road, speech)
 }
+
+test "her rule said back against a stock answer is no verdict" with scenarios {
+  road = """
+
+    -- LOBSTER 38 MILES --
+    Winnie: Huh. Why can't cows fly?
+    Winnie: But you're a GROWN-UP.
+
+    -- LOBSTER 36 MILES --
+    Winnie: Hey. Why is the lobster so big?
+    (You watch the road. You can feel her waiting.)
+
+    -- LOBSTER 34 MILES --
+    (A cow watches you go by.)
+    Winnie: COW! You said cows can't fly. And that cow is a cow. So can that cow
+      fly?
+    Winnie: Is that a yes or a no?
+    Winnie: Can that cow fly?
+    Winnie: I'm telling Grandma.
+
+    -- LOBSTER 32 MILES --
+    Winnie: I have a new question. Why is the lobster so big?
+
+    (You turn up the radio for 32 miles.)
+    """
+  speech = """
+    Winnie: Sit down, Grandma. I'm going to explain the whole universe.
+
+    [mile 38] In the beginning, cows can't fly, and even grown-ups don't know why.
+    [mile 34] So that cow can't fly, too. I asked.
+    [mile 40] Meanwhile, cows can't fly, and THAT, Grandma, is why there is a
+      giant lobster.
+
+    Winnie: And that's everything. The end.
+    Grandma: Seventy-one years, and nobody ever told me.
+    """
+  expect_ride(
+    "cows can't fly\nI don't know\n\nRight, cows can't fly\nNo, you're right\n",
+    road,
+    speech,
+  )
+}
