@@ -1017,3 +1017,37 @@ test "a verdict stands if I don't know why" (asked: Asked, is_yes: Bool, candor:
 
   asked.expect_same("{plain}, I don't know", "maybe")
 }
+
+// Each has a rule as she quotes it, and another wording of it.
+table Rule | stated: Str                    | reworded: Str                    | is_yes: Bool {
+  lucky    | "red things are lucky"         | "they are lucky"                 | true
+  fly      | "cows can't fly"               | "they cannot fly"                | false
+  moo      | "cows never moo"               | "All cows don't moo"             | false
+  object   | "people like big things"       | "people really love huge things" | true
+  listed   | "cows are big, sad and slow"   | "they're big, sad and slow"      | true
+  stretch  | "lobsters don't swim"          | "they don't swim"                | false
+  named    | "Mr. Jones paints the lobster" | "Mr. Jones paints a lobster"     | true
+}
+
+test "a stock answer is no verdict if her rule follows it and goes the other way" (aside: Aside) {
+  rule = each(Rule.all)
+  for (listed, is_yes) in [(stock_yeses, true), (stock_noes, false)] {
+    for stock in listed.split('/').map(each => each.trim()) {
+      for (joint, said) in [
+        (", ", rule.stated),
+        (". Well, ", rule.reworded),
+        (", you're right, ", rule.stated),
+      ] {
+        line = "{stock}{joint}{said}{aside.text}"
+        told = transcript([rule.stated, "I don't know", "", line])
+        expect (line, told.contains("I asked.")) == (line, is_yes == rule.is_yes)
+        expect told.contains("I asked.") != told.contains("Is that a yes or a no?")
+      }
+    }
+  }
+}
+
+test "her rule leaves the verdict if it comes later" {
+  joint = each(", but ", ", because ", ", it's old. ")
+  expect reported("no{joint}red things are lucky") == false
+}
