@@ -1,8 +1,6 @@
 # Notes
 
 ## Open questions about the spec
-- **Is "right, cows can't fly" a yes to "can that cow fly?"** Here it is, since it says back her
-  rule and not her guess.
 - **Should a word stay before its "not"?** Here "people just don't care" is told as "people don't
   just care", which has the same words and sign, but not quite the same sense.
 
@@ -95,6 +93,9 @@
   the same, unless it's a last "right?" or in a "because". So does a short answer with her own verb,
   before any other talk: "yes, but it isn't" is both, while "no, but it was" and "no, but you are"
   are noes.
+- She asks again too if a stock yes or no is followed at once by the claim that she guessed from,
+  and that goes the other way, as in "right, cows can't fly". After "but" or "because", it doesn't
+  count.
 - An answer to a guess is "maybe" if it opens with "maybe" or "perhaps", also after padding or "I
   don't know". So is a short answer with "might", "may" or "could", with or without "not", unless
   her question began with that verb. Either one overrules a verdict just before it, as in "yes,

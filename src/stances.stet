@@ -3,7 +3,7 @@ import unicode
 import ./chatter
 import ./clause { Clause, parse }
 import ./doubts
-import ./fact
+import ./fact { Fact }
 import ./guess { Guess }
 import ./pronouns
 import ./short_answer
@@ -24,8 +24,9 @@ pub type Stage = opening | after_stock | answered | strayed
 
 pub fn taken_in(heard: [Text], guess: Guess) -> List<Stance> {
   // The "Yes" of "No, Yes" only looks like a name.
-  subject = asked(guess).subject
-  lowered = heard.map(word => if subject.has(word) { word } else { unicode.lower(word) })
+  subjects = asked(guess).subject
+    + if guess.basis.form is :clause(rule) { rule.subject } else { [] }
+  lowered = heard.map(word => if subjects.has(word) { word } else { unicode.lower(word) })
 
   var found = List<Stance>(), rest = lowered[..], stage = Stage.opening
   while rest is [first, ..] {
@@ -49,7 +50,13 @@ pub fn taken_in(heard: [Text], guess: Guess) -> List<Stance> {
     } else if after_padding(rest) is some(after) {
       if stage is :after_stock and first == "but" { stage = :answered }
       rest = after
+    } else if stage is :after_stock and verdict.agreement_size(rest, guess) is some(size) {
+      rest = rest[size..]
     } else {
+      if stage is :after_stock and starts_with_rule(rest, guess) {
+        found.push(of_verdict(guess.expects_yes()))
+      }
+
       stage = :strayed
       rest = from_first(rest, word => ends_answer(word))
     }
@@ -135,14 +142,29 @@ fn listed_claim(heard: [Text], guess: Guess) -> Answer? {
   after_sentence = from_first(heard, word => word is "." | "because")
   for after in [after_piece, after_sentence] {
     size = heard.size - after.size
-    said = parse(without_tail(heard[..size]).filter(word => word != words.pause)) else continue
-    key = fact.of_clause(pronouns.resolved(said, guess.if_yes)).key
+    key = key_of(heard[..size], guess.if_yes) else continue
     if key == guess.if_yes.key or key == guess.if_no.key {
       return Answer { stance: of_verdict(key == guess.if_yes.key), size }
     }
   }
 
   none
+}
+
+// The rule is the claim that she guessed from, as in "right, cows can't fly".
+fn starts_with_rule(heard: [Text], guess: Guess) -> Bool {
+  for end in 1..=heard.size {
+    is_end = end == heard.size or words.is_joint(heard[end]) or heard[end] is "because" | "so"
+    if is_end and key_of(heard[..end], guess.basis) == guess.basis.key { return true }
+  }
+
+  false
+}
+
+// Reads the words as one claim, whose pronouns point into `context`.
+fn key_of(heard: [Text], context: Fact) -> Text? {
+  said = try parse(without_tail(heard).filter(word => word != words.pause))
+  fact.of_clause(pronouns.resolved(said, context)).key
 }
 
 // Says whether a short answer has her helping verb, and isn't about the two of us.
