@@ -18,6 +18,10 @@ test "she says it from her own side" {
   expect of("Food helps when you are hungry").stated(:driver) == "food helps when I am hungry"
 }
 
+test "a word stays before its don't" {
+  expect of("People just don't care").stated(:grandma) == "people just don't care"
+}
+
 test "the same claim in other words has the same key" {
   lobster = each("there's a lobster", "the huge lobster is there", "the lobster exists")
   expect of(lobster).key == of("there is a giant lobster").key
