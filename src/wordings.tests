@@ -1051,3 +1051,24 @@ test "her rule leaves the verdict if it comes later" {
   joint = each(", but ", ", because ", ", it's old. ")
   expect reported("no{joint}red things are lucky") == false
 }
+
+test "a word gets to Grandma on the side of its don't that it was said on" {
+  said = each(Statement.all)
+  for adverb in ["just", "really", "still", "often", "actually", "simply all"] {
+    for form in ["* HELPERn't", "* HELPERn't even", "HELPERn't *"] {
+      verb = form.replace("*", adverb)
+      line = "{said.typed} {verb.replace("HELPER", said.helper)} {said.rest}"
+      told = "{said.told} {verb.replace("HELPER", said.told_helper)} {said.rest}"
+      expect transcript([line.replace("n't", " not")]).contains(
+        told.replace("cann't", "can't").replace("willn't", "won't").replace("amn't", "am not")
+      )
+    }
+  }
+}
+
+test "a word stays before its don't in a guess, and is asked about as before" {
+  told = transcript(["cows just don't care", "I don't know", "", "no"])
+  expect told.contains("Why don't cows just care?") and told.contains("does that cow just care?")
+  expect told.contains("So that cow just doesn't care, too. I asked.")
+  expect transcript(["cows just never care"]).contains("cows just don't ever care")
+}
