@@ -1,8 +1,17 @@
 # Notes
 
 ## Open questions about the spec
-- **Should a word stay before its "not"?** Here "people just don't care" is told as "people don't
-  just care", which has the same words and sign, but not quite the same sense.
+- **Should "the town is just not rich" keep its word order too?** The ticket names only a word
+  before the helping verb, so this is still told as "the town isn't just rich". She also still asks
+  "why don't people just care?"
+- **Do "it wasn't because" and "it's not really because" rule out a cause?** The ticket doesn't list
+  them, so they still deny her claim, as "it's not just because" does.
+- **To a guess, does "no, it isn't because it's old" give a reason?** Here it rules one out, as it
+  does after a why. It takes a comma before "because" to give it.
+- **Is "I don't think it's lucky" a no?** Here only a short answer makes it one. So it isn't a
+  verdict alone, and after a "no" it's still a reason. So is "I really don't think so".
+- **In "A so Q, so C", where Q is her question, what does C do?** The line doesn't end with Q, so C
+  is still heard as an answer to her that Q explains, which is a circle.
 
 ## Rules that must always hold
 1. She calls my explanation a circle only when she can recite the loop, from things that I said.
@@ -77,6 +86,8 @@
 - If you contradict an earlier claim, she says so, and keeps both.
 - She makes up to four guesses, at least eight miles apart, from mile 34 until mile 8. The cow and
   the truck come first. She tries each claim once, and prefers one that really covers the thing.
+- A word before a "don't" or a "never" stays there when she states the claim, as in "people just
+  don't care".
 - When she moves "are", "aren't" or "were" and a plural noun onto one thing, the noun becomes
   singular, with "a" or "an" unless it has "the", "no" or an owner. Other plurals stay, as in
   "afraid of dogs".

@@ -6,7 +6,8 @@ import ./words
 pub data Clause {
   subject: List<Text>,
   person: Person,
-  adverbs: List<Text> = [],  // These come between the subject and the verb.
+  before_not: List<Text> = [],  // These come before a "don't", as in "people just don't care".
+  adverbs: List<Text> = [],     // These are the others between the subject and the verb.
   verb: Verb,
   is_helper: Bool = false,  // Like "is" and "can", the verb needs no "do" to ask or deny.
   is_denied: Bool = false,
@@ -174,6 +175,10 @@ fn Clause.take_out_denial(edit self) {
   if @adverbs.find("never") is some(at) {
     @adverbs[at] = "ever"
     @is_denied = true
+    if not @is_helper {
+      @before_not = @adverbs[..at]
+      @adverbs.remove_range(0, at)
+    }
   } else if @is_helper and @rest.find_where(word => not can_precede_not(word, @verb)) is some(at) {
     @is_denied = @rest[at] is "not" | "never"
     if @rest[at] == "not" {
@@ -194,6 +199,7 @@ fn Clause.take_out_do(edit self) {
   if not @is_helper or @verb.base != "do" { return }
   at = @rest.find_where(word => not is_adverb(word)) else return
   @verb = if @verb.past is none { Verb { base: @rest[at] } } else { verbs.in_past(@rest[at]) }
+  if @is_denied and not @adverbs.has("ever") { swap(edit @before_not, edit @adverbs) }
   @adverbs.extend(@rest[..at])
   @rest.remove_range(0, at + 1)
   @is_helper = false

@@ -56,7 +56,7 @@ fn key_of(clause: Clause) -> Text {
   said = if is_existence(clause) or is_there {
     subject_of(clause) + ["exist"]
   } else {
-    clause.subject + [clause.verb.base] + clause.adverbs + clause.rest
+    clause.subject + [clause.verb.base] + clause.before_not + clause.adverbs + clause.rest
   }
 
   denial = if clause.is_denied { "not: " } else { "" }
@@ -98,7 +98,13 @@ pub fn Fact.stated(self, listener: Listener) -> Text {
         if clause.is_helper or clause.is_denied {
           [parts.subject, parts.before_helper, parts.helper, parts.after_helper]
         } else {
-          [parts.subject, clause.adverbs.join(" "), clause.verb.form(parts.person), parts.rest]
+          [
+            parts.subject,
+            parts.before_helper,
+            clause.adverbs.join(" "),
+            clause.verb.form(parts.person),
+            parts.rest,
+          ]
         }
       )
     }
@@ -136,7 +142,7 @@ fn parts_of(clause: Clause, listener: Listener) -> Parts {
   Parts {
     subject: turned(clause.subject, listener, is_subject: true),
     person,
-    before_helper: if clause.is_helper { adverbs } else { "" },
+    before_helper: if clause.is_helper { adverbs } else { clause.before_not.join(" ") },
     helper: if clause.is_denied { verbs.denied(helper) } else { helper },
     after_helper: if clause.is_helper { rest } else { joined([adverbs, clause.verb.base, rest]) },
     rest,

@@ -103,10 +103,11 @@ fn leap_to(sight: Sight, said: Clause, causes: [Fact]) -> (Leap, Clause) {
 }
 
 fn as_subject(sight: Sight, said: Clause) -> Clause {
+  before_not = said.before_not.filter(word => word != "all")
   adverbs = said.adverbs.filter(word => word != "all")
   says_what_they_are = said.verb.base == "be" and said.person is :plural
   rest = if says_what_they_are { nouns.of_one(said.rest) } else { said.rest }
-  Clause { ..said, subject: sight.pointed_at(), person: :singular, adverbs, rest }
+  Clause { ..said, subject: sight.pointed_at(), person: :singular, before_not, adverbs, rest }
 }
 
 fn as_object(sight: Sight, said: Clause, object: [Text]) -> Clause {
