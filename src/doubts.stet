@@ -102,12 +102,7 @@ fn pieces(heard: [Text]) -> List<Piece> {
     decreases rest.size
 
     var start = 0
-    while start < rest.size
-        and is_joint(rest[start..])
-        and just_because_size(rest[start..]) is none {
-      start += 1
-    }
-
+    while is_joint(rest[start..]) and closer_at(rest[start..]) is none { start += 1 }
     closer = closer_at(rest[start..])
     end = start + (closer?.size else size_before_closer(rest[start..]))
     found.push(Piece { lead: rest[..start], said: rest[start..end], shrug: closer?.shrug })
@@ -133,6 +128,9 @@ fn piece_size(heard: [Text]) -> Int {
 
 // A piece also ends at a "so" that leads to a closer, as in "it's old so ask Grandma".
 fn size_before_closer(heard: [Text]) -> Int {
+  claim 0 <= result <= heard.size
+  claim if not heard.is_empty() and not is_joint(heard) { result > 0 }
+
   size = piece_size(heard)
   for at in 1..size {
     if heard[at] == "so" and closer_at(heard[at + 1..]) is not none { return at }
@@ -170,8 +168,13 @@ pub fn closer_at(heard: [Text]) -> Closer? {
 
 // Counts the words before a period or a ", but".
 fn sentence_size(heard: [Text]) -> Int {
-  for at, word in heard {
-    if word == words.stop or (word == words.pause and is_but(heard[at + 1..])) { return at }
+  require not heard.is_empty()
+  claim 0 < result <= heard.size
+
+  for at in 1..heard.size {
+    if heard[at] == words.stop or (heard[at] == words.pause and is_but(heard[at + 1..])) {
+      return at
+    }
   }
 
   heard.size
