@@ -34,6 +34,9 @@ fn echo_after(joint: Str, heard: [Text], is_yes: Bool, guess: Guess) -> Int? {
   claim if result is some(size) { 0 < size <= heard.size }
 
   if not words.is_joint(joint) and joint != "because" { return none }
+
+  // One word after "and" ends a list, as in "it's loud and wrong".
+  if joint == "and" and stances.first_piece(heard).size == 1 { return none }
   var start = 0
   while start < heard.size {
     decreases heard.size - start
@@ -66,9 +69,7 @@ fn echo_size(joint: Str, heard: [Text], is_yes: Bool, guess: Guess) -> Int? {
   }
 
   is_echo = if answer.is_stock {
-    // "It's loud and wrong" is a reason, and "because why not" closes the claim.
-    not (joint == "and" and answer.size == 1)
-      and not (joint == "because" and doubts.closer_at(heard) is not none)
+    joint != "because" or doubts.closer_at(heard) is none  // "Because why not" closes the claim.
   } else {
     // "Because it isn't lucky" is a real circle. "It's lucky and fast" and "it's slow so it won't
     // win" say more than the claim.

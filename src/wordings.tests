@@ -979,6 +979,8 @@ test "the same verdict again adds nothing" {
 test "what only begins like the same verdict is still a reason" {
   for (line, reason) in [
     ("no, it's loud and wrong", "that truck is loud and wrong"),
+    ("no, it's full of wax and honey, I doubt it", "that truck is full of wax and honey"),
+    ("yes, it's red and okay", "that truck is red and okay"),
     ("yes, it's lucky and fast", "that truck is lucky and fast"),
     ("no, no trucks are lucky", "no trucks are lucky"),
     ("no, I don't think it is new", "my grown-up doesn't think that truck is new"),
