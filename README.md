@@ -27,7 +27,7 @@ Type one short English sentence on each line. Part of a ride, with your lines ma
 | `the town is poor because the fish left` | give a reason, and the reason for that |
 | `it's not because the fish left, it's because the factory closed` | rule out one cause, and give another. `it's not, because ...` denies her claim |
 | `all red things are lucky` | give a rule, which she'll try on something |
-| `yes`, `no` or `no, because it is a truck` | answer one of her guesses. If it's no clear yes or no, or it's both, she asks again |
+| `yes`, `no` or `no, because it is a truck` | answer one of her guesses. If it's no clear yes or no, or it's both, as in `right, cows can't fly`, she asks again |
 | `no, but I don't know why` | answer her guess, with no reason for her to ask about |
 | `maybe`, `maybe not`, `it might` | leave her guess open |
 | `I don't know`, `just because`, `I said so`, `ask Grandma` | close a question without a cause |
@@ -108,6 +108,8 @@ The program stops with a panic if one of these fails. No input is known to do th
 - That a short answer or a way to close a question never becomes a reason, and that she hears a
   yes or a no only if you gave one, and not if you said maybe or both. These, denials, hedges,
   titles and singular nouns are tried on wordings that are built from their parts.
+- That ending a reason with her question makes no circle, that ruling out a cause takes nothing
+  back, and that saying a verdict again adds no reason. These are tried in the same way.
 - Which guess she prefers, and the order of her speech.
 - That her searches for circles and for what stands come to an end, that the speech is printed
   however the ride ends, and that no input sends control characters to the terminal.

@@ -21,6 +21,13 @@ awk 'BEGIN {
 expect_text 'Two antennae rise over the trees.'
 [ "$(grep -c '^\[mile ' out)" = 500 ]
 
+# The slowest lines to read: fifty words after a verdict, where each might start an aside.
+for word in 'well,' 'no,' 'know,know,'; do
+  { printf "red things are lucky\nI don't know\n\nno, because hay "; yes "$word" | head -n 47 | tr '\n' ' '; } |
+    timeout 20 "$PROGRAM" > out
+  expect_text "But that truck isn't lucky."
+done
+
 # A million words are refused, and one word of a megabyte is repeated.
 yes lobster | head -n 1000000 | tr '\n' ' ' | "$PROGRAM" > out
 expect_text "That's too many words."
