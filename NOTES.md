@@ -111,8 +111,8 @@
   don't know". So is a short answer with "might", "may" or "could", with or without "not", unless
   her question began with that verb. Either one overrules a verdict just before it, as in "yes,
   maybe". To "yes, it might be", or to a maybe after other talk, she asks again. A "maybe" that only
-  leads into a reason leaves the verdict, as in "no, maybe it's too small". By rule 8, she
-  still asks again after "no, it's too small, maybe".
+  leads into a reason leaves the verdict, as in "no, maybe it's too small". By rule 8, she still
+  asks again after "no, it's too small, maybe".
 - "I don't think" before a short answer with no "not" is a stock no.
 - After a verdict, anything that alone would be the same verdict adds nothing, and neither do
   "that's right" and "you're right". After "because", a short answer is still "just because", and

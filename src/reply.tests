@@ -28,6 +28,11 @@ test "an aside leaves just the reason" {
   expect heard(line) == heard("grass is dull")
 }
 
+test "the not of why not rules nothing out" {
+  expect heard("grass is dull because why not because I don't know")
+    == heard("grass is dull because I don't know")
+}
+
 test "giving up is an answer" {
   shrugs: List<(Text, Shrug)> = [
     ("I dunno", :unknown),

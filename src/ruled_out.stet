@@ -11,7 +11,7 @@ pub fn without_ruled_out(heard: [Text]) -> List<Text> {
   for at, word in heard {
     if words.is_mark(word) or word == "but" { is_ruled_out = false }
     if is_ruled_out { continue }
-    if heard[at..] is ["not", "because", ..] and not ends_on_verb(without_lead_in(kept)) {
+    if heard[at..] is ["not", "because", ..] and not owns_next_not(without_lead_in(kept)) {
       kept = without_lead_in(kept)
       if kept.last() == "because" { _ = kept.pop() }
       is_ruled_out = true
@@ -35,8 +35,9 @@ fn without_lead_in(heard: [Text]) -> List<Text> {
   if is_lead_in and doubts.is_filler(heard[start + 1..at]) { heard[..start + 1] } else { heard }
 }
 
-// The "not" of "they really do not because ..." belongs to its verb.
-fn ends_on_verb(heard: [Text]) -> Bool {
+// The "not" of "they really do not because ..." belongs to its verb, and that of "why not" to its
+// phrase.
+fn owns_next_not(heard: [Text]) -> Bool {
   last = heard.last_where(word => not clause.is_adverb(word)) else return false
-  last == "its" or (verbs.known(last) is some(verb) and verb.can_help())
+  last is "its" | "why" or (verbs.known(last) is some(verb) and verb.can_help())
 }

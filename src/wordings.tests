@@ -1013,7 +1013,8 @@ test "a verdict stands if I don't know why" (asked: Asked, is_yes: Bool, candor:
 
   for verdict in asked.verdicts(is_yes) {
     for doubt in [", but I don't know why", " because I don't know"] {
-      asked.expect_same(verdict + doubt, meant)
+      gives_reason = (verdict + doubt).starts_with("it is because")  // That's no short answer.
+      asked.expect_same(verdict + doubt, if gives_reason { "maybe" } else { meant })
     }
   }
 
