@@ -29,6 +29,12 @@ test "the same claim in other words has the same key" {
   expect of("cows usually are big").key == of("cows are usually big").key
 }
 
+test "two wordings that make the same question are the same claim" {
+  for (one, other) in [("is so have is", "is is so have"), ("cows fly can", "cows can fly")] {
+    expect of(one).asked() == of(other).asked() and of(one).key == of(other).key
+  }
+}
+
 test "different claims have different keys" {
   keys = [
     "the lobster is big",
