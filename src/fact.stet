@@ -55,6 +55,9 @@ fn key_of(clause: Clause) -> Text {
   is_there = clause.verb.base == "be" and (clause.rest == ["there"] or clause.rest == ["here"])
   said = if is_existence(clause) or is_there {
     subject_of(clause) + ["exist"]
+  } else if clause.verb.base == "be" or verbs.modals.has(clause.verb.base) {
+    // This is the order of her question, which doesn't show where the subject ends.
+    [clause.verb.base] + clause.subject + clause.before_not + clause.adverbs + clause.rest
   } else {
     clause.subject + [clause.verb.base] + clause.before_not + clause.adverbs + clause.rest
   }

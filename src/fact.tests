@@ -30,7 +30,10 @@ test "the same claim in other words has the same key" {
 }
 
 test "two wordings that make the same question are the same claim" {
-  for (one, other) in [("is so have is", "is is so have"), ("cows fly can", "cows can fly")] {
+  for (one, other) in [
+    ("is so have is", "is is so have"),
+    ("the town grow can", "the town can grow"),
+  ] {
     expect of(one).asked() == of(other).asked() and of(one).key == of(other).key
   }
 }
