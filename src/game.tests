@@ -116,3 +116,8 @@ test "a noun whose singular looks like a small word doesn't crash the car" {
   noun = each("theses", "somes", "some theses")
   expect after(["cows are {noun}", "I don't know", ""]).contains("So is that cow a ")
 }
+
+test "a line full of pronouns doesn't multiply the claim before it" {
+  line = "people like{" it".repeat(48)}"
+  expect after([line, line, line]).size < 100_000
+}
