@@ -57,3 +57,32 @@ test "a driver who never explains anything runs her out of whys" {
   for _ in wonders.all { _ = game.play(edit ride, "because") }
   expect arrival.scene(ride).has("(Winnie finds that she's out of whys. She sleeps for 18 miles.)")
 }
+
+const pronoun_frames = [
+  "people like@",
+  "it likes@",
+  "they like@ because he likes@",
+  "its owner likes@",
+  "there is@",
+  "to sell@",
+  "it is big and likes@",
+]
+
+type Frame = Int where 0 <= it < 7
+type Count = Int where 1 <= it <= 8
+
+// The line has `count` pronouns in place of each @.
+data Pointing { frame: Frame, count: Count, is_plural: Bool }
+
+test "no claim outgrows the lines that it came from" (pattern: [Pointing; 2]) {
+  var ride = Ride.new()
+  for turn in 0..20 {
+    said = pattern[turn % 2]
+    pronouns = (if said.is_plural { " it and them" } else { " it" }).repeat(said.count)
+    _ = game.play(edit ride, pronoun_frames[said.frame].replace("@", pronouns))
+    if ride.question is some(:whether(_)) { _ = game.play(edit ride, "maybe") }
+    for told in ride.memory.told {
+      if told.reason() is some(reason) { expect reason.stated(:driver).size < 20_000 }
+    }
+  }
+}
