@@ -32,6 +32,7 @@
 - Among the claims that have no answer, the least explained is the one whose subject she has the
   fewest answers about. The newest wins a tie.
 - A line has at most 50 words. She refuses a longer one whole.
+- A pronoun never stands for a phrase of more than 500 bytes. She leaves it as it is.
 - An answer or an empty line takes two miles. Help, taking back and a line that she can't use take
   none. The end of the input is the same as `quit`, and input that can't be read exits with 2.
 - Nothing is random or saved: the same answers make the same ride.

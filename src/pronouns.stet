@@ -4,6 +4,10 @@ import ./fact { Fact }
 import ./verbs { Person }
 import ./words
 
+// This has room for any phrase in a line of fifty ordinary words. With no limit, each line of
+// pronouns would multiply the size of the claim before it.
+const max_name_bytes = 500
+
 data Referent { name: List<Text>, person: Person } where not name.is_empty()
 
 // Replaces the pronouns that point back into `context`. Any that she can't place are left alone.
@@ -104,6 +108,7 @@ fn with_objects(rest: [Text], name_for: fn(Str) -> List<Text>?) -> List<Text> {
 fn referent(phrase: [Text]) -> Referent? {
   first = try phrase.first()
   if first is "i" | "you" | "me" | "it" | "them" | "no" | "nobody" | "nothing" { return none }
+  if phrase.join(" ").size > max_name_bytes { return none }
   var name = copy phrase
   if first is "a" | "an" { name[0] = "the" }
   Referent { name, person: number_of(phrase) }

@@ -28,6 +28,10 @@ for word in 'well,' 'no,' 'know,know,'; do
   expect_text "But that truck isn't lucky."
 done
 
+# Every pronoun stands for all that the line before it said.
+yes "people like $(yes it | head -n 48 | tr '\n' ' ')" | head -n 20 | timeout 20 "$PROGRAM" > out
+expect_text 'THAT, Grandma'
+
 # A million words are refused, and one word of a megabyte is repeated.
 yes lobster | head -n 1000000 | tr '\n' ' ' | "$PROGRAM" > out
 expect_text "That's too many words."
