@@ -85,3 +85,9 @@ test "a doubt hides no denial or question" {
   expect heard("No idea. They don't!") == :take_back(fact.of("cows moo"))
   expect heard("I don't know. Why do you think?") == :muddle(:asked_back)
 }
+
+test "the words that lead into a because are no denial, and no reason" {
+  expect hear("It was because they are heavy", :why(fact.of("cows can't fly"))) is :answer(_)
+  expect reason_in(each("It's mostly because", "only because") + " hay is dull") == "hay is dull"
+  expect reason_in("cows are sad just because hay is dull") == "cows are sad"
+}
