@@ -1075,3 +1075,44 @@ test "a word stays before its don't in a guess, and is asked about as before" {
   expect told.contains("So that cow just doesn't care, too. I asked.")
   expect transcript(["cows just never care"]).contains("cows just don't ever care")
 }
+
+const ways_to_lead_in = [
+  "it's",
+  "Its",
+  "that is",
+  "This is",
+  "it was",
+  "That was",
+  "it really is",
+  "it must be",
+  "it might be",
+  "that could be",
+]
+
+const qualifiers = [
+  "", "just", "only", "simply", "mostly", "mainly", "partly", "really", "actually",
+]
+
+// The @ leads into a because.
+const around_lead_in = [
+  "@ because hay is dull",
+  "Well, I think @ because of hay",
+  "I don't know. @ because hay is dull",
+  "Not because pie is cheap, @ because hay is dull",
+  "Roads are long. @ because hay is dull",
+  "@ because I said so",
+]
+
+test "a because means the same whatever leads into it" (claimed: Claim) {
+  qualifier = qualifiers[each(0..qualifiers.size)]
+  for road in [[claimed.stated], roads[1]] {
+    verdict = if road == roads[1] { "No, silly. " } else { "" }
+    for sentence in around_lead_in[..] + ["roads are long @ because hay is dull"] {
+      expected = transcript(road + [verdict + sentence.replace("@", "")])
+      for lead_in in if around_lead_in.has(sentence) { [""] + ways_to_lead_in[..] } else { [""] } {
+        line = verdict + sentence.replace("@", "{lead_in} {qualifier}")
+        expect (line, transcript(road + [line])) == (line, expected)
+      }
+    }
+  }
+}
