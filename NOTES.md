@@ -63,6 +63,9 @@
   something back too.
 - In "A and B because C", C explains only B. So it does in "A, so B because C". But in "A and
   because B", B is one more reason for whatever A explains.
+- Words that only lead into a "because" add nothing and deny nothing. They're "it", "that" or "this"
+  with "is", "was", "must be" or the like, and a "just", "only" or "mostly" right before it. It takes
+  a comma, as in "it was, because B", to make them a short answer.
 - She drops "not because B", as far as its punctuation or its "but". So she does "it's not because
   B", "it isn't because B" and "that's not because B", also with a word such as "really" before the
   "not". After any other helping verb, the "not" goes with that verb, so "they don't because B"

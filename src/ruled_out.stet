@@ -7,7 +7,7 @@ import ./words
 
 // Drops each "not because B" or "it's not because B", as far as its punctuation or its "but".
 pub fn without_ruled_out(heard: [Text]) -> List<Text> {
-  var kept = List<Text>(), is_ruled_out = false, has_ruled_out = false
+  var kept = List<Text>(), is_ruled_out = false
   for at, word in heard {
     if words.is_mark(word) or word == "but" { is_ruled_out = false }
     if is_ruled_out { continue }
@@ -15,10 +15,7 @@ pub fn without_ruled_out(heard: [Text]) -> List<Text> {
       kept = without_lead_in(kept)
       if kept.last() == "because" { _ = kept.pop() }
       is_ruled_out = true
-      has_ruled_out = true
     } else {
-      // The "it is" of the "it's because" that follows would deny a claim that has a "not".
-      if has_ruled_out and word == "because" { kept = without_lead_in(kept) }
       kept.push(word)
     }
   }

@@ -90,10 +90,19 @@ test "a short answer is no reason when the line goes on" (claimed: Claim, short:
       == transcript([claimed.stated, meant])
   }
 
-  // With no comma, "it isn't because" only rules a cause out.
+  // With no comma, "it isn't because" only rules a cause out, and "it was because" gives one.
   rules_out = claimed is :poor | :life and (bare.ends_with(" not") or bare.ends_with("n't"))
+  leads_in = claimed is :rich and short.polarity is :affirmed
+  unpaused = if rules_out {
+    "not because hay is dull"
+  } else if leads_in {
+    "hay is dull"
+  } else {
+    meant
+  }
+
   expect transcript([claimed.stated, "{bare} because hay is dull"])
-    == transcript([claimed.stated, if rules_out { "not because hay is dull" } else { meant }])
+    == transcript([claimed.stated, unpaused])
 }
 
 test "a short answer is no reason after another one" (claimed: Claim, short: ShortAnswer) {
@@ -1111,6 +1120,7 @@ test "a because means the same whatever leads into it" (claimed: Claim) {
       expected = transcript(road + [verdict + sentence.replace("@", "")])
       for lead_in in if around_lead_in.has(sentence) { [""] + ways_to_lead_in[..] } else { [""] } {
         line = verdict + sentence.replace("@", "{lead_in} {qualifier}")
+        if verdict != "" and lead_in is "it might be" | "that could be" { continue }  // A maybe.
         expect (line, transcript(road + [line])) == (line, expected)
       }
     }
