@@ -91,3 +91,9 @@ test "the words that lead into a because are no denial, and no reason" {
   expect reason_in(each("It's mostly because", "only because") + " hay is dull") == "hay is dull"
   expect reason_in("cows are sad just because hay is dull") == "cows are sad"
 }
+
+test "a not before a because, in other words, takes nothing back" {
+  lead_in = each("It wasn't", "It's not really")
+  expect heard("{lead_in} because pie is cheap, it's because hay is dull") == heard("hay is dull")
+  expect heard("It's not just because hay is dull") == heard("hay is dull")
+}
