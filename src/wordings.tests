@@ -818,6 +818,14 @@ const ways_to_rule_out = [
   "its not because",
   "it's really not because",
   "it just isn't because",
+  "It wasn't because",
+  "that was not because",
+  "This isn't because",
+  "it's not really because",
+  "it wasn't actually because",
+  "not really because",
+  "it can't be because",
+  "it's never because",
 ]
 
 // The @ rules out a cause. Beside each line is what's left of it.
@@ -1123,6 +1131,31 @@ test "a because means the same whatever leads into it" (claimed: Claim) {
         if verdict != "" and lead_in is "it might be" | "that could be" { continue }  // A maybe.
         expect (line, transcript(road + [line])) == (line, expected)
       }
+    }
+  }
+}
+
+// The @ says that a cause isn't the only one.
+const around_not_just = [
+  ("@ hay is dull", "hay is dull"),
+  ("@ hay is dull, it's also because roads are long", "hay is dull and roads are long"),
+  ("@ hay is dull. It's because roads are long.", "hay is dull and roads are long"),
+  ("@ hay is dull but because roads are long", "hay is dull and roads are long"),
+  ("@ hay is dull because roads are long", "hay is dull because roads are long"),
+  (
+    "Pie is cheap, @ hay is dull but also because roads are long",
+    "pie is cheap because hay is dull and because roads are long",
+  ),
+  ("@", "no"),
+]
+
+test "a cause that isn't the only one is still a cause" (claimed: Claim) {
+  lead_in = each("not", "It's not", "it wasn't", "that isn't")
+  for (typed, meant) in around_not_just {
+    for limit in ["just", "only", "simply"] {
+      line = typed.replace("@", "{lead_in} {limit} because")
+      expect (line, transcript([claimed.stated, line]))
+        == (line, transcript([claimed.stated, meant]))
     }
   }
 }
