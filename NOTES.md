@@ -4,8 +4,6 @@
 - **Should "the town is just not rich" keep its word order too?** The ticket names only a word
   before the helping verb, so this is still told as "the town isn't just rich". She also still asks
   "why don't people just care?"
-- **Do "it wasn't because" and "it's not really because" rule out a cause?** The ticket doesn't list
-  them, so they still deny her claim, as "it's not just because" does.
 - **To a guess, does "no, it isn't because it's old" give a reason?** Here it rules one out, as it
   does after a why. It takes a comma before "because" to give it.
 - **Is "I don't think it's lucky" a no?** Here only a short answer makes it one. So it isn't a
@@ -66,10 +64,12 @@
 - Words that only lead into a "because" add nothing and deny nothing. They're "it", "that" or "this"
   with "is", "was", "must be" or the like, and a "just", "only" or "mostly" right before it. It takes
   a comma, as in "it was, because B", to make them a short answer.
-- She drops "not because B", as far as its punctuation or its "but". So she does "it's not because
-  B", "it isn't because B" and "that's not because B", also with a word such as "really" before the
-  "not". After any other helping verb, the "not" goes with that verb, so "they don't because B"
-  denies the claim that she asked about. So does "it's not, because B", with its comma.
+- She drops "not because B", as far as its punctuation or its "but", also with a lead-in such as "it
+  wasn't", or with "really" beside the "not". After any other helping verb, the "not" goes with that
+  verb, so "they don't because B" denies the claim that she asked about. So does "it's not, because
+  B", with its comma.
+- "Not just because B" and "not only because B" give B. The next "because" that's set apart gives a
+  second reason for the same claim.
 - In "A, so B", A explains B. But with "so that", or if B has "can", "will" or the like, B is the
   purpose of A, and explains it. Punctuation or "and" before such a plain "so" makes B a result
   again, and so does a "can't" or "couldn't" in B, unless A is missing or only repeats her question.

@@ -4,7 +4,6 @@ import unicode
 import ./chatter { shrug_in, without_padding }
 import ./fact { Fact }
 import ./hedges { without_hedges }
-import ./lead_ins { without_lead_ins }
 import ./memory { Shrug }
 import ./ruled_out { without_ruled_out }
 import ./short_answer
@@ -21,7 +20,7 @@ pub data Sifted {
 }
 
 pub fn sift(typed: [Text], question: Fact) -> Sifted {
-  heard = without_ruled_out(without_lead_ins(typed))
+  heard = without_ruled_out(typed)
   all = pieces(heard)
   roles = all.map(piece => piece.role(question))
   tail = (roles.find_last_where(role => role is :content) else -1) + 1

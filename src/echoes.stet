@@ -62,11 +62,10 @@ fn echo_size(joint: Str, heard: [Text], is_yes: Bool, guess: Guess) -> Int? {
   answer = try stances.answer_at(heard, :opening, guess)
   if answer.stance != stances.of_verdict(is_yes) { return none }
 
-  // "It isn't because it's old" rules out a cause.
+  // "It isn't because it's old" rules out a cause, but "not really" is a whole no.
   after = heard[answer.size..]
-  if after.first() == "because" and without_ruled_out(heard[..answer.size + 1]).is_empty() {
-    return none
-  }
+  rules_out = after.first() == "because" and without_ruled_out(heard[..answer.size + 1]).is_empty()
+  if rules_out and heard is not ["not", "really", ..] { return none }
 
   is_echo = if answer.is_stock {
     joint != "because" or doubts.closer_at(heard) is none  // "Because why not" closes the claim.

@@ -91,14 +91,14 @@ test "a short answer is no reason when the line goes on" (claimed: Claim, short:
   }
 
   // With no comma, "it isn't because" only rules a cause out, and "it was because" gives one.
-  rules_out = claimed is :poor | :life and (bare.ends_with(" not") or bare.ends_with("n't"))
-  leads_in = claimed is :rich and short.polarity is :affirmed
-  unpaused = if rules_out {
-    "not because hay is dull"
-  } else if leads_in {
+  leads_in = claimed is :poor | :life | :rich
+  is_not_just = bare.ends_with("n't just")
+  unpaused = if not leads_in {
+    meant
+  } else if short.polarity is :affirmed or is_not_just {
     "hay is dull"
   } else {
-    meant
+    "not because hay is dull"
   }
 
   expect transcript([claimed.stated, "{bare} because hay is dull"])
