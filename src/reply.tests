@@ -97,3 +97,8 @@ test "a not before a because, in other words, takes nothing back" {
   expect heard("{lead_in} because pie is cheap, it's because hay is dull") == heard("hay is dull")
   expect heard("It's not just because hay is dull") == heard("hay is dull")
 }
+
+test "a yes or a no is no reason" {
+  expect heard("No. Hay is dull.") == heard("hay is dull")
+  expect heard("yep") == :muddle(:no_reason)
+}
