@@ -1159,3 +1159,18 @@ test "a cause that isn't the only one is still a cause" (claimed: Claim) {
     }
   }
 }
+
+test "an answer to a why means the same after a yes or a no" (claimed: Claim) {
+  word = each("Yes", "yeah", "Yep", "yup", "No", "nope", "Nah")
+  for rest in ["hay is dull", "because hay is dull", claimed.denied, "money", "I don't know"] {
+    for mark in [". ", "! ", ", ", " - "] {
+      line = "{word}{mark}{rest}"
+      expect (line, transcript([claimed.stated, line]))
+        == (line, transcript([claimed.stated, rest]))
+    }
+  }
+
+  expect transcript([claimed.stated, word]).contains("That's not a because.")
+  expect transcript([claimed.stated, "Hay is dull. {word}."])
+    == transcript([claimed.stated, "hay is dull"])
+}
