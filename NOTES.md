@@ -84,6 +84,7 @@
 - If a short answer has the wrong pronoun or helping verb, only its "not" counts, so "they don't"
   denies "the town is poor". But "it just is" and the like stay "just because", unless they echo the
   very verb that was denied.
+- A yes or a no that opens a sentence, and is set apart from it, is no reason.
 - Beside a real reason, a short answer is dropped, unless it opens the line with a denial. Alone
   after a later "because", it's "just because".
 - When a claim is taken back, the answers that only explained it leave her questions and her

@@ -50,7 +50,7 @@ fn lead_in_at_end(heard: [Text]) -> LeadIn {
   if is_stump(said) {
     // "A and it's because B" explains A, where "A and because B" would be a second reason.
     before = heard[..start].strip_suffix(["and"]) else heard[..start]
-    return LeadIn { before: if doubts.is_filler(before) { [] } else { before }, said }
+    return LeadIn { before, said }
   }
 
   var end = (heard.find_last_where(word => not qualifiers.has(word)) else -1) + 1

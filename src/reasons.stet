@@ -267,12 +267,12 @@ fn sentences(heard: [Text]) -> List<List<Text>> {
   claim every sentence in result { not sentence.is_empty() }
 
   var found = List<List<Text>>(), joints = List<Text>()
-  for piece in heard.chunks_by(word => words.is_joint(word)) {
+  for piece in without_yes_or_no(heard).chunks_by(word => words.is_joint(word)) {
     if words.is_joint(piece[0]) {
       joints = piece
     } else if not found.is_empty()
         and short_answer.read(found[found.size - 1] + piece) is not none {
-      found[found.size - 1].append(piece)  // "No. It isn't." is one answer.
+      found[found.size - 1].append(piece)  // "It is, really" is one answer.
     } else if found.is_empty() or joints.has(words.stop) {
       found.push(piece)
     } else if new_sentence(found[found.size - 1], piece) is some(sentence) {
@@ -283,6 +283,18 @@ fn sentences(heard: [Text]) -> List<List<Text>> {
   }
 
   found
+}
+
+// Drops each yes or no that opens a sentence, and is set apart from the rest of it.
+fn without_yes_or_no(heard: [Text]) -> List<Text> {
+  var kept = List<Text>()
+  for at, word in heard {
+    is_opening = kept.last_where(before => before != words.pause) is none | some(".")
+    is_apart = heard.get(at + 1) is none | some("," | ".")
+    if not (is_opening and is_apart and short_answer.yes_or_no.has(word)) { kept.push(word) }
+  }
+
+  kept
 }
 
 // Returns the sentence that `piece` makes, unless it only goes on with the one before it. In

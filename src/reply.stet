@@ -63,7 +63,6 @@ pub fn hear(line: Str, question: Question) -> Reply {
 fn explanation_in(line: Str, heard: [Text], question: Fact) -> Reply {
   sifted = doubts.sift(heard, question)
   if is_question(line, sifted.core) { return :muddle(:asked_back) }
-  if plain(sifted.core) is "yes" | "no" | "yeah" | "nope" { return :muddle(:no_reason) }
   explanation = reasons.explain(question, sifted) else return :muddle(:no_reason)
 
   // To answer "why are cows sad?" with "they aren't sad" or "they aren't" is to take it back.
