@@ -60,3 +60,8 @@ test "a fact's topic is the noun of its subject" {
 test "a title's period doesn't make a new claim" {
   expect of("Mr Brown built it").key == of("Mr. Brown built it").key
 }
+
+test "a word stays before its not, and never doesn't come before its verb as ever" {
+  expect of("The town is still not rich").stated(:grandma) == "the town is still not rich"
+  expect of("The town never was rich").stated(:grandma) == "the town wasn't ever rich"
+}
