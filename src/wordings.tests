@@ -1174,3 +1174,28 @@ test "an answer to a why means the same after a yes or a no" (claimed: Claim) {
   expect transcript([claimed.stated, "Hay is dull. {word}."])
     == transcript([claimed.stated, "hay is dull"])
 }
+
+test "each word gets to Grandma on the side of its not that it was said on" {
+  said = each(Statement.all)
+  for adverb in ["just", "really", "still", "often", "also", "actually", "probably"] {
+    for form in [
+      "* HELPER not",
+      "HELPER * not",
+      "HELPER not *",
+      "HELPER * never",
+      "HELPER never *",
+      "* never HELPER",
+    ] {
+      var ride = Ride.new()
+      verb = form.replace("*", adverb).replace("HELPER", said.helper)
+      _ = game.play(edit ride, "{said.typed} {verb} {said.rest}")
+      [step] = grandma.steps_in(arrival.scene(ride)) else panic("one claim is one step")
+      (before, some(after)) =
+        step.replace("n't", " not").cut_text(" not ") else panic("it has a not")
+      is_early = form.cut('*').1?.contains(" n") == true
+      expect (verb, before.contains(adverb), after.contains(adverb))
+        == (verb, is_early, not is_early)
+      expect (verb, after.starts_with("ever")) == (verb, form.contains("never"))
+    }
+  }
+}
