@@ -1,9 +1,9 @@
 # Notes
 
 ## Open questions about the spec
-- **Should "the town is just not rich" keep its word order too?** The ticket names only a word
-  before the helping verb, so this is still told as "the town isn't just rich". She also still asks
-  "why don't people just care?"
+- **Should her question keep a word before its "don't"?** After "people just don't care" she asks
+  "why don't people just care?" The ticket named only her speech. She could ask "why do people just
+  not care?"
 - **To a guess, does "no, it isn't because it's old" give a reason?** Here it rules one out, as it
   does after a why. It takes a comma before "because" to give it.
 - **Is "I don't think it's lucky" a no?** Here only a short answer makes it one. So it isn't a
@@ -92,8 +92,8 @@
 - If you contradict an earlier claim, she says so, and keeps both.
 - She makes up to four guesses, at least eight miles apart, from mile 34 until mile 8. The cow and
   the truck come first. She tries each claim once, and prefers one that really covers the thing.
-- A word before a "don't" or a "never" stays there when she states the claim, as in "people just
-  don't care".
+- A word before a "not" or a "never" stays there when she states the claim, as in "people just don't
+  care" and "the town is still not rich".
 - When she moves "are", "aren't" or "were" and a plural noun onto one thing, the noun becomes
   singular, with "a" or "an" unless it has "the", "no" or an owner. Other plurals stay, as in
   "afraid of dogs".

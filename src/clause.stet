@@ -6,7 +6,7 @@ import ./words
 pub data Clause {
   subject: List<Text>,
   person: Person,
-  before_not: List<Text> = [],  // These come before a "don't", as in "people just don't care".
+  before_not: List<Text> = [],  // This is the "just" of "just don't care" or "is just not rich".
   adverbs: List<Text> = [],     // These are the others between the subject and the verb.
   verb: Verb,
   is_helper: Bool = false,  // Like "is" and "can", the verb needs no "do" to ask or deny.
@@ -179,19 +179,13 @@ fn Clause.take_out_denial(edit self) {
       @before_not = @adverbs[..at]
       @adverbs.remove_range(0, at)
     }
-  } else if @is_helper and @rest.find_where(word => not can_precede_not(word, @verb)) is some(at) {
-    @is_denied = @rest[at] is "not" | "never"
-    if @rest[at] == "not" {
-      _ = @rest.remove(at)
-    } else if @rest[at] == "never" {
-      @rest[at] = "ever"
-    }
+  } else if @is_helper
+      and @rest.find_where(word => word == "never" or not is_adverb(word)) is some(at)
+      and @rest[at] is "not" | "never" {
+    @is_denied = true
+    @before_not = @rest[..at]
+    @rest = (if @rest[at] == "never" { ["ever"] } else { [] }) + @rest[at + 1..]
   }
-}
-
-// After "do", a "not" that was left in would be taken for the verb.
-fn can_precede_not(word: Str, helper: Verb) -> Bool {
-  if helper.base == "do" { is_adverb(word) and word != "never" } else { words.adverbs.has(word) }
 }
 
 // In "cows do not fly", the verb is "fly".
@@ -199,8 +193,19 @@ fn Clause.take_out_do(edit self) {
   if not @is_helper or @verb.base != "do" { return }
   at = @rest.find_where(word => not is_adverb(word)) else return
   @verb = if @verb.past is none { Verb { base: @rest[at] } } else { verbs.in_past(@rest[at]) }
-  if @is_denied and not @adverbs.has("ever") { swap(edit @before_not, edit @adverbs) }
+  if @is_denied {
+    (before, after) = around_not(@adverbs)
+    @before_not = before + @before_not
+    @adverbs = after
+  }
+
   @adverbs.extend(@rest[..at])
   @rest.remove_range(0, at + 1)
   @is_helper = false
+}
+
+// Divides the adverbs before a helping verb at the "ever" that a "never" has left among them.
+pub fn around_not(adverbs: [Text]) -> (List<Text>, List<Text>) {
+  at = adverbs.find("ever") else adverbs.size
+  (adverbs[..at], adverbs[at..])
 }

@@ -1,6 +1,6 @@
 // A claim that the child can hold in her head, repeat and ask about.
 import unicode
-import ./clause { Clause, head, parse }
+import ./clause { Clause, around_not, head, parse }
 import ./verbs { Person }
 import ./words
 
@@ -57,7 +57,7 @@ fn key_of(clause: Clause) -> Text {
     subject_of(clause) + ["exist"]
   } else if clause.verb.base == "be" or verbs.modals.has(clause.verb.base) {
     // This is the order of her question, which doesn't show where the subject ends.
-    [clause.verb.base] + clause.subject + clause.before_not + clause.adverbs + clause.rest
+    [clause.verb.base] + clause.subject + clause.adverbs + clause.before_not + clause.rest
   } else {
     clause.subject + [clause.verb.base] + clause.before_not + clause.adverbs + clause.rest
   }
@@ -140,14 +140,24 @@ fn parts_of(clause: Clause, listener: Listener) -> Parts {
   }
 
   helper = (if clause.is_helper { clause.verb } else { clause.verb.stand_in() }).form(person)
-  adverbs = clause.adverbs.join(" ")
   rest = turned(clause.rest, listener, is_subject: false)
+
+  // The "not" of "is just not rich" can't be joined to its verb.
+  is_not_apart = clause.is_helper and not clause.before_not.is_empty()
+  (before, after) = if clause.is_helper {
+    (early, late) = around_not(clause.adverbs)
+    denial: List<Text> = if clause.is_denied and is_not_apart { ["not"] } else { [] }
+    (early, clause.before_not + denial + late)
+  } else {
+    (copy clause.before_not, clause.adverbs + [clause.verb.base])
+  }
+
   Parts {
     subject: turned(clause.subject, listener, is_subject: true),
     person,
-    before_helper: if clause.is_helper { adverbs } else { clause.before_not.join(" ") },
-    helper: if clause.is_denied { verbs.denied(helper) } else { helper },
-    after_helper: if clause.is_helper { rest } else { joined([adverbs, clause.verb.base, rest]) },
+    before_helper: before.join(" "),
+    helper: if clause.is_denied and not is_not_apart { verbs.denied(helper) } else { helper },
+    after_helper: joined([after.join(" "), rest]),
     rest,
   }
 }

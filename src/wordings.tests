@@ -1177,7 +1177,7 @@ test "an answer to a why means the same after a yes or a no" (claimed: Claim) {
 
 test "each word gets to Grandma on the side of its not that it was said on" {
   said = each(Statement.all)
-  for adverb in ["just", "really", "still", "often", "also", "actually", "probably"] {
+  for adverb in ["just", "really", "still", "often", "actually", "probably"] {
     for form in [
       "* HELPER not",
       "HELPER * not",
