@@ -109,3 +109,7 @@ test "then joins sentences, and can also end one" {
 test "a doubt is no reason, even if nothing sets it apart" {
   expect links("cows moo", "hay is dull so I don't know") == ["cows moo < hay is dull"]
 }
+
+test "an also before a verb starts no new sentence" {
+  expect links("cows moo", "cows can also eat grass") == ["cows moo < cows can also eat grass"]
+}
