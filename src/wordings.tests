@@ -1177,7 +1177,7 @@ test "an answer to a why means the same after a yes or a no" (claimed: Claim) {
 
 test "each word gets to Grandma on the side of its not that it was said on" {
   said = each(Statement.all)
-  for adverb in ["just", "really", "still", "often", "actually", "probably"] {
+  for adverb in ["just", "really", "still", "often", "also", "actually", "probably"] {
     for form in [
       "* HELPER not",
       "HELPER * not",
@@ -1197,5 +1197,14 @@ test "each word gets to Grandma on the side of its not that it was said on" {
         == (verb, is_early, not is_early)
       expect (verb, after.starts_with("ever")) == (verb, form.contains("never"))
     }
+  }
+}
+
+test "a claim with an also in it is still one claim" {
+  said = each(Statement.all)
+  for form in ["also HELPER", "HELPER also", "HELPER also often", "HELPER often also"] {
+    line = "{said.typed} {form.replace("HELPER", said.helper)} {said.rest}"
+    expect (line, transcript([line]).count("[mile 40]")) == (line, 1)
+    expect transcript([line]).contains(" also ") and transcript([line]).contains(said.told)
   }
 }
