@@ -275,7 +275,8 @@ fn sentences(heard: [Text]) -> List<List<Text>> {
       found[found.size - 1].append(piece)  // "It is, really" is one answer.
     } else if found.is_empty() or joints.has(words.stop) {
       found.push(piece)
-    } else if new_sentence(found[found.size - 1], piece) is some(sentence) {
+    } else if not is_mid_verb(joints, piece)
+        and new_sentence(found[found.size - 1], piece) is some(sentence) {
       found.push(sentence)
     } else {
       found[found.size - 1].append(joints.filter(word => not words.is_mark(word)) + piece)
@@ -283,6 +284,12 @@ fn sentences(heard: [Text]) -> List<List<Text>> {
   }
 
   found
+}
+
+// As in "cows can also eat grass".
+fn is_mid_verb(joints: [Text], piece: [Text]) -> Bool {
+  first = piece.first() else return false
+  joints == ["also"] and (verbs.known(first) is not none or clause.is_adverb(first))
 }
 
 // Drops each yes or no that opens a sentence, and is set apart from the rest of it.
