@@ -37,3 +37,7 @@ test "a short answer is no reason for a verdict" {
   expect answering("no, because it doesn't") == Verdict { is_yes: false, further: [link] }
   expect answering("no, it doesn't really") == Verdict { is_yes: false }
 }
+
+test "a yes that's then firmly denied is no verdict" {
+  expect answering(each("yes, it definitely doesn't want money", "no, it certainly does")) is none
+}
