@@ -1208,3 +1208,25 @@ test "a claim with an also in it is still one claim" {
     expect transcript([line]).contains(" also ") and transcript([line]).contains(said.told)
   }
 }
+
+// The @ is a word that only says how sure I am.
+test "a claim is the same claim however sure I am of it" {
+  sure = each("really", "actually", "probably", "definitely", "certainly")
+  for (line, meant) in [
+    ("it @ is lucky", true),
+    ("it's @ lucky", true),
+    ("it @ isn't lucky", false),
+    ("it's @ not lucky", false),
+    ("it @ is", true),
+    ("it's @ not", false),
+  ] {
+    said = line.replace("@", sure)
+    (same, other) = if meant { ("yes", "no") } else { ("no", "yes") }
+    Asked.truck.expect_same(said, same)
+    Asked.truck.expect_same("{same}, {said}", same)
+    expect (said, reported("{other}, {said}")) == (said, none)
+  }
+
+  expect transcript(["the town is poor", "it's {sure} not poor"])
+    == transcript(["the town is poor", "it isn't poor"])
+}
