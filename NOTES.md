@@ -34,8 +34,8 @@
 - An answer or an empty line takes two miles. Help, taking back and a line that she can't use take
   none. The end of the input is the same as `quit`, and input that can't be read exits with 2.
 - Nothing is random or saved: the same answers make the same ride.
-- Two wordings are the same claim if they differ only in case, small words such as "the" and
-  "really", or a few synonyms such as "huge" and "big". Number, tense and "not" all count. Where
+- Two wordings are the same claim if they differ only in case, small words such as "the",
+  "really" and "probably", or a few synonyms such as "huge" and "big". Number, tense and "not" all count. Where
   "is", "can" or the like stands doesn't, so "the town poor is" is "the town is poor".
 - Each phrase for "I don't know" means the same with "really" or "honestly" added, or with "why",
   "that" or "about that" at its end, after a why or a guess.

@@ -47,7 +47,7 @@ pub fn parse(heard: [Text]) -> Clause? {
 }
 
 pub fn is_adverb(word: Str) -> Bool {
-  words.adverbs.has(word) or word is "never" | "actually" | "probably" | "totally" | "finally"
+  words.adverbs.has(word) or words.certainties.has(word) or word is "never" | "totally" | "finally"
 }
 
 // Drops the adverbs at the end, but never the first word.

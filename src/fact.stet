@@ -73,7 +73,7 @@ const padding =
 fn gist(said: [Text]) -> Text {
   // A title is the same with or without its period.
   kept = said
-    .filter(word => not padding.has(word))
+    .filter(word => not padding.has(word) and not words.certainties.has(word))
     .map(word => plainest(unicode.lower(word).trim_suffix(".")))
 
   // There's only one lobster around here.

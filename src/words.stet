@@ -28,6 +28,9 @@ pub const prepositions =
 pub const adverbs =
   set("always usually often sometimes really just also only still mostly simply all ever even once")
 
+// These only say how sure the speaker is.
+pub const certainties = set("actually probably definitely certainly")
+
 pub const negatives = set("no not never none nobody nothing")
 
 pub const adjectives = set("""
