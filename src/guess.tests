@@ -42,3 +42,7 @@ test "only what the things are becomes singular" {
   expect asked(:truck, "cows are animals") == "is that truck an animal"
   expect asked(:cow, "cows have horns") == "does that cow have horns"
 }
+
+test "she doesn't ask a question that a no could answer either way" {
+  expect asked(:cow, "cows have no wings") is none
+}
