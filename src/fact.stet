@@ -40,6 +40,16 @@ pub fn Fact.contradicts(self, other: Fact) -> Bool {
   @key == "not: {other.key}" or other.key == "not: {@key}"
 }
 
+// The "not" that denies a clause isn't one of its words.
+pub fn Fact.has_negative_word(self) -> Bool {
+  said = match @form {
+    :phrase(heard) => copy heard
+    :clause(clause) => clause.subject + clause.before_not + clause.adverbs + clause.rest
+  }
+
+  said.any(word => words.negatives.has(word))
+}
+
 // The subject of "there is a lobster" is the lobster.
 pub fn subject_of(clause: Clause) -> [Text] {
   if is_existence(clause) { clause.rest } else { clause.subject }

@@ -24,6 +24,9 @@ pub type Guess {
     and not said.is_denied
     and @if_no.form == :clause(Clause { ..said, is_denied: true })
 
+  // Nor does she ask with a "no", a "nothing" or the like.
+  claim not @if_yes.has_negative_word()
+
 // Returns what the driver has claimed by saying yes or no.
 pub fn Guess.verdict(self, is_yes: Bool) -> Fact {
   if is_yes { @if_yes } else { @if_no }

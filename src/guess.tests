@@ -46,3 +46,23 @@ test "only what the things are becomes singular" {
 test "she doesn't ask a question that a no could answer either way" {
   expect asked(:cow, "cows have no wings") is none
 }
+
+test "whatever denies a claim, her guess from it has no denial" {
+  claimed = each(
+    "cows are no good",
+    "cows eat nothing",
+    "cows like nobody",
+    "cows go nowhere",
+    "cows have none",
+    "cows are neither red nor blue",
+    "cows seem not to care",
+    "cows do not like nobody",
+    "none of us like big things",
+    "people with no cars like big things",
+  )
+  denials = ["no", "not", "nothing", "nobody", "nowhere", "none", "neither"]
+  for sight in Sight.all {
+    question = asked(sight, claimed) else continue
+    expect not question.words().any(word => denials.has(word))
+  }
+}
