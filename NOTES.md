@@ -91,7 +91,8 @@
   speech. They return if the claim is made again, so she doesn't ask twice.
 - If you contradict an earlier claim, she says so, and keeps both.
 - She makes up to four guesses, at least eight miles apart, from mile 34 until mile 8. The cow and
-  the truck come first. She tries each claim once, and prefers one that really covers the thing.
+  the truck come first. She tries each claim once, and prefers one that really covers the thing. She
+  makes no guess that would have a "no", "nothing" or the like in it, except after "that" or "who".
 - A word before a "not" or a "never" stays there when she states the claim, as in "people just don't
   care" and "the town is still not rich".
 - When she moves "are", "aren't" or "were" and a plural noun onto one thing, the noun becomes

@@ -122,6 +122,15 @@ fn agrees(before: [Text], word: Str, verb: Verb) -> Bool {
   word == verb.form(number_of(without_adverbs(before)))
 }
 
+// Returns the "things" of "things that eat grass".
+pub fn before_relative(phrase: [Text]) -> [Text] {
+  for at in 1..phrase.size {
+    if relatives.has(phrase[at]) { return phrase[..at] }
+  }
+
+  phrase
+}
+
 // Returns the noun that a phrase is about, such as "cows" in "big cows with spots".
 pub fn head(phrase: [Text]) -> Str {
   require not phrase.is_empty()

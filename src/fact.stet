@@ -1,6 +1,6 @@
 // A claim that the child can hold in her head, repeat and ask about.
 import unicode
-import ./clause { Clause, around_not, head, parse }
+import ./clause { Clause, around_not, before_relative, head, parse }
 import ./verbs { Person }
 import ./words
 
@@ -40,11 +40,11 @@ pub fn Fact.contradicts(self, other: Fact) -> Bool {
   @key == "not: {other.key}" or other.key == "not: {@key}"
 }
 
-// The "not" that denies a clause isn't one of its words.
+// Neither the "not" that denies a clause counts, nor that of "things that do not move".
 pub fn Fact.has_negative_word(self) -> Bool {
   said = match @form {
-    :phrase(heard) => copy heard
-    :clause(clause) => clause.subject + clause.before_not + clause.adverbs + clause.rest
+    :phrase(heard) => copy before_relative(heard)
+    :clause(clause) => before_relative(clause.subject) + before_relative(clause.rest)
   }
 
   said.any(word => words.negatives.has(word))

@@ -58,6 +58,7 @@ fn all_guesses(memory: Memory, sights: [Sight], tried: [Text]) -> List<Guess> {
     for sight in sights {
       (leap, applied) = leap_to(sight, said, memory.reasons_for(basis))
       if_yes = fact.of_clause(Clause { ..applied, is_denied: false })
+      if if_yes.has_negative_word() { continue }
       if_no = fact.of_clause(Clause { ..applied, is_denied: true })
       guesses.push(Guess { sight, basis, leap, if_yes, if_no })
     }

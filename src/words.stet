@@ -31,7 +31,7 @@ pub const adverbs =
 // These only say how sure the speaker is.
 pub const certainties = set("actually probably definitely certainly")
 
-pub const negatives = set("no not never none nobody nothing")
+pub const negatives = set("no not never none nobody nothing nowhere neither")
 
 pub const adjectives = set("""
   big giant huge large enormous little small tiny tall short long old new young red blue green
