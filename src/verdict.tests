@@ -41,3 +41,9 @@ test "a short answer is no reason for a verdict" {
 test "a yes that's then firmly denied is no verdict" {
   expect answering(each("yes, it definitely doesn't want money", "no, it certainly does")) is none
 }
+
+test "I don't think, before the whole claim, is a no" {
+  expect answering(each("yes, I don't think it wants money", "yes, I really don't think so"))
+    is none
+  expect answering("no, I really don't think so") == Verdict { is_yes: false }
+}
