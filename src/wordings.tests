@@ -1230,3 +1230,23 @@ test "a claim is the same claim however sure I am of it" {
   expect transcript(["the town is poor", "it's {sure} not poor"])
     == transcript(["the town is poor", "it isn't poor"])
 }
+
+test "not to think a yes is a no" {
+  asked = each(Asked.all)
+  for doubt in [
+    "I don't think",
+    "I really don't think",
+    "I don't really think",
+    "I honestly don't think",
+  ] {
+    for thought in ["so"] + asked.yes.split('/').filter(each => each is not "okay" | "I guess") {
+      said = "{doubt} {thought}"
+      asked.expect_same(said, "no")
+      asked.expect_same("no, {said}", "no")
+      asked.expect_same("{said}, because it is old", "no, because it is old")
+      asked.expect_same("yes, {said}", "yes, no")
+    }
+  }
+
+  expect reported(each("I don't think it's lucky and fast", "I don't think it's new")) is none
+}
