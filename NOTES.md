@@ -6,8 +6,6 @@
   not care?"
 - **To a guess, does "no, it isn't because it's old" give a reason?** Here it rules one out, as it
   does after a why. It takes a comma before "because" to give it.
-- **Is "I don't think it's lucky" a no?** Here only a short answer makes it one. So it isn't a
-  verdict alone, and after a "no" it's still a reason. So is "I really don't think so".
 - **In "A so Q, so C", where Q is her question, what does C do?** The line doesn't end with Q, so C
   is still heard as an answer to her that Q explains, which is a circle.
 
@@ -120,7 +118,8 @@
   maybe". To "yes, it might be", or to a maybe after other talk, she asks again. A "maybe" that only
   leads into a reason leaves the verdict, as in "no, maybe it's too small". By rule 8, she still
   asks again after "no, it's too small, maybe".
-- "I don't think" before a short answer with no "not" is a stock no.
+- "I don't think" is a stock no before "so", the whole claim, or a short answer with no "not". It may
+  have "really" or "honestly" in it.
 - After a verdict, anything that alone would be the same verdict adds nothing, and neither do
   "that's right" and "you're right". After "because", a short answer is still "just because", and
   the whole claim is still a circle.

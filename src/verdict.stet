@@ -85,7 +85,7 @@ const yeses = phrases("""
 pub fn stock_answer(heard: [Text], guess: Guess) -> (Bool, Int)? {
   claim if result is some((_, size)) { 0 < size <= heard.size }
 
-  if disbelief_size(heard) is some(size) { return (false, size) }
+  if disbelief_size(heard, guess) is some(size) { return (false, size) }
   for (answers, is_yes) in [(noes, false), (yeses, true)] {
     for answer in answers {
       if heard.first_items(answer.size) == answer and is_whole(heard, answer.size, is_yes, guess) {
@@ -98,13 +98,24 @@ pub fn stock_answer(heard: [Text], guess: Guess) -> (Bool, Int)? {
 }
 
 // "I don't think it is" counts as a stock no. "I don't think it isn't" is no clear answer.
-fn disbelief_size(heard: [Text]) -> Int? {
+fn disbelief_size(heard: [Text], guess: Guess) -> Int? {
   claim if result is some(size) { 0 < size <= heard.size }
 
   piece = stances.first_piece(heard)
-  said = try stances.without_tail(piece).strip_prefix(["i", "do", "not", "think"])
-  short = short_answer.read(said) else try short_answer.read(try said.strip_prefix(["that"]))
-  if short.is_denied { none } else { piece.size }
+  if piece.is_empty() { return none }
+  bare = chatter.without_candor(stances.without_tail(piece))
+  said = try bare.strip_prefix(["i", "do", "not", "think"])
+  for thought in [said, said.strip_prefix(["that"]) else said] {
+    if short_answer.read(thought) is some(short) {
+      return if short.is_denied { none } else { piece.size }
+    }
+
+    // "I don't think it's lucky and fast" may only doubt that it's fast.
+    is_all = heard.get(piece.size) is not some("and" | "or")
+    if is_all and (thought == ["so"] or said_back(thought, guess) == true) { return piece.size }
+  }
+
+  none
 }
 
 const agreements = phrases("that is right / you are right")
