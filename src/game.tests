@@ -121,3 +121,8 @@ test "a line full of pronouns doesn't multiply the claim before it" {
   line = "people like{" it".repeat(48)}"
   expect after([line, line, line]).size < 100_000
 }
+
+test "not just is no denial" {
+  expect not after(["the town is poor", "It's not just poor, it's broke"]).contains("un-knowing")
+  expect not at_the_truck(["it's not just lucky"]).contains("isn't that truck lucky")
+}
