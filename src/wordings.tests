@@ -1250,3 +1250,24 @@ test "not to think a yes is a no" {
 
   expect reported(each("I don't think it's lucky and fast", "I don't think it's new")) is none
 }
+
+test "a claim that's not just so is neither taken back nor contradicted" {
+  said = each(Statement.all)
+  claimed = "{said.typed} {said.helper} {said.rest}"
+  for limit in ["just", "simply", "only"] {
+    more = "{said.typed} {said.helper} not {limit} {said.rest}"
+    for lines in [[claimed, more], [claimed, "hay is dull because {more}"], [more, claimed]] {
+      told = transcript(lines)
+      expect (lines, told.contains("un-knowing") or told.contains("BOTH")) == (lines, false)
+    }
+
+    // These do deny it.
+    limited = "{said.typed} {said.helper} {limit} {said.rest}"
+    expect transcript([limited, more]).contains("un-knowing")
+    expect reported("it's not {limit} lucky") is none
+    expect reported("yes, it's not {limit} lucky, it's magic") == true
+  }
+
+  expect transcript([claimed, "{said.typed} {said.helper} just not {said.rest}"])
+    .contains("un-knowing")
+}
