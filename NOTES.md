@@ -75,6 +75,7 @@
   give only A, whatever shape A has. Q may be a short answer, or have a pronoun for something in her
   question. Whatever follows Q answers her question too. "A and Q" and "Q, so Q" are still circles.
 - To answer a why by denying its claim takes that claim back. Her own questions can't be taken back.
+- "It isn't just poor" doesn't deny or contradict "it's poor", and is no verdict on it.
 - A short answer is a pronoun and a helping verb, with or without "not", perhaps with a yes or a no
   before it, or "really", "just" or "actually" in it. If it goes against the claim that she asked
   about, it denies that claim in full. If it agrees, it's "just because". A claim such as "there is

@@ -36,8 +36,17 @@ pub fn of(sentence: Str) -> Fact {
 
 pub spec fn has_not(fact: Fact) -> Bool { fact.form is :clause(said) and said.is_denied }
 
-pub fn Fact.contradicts(self, other: Fact) -> Bool {
-  @key == "not: {other.key}" or other.key == "not: {@key}"
+pub fn Fact.contradicts(self, other: Fact) -> Bool { @denies(other) or other.denies(self) }
+
+// "It isn't just poor" denies "it's just poor", but not "it's poor".
+fn Fact.denies(self, other: Fact) -> Bool {
+  @key == "not: {other.key}" and (other.is_limited() or not @is_limited())
+}
+
+// Says whether it has a "just" where a "not" would come before it.
+fn Fact.is_limited(self) -> Bool {
+  :clause(said) = @form else return false
+  (if said.is_helper { said.rest } else { said.adverbs }).first() is some("just" | "simply")
 }
 
 // Neither the "not" that denies a clause counts, nor that of "things that do not move".

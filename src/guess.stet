@@ -32,6 +32,17 @@ pub fn Guess.verdict(self, is_yes: Bool) -> Fact {
   if is_yes { @if_yes } else { @if_no }
 }
 
+// Returns the verdict that the driver gives by making this claim, if it's one.
+pub fn Guess.verdict_in(self, claimed: Fact) -> Bool? {
+  if claimed.key == @if_yes.key {
+    true
+  } else if claimed.contradicts(@if_yes) {
+    false
+  } else {
+    none
+  }
+}
+
 pub fn Guess.expects_yes(self) -> Bool { not (@basis.form is :clause(said) and said.is_denied) }
 
 // Returns her soundest guess about any of the sights, from a claim that she hasn't tried before.

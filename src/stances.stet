@@ -142,9 +142,9 @@ fn listed_claim(heard: [Text], guess: Guess) -> Answer? {
   after_sentence = from_first(heard, word => word is "." | "because")
   for after in [after_piece, after_sentence] {
     size = heard.size - after.size
-    key = key_of(heard[..size], guess.if_yes) else continue
-    if key == guess.if_yes.key or key == guess.if_no.key {
-      return Answer { stance: of_verdict(key == guess.if_yes.key), size }
+    claimed = claim_in(heard[..size], guess.if_yes) else continue
+    if guess.verdict_in(claimed) is some(is_yes) {
+      return Answer { stance: of_verdict(is_yes), size }
     }
   }
 
@@ -155,16 +155,16 @@ fn listed_claim(heard: [Text], guess: Guess) -> Answer? {
 fn starts_with_rule(heard: [Text], guess: Guess) -> Bool {
   for end in 1..=heard.size {
     is_end = end == heard.size or words.is_joint(heard[end]) or heard[end] is "because" | "so"
-    if is_end and key_of(heard[..end], guess.basis) == guess.basis.key { return true }
+    if is_end and claim_in(heard[..end], guess.basis)?.key == guess.basis.key { return true }
   }
 
   false
 }
 
 // Reads the words as one claim, whose pronouns point into `context`.
-fn key_of(heard: [Text], context: Fact) -> Text? {
+fn claim_in(heard: [Text], context: Fact) -> Fact? {
   said = try parse(without_tail(heard).filter(word => word != words.pause))
-  fact.of_clause(pronouns.resolved(said, context)).key
+  fact.of_clause(pronouns.resolved(said, context))
 }
 
 // Says whether a short answer has her helping verb, and isn't about the two of us.

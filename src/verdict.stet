@@ -202,9 +202,7 @@ fn stump(heard: [Text]) -> Clause? {
 
 // She also takes the whole claim for an answer, as in "that cow is not famous".
 pub fn said_back(heard: [Text], guess: Guess) -> Bool? {
-  claimed = try reasons.last_claim(guess.if_yes, heard)
-  is_yes = claimed.key == guess.if_yes.key
-  if is_yes or claimed.key == guess.if_no.key { is_yes } else { none }
+  guess.verdict_in(try reasons.last_claim(guess.if_yes, heard))
 }
 
 // In "no, it is too small", the rest is a reason. In "no, silly" and "yes, it is", it's not.
