@@ -113,3 +113,8 @@ test "a doubt is no reason, even if nothing sets it apart" {
 test "an also before a verb starts no new sentence" {
   expect links("cows moo", "cows can also eat grass") == ["cows moo < cows can also eat grass"]
 }
+
+test "a result of her question doesn't answer it" {
+  expect links("cows moo", "hay is dull so cows moo, so people leave")
+    == ["cows moo < hay is dull", "people leave < cows moo"]
+}
