@@ -1271,3 +1271,45 @@ test "a claim that's not just so is neither taken back nor contradicted" {
   expect transcript([claimed, "{said.typed} {said.helper} just not {said.rest}"])
     .contains("un-knowing")
 }
+
+// Returns each because that she holds after these lines.
+fn becauses(lines: [Text]) -> List<Text> {
+  var ride = Ride.new()
+  for line in lines { _ = game.play(edit ride, line) }
+  ride.memory.told.filter_map(told => {
+    "{told.about.stated(:driver)} < {(try told.reason()).stated(:driver)}"
+  })
+}
+
+test "what her question leads to is remembered, and is no part of the answer" (claimed: Claim) {
+  asked = becauses([claimed.stated])[0].cut_text(" < ").1 else panic("it's her first reason")
+  for reason in ["hay is dull", "hay is dull because roads are long", "of money"] {
+    answered = becauses([claimed.stated, reason])
+    for shape in ["@ so #", "@, so #", "Because @, #"] {
+      for (sequel, more) in [
+        (", so sheep leave", ["sheep leave < {asked}"][..]),
+        (" and so sheep leave", ["sheep leave < {asked}"][..]),
+        (". So sheep will leave", ["sheep will leave < {asked}"][..]),
+        (
+          " so sheep leave so wool is rare",
+          ["wool is rare < sheep leave", "sheep leave < {asked}"][..],
+        ),
+        (
+          ", so sheep leave because fields are wet",
+          ["sheep leave < {asked}", "sheep leave < fields are wet"][..],
+        ),
+        (
+          ", so sheep leave. Fields are wet.",
+          ["sheep leave < {asked}", "{asked} < fields are wet"][..],
+        ),
+      ] {
+        line = shape.replace("@", reason).replace("#", claimed.stated) + sequel
+        expect (line, becauses([claimed.stated, line])) == (line, answered + more)
+      }
+    }
+  }
+
+  // If it leads back to its own reason, that's a real circle.
+  expect transcript([claimed.stated, "hay is dull so {claimed.stated}, so hay is dull"])
+    .contains("CIRCLE")
+}
