@@ -6,8 +6,6 @@
   not care?"
 - **To a guess, does "no, it isn't because it's old" give a reason?** Here it rules one out, as it
   does after a why. It takes a comma before "because" to give it.
-- **In "A so Q, so C", where Q is her question, what does C do?** The line doesn't end with Q, so C
-  is still heard as an answer to her that Q explains, which is a circle.
 
 ## Rules that must always hold
 1. She calls my explanation a circle only when she can recite the loop, from things that I said.
@@ -73,7 +71,9 @@
   again, and so does a "can't" or "couldn't" in B, unless A is missing or only repeats her question.
 - If Q is the claim that she asked about, "A so Q", "A so that Q", "Because A, Q" and "Since A, Q"
   give only A, whatever shape A has. Q may be a short answer, or have a pronoun for something in her
-  question. Whatever follows Q answers her question too. "A and Q" and "Q, so Q" are still circles.
+  question. Whatever follows Q answers her question too, but in "A so Q, so C", Q explains C. She
+  remembers that, and tells Grandma if C is ever given as a reason. "A and Q" and "Q, so Q" are still
+  circles.
 - To answer a why by denying its claim takes that claim back. Her own questions can't be taken back.
 - "It isn't just poor" doesn't deny or contradict "it's poor", and is no verdict on it.
 - A short answer is a pronoun and a helping verb, with or without "not", perhaps with a yes or a no

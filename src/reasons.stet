@@ -44,10 +44,13 @@ fn Sentence.repeats(self, question: Fact) -> Bool {
   }
 }
 
+fn Sentence.is_news(self, question: Fact) -> Bool { @is_reason() and not @repeats(question) }
+
 // How some sentences tie in with the rest of the line. In "A, so B because C and because D", A
 // explains B, which was typed after it. So does C, and D explains whatever C does. A
-// conclusion only says her question again, so what follows it is about that.
-type Tie = before_so | because | and_because | conclusion
+// conclusion only says her question again, so what follows it is about that. An outcome is what her
+// question leads to, and explains nothing.
+type Tie = before_so | because | and_because | conclusion | outcome
 
 // Sentences that explain the same claim.
 data Layer { sentences: List<Sentence>, tie: Tie } where not sentences.is_empty()
@@ -75,6 +78,12 @@ pub fn explain(question: Fact, sifted: Sifted) -> Explanation? {
       :conclusion => {
         last_typed = question
         last_explained = question
+        continue
+      }
+      :outcome => {
+        about = layer.sentences[layer.sentences.size - 1].claimed
+        last_typed = about
+        last_explained = about
         continue
       }
     }
@@ -114,8 +123,9 @@ fn concluded_layers(question: Fact, sifted: Sifted) -> List<Layer> {
     conclusion = Layer { sentences: [found.sentence], tie: :conclusion }
     layers.append(layers_of(question, found.earlier))
     if not layers.is_empty() { layers.push(conclusion) }
-    layers.append(found.given + [conclusion])
+    layers.append(found.given + [conclusion] + found.outcome)
     rest = rest[found.end..]
+    if not found.outcome.is_empty() and not rest.is_empty() { layers.push(conclusion) }
     is_fronted = false
   }
 
@@ -125,8 +135,14 @@ fn concluded_layers(question: Fact, sifted: Sifted) -> List<Layer> {
 // The words that lead to a conclusion, and any that come before their opening "because".
 data Lead { earlier: [Text] = [], reason: [Text] }
 
-// `given` is the reason that leads to it.
-data Conclusion { earlier: [Text], given: List<Layer>, sentence: Sentence, end: Int }
+// `given` is the reason that leads to it, and `outcome` is anything that it leads to in turn.
+data Conclusion {
+  earlier: [Text],
+  given: List<Layer>,
+  sentence: Sentence,
+  outcome: List<Layer>,
+  end: Int,
+}
 
 // Finds the first place where a reason ends with her question.
 fn conclusion_in(heard: [Text], question: Fact, is_fronted: Bool, is_closed: Bool) -> Conclusion? {
@@ -142,17 +158,51 @@ fn conclusion_in(heard: [Text], question: Fact, is_fronted: Bool, is_closed: Boo
     if only_repeats and not is_closed { continue }
 
     var end = start + 1
-    while end < heard.size and not is_sentence_over(heard[end..]) { end += 1 }
+    while end < heard.size
+        and not is_sentence_over(heard[end..])
+        and not starts_outcome(heard, end, question) {
+      end += 1
+    }
+
     [ending] = sentences(heard[start..end]) else continue
 
     // Its "they" may stand for something in her question, or in the reason.
     last_typed = given.last_where(layer => layer.tie is not :before_so)?.sentences.last()?.claimed
     readings = [Sentence(ending, question), Sentence(ending, last_typed else question)]
     sentence = readings.first_where(said => said.repeats(question)) else continue
-    return Conclusion { earlier: lead.earlier, given, sentence, end }
+    var outcome = List<Layer>()
+    if end < heard.size and starts_outcome(heard, end, question) {
+      if not given.any(layer => layer.sentences.any(said => said.is_news(question))) { continue }
+      size = heard[end..].find(words.stop) else heard.size - end
+      outcome = outcome_of(question, heard[end..end + size]) else continue
+      end += size
+    }
+
+    return Conclusion { earlier: lead.earlier, given, sentence, outcome, end }
   }
 
   none
+}
+
+fn starts_outcome(heard: [Text], at: Int, question: Fact) -> Bool {
+  require 0 <= at < heard.size
+
+  starts_result(heard, at) and not starts_purpose(heard, at, question)
+}
+
+// Reads the "so C" of "A so Q, so C" as "C because Q". Returns none if C is no new claim.
+fn outcome_of(question: Fact, heard: [Text]) -> List<Layer>? {
+  var layers = layers_of(question, heard)
+  if layers.is_empty() { return none }
+  results = 1 + (layers[1..].find_where(layer => layer.tie is not :before_so) else layers.size - 1)
+  if not layers[..results].all(layer => layer.sentences.all(said => said.is_news(question))) {
+    return none
+  }
+
+  layers[0].tie = :outcome
+  cause = Sentence { claimed: question, short: none, shrug: none }
+  layers.insert(results, Layer { sentences: [cause], tie: :before_so })
+  layers
 }
 
 // Returns none unless `start` comes after a "so", or after the comma of an opening "because".
