@@ -118,3 +118,10 @@ test "a result of her question doesn't answer it" {
   expect links("cows moo", "hay is dull so cows moo, so people leave")
     == ["cows moo < hay is dull", "people leave < cows moo"]
 }
+
+test "an if keeps all of its condition" {
+  expect links("cows moo", "if something is very big, people like it")
+    == ["cows moo < people like very big things"]
+  expect links("cows moo", "if something is big, people stop")
+    == ["cows moo < \"if something is big people stop\""]
+}
