@@ -1313,3 +1313,34 @@ test "what her question leads to is remembered, and is no part of the answer" (c
   expect transcript([claimed.stated, "hay is dull so {claimed.stated}, so hay is dull"])
     .contains("CIRCLE")
 }
+
+test "an if becomes just the rule that I gave, or else is quoted whole" {
+  opening = each("if something is", "when things are")
+  for (quality, is_plain) in [
+    ("big", true),
+    ("spiky", true),
+    ("very big", true),
+    ("really too loud", true),
+    ("not big", false),
+    ("a cow", false),
+    ("in water", false),
+    ("bright red", false),
+    ("big enough", false),
+    ("big, red and loud", false),
+    ("made of metal", false),
+  ] {
+    for (result, rule) in [
+      ("people like it", "people like @ things"),
+      ("it is lucky", "@ things are lucky"),
+      ("old people climb on it", "old people climb on @ things"),
+      ("people stop", ""),
+    ] {
+      for joint in [", ", ", then ", " then "] {
+        line = "{opening} {quality}{joint}{result}"
+        quoted = "\"{line.replace(",", "")}\""
+        told = if is_plain and rule != "" { rule.replace("@", quality) } else { quoted }
+        expect (line, becauses([line])) == (line, ["there is a giant lobster < {told}"])
+      }
+    }
+  }
+}
