@@ -74,6 +74,9 @@
   question. Whatever follows Q answers her question too, but in "A so Q, so C", Q explains C. She
   remembers that, and tells Grandma if C is ever given as a reason. "A and Q" and "Q, so Q" are still
   circles.
+- "If something is big, people like it" is the rule "people like big things". That takes one word
+  for the condition, perhaps after "very", "really" or "too", and an "it" or the like in the result.
+  She quotes any other "if" or "when" whole.
 - To answer a why by denying its claim takes that claim back. Her own questions can't be taken back.
 - "It isn't just poor" doesn't deny or contradict "it's poor", and is no verdict on it.
 - A short answer is a pronoun and a helping verb, with or without "not", perhaps with a yes or a no

@@ -1,6 +1,7 @@
 // Takes an answer apart into reasons, and reasons for those reasons.
 import ./chatter { without_closings }
 import ./clause { parse }
+import ./conditions
 import ./doubts { Sifted }
 import ./fact { Fact }
 import ./memory { Answer, Link, Shrug, has_no_verdict }
@@ -329,7 +330,10 @@ fn sentences(heard: [Text]) -> List<List<Text>> {
         and new_sentence(found[found.size - 1], piece) is some(sentence) {
       found.push(sentence)
     } else {
-      found[found.size - 1].append(joints.filter(word => not words.is_mark(word)) + piece)
+      // An "if" needs its commas, to show where its condition ends.
+      edit last = found[found.size - 1]
+      is_if = last.first() is some("if" | "when")
+      last.append(joints.filter(word => is_if or not words.is_mark(word)) + piece)
     }
   }
 
@@ -379,8 +383,7 @@ fn to_fact(sentence: [Text], context: Fact) -> Fact {
     ["then", _, ..] => to_fact(sentence[1..], context)
     ["to", _, ..] => wish(sentence, context)
     ["of", _, ..] => fact.of_words(sentence[1..])
-    ["if" | "when", "something" | "anything" | "things", "is" | "are", quality, ..] =>
-      rule_for(quality, sentence[4..]) else fact.of_words(sentence)
+    ["if" | "when", ..] => conditions.fact_for(sentence)
     ["its", ..] if parse(sentence) is none => in_context(["it", "is"] + sentence[1..], context)
     else => in_context(sentence, context)
   }
@@ -391,12 +394,6 @@ fn in_context(sentence: [Text], context: Fact) -> Fact {
 
   said = parse(sentence) else return fact.of_words(sentence)
   fact.of_clause(pronouns.resolved(said, context))
-}
-
-// "If something is big, then people like it" is the rule "people like big things".
-fn rule_for(quality: Str, result: [Text]) -> Fact? {
-  said = try parse(if result.first() == "then" { result[1..] } else { result })
-  fact.of_clause(pronouns.standing_for(said, [quality, "things"]))
 }
 
 // Turns a purpose, such as "to get milk", into a wish of whoever acted.
