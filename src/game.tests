@@ -126,3 +126,10 @@ test "not just is no denial" {
   expect not after(["the town is poor", "It's not just poor, it's broke"]).contains("un-knowing")
   expect not at_the_truck(["it's not just lucky"]).contains("isn't that truck lucky")
 }
+
+test "she takes back no less than I named, and nothing that I didn't" {
+  road = ["the town is poor", "the fish left and roads are long"]
+  expect after(road[..] + ["take back: the town is poor"]).contains("part where the town is poor")
+  expect not after(road[..] + ["take back the fish left and roads are long"]).contains("un-knowing")
+  expect not after(["Grandma is sad", "because I lied"]).contains("un-knowing")
+}
