@@ -1344,3 +1344,31 @@ test "an if becomes just the rule that I gave, or else is quoted whole" {
     }
   }
 }
+
+const three_claims: List<Text> = ["the town is poor and hay is dull and roads are long"]
+
+test "she forgets every claim that I name, or else says that she has forgotten none" {
+  lead = each("take back", "Take back:", "I take back,", "Sorry, I take back -", "take back that")
+  known = becauses(three_claims)
+  for named in [
+    ["the town is poor"][..],
+    ["hay is dull"][..],
+    ["hay is dull", "roads are long"][..],
+  ] {
+    for joint in [" and ", ", ", ". "] {
+      line = "{lead} {named.join(joint)}"
+      is_refused = transcript(three_claims + [line]).contains("One at a time.")
+      expect (line, is_refused) == (line, named.size > 1)
+      left = known.filter(link => is_refused or not named.any(each => link.ends_with(each)))
+      expect (line, becauses(three_claims + [line])) == (line, left)
+    }
+  }
+}
+
+test "a reason that's given with because takes nothing back" {
+  lead = each("because", "Well, because", "It's because", "since", "it was only because")
+  for reason in ["I lied", "I was wrong", "I lied, and Grandma found out"] {
+    line = "{lead} {reason}"
+    expect (line, becauses(["Grandma is sad", line]).size >= 2) == (line, true)
+  }
+}
