@@ -240,9 +240,11 @@ pub fn is_sentence_over(after: [Text]) -> Bool {
   start > 0 and (after[..start].has(words.stop) or is_sentence(piece))
 }
 
-// Returns the deepest reason in the words, which is the B of "A because B".
-pub fn last_claim(question: Fact, heard: [Text]) -> Fact? {
-  layers_of(question, heard).last()?.sentences.last()?.claimed
+// Returns the deepest reasons in the words, which are the B and C of "A because B and C".
+pub fn last_claims(question: Fact, heard: [Text]) -> List<Fact> {
+  layers = layers_of(question, heard)
+  last = layers.last() else return []
+  last.sentences.map(said => said.claimed)
 }
 
 // Returns the layers of a line, with each effect before its cause.

@@ -13,7 +13,7 @@ import ./words
 const max_words = 50
 
 // Why she can't use a line.
-pub type Muddle = too_long | asked_back | no_reason | no_verdict | there_yet | hush
+pub type Muddle = too_long | asked_back | no_reason | no_verdict | there_yet | hush | several_claims
 
 pub type Reply =
   | silence
@@ -50,7 +50,10 @@ pub fn hear(line: Str, question: Question) -> Reply {
     :whether(guess) => guess.basis
   }
 
-  if retraction_in(core, topic) is some(retraction) { return retraction }
+  if not is_confession(heard, core) and retraction_in(core, topic) is some(retraction) {
+    return retraction
+  }
+
   match question {
     :why(asked) => explanation_in(line, heard, asked)
     :whether(guess) => {
@@ -79,12 +82,23 @@ const retractions = phrases("""
 fn retraction_in(core: [Text], question: Fact) -> Reply? {
   phrase = try starting(core, retractions)
   rest = core[phrase.size..]
-  if rest.is_empty() or words.is_mark(rest[0]) {
+  names_claim = phrase is [.., "take", "back"] and rest is [",", _, ..]  // As in "take back: A".
+  if rest.is_empty() or (words.is_mark(rest[0]) and not names_claim) {
     return if phrase is ["oops" | "undo"] { :take_back_last } else { :take_back_that }
   }
 
   if not phrase.has("back") { return none }  // "I lied to the mayor" is a reason.
-  :take_back(reasons.last_claim(question, without_hedges(rest)) else return :take_back_that)
+  match reasons.last_claims(question, without_hedges(rest)) {
+    [] => :take_back_that
+    [claimed] => :take_back(claimed)
+    else => :muddle(:several_claims)
+  }
+}
+
+// "Because I lied" is a reason.
+fn is_confession(heard: [Text], core: [Text]) -> Bool {
+  opening = heard[..heard.size - chatter.without_openings(heard).size]
+  opening.last() is some("because" | "since" | "cause") and core is ["i", "lied" | "was", ..]
 }
 
 // "People like lobsters?" is a hesitant answer, and not a question.

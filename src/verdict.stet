@@ -202,7 +202,7 @@ fn stump(heard: [Text]) -> Clause? {
 
 // She also takes the whole claim for an answer, as in "that cow is not famous".
 pub fn said_back(heard: [Text], guess: Guess) -> Bool? {
-  guess.verdict_in(try reasons.last_claim(guess.if_yes, heard))
+  guess.verdict_in(try reasons.last_claims(guess.if_yes, heard).last())
 }
 
 // In "no, it is too small", the rest is a reason. In "no, silly" and "yes, it is", it's not.

@@ -134,10 +134,11 @@ table on_shrug(shrug: Shrug) -> Str {
 }
 
 pub table on_muddle(muddle: Muddle) -> Str {
-  :too_long   => "That's too many words. I'm FIVE."
-  :asked_back => "I asked first."
-  :no_reason  => "That's not a because."
-  :no_verdict => "Is that a yes or a no?"
-  :there_yet  => "That's MY line."
-  :hush       => "I will. Right after this one."
+  :too_long       => "That's too many words. I'm FIVE."
+  :asked_back     => "I asked first."
+  :no_reason      => "That's not a because."
+  :no_verdict     => "Is that a yes or a no?"
+  :there_yet      => "That's MY line."
+  :hush           => "I will. Right after this one."
+  :several_claims => "One at a time. I can't un-know that fast."
 }
