@@ -102,3 +102,8 @@ test "a yes or a no is no reason" {
   expect heard("No. Hay is dull.") == heard("hay is dull")
   expect heard("yep") == :muddle(:no_reason)
 }
+
+test "a capital after a comma doesn't make a small word a name" {
+  expect heard("Well, Because hay is dull") == heard("hay is dull")
+  expect heard("Sorry, Take that back") == :take_back_that
+}
