@@ -1372,3 +1372,21 @@ test "a reason that's given with because takes nothing back" {
     expect (line, becauses(["Grandma is sad", line]).size >= 2) == (line, true)
   }
 }
+
+test "a line means the same with a capital after its padding" {
+  padding = each("Well, ", "Um - ", "Honey: ")
+  listed = "{stock_yeses}/{stock_noes}/{not_knowing}/" + """
+    because hay is dull/since hay is dull/it's because hay is dull/it is dry/they are dry/
+    he cut it/we cut it/you cut it/there is no rain/people like it/everybody likes it/nobody cares/
+    it isn't/if something is big, people like it/to feed cows/so that cows can eat/just because/
+    ask Grandma/when you're older/take that back/take back hay is dull/never mind/forget it/oops/
+    undo/help/quit/why?/are we there yet?/stop asking/maybe/okay
+    """
+
+  for road in roads {
+    for said in listed.split('/').map(each => each.trim()) {
+      line = "{padding}{said[..1].upper_ascii()}{said[1..]}"
+      expect (line, transcript(road + [line])) == (line, transcript(road + [padding + said]))
+    }
+  }
+}
