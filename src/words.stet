@@ -45,6 +45,14 @@ pub const titles = set("Mr. Mrs. Ms. Dr. St. Mt.")
 const irregular_plurals = set("people children fish sheep geese mice feet teeth cattle")
 const singulars_in_s = set("is was has does its his always sometimes news gas physics yes as")
 
+// These start a reason or a stock phrase, so a capital doesn't make one a name.
+const never_names = set("""
+  because since cause but and so though although if when to of why how what who are it he she they we
+  you there people everybody everyone everything nobody nothing yes yeah yep yup sure right correct
+  exactly definitely absolutely certainly true uh uh-huh okay ok nope nah never not wrong maybe
+  perhaps probably just ask good beats take forget scratch oops undo help quit exit stop
+  """)
+
 // Words after which "'s" means "is", and doesn't mark an owner.
 const contracting = set("it that there he she what who everything everyone everybody nothing")
 
@@ -178,7 +186,8 @@ fn spell_out(typed: Str, may_be_name: Bool = false) -> List<Text> {
   }
 
   // A word in all capitals is emphasis, and not a name.
-  is_name = may_be_name and typed != unicode.upper(typed) and not determiners.has(word)
+  is_small = determiners.has(word) or never_names.has(word)
+  is_name = may_be_name and typed != unicode.upper(typed) and not is_small
   [if names.has(word) { capitalized(word) } else if is_name { "{typed}" } else { word }]
 }
 
