@@ -107,3 +107,8 @@ test "a capital after a comma doesn't make a small word a name" {
   expect heard("Well, Because hay is dull") == heard("hay is dull")
   expect heard("Sorry, Take that back") == :take_back_that
 }
+
+test "a pet name can be what a reason is about" {
+  line = each("honey is dear", "Winnie likes cows", "Grandma loves Winnie")
+  expect reason_in(line) == line
+}
