@@ -1390,3 +1390,27 @@ test "a line means the same with a capital after its padding" {
     }
   }
 }
+
+test "a pet name in a reason is heard like any other name" {
+  for (sentence, names) in [
+    ("@ is sweet", "honey/sweetie/Winnie"),
+    ("because @ costs money", "honey/sweetie/Winnie"),
+    ("Well, @ was here first", "honey/sweetie/Winnie"),
+    ("@ can't wait, kiddo", "honey/sweetie/Winnie"),
+    ("hay is dull. @ likes pie", "honey/sweetie/Winnie"),
+    ("Grandma loves @", "honey/Winnie"),
+    ("the town built it for @", "honey/Winnie"),
+    ("people want to see @, sweetie", "honey/Winnie"),
+  ] {
+    for name in names.split('/') {
+      line = sentence.replace("@", name)
+      plain = becauses([sentence.replace("@", "Santa")])
+      expect (line, becauses([line])) == (line, plain.map(link => link.replace("Santa", name)))
+    }
+  }
+
+  // These only address her.
+  for line in ["Winnie look at me", "honey it is old", "it is old Winnie", "people stop Winnie"] {
+    expect not becauses([line]).any(link => link.contains("Winnie") or link.contains("honey"))
+  }
+}
