@@ -55,6 +55,8 @@
   "because", and after a comma at the end of a reason. Inside a reason it stays, as in "people like
   lobsters and maybe crabs". "Perhaps" counts wherever "maybe" does, so "perhaps I was wrong" takes
   something back too.
+- A pet name is padding unless a verb follows it, as in "honey is sweet". A last "Winnie" stays after
+  "for", "loves" and the like.
 - In "A and B because C", C explains only B. So it does in "A, so B because C". But in "A and
   because B", B is one more reason for whatever A explains.
 - Words that only lead into a "because" add nothing and deny nothing. They're "it", "that" or "this"

@@ -1,6 +1,7 @@
 // The stock phrases that grown-ups put around an answer, or in place of one.
 import unicode
 import ./memory { Shrug }
+import ./verbs
 import ./words
 
 pub fn plain(heard: [Text]) -> Text { heard.filter(word => not words.is_mark(word)).join(" ") }
@@ -16,7 +17,7 @@ pub fn starting(heard: [Text], known: [List<Text>]) -> List<Text>? {
 
 // What people say around an answer. Where one phrase starts another, the longer comes first.
 const openings = phrases("""
-  , / . / well / wait / sorry / um / uh / oh / hmm / ok / okay / honey / sweetie / sweetheart / kiddo / winnie /
+  , / . / well / wait / sorry / um / uh / oh / hmm / ok / okay / honey / sweetie / sweetheart / kiddo /
   Winnie / maybe / perhaps / probably / actually / basically / i think / i guess / i suppose / you see , /
   good question / it is because / that is because / just because / because / cause / since / but /
   yes , / no , / that is a good question /
@@ -24,7 +25,7 @@ const openings = phrases("""
   """)
 
 const closings = phrases("""
-  , / . / , honey / sweetie / sweetheart / kiddo / winnie / Winnie / , okay / , ok / i think /
+  , / . / , honey / sweetie / sweetheart / kiddo / Winnie / , okay / , ok / i think /
   i guess / i suppose / that is why / , you know / , too
   """)
 
@@ -51,7 +52,20 @@ pub fn after_opening(heard: [Text]) -> [Text]? {
 pub fn opening_size(heard: [Text]) -> Int? {
   claim if result is some(size) { size > 0 }
 
-  starting(heard, openings)?.size
+  if starts_with_subject(heard) { none } else { starting(heard, openings)?.size }
+}
+
+// Tells "honey is sweet" from "honey it is sweet".
+fn starts_with_subject(heard: [Text]) -> Bool {
+  [name, next, ..] = heard else return false
+  is_pet_name(name) and verbs.known(next)?.form(:singular) == next
+}
+
+// Tells "Grandma loves Winnie" from "people stop Winnie".
+fn ends_with_object(heard: [Text]) -> Bool {
+  [.., before, "Winnie"] = heard else return false
+  words.prepositions.has(before)
+    or verbs.known(before)?.base is some("like" | "love" | "want" | "need" | "see" | "visit")
 }
 
 // Not knowing can lead into an answer, as in "I don't really know, maybe hay is dull". Returns how
@@ -83,6 +97,7 @@ pub fn without_openings(heard: [Text]) -> [Text] {
 pub fn without_closings(heard: [Text]) -> [Text] {
   var core = heard
   while closings.first_where(phrase => core.last_items(phrase.size) == phrase) is some(closing) {
+    if ends_with_object(core) { break }
     core = core[..core.size - closing.size]
   }
 

@@ -40,7 +40,7 @@ pub const adjectives = set("""
   tasty local many more other living whole first best very
   """)
 
-const names = set("grandma grandpa mom mommy mum dad daddy god santa maine canada america")
+const names = set("grandma grandpa mom mommy mum dad daddy god santa winnie maine canada america")
 pub const titles = set("Mr. Mrs. Ms. Dr. St. Mt.")
 const irregular_plurals = set("people children fish sheep geese mice feet teeth cattle")
 const singulars_in_s = set("is was has does its his always sometimes news gas physics yes as")
