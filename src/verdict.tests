@@ -47,3 +47,7 @@ test "I don't think, before the whole claim, is a no" {
     is none
   expect answering("no, I really don't think so") == Verdict { is_yes: false }
 }
+
+test "a cause that's ruled out is no reason for a verdict" {
+  expect answering("not because it is a cow") == Verdict { is_yes: false }
+}
