@@ -1414,3 +1414,16 @@ test "a pet name in a reason is heard like any other name" {
     expect not becauses([line]).any(link => link.contains("Winnie") or link.contains("honey"))
   }
 }
+
+test "a cause that's ruled out after a guess never gets to Grandma" {
+  asked = each(Asked.all)
+  for way in ways_to_rule_out {
+    if way == "not really because" { continue }  // "Not really" is a whole no.
+    for lead in ["", "Well, ", "no, ", "No. ", "yes, ", "yes, but "] {
+      for sequel in ["", ", it's because hay is dull", ". I don't know why."] {
+        line = "{lead}{way} pie is cheap{sequel}"
+        expect (line, asked.after(line).1.contains("pie")) == (line, false)
+      }
+    }
+  }
+}
