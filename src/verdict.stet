@@ -42,7 +42,8 @@ fn first_verdict(heard: [Text], guess: Guess) -> Given? {
   var rest = heard, padded: Given? = none
   loop {
     if stock_answer(rest, guess) is some((is_yes, size)) {
-      return Given { is_yes, rest: rest[size..] }
+      rules_out = rest is ["not", "because", ..] and doubts.closer_at(rest[2..]) is none
+      return Given { is_yes, rest: if rules_out { rest } else { rest[size..] } }
     }
 
     if padded is none { padded = padded_yes(rest, guess) }
