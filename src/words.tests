@@ -32,3 +32,7 @@ test "only the period of one of the six titles is part of its word" {
   expect spaced("Prof. Lee came 1st. Ask the dr! He knows")
     == "prof . lee came 1st . ask the dr . he knows"
 }
+
+test "a number keeps its minus sign and its point" {
+  expect spaced("it's -5 degrees, or .5 more") == "it is -5 degrees , or .5 more"
+}
