@@ -36,3 +36,12 @@ test "only the period of one of the six titles is part of its word" {
 test "a number keeps its minus sign and its point" {
   expect spaced("it's -5 degrees, or .5 more") == "it is -5 degrees , or .5 more"
 }
+
+test "a number is heard as it was typed" (digits: u16) {
+  number = "{each("", "-", "−", ".", "-.", "$", "-$")}{digits}{each("", ".5", "%")}"
+  for (before, after) in [("", ""), ("(", ")"), ("\"", "\"!")] {
+    expect split("about {before}{number}{after}").last() == number
+  }
+
+  expect spaced("well ...{digits}") == "well {digits}"
+}
