@@ -103,7 +103,9 @@ pub fn split(line: Str) -> List<Text> {
       words.push(title)
       trailing = after_title
     } else if not bare.is_empty() {
-      words.append(spell_out(bare, may_be_name: not is_shouted and not starts_sentence))
+      words.append(
+        spell_out(sign_of(bare, safe) + bare, may_be_name: not is_shouted and not starts_sentence)
+      )
     }
 
     if not bare.is_empty() { starts_sentence = false }
@@ -134,6 +136,13 @@ pub fn spaced_out(line: Str) -> Text? {
   }
 
   if spaced == line { none } else { spaced }
+}
+
+// Returns the minus sign or the point that was trimmed from the front of a number.
+fn sign_of(bare: Str, typed: Str) -> Text {
+  if bare.trim_prefix("$").bytes.first()?.is_digit() != true { return "" }
+  edge = typed.cut_text(bare).0.trim_chars(ascii_set("(\""))
+  if edge is "-" | "−" | "." | "-." { edge } else { "" }
 }
 
 fn title_for(bare: Str) -> Text? {
