@@ -133,3 +133,8 @@ test "she takes back no less than I named, and nothing that I didn't" {
   expect not after(road[..] + ["take back the fish left and roads are long"]).contains("un-knowing")
   expect not after(["Grandma is sad", "because I lied"]).contains("un-knowing")
 }
+
+test "a claim can be taken back in the words that it was said in" {
+  expect after(["people like it", "the town is poor", "take back people like it"])
+    .contains("the part where people like the giant lobster.")
+}
