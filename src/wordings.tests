@@ -1427,3 +1427,22 @@ test "a cause that's ruled out after a guess never gets to Grandma" {
     }
   }
 }
+
+table Pointer | text: Str {
+  liked       | "people like it"
+  famous      | "it is famous"
+  claws       | "its claws are stuck"
+  bored       | "they are bored"
+  purpose     | "to sell pie"
+  plain       | "cows eat hay"
+}
+
+test "whatever I gave as a reason, its own words take it back" (said: [Pointer; 3], at: u8) {
+  typed = said[at % 3].text
+  lines = said.map(each => "{each.text}")
+  if lines.count(line => line == typed) > 1 { return }
+
+  before = becauses(lines)
+  meant = before[at % 3].cut_text(" < ").1 else panic("each line gave one reason")
+  expect becauses(lines + ["take back {typed}"]) == before.filter(link => not link.ends_with(meant))
+}
