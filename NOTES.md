@@ -92,7 +92,8 @@
 - Beside a real reason, a short answer is dropped, unless it opens the line with a denial. Alone
   after a later "because", it's "just because".
 - "Take back" names one claim, also after a colon or a comma. She refuses two at once. Of "A because
-  B" she takes back B. "I lied" and "I was wrong" take nothing back after a "because".
+  B" she takes back B. "I lied" and "I was wrong" take nothing back after a "because". A pronoun
+  in a claim that's named means what it did when those words last gave a reason.
 - When a claim is taken back, the answers that only explained it leave her questions and her
   speech. They return if the claim is made again, so she doesn't ask twice.
 - If you contradict an earlier claim, she says so, and keeps both.

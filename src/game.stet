@@ -53,7 +53,8 @@ spec fn forgot_last_line(before: Ride, after: Ride) -> Bool {
 // Plays one line, and returns her reaction and her next question. Returns none if the driver quits.
 pub fn play(edit ride: Ride, line: Str) -> List<Text>? {
   claim match old ride.question {
-    some(question) => obeys(reply.hear(line, question), question, old ride, ride)
+    some(question) =>
+      obeys(reply.hear(line, question, old ride.memory.told), question, old ride, ride)
     none => identical(ride, old ride)
   }
 
@@ -61,7 +62,7 @@ pub fn play(edit ride: Ride, line: Str) -> List<Text>? {
   claim if old ride.question is not none { ride.goes_on_if_it_can() }
 
   mile = ride.miles_left
-  lines: List<Text> = match reply.hear(line, try ride.question) {
+  lines: List<Text> = match reply.hear(line, try ride.question, ride.memory.told) {
     :quit => return none
     :help => return voice.help + repeated(ride)
     :muddle(muddle) => return rebuffed(ride, voice.on_muddle(muddle))

@@ -4,6 +4,7 @@ import ./chatter { phrases, plain, starting, without_padding }
 import ./doubts
 import ./fact { Fact }
 import ./hedges { without_hedges }
+import ./memory { Told }
 import ./reasons { Explanation }
 import ./ride { Question }
 import ./verdict { Verdict }
@@ -27,7 +28,8 @@ pub type Reply =
   | take_back_that  // This is the claim that she has just quoted, or else the last line.
   | take_back_last
 
-pub fn hear(line: Str, question: Question) -> Reply {
+// `told` is what she remembers, which shows what a claim that's named had meant.
+pub fn hear(line: Str, question: Question, told: [Told] = []) -> Reply {
   claim terminates
 
   if line.is_blank() { return :silence }
@@ -50,7 +52,7 @@ pub fn hear(line: Str, question: Question) -> Reply {
     :whether(guess) => guess.basis
   }
 
-  if not is_confession(heard, core) and retraction_in(core, topic) is some(retraction) {
+  if not is_confession(heard, core) and retraction_in(core, topic, told) is some(retraction) {
     return retraction
   }
 
@@ -79,7 +81,7 @@ const retractions = phrases("""
   """)
 
 // After a phrase such as "take back" comes the claim, or else nothing.
-fn retraction_in(core: [Text], question: Fact) -> Reply? {
+fn retraction_in(core: [Text], question: Fact, told: [Told]) -> Reply? {
   phrase = try starting(core, retractions)
   rest = core[phrase.size..]
   names_claim = phrase is [.., "take", "back"] and rest is [",", _, ..]  // As in "take back: A".
@@ -88,11 +90,23 @@ fn retraction_in(core: [Text], question: Fact) -> Reply? {
   }
 
   if not phrase.has("back") { return none }  // "I lied to the mayor" is a reason.
-  match reasons.last_claims(question, without_hedges(rest)) {
+  named = without_hedges(rest)
+  match reasons.last_claims(question, named) {
     [] => :take_back_that
-    [claimed] => :take_back(claimed)
+    [claimed] => :take_back(as_first_meant(named, told) else claimed)
     else => :muddle(:several_claims)
   }
+}
+
+// Returns the latest reason that these very words would have given, as an answer at that time. The
+// "it" of "take back people like it" points into the question that she had asked then.
+fn as_first_meant(named: [Text], told: [Told]) -> Fact? {
+  for each in reverse told {
+    :because(reason) = each.answer else continue
+    if reasons.last_claims(each.about, named).last() == reason { return reason }
+  }
+
+  none
 }
 
 // "Because I lied" is a reason.
