@@ -1,11 +1,26 @@
 # Notes
 
 ## Open questions about the spec
+- **Can `oops` undo a denial that she misheard?** Here it can't. It takes back the last answer that
+  stands, so a claim that was lost has to be said again. It could undo the last retraction.
+- **Is "it isn't always poor" a denial of "the town is poor"?** Here it is, and takes the claim
+  back, as "not very" and "not all" do. It could be one more reason, as "not just" is.
+- **Is it a circle to say her question and then go on?** "The town is poor. The fish left." and "the
+  town is poor, so people moved" both are. She could drop the repeat, as she does before "because".
+- **Is "the town isn't" or "it still is" a short answer?** After a why, only a pronoun with
+  "really", "just" or "actually" makes one, so these two become reasons that have no end.
+- **To a guess, is "not because it's red" a no?** Here it is, with no reason, since "not" is a stock
+  no. She could ask again.
+- **To a guess, does "no, it isn't because it's old" give a reason?** Here it rules one out, as it
+  does after a why. It takes a comma before "because" to give it.
+- **Is "it's heavy so it can't fly" a no?** Here she asks again, unless it has a "no" before it.
 - **Should her question keep a word before its "don't"?** After "people just don't care" she asks
   "why don't people just care?" The ticket named only her speech. She could ask "why do people just
   not care?"
-- **To a guess, does "no, it isn't because it's old" give a reason?** Here it rules one out, as it
-  does after a why. It takes a comma before "because" to give it.
+- **Should she guess from "cows have no wings"?** Here she doesn't, since a no would be unclear. She
+  could ask "does that cow have wings?"
+- **After "but at mile 40 you said ...", what does `take that back` mean?** Here it's the last line.
+  It could be the claim that she quoted, as it is after a guess.
 
 ## Rules that must always hold
 1. She calls my explanation a circle only when she can recite the loop, from things that I said.
@@ -29,10 +44,11 @@
 - A pronoun never stands for a phrase of more than 500 bytes. She leaves it as it is.
 - An answer or an empty line takes two miles. Help, taking back and a line that she can't use take
   none. The end of the input is the same as `quit`, and input that can't be read exits with 2.
+- A number keeps its minus sign and its point.
 - Nothing is random or saved: the same answers make the same ride.
-- Two wordings are the same claim if they differ only in case, small words such as "the",
-  "really" and "probably", or a few synonyms such as "huge" and "big". Number, tense and "not" all count. Where
-  "is", "can" or the like stands doesn't, so "the town poor is" is "the town is poor".
+- Two wordings are the same claim if they differ only in case, small words such as "the", "really"
+  and "probably", or a few synonyms such as "huge" and "big". A noun's number, tense and "not" all
+  count. Where "is", "can" or the like stands doesn't, so "the town poor is" is "the town is poor".
 - Each phrase for "I don't know" means the same with "really" or "honestly" added, or with "why",
   "that" or "about that" at its end, after a why or a guess.
 - The ways to close a question are the phrases for "I don't know", "just because", "I said so", "ask
@@ -55,13 +71,13 @@
   "because", and after a comma at the end of a reason. Inside a reason it stays, as in "people like
   lobsters and maybe crabs". "Perhaps" counts wherever "maybe" does, so "perhaps I was wrong" takes
   something back too.
-- A pet name is padding unless a verb follows it, as in "honey is sweet". A last "Winnie" stays after
-  "for", "loves" and the like.
+- A pet name is padding unless a verb follows it, as in "honey is sweet". A last "Winnie" stays
+  after "for", "loves" and the like.
 - In "A and B because C", C explains only B. So it does in "A, so B because C". But in "A and
   because B", B is one more reason for whatever A explains.
 - Words that only lead into a "because" add nothing and deny nothing. They're "it", "that" or "this"
-  with "is", "was", "must be" or the like, and a "just", "only" or "mostly" right before it. It takes
-  a comma, as in "it was, because B", to make them a short answer.
+  with "is", "was", "must be" or the like, and a "just", "only" or "mostly" right before it. It
+  takes a comma, as in "it was, because B", to make them a short answer.
 - She drops "not because B", as far as its punctuation or its "but", also with a lead-in such as "it
   wasn't", or with "really" beside the "not". After any other helping verb, the "not" goes with that
   verb, so "they don't because B" denies the claim that she asked about. So does "it's not, because
@@ -74,8 +90,8 @@
 - If Q is the claim that she asked about, "A so Q", "A so that Q", "Because A, Q" and "Since A, Q"
   give only A, whatever shape A has. Q may be a short answer, or have a pronoun for something in her
   question. Whatever follows Q answers her question too, but in "A so Q, so C", Q explains C. She
-  remembers that, and tells Grandma if C is ever given as a reason. "A and Q" and "Q, so Q" are still
-  circles.
+  remembers that, and tells Grandma if C is ever given as a reason. "A and Q" and "Q, so Q" are
+  still circles.
 - "If something is big, people like it" is the rule "people like big things". That takes one word
   for the condition, perhaps after "very", "really" or "too", and an "it" or the like in the result.
   She quotes any other "if" or "when" whole.
@@ -93,7 +109,7 @@
   after a later "because", it's "just because".
 - "Take back" names one claim, also after a colon or a comma. She refuses two at once. Of "A because
   B" she takes back B. "I lied" and "I was wrong" take nothing back after a "because". A pronoun
-  in a claim that's named means what it did when those words last gave a reason.
+  in a claim that's named means what it did when those words last answered her.
 - When a claim is taken back, the answers that only explained it leave her questions and her
   speech. They return if the claim is made again, so she doesn't ask twice.
 - If you contradict an earlier claim, she says so, and keeps both.
@@ -127,8 +143,9 @@
   maybe". To "yes, it might be", or to a maybe after other talk, she asks again. A "maybe" that only
   leads into a reason leaves the verdict, as in "no, maybe it's too small". By rule 8, she still
   asks again after "no, it's too small, maybe".
-- "I don't think" is a stock no before "so", the whole claim, or a short answer with no "not". It may
-  have "really" or "honestly" in it.
+- A verdict that's only "not" rules out the cause after its "because".
+- "I don't think" is a stock no before "so", the whole claim, or a short answer with no "not". It
+  may have "really" or "honestly" in it.
 - After a verdict, anything that alone would be the same verdict adds nothing, and neither do
   "that's right" and "you're right". After "because", a short answer is still "just because", and
   the whole claim is still a circle.

@@ -34,7 +34,7 @@ Type one short English sentence on each line. Part of a ride, with your lines ma
 | `it isn't`, `no they don't`, `they can` | take back the claim that she asks about, if this goes against it, or else say "just because" |
 | `oops` | take back your last answer |
 | `take that back` | the same, or take back the claim that she has just quoted at you |
-| `take back the town is poor` | take back an older claim |
+| `take back the town is poor` | take back an older claim, one at a time |
 | an empty line, `help` or `quit` | say nothing, see these hints, or skip to the lobster |
 
 Each step of her speech names the mile at which you said it. She knows a little grammar and no
@@ -50,7 +50,8 @@ more: what she can't parse she repeats in quotes, and if she mishears you, `oops
 | `they hide so that we can't see them` | our not seeing them explains the hiding. "So that" marks a purpose |
 | `A because B so C` | B explains C, and C explains A. If you mean that C is a result of A, say `B, so A, so C` |
 
-The limit is that "they hide so we can't see them" is heard as a result, so say "so that" there.
+The limit is that "they hide so we can't see them" is heard as a result, so say "so that" there. So
+is any "so" before what looks like a sentence, as in "it got so small people left".
 
 You can end a reason with the claim that she asked about. To "why can't cows fly?", `they are heavy
 so they can't fly` and `because they are heavy, they can't fly` give just the one reason.
@@ -87,7 +88,8 @@ Two claims count as the same if she takes them to be.
   and answering puts one there. She asks about the open claim whose subject has the fewest answers,
   the newest on a tie, or else the next of her own questions. She stops only when those or the miles
   run out. She guesses only from a claim that stands, and never at one that she already holds as a
-  cause or an effect.
+  cause or an effect. Her guess has no "not" on its verb. Nor does its subject, or what follows its
+  verb, have a word from her list of negatives, such as "no", before any "that", "who" or "which".
 - **Her speech.** Its steps are just the answers that stand, each of them once.
 - **Crashes.** No index, range or requirement in the program can fail, and reading a line always
   comes to an end.
@@ -95,7 +97,7 @@ Two claims count as the same if she takes them to be.
 ## What's checked at run time
 The program stops with a panic if one of these fails. No input is known to do that.
 - That there's enough stack and memory. A line's 50 words keep the stack shallow, and test/run.sh
-  plays the longest ride.
+  plays the longest ride, and one that's full of pronouns.
 - That each step has a place in her speech. This is proved too, but the sort still checks it.
 
 ## What's only tested
@@ -110,6 +112,10 @@ The program stops with a panic if one of these fails. No input is known to do th
   titles and singular nouns are tried on wordings that are built from their parts.
 - That ending a reason with her question makes no circle, that ruling out a cause takes nothing
   back, and that saying a verdict again adds no reason. These are tried in the same way.
+- That the words before a "because" add no reason and deny nothing, that a word stays on its side of
+  a "not", that an "if" keeps its condition, which claim "take back" names, and that pronouns can't
+  make a claim grow without end.
 - Which guess she prefers, and the order of her speech.
 - That her searches for circles and for what stands come to an end, that the speech is printed
-  however the ride ends, and that no input sends control characters to the terminal.
+  at the lobster, after `quit` and at the end of the input, and that no input sends control
+  characters to the terminal. If the input can't be read, there's no speech.
