@@ -84,7 +84,9 @@ const retractions = phrases("""
 fn retraction_in(core: [Text], question: Fact, told: [Told]) -> Reply? {
   phrase = try starting(core, retractions)
   rest = core[phrase.size..]
-  names_claim = phrase is [.., "take", "back"] and rest is [",", _, ..]  // As in "take back: A".
+
+  // As in "take back: the town is poor", but not "take back, sorry".
+  names_claim = phrase is [.., "take", "back"] and rest is [",", ..] and not doubts.is_filler(rest)
   if rest.is_empty() or (words.is_mark(rest[0]) and not names_claim) {
     return if phrase is ["oops" | "undo"] { :take_back_last } else { :take_back_that }
   }

@@ -62,7 +62,8 @@ test "a sentence has to be short" {
 }
 
 test "a retraction has to be the whole sentence, unless it names a claim" {
-  expect heard(each("Wait, I lied.", "Sorry, I was wrong, okay?")) == :take_back_that
+  expect heard(each("Wait, I lied.", "Sorry, I was wrong, okay?", "take back, sorry"))
+    == :take_back_that
   expect heard("take back cows are sad because grass is dull")
     == :take_back(fact.of("grass is dull"))
   expect reason_in("I lied to the cows") == "you lied to the cows"

@@ -47,10 +47,10 @@ const singulars_in_s = set("is was has does its his always sometimes news gas ph
 
 // These start a reason or a stock phrase, so a capital doesn't make one a name.
 const never_names = set("""
-  because since cause but and so though although if when to of why how what who are it he she they we
-  you there people everybody everyone everything nobody nothing yes yeah yep yup sure right correct
-  exactly definitely absolutely certainly true uh uh-huh okay ok nope nah never not wrong maybe
-  perhaps probably just ask good beats take forget scratch oops undo help quit exit stop
+  because since cause but and so though although if when to of why how what who are it he she they
+  we you there people everybody everyone everything nobody nothing yes yeah yep yup sure right
+  correct exactly definitely absolutely certainly true uh uh-huh okay ok nope nah never not wrong
+  maybe perhaps probably just ask good beats take forget scratch oops undo help quit exit stop
   """)
 
 // Words after which "'s" means "is", and doesn't mark an owner.
