@@ -60,7 +60,8 @@ fn lead_in_at_end(heard: [Text]) -> LeadIn {
 
 fn is_boundary(word: Str) -> Bool { words.is_mark(word) or word is "and" | "but" | "because" }
 
-// Says whether the words are only an "it is" or the like, with its filler, adverbs and "not".
+// Says whether the words are only an "it is" or the like, with its filler, adverbs and "not". That
+// of "I don't know why it is" belongs to the doubt.
 fn is_stump(said: [Text]) -> Bool {
   at = said.find_last_where(word => word is "it" | "that" | "this" | "its") else return false
   bare = said[at..].filter(word => {
@@ -69,7 +70,7 @@ fn is_stump(said: [Text]) -> Bool {
 
   has_only_be =
     bare is ["its"] | [_, "is" | "was"] | [_, "must" | "might" | "may" | "can" | "could", "be"]
-  has_only_be and doubts.is_filler(said[..at])
+  has_only_be and doubts.is_filler(said[..at]) and not said.has("why")
 }
 
 // The "not" of "they really do not because ..." belongs to its verb, and that of "why not" to its

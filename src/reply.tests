@@ -113,3 +113,7 @@ test "a pet name can be what a reason is about" {
   line = each("honey is dear", "Winnie likes cows", "Grandma loves Winnie")
   expect reason_in(line) == line
 }
+
+test "the it is of a doubt leads into no because" {
+  expect heard("I don't know why it is because I don't know") == heard("I don't know")
+}

@@ -113,7 +113,8 @@ fn disbelief_size(heard: [Text], guess: Guess) -> Int? {
 
     // "I don't think it's lucky and fast" may only doubt that it's fast.
     is_all = heard.get(piece.size) is not some("and" | "or")
-    if is_all and (thought == ["so"] or said_back(thought, guess) == true) { return piece.size }
+    is_yes = if thought.has("so") { thought.size == 1 } else { said_back(thought, guess) == true }
+    if is_all and is_yes { return piece.size }
   }
 
   none

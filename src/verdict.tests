@@ -51,3 +51,7 @@ test "I don't think, before the whole claim, is a no" {
 test "a cause that's ruled out is no reason for a verdict" {
   expect answering("not because it is a cow") == Verdict { is_yes: false }
 }
+
+test "the so of I don't think so leads to no claim" {
+  expect answering("I don't think so that cow wants money") is none
+}
