@@ -32,7 +32,15 @@ test "no jumble of words crashes her, or gets a question asked twice" (jumbles: 
   }
 
   steps = arrival.scene(ride).count(line => line.starts_with("[mile "))
-  expect has_taken_back or steps == ride.memory.told.size
+  standing = ride.memory.standing()
+  expect steps == standing.size
+
+  // All that she heard gets to Grandma, but for what her own question was said to lead to.
+  left_out = ride.memory.told.filter(told => not standing.has(told))
+  expect has_taken_back or left_out.all(told => {
+    asked = ride.memory.told.first_where(each => each.mile == told.mile)?.about.key
+    left_out.any(each => each.mile == told.mile and each.reason()?.key == asked)
+  })
 }
 
 test "any text is safe to say" (lines: List<Text>) {

@@ -893,7 +893,10 @@ test "a reason that ends with her question gives just that reason" (claimed: Cla
       for ending in [claimed.stated, in_short] {
         // These are two ways to close a question, so the last one counts.
         if reason == "I said so" and ending == in_short { continue }
-        line = shape.replace("@", reason).replace("#", ending) + tail.text
+        typed = shape.replace("@", reason).replace("#", ending) + tail.text
+
+        // With no comma, this would rule the cause out.
+        line = typed.replace("it wasn't because", "it wasn't, because")
         expect (line, transcript([claimed.stated, line])) == (line, expected)
       }
     }
