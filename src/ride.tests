@@ -83,6 +83,7 @@ type Count = Int where 1 <= it <= 8
 data Pointing { frame: Frame, count: Count, is_plural: Bool }
 
 test "no claim outgrows the lines that it came from" (pattern: [Pointing; 2]) {
+  set_time_limit(120s)
   var ride = Ride.new()
   for turn in 0..20 {
     said = pattern[turn % 2]
