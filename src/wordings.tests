@@ -1449,3 +1449,56 @@ test "whatever I gave as a reason, its own words take it back" (said: [Pointer; 
   meant = before[at % 3].cut_text(" < ").1 else panic("each line gave one reason")
   expect becauses(lines + ["take back {typed}"]) == before.filter(link => not link.ends_with(meant))
 }
+
+// The ways to say her question again.
+fn Claim.repeats(self) -> List<Text> {
+  [
+    "{@stated}",
+    "Well, yes, {@stated}",
+    "{@pronoun} {if @is_negative { @contracted } else { @helper }}",
+  ]
+}
+
+test "a reason means the same after her question" (claimed: Claim) {
+  joint =
+    each(". ", "! Well, ", ", ", "; ", " - ", ": ", ", and ", ", honey. ", " since ", ", since ")
+  for reason in [
+    "hay is dull",
+    "maybe hay is dull and roads are long",
+    "hay is dull because roads are long",
+    "roads are long, so hay is dull",
+    "roads are long so people can rest",
+    "hay is dull, so {claimed.stated}",
+    "hay is dull because I don't know",
+    "no money",
+  ] {
+    expected = transcript([claimed.stated, reason])
+    expect not expected.lower_ascii().contains("circle")
+    for opening in claimed.repeats() + ["{claimed.stated}. {claimed.stated}"] {
+      line = "{opening}{joint}{reason}"
+      expect (line, transcript([claimed.stated, line])) == (line, expected)
+    }
+  }
+}
+
+test "her question opens a reason only where its sentence is over" {
+  for (asked, line, meant) in [
+    ("cows are big, sad and slow", "They are big, sad and slow, hay is dull", "hay is dull"),
+    ("the town is poor", "It's poor, and has no fish", "it has no fish"),
+    ("the town is poor", "It's poor. Taxes.", "taxes"),
+    ("the town is poor", "It's poor since cod and crabs left", "cod and crabs left"),
+    ("the town is poor", "It's poor since I said so", "I said so"),
+    ("the town is poor", "It's poor. Since the fish left, it's poor", "the fish left"),
+    ("the town is poor", "It's poor, small and old", "it's poor small and old"),
+    ("people stop", "They stop, to eat", "to eat"),
+  ] {
+    expect (line, transcript([asked, line])) == (line, transcript([asked, meant]))
+  }
+
+  expect transcript(["the town is poor", "it's poor since 1990"]).contains("town poor since 1990?")
+}
+
+test "her question is a circle alone, or with a bare and" {
+  line = each("cows moo", "Cows moo. They moo!", "cows moo and hay is dull", "Cows moo. Yes.")
+  expect transcript(["cows moo", line]).contains("a very small circle")
+}
