@@ -5,8 +5,6 @@
   stands, so a claim that was lost has to be said again. It could undo the last retraction.
 - **Is "it isn't always poor" a denial of "the town is poor"?** Here it is, and takes the claim
   back, as "not very" and "not all" do. It could be one more reason, as "not just" is.
-- **Is it a circle to say her question and then go on?** "The town is poor. The fish left." and "the
-  town is poor, so people moved" both are. She could drop the repeat, as she does before "because".
 - **Is "the town isn't" or "it still is" a short answer?** After a why, only a pronoun with
   "really", "just" or "actually" makes one, so these two become reasons that have no end.
 - **To a guess, is "not because it's red" a no?** Here it is, with no reason, since "not" is a stock
@@ -34,6 +32,7 @@
    both.
 9. None of her ways to close a question ever turns up in her speech as a reason.
 10. Ending a reason with her question never makes a circle by itself.
+11. Nor does opening a reason with it, before "because", "since" or punctuation.
 
 ## Other rules
 - A circular answer is an answer. She recites the loop, keeps it, and doesn't ask that question
@@ -92,6 +91,9 @@
   question. Whatever follows Q answers her question too, but in "A so Q, so C", Q explains C. She
   remembers that, and tells Grandma if C is ever given as a reason. "A and Q" and "Q, so Q" are
   still circles.
+- "Q. A", "Q, A", "Q, and A" and "Q since A" give only A. After a comma or "since", A has to be a
+  sentence, or start with "no" or "to", so "it's poor, small and old" and "it's poor since 1990" are
+  each one claim. Q alone, "Q and A" and "Q but A" are circles.
 - "If something is big, people like it" is the rule "people like big things". That takes one word
   for the condition, perhaps after "very", "really" or "too", and an "it" or the like in the result.
   She quotes any other "if" or "when" whole.

@@ -1,4 +1,6 @@
 // Takes an answer apart into reasons, and reasons for those reasons.
+part restated
+
 import ./chatter { without_closings }
 import ./clause { parse }
 import ./conditions
@@ -56,16 +58,20 @@ type Tie = before_so | because | and_because | conclusion | outcome
 // Sentences that explain the same claim.
 data Layer { sentences: List<Sentence>, tie: Tie } where not sentences.is_empty()
 
+fn Layer.only_repeats(self, question: Fact) -> Bool {
+  @sentences.all(said => said.repeats(question))
+}
+
+// Turns the line back to her question.
+fn back_to(question: Fact) -> Layer {
+  Layer { sentences: [Sentence { claimed: question, short: none, shrug: none }], tie: :conclusion }
+}
+
 // In "A and B because C", both A and B answer the question, and C explains B. A short answer is no
 // reason, so where nothing better is given, it's "just because". Returns none if the words give no
 // answer.
 pub fn explain(question: Fact, sifted: Sifted) -> Explanation? {
-  var layers = concluded_layers(question, sifted)
-
-  // Repeating the question before "because" or a closer is a full sentence, and not a circle.
-  goes_on = layers.size > 1 or (layers.size == 1 and sifted.closing is not none)
-  if goes_on and layers[0].sentences.all(said => said.repeats(question)) { _ = layers.remove(0) }
-
+  layers = line_layers(question, sifted)
   var links = List<Link>(), about = question, closing: Shrug? = none
   var last_typed = question, last_explained = question
   for layer in layers {
@@ -115,6 +121,11 @@ pub fn explain(question: Fact, sifted: Sifted) -> Explanation? {
   }
 }
 
+fn line_layers(question: Fact, sifted: Sifted) -> List<Layer> {
+  if reason_after_question(question, sifted) is some(given) { return [back_to(question)] + given }
+  concluded_layers(question, sifted)
+}
+
 // In "A so Q" and "Because A, Q", where Q is her question, the only reason is A.
 fn concluded_layers(question: Fact, sifted: Sifted) -> List<Layer> {
   var layers = List<Layer>(), rest = sifted.core[..], is_fronted = sifted.opens_with_because
@@ -130,7 +141,12 @@ fn concluded_layers(question: Fact, sifted: Sifted) -> List<Layer> {
     is_fronted = false
   }
 
-  layers + layers_of(question, rest)
+  layers.append(layers_of(question, rest))
+
+  // Repeating the question before "because" or a closer is a full sentence, and not a circle.
+  goes_on = layers.size > 1 or (layers.size == 1 and sifted.closing is not none)
+  if goes_on and layers[0].only_repeats(question) { _ = layers.remove(0) }
+  layers
 }
 
 // The words that lead to a conclusion, and any that come before their opening "because".
@@ -155,7 +171,7 @@ fn conclusion_in(heard: [Text], question: Fact, is_fronted: Bool, is_closed: Boo
     given = layers_of(question, without_closings(lead.reason))
 
     // "Q, so Q" is a real circle, but not if it's all that's left of "Q because I said so, so Q".
-    only_repeats = given.all(layer => layer.sentences.all(said => said.repeats(question)))
+    only_repeats = given.all(layer => layer.only_repeats(question))
     if only_repeats and not is_closed { continue }
 
     var end = start + 1
