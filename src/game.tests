@@ -138,3 +138,8 @@ test "a claim can be taken back in the words that it was said in" {
   expect after(["people like it", "the town is poor", "take back people like it"])
     .contains("the part where people like the giant lobster.")
 }
+
+test "her question with only a result after it is no answer" {
+  expect after(["the town is poor", "The town is poor, so people moved"])
+    == "Winnie: That's not a because.\nWinnie: Why is the town poor?"
+}
