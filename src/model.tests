@@ -188,6 +188,8 @@ fn Model.play(edit self, about: Claim, move: Move) {
     :both(one, other) => @explain(about, [claim_of(one), claim_of(other)], [])
     // After her own claim, "so cows can't fly" is its purpose.
     :result(:cows, cause) if claim_of(cause) == about => @explain(about, [claim_of(:cows)], [])
+    // What her own claim leads to is no answer, unless that's the claim again.
+    :result(one, cause) if claim_of(cause) == about and claim_of(one) != about => {}
     :chain(one, cause) | :result(one, cause) => @explain(about, [claim_of(one)], [claim_of(cause)])
     :both_and_cause(one, other, cause) =>
       @explain(about, [claim_of(one), claim_of(other)], [claim_of(cause)])
@@ -195,6 +197,7 @@ fn Model.play(edit self, about: Claim, move: Move) {
       @explain(about, [claim_of(one)], [claim_of(cause), claim_of(other)])
     :result_and_cause(:cows, other) if claim_of(:hay) == about =>
       @explain(about, [claim_of(:cows)], [claim_of(other)])
+    :result_and_cause(one, _) if claim_of(:hay) == about and claim_of(one) != about => {}
     :result_and_cause(one, other) =>
       @explain(about, [claim_of(one)], [claim_of(:hay), claim_of(other)])
     :shrug => {
@@ -333,7 +336,7 @@ fn expect_true_ride(turns: [Turn]) {
     expect ride.miles_left == model.mile
     expect_true_reaction(printed, mile, model.web)
 
-    // If there was nothing to take back, her question stays.
+    // If there was no answer, or nothing to take back, her question stays.
     if model.mile == mile and model.web.size == known {
       question = guess?.claimed else model.next_why() else panic("she has just asked it")
       expect printed.size == 2

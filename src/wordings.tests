@@ -1502,3 +1502,58 @@ test "her question is a circle alone, or with a bare and" {
   line = each("cows moo", "Cows moo. They moo!", "cows moo and hay is dull", "Cows moo. Yes.")
   expect transcript(["cows moo", line]).contains("a very small circle")
 }
+
+// The # is her question, and all that follows comes of it.
+const only_results = [
+  "#, so sheep leave",
+  "# and so sheep leave",
+  "#. So sheep leave and wool is rare",
+  "#, honey, so maybe sheep leave so wool is rare",
+  "#, so sheep leave. So wool is rare.",
+  "#, so sheep leave because fields are wet",
+  "#, so sheep leave because I don't know",
+  "#, so sheep leave so that they can eat",
+]
+
+test "what her question leads to never answers it" (claimed: Claim) {
+  unanswered = transcript([claimed.stated, "um", "hay is dull"])
+  expect unanswered.contains("That's not a because.")
+  lines =
+    claimed.repeats().flat_map(opening => only_results.map(each => each.replace("#", opening)))
+  for line in lines
+      + ["Because {claimed.stated}, sheep leave", "Since {claimed.stated}, sheep leave"] {
+    expect (line, transcript([claimed.stated, line, "hay is dull"])) == (line, unanswered)
+  }
+}
+
+test "a line can go on from the results of her question, and answer it" (claimed: Claim) {
+  asked = becauses([claimed.stated])[0].cut_text(" < ").1 else panic("it's her first reason")
+  for answer in [
+    "hay is dull",
+    "{claimed.stated} because hay is dull",
+    "Since hay is dull, #",
+    "I don't know",
+  ] {
+    meant = answer.replace("#", claimed.stated)
+    line = "{claimed.stated}, so sheep leave. {meant}"
+    expect (line, transcript([claimed.stated, line])) == (line, transcript([claimed.stated, meant]))
+    expect becauses([claimed.stated, line]).has("sheep leave < {asked}")
+  }
+
+  for purpose in [" so they can eat", ", so that sheep leave"] {
+    expect becauses([claimed.stated, claimed.stated + purpose])
+        .count(link => link.starts_with(asked))
+      == 1
+  }
+
+  // These really lead back to it.
+  for joint in [", so ", ". So ", " and "] {
+    line = "{claimed.stated}, so sheep leave{joint}{claimed.stated}"
+    expect (line, transcript([claimed.stated, line]).contains("CIRCLE")) == (line, true)
+  }
+}
+
+test "a so after a period goes on with the results of her question" {
+  expect becauses(["cows moo", "hay is dull so cows moo, so sheep leave. So wool is rare."])
+    == becauses(["cows moo", "hay is dull so cows moo, so sheep leave so wool is rare"])
+}
