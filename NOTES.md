@@ -94,6 +94,9 @@
 - "Q. A", "Q, A", "Q, and A" and "Q since A" give only A. After a comma or "since", A has to be a
   sentence, or start with "no" or "to", so "it's poor, small and old" and "it's poor since 1990" are
   each one claim. Q alone, "Q and A" and "Q but A" are circles.
+- "Q, so C" and "Because Q, C" are no answer, even with a "because" for C, and she learns nothing
+  from them. If another sentence answers or closes her question, she also remembers that Q explains
+  C. A sentence that starts with "so" goes on with the results. "Q, so C, so Q" is a circle.
 - "If something is big, people like it" is the rule "people like big things". That takes one word
   for the condition, perhaps after "very", "really" or "too", and an "it" or the like in the result.
   She quotes any other "if" or "when" whole.

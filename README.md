@@ -56,7 +56,7 @@ is any "so" before what looks like a sentence, as in "it got so small people lef
 You can end a reason with the claim that she asked about. To "why can't cows fly?", `they are heavy
 so they can't fly` and `because they are heavy, they can't fly` give just the one reason. You
 can open with it too, as in `They can't fly. They are heavy.` or `they can't fly since they are
-heavy`.
+heavy`. But `they can't fly, so they walk` only says what it leads to, and she asks again.
 
 She goes by a list of phrases for "I don't know", and takes any other wording as a reason. The list
 is: (I) don't know, dunno, idk, (I have) no idea, (I have) no clue, (I'm) not sure, I forget,

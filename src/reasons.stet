@@ -110,19 +110,39 @@ pub fn explain(question: Fact, sifted: Sifted) -> Explanation? {
     if layer.tie is not :before_so { last_typed = about }
   }
 
-  if sifted.is_after_because { about = last_typed }
-  if links.is_empty() or sifted.is_after_because { closing = sifted.closing else closing }
+  if sifted.is_after_because {
+    about = last_typed
+    closing = sifted.closing else closing
+  } else if sifted.closing is not none and not links.any(link => link.about.key == question.key) {
+    about = question
+    closing = sifted.closing
+  }
+
   if closing is some(shrug) { links.push(Link { about, answer: :shrug(shrug) }) }
-  first = try links.first()
+  first = links.remove(try links.find_where(link => link.about.key == question.key))
   Explanation {
     answer: first.answer,
-    further: links[1..],
+    further: links,
     is_denial: layers.first() is some(layer) and layer.sentences[0].denies(question),
   }
 }
 
+// If the line opens with her question, that answers nothing.
 fn line_layers(question: Fact, sifted: Sifted) -> List<Layer> {
-  if reason_after_question(question, sifted) is some(given) { return [back_to(question)] + given }
+  decreases sifted.core.size
+
+  back = [back_to(question)]
+  for end in reverse 1..sifted.core.size {
+    if not is_restated(question, sifted.core, end) { continue }
+    if outcome_after_question(question, sifted, end) is some(outcome) {
+      rest = Sifted { ..sifted, core: sifted.core[outcome.end..], opens_with_because: false }
+      if rest.core.is_empty() { return back + outcome.layers }
+      return back + outcome.layers + back + line_layers(question, rest)
+    }
+
+    if reason_after_question(question, sifted, end) is some(given) { return back + given }
+  }
+
   concluded_layers(question, sifted)
 }
 
@@ -190,9 +210,9 @@ fn conclusion_in(heard: [Text], question: Fact, is_fronted: Bool, is_closed: Boo
     var outcome = List<Layer>()
     if end < heard.size and starts_outcome(heard, end, question) {
       if not given.any(layer => layer.sentences.any(said => said.is_news(question))) { continue }
-      size = heard[end..].find(words.stop) else heard.size - end
-      outcome = outcome_of(question, heard[end..end + size]) else continue
-      end += size
+      led_to = outcome_at(heard, end, question) else continue
+      outcome = led_to.layers
+      end = led_to.end
     }
 
     return Conclusion { earlier: lead.earlier, given, sentence, outcome, end }
@@ -207,9 +227,21 @@ fn starts_outcome(heard: [Text], at: Int, question: Fact) -> Bool {
   starts_result(heard, at) and not starts_purpose(heard, at, question)
 }
 
-// Reads the "so C" of "A so Q, so C" as "C because Q". Returns none if C is no new claim.
-fn outcome_of(question: Fact, heard: [Text]) -> List<Layer>? {
-  var layers = layers_of(question, heard)
+// What her question leads to, and where the words for it end.
+data Outcome { layers: List<Layer>, end: Int }
+
+// Reads the "so C" of "Q, so C" as "C because Q". Returns none if C is no new claim.
+fn outcome_at(heard: [Text], start: Int, question: Fact) -> Outcome? {
+  require 0 <= start <= heard.size
+  claim if result is some(outcome) { start <= outcome.end <= heard.size }
+
+  var end = start
+  while end < heard.size
+      and (heard[end] != words.stop or without_lead(heard[end..]) is ["so", ..]) {
+    end += 1
+  }
+
+  var layers = layers_of(question, heard[start..end])
   if layers.is_empty() { return none }
   results = 1 + (layers[1..].find_where(layer => layer.tie is not :before_so) else layers.size - 1)
   if not layers[..results].all(layer => layer.sentences.all(said => said.is_news(question))) {
@@ -217,9 +249,8 @@ fn outcome_of(question: Fact, heard: [Text]) -> List<Layer>? {
   }
 
   layers[0].tie = :outcome
-  cause = Sentence { claimed: question, short: none, shrug: none }
-  layers.insert(results, Layer { sentences: [cause], tie: :before_so })
-  layers
+  layers.insert(results, Layer { ..back_to(question), tie: :before_so })
+  Outcome { layers, end }
 }
 
 // Returns none unless `start` comes after a "so", or after the comma of an opening "because".

@@ -1,11 +1,45 @@
 // Reads a line that opens by saying her question again, so that this can't become its own reason.
 part of reasons
 
+// Says whether the words before `end` only say her question, and something else may start there.
+fn is_restated(question: Fact, heard: [Text], end: Int) -> Bool {
+  require 0 < end < heard.size
+
+  if is_link(heard[end - 1]) or not is_link(heard[end]) { return false }
+  said = sentences(without_closings(heard[..end]))
+  not said.is_empty() and said.all(each => Sentence(each, question).repeats(question))
+}
+
+fn is_link(word: Str) -> Bool { words.is_joint(word) or word is "so" | "since" }
+
+// Returns the results, if they're what follows her question, as in "It's poor, so people moved" and
+// "Since it's poor, people moved". `end` is where her question ends.
+fn outcome_after_question(question: Fact, sifted: Sifted, end: Int) -> Outcome? {
+  require 0 < end < sifted.core.size
+  claim if result is some(outcome) { end <= outcome.end <= sifted.core.size }
+
+  heard = sifted.core[..]
+  rest = without_lead(heard[end..])
+  start = heard.size - rest.size
+  is_fronted = sifted.opens_with_because
+    and heard[end..start] == [words.pause]
+    and short_answer.read(heard[..end]) is none
+    and parse(before_first(rest, word => words.is_joint(word))) is not none
+  has_so = not rest.is_empty()
+    and not heard[end..start].any(word => word is "because" | "since" | "cause")
+    and starts_outcome(heard, start, question)
+  if not is_fronted and not has_so { return none }
+  outcome = try outcome_at(heard, start, question)
+  leads_back = conclusion_in(heard[..outcome.end], question, false, false) is not none
+  if leads_back { none } else { outcome }
+}
+
 // Returns the layers of the reason, if the line is her question and then a reason that's set apart
 // from it, as in "It's poor. The fish left." and "It's poor since the fish left".
-fn reason_after_question(question: Fact, sifted: Sifted) -> List<Layer>? {
+fn reason_after_question(question: Fact, sifted: Sifted, end: Int) -> List<Layer>? {
+  require 0 < end < sifted.core.size
+
   heard = sifted.core[..]
-  end = try restated_size(question, heard)
   rest = without_lead(heard[end..])
   lead = heard[end..heard.size - rest.size]
   has_since = lead.any(word => word is "since" | "cause")
@@ -13,37 +47,25 @@ fn reason_after_question(question: Fact, sifted: Sifted) -> List<Layer>? {
 
   piece =
     before_first(rest, word => if has_since { words.is_mark(word) } else { words.is_joint(word) })
-  if piece.is_empty() or starts_result(rest, 0) or starts_purpose(rest, 0, question) { return none }
+  if piece.is_empty() { return none }
+  if not has_since and (starts_result(rest, 0) or starts_purpose(rest, 0, question)) { return none }
 
   // "It's poor, small and old" and "it's poor since 1990" are each one claim.
-  is_phrase_apart = lead.has(words.stop) or piece is ["no" | "to", ..] | ["in", "order", "to", ..]
+  is_apart = lead.has(words.stop)
+    or piece is ["no" | "to", ..] | ["in", "order", "to", ..]
+    or starts_result(piece, 0)
   sentence = new_sentence(without_closings(heard[..end]), piece)
-    else if is_phrase_apart { copy piece } else { return none }
+    else if is_apart { copy piece } else { return none }
+
   layers = concluded_layers(question, Sifted {
     ..sifted,
     core: sentence + rest[piece.size..],
     opens_with_because: has_since,
   })
 
-  if layers.all(layer => layer.only_repeats(question)) { none } else { layers }
+  said = layers.flat_map(layer => layer.sentences)
+  if said.any(each => each.is_news(question) or each.shrug is not none) { layers } else { none }
 }
-
-// Counts the opening words that only say her question, if more words follow.
-fn restated_size(question: Fact, heard: [Text]) -> Int? {
-  claim if result is some(size) { 0 < size < heard.size }
-
-  for end in reverse 1..heard.size {
-    if is_link(heard[end - 1]) or not is_link(heard[end]) { continue }
-    said = sentences(without_closings(heard[..end]))
-    if not said.is_empty() and said.all(each => Sentence(each, question).repeats(question)) {
-      return end
-    }
-  }
-
-  none
-}
-
-fn is_link(word: Str) -> Bool { words.is_joint(word) or word is "so" | "since" }
 
 // Drops the joints and the padding that the words start with.
 fn without_lead(heard: [Text]) -> [Text] {

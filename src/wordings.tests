@@ -1491,6 +1491,9 @@ test "her question opens a reason only where its sentence is over" {
     ("the town is poor", "It's poor. Since the fish left, it's poor", "the fish left"),
     ("the town is poor", "It's poor, small and old", "it's poor small and old"),
     ("people stop", "They stop, to eat", "to eat"),
+    ("the town is poor", "It's poor. It is so small.", "it is so small"),
+    ("the town is poor", "It's poor, because so many fish left", "because so many fish left"),
+    ("the town is poor", "It's poor since so many fish left", "because so many fish left"),
   ] {
     expect (line, transcript([asked, line])) == (line, transcript([asked, meant]))
   }
@@ -1499,7 +1502,13 @@ test "her question opens a reason only where its sentence is over" {
 }
 
 test "her question is a circle alone, or with a bare and" {
-  line = each("cows moo", "Cows moo. They moo!", "cows moo and hay is dull", "Cows moo. Yes.")
+  line = each(
+    "cows moo",
+    "Cows moo. They moo!",
+    "cows moo and hay is dull",
+    "Cows moo. Yes.",
+    "Cows moo. They don't.",
+  )
   expect transcript(["cows moo", line]).contains("a very small circle")
 }
 
