@@ -910,3 +910,26 @@ test "a reason can open with her question" with scenarios {
     speech,
   )
 }
+
+test "they built the lobster, and not the town" with scenarios {
+  road = """
+
+    -- LOBSTER 38 MILES --
+    Winnie: Huh. Why did the town want tourists?
+
+    (You turn up the radio for 38 miles.)
+    """
+  speech = """
+    Winnie: Sit down, Grandma. I'm going to explain the whole universe.
+
+    [mile 40] In the beginning, the town wanted tourists, so they built the
+      giant lobster.
+    [mile 40] And THAT, Grandma, is why there is a giant lobster.
+
+    Grandma: My goodness. I had no idea.
+    (Winnie climbs down, and takes your hand, and thinks.)
+    Winnie: But why did the town want tourists?
+    (It is forty miles home.)
+    """
+  expect_ride("The town wanted tourists, so they built it\n", road, speech)
+}
