@@ -1566,3 +1566,43 @@ test "a so after a period goes on with the results of her question" {
   expect becauses(["cows moo", "hay is dull so cows moo, so sheep leave. So wool is rare."])
     == becauses(["cows moo", "hay is dull so cows moo, so sheep leave so wool is rare"])
 }
+
+test "where she asks about the lobster, that's what was built, whatever was said in between" {
+  before = each("", "the town wanted tourists, so ", "A man had nails. ", "roads are long because ")
+  for (road, lobster) in [
+    (List<Text>(), "the giant lobster"),
+    (["just because"], "the lobster"),
+    (["people like it"], "the giant lobster"),
+    (["the town wanted a big red lobster for the fair"], "the big red lobster"),
+    (["its claws are stuck"], "the giant lobster"),
+  ] {
+    for (typed, meant) in [
+      ("they built it", "they built @"),
+      ("they built it in May", "they built @ in May"),
+      ("Mr. Brown built it", "Mr. Brown built @"),
+      ("somebody has built it", "somebody has built @"),
+      ("people came when they built it", "people came when they built @"),
+      ("the man who built it is rich", "the man who built @ is rich"),
+    ] {
+      links = becauses(road + [before + typed])
+      is_heard = links.any(link => link.ends_with(" < {meant.replace("@", lobster)}"))
+      expect (links, is_heard) == (links, true)
+    }
+  }
+}
+
+test "where she asks about something else, so is built it" {
+  for (asked, built) in [
+    ("the road is long", "the road"),
+    ("the lobster shop is old", "the lobster shop"),
+    ("lobsters like the pier", "the pier"),
+  ] {
+    expect becauses([asked, "a man built it"])[1] == "{asked} < a man built {built}"
+  }
+}
+
+test "they built it can still be her own question" {
+  line = each("They built it because hay is dull", "hay is dull, so they built it")
+  road: List<Text> = [each("the town built it", "they built it")]
+  expect transcript(road + [line]) == transcript(road + ["hay is dull"])
+}
