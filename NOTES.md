@@ -97,6 +97,9 @@
 - "Q, so C" and "Because Q, C" are no answer, even with a "because" for C, and she learns nothing
   from them. If another sentence answers or closes her question, she also remembers that Q explains
   C. A sentence that starts with "so" goes on with the results. "Q, so C, so Q" is a circle.
+- For "built it", her question names the lobster if it has "the lobster", "a giant lobster's" or the
+  like, but not "lobsters" or "the lobster shop". She calls it what her question did. To "why did
+  the town build the lobster?", "they built it" is Q, and no new claim.
 - "If something is big, people like it" is the rule "people like big things". That takes one word
   for the condition, perhaps after "very", "really" or "too", and an "it" or the like in the result.
   She quotes any other "if" or "when" whole.

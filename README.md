@@ -58,6 +58,11 @@ so they can't fly` and `because they are heavy, they can't fly` give just the on
 can open with it too, as in `They can't fly. They are heavy.` or `they can't fly since they are
 heavy`. But `they can't fly, so they walk` only says what it leads to, and she asks again.
 
+A pronoun points to the sentence before it, or to her question if there's none. There's one
+exception: where her question names the lobster, the "it" of "built it" is the lobster, and a "they"
+just before "built it" stays "they". Those very words are the limit. In "the town wanted tourists,
+so they made it", she takes it that tourists made the town, so name the lobster there.
+
 She goes by a list of phrases for "I don't know", and takes any other wording as a reason. The list
 is: (I) don't know, dunno, idk, (I have) no idea, (I have) no clue, (I'm) not sure, I forget,
 I forgot, I can't remember, I don't remember, who knows, nobody knows, no one knows, beats me, it's

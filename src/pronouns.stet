@@ -11,12 +11,12 @@ const max_name_bytes = 500
 data Referent { name: List<Text>, person: Person } where not name.is_empty()
 
 // Replaces the pronouns that point back into `context`. Any that she can't place are left alone.
-pub fn resolved(take said: Clause, context: Fact) -> Clause {
+pub fn resolved(take said: Clause, context: Fact, keeps_subject: Bool = false) -> Clause {
   :clause(before) = context.form else return said
   subject = referent(fact.subject_of(before))
   object = referent(object_of(before))
   if said.subject is [pronoun] {
-    if meant_by(pronoun, said, before, subject, object) is some(meant) {
+    if not keeps_subject and meant_by(pronoun, said, before, subject, object) is some(meant) {
       said.subject = meant.name
       said.person = meant.person
     }
@@ -28,6 +28,49 @@ pub fn resolved(take said: Clause, context: Fact) -> Clause {
   said.rest =
     with_objects(said.rest, pronoun => { others.first_where(other => fits(pronoun, other))?.name })
   said
+}
+
+// Puts the lobster for the "it" of each "built it". Returns none unless there is one, and her
+// question names the lobster.
+pub fn with_lobster_built(heard: [Text], question: Fact) -> List<Text>? {
+  var named = List<Text>()
+  for at, word in heard {
+    is_built = heard[..at + 1] is [.., "built", "it"]
+    named.append(if is_built { try lobster_in(question) } else { [word] })
+  }
+
+  if named == heard { none } else { named }
+}
+
+fn lobster_in(question: Fact) -> List<Text>? {
+  match question.form {
+    :phrase(heard) => lobster_among(heard)
+    :clause(said) => lobster_among(said.subject) else lobster_among(said.rest)
+  }
+}
+
+// Finds "a giant lobster" or "the lobster's", but not "the lobster shop".
+fn lobster_among(phrase: [Text]) -> List<Text>? {
+  for at, word in phrase {
+    is_whole = phrase.get(at + 1) is none or can_follow_noun(phrase[at + 1])
+    noun = word.lower_ascii()
+    if not (noun == "lobster's" or (noun == "lobster" and is_whole)) { continue }
+    start = phrase[..at].find_last_where(before => {
+      words.determiners.has(before) or ends_phrase(before)
+    }) else continue
+
+    if ends_phrase(phrase[start]) { continue }
+    return referent(phrase[start..at] + [word.trim_suffix("'s")])?.name
+  }
+
+  none
+}
+
+fn can_follow_noun(word: Str) -> Bool {
+  ends_phrase(word)
+    or word is "and" | "or" | "so" | "which"
+    or word.ends_with("ly")
+    or [not_nouns, words.adjectives, words.adverbs, words.determiners].any(small => small.has(word))
 }
 
 // Makes every "it", "they" and "them" stand for the same things.

@@ -21,13 +21,13 @@ pub data Explanation { answer: Answer, further: List<Link> = [], is_denial: Bool
 // far if nothing set it apart, as in "I don't know so people stop", and it has a shrug.
 data Sentence { claimed: Fact, short: ShortAnswer?, shrug: Shrug? }
 
-// `context` is the fact that came just before it.
-fn Sentence.new(heard: [Text], context: Fact) -> Sentence {
+// `context` is the fact that came just before it, unless that's her question.
+fn Sentence.new(heard: [Text], question: Fact, context: Fact? = none) -> Sentence {
   require not heard.is_empty()
 
   closer = doubts.closer_at(heard)
   Sentence {
-    claimed: to_fact(heard, context),
+    claimed: to_fact(heard, question, context else question),
     short: short_answer.read(if heard[0] == "then" { heard[1..] } else { heard }),
     shrug: if closer?.size == heard.size { closer?.shrug } else { none },
   }
@@ -205,7 +205,7 @@ fn conclusion_in(heard: [Text], question: Fact, is_fronted: Bool, is_closed: Boo
 
     // Its "they" may stand for something in her question, or in the reason.
     last_typed = given.last_where(layer => layer.tie is not :before_so)?.sentences.last()?.claimed
-    readings = [Sentence(ending, question), Sentence(ending, last_typed else question)]
+    readings = [Sentence(ending, question), Sentence(ending, question, last_typed)]
     sentence = readings.first_where(said => said.repeats(question)) else continue
     var outcome = List<Layer>()
     if end < heard.size and starts_outcome(heard, end, question) {
@@ -296,14 +296,14 @@ pub fn last_claims(question: Fact, heard: [Text]) -> List<Fact> {
 
 // Returns the layers of a line, with each effect before its cause.
 fn layers_of(question: Fact, heard: [Text]) -> List<Layer> {
-  var layers = List<Layer>(), context = question, tie = Tie.because
+  var layers = List<Layer>(), context: Fact? = none, tie = Tie.because
   for part in split_at(heard, at => heard[at] == "because" or starts_purpose(heard, at, question)) {
     // "A, so B" is "B because A".
     start = layers.size
     for step in split_at(part, at => starts_result(part, at)) {
       var layer = List<Sentence>()
       for sentence in sentences(step) {
-        said = Sentence(sentence, context)
+        said = Sentence(sentence, question, context)
         if said.short is none { context = said.claimed }
         layer.push(said)
       }
@@ -424,25 +424,33 @@ fn is_sentence(heard: [Text]) -> Bool {
 }
 
 // `context` is the fact that came just before this one.
-fn to_fact(sentence: [Text], context: Fact) -> Fact {
+fn to_fact(sentence: [Text], question: Fact, context: Fact) -> Fact {
   require not sentence.is_empty()
 
   match sentence {
     ["in", "order", "to", _, ..] => wish(sentence[2..], context)
-    ["then", _, ..] => to_fact(sentence[1..], context)
+    ["then", _, ..] => to_fact(sentence[1..], question, context)
     ["to", _, ..] => wish(sentence, context)
     ["of", _, ..] => fact.of_words(sentence[1..])
     ["if" | "when", ..] => conditions.fact_for(sentence)
-    ["its", ..] if parse(sentence) is none => in_context(["it", "is"] + sentence[1..], context)
-    else => in_context(sentence, context)
+    ["its", ..] if parse(sentence) is none =>
+      in_context(["it", "is"] + sentence[1..], question, context)
+    else => in_context(sentence, question, context)
   }
 }
 
-fn in_context(sentence: [Text], context: Fact) -> Fact {
+fn in_context(sentence: [Text], question: Fact, context: Fact) -> Fact {
   require not sentence.is_empty()
 
   said = parse(sentence) else return fact.of_words(sentence)
-  fact.of_clause(pronouns.resolved(said, context))
+  claimed = fact.of_clause(pronouns.resolved(said, context))
+
+  // To "why did the town build the lobster?", "they built it" is only her question again.
+  if claimed.key == question.key { return claimed }
+  named = pronouns.with_lobster_built(sentence, question) else return claimed
+  built = parse(named) else return claimed
+  keeps_subject = sentence is ["they", "built", "it", ..]
+  fact.of_clause(pronouns.resolved(built, context, keeps_subject))
 }
 
 // Turns a purpose, such as "to get milk", into a wish of whoever acted.

@@ -1605,4 +1605,8 @@ test "they built it can still be her own question" {
   line = each("They built it because hay is dull", "hay is dull, so they built it")
   road: List<Text> = [each("the town built it", "they built it")]
   expect transcript(road + [line]) == transcript(road + ["hay is dull"])
+  expect becauses(road + ["A man came. He built it."])
+      .last()
+      ?.ends_with("man built the giant lobster")
+    == true
 }
