@@ -933,3 +933,69 @@ test "they built the lobster, and not the town" with scenarios {
     """
   expect_ride("The town wanted tourists, so they built it\n", road, speech)
 }
+
+test "her question's result is no answer, and it can follow an and now" with scenarios {
+  road = """
+
+    -- LOBSTER 38 MILES --
+    Winnie: Huh. Why is the town poor?
+    Winnie: That's not a because.
+    Winnie: Why is the town poor?
+
+    -- LOBSTER 36 MILES --
+    Winnie: Okay, but WHY did the fish leave?
+
+    (You turn up the radio for 36 miles.)
+    """
+  speech = """
+    Winnie: Sit down, Grandma. I'm going to explain the whole universe.
+
+    [mile 38] In the beginning, the fish left, so the town is poor.
+    [mile 40] And THAT, Grandma, is why there is a giant lobster.
+
+    Grandma: My goodness. I had no idea.
+    (Winnie climbs down, and takes your hand, and thinks.)
+    Winnie: But why did the fish leave?
+    (It is forty miles home.)
+    """
+  expect_ride(
+    "the town is poor\nThe town is poor, so people moved\nThe fish left, and now the town is poor\n",
+    road,
+    speech,
+  )
+}
+
+test "therefore, that's why and which is why lead to a result" with scenarios {
+  road = """
+
+    -- LOBSTER 38 MILES --
+    Winnie: Huh. Why did the fish leave?
+
+    -- LOBSTER 36 MILES --
+    Winnie: Okay, but WHY is the water warm?
+
+    -- LOBSTER 34 MILES --
+    (A cow watches you go by.)
+    Winnie: COW! You said the sun is hot. What about that cow? Is that cow hot?
+
+    (You turn up the radio for 34 miles.)
+    """
+  speech = """
+    Winnie: Sit down, Grandma. I'm going to explain the whole universe.
+
+    [mile 36] In the beginning, the sun is hot, so the water is warm.
+    [mile 38] And so the fish left.
+    [mile 40] Which is why the town is poor.
+    [mile 40] And THAT, Grandma, is why there is a giant lobster.
+
+    Grandma: My goodness. I had no idea.
+    (Winnie climbs down, and takes your hand, and thinks.)
+    Winnie: But why is the sun hot?
+    (It is forty miles home.)
+    """
+  expect_ride(
+    "The fish left, therefore the town is poor\nThe water is warm. That's why the fish left\nThe sun is hot, which is why the water is warm\n",
+    road,
+    speech,
+  )
+}
