@@ -1,6 +1,10 @@
 # Notes
 
 ## Open questions about the spec
+- **To "why are cows heavy?", is "Cows are heavy. That's why they can't fly" an answer?** Here it
+  isn't. With ", so" it's a purpose, since only her question comes before the "can't", and she'd tell
+  Grandma that cows are heavy because they can't fly. Rule 3 keeps "that's why" from doing that. The
+  ", so" could be a result too.
 - **Can `oops` undo a denial that she misheard?** Here it can't. It takes back the last answer that
   stands, so a claim that was lost has to be said again. It could undo the last retraction.
 - **Is "it isn't always poor" a denial of "the town is poor"?** Here it is, and takes the claim
@@ -97,6 +101,11 @@
 - "Q, so C" and "Because Q, C" are no answer, even with a "because" for C, and she learns nothing
   from them. If another sentence answers or closes her question, she also remembers that Q explains
   C. A sentence that starts with "so" goes on with the results. "Q, so C, so Q" is a circle.
+- After a reason, "that's why", "which is why" and "therefore" are ", so", with or without
+  punctuation, "and" or "so". So is "and now" before Q. Like ", so then", they never lead to a
+  purpose. With nothing after them in their sentence, the first three add nothing. They stay inside
+  a claim, as in "the town is therefore poor" and "people say that's why", and at the start of a
+  line.
 - For "built it", her question names the lobster if it has "the lobster", "a giant lobster's" or the
   like, but not "lobsters" or "the lobster shop". She calls it what her question did. To "why did
   the town build the lobster?", "they built it" is Q, and no new claim.

@@ -23,6 +23,17 @@ pub fn without_hedges(heard: [Text]) -> List<Text> {
   kept
 }
 
+// Drops a hedge that has opened a sentence, if it's all of it so far.
+pub fn without_last_hedge(heard: [Text]) -> [Text] {
+  for at in 1..heard.size {
+    if words.is_joint(heard[at - 1]) and hedge_size(heard[at..]) == heard.size - at {
+      return heard[..at]
+    }
+  }
+
+  heard
+}
+
 // Counts the words of all the hedges in a row, as in "well, I think, maybe".
 fn hedge_size(heard: [Text]) -> Int {
   var size = 0

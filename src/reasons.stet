@@ -6,6 +6,7 @@ import ./clause { parse }
 import ./conditions
 import ./doubts { Sifted }
 import ./fact { Fact }
+import ./hedges { without_hedges }
 import ./memory { Answer, Link, Shrug, has_no_verdict }
 import ./pronouns
 import ./short_answer { ShortAnswer }
@@ -330,6 +331,7 @@ fn starts_purpose(heard: [Text], at: Int, question: Fact) -> Bool {
   if heard[at] != "so" { return false }
   after = heard[at + 1..]
   if after.first() == "that" { return true }
+  if after.first() == "then" and heard[..at].last() == words.pause { return false }
   said = parse(after) else return false
   if not verbs.modals.has(said.verb.base) { return false }
 
@@ -349,7 +351,9 @@ fn starts_result(heard: [Text], at: Int) -> Bool {
   require 0 <= at < heard.size
 
   is_degree = at > 0 and verbs.known(heard[at - 1])?.base == "be"
-  heard[at] == "so" and not is_degree and parse(heard[at + 1..]) is not none
+  if heard[at] != "so" or is_degree { return false }
+  after = heard[at + 1..]
+  parse(after) is not none or (after.first() == "then" and parse(after[1..]) is not none)
 }
 
 // Leaves out the words that it splits at.

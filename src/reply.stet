@@ -6,6 +6,7 @@ import ./fact { Fact }
 import ./hedges { without_hedges }
 import ./memory { Told }
 import ./reasons { Explanation }
+import ./results { with_so }
 import ./ride { Question }
 import ./verdict { Verdict }
 import ./words
@@ -35,8 +36,13 @@ pub fn hear(line: Str, question: Question, told: [Told] = []) -> Reply {
   if line.is_blank() { return :silence }
   if unicode.words(line).size > max_words { return :muddle(:too_long) }
 
+  asked_about: List<Fact> = match question {
+    :why(asked) => [asked]
+    :whether(guess) => [guess.if_yes, guess.if_no]
+  }
+
   // Each word may have a mark that joins it to another.
-  heard = doubts.words_of(line, 2 * max_words)
+  heard = with_so(doubts.words_of(line, 2 * max_words), asked_about)
   core = without_padding(heard)
   match plain(core) {
     "help" => return :help

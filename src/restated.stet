@@ -78,3 +78,20 @@ fn without_lead(heard: [Text]) -> [Text] {
 fn before_first(heard: [Text], is_end: fn(Text) -> Bool) -> [Text] {
   heard[..(heard.find_where(is_end) else heard.size)]
 }
+
+// Says whether the first sentence of the words is her question. `before` is what was said so far.
+pub fn opens_with_question(question: Fact, before: [Text], typed: [Text]) -> Bool {
+  heard = without_hedges(typed)
+  contexts = [question] + last_claims(question, before)
+  for end in 1..=heard.size {
+    [said] = sentences(heard[..end]) else continue
+    if not contexts.any(context => Sentence(said, question, context).repeats(question)) { continue }
+    next = heard.size - without_lead(heard[end..]).size
+    if next == heard.size or starts_result(heard, next) { return true }
+    if is_sentence_over(heard[end..]) or doubts.sift(heard[end..], question).core.is_empty() {
+      return true
+    }
+  }
+
+  false
+}

@@ -1617,6 +1617,9 @@ const ways_to_result = [
   " that's why",
   " and that's why",
   ", so that's why",
+  " so that's why",
+  ". I think that's why",
+  ", and maybe that's why",
   ", which is why",
   " which is why",
   ", and Which is why",
@@ -1686,8 +1689,11 @@ test "and now leads to a result only before her question" (claimed: Claim) {
     ] {
       for reason in ["hay is dull", "roads are long, so hay is dull", "{claimed.stated}"] {
         line = "{reason}{joint}{opening}{sequel}"
+
+        // Not "so that".
+        so = if claimed is :life and reason == claimed.stated { "so then" } else { "so" }
         expect (line, transcript([claimed.stated, line]))
-          == (line, transcript([claimed.stated, "{reason}, so {opening}{sequel}"]))
+          == (line, transcript([claimed.stated, "{reason}, {so} {opening}{sequel}"]))
       }
     }
   }
