@@ -999,3 +999,46 @@ test "therefore, that's why and which is why lead to a result" with scenarios {
     speech,
   )
 }
+
+test "oops undoes a denial" with scenarios {
+  road = """
+
+    -- LOBSTER 38 MILES --
+    Winnie: Huh. Why is the town poor?
+
+    -- LOBSTER 36 MILES --
+    Winnie: Okay, but WHY did the fish leave?
+    Winnie: Okay. I'm un-knowing the part where the fish left.
+
+    -- LOBSTER 36 MILES --
+    Winnie: Okay, but WHY is the town poor?
+    Winnie: Okay. I'm re-knowing the part where the fish left.
+
+    -- LOBSTER 36 MILES --
+    Winnie: Okay, but WHY did the fish leave?
+
+    -- LOBSTER 34 MILES --
+    (A cow watches you go by.)
+    Winnie: COW! You said the water is warm. What about that cow? Is that cow
+      warm?
+
+    (You turn up the radio for 34 miles.)
+    """
+  speech = """
+    Winnie: Sit down, Grandma. I'm going to explain the whole universe.
+
+    [mile 36] In the beginning, the water is warm, so the fish left.
+    [mile 38] And so the town is poor.
+    [mile 40] And THAT, Grandma, is why there is a giant lobster.
+
+    Grandma: My goodness. I had no idea.
+    (Winnie climbs down, and takes your hand, and thinks.)
+    Winnie: But why is the water warm?
+    (It is forty miles home.)
+    """
+  expect_ride(
+    "the town is poor\nthe fish left\nthey didn't\noops\nthe water is warm\n",
+    road,
+    speech,
+  )
+}
