@@ -73,7 +73,18 @@ fn claims_in(web: [Said]) -> List<Claim> {
 // `claimed` is what a yes would say. For a stretch, she doesn't argue that the rule covers it.
 data Guess { mile: Int, sight: Text, rule: Claim, claimed: Claim, is_stretch: Bool }
 
-data Model { mile: Int = 40, web: List<Said> = [], guesses: List<Guess> = [] }
+// `undenied` is the web as it was, if the last line that did anything was a denial.
+data Model {
+  mile: Int = 40,
+  web: List<Said> = [],
+  guesses: List<Guess> = [],
+  undenied: List<Said>? = none,
+}
+
+fn Model.drive_on(edit self) {
+  @mile -= 2
+  @undenied = none
+}
 
 fn Model.next_why(self) -> Claim? {
   if @mile == 0 { return none }
@@ -98,10 +109,10 @@ fn Model.explain(edit self, about: Claim, reasons: [Claim], deeper: [Claim]) {
     return @explain(about, deeper, [])
   }
 
-  if reasons[0] == about.opposite() { return @take_back(about) }
+  if reasons[0] == about.opposite() { return @deny(about) }
   for reason in reasons { @note(about, :because(reason)) }
   for cause in deeper { @note(reasons[reasons.size - 1], :because(cause)) }
-  @mile -= 2
+  @drive_on()
 }
 
 // To agree with a rule that has a "not" is to say no.
@@ -110,16 +121,25 @@ fn Model.judge(edit self, guess: Guess, is_yes: Bool, reason: Claim?) {
   agrees = about.is_denied == guess.rule.is_denied
   @note(about, if agrees { :agreed(guess.rule) } else { :objected(guess.rule) })
   if reason is some(cause) { @note(about, :because(cause)) }
-  @mile -= 2
+  @drive_on()
 }
 
 // A verdict goes with its own claim, or with the rule that she guessed from.
 fn Model.take_back(edit self, claimed: Claim) {
+  known = @web.size
   @web.retain(said => match said.answer {
     :because(reason) => reason != claimed
     :shrug => true
     :agreed(rule) | :objected(rule) => rule != claimed and said.about != claimed
   })
+
+  if @web.size < known { @undenied = none }
+}
+
+fn Model.deny(edit self, claimed: Claim) {
+  before = copy @web
+  @take_back(claimed)
+  if @web != before { @undenied = before }
 }
 
 // After "But you SAID", this is the rule that she quoted.
@@ -127,7 +147,7 @@ fn Model.take_that_back(edit self) {
   guess = @guesses.last() else return @oops()
   has_objected = @web.any(said => said.mile == guess.mile and said.is_objection())
   is_quoted = has_objected and guess.mile == @mile + 2 and not guess.is_stretch
-  if is_quoted { @take_back(guess.rule) } else { @oops() }
+  if is_quoted and @undenied is none { @take_back(guess.rule) } else { @oops() }
 }
 
 fn Model.last_verdict(self) -> Claim {
@@ -135,6 +155,11 @@ fn Model.last_verdict(self) -> Claim {
 }
 
 fn Model.oops(edit self) {
+  if @undenied.take() is some(web) {
+    @web = web
+    return
+  }
+
   last = standing(@web).last()?.mile else return
   @web.retain(said => said.mile != last)
 }
@@ -202,10 +227,10 @@ fn Model.play(edit self, about: Claim, move: Move) {
       @explain(about, [claim_of(one)], [claim_of(:hay), claim_of(other)])
     :shrug => {
       @note(about, :shrug)
-      @mile -= 2
+      @drive_on()
     }
-    :silence => @mile -= 2
-    :deny => @take_back(about)
+    :silence => @drive_on()
+    :deny => @deny(about)
     :oops => @oops()
     :take_back(one) => @take_back(claim_of(one))
     :take_that_back => @take_that_back()
@@ -239,7 +264,7 @@ fn Model.reply(edit self, guess: Guess, reply: Reply) {
   match reply {
     :verdict(is_yes) | :said_back(is_yes) => @judge(guess, is_yes, none)
     :reasoned(is_yes, one) => @judge(guess, is_yes, claim_of(one))
-    :maybe => @mile -= 2
+    :maybe => @drive_on()
     :oops => @oops()
     :take_back(one) => @take_back(claim_of(one))
     :take_that_back => @take_back(guess.rule)

@@ -1703,3 +1703,31 @@ test "and now leads to a result only before her question" (claimed: Claim) {
     expect links.count(link => link.starts_with("the town is poor < ")) >= 2
   }
 }
+
+// Lines that change nothing.
+table Pause | text: Str {
+  help      | "help"
+  asked     | "why not a crab?"
+  empty     | "um"
+  unknown   | "take back the moon is cheese"
+}
+
+test "a denial and then oops leave her just as she was" (said: [Pointer; 4], pauses: List<Pause>) {
+  undo = each("oops", "take that back")
+  var ride = Ride.new()
+  for line in said {
+    _ = game.play(edit ride, line.text)
+    if ride.question is some(:whether(_)) { _ = game.play(edit ride, "no") }
+    some(:why(asked)) = copy ride.question else return
+
+    before = copy ride
+    denial =
+      game.play(edit ride, if asked.stated(:driver).contains("n't") { "it is" } else { "it isn't" })
+    if denial?.first()?.contains("un-knowing") != true { continue }  // It's her own question.
+    for pause in pauses.first_items(3) { _ = game.play(edit ride, pause.text) }
+
+    remark = "Winnie: Okay. I'm re-knowing the part where {asked.stated(:driver)}."
+    expect game.play(edit ride, undo) == [remark] + game.prompt(before)
+    expect ride.memory.told == before.memory.told and ride.miles_left == before.miles_left
+  }
+}
