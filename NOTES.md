@@ -5,8 +5,9 @@
   isn't. With ", so" it's a purpose, since only her question comes before the "can't", and she'd tell
   Grandma that cows are heavy because they can't fly. Rule 3 keeps "that's why" from doing that. The
   ", so" could be a result too.
-- **Can `oops` undo a denial that she misheard?** Here it can't. It takes back the last answer that
-  stands, so a claim that was lost has to be said again. It could undo the last retraction.
+- **What does `oops` do after a denial of her own question?** That denial takes nothing back, so here
+  `oops` takes back the last answer, as it does after any line that she can't use. By rule 12 it
+  could do nothing.
 - **Is "it isn't always poor" a denial of "the town is poor"?** Here it is, and takes the claim
   back, as "not very" and "not all" do. It could be one more reason, as "not just" is.
 - **Is "the town isn't" or "it still is" a short answer?** After a why, only a pronoun with
@@ -37,6 +38,7 @@
 9. None of her ways to close a question ever turns up in her speech as a reason.
 10. Ending a reason with her question never makes a circle by itself.
 11. Nor does opening a reason with it, before "because", "since" or punctuation.
+12. A denial that takes a claim back, and then `oops`, leave her knowing just what she knew before.
 
 ## Other rules
 - A circular answer is an answer. She recites the loop, keeps it, and doesn't ask that question
@@ -113,6 +115,9 @@
   for the condition, perhaps after "very", "really" or "too", and an "it" or the like in the result.
   She quotes any other "if" or "when" whole.
 - To answer a why by denying its claim takes that claim back. Her own questions can't be taken back.
+- `oops` and `take that back` undo a denial until another line changes something or takes miles. Only
+  the latest denial can be undone, and "take back" with a claim can't be. If a denial leaves her out
+  of whys, the ride is over.
 - "It isn't just poor" doesn't deny or contradict "it's poor", and is no verdict on it.
 - A short answer is a pronoun and a helping verb, with or without "not", perhaps with a yes or a no
   before it, or "really", "just" or "actually" in it. If it goes against the claim that she asked

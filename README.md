@@ -32,7 +32,7 @@ Type one short English sentence on each line. Part of a ride, with your lines ma
 | `maybe`, `maybe not`, `it might` | leave her guess open |
 | `I don't know`, `just because`, `I said so`, `ask Grandma` | close a question without a cause |
 | `it isn't`, `no they don't`, `they can` | take back the claim that she asks about, if this goes against it, or else say "just because" |
-| `oops` | take back your last answer |
+| `oops` | take back your last answer, or undo it if it denied her claim |
 | `take that back` | the same, or take back the claim that she has just quoted at you |
 | `take back the town is poor` | take back an older claim, one at a time |
 | an empty line, `help` or `quit` | say nothing, see these hints, or skip to the lobster |
@@ -88,7 +88,10 @@ Two claims count as the same if she takes them to be.
 - **Verdicts.** A yes is stored as agreeing with her guess and a no as objecting, or the other way
   round if she guessed from a claim with a "not". Nothing else is stored as a verdict.
 - **Taking back.** To take back a claim removes just the answers that give it as a reason, and the
-  verdicts that say it or were guessed from it. `oops` removes just the last line that stands.
+  verdicts that say it or were guessed from it. A denial does the same. Right after one that
+  removed something, `oops` and `take that back` bring back just the memory and the question that
+  she had before it, also after help or a line that she can't use. Otherwise `oops` removes just the
+  last line that stands.
 - **What stands.** An answer stands just if a line of reasons leads to its claim from one of her own
   questions or from a verdict. An answer to a why stands when it's given, and hearing more never
   makes one fall.

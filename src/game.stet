@@ -3,7 +3,7 @@ import ./circle
 import ./fact { Fact }
 import ./memory { Retraction, asserts }
 import ./reply { Reply }
-import ./ride { Question, Ride, took_answer, took_verdict }
+import ./ride { Denial, Question, Ride, took_answer, took_verdict, undid }
 import ./voice { says }
 import ./words
 
@@ -20,19 +20,36 @@ pub fn prompt(ride: Ride) -> List<Text> {
 spec fn obeys(heard: Reply, question: Question, before: Ride, after: Ride) -> Bool {
   match heard {
     :quit | :help | :muddle(_) => identical(after, before)
-    :silence | :unsure =>
-      after.memory == before.memory and after.miles_left == before.miles_left - 2
+    :silence | :unsure => after.memory == before.memory
+      and after.miles_left == before.miles_left - 2
+      and after.denial is none
     :answer(explanation) =>
       question is :why(asked) and took_answer(before, after, asked, explanation)
     :verdict(verdict) => question is :whether(guess) and took_verdict(before, after, guess, verdict)
-    :take_back(claimed) => forgot_claim(before, after, claimed)
-    :take_back_last => forgot_last_line(before, after)
-    :take_back_that => if before.just_quoted() is some(quoted) {
-      forgot_claim(before, after, quoted)
+    :denial => question is :why(asked) and took_denial(before, after, asked)
+    :take_back(claimed) => forgot_claim(before, after, claimed) and is_no_denial(before, after)
+    :take_back_last => undid_last_line(before, after)
+    :take_back_that => if before.denial is none and before.just_quoted() is some(quoted) {
+      forgot_claim(before, after, quoted) and is_no_denial(before, after)
     } else {
-      forgot_last_line(before, after)
+      undid_last_line(before, after)
     }
   }
+}
+
+// If she has lost anything, she holds all that she knew, ready for an "oops".
+spec fn took_denial(before: Ride, after: Ride, asked: Fact) -> Bool {
+  forgot_claim(before, after, asked)
+    and if any told in before.memory.told { asserts(told, asked.key) } {
+      after.denial == Denial { claimed: asked, before: before.memory }
+    } else {
+      identical(after, before)
+    }
+}
+
+// A line that did something else leaves no denial to undo.
+spec fn is_no_denial(before: Ride, after: Ride) -> Bool {
+  after.denial is none or identical(after, before)
 }
 
 spec fn forgot_claim(before: Ride, after: Ride, claimed: Fact) -> Bool {
@@ -45,9 +62,10 @@ spec fn forgot_line(before: Ride, after: Ride, mile: Int) -> Bool {
     and after.memory.told == before.memory.told.filter(told => told.mile != mile)
 }
 
-spec fn forgot_last_line(before: Ride, after: Ride) -> Bool {
+spec fn undid_last_line(before: Ride, after: Ride) -> Bool {
+  if before.denial is some(denial) { return undid(before, after, denial) }
   last = before.memory.standing().last() else return identical(after, before)
-  forgot_line(before, after, last.mile)
+  forgot_line(before, after, last.mile) and after.denial is none
 }
 
 // Plays one line, and returns her reaction and her next question. Returns none if the driver quits.
@@ -66,9 +84,11 @@ pub fn play(edit ride: Ride, line: Str) -> List<Text>? {
     :quit => return none
     :help => return voice.help + repeated(ride)
     :muddle(muddle) => return rebuffed(ride, voice.on_muddle(muddle))
+    :denial => return deny(edit ride)
     :take_back(claimed) => return take_back(edit ride, :reason(claimed))
     :take_back_last => return take_back_last(edit ride)
     :take_back_that => {
+      if ride.denial is not none { return take_back_last(edit ride) }
       quoted = ride.just_quoted() else return take_back_last(edit ride)
       return take_back(edit ride, :reason(quoted))
     }
@@ -131,7 +151,12 @@ fn earlier_cause(ride: Ride, claimed: Fact, mile: Int) -> Fact? {
 fn take_back_last(edit ride: Ride) -> List<Text> {
   proved require ride.question is not none
   claim ride.goes_on_if_it_can()
-  claim forgot_last_line(old ride, ride)
+  claim undid_last_line(old ride, ride)
+
+  if copy ride.denial?.claimed is some(claimed) {
+    ride.undo_denial()
+    return [voice.on_undone(claimed)] + prompt(ride)
+  }
 
   last = copy ride.memory.standing().last() else return rebuffed(ride, voice.nothing_said)
   take_back(edit ride, :line(last.mile))
@@ -145,8 +170,23 @@ fn take_back(edit ride: Ride, retraction: Retraction) -> List<Text> {
     :reason(claimed) => forgot_claim(old ride, ride, claimed)
   }
 
+  claim is_no_denial(old ride, ride)
+
   taken = copy ride.memory.told.first_where(told => told.falls_to(retraction))
     else return rebuffed(ride, voice.never_said)
   ride.take_back(retraction)
+  [voice.on_take_back(retraction, taken)] + prompt(ride)
+}
+
+fn deny(edit ride: Ride) -> List<Text> {
+  proved require ride.question is some(:why(_))
+  claim ride.goes_on_if_it_can()
+  claim if old ride.question is some(:why(asked)) { took_denial(old ride, ride, asked) }
+
+  some(:why(asked)) = copy ride.question else never
+  retraction = Retraction.reason(asked)
+  taken = copy ride.memory.told.first_where(told => told.falls_to(retraction))
+    else return rebuffed(ride, voice.never_said)
+  ride.deny()
   [voice.on_take_back(retraction, taken)] + prompt(ride)
 }

@@ -25,6 +25,7 @@ pub type Reply =
   | answer(Explanation)
   | verdict(Verdict)
   | unsure
+  | denial  // This takes back the claim that she asked about.
   | take_back(Fact)
   | take_back_that  // This is the claim that she has just quoted, or else the last line.
   | take_back_last
@@ -77,7 +78,7 @@ fn explanation_in(line: Str, heard: [Text], question: Fact) -> Reply {
   explanation = reasons.explain(question, sifted) else return :muddle(:no_reason)
 
   // To answer "why are cows sad?" with "they aren't sad" or "they aren't" is to take it back.
-  if explanation.is_denial { :take_back(question) } else { :answer(explanation) }
+  if explanation.is_denial { :denial } else { :answer(explanation) }
 }
 
 const retractions = phrases("""

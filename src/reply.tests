@@ -83,7 +83,7 @@ test "repeating the question is no reason to drop a doubt for" {
 }
 
 test "a doubt hides no denial or question" {
-  expect heard("No idea. They don't!") == :take_back(fact.of("cows moo"))
+  expect heard("No idea. They don't!") == :denial
   expect heard("I don't know. Why do you think?") == :muddle(:asked_back)
 }
 

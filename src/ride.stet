@@ -52,11 +52,26 @@ spec fn is_out_of_whys(memory: Memory) -> Bool {
   every each in wonders.all + memory.claims() { memory.is_answered(each) }
 }
 
+// A claim that the driver denied when she asked about it, and all that she knew until then.
+pub data Denial { claimed: Fact, before: Memory }
+
+// She'll never say "cows can't fly, so that cow can", or "cows moo, but that cow moos".
+spec fn has_sound_verdicts(memory: Memory) -> Bool {
+  every told in memory.told {
+    match told.answer {
+      :agreed(basis) => has_not(told.about) == has_not(basis)
+      :objected(basis) => has_not(told.about) != has_not(basis)
+      :because(_) | :shrug(_) => true
+    }
+  }
+}
+
 pub type Ride {
   pub readonly miles_left: Int = trip_miles,
   pub readonly memory: Memory,
-  pub readonly question: Question?,  // There's none once the ride is over, or she's out of whys.
-  guesses: List<Guess> = [],         // Those that she has made so far.
+  pub readonly question: Question?,     // There's none once the ride is over, or she's out of whys.
+  pub readonly denial: Denial? = none,  // There's one if the last line that did anything was one.
+  guesses: List<Guess> = [],            // Those that she has made so far.
   next_sight_mile: Int = first_sight_mile,
 }
   // She never asks about something that has an answer.
@@ -71,14 +86,7 @@ pub type Ride {
   // She guesses only from what was said, and still stands.
   claim if @question is some(:whether(guess)) { @memory.claims().has(guess.basis) }
 
-  // She'll never say "cows can't fly, so that cow can", or "cows moo, but that cow moos".
-  claim every told in @memory.told {
-    match told.answer {
-      :agreed(basis) => has_not(told.about) == has_not(basis)
-      :objected(basis) => has_not(told.about) != has_not(basis)
-      :because(_) | :shrug(_) => true
-    }
-  }
+  claim has_sound_verdicts(@memory)
 
   // Each answer bears a mile of the road behind, so a new line can't be mixed up with an old one.
   claim 0 <= @miles_left <= trip_miles and @miles_left % miles_per_turn == 0
@@ -88,6 +96,16 @@ pub type Ride {
 
   // The questions stop at the lobster.
   claim if @miles_left <= 0 { @question is none }
+
+  // All of this still holds if she goes back to before a denial.
+  claim if @denial is some(Denial { claimed, before }) {
+    not before.is_answered(claimed)
+      and is_least_explained(claimed, before)
+      and is_next_why(claimed, before, @miles_left)
+      and stands(claimed.key, before.told)
+      and has_sound_verdicts(before)
+      and every told in before.told { @miles_left < told.mile <= trip_miles }
+  }
 
 pub fn Ride.new() -> Ride {
   Ride { memory: Memory.new(), question: :why(wonders.lobster) }
@@ -129,6 +147,7 @@ pub spec fn took_answer(before: Ride, after: Ride, asked: Fact, explanation: Exp
   opaque
 
   is_one_line_on(after, before)
+    and after.denial is none
     and learned(before, after, explanation.further)
     and after.memory.told[before.memory.told.size].about == asked
     and after.memory.told[before.memory.told.size].answer == explanation.answer
@@ -138,6 +157,7 @@ pub spec fn took_verdict(before: Ride, after: Ride, guess: Guess, verdict: Verdi
   opaque
 
   is_one_line_on(after, before)
+    and after.denial is none
     and learned(before, after, verdict.further)
     and is_verdict_on(after.memory.told[before.memory.told.size], guess, verdict.is_yes)
 }
@@ -226,20 +246,59 @@ pub fn Ride.take_back(edit self, retraction: Retraction) {
 
   // She forgets what was taken back, and nothing else.
   claim @memory.told == (old @memory.told).filter(told => not told.falls_to(retraction))
+  claim @miles_left == old @miles_left and @denial is none
+  claim @goes_on_if_it_can()
+
+  @denial = none
+  @memory.take_back(retraction)
+  @question = next_why(@memory, @miles_left).map(asked => Question.why(asked))
+}
+
+// Takes back the claim that she asks about, in a way that can be undone.
+pub fn Ride.deny(edit self) {
+  require @question is some(:why(_))
+
+  claim if old @question is some(:why(asked)) {
+    @memory.told == (old @memory.told).filter(told => not told.falls_to(:reason(asked)))
+      and @denial == Denial { claimed: asked, before: old @memory }
+  }
+
   claim @miles_left == old @miles_left
   claim @goes_on_if_it_can()
 
-  @memory.take_back(retraction)
-  @question = next_why(@memory, @miles_left).map(asked => Question.why(asked))
+  some(:why(asked)) = copy @question else never
+  denial = Denial { claimed: asked, before: @memory }
+  @take_back(:reason(asked))
+  @denial = denial
+}
+
+// She's back where she was when she asked about the claim.
+pub spec fn undid(before: Ride, after: Ride, denial: Denial) -> Bool {
+  after.memory == denial.before
+    and after.question == Question.why(denial.claimed)
+    and after.miles_left == before.miles_left
+    and after.denial is none
+}
+
+pub fn Ride.undo_denial(edit self) {
+  require @question is not none and @denial is not none
+
+  claim if old @denial is some(denial) { undid(old self, self, denial) }
+  claim @goes_on_if_it_can()
+
+  denial = @denial.take() else never
+  @memory = denial.before
+  @question = :why(denial.claimed)
 }
 
 // The car moves whether or not you answer.
 pub fn Ride.drive_on(edit self) {
   require @miles_left > 0
-  claim @memory == old @memory
+  claim @memory == old @memory and @denial is none
   claim @miles_left == old @miles_left - miles_per_turn
   claim @goes_on_if_it_can()
 
+  @denial = none
   @miles_left -= miles_per_turn
   if @miles_left <= 0 {
     @question = none

@@ -125,6 +125,10 @@ pub fn on_take_back(retraction: Retraction, first: Told) -> Text {
   says("Okay. I'm un-knowing the part where {taken.stated(:driver)}.")
 }
 
+pub fn on_undone(denied: Fact) -> Text {
+  says("Okay. I'm re-knowing the part where {denied.stated(:driver)}.")
+}
+
 table on_shrug(shrug: Shrug) -> Str {
   :unknown      => "But you're a GROWN-UP."
   :just_because => "Just because. Okay. I'm going to use that at bedtime."
