@@ -76,6 +76,8 @@ pub fn explain(question: Fact, sifted: Sifted) -> Explanation? {
   var links = List<Link>(), about = question, closing: Shrug? = none
   var last_typed = question, last_explained = question
   for layer in layers {
+    invariant has_no_verdict(links)
+
     match layer.tie {
       :before_so => {}
       :because => {
@@ -98,6 +100,8 @@ pub fn explain(question: Fact, sifted: Sifted) -> Explanation? {
 
     given = layer.sentences.filter(said => said.is_reason()).map(said => said.claimed)
     for reason in given {
+      invariant has_no_verdict(links)
+
       links.push(Link { about: copy about, answer: :because(reason) })
     }
 
