@@ -1042,3 +1042,36 @@ test "oops undoes a denial" with scenarios {
     speech,
   )
 }
+
+test "a short answer can have her subject, or a still" with scenarios {
+  road = """
+
+    -- LOBSTER 38 MILES --
+    Winnie: Huh. Why is the town poor?
+    Winnie: Okay. I'm un-knowing the part where the town is poor.
+
+    -- LOBSTER 38 MILES --
+    Winnie: Why is there a giant lobster?
+
+    -- LOBSTER 36 MILES --
+    Winnie: Okay, but WHY is the town small?
+    Winnie: Just because. Okay. I'm going to use that at bedtime.
+
+    -- LOBSTER 34 MILES --
+    (A cow watches you go by.)
+    Winnie: COW! You said the town is small. What about that cow? Is that cow
+      small?
+
+    (You turn up the radio for 34 miles.)
+    """
+  speech = """
+    Winnie: Sit down, Grandma. I'm going to explain the whole universe.
+
+    [mile 36] In the beginning, the town is small, just because.
+    [mile 38] And THAT, Grandma, is why there is a giant lobster.
+
+    Winnie: And that's everything. The end.
+    Grandma: Seventy-one years, and nobody ever told me.
+    """
+  expect_ride("the town is poor\nthe town isn't\nthe town is small\nit still is\n", road, speech)
+}
