@@ -42,6 +42,7 @@ table Stress | text: Str {
   really     | " really"
   just       | " just"
   actually   | " actually"
+  still      | " still"
 }
 
 table Tail | text: Str {
@@ -60,7 +61,15 @@ data ShortAnswer {
   tail: Tail,
 }
 
-fn ShortAnswer.about(self, claimed: Claim) -> Text {
+// What only a short answer to a why may have.
+data Length { has_subject: Bool, has_anymore: Bool }
+
+fn Claim.subject(self) -> Text {
+  size = if self is :poor | :rich | :paid | :left { 2 } else { 1 }
+  @stated.words().list().first_items(size).join(" ")
+}
+
+fn ShortAnswer.about(self, claimed: Claim, length: Length) -> Text {
   (early, late) = if @is_stressed_late { ("", @stress.text) } else { (@stress.text, "") }
   verb = match @polarity {
     :affirmed => "{claimed.helper}{late}"
@@ -68,30 +77,37 @@ fn ShortAnswer.about(self, claimed: Claim) -> Text {
     :spelled_out => "{claimed.helper}{late} not"
   }
 
-  "{@lead.text}{claimed.pronoun}{early} {verb}{@tail.text}"
+  subject = if length.has_subject { claimed.subject() } else { "{claimed.pronoun}" }
+  "{@lead.text}{subject}{early} {verb}{if length.has_anymore { " anymore" } else { "" }}{@tail.text}"
 }
 
 fn ShortAnswer.agrees_with(self, claimed: Claim) -> Bool {
   (@polarity is not :affirmed) == claimed.is_negative
 }
 
-test "a short answer is a full denial, or else just because" (short: ShortAnswer) {
+test "a short answer is a full denial, or else just because" (short: ShortAnswer, length: Length) {
   for claimed in Claim.all {
     meant = if short.agrees_with(claimed) { "just because" } else { claimed.denied }
-    expect transcript([claimed.stated, short.about(claimed)]) == transcript([claimed.stated, meant])
+    expect transcript([claimed.stated, short.about(claimed, length)])
+      == transcript([claimed.stated, meant])
   }
 }
 
-test "a short answer is no reason when the line goes on" (claimed: Claim, short: ShortAnswer) {
+test "a short answer is no reason when the line goes on" (
+  claimed: Claim,
+  short: ShortAnswer,
+  length: Length,
+) {
   meant = if short.agrees_with(claimed) { "hay is dull" } else { claimed.denied }
-  bare = ShortAnswer { ..short, tail: :bare }.about(claimed)
+  bare = ShortAnswer { ..short, tail: :bare }.about(claimed, length)
   for joint in [". ", ", ", ", because "] {
     expect transcript([claimed.stated, "{bare}{joint}hay is dull"])
       == transcript([claimed.stated, meant])
   }
 
   // With no comma, "it isn't because" only rules a cause out, and "it was because" gives one.
-  leads_in = claimed is :poor | :life | :rich
+  has_it = claimed is :life or (claimed is :poor | :rich and not length.has_subject)
+  leads_in = has_it and not length.has_anymore
   is_not_just = bare.ends_with("n't just")
   unpaused = if not leads_in {
     meant
@@ -105,8 +121,12 @@ test "a short answer is no reason when the line goes on" (claimed: Claim, short:
     == transcript([claimed.stated, unpaused])
 }
 
-test "a short answer is no reason after another one" (claimed: Claim, short: ShortAnswer) {
-  bare = ShortAnswer { ..short, lead: :bare }.about(claimed)
+test "a short answer is no reason after another one" (
+  claimed: Claim,
+  short: ShortAnswer,
+  length: Length,
+) {
+  bare = ShortAnswer { ..short, lead: :bare }.about(claimed, length)
   for joint in [". ", " and ", " because "] {
     told = transcript([claimed.stated, "hay is dull{joint}{bare}"])
     expect told.count("[mile 38]") - told.count("hay is dull, just because") == 1
