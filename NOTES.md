@@ -10,8 +10,6 @@
   could do nothing.
 - **Is "it isn't always poor" a denial of "the town is poor"?** Here it is, and takes the claim
   back, as "not very" and "not all" do. It could be one more reason, as "not just" is.
-- **Is "the town isn't" or "it still is" a short answer?** After a why, only a pronoun with
-  "really", "just" or "actually" makes one, so these two become reasons that have no end.
 - **To a guess, is "not because it's red" a no?** Here it is, with no reason, since "not" is a stock
   no. She could ask again.
 - **To a guess, does "no, it isn't because it's old" give a reason?** Here it rules one out, as it
@@ -123,6 +121,8 @@
   before it, or "really", "just" or "actually" in it. If it goes against the claim that she asked
   about, it denies that claim in full. If it agrees, it's "just because". A claim such as "there is
   no money" counts as having a "not".
+- To a why, and in the reason for a verdict, a short answer may also have the subject of her question,
+  a "still", or a last "anymore" or "any more". "No cows do" counts as having a "not".
 - If a short answer has the wrong pronoun or helping verb, only its "not" counts, so "they don't"
   denies "the town is poor". But "it just is" and the like stay "just because", unless they echo the
   very verb that was denied.

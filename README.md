@@ -31,7 +31,7 @@ Type one short English sentence on each line. Part of a ride, with your lines ma
 | `no, but I don't know why` | answer her guess, with no reason for her to ask about |
 | `maybe`, `maybe not`, `it might` | leave her guess open |
 | `I don't know`, `just because`, `I said so`, `ask Grandma` | close a question without a cause |
-| `it isn't`, `no they don't`, `they can` | take back the claim that she asks about, if this goes against it, or else say "just because" |
+| `it isn't`, `no they don't`, `the town isn't anymore`, `it still is` | take back the claim that she asks about, if this goes against it, or else say "just because" |
 | `oops` | take back your last answer, or undo it if it denied her claim |
 | `take that back` | the same, or take back the claim that she has just quoted at you |
 | `take back the town is poor` | take back an older claim, one at a time |

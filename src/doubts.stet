@@ -88,7 +88,7 @@ type Role = content | filler | closes(Shrug)
 
 fn Piece.role(self, question: Fact) -> Role {
   if @shrug is some(shrug) { return :closes(shrug) }
-  if short_answer.read(without_padding(without_links(@said))) is some(short) {
+  if short_answer.read_about(without_padding(without_links(@said)), question) is some(short) {
     return if short.goes_against(question) { :content } else { :closes(:just_because) }
   }
 

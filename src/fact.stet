@@ -89,6 +89,11 @@ fn key_of(clause: Clause) -> Text {
 const padding =
   words.set("a an the this that these those all always ever very really so just also simply")
 
+// Says whether two phrases differ only in the ways that two wordings of a claim may.
+pub fn is_same_phrase(one: [Text], other: [Text]) -> Bool {
+  not gist(one).is_empty() and gist(one) == gist(other)
+}
+
 fn gist(said: [Text]) -> Text {
   // A title is the same with or without its period.
   kept = said

@@ -29,7 +29,7 @@ fn Sentence.new(heard: [Text], question: Fact, context: Fact? = none) -> Sentenc
   closer = doubts.closer_at(heard)
   Sentence {
     claimed: to_fact(heard, question, context else question),
-    short: short_answer.read(if heard[0] == "then" { heard[1..] } else { heard }),
+    short: short_answer.read_about(if heard[0] == "then" { heard[1..] } else { heard }, question),
     shrug: if closer?.size == heard.size { closer?.shrug } else { none },
   }
 }
@@ -206,7 +206,7 @@ fn conclusion_in(heard: [Text], question: Fact, is_fronted: Bool, is_closed: Boo
       end += 1
     }
 
-    [ending] = sentences(heard[start..end]) else continue
+    [ending] = sentences(heard[start..end], question) else continue
 
     // Its "they" may stand for something in her question, or in the reason.
     last_typed = given.last_where(layer => layer.tie is not :before_so)?.sentences.last()?.claimed
@@ -307,7 +307,7 @@ fn layers_of(question: Fact, heard: [Text]) -> List<Layer> {
     start = layers.size
     for step in split_at(part, at => starts_result(part, at)) {
       var layer = List<Sentence>()
-      for sentence in sentences(step) {
+      for sentence in sentences(step, question) {
         said = Sentence(sentence, question, context)
         if said.short is none { context = said.claimed }
         layer.push(said)
@@ -345,7 +345,7 @@ fn starts_purpose(heard: [Text], at: Int, question: Fact) -> Bool {
   has_cannot =
     after.find(said.verb.base) is some(verb) and after[verb..] is ["can" | "could", "not", ..]
   (not has_pause and not has_cannot)
-    or sentences(heard[..at])
+    or sentences(heard[..at], question)
       .map(each => Sentence(each, question))
       .all(each => each.repeats(question) or each.shrug is not none)
 }
@@ -371,7 +371,7 @@ fn split_at(heard: [Text], is_joint: fn(Int) -> Bool) -> List<List<Text>> {
 }
 
 // Splits "it is big and people like it", but not "it is big and red".
-fn sentences(heard: [Text]) -> List<List<Text>> {
+fn sentences(heard: [Text], question: Fact) -> List<List<Text>> {
   claim every sentence in result { not sentence.is_empty() }
 
   var found = List<List<Text>>(), joints = List<Text>()
@@ -379,7 +379,7 @@ fn sentences(heard: [Text]) -> List<List<Text>> {
     if words.is_joint(piece[0]) {
       joints = piece
     } else if not found.is_empty()
-        and short_answer.read(found[found.size - 1] + piece) is not none {
+        and short_answer.read_about(found[found.size - 1] + piece, question) is not none {
       found[found.size - 1].append(piece)  // "It is, really" is one answer.
     } else if found.is_empty() or joints.has(words.stop) {
       found.push(piece)
@@ -428,7 +428,7 @@ fn new_sentence(before: [Text], piece: [Text]) -> List<Text>? {
 }
 
 fn is_sentence(heard: [Text]) -> Bool {
-  parse(heard) is not none or short_answer.read(heard) is not none
+  parse(heard) is not none or short_answer.read(short_answer.without_time(heard)) is not none
 }
 
 // `context` is the fact that came just before this one.

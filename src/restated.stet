@@ -6,7 +6,7 @@ fn is_restated(question: Fact, heard: [Text], end: Int) -> Bool {
   require 0 < end < heard.size
 
   if is_link(heard[end - 1]) or not is_link(heard[end]) { return false }
-  said = sentences(without_closings(heard[..end]))
+  said = sentences(without_closings(heard[..end]), question)
   not said.is_empty() and said.all(each => Sentence(each, question).repeats(question))
 }
 
@@ -23,7 +23,7 @@ fn outcome_after_question(question: Fact, sifted: Sifted, end: Int) -> Outcome? 
   start = heard.size - rest.size
   is_fronted = sifted.opens_with_because
     and heard[end..start] == [words.pause]
-    and short_answer.read(heard[..end]) is none
+    and short_answer.read_about(heard[..end], question) is none
     and parse(before_first(rest, word => words.is_joint(word))) is not none
   has_so = not rest.is_empty()
     and not heard[end..start].any(word => word is "because" | "since" | "cause")
@@ -84,7 +84,7 @@ pub fn opens_with_question(question: Fact, before: [Text], typed: [Text]) -> Boo
   heard = without_hedges(typed)
   contexts = [question] + last_claims(question, before)
   for end in 1..=heard.size {
-    [said] = sentences(heard[..end]) else continue
+    [said] = sentences(heard[..end], question) else continue
     if not contexts.any(context => Sentence(said, question, context).repeats(question)) { continue }
     next = heard.size - without_lead(heard[end..]).size
     if next == heard.size or starts_result(heard, next) { return true }

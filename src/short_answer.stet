@@ -13,21 +13,54 @@ const stresses = words.set("really just actually")
 
 // Returns none unless the words are a short answer and nothing more.
 pub fn read(heard: [Text]) -> ShortAnswer? {
+  (subject, short) = try split(heard)
+  [pronoun] = without_yes_or_no(subject) else return none
+  if not clause.is_pronoun(pronoun) { return none }
+  ShortAnswer { ..short, is_denied: short.is_denied or words.negatives.has(pronoun) }
+}
+
+// An answer to a why may also have the subject of her question, a "still" or a last "anymore".
+pub fn read_about(typed: [Text], question: Fact) -> ShortAnswer? {
+  heard = without_time(typed)
+  if read(heard) is some(short) { return short }
+
+  :clause(asked) = question.form else return none
+  named = without_time(fact.subject_of(asked))
+  (subject, short) = try split(heard)
+  if not [subject[..], without_yes_or_no(subject)].any(each => fact.is_same_phrase(each, named)) {
+    return none
+  }
+
+  // Tells "no cows do" from "no, cows do" and "no the town is".
+  has_no = heard is ["no", next, ..]
+    and not (words.is_mark(next) or words.is_name(next) or words.determiners.has(next))
+  ShortAnswer { ..short, is_denied: short.is_denied or has_no or starts_with_no(named) }
+}
+
+// If the words end with a helping verb, returns all that's before it, and what the verb says.
+fn split(heard: [Text]) -> (List<Text>, ShortAnswer)? {
   said = heard
     .map(word => unicode.lower(word))
     .filter(word => { not words.is_mark(word) and not stresses.has(word) })
 
   spelled = " {said.join(" ")} ".replace(" no one ", " nobody ").replace(" its ", " it is ")
   var core = words.list(spelled)
-  if core.first() is some(first) and yes_or_no.has(first) { _ = core.remove(0) }
-  has_not = core.last() == "not"
-  if has_not { _ = core.pop() }
+  is_denied = core.last() == "not"
+  if is_denied { _ = core.pop() }
 
-  [pronoun, verb] = core else return none
-  helper = try verbs.known(verb)
-  if not helper.can_help() or not clause.is_pronoun(pronoun) { return none }
-  is_denied = has_not or words.negatives.has(pronoun)
-  ShortAnswer { helper, is_denied, is_insistent: heard.has("just") }
+  helper = try verbs.known(try core.pop())
+  if not helper.can_help() { return none }
+  (core, ShortAnswer { helper, is_denied, is_insistent: heard.has("just") })
+}
+
+fn without_yes_or_no(said: [Text]) -> [Text] {
+  if said is [first, ..] and yes_or_no.has(first) { said[1..] } else { said }
+}
+
+// Drops each "still", and a last "anymore".
+pub fn without_time(heard: [Text]) -> List<Text> {
+  bare = heard.strip_suffix(["anymore"]) else heard.strip_suffix(["any", "more"]) else heard
+  bare.filter(word => not word.equals_no_case_ascii("still"))
 }
 
 pub fn ShortAnswer.goes_against(self, claimed: Fact) -> Bool {

@@ -222,7 +222,7 @@ fn with_reasons(is_yes: Bool, rest: [Text], guess: Guess) -> Verdict {
   core = if sifted.core.is_empty() { without_padding(rest) } else { sifted.core[..] }
   is_apart = rest.first() is some("," | "." | "it" | "he" | "she" | "they" | "that")
   restates = given.answer is :because(reason) and reason.key == about.key
-  is_short = stump(core) is not none or short_answer.read(core) is not none
+  is_short = stump(core) is not none or short_answer.read_about(core, about) is not none
   is_new_sentence = is_apart and parse(core) is not none and not is_short and not restates
   if rest.has("because") or is_new_sentence { explained } else { Verdict { is_yes } }
 }

@@ -42,7 +42,6 @@ table Stress | text: Str {
   really     | " really"
   just       | " just"
   actually   | " actually"
-  still      | " still"
 }
 
 table Tail | text: Str {
@@ -62,7 +61,7 @@ data ShortAnswer {
 }
 
 // What only a short answer to a why may have.
-data Length { has_subject: Bool, has_anymore: Bool }
+data Length { has_subject: Bool, has_still: Bool, has_anymore: Bool }
 
 fn Claim.subject(self) -> Text {
   size = if self is :poor | :rich | :paid | :left { 2 } else { 1 }
@@ -70,7 +69,8 @@ fn Claim.subject(self) -> Text {
 }
 
 fn ShortAnswer.about(self, claimed: Claim, length: Length) -> Text {
-  (early, late) = if @is_stressed_late { ("", @stress.text) } else { (@stress.text, "") }
+  stress = "{if length.has_still { " still" } else { "" }}{@stress.text}"
+  (early, late) = if @is_stressed_late { ("", stress[..]) } else { (stress[..], "") }
   verb = match @polarity {
     :affirmed => "{claimed.helper}{late}"
     :contracted => "{claimed.contracted}{late}"
@@ -81,13 +81,15 @@ fn ShortAnswer.about(self, claimed: Claim, length: Length) -> Text {
   "{@lead.text}{subject}{early} {verb}{if length.has_anymore { " anymore" } else { "" }}{@tail.text}"
 }
 
-fn ShortAnswer.agrees_with(self, claimed: Claim) -> Bool {
-  (@polarity is not :affirmed) == claimed.is_negative
+fn ShortAnswer.agrees_with(self, claimed: Claim, length: Length) -> Bool {
+  // "No cows do".
+  is_about_none = @lead is :no and length.has_subject and claimed is :like | :fly | :moo
+  (@polarity is not :affirmed or is_about_none) == claimed.is_negative
 }
 
 test "a short answer is a full denial, or else just because" (short: ShortAnswer, length: Length) {
   for claimed in Claim.all {
-    meant = if short.agrees_with(claimed) { "just because" } else { claimed.denied }
+    meant = if short.agrees_with(claimed, length) { "just because" } else { claimed.denied }
     expect transcript([claimed.stated, short.about(claimed, length)])
       == transcript([claimed.stated, meant])
   }
@@ -98,7 +100,7 @@ test "a short answer is no reason when the line goes on" (
   short: ShortAnswer,
   length: Length,
 ) {
-  meant = if short.agrees_with(claimed) { "hay is dull" } else { claimed.denied }
+  meant = if short.agrees_with(claimed, length) { "hay is dull" } else { claimed.denied }
   bare = ShortAnswer { ..short, tail: :bare }.about(claimed, length)
   for joint in [". ", ", ", ", because "] {
     expect transcript([claimed.stated, "{bare}{joint}hay is dull"])
