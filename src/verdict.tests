@@ -48,8 +48,9 @@ test "I don't think, before the whole claim, is a no" {
   expect answering("no, I really don't think so") == Verdict { is_yes: false }
 }
 
-test "a cause that's ruled out is no reason for a verdict" {
-  expect answering("not because it is a cow") == Verdict { is_yes: false }
+test "a cause that's ruled out is no verdict, and no reason for one" {
+  expect answering("not because it is a cow") is none
+  expect answering("no, not because it is a cow") == Verdict { is_yes: false }
 }
 
 test "the so of I don't think so leads to no claim" {
