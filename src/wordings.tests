@@ -188,7 +188,8 @@ test "opening words are a verdict only if they're a whole answer" (sequel: Seque
     for stock in listed.split('/') {
       for padding in ["", "Well, "] {
         line = "{padding}{stock.trim()}{sequel.text}"
-        expect (line, reported(line)) == (line, if sequel.keeps_verdict { is_yes } else { none })
+        is_verdict = sequel.keeps_verdict and not (stock == "not" and sequel is :because)
+        expect (line, reported(line)) == (line, if is_verdict { is_yes } else { none })
       }
     }
   }
@@ -1056,7 +1057,11 @@ test "a verdict stands if I don't know why" (asked: Asked, is_yes: Bool, candor:
   for verdict in asked.verdicts(is_yes) {
     for doubt in [", but I don't know why", " because I don't know"] {
       gives_reason = (verdict + doubt).starts_with("it is because")  // That's no short answer.
-      asked.expect_same(verdict + doubt, if gives_reason { "maybe" } else { meant })
+      rules_out = (verdict + doubt).starts_with("not because")       // That's no verdict.
+      asked.expect_same(
+        verdict + doubt,
+        if gives_reason { "maybe" } else if rules_out { "um" } else { meant },
+      )
     }
   }
 
@@ -1751,5 +1756,26 @@ test "a denial and then oops leave her just as she was" (said: [Pointer; 4], pau
     remark = "Winnie: Okay. I'm re-knowing the part where {asked.stated(:driver)}."
     expect game.play(edit ride, undo) == [remark] + game.prompt(before)
     expect ride.memory.told == before.memory.told and ride.miles_left == before.miles_left
+  }
+}
+
+test "to rule a cause out is no verdict" {
+  asked = each(Asked.all)
+  for cause in ["it's red", "of its wheels", "I said so"] {
+    for way in ways_to_rule_out {
+      if way == "not really because" { continue }  // "Not really" is a whole no.
+      for lead in ["", "Well, ", "Okay, "] {
+        for sequel in ["", ", honey", ", it's because hay is dull"] {
+          line = "{lead}{way} {cause}{sequel}"
+          expect (line, asked.after(line).1.contains("I asked.")) == (line, false)
+        }
+      }
+    }
+
+    for verdict in ["yes", "no"] {
+      for joint in [", ", ", but ", ". "] {
+        asked.expect_same("{verdict}{joint}not because {cause}", verdict)
+      }
+    }
   }
 }
