@@ -10,8 +10,6 @@
   could do nothing.
 - **Is "it isn't always poor" a denial of "the town is poor"?** Here it is, and takes the claim
   back, as "not very" and "not all" do. It could be one more reason, as "not just" is.
-- **To a guess, is "not because it's red" a no?** Here it is, with no reason, since "not" is a stock
-  no. She could ask again.
 - **To a guess, does "no, it isn't because it's old" give a reason?** Here it rules one out, as it
   does after a why. It takes a comma before "because" to give it.
 - **Is "it's heavy so it can't fly" a no?** Here she asks again, unless it has a "no" before it.
@@ -165,7 +163,7 @@
   maybe". To "yes, it might be", or to a maybe after other talk, she asks again. A "maybe" that only
   leads into a reason leaves the verdict, as in "no, maybe it's too small". By rule 8, she still
   asks again after "no, it's too small, maybe".
-- A verdict that's only "not" rules out the cause after its "because".
+- To a guess, "not because B" is no verdict, so "yes, but not because B" is a plain yes.
 - "I don't think" is a stock no before "so", the whole claim, or a short answer with no "not". It
   may have "really" or "honestly" in it.
 - After a verdict, anything that alone would be the same verdict adds nothing, and neither do

@@ -39,6 +39,9 @@ pub fn taken_in(heard: [Text], guess: Guess) -> List<Stance> {
     if stage is not :opening and starts_reason(rest) {
       stage = :strayed
       rest = from_first(rest, word => word == words.stop)
+    } else if rest is ["not", "because", ..] {
+      stage = :strayed
+      rest = from_first(rest[2..], word => ends_answer(word))
     } else if answer_at(rest, stage, guess) is some(answer) {
       is_late_doubt = stage is :strayed and answer.stance is :maybe
       found.push(if is_late_doubt { :unclear } else { answer.stance })

@@ -42,8 +42,7 @@ fn first_verdict(heard: [Text], guess: Guess) -> Given? {
   var rest = heard, padded: Given? = none
   loop {
     if stock_answer(rest, guess) is some((is_yes, size)) {
-      rules_out = rest is ["not", "because", ..] and doubts.closer_at(rest[2..]) is none
-      return Given { is_yes, rest: if rules_out { rest } else { rest[size..] } }
+      return Given { is_yes, rest: rest[size..] }
     }
 
     if padded is none { padded = padded_yes(rest, guess) }
@@ -86,6 +85,7 @@ const yeses = phrases("""
 pub fn stock_answer(heard: [Text], guess: Guess) -> (Bool, Int)? {
   claim if result is some((_, size)) { 0 < size <= heard.size }
 
+  if heard is ["not", "because", ..] { return none }  // This only rules a cause out.
   if disbelief_size(heard, guess) is some(size) { return (false, size) }
   for (answers, is_yes) in [(noes, false), (yeses, true)] {
     for answer in answers {

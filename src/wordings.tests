@@ -1778,4 +1778,6 @@ test "to rule a cause out is no verdict" {
       }
     }
   }
+
+  asked.expect_same("yes, not because it's red, {each("no", "I don't think so")}", "yes, no")
 }
