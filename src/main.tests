@@ -1075,3 +1075,49 @@ test "a short answer can have her subject, or a still" with scenarios {
     """
   expect_ride("the town is poor\nthe town isn't\nthe town is small\nit still is\n", road, speech)
 }
+
+test "after a stock no, it isn't because gives a reason" with scenarios {
+  road = """
+
+    -- LOBSTER 38 MILES --
+    Winnie: Huh. Why are red things lucky?
+    Winnie: But you're a GROWN-UP.
+
+    -- LOBSTER 36 MILES --
+    Winnie: Hey. Why is the lobster so big?
+    (You watch the road. You can feel her waiting.)
+
+    -- LOBSTER 34 MILES --
+    (A red truck roars past.)
+    Winnie: TRUCK! You said red things are lucky. And that truck is red. So is
+      that truck lucky?
+    Winnie: Is that a yes or a no?
+    Winnie: Is that truck lucky?
+    Winnie: But you SAID red things are lucky. You can take it back, you know.
+
+    -- LOBSTER 32 MILES --
+    Winnie: But why is that truck old?
+
+    (You turn up the radio for 32 miles.)
+    """
+  speech = """
+    Winnie: Sit down, Grandma. I'm going to explain the whole universe.
+
+    [mile 38] In the beginning, red things are lucky, and even grown-ups don't
+      know why.
+    [mile 34] But that truck isn't lucky. I asked.
+    [mile 34] That's because that truck is old.
+    [mile 40] Also, red things are lucky, and THAT, Grandma, is why there is a
+      giant lobster.
+
+    Grandma: My goodness. I had no idea.
+    (Winnie climbs down, and takes your hand, and thinks.)
+    Winnie: But why is that truck old?
+    (It is forty miles home.)
+    """
+  expect_ride(
+    "red things are lucky\nI don't know\n\nnot because it's red\nno it isn't because it's old\n",
+    road,
+    speech,
+  )
+}
