@@ -1008,7 +1008,7 @@ test "the same verdict again adds nothing" {
 
     for shape in ["@, it is old", "@ because it is old", "it is old. @", "it is old, @. @."] {
       rest = shape.replace("@", again)
-      rules_out = rest.starts_with("not because") or rest.starts_with("it isn't because")
+      rules_out = rest.starts_with("not because")
       asked.expect_same("{plain}, {rest}", if rules_out { plain } else { "{plain}, it is old" })
     }
   }
@@ -1445,6 +1445,11 @@ test "a pet name in a reason is heard like any other name" {
   }
 }
 
+// After a stock no, these only say the no again.
+const it_isnts = ["It's not", "it isn't", "its not", "it's really not", "it just isn't"]
+
+fn says_it_isnt(way: Str) -> Bool { it_isnts.has(way.trim_suffix(" because")) }
+
 test "a cause that's ruled out after a guess never gets to Grandma" {
   asked = each(Asked.all)
   for way in ways_to_rule_out {
@@ -1452,7 +1457,9 @@ test "a cause that's ruled out after a guess never gets to Grandma" {
     for lead in ["", "Well, ", "no, ", "No. ", "yes, ", "yes, but "] {
       for sequel in ["", ", it's because hay is dull", ". I don't know why."] {
         line = "{lead}{way} pie is cheap{sequel}"
-        expect (line, asked.after(line).1.contains("pie")) == (line, false)
+        gives_reason =
+          lead is "no, " | "No. " and says_it_isnt(way) and not sequel.contains("because")
+        expect (line, asked.after(line).1.contains("pie")) == (line, gives_reason)
       }
     }
   }
@@ -1780,4 +1787,33 @@ test "to rule a cause out is no verdict" {
   }
 
   asked.expect_same("yes, not because it's red, {each("no", "I don't think so")}", "yes, no")
+}
+
+test "a no that's said again keeps its reason, whatever the commas" {
+  again = it_isnts[each(0..it_isnts.size)]
+  for stock in stock_noes.split('/').map(each => each.trim()) {
+    for joint in [" ", ", ", ". ", ", honey, "] {
+      if joint == " " and stock is not "no" | "nope" | "nah" and not again.contains("'") {
+        continue
+      }
+
+      for before in ["{stock}{joint}{again}", "{stock}{joint}{again},"] {
+        Asked.truck.expect_same("{before} because it's old", "no, because it's old")
+      }
+
+      Asked.truck.expect_same(
+        "{stock}{joint}{again} because it's old, it's because it's slow",
+        "no, because it's slow",
+      )
+    }
+  }
+
+  Asked.truck.expect_same("no, but {again} because it's old", "no")
+  Asked.truck.expect_same("no, it's slow. {again} because it's old", "no, it's slow")
+}
+
+test "so does a no to a guess about the past" {
+  road: List<Text> = ["red things were lucky", "I don't know", ""]
+  expect transcript(road + ["no it wasn't because it's old"])
+    == transcript(road + ["no, because it's old"])
 }
