@@ -10,8 +10,6 @@
   could do nothing.
 - **Is "it isn't always poor" a denial of "the town is poor"?** Here it is, and takes the claim
   back, as "not very" and "not all" do. It could be one more reason, as "not just" is.
-- **To a guess, does "no, it isn't because it's old" give a reason?** Here it rules one out, as it
-  does after a why. It takes a comma before "because" to give it.
 - **Is "it's heavy so it can't fly" a no?** Here she asks again, unless it has a "no" before it.
 - **Should her question keep a word before its "don't"?** After "people just don't care" she asks
   "why don't people just care?" The ticket named only her speech. She could ask "why do people just
@@ -164,6 +162,9 @@
   leads into a reason leaves the verdict, as in "no, maybe it's too small". By rule 8, she still
   asks again after "no, it's too small, maybe".
 - To a guess, "not because B" is no verdict, so "yes, but not because B" is a plain yes.
+- Right after a stock no, "it isn't because B" or "it's not because B" gives B, unless another
+  "because" follows. So does "it wasn't", if she asked with "was". "That's not because B" and "but it
+  isn't because B" rule B out.
 - "I don't think" is a stock no before "so", the whole claim, or a short answer with no "not". It
   may have "really" or "honestly" in it.
 - After a verdict, anything that alone would be the same verdict adds nothing, and neither do

@@ -27,7 +27,7 @@ Type one short English sentence on each line. Part of a ride, with your lines ma
 | `the town is poor because the fish left` | give a reason, and the reason for that |
 | `it's not because the fish left, it's because the factory closed` | rule out one cause, and give another. `it's not, because ...` denies her claim |
 | `all red things are lucky` | give a rule, which she'll try on something |
-| `yes`, `no` or `no, because it is a truck` | answer one of her guesses. If it's no clear yes or no, or it's both, as in `right, cows can't fly`, she asks again |
+| `yes`, `no`, `no, because it is a truck` or `no it isn't because it's old` | answer one of her guesses. If it's no clear yes or no, or it's both, as in `right, cows can't fly`, she asks again |
 | `no, but I don't know why` | answer her guess, with no reason for her to ask about |
 | `maybe`, `maybe not`, `it might` | leave her guess open |
 | `I don't know`, `just because`, `I said so`, `ask Grandma` | close a question without a cause |

@@ -171,7 +171,7 @@ fn claim_in(heard: [Text], context: Fact) -> Fact? {
 }
 
 // Says whether a short answer has her helping verb, and isn't about the two of us.
-fn echoes(short: [Text], guess: Guess) -> Bool {
+pub fn echoes(short: [Text], guess: Guess) -> Bool {
   said = parse(short) else return false
   question = asked(guess)
   helper = if question.is_helper { question.verb } else { question.verb.stand_in() }

@@ -10,6 +10,7 @@ import ./memory { Link, has_no_verdict }
 import ./reasons
 import ./short_answer
 import ./stances
+import ./verbs
 import ./words
 
 // `further` has any reasons that came with the verdict.
@@ -42,7 +43,8 @@ fn first_verdict(heard: [Text], guess: Guess) -> Given? {
   var rest = heard, padded: Given? = none
   loop {
     if stock_answer(rest, guess) is some((is_yes, size)) {
-      return Given { is_yes, rest: rest[size..] }
+      after = rest[size..]
+      return Given { is_yes, rest: if is_yes { after } else { without_it_isnt(after, guess) } }
     }
 
     if padded is none { padded = padded_yes(rest, guess) }
@@ -52,6 +54,20 @@ fn first_verdict(heard: [Text], guess: Guess) -> Given? {
 
   if verdict_with_asides(rest, guess) is some(given) { return given }
   if said_back(rest, guess) is some(is_yes) { Given { is_yes } } else { padded }
+}
+
+// In "no, it isn't because it's old", the "it isn't" says the no again. It rules that cause out
+// only if another "because" follows. `heard` is all that comes after the no.
+fn without_it_isnt(heard: [Text], guess: Guess) -> [Text] {
+  at = heard.find("because") else return heard
+  start = heard.find_where(word => word is "it" | "its") else return heard
+  if at < start or heard[at + 1..].has("because") { return heard }
+
+  (lead, said) = (heard[..start], heard[start..at])
+  short = short_answer.read(said) else return heard
+  is_at_once = doubts.is_filler(lead) and not lead.has("but")
+  has_fitting_verb = short.helper == verbs.read("is") or stances.echoes(said, guess)
+  if is_at_once and said.last() == "not" and has_fitting_verb { heard[at..] } else { heard }
 }
 
 // A short answer or the whole claim takes no reasons, but it may go on with the same verdict, or
