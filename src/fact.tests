@@ -65,3 +65,7 @@ test "a word stays before its not, and never doesn't come before its verb as eve
   expect of("The town is still not rich").stated(:grandma) == "the town is still not rich"
   expect of("The town never was rich").stated(:grandma) == "the town wasn't ever rich"
 }
+
+test "a word stays before its not in a why" {
+  expect of("People just don't care").asked() == "do people just not care"
+}
