@@ -1116,9 +1116,9 @@ test "a word gets to Grandma on the side of its don't that it was said on" {
   }
 }
 
-test "a word stays before its don't in a guess, and is asked about as before" {
+test "a word stays before its don't in a guess, and in a why" {
   told = transcript(["cows just don't care", "I don't know", "", "no"])
-  expect told.contains("Why don't cows just care?") and told.contains("does that cow just care?")
+  expect told.contains("Why do cows just not care?") and told.contains("does that cow just care?")
   expect told.contains("So that cow just doesn't care, too. I asked.")
   expect transcript(["cows just never care"]).contains("cows just don't ever care")
 }
@@ -1816,4 +1816,23 @@ test "so does a no to a guess about the past" {
   road: List<Text> = ["red things were lucky", "I don't know", ""]
   expect transcript(road + ["no it wasn't because it's old"])
     == transcript(road + ["no, because it's old"])
+}
+
+test "she asks about each word on the side of its not that it was said on" {
+  said = each(Statement.all)
+  for adverb in ["just", "really", "still", "often", "also", "actually", "probably"] {
+    for form in [
+      "* HELPER not", "HELPER * not", "HELPER not *", "* HELPER never", "HELPER never *",
+    ] {
+      line = "{said.typed} {form.replace("*", adverb).replace("HELPER", said.helper)} {said.rest}"
+      question = transcript([line]).cut_text("Huh. Why ").1?.cut('?').0 else panic("she asks why")
+      (before, some(after)) =
+        question.replace("n't", " not").cut_text(" not ") else panic("it has a not")
+      is_early = form.cut('*').1?.contains(" n") == true
+      expect (question, before.contains(adverb), after.contains(adverb))
+        == (question, is_early, not is_early)
+      expect (question, after.starts_with("ever")) == (question, form.contains("never"))
+      expect after.ends_with(said.rest)
+    }
+  }
 }
