@@ -11,9 +11,6 @@
 - **Is "it isn't always poor" a denial of "the town is poor"?** Here it is, and takes the claim
   back, as "not very" and "not all" do. It could be one more reason, as "not just" is.
 - **Is "it's heavy so it can't fly" a no?** Here she asks again, unless it has a "no" before it.
-- **Should her question keep a word before its "don't"?** After "people just don't care" she asks
-  "why don't people just care?" The ticket named only her speech. She could ask "why do people just
-  not care?"
 - **Should she guess from "cows have no wings"?** Here she doesn't, since a no would be unclear. She
   could ask "does that cow have wings?"
 - **After "but at mile 40 you said ...", what does `take that back` mean?** Here it's the last line.
@@ -135,7 +132,7 @@
   the truck come first. She tries each claim once, and prefers one that really covers the thing. She
   makes no guess that would have a "no", "nothing" or the like in it, except after "that" or "who".
 - A word before a "not" or a "never" stays there when she states the claim, as in "people just don't
-  care" and "the town is still not rich".
+  care" and "the town is still not rich". So it does in a why: "why do people just not care?"
 - When she moves "are", "aren't" or "were" and a plural noun onto one thing, the noun becomes
   singular, with "a" or "an" unless it has "the", "no" or an owner. Other plurals stay, as in
   "afraid of dogs".

@@ -142,8 +142,15 @@ pub fn Fact.stated(self, listener: Listener) -> Text {
 pub fn Fact.asked(self) -> Text {
   :clause(clause) = @form else return @stated(:driver)
   parts = parts_of(clause, :driver)
-  (helper, denial) = parts.helper.cut(' ')
-  joined([helper, parts.subject, denial else "", parts.before_helper, parts.after_helper])
+
+  // In "do people just not care", the "not" can't move up with its verb.
+  (helper, denial) = if parts.helper != parts.bare_helper and not parts.before_helper.is_empty() {
+    (parts.bare_helper[..], "not")
+  } else {
+    parts.helper.cut(' ')
+  }
+
+  joined([helper, parts.subject, parts.before_helper, denial else "", parts.after_helper])
 }
 
 // The pieces of a clause in the child's words. `after_helper` ends with `rest`.
@@ -152,6 +159,7 @@ type Parts {
   person: Person,
   before_helper: Text,
   helper: Text,
+  bare_helper: Text,  // This never has a "not".
   after_helper: Text,
   rest: Text,
 }
@@ -181,6 +189,7 @@ fn parts_of(clause: Clause, listener: Listener) -> Parts {
     person,
     before_helper: before.join(" "),
     helper: if clause.is_denied and not is_not_apart { verbs.denied(helper) } else { helper },
+    bare_helper: helper,
     after_helper: joined([after.join(" "), rest]),
     rest,
   }

@@ -1831,7 +1831,7 @@ test "she asks about each word on the side of its not that it was said on" {
       is_early = form.cut('*').1?.contains(" n") == true
       expect (question, before.contains(adverb), after.contains(adverb))
         == (question, is_early, not is_early)
-      expect (question, after.starts_with("ever")) == (question, form.contains("never"))
+      expect (question, after.contains("ever ")) == (question, form.contains("never"))
       expect after.ends_with(said.rest)
     }
   }
