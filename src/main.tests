@@ -1121,3 +1121,33 @@ test "after a stock no, it isn't because gives a reason" with scenarios {
     speech,
   )
 }
+
+test "a please or an oops can come with taking back" with scenarios {
+  road = """
+
+    -- LOBSTER 38 MILES --
+    Winnie: Huh. Why do people just not care?
+
+    -- LOBSTER 36 MILES --
+    Winnie: Okay, but WHY is the town poor?
+    Winnie: Okay. I'm un-knowing the part where the town is poor.
+
+    -- LOBSTER 36 MILES --
+    Winnie: Okay, but WHY do people just not care?
+    Winnie: Okay. I'm un-knowing the part where people just don't care.
+
+    -- LOBSTER 36 MILES --
+    Winnie: Why is there a giant lobster?
+
+    (You turn up the radio for 36 miles.)
+    """
+  speech = """
+    Winnie: Grandma, nobody told me ANYTHING.
+    (Grandma gives you a look.)
+    """
+  expect_ride(
+    "people just don't care\nthe town is poor\nPlease take that back\noops I was wrong\n",
+    road,
+    speech,
+  )
+}
