@@ -1836,3 +1836,33 @@ test "she asks about each word on the side of its not that it was said on" {
     }
   }
 }
+
+test "a polite retraction, or a line that opens with oops, works as oops does" {
+  var lines = List<Text>()
+  for phrase in ["take that back", "take it back", "forget that", "scratch that", "undo"] {
+    lines.append([
+      "Please {phrase}",
+      "Sorry, Please, {phrase}!",
+      "{phrase} please",
+      "please {phrase} please",
+    ])
+  }
+
+  for sequel in ["I was wrong", "I meant hay is dull", "sorry", "no", "take that back"] {
+    lines.append(["oops {sequel}", "Oops, {sequel}", "Well, oops {sequel}"])
+  }
+
+  for road in roads + [[], ["hay is dull", "it isn't"], roads[1] + ["no"]] {
+    expected = transcript(road + ["oops"])
+    for line in lines { expect (line, transcript(road + [line])) == (line, expected) }
+  }
+}
+
+test "a please doesn't change which claim is named, and can be part of one" {
+  claimed = each("hay is dull", "people say please", "please is a word")
+  road: List<Text> = [claimed, "roads are long"]
+  expect becauses(road).size == 2
+  expect transcript(road + ["please take back {claimed}"])
+    == transcript(road + ["take back {claimed}"])
+  expect becauses(road + ["take back {claimed}"]).size == 1
+}
