@@ -13,6 +13,9 @@
 - **Is "it's heavy so it can't fly" a no?** Here she asks again, unless it has a "no" before it.
 - **Should she guess from "cows have no wings"?** Here she doesn't, since a no would be unclear. She
   could ask "does that cow have wings?"
+- **After a guess, what does "please take that back" take back?** Here it's the last answer, since it
+  works as `oops` does. Plain "take that back", and "take that back, please" with its comma, take
+  back the claim that she has quoted. They could all mean the same.
 - **After "but at mile 40 you said ...", what does `take that back` mean?** Here it's the last line.
   It could be the claim that she quoted, as it is after a guess.
 
@@ -106,6 +109,8 @@
   for the condition, perhaps after "very", "really" or "too", and an "it" or the like in the result.
   She quotes any other "if" or "when" whole.
 - To answer a why by denying its claim takes that claim back. Her own questions can't be taken back.
+- A line that opens with "oops" is `oops`, whatever follows. So is any way to take back that names no
+  claim, with a "please" before it or straight after it.
 - `oops` and `take that back` undo a denial until another line changes something or takes miles. Only
   the latest denial can be undone, and "take back" with a claim can't be. If a denial leaves her out
   of whys, the ride is over.

@@ -84,18 +84,22 @@ fn explanation_in(line: Str, heard: [Text], question: Fact) -> Reply {
 const retractions = phrases("""
   take that back / take it back / i take that back / i take it back / take back that / take back /
   i take back that / i take back / forget that / forget it / never mind / nevermind / i was wrong /
-  scratch that / i lied / oops / undo
+  scratch that / i lied / undo
   """)
 
 // After a phrase such as "take back" comes the claim, or else nothing.
 fn retraction_in(core: [Text], question: Fact, told: [Told]) -> Reply? {
-  phrase = try starting(core, retractions)
-  rest = core[phrase.size..]
+  if core.first() == "oops" { return :take_back_last }
+  request = chatter.without_openings(core.strip_prefix(["please"]) else core)
+  phrase = try starting(request, retractions)
+  after = request[phrase.size..]
+  rest = if after is ["please"] | ["please", "," | ".", ..] { after[1..] } else { after }
+  is_polite = request.size < core.size or rest.size < after.size
 
   // As in "take back: the town is poor", but not "take back, sorry".
   names_claim = phrase is [.., "take", "back"] and rest is [",", ..] and not doubts.is_filler(rest)
   if rest.is_empty() or (words.is_mark(rest[0]) and not names_claim) {
-    return if phrase is ["oops" | "undo"] { :take_back_last } else { :take_back_that }
+    return if is_polite or phrase == ["undo"] { :take_back_last } else { :take_back_that }
   }
 
   if not phrase.has("back") { return none }  // "I lied to the mayor" is a reason.

@@ -51,7 +51,7 @@ const never_names = set("""
   we you there people everybody everyone everything nobody nothing yes yeah yep yup sure right
   correct exactly definitely absolutely certainly true uh uh-huh okay ok nope nah never not wrong
   maybe perhaps probably just ask good beats take forget scratch oops undo help quit exit stop
-  therefore which
+  therefore which please
   """)
 
 // Words after which "'s" means "is", and doesn't mark an owner.
