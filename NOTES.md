@@ -2,19 +2,19 @@
 
 ## Open questions about the spec
 - **To "why are cows heavy?", is "Cows are heavy. That's why they can't fly" an answer?** Here it
-  isn't. With ", so" it's a purpose, since only her question comes before the "can't", and she'd tell
-  Grandma that cows are heavy because they can't fly. Rule 3 keeps "that's why" from doing that. The
-  ", so" could be a result too.
-- **What does `oops` do after a denial of her own question?** That denial takes nothing back, so here
-  `oops` takes back the last answer, as it does after any line that she can't use. By rule 12 it
-  could do nothing.
+  isn't. With ", so" it's a purpose, since only her question comes before the "can't", and she'd
+  tell Grandma that cows are heavy because they can't fly. Rule 3 keeps "that's why" from doing
+  that. The ", so" could be a result too.
+- **What does `oops` do after a denial of her own question?** That denial takes nothing back, so
+  here `oops` takes back the last answer, as it does after any line that she can't use. By rule 12
+  it could do nothing.
 - **Is "it isn't always poor" a denial of "the town is poor"?** Here it is, and takes the claim
   back, as "not very" and "not all" do. It could be one more reason, as "not just" is.
 - **Is "it's heavy so it can't fly" a no?** Here she asks again, unless it has a "no" before it.
 - **Should she guess from "cows have no wings"?** Here she doesn't, since a no would be unclear. She
   could ask "does that cow have wings?"
-- **After a guess, what does "please take that back" take back?** Here it's the last answer, since it
-  works as `oops` does. Plain "take that back", and "take that back, please" with its comma, take
+- **After a guess, what does "please take that back" take back?** Here it's the last answer, since
+  it works as `oops` does. Plain "take that back", and "take that back, please" with its comma, take
   back the claim that she has quoted. They could all mean the same.
 - **After "but at mile 40 you said ...", what does `take that back` mean?** Here it's the last line.
   It could be the claim that she quoted, as it is after a guess.
@@ -109,18 +109,18 @@
   for the condition, perhaps after "very", "really" or "too", and an "it" or the like in the result.
   She quotes any other "if" or "when" whole.
 - To answer a why by denying its claim takes that claim back. Her own questions can't be taken back.
-- A line that opens with "oops" is `oops`, whatever follows. So is any way to take back that names no
-  claim, with a "please" before it or straight after it.
-- `oops` and `take that back` undo a denial until another line changes something or takes miles. Only
-  the latest denial can be undone, and "take back" with a claim can't be. If a denial leaves her out
-  of whys, the ride is over.
+- A line that opens with "oops" is `oops`, whatever follows. So is any way to take back that names
+  no claim, with a "please" before it or straight after it.
+- `oops` and `take that back` undo a denial until another line changes something or takes miles.
+  Only the latest denial can be undone, and "take back" with a claim can't be. If a denial leaves
+  her out of whys, the ride is over.
 - "It isn't just poor" doesn't deny or contradict "it's poor", and is no verdict on it.
 - A short answer is a pronoun and a helping verb, with or without "not", perhaps with a yes or a no
   before it, or "really", "just" or "actually" in it. If it goes against the claim that she asked
   about, it denies that claim in full. If it agrees, it's "just because". A claim such as "there is
   no money" counts as having a "not".
-- To a why, and in the reason for a verdict, a short answer may also have the subject of her question,
-  a "still", or a last "anymore" or "any more". "No cows do" counts as having a "not".
+- To a why, and in the reason for a verdict, a short answer may also have the subject of her
+  question, a "still", or a last "anymore" or "any more". "No cows do" counts as having a "not".
 - If a short answer has the wrong pronoun or helping verb, only its "not" counts, so "they don't"
   denies "the town is poor". But "it just is" and the like stay "just because", unless they echo the
   very verb that was denied.
@@ -165,8 +165,8 @@
   asks again after "no, it's too small, maybe".
 - To a guess, "not because B" is no verdict, so "yes, but not because B" is a plain yes.
 - Right after a stock no, "it isn't because B" or "it's not because B" gives B, unless another
-  "because" follows. So does "it wasn't", if she asked with "was". "That's not because B" and "but it
-  isn't because B" rule B out.
+  "because" follows. So does "it wasn't", if she asked with "was". "That's not because B" and "but
+  it isn't because B" rule B out.
 - "I don't think" is a stock no before "so", the whole claim, or a short answer with no "not". It
   may have "really" or "honestly" in it.
 - After a verdict, anything that alone would be the same verdict adds nothing, and neither do

@@ -121,8 +121,11 @@ The program stops with a panic if one of these fails. No input is known to do th
 - That a short answer or a way to close a question never becomes a reason, and that she hears a
   yes or a no only if you gave one, and not if you said maybe or both. These, denials, hedges,
   titles and singular nouns are tried on wordings that are built from their parts.
-- That ending a reason with her question makes no circle, that ruling out a cause takes nothing
-  back, and that saying a verdict again adds no reason. These are tried in the same way.
+- That opening or ending a reason with her question makes no circle, that its results are no answer,
+  that ruling out a cause takes nothing back and is no verdict, and that saying a verdict again adds
+  no reason and loses none. These are tried in the same way.
+- Which lines are a denial or an `oops`, that "that's why" and the like work as ", so" does, and
+  what "built it" is about.
 - That the words before a "because" add no reason and deny nothing, that a word stays on its side of
   a "not", that an "if" keeps its condition, which claim "take back" names, and that pronouns can't
   make a claim grow without end.

@@ -1793,9 +1793,8 @@ test "a no that's said again keeps its reason, whatever the commas" {
   again = it_isnts[each(0..it_isnts.size)]
   for stock in stock_noes.split('/').map(each => each.trim()) {
     for joint in [" ", ", ", ". ", ", honey, "] {
-      if joint == " " and stock is not "no" | "nope" | "nah" and not again.contains("'") {
-        continue
-      }
+      // As in "wrong its wheels are flat", a bare "its" starts no sentence after other stock noes.
+      if joint == " " and again == "its not" and stock is not "no" | "nope" | "nah" { continue }
 
       for before in ["{stock}{joint}{again}", "{stock}{joint}{again},"] {
         Asked.truck.expect_same("{before} because it's old", "no, because it's old")

@@ -28,6 +28,13 @@ for word in 'well,' 'no,' 'know,know,'; do
   expect_text "But that truck isn't lucky."
 done
 
+# The same after a why, where each word might start or end her question.
+for word in 'and now' "it's." "it's, so" 'therefore it'; do
+  { printf 'the town is poor\nhay is dull '; yes "$word" | head -n 23 | tr '\n' ' '; } |
+    timeout 20 "$PROGRAM" > out
+  expect_text '[mile 38]'
+done
+
 # Every pronoun stands for all that the line before it said.
 yes "people like $(yes it | head -n 48 | tr '\n' ' ')" | head -n 20 | timeout 20 "$PROGRAM" > out
 expect_text 'THAT, Grandma'
