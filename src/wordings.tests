@@ -1725,7 +1725,10 @@ test "and now leads to a result only before her question" (claimed: Claim) {
         line = "{reason}{joint}{opening}{sequel}"
 
         // Not "so that".
-        so = if claimed is :life and reason == claimed.stated { "so then" } else { "so" }
+
+        // After her question, a plain "so" gives a purpose before "that", "can" or "will".
+        may_be_purpose = reason == claimed.stated and claimed is :life | :fly | :come
+        so = if may_be_purpose { "so then" } else { "so" }
         expect (line, transcript([claimed.stated, line]))
           == (line, transcript([claimed.stated, "{reason}, {so} {opening}{sequel}"]))
       }
