@@ -1,10 +1,14 @@
 # Notes
 
 ## Open questions about the spec
-- **To "why are cows heavy?", is "Cows are heavy. That's why they can't fly" an answer?** Here it
-  isn't. With ", so" it's a purpose, since only her question comes before the "can't", and she'd
-  tell Grandma that cows are heavy because they can't fly. Rule 3 keeps "that's why" from doing
-  that. The ", so" could be a result too.
+- **To "why are cows heavy?", is "Cows are heavy. So they can't fly" an answer?** Here it is, as a
+  purpose, since only a comma makes it a result. A period or a bare "and" could do that too.
+- **What does "no, trucks aren't slow" do to her idea of why they're slow?** Here it's a no without
+  a reason, and she asks her why again. It could take the claim back, as it does after the why.
+- **Does "no, I don't know why" to her idea close her why?** Here it does, by rule 2, and so does
+  "no, because I said so". Each could be a no without a reason.
+- **What does a bare "why?" get after a guess or an idea?** Here it's "I asked first." It could be
+  "Is that a yes or a no?", as other questions get there.
 - **What does `oops` do after a denial of her own question?** That denial takes nothing back, so
   here `oops` takes back the last answer, as it does after any line that she can't use. By rule 12
   it could do nothing.
@@ -13,9 +17,6 @@
 - **Is "it's heavy so it can't fly" a no?** Here she asks again, unless it has a "no" before it.
 - **Should she guess from "cows have no wings"?** Here she doesn't, since a no would be unclear. She
   could ask "does that cow have wings?"
-- **After a guess, what does "please take that back" take back?** Here it's the last answer, since
-  it works as `oops` does. Plain "take that back", and "take that back, please" with its comma, take
-  back the claim that she has quoted. They could all mean the same.
 - **After "but at mile 40 you said ...", what does `take that back` mean?** Here it's the last line.
   It could be the claim that she quoted, as it is after a guess.
 
@@ -33,6 +34,9 @@
 10. Ending a reason with her question never makes a circle by itself.
 11. Nor does opening a reason with it, before "because", "since" or punctuation.
 12. A denial that takes a claim back, and then `oops`, leave her knowing just what she knew before.
+13. Her idea becomes a reason only if I say yes to it, or give it myself.
+14. She never offers an idea again where I've turned it down, unless I took that back.
+15. Asking her why changes nothing, and she answers only with what I said and didn't take back.
 
 ## Other rules
 - A circular answer is an answer. She recites the loop, keeps it, and doesn't ask that question
@@ -41,8 +45,9 @@
   fewest answers about. The newest wins a tie.
 - A line has at most 50 words. She refuses a longer one whole.
 - A pronoun never stands for a phrase of more than 500 bytes. She leaves it as it is.
-- An answer or an empty line takes two miles. Help, taking back and a line that she can't use take
-  none. The end of the input is the same as `quit`, and input that can't be read exits with 2.
+- An answer or an empty line takes two miles. Help, asking her, taking back and a line that she
+  can't use take none. The end of the input is the same as `quit`, and input that can't be read
+  exits with 2.
 - A number keeps its minus sign and its point.
 - Nothing is random or saved: the same answers make the same ride.
 - Two wordings are the same claim if they differ only in case, small words such as "the", "really"
@@ -86,6 +91,7 @@
 - In "A, so B", A explains B. But with "so that", or if B has "can", "will" or the like, B is the
   purpose of A, and explains it. Punctuation or "and" before such a plain "so" makes B a result
   again, and so does a "can't" or "couldn't" in B, unless A is missing or only repeats her question.
+  After her question, it takes both a comma and a "can't" or "couldn't" to make B a result.
 - If Q is the claim that she asked about, "A so Q", "A so that Q", "Because A, Q" and "Since A, Q"
   give only A, whatever shape A has. Q may be a short answer, or have a pronoun for something in her
   question. Whatever follows Q answers her question too, but in "A so Q, so C", Q explains C. She
@@ -109,9 +115,10 @@
   for the condition, perhaps after "very", "really" or "too", and an "it" or the like in the result.
   She quotes any other "if" or "when" whole.
 - To answer a why by denying its claim takes that claim back. Her own questions can't be taken back.
-- A line that opens with "oops" is `oops`, whatever follows. So is any way to take back that names
-  no claim, with a "please" before it or straight after it.
+- A line that opens with "oops" is `oops`, whatever follows. A "please" before or after a way to
+  take back changes nothing.
 - `oops` and `take that back` undo a denial until another line changes something or takes miles.
+  Asking for her idea leaves that to `oops`, since `take that back` then means what she borrowed.
   Only the latest denial can be undone, and "take back" with a claim can't be. If a denial leaves
   her out of whys, the ride is over.
 - "It isn't just poor" doesn't deny or contradict "it's poor", and is no verdict on it.
@@ -178,3 +185,22 @@
 - Agreeing with a guess explains it. Disagreeing makes a new claim for her to ask about.
 - From mile 6, why there's a universe is one of her open questions. With no open claim she turns to
   her own questions, and when those run out she sleeps until the lobster.
+- When I ask her why, she gives each answer that stands, oldest first, with its mile. Going against
+  her guess is no answer.
+- My why may open with padding, "so", "and" or one of her own openings, such as "Wait, go back". She
+  reads it in her own words first, so "why are you tired?" is about me. If that claim hasn't come
+  up, she reads it in mine, and its pronouns point to her question.
+- A why that she couldn't have asked, such as "why not a crab?" or "why is that?", is like any other
+  question of mine. Her own why gets "I asked first", also while her idea about it is waiting.
+- The ways to ask for her idea may have padding or an "I don't know" with them. "Because you tell
+  me" is a reason.
+- For her idea she prefers a reason that I gave for the same thing about another subject, and then
+  the newest claim. Two subjects are the same if they differ only as two wordings of a claim may.
+- She borrows no claim that starts with "none" or the like, or has a "no" after its verb. Her idea
+  is never the opposite of her question. A claim that she has un-known no longer counts as having
+  come up.
+- A no to her idea holds for that one question, and isn't a claim. Only taking back its line undoes
+  it, so it stays if I take back its reason by name, or the claim that she borrowed.
+- Her idea's whole claim is "it's because ...". So "yes, it's because trucks are wet" is a plain
+  yes, and "it's not because trucks are wet" a plain no. If a yes goes on with her why or her idea,
+  as in "yes, they're slow because they're heavy", the rest answers her why and makes no circle.
