@@ -32,8 +32,8 @@ Type one short English sentence on each line. Part of a ride, with your lines ma
 | `maybe`, `maybe not`, `it might` | leave her guess open |
 | `I don't know`, `just because`, `I said so`, `ask Grandma` | close a question without a cause |
 | `it isn't`, `no they don't`, `the town isn't anymore`, `it still is` | take back the claim that she asks about, if this goes against it, or else say "just because" |
-| `oops`, `oops I was wrong`, `please take that back` | take back your last answer, or undo it if it denied her claim |
-| `take that back` | the same, or take back the claim that she has just quoted at you |
+| `oops`, `oops I was wrong` | take back your last answer, or undo it if it denied her claim |
+| `take that back`, `please take that back` | the same, or take back the claim that she has just quoted at you |
 | `take back the town is poor` | take back an older claim, one at a time |
 | an empty line, `help` or `quit` | say nothing, see these hints, or skip to the lobster |
 

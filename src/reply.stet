@@ -90,16 +90,16 @@ const retractions = phrases("""
 // After a phrase such as "take back" comes the claim, or else nothing.
 fn retraction_in(core: [Text], question: Fact, told: [Told]) -> Reply? {
   if core.first() == "oops" { return :take_back_last }
-  request = chatter.without_openings(core.strip_prefix(["please"]) else core)
+  request = without_pleases(core)
   phrase = try starting(request, retractions)
   after = request[phrase.size..]
-  rest = if after is ["please"] | ["please", "," | ".", ..] { after[1..] } else { after }
-  is_polite = request.size < core.size or rest.size < after.size
+  later = after[(after.find_where(word => word != "please") else after.size)..]
+  rest = if later is [] | ["," | ".", ..] { later } else { after }
 
   // As in "take back: the town is poor", but not "take back, sorry".
   names_claim = phrase is [.., "take", "back"] and rest is [",", ..] and not doubts.is_filler(rest)
   if rest.is_empty() or (words.is_mark(rest[0]) and not names_claim) {
-    return if is_polite or phrase == ["undo"] { :take_back_last } else { :take_back_that }
+    return if phrase == ["undo"] { :take_back_last } else { :take_back_that }
   }
 
   if not phrase.has("back") { return none }  // "I lied to the mayor" is a reason.
@@ -109,6 +109,12 @@ fn retraction_in(core: [Text], question: Fact, told: [Told]) -> Reply? {
     [claimed] => :take_back(as_first_meant(named, told) else claimed)
     else => :muddle(:several_claims)
   }
+}
+
+fn without_pleases(heard: [Text]) -> [Text] {
+  var rest = heard
+  while rest is ["please", ..] { rest = chatter.without_openings(rest[1..]) }
+  rest
 }
 
 // Returns the latest reason that these very words would have given, as an answer at that time. The

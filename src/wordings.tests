@@ -1839,24 +1839,34 @@ test "she asks about each word on the side of its not that it was said on" {
   }
 }
 
-test "a polite retraction, or a line that opens with oops, works as oops does" {
-  var lines = List<Text>()
-  for phrase in ["take that back", "take it back", "forget that", "scratch that", "undo"] {
-    lines.append([
+fn roads_to_take_back() -> List<List<Text>> {
+  roads + [[], ["hay is dull", "it isn't"], roads[1] + ["no"]]
+}
+
+test "a please never changes what a retraction means" {
+  phrase = each("take that back", "take it back", "forget that", "scratch that", "undo")
+  for road in roads_to_take_back() {
+    expected = transcript(road + [phrase])
+    for line in [
       "Please {phrase}",
       "Sorry, Please, {phrase}!",
       "{phrase} please",
+      "{phrase}, please",
       "please {phrase} please",
-    ])
+      "please, please {phrase} please please",
+    ] {
+      expect (line, transcript(road + [line])) == (line, expected)
+    }
   }
+}
 
-  for sequel in ["I was wrong", "I meant hay is dull", "sorry", "no", "take that back"] {
-    lines.append(["oops {sequel}", "Oops, {sequel}", "Well, oops {sequel}"])
-  }
-
-  for road in roads + [[], ["hay is dull", "it isn't"], roads[1] + ["no"]] {
+test "a line that opens with oops works as oops does" {
+  sequel = each("I was wrong", "I meant hay is dull", "sorry", "no", "take that back")
+  for road in roads_to_take_back() {
     expected = transcript(road + ["oops"])
-    for line in lines { expect (line, transcript(road + [line])) == (line, expected) }
+    for line in ["oops {sequel}", "Oops, {sequel}", "Well, oops {sequel}"] {
+      expect (line, transcript(road + [line])) == (line, expected)
+    }
   }
 }
 
