@@ -211,8 +211,6 @@ fn Model.play(edit self, about: Claim, move: Move) {
   match move {
     :give(one) | :concluded(one, _) => @explain(about, [claim_of(one)], [])
     :both(one, other) => @explain(about, [claim_of(one), claim_of(other)], [])
-    // After her own claim, "so cows can't fly" is its purpose.
-    :result(:cows, cause) if claim_of(cause) == about => @explain(about, [claim_of(:cows)], [])
     // What her own claim leads to is no answer, unless that's the claim again.
     :result(one, cause) if claim_of(cause) == about and claim_of(one) != about => {}
     :chain(one, cause) | :result(one, cause) => @explain(about, [claim_of(one)], [claim_of(cause)])
@@ -220,8 +218,6 @@ fn Model.play(edit self, about: Claim, move: Move) {
       @explain(about, [claim_of(one), claim_of(other)], [claim_of(cause)])
     :two_causes(one, cause, other) =>
       @explain(about, [claim_of(one)], [claim_of(cause), claim_of(other)])
-    :result_and_cause(:cows, other) if claim_of(:hay) == about =>
-      @explain(about, [claim_of(:cows)], [claim_of(other)])
     :result_and_cause(one, _) if claim_of(:hay) == about and claim_of(one) != about => {}
     :result_and_cause(one, other) =>
       @explain(about, [claim_of(one)], [claim_of(:hay), claim_of(other)])

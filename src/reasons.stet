@@ -339,15 +339,17 @@ fn starts_purpose(heard: [Text], at: Int, question: Fact) -> Bool {
   said = parse(after) else return false
   if not verbs.modals.has(said.verb.base) { return false }
 
-  // "Cows are heavy, so they will sink" and "cows are heavy so they can't fly" give results, unless
-  // she asked why cows are heavy.
+  // "Cows are heavy, so they will sink" and "cows are heavy so they can't fly" give results. If she
+  // asked why cows are heavy, it takes both the comma and the "can't".
   has_pause = heard[..at].last() is some(before) and (words.is_mark(before) or before == "and")
   has_cannot =
     after.find(said.verb.base) is some(verb) and after[verb..] is ["can" | "could", "not", ..]
-  (not has_pause and not has_cannot)
-    or sentences(heard[..at], question)
-      .map(each => Sentence(each, question))
-      .all(each => each.repeats(question) or each.shrug is not none)
+  if not has_pause and not has_cannot { return true }
+
+  earlier = sentences(heard[..at], question).map(each => Sentence(each, question))
+  has_comma = heard[..at] is [.., ","] | [.., ",", "and"]
+  if has_comma and has_cannot and earlier.any(each => each.repeats(question)) { return false }
+  earlier.all(each => each.repeats(question) or each.shrug is not none)
 }
 
 // As in "they are hungry, so they stop", but not "they are so hungry".

@@ -1556,6 +1556,9 @@ const only_results = [
   "#, so sheep leave because fields are wet",
   "#, so sheep leave because I don't know",
   "#, so sheep leave so that they can eat",
+  "#, so sheep can't sleep",
+  "#, and so sheep couldn't sleep",
+  "#, so maybe sheep cannot sleep because fields are wet",
 ]
 
 test "what her question leads to never answers it" (claimed: Claim) {
@@ -1583,7 +1586,13 @@ test "a line can go on from the results of her question, and answer it" (claimed
     expect becauses([claimed.stated, line]).has("sheep leave < {asked}")
   }
 
-  for purpose in [" so they can eat", ", so that sheep leave"] {
+  for purpose in [
+    " so they can eat",
+    ", so they can eat",
+    ", so that sheep leave",
+    ", so that sheep can't sleep",
+    ". So sheep can't sleep",
+  ] {
     expect becauses([claimed.stated, claimed.stated + purpose])
         .count(link => link.starts_with(asked))
       == 1
