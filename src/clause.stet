@@ -46,6 +46,27 @@ pub fn parse(heard: [Text]) -> Clause? {
   clause
 }
 
+// Returns each clause that a question such as "can not cows fly" may be about, since its words
+// don't show where the subject ends. The longest subject comes last.
+pub fn questioned(heard: [Text]) -> List<Clause> {
+  [helper, ..] = heard else return []
+  verb = verbs.known(helper) else return []
+  if not verb.can_help() { return [] }
+
+  start = if heard is [_, "not", ..] { 2 } else { 1 }
+  var clauses = List<Clause>()
+  for last in start..heard.size {
+    subject = heard[start..last + 1]
+    rest = heard[1..start] + heard[last + 1..]
+    var clause = Clause { subject, person: person_of(subject, helper), verb, is_helper: true, rest }
+    clause.take_out_denial()
+    clause.take_out_do()
+    clauses.push(clause)
+  }
+
+  clauses
+}
+
 pub fn is_adverb(word: Str) -> Bool {
   words.adverbs.has(word) or words.certainties.has(word) or word is "never" | "totally" | "finally"
 }

@@ -19,7 +19,7 @@ pub fn prompt(ride: Ride) -> List<Text> {
 // Says whether her memory and the miles went from `before` to `after` as this reply calls for.
 spec fn obeys(heard: Reply, question: Question, before: Ride, after: Ride) -> Bool {
   match heard {
-    :quit | :help | :muddle(_) => identical(after, before)
+    :quit | :help | :muddle(_) | :why(_) => identical(after, before)
     :silence | :unsure => after.memory == before.memory
       and after.miles_left == before.miles_left - 2
       and after.denial is none
@@ -84,6 +84,10 @@ pub fn play(edit ride: Ride, line: Str) -> List<Text>? {
     :quit => return none
     :help => return voice.help + repeated(ride)
     :muddle(muddle) => return rebuffed(ride, voice.on_muddle(muddle))
+    :why(claimed) => {
+      answers = claimed.map(each => ride.memory.answers_to(each)) else []
+      return voice.on_why(answers) + repeated(ride)
+    }
     :denial => return deny(edit ride)
     :take_back(claimed) => return take_back(edit ride, :reason(claimed))
     :take_back_last => return take_back_last(edit ride)

@@ -1151,3 +1151,45 @@ test "a please or an oops can come with taking back" with scenarios {
     speech,
   )
 }
+
+test "I can ask her why during a guess, and she forgets what I took back" with scenarios {
+  road = """
+
+    -- LOBSTER 38 MILES --
+    Winnie: Huh. Why are red things lucky?
+    Winnie: But you're a GROWN-UP.
+
+    -- LOBSTER 36 MILES --
+    Winnie: Hey. Why is the lobster so big?
+
+    -- LOBSTER 34 MILES --
+    (A red truck roars past.)
+    Winnie: TRUCK! You said red things are lucky. And that truck is red. So is
+      that truck lucky?
+    Winnie: Because the town is proud. You said so at mile 36.
+    Winnie: Is that truck lucky?
+    Winnie: Okay. I'm un-knowing the part where red things are lucky.
+
+    -- LOBSTER 34 MILES --
+    Winnie: Oh. Why is the town proud?
+    Winnie: You haven't told me.
+    Winnie: Why is the town proud?
+
+    (You turn up the radio for 34 miles.)
+    """
+  speech = """
+    Winnie: Sit down, Grandma. I'm going to explain the whole universe.
+
+    [mile 36] In the beginning, the town is proud, so the lobster is so big.
+
+    Grandma: My goodness. I had no idea.
+    (Winnie climbs down, and takes your hand, and thinks.)
+    Winnie: But why is the town proud?
+    (It is forty miles home.)
+    """
+  expect_ride(
+    "red things are lucky\nI don't know\nthe town is proud\nwhy is the lobster so big?\nplease take that back\nwhy are red things lucky?\n",
+    road,
+    speech,
+  )
+}

@@ -1,5 +1,6 @@
 // Works out what the driver meant by a line.
 import unicode
+import ./asking
 import ./chatter { phrases, plain, starting, without_padding }
 import ./doubts
 import ./fact { Fact }
@@ -25,7 +26,8 @@ pub type Reply =
   | answer(Explanation)
   | verdict(Verdict)
   | unsure
-  | denial  // This takes back the claim that she asked about.
+  | why(Fact?)  // There's no claim if the driver asks about one that hasn't come up.
+  | denial      // This takes back the claim that she asked about.
   | take_back(Fact)
   | take_back_that  // This is the claim that she has just quoted, or else the last line.
   | take_back_last
@@ -36,6 +38,8 @@ pub fn hear(line: Str, question: Question, told: [Told] = []) -> Reply {
 
   if line.is_blank() { return :silence }
   if unicode.words(line).size > max_words { return :muddle(:too_long) }
+
+  if why_in(line, words.split(line), question, told) is some(why) { return why }
 
   asked_about: List<Fact> = match question {
     :why(asked) => [asked]
@@ -64,7 +68,7 @@ pub fn hear(line: Str, question: Question, told: [Told] = []) -> Reply {
   }
 
   match question {
-    :why(asked) => explanation_in(line, heard, asked)
+    :why(asked) => explanation_in(line, heard, asked, told)
     :whether(guess) => {
       if verdict.is_unsure(heard, guess) { return :unsure }
       :verdict(verdict.read(heard, guess) else return :muddle(:no_verdict))
@@ -72,9 +76,29 @@ pub fn hear(line: Str, question: Question, told: [Told] = []) -> Reply {
   }
 }
 
-fn explanation_in(line: Str, heard: [Text], question: Fact) -> Reply {
+// `heard` has the words of the line that may be a why.
+fn why_in(line: Str, heard: [Text], question: Question, told: [Told]) -> Reply? {
+  if not heard.has("why") { return none }
+  context = match question {
+    :why(asked) => asked
+    :whether(guess) => guess.if_yes
+  }
+
+  known = [context] + told.map(each => each.about) + told.filter_map(each => each.reason())
+  match try asking.why_in(heard, line.has('"'), known, context) {
+    :bare => :muddle(:asked_back)
+    :about(claimed) if question is :why(asked) and claimed.key == asked.key => :muddle(:asked_back)
+    :about(claimed) => :why(claimed)
+    :new => :why(none)
+  }
+}
+
+fn explanation_in(line: Str, heard: [Text], question: Fact, told: [Told]) -> Reply {
   sifted = doubts.sift(heard, question)
-  if is_question(line, sifted.core) { return :muddle(:asked_back) }
+  if is_question(line, sifted.core) {
+    return why_in(line, sifted.core, :why(question), told) else :muddle(:asked_back)
+  }
+
   explanation = reasons.explain(question, sifted) else return :muddle(:no_reason)
 
   // To answer "why are cows sad?" with "they aren't sad" or "they aren't" is to take it back.

@@ -93,6 +93,15 @@ pub fn on_known(cause: Fact) -> Text {
   says("I know that one! That's because {cause.stated(:driver)}.")
 }
 
+// `answers` are those that the driver gave to the why that she has been asked.
+pub fn on_why(answers: [Told]) -> List<Text> {
+  if answers.is_empty() { return [says("You haven't told me.")] }
+  answers.map(told => says(match told.reason() {
+    some(reason) => "Because {reason.stated(:driver)}. You said so at mile {told.mile}."
+    none => "At mile {told.mile} you didn't give me a real because."
+  }))
+}
+
 pub const on_unsure = "We should have stopped and asked."
 
 pub fn on_circle(circle: Circle) -> Text {
