@@ -1,7 +1,7 @@
 // Takes out the words that only give a verdict again, so that it can't become its own reason.
 import ./chatter
 import ./doubts
-import ./guess { Guess }
+import ./hunch { Hunch }
 import ./reasons
 import ./ruled_out { without_ruled_out }
 import ./stances
@@ -9,12 +9,12 @@ import ./verdict
 import ./words
 
 // `heard` is all that follows the verdict.
-pub fn without_echoes(heard: [Text], is_yes: Bool, guess: Guess) -> List<Text> {
+pub fn without_echoes(heard: [Text], is_yes: Bool, hunch: Hunch) -> List<Text> {
   var kept = List<Text>(), rest = heard
   while rest is [word, ..] {
     decreases rest.size
 
-    if echo_after(kept.last() else words.pause, rest, is_yes, guess) is some(size) {
+    if echo_after(kept.last() else words.pause, rest, is_yes, hunch) is some(size) {
       rest = rest[size..]
       if kept.last() == "because" { _ = kept.pop() }
 
@@ -30,7 +30,7 @@ pub fn without_echoes(heard: [Text], is_yes: Bool, guess: Guess) -> List<Text> {
 }
 
 // If the words start with an echo, returns its size, along with that of any padding before it.
-fn echo_after(joint: Str, heard: [Text], is_yes: Bool, guess: Guess) -> Int? {
+fn echo_after(joint: Str, heard: [Text], is_yes: Bool, hunch: Hunch) -> Int? {
   claim if result is some(size) { 0 < size <= heard.size }
 
   if not words.is_joint(joint) and joint != "because" { return none }
@@ -41,7 +41,7 @@ fn echo_after(joint: Str, heard: [Text], is_yes: Bool, guess: Guess) -> Int? {
   while start < heard.size {
     decreases heard.size - start
 
-    if echo_size(joint, heard[start..], is_yes, guess) is some(size) { return start + size }
+    if echo_size(joint, heard[start..], is_yes, hunch) is some(size) { return start + size }
     if words.is_joint(heard[start]) and start == 0 { return none }
     padding = if heard[start] == "so" { 1 } else { try chatter.opening_size(heard[start..]) }
     if heard[start..][..padding].any(word => word is "." | "because" | "since" | "cause") {
@@ -54,12 +54,12 @@ fn echo_after(joint: Str, heard: [Text], is_yes: Bool, guess: Guess) -> Int? {
   none
 }
 
-fn echo_size(joint: Str, heard: [Text], is_yes: Bool, guess: Guess) -> Int? {
+fn echo_size(joint: Str, heard: [Text], is_yes: Bool, hunch: Hunch) -> Int? {
   claim if result is some(size) { 0 < size <= heard.size }
 
-  if verdict.agreement_size(heard, guess) is some(size) { return size }
+  if verdict.agreement_size(heard, hunch) is some(size) { return size }
   if is_yes and verdict.lone_padded_yes(heard) is some(size) { return size }
-  answer = try stances.answer_at(heard, :opening, guess)
+  answer = try stances.answer_at(heard, :opening, hunch)
   if answer.stance != stances.of_verdict(is_yes) { return none }
 
   // "It isn't because it's old" rules out a cause, but "not really" is a whole no.

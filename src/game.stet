@@ -121,7 +121,7 @@ pub fn play(edit ride: Ride, line: Str) -> List<Text>? {
 fn repeated(ride: Ride) -> List<Text> {
   match ride.question {
     some(:why(asked)) => [says("Why {asked.asked()}?")]
-    some(:whether(guess)) => [says("{words.capitalized(guess.if_yes.asked())}?")]
+    some(:whether(guess)) => [says("{words.capitalized(guess.hunch.if_yes.asked())}?")]
     none => []
   }
 }

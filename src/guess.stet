@@ -1,6 +1,7 @@
 // Tries the driver's reasons on something by the road.
 import ./clause { Clause }
 import ./fact { Fact }
+import ./hunch { Hunch }
 import ./memory { Memory }
 import ./nouns
 import ./pronouns
@@ -12,55 +13,28 @@ pub type Leap =
   | same_reason(cause: Fact, evidence: Text)  // It has the cause, so it should have the effect.
   | stretch                                   // It's true of something else, so why not?
 
-pub type Guess {
-  pub readonly sight: Sight,
-  pub readonly basis: Fact,
-  pub readonly leap: Leap,
-  pub readonly if_yes: Fact,
-  pub readonly if_no: Fact,
-}
-  // She always asks without a "not", so that yes and no are clear.
-  claim @if_yes.form is :clause(said)
-    and not said.is_denied
-    and @if_no.form == :clause(Clause { ..said, is_denied: true })
-
-  // Nor does she ask with a "no", a "nothing" or the like.
-  claim not @if_yes.has_negative_word()
-
-// Returns what the driver has claimed by saying yes or no.
-pub fn Guess.verdict(self, is_yes: Bool) -> Fact {
-  if is_yes { @if_yes } else { @if_no }
-}
-
-// Returns the verdict that the driver gives by making this claim, if it's one.
-pub fn Guess.verdict_in(self, claimed: Fact) -> Bool? {
-  if claimed.key == @if_yes.key {
-    true
-  } else if claimed.contradicts(@if_yes) {
-    false
-  } else {
-    none
-  }
-}
-
-pub fn Guess.expects_yes(self) -> Bool { not (@basis.form is :clause(said) and said.is_denied) }
+pub type Guess { pub readonly sight: Sight, pub readonly leap: Leap, pub readonly hunch: Hunch }
+  // She never asks with a "no", a "nothing" or the like.
+  claim not @hunch.if_yes.has_negative_word()
 
 // Returns her soundest guess about any of the sights, from a claim that she hasn't tried before.
 // A newer claim wins a tie, and then an earlier sight.
 pub fn best(memory: Memory, sights: [Sight], tried: [Text]) -> Guess? {
   claim if result is some(guess) {
-    not memory.mentions(guess.if_yes) and not memory.mentions(guess.if_no)
+    not memory.mentions(guess.hunch.if_yes) and not memory.mentions(guess.hunch.if_no)
   }
 
-  claim if result is some(guess) { memory.claims().has(guess.basis) }
+  claim if result is some(guess) { memory.claims().has(guess.hunch.basis) }
 
   all_guesses(memory, sights, tried)
-    .filter(guess => not memory.mentions(guess.if_yes) and not memory.mentions(guess.if_no))
+    .filter(
+      guess => not memory.mentions(guess.hunch.if_yes) and not memory.mentions(guess.hunch.if_no)
+    )
     .min_by(guess => wildness(guess))
 }
 
 fn all_guesses(memory: Memory, sights: [Sight], tried: [Text]) -> List<Guess> {
-  claim every guess in result { memory.claims().has(guess.basis) }
+  claim every guess in result { memory.claims().has(guess.hunch.basis) }
 
   var guesses = List<Guess>()
   for basis in memory.claims().reversed() {
@@ -68,10 +42,8 @@ fn all_guesses(memory: Memory, sights: [Sight], tried: [Text]) -> List<Guess> {
     if tried.has(basis.key) or not can_transfer(said) { continue }
     for sight in sights {
       (leap, applied) = leap_to(sight, said, memory.reasons_for(basis))
-      if_yes = fact.of_clause(Clause { ..applied, is_denied: false })
-      if if_yes.has_negative_word() { continue }
-      if_no = fact.of_clause(Clause { ..applied, is_denied: true })
-      guesses.push(Guess { sight, basis, leap, if_yes, if_no })
+      hunch = Hunch(basis, sight.name, applied)
+      if not hunch.if_yes.has_negative_word() { guesses.push(Guess { sight, leap, hunch }) }
     }
   }
 
@@ -81,7 +53,7 @@ fn all_guesses(memory: Memory, sights: [Sight], tried: [Text]) -> List<Guess> {
 fn wildness(guess: Guess) -> Int {
   match guess.leap {
     :member(_) | :same_reason(_, _) => 0
-    :stretch => if guess.basis.form is :clause(said) and roadside.is_general(said.subject) {
+    :stretch => if guess.hunch.basis.form is :clause(said) and roadside.is_general(said.subject) {
       1
     } else {
       2

@@ -3,7 +3,7 @@ import ./helpers { remembering }
 fn guess_from(sight: Sight, lines: [Str]) -> Guess? { best(remembering(lines), [sight], []) }
 
 fn asked(sight: Sight, claimed: Str) -> Text? {
-  guess_from(sight, ["there is a lobster because {claimed}"])?.if_yes.asked()
+  guess_from(sight, ["there is a lobster because {claimed}"])?.hunch.if_yes.asked()
 }
 
 test "a rule is tried on a thing that it covers, as its subject or its object" {
@@ -13,19 +13,19 @@ test "a rule is tried on a thing that it covers, as its subject or its object" {
 
 test "a rule that doesn't cover the thing is tried anyway" {
   guess = guess_from(:cow, ["there is a lobster because lobsters like cold water"])
-  expect guess?.leap == :stretch and guess?.if_yes.asked() == "does that cow like cold water"
+  expect guess?.leap == :stretch and guess?.hunch.if_yes.asked() == "does that cow like cold water"
 }
 
 test "a cause that the thing shares should have the same effect" {
   lines = ["there is a lobster because the town is sad", "the town is sad because the town is old"]
   guess = guess_from(:barn, lines)
   expect guess?.leap is some(:same_reason(_, "is old"))
-    and guess?.if_yes.asked() == "is that barn sad"
+    and guess?.hunch.if_yes.asked() == "is that barn sad"
 }
 
 test "a denial is asked without its not" {
   guess = guess_from(:cow, ["there is a lobster because animals can't drive"]) else panic("a guess")
-  expect guess.if_yes.asked() == "can that cow drive" and not guess.expects_yes()
+  expect guess.hunch.if_yes.asked() == "can that cow drive" and not guess.hunch.expects_yes()
 }
 
 test "the sight that a rule covers is chosen" {

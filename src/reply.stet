@@ -43,7 +43,7 @@ pub fn hear(line: Str, question: Question, told: [Told] = []) -> Reply {
 
   asked_about: List<Fact> = match question {
     :why(asked) => [asked]
-    :whether(guess) => [guess.if_yes, guess.if_no]
+    :whether(guess) => [guess.hunch.if_yes, guess.hunch.if_no]
   }
 
   // Each word may have a mark that joins it to another.
@@ -60,7 +60,7 @@ pub fn hear(line: Str, question: Question, told: [Told] = []) -> Reply {
 
   topic = match question {
     :why(asked) => asked
-    :whether(guess) => guess.basis
+    :whether(guess) => guess.hunch.basis
   }
 
   if not is_confession(heard, core) and retraction_in(core, topic, told) is some(retraction) {
@@ -70,8 +70,8 @@ pub fn hear(line: Str, question: Question, told: [Told] = []) -> Reply {
   match question {
     :why(asked) => explanation_in(line, heard, asked, told)
     :whether(guess) => {
-      if verdict.is_unsure(heard, guess) { return :unsure }
-      :verdict(verdict.read(heard, guess) else return :muddle(:no_verdict))
+      if verdict.is_unsure(heard, guess.hunch) { return :unsure }
+      :verdict(verdict.read(heard, guess.hunch) else return :muddle(:no_verdict))
     }
   }
 }
@@ -81,7 +81,7 @@ fn why_in(line: Str, heard: [Text], question: Question, told: [Told]) -> Reply? 
   if not heard.has("why") { return none }
   context = match question {
     :why(asked) => asked
-    :whether(guess) => guess.if_yes
+    :whether(guess) => guess.hunch.if_yes
   }
 
   known = [context] + told.map(each => each.about) + told.filter_map(each => each.reason())

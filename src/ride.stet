@@ -18,15 +18,17 @@ pub type Question = why(Fact) | whether(Guess)
 spec fn is_open(question: Question, memory: Memory) -> Bool {
   match question {
     :why(asked) => not memory.is_answered(asked)
-    :whether(guess) => not memory.mentions(guess.if_yes) and not memory.mentions(guess.if_no)
+    :whether(guess) =>
+      not memory.mentions(guess.hunch.if_yes) and not memory.mentions(guess.hunch.if_no)
   }
 }
 
 // A yes agrees with her, and a no objects, unless she guessed from a claim that has a "not".
 spec fn is_verdict_on(told: Told, guess: Guess, is_yes: Bool) -> Bool {
-  agrees = if has_not(guess.basis) { not is_yes } else { is_yes }
-  told.about == (if is_yes { guess.if_yes } else { guess.if_no })
-    and told.answer == (if agrees { :agreed(guess.basis) } else { :objected(guess.basis) })
+  agrees = if has_not(guess.hunch.basis) { not is_yes } else { is_yes }
+  told.about == (if is_yes { guess.hunch.if_yes } else { guess.hunch.if_no })
+    and told.answer
+      == (if agrees { :agreed(guess.hunch.basis) } else { :objected(guess.hunch.basis) })
 }
 
 spec fn is_least_explained(asked: Fact, memory: Memory) -> Bool {
@@ -84,7 +86,7 @@ pub type Ride {
   claim if @question is some(:why(asked)) { stands(asked.key, @memory.told) }
 
   // She guesses only from what was said, and still stands.
-  claim if @question is some(:whether(guess)) { @memory.claims().has(guess.basis) }
+  claim if @question is some(:whether(guess)) { @memory.claims().has(guess.hunch.basis) }
 
   claim has_sound_verdicts(@memory)
 
@@ -121,7 +123,7 @@ pub fn Ride.just_defied(self) -> Fact? {
 
 // Returns the claim that she has just thrown back at the driver, if there is one.
 pub fn Ride.just_quoted(self) -> Fact? {
-  if @question is some(:whether(guess)) { guess.basis } else { @just_defied() }
+  if @question is some(:whether(guess)) { guess.hunch.basis } else { @just_defied() }
 }
 
 // Two miles have gone by. She has all that she had, and something new from the mile of that line.
@@ -209,7 +211,7 @@ pub fn Ride.judge(edit self, verdict: Verdict) {
 
   // The verdict is remembered, and nothing that she knew is lost.
   claim if old @question is some(:whether(guess)) {
-    @memory.mentions(guess.verdict(verdict.is_yes))
+    @memory.mentions(guess.hunch.verdict(verdict.is_yes))
       and any told in @memory.told { is_verdict_on(told, guess, verdict.is_yes) }
   }
 
@@ -226,15 +228,15 @@ pub fn Ride.judge(edit self, verdict: Verdict) {
   }
 
   some(:whether(guess)) = @question.take() else never
-  answer: Answer = if verdict.is_yes == guess.expects_yes() {
-    :agreed(guess.basis)
+  answer: Answer = if verdict.is_yes == guess.hunch.expects_yes() {
+    :agreed(guess.hunch.basis)
   } else {
-    :objected(guess.basis)
+    :objected(guess.hunch.basis)
   }
 
   @memory.learn_line(
     @miles_left,
-    Link { about: guess.verdict(verdict.is_yes), answer },
+    Link { about: guess.hunch.verdict(verdict.is_yes), answer },
     verdict.further,
   )
   @drive_on()
@@ -337,5 +339,5 @@ fn next_guess(memory: Memory, earlier: [Guess]) -> Guess? {
   unseen = Sight.all.filter(sight => not earlier.any(guess => guess.sight == sight))
   regulars = unseen.filter(sight => sight is :cow | :truck)
   sights = if regulars.is_empty() { unseen } else { regulars }
-  best(memory, sights, earlier.map(guess => guess.basis.key))
+  best(memory, sights, earlier.map(guess => guess.hunch.basis.key))
 }

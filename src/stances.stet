@@ -4,7 +4,7 @@ import ./chatter
 import ./clause { Clause, parse }
 import ./doubts
 import ./fact { Fact }
-import ./guess { Guess }
+import ./hunch { Hunch }
 import ./pronouns
 import ./short_answer
 import ./verbs { Verb }
@@ -22,17 +22,17 @@ pub fn of_verdict(is_yes: Bool) -> Stance {
 // and then talk of something else.
 pub type Stage = opening | after_stock | answered | strayed
 
-pub fn taken_in(heard: [Text], guess: Guess) -> List<Stance> {
+pub fn taken_in(heard: [Text], hunch: Hunch) -> List<Stance> {
   // The "Yes" of "No, Yes" only looks like a name.
-  subjects = asked(guess).subject
-    + if guess.basis.form is :clause(rule) { rule.subject } else { [] }
+  subjects = asked(hunch).subject
+    + if hunch.basis.form is :clause(rule) { rule.subject } else { [] }
   lowered = heard.map(word => if subjects.has(word) { word } else { unicode.lower(word) })
 
   var found = List<Stance>(), rest = lowered[..], stage = Stage.opening
   while rest is [first, ..] {
     decreases rest.size
 
-    if chatter.is_maybe(first) and (stage is :opening or is_about_guess(rest[1..], guess)) {
+    if chatter.is_maybe(first) and (stage is :opening or is_about_guess(rest[1..], hunch)) {
       return found + [if stage is :strayed { :unclear } else { :maybe }]
     }
 
@@ -42,7 +42,7 @@ pub fn taken_in(heard: [Text], guess: Guess) -> List<Stance> {
     } else if rest is ["not", "because", ..] {
       stage = :strayed
       rest = from_first(rest[2..], word => ends_answer(word))
-    } else if answer_at(rest, stage, guess) is some(answer) {
+    } else if answer_at(rest, stage, hunch) is some(answer) {
       is_late_doubt = stage is :strayed and answer.stance is :maybe
       found.push(if is_late_doubt { :unclear } else { answer.stance })
       if stage is :opening | :after_stock {
@@ -53,11 +53,11 @@ pub fn taken_in(heard: [Text], guess: Guess) -> List<Stance> {
     } else if after_padding(rest) is some(after) {
       if stage is :after_stock and first == "but" { stage = :answered }
       rest = after
-    } else if stage is :after_stock and verdict.agreement_size(rest, guess) is some(size) {
+    } else if stage is :after_stock and verdict.agreement_size(rest, hunch) is some(size) {
       rest = rest[size..]
     } else {
-      if stage is :after_stock and starts_with_rule(rest, guess) {
-        found.push(of_verdict(guess.expects_yes()))
+      if stage is :after_stock and starts_with_rule(rest, hunch) {
+        found.push(of_verdict(hunch.expects_yes()))
       }
 
       stage = :strayed
@@ -75,12 +75,12 @@ fn from_first(heard: [Text], is_wanted: fn(Text) -> Bool) -> [Text] {
 fn ends_answer(word: Str) -> Bool { words.is_mark(word) or word is "but" | "because" }
 
 // Tells the "maybe" of "no, maybe it is" from that of "no, maybe it is too small".
-fn is_about_guess(after: [Text], guess: Guess) -> Bool {
+fn is_about_guess(after: [Text], hunch: Hunch) -> Bool {
   next = after.first() else return true
   words.is_joint(next)
     or chatter.is_pet_name(next)
     or first_piece(after) == ["so"]
-    or answer_at(after, :opening, guess) is not none
+    or answer_at(after, :opening, hunch) is not none
 }
 
 // The "it is" of "no, it's just because it's a truck" is no answer.
@@ -114,39 +114,39 @@ fn after_padding(heard: [Text]) -> [Text]? {
 // `size` counts its words.
 pub data Answer { stance: Stance, size: Int, is_stock: Bool = false }
 
-pub fn answer_at(heard: [Text], stage: Stage, guess: Guess) -> Answer? {
+pub fn answer_at(heard: [Text], stage: Stage, hunch: Hunch) -> Answer? {
   claim if result is some(answer) { 0 < answer.size <= heard.size }
 
   is_at_once = stage is :opening | :after_stock
   if heard == ["right"] and not is_at_once { return none }  // As in "no, it isn't, right?"
-  if heard is not ["no", "one", ..] and verdict.stock_answer(heard, guess) is some((is_yes, size)) {
+  if heard is not ["no", "one", ..] and verdict.stock_answer(heard, hunch) is some((is_yes, size)) {
     return Answer { stance: of_verdict(is_yes), size, is_stock: true }
   }
 
   piece = first_piece(heard)
   if piece.is_empty() or chatter.opening_size(heard) is not none { return none }
-  if of_short(without_tail(piece), guess) is some(stance) {
+  if of_short(without_tail(piece), hunch) is some(stance) {
     // Further on, "no, but it was" and "no, it's old. It really is" are about something else.
     counts =
-      is_at_once or stance is :maybe | :unclear or (stage is :answered and echoes(piece, guess))
+      is_at_once or stance is :maybe | :unclear or (stage is :answered and echoes(piece, hunch))
     return if counts { Answer { stance, size: piece.size } } else { none }
   }
 
-  if verdict.said_back(without_tail(piece), guess) is some(is_yes) {
+  if verdict.said_back(without_tail(piece), hunch) is some(is_yes) {
     return Answer { stance: of_verdict(is_yes), size: piece.size }
   }
 
-  if stage is :strayed { none } else { listed_claim(heard, guess) }
+  if stage is :strayed { none } else { listed_claim(heard, hunch) }
 }
 
 // The whole claim may go on past a joint, as "it is loud, old and lucky" does.
-fn listed_claim(heard: [Text], guess: Guess) -> Answer? {
+fn listed_claim(heard: [Text], hunch: Hunch) -> Answer? {
   after_piece = from_first(heard, word => ends_answer(word))
   after_sentence = from_first(heard, word => word is "." | "because")
   for after in [after_piece, after_sentence] {
     size = heard.size - after.size
-    claimed = claim_in(heard[..size], guess.if_yes) else continue
-    if guess.verdict_in(claimed) is some(is_yes) {
+    claimed = claim_in(heard[..size], hunch.if_yes) else continue
+    if hunch.verdict_in(claimed) is some(is_yes) {
       return Answer { stance: of_verdict(is_yes), size }
     }
   }
@@ -155,10 +155,10 @@ fn listed_claim(heard: [Text], guess: Guess) -> Answer? {
 }
 
 // The rule is the claim that she guessed from, as in "right, cows can't fly".
-fn starts_with_rule(heard: [Text], guess: Guess) -> Bool {
+fn starts_with_rule(heard: [Text], hunch: Hunch) -> Bool {
   for end in 1..=heard.size {
     is_end = end == heard.size or words.is_joint(heard[end]) or heard[end] is "because" | "so"
-    if is_end and claim_in(heard[..end], guess.basis)?.key == guess.basis.key { return true }
+    if is_end and claim_in(heard[..end], hunch.basis)?.key == hunch.basis.key { return true }
   }
 
   false
@@ -171,9 +171,9 @@ fn claim_in(heard: [Text], context: Fact) -> Fact? {
 }
 
 // Says whether a short answer has her helping verb, and isn't about the two of us.
-pub fn echoes(short: [Text], guess: Guess) -> Bool {
+pub fn echoes(short: [Text], hunch: Hunch) -> Bool {
   said = parse(short) else return false
-  question = asked(guess)
+  question = asked(hunch)
   helper = if question.is_helper { question.verb } else { question.verb.stand_in() }
   said.subject is not ["i" | "you" | "we"]
     and said.verb.base == helper.base
@@ -184,26 +184,26 @@ pub fn without_tail(said: [Text]) -> [Text] {
   chatter.without_closings(chatter.without_pet_name(said))
 }
 
-fn of_short(heard: [Text], guess: Guess) -> Stance? {
+fn of_short(heard: [Text], hunch: Hunch) -> Stance? {
   if short_answer.read(heard) is some(short) {
-    return of_verb(short.helper, short.is_denied, guess)
+    return of_verb(short.helper, short.is_denied, hunch)
   }
 
   said = try parse(heard)
   is_pronoun = said.subject is [word] and clause.is_pronoun(word)
-  if not is_pronoun and said.subject != asked(guess).subject { return none }
-  stance = of_verb(said.verb, said.is_denied or words.negatives.has(said.subject[0]), guess)
+  if not is_pronoun and said.subject != asked(hunch).subject { return none }
+  stance = of_verb(said.verb, said.is_denied or words.negatives.has(said.subject[0]), hunch)
   if said.rest.is_empty() and (said.is_helper or said.verb.base == "do") { return stance }
 
   // "It might be" and "it may be lucky" are doubts too, but "it couldn't be" is none.
   is_firm = said.is_denied and said.verb.base == "could"
-  is_doubt = stance is :maybe and not is_firm and predicate(guess).starts_with(said.rest)
+  is_doubt = stance is :maybe and not is_firm and predicate(hunch).starts_with(said.rest)
   if is_doubt { :unclear } else { none }
 }
 
 // "It could" is a yes only to "could that cow fly?"
-fn of_verb(helper: Verb, is_denied: Bool, guess: Guess) -> Stance {
-  if helper.base is "might" | "may" | "could" and asked(guess).verb.base != helper.base {
+fn of_verb(helper: Verb, is_denied: Bool, hunch: Hunch) -> Stance {
+  if helper.base is "might" | "may" | "could" and asked(hunch).verb.base != helper.base {
     return :maybe
   }
 
@@ -211,12 +211,12 @@ fn of_verb(helper: Verb, is_denied: Bool, guess: Guess) -> Stance {
 }
 
 // Returns what would follow "might" in her guess, such as "be lucky".
-fn predicate(guess: Guess) -> List<Text> {
-  said = asked(guess)
+fn predicate(hunch: Hunch) -> List<Text> {
+  said = asked(hunch)
   if verbs.modals.has(said.verb.base) { said.rest } else { [said.verb.base] + said.rest }
 }
 
-fn asked(guess: Guess) -> Clause {
-  :clause(said) = guess.if_yes.form else never
+fn asked(hunch: Hunch) -> Clause {
+  :clause(said) = hunch.if_yes.form else never
   said
 }

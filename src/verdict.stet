@@ -5,7 +5,7 @@ import ./clause { Clause, parse }
 import ./doubts
 import ./echoes { without_echoes }
 import ./fact { Fact }
-import ./guess { Guess }
+import ./hunch { Hunch }
 import ./memory { Link, has_no_verdict }
 import ./reasons
 import ./short_answer
@@ -17,48 +17,48 @@ import ./words
 pub data Verdict { is_yes: Bool, further: List<Link> = [] } where has_no_verdict(further)
 
 // "No, I don't know" is a doubt about her guess, but "no, I don't know why" is a no.
-pub fn is_unsure(heard: [Text], guess: Guess) -> Bool {
-  if stances.taken_in(heard, guess).has(:maybe) { return true }
+pub fn is_unsure(heard: [Text], hunch: Hunch) -> Bool {
+  if stances.taken_in(heard, hunch).has(:maybe) { return true }
   shrug_in(heard) is some(:unknown)
-    and not (sole_verdict(heard, guess) is some(given) and doubts.doubts_why(given.rest))
+    and not (sole_verdict(heard, hunch) is some(given) and doubts.doubts_why(given.rest))
 }
 
 // Returns none unless the words say yes or no, and nothing in them says otherwise.
-pub fn read(heard: [Text], guess: Guess) -> Verdict? {
-  given = try sole_verdict(heard, guess)
-  with_reasons(given.is_yes, without_echoes(given.rest, given.is_yes, guess), guess)
+pub fn read(heard: [Text], hunch: Hunch) -> Verdict? {
+  given = try sole_verdict(heard, hunch)
+  with_reasons(given.is_yes, without_echoes(given.rest, given.is_yes, hunch), hunch)
 }
 
 // A verdict, and the words after it.
 data Given { is_yes: Bool, rest: [Text] = [] }
 
-fn sole_verdict(heard: [Text], guess: Guess) -> Given? {
-  given = try first_verdict(heard, guess)
+fn sole_verdict(heard: [Text], hunch: Hunch) -> Given? {
+  given = try first_verdict(heard, hunch)
   meant = stances.of_verdict(given.is_yes)
-  if stances.taken_in(heard, guess).all(stance => stance == meant) { given } else { none }
+  if stances.taken_in(heard, hunch).all(stance => stance == meant) { given } else { none }
 }
 
-fn first_verdict(heard: [Text], guess: Guess) -> Given? {
+fn first_verdict(heard: [Text], hunch: Hunch) -> Given? {
   // The verdict may follow some padding, or look like padding itself, as "probably not" does.
   var rest = heard, padded: Given? = none
   loop {
-    if stock_answer(rest, guess) is some((is_yes, size)) {
+    if stock_answer(rest, hunch) is some((is_yes, size)) {
       after = rest[size..]
-      return Given { is_yes, rest: if is_yes { after } else { without_it_isnt(after, guess) } }
+      return Given { is_yes, rest: if is_yes { after } else { without_it_isnt(after, hunch) } }
     }
 
-    if padded is none { padded = padded_yes(rest, guess) }
+    if padded is none { padded = padded_yes(rest, hunch) }
     if short_verdict(rest) is some(is_yes) { return Given { is_yes } }
     rest = chatter.after_opening(rest) else break
   }
 
-  if verdict_with_asides(rest, guess) is some(given) { return given }
-  if said_back(rest, guess) is some(is_yes) { Given { is_yes } } else { padded }
+  if verdict_with_asides(rest, hunch) is some(given) { return given }
+  if said_back(rest, hunch) is some(is_yes) { Given { is_yes } } else { padded }
 }
 
 // In "no, it isn't because it's old", the "it isn't" says the no again. It rules that cause out
 // only if another "because" follows. `heard` is all that comes after the no.
-fn without_it_isnt(heard: [Text], guess: Guess) -> [Text] {
+fn without_it_isnt(heard: [Text], hunch: Hunch) -> [Text] {
   at = heard.find("because") else return heard
   start = heard.find_where(word => word is "it" | "its") else return heard
   if at < start or heard[at + 1..].has("because") { return heard }
@@ -66,18 +66,18 @@ fn without_it_isnt(heard: [Text], guess: Guess) -> [Text] {
   (lead, said) = (heard[..start], heard[start..at])
   short = short_answer.read(said) else return heard
   is_at_once = doubts.is_filler(lead) and not lead.has("but")
-  has_fitting_verb = short.helper == verbs.read("is") or stances.echoes(said, guess)
+  has_fitting_verb = short.helper == verbs.read("is") or stances.echoes(said, hunch)
   if is_at_once and said.last() == "not" and has_fitting_verb { heard[at..] } else { heard }
 }
 
 // A short answer or the whole claim takes no reasons, but it may go on with the same verdict, or
 // with "I don't know why".
-fn verdict_with_asides(heard: [Text], guess: Guess) -> Given? {
-  size = (try stances.answer_at(heard, :opening, guess)).size
-  is_yes = short_verdict(heard[..size]) else try said_back(heard[..size], guess)
-  rest = without_echoes(heard[size..], is_yes, guess)
+fn verdict_with_asides(heard: [Text], hunch: Hunch) -> Given? {
+  size = (try stances.answer_at(heard, :opening, hunch)).size
+  is_yes = short_verdict(heard[..size]) else try said_back(heard[..size], hunch)
+  rest = without_echoes(heard[size..], is_yes, hunch)
   has_aside = rest != heard[size..] or doubts.doubts_why(rest)
-  if has_aside and says_no_more(rest, guess.verdict(is_yes)) {
+  if has_aside and says_no_more(rest, hunch.verdict(is_yes)) {
     Given { is_yes, rest: heard[size..] }
   } else {
     none
@@ -98,14 +98,14 @@ const yeses = phrases("""
   """)
 
 // If the words start with a whole stock answer, returns whether it's a yes, and its size.
-pub fn stock_answer(heard: [Text], guess: Guess) -> (Bool, Int)? {
+pub fn stock_answer(heard: [Text], hunch: Hunch) -> (Bool, Int)? {
   claim if result is some((_, size)) { 0 < size <= heard.size }
 
   if heard is ["not", "because", ..] { return none }  // This only rules a cause out.
-  if disbelief_size(heard, guess) is some(size) { return (false, size) }
+  if disbelief_size(heard, hunch) is some(size) { return (false, size) }
   for (answers, is_yes) in [(noes, false), (yeses, true)] {
     for answer in answers {
-      if heard.first_items(answer.size) == answer and is_whole(heard, answer.size, is_yes, guess) {
+      if heard.first_items(answer.size) == answer and is_whole(heard, answer.size, is_yes, hunch) {
         return (is_yes, answer.size)
       }
     }
@@ -115,7 +115,7 @@ pub fn stock_answer(heard: [Text], guess: Guess) -> (Bool, Int)? {
 }
 
 // "I don't think it is" counts as a stock no. "I don't think it isn't" is no clear answer.
-fn disbelief_size(heard: [Text], guess: Guess) -> Int? {
+fn disbelief_size(heard: [Text], hunch: Hunch) -> Int? {
   claim if result is some(size) { 0 < size <= heard.size }
 
   piece = stances.first_piece(heard)
@@ -129,7 +129,7 @@ fn disbelief_size(heard: [Text], guess: Guess) -> Int? {
 
     // "I don't think it's lucky and fast" may only doubt that it's fast.
     is_all = heard.get(piece.size) is not some("and" | "or")
-    is_yes = if thought.has("so") { thought.size == 1 } else { said_back(thought, guess) == true }
+    is_yes = if thought.has("so") { thought.size == 1 } else { said_back(thought, hunch) == true }
     if is_all and is_yes { return piece.size }
   }
 
@@ -139,40 +139,40 @@ fn disbelief_size(heard: [Text], guess: Guess) -> Int? {
 const agreements = phrases("that is right / you are right")
 
 // These go along with whichever verdict came before them.
-pub fn agreement_size(heard: [Text], guess: Guess) -> Int? {
+pub fn agreement_size(heard: [Text], hunch: Hunch) -> Int? {
   claim if result is some(size) { 0 < size <= heard.size }
 
   size = (try starting(heard, agreements)).size
-  if is_whole(heard, size, guess.expects_yes(), guess) { size } else { none }
+  if is_whole(heard, size, hunch.expects_yes(), hunch) { size } else { none }
 }
 
 // Says whether the stock answer that ends at `end` stands by itself, unlike the "never" of "never
 // thought about it". A short answer or the whole claim may back it up.
-fn is_whole(heard: [Text], end: Int, is_yes: Bool, guess: Guess) -> Bool {
+fn is_whole(heard: [Text], end: Int, is_yes: Bool, hunch: Hunch) -> Bool {
   require 0 <= end <= heard.size
 
   rest = heard[end..]
-  if moves_on(rest) or words.is_mark(rest[0]) or starts_sentence(rest, guess) { return true }
+  if moves_on(rest) or words.is_mark(rest[0]) or starts_sentence(rest, hunch) { return true }
   size = rest.find_where(word => words.is_mark(word) or word is "because" | "but") else rest.size
-  short_answer.read(heard[..end + size]) is not none or said_back(rest[..size], guess) == is_yes
+  short_answer.read(heard[..end + size]) is not none or said_back(rest[..size], hunch) == is_yes
 }
 
 const padded_yeses = phrases("ok / okay / probably / i guess")
 
 // These also lead into other answers, as in "okay, let me think" and "I guess it depends", so it
 // takes more to show that one is a yes.
-fn padded_yes(heard: [Text], guess: Guess) -> Given? {
+fn padded_yes(heard: [Text], hunch: Hunch) -> Given? {
   answer = try starting(heard, padded_yeses)
   rest = heard[answer.size..]
   has_pause = rest.first() is some(next) and words.is_mark(next)
   stands = if has_pause {
-    moves_on(rest[1..]) or starts_sentence(rest[1..], guess)
+    moves_on(rest[1..]) or starts_sentence(rest[1..], hunch)
   } else {
     moves_on(rest)
   }
 
   before_reason = rest[..(rest.find("because") else rest.size)]
-  only_doubts_why = doubts.doubts_why(rest) and says_no_more(rest, guess.if_yes)
+  only_doubts_why = doubts.doubts_why(rest) and says_no_more(rest, hunch.if_yes)
   is_denied = before_reason.any(word => words.negatives.has(word)) and not only_doubts_why
   if stands and not is_denied { Given { is_yes: true, rest } } else { none }
 }
@@ -192,13 +192,13 @@ fn moves_on(rest: [Text]) -> Bool {
 }
 
 // Says whether a sentence starts here, with "it", "he", "she", "they" or "that" as its subject.
-fn starts_sentence(rest: [Text], guess: Guess) -> Bool {
+fn starts_sentence(rest: [Text], hunch: Hunch) -> Bool {
   [first, second, ..] = rest else return false
   match unicode.lower(first) {
     "it" | "he" | "she" | "they" => not words.is_mark(second)
     "its" => parse(rest) is none  // This is a slip for "it's".
-    "that" => parse(rest)?.subject.last() is some(last)
-      and (last is "that" | "one" or last == guess.sight.name)
+    "that" =>
+      parse(rest)?.subject.last() is some(last) and (last is "that" | "one" or last == hunch.noun)
     else => false
   }
 }
@@ -219,20 +219,20 @@ fn stump(heard: [Text]) -> Clause? {
 }
 
 // She also takes the whole claim for an answer, as in "that cow is not famous".
-pub fn said_back(heard: [Text], guess: Guess) -> Bool? {
-  guess.verdict_in(try reasons.last_claims(guess.if_yes, heard).last())
+pub fn said_back(heard: [Text], hunch: Hunch) -> Bool? {
+  hunch.verdict_in(try reasons.last_claims(hunch.if_yes, heard).last())
 }
 
 // In "no, it is too small", the rest is a reason. In "no, silly" and "yes, it is", it's not.
-fn with_reasons(is_yes: Bool, rest: [Text], guess: Guess) -> Verdict {
-  about = guess.verdict(is_yes)
+fn with_reasons(is_yes: Bool, rest: [Text], hunch: Hunch) -> Verdict {
+  about = hunch.verdict(is_yes)
   sifted = doubts.sift(rest, about)
   given = reasons.explain(about, sifted) else return Verdict { is_yes }
   explained = Verdict { is_yes, further: [Link { about, answer: given.answer }] + given.further }
 
   // To agree with her is to give her rule as the reason.
   if given.answer == :shrug(:unknown) and doubts.doubts_why(rest) {
-    return if is_yes == guess.expects_yes() { Verdict { is_yes } } else { explained }
+    return if is_yes == hunch.expects_yes() { Verdict { is_yes } } else { explained }
   }
 
   core = if sifted.core.is_empty() { without_padding(rest) } else { sifted.core[..] }

@@ -1,10 +1,11 @@
+import ./guess
 import ./helpers { remembering }
 import ./words
 
 // This is the question "does that cow want money?"
-fn about_the_cow() -> Guess {
+fn about_the_cow() -> Hunch {
   memory = remembering(["there is a lobster because everybody wants money"])
-  guess.best(memory, [:cow], []) else panic("the rule covers a cow")
+  guess.best(memory, [:cow], [])?.hunch else panic("the rule covers a cow")
 }
 
 fn answering(line: Str) -> Verdict? { read(words.split(line), about_the_cow()) }

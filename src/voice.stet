@@ -53,7 +53,7 @@ pub fn why(ride: Ride, asked: Fact) -> Text {
 
 pub fn whether(guess: Guess) -> List<Text> {
   thing = "that {guess.sight.name}"
-  basis = guess.basis.stated(:driver)
+  basis = guess.hunch.basis.stated(:driver)
   argument = match guess.leap {
     :member(evidence) => "You said {basis}. And {thing} {evidence}. So"
     :same_reason(cause, evidence) =>
@@ -62,9 +62,9 @@ pub fn whether(guess: Guess) -> List<Text> {
   }
 
   asked = if guess.leap is :stretch {
-    words.capitalized(guess.if_yes.asked())
+    words.capitalized(guess.hunch.if_yes.asked())
   } else {
-    guess.if_yes.asked()
+    guess.hunch.if_yes.asked()
   }
 
   ["({guess.sight.scene})", says("{guess.sight.name.upper_ascii()}! {argument} {asked}?")]
