@@ -6,6 +6,7 @@ import ./memory { Memory }
 import ./nouns
 import ./pronouns
 import ./roadside { Sight }
+import ./verbs { Person }
 
 // How she gets from what you said to the thing that she sees.
 pub type Leap =
@@ -61,7 +62,7 @@ fn wildness(guess: Guess) -> Int {
   }
 }
 
-fn can_transfer(said: Clause) -> Bool {
+pub fn can_transfer(said: Clause) -> Bool {
   is_sighting = said.subject[0] == "that"
   not is_sighting and said.subject[0] is not "there" | "it" | "this" | "no" | "nobody" | "nothing"
 }
@@ -90,11 +91,19 @@ fn leap_to(sight: Sight, said: Clause, causes: [Fact]) -> (Leap, Clause) {
 }
 
 fn as_subject(sight: Sight, said: Clause) -> Clause {
+  with_subject(said, sight.pointed_at(), :singular)
+}
+
+// Says the same of something else.
+pub fn with_subject(said: Clause, subject: [Text], person: Person) -> Clause {
+  require not subject.is_empty()
+
   before_not = said.before_not.filter(word => word != "all")
   adverbs = said.adverbs.filter(word => word != "all")
   says_what_they_are = said.verb.base == "be" and said.person is :plural
-  rest = if says_what_they_are { nouns.of_one(said.rest) } else { said.rest }
-  Clause { ..said, subject: sight.pointed_at(), person: :singular, before_not, adverbs, rest }
+  is_one = person is not :plural or subject == ["you"]
+  rest = if says_what_they_are and is_one { nouns.of_one(said.rest) } else { said.rest }
+  Clause { ..said, subject, person, before_not, adverbs, rest }
 }
 
 fn as_object(sight: Sight, said: Clause, object: [Text]) -> Clause {
