@@ -29,7 +29,8 @@ fn address(memory: Memory) -> List<Text> {
   }
 
   lines = List.filled_by(steps.size, at => {
-    "[mile {steps[at].mile}] {sentence(steps[at], steps[..at].last(), at)}"
+    credit = if steps[at].is_her_idea { " That was MY idea." } else { "" }
+    "[mile {steps[at].mile}] {sentence(steps[at], steps[..at].last(), at)}{credit}"
   })
 
   [says("Sit down, Grandma. I'm going to explain the whole universe."), ""]

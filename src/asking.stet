@@ -28,6 +28,11 @@ fn without_leads(heard: [Text]) -> [Text] {
   rest
 }
 
+pub fn is_for_idea(heard: [Text]) -> Bool {
+  said = bare_words(without_tail(without_leads(heard))).join(" ")
+  said is "what do you think" | "why do you think" | "you tell me"
+}
+
 // Returns none unless the words are a why that she might ask herself. `known` has the claims that
 // have come up, and a pronoun points into `context`.
 pub fn why_in(heard: [Text], has_quotes: Bool, known: [Fact], context: Fact) -> Why? {

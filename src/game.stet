@@ -3,7 +3,7 @@ import ./circle
 import ./fact { Fact }
 import ./memory { Retraction, asserts }
 import ./reply { Reply }
-import ./ride { Denial, Question, Ride, took_answer, took_verdict, undid }
+import ./ride { Denial, Question, Ride, only_thought, took_answer, took_verdict, took_yes, undid }
 import ./voice { says }
 import ./words
 
@@ -13,6 +13,7 @@ pub fn prompt(ride: Ride) -> List<Text> {
   ["", voice.milepost(ride)] + match question {
     :why(asked) => [voice.why(ride, asked)]
     :whether(guess) => voice.whether(guess)
+    :idea(idea) => [voice.offer(idea)]
   }
 }
 
@@ -20,16 +21,20 @@ pub fn prompt(ride: Ride) -> List<Text> {
 spec fn obeys(heard: Reply, question: Question, before: Ride, after: Ride) -> Bool {
   match heard {
     :quit | :help | :muddle(_) | :why(_) => identical(after, before)
-    :silence | :unsure => after.memory == before.memory
+    :your_idea => only_thought(before, after)
+    :silence | :unsure | :ruling(:no) => after.memory == before.memory
       and after.miles_left == before.miles_left - 2
       and after.denial is none
     :answer(explanation) =>
       question is :why(asked) and took_answer(before, after, asked, explanation)
     :verdict(verdict) => question is :whether(guess) and took_verdict(before, after, guess, verdict)
+    :ruling(:yes(further)) => question is :idea(idea) and took_yes(before, after, idea, further)
     :denial => question is :why(asked) and took_denial(before, after, asked)
     :take_back(claimed) => forgot_claim(before, after, claimed) and is_no_denial(before, after)
     :take_back_last => undid_last_line(before, after)
-    :take_back_that => if before.denial is none and before.just_quoted() is some(quoted) {
+    :take_back_that => if question is :idea(idea) {
+      forgot_claim(before, after, idea.hunch.basis) and is_no_denial(before, after)
+    } else if before.denial is none and before.just_quoted() is some(quoted) {
       forgot_claim(before, after, quoted) and is_no_denial(before, after)
     } else {
       undid_last_line(before, after)
@@ -88,11 +93,19 @@ pub fn play(edit ride: Ride, line: Str) -> List<Text>? {
       answers = claimed.map(each => ride.memory.answers_to(each)) else []
       return voice.on_why(answers) + repeated(ride)
     }
+    :your_idea => {
+      ride.think()
+      some(:idea(idea)) = ride.question else return rebuffed(ride, voice.no_idea)
+      return [voice.offer(idea)]
+    }
     :denial => return deny(edit ride)
     :take_back(claimed) => return take_back(edit ride, :reason(claimed))
     :take_back_last => return take_back_last(edit ride)
     :take_back_that => {
-      if ride.denial is not none { return take_back_last(edit ride) }
+      if ride.denial is not none and ride.question is not some(:idea(_)) {
+        return take_back_last(edit ride)
+      }
+
       quoted = ride.just_quoted() else return take_back_last(edit ride)
       return take_back(edit ride, :reason(quoted))
     }
@@ -112,6 +125,14 @@ pub fn play(edit ride: Ride, line: Str) -> List<Text>? {
       ride.judge(verdict)
       reaction(ride, mile)
     }
+    :ruling(:yes(further)) => {
+      ride.accept(further)
+      reaction(ride, mile)
+    }
+    :ruling(:no) => {
+      ride.drive_on()
+      [says(voice.on_refusal)]
+    }
   }
 
   lines + prompt(ride)
@@ -122,6 +143,7 @@ fn repeated(ride: Ride) -> List<Text> {
   match ride.question {
     some(:why(asked)) => [says("Why {asked.asked()}?")]
     some(:whether(guess)) => [says("{words.capitalized(guess.hunch.if_yes.asked())}?")]
+    some(:idea(idea)) => [says(voice.is_it_because(idea))]
     none => []
   }
 }

@@ -159,3 +159,54 @@ test "a short answer can name the subject in other words" {
   expect after([each("no cows fly", "cows can't fly"), "no cows do"]).contains("Just because.")
   expect after(["the town is poor", "the mayor isn't"]).ends_with("isn't the mayor?")
 }
+
+const to_her_idea = ["grass is wet and trucks are slow", "what do you think?"]
+
+fn at_her_idea(lines: [Str]) -> Text { after(to_her_idea + lines) }
+
+test "help tells of both ways to ask her back" {
+  expect after(["help"]).contains("why are cows big?")
+    and after(["help"]).contains("what do you think?")
+}
+
+test "when she has to repeat her idea, she only asks it" {
+  expect at_her_idea([]) == "Winnie: You said grass is wet. Is it because trucks are wet?"
+  for (line, remark) in [
+    ("you tell me", "Is that a yes or a no?"),
+    ("yes, no", "Is that a yes or a no?"),
+    ("why?", "I asked first."),
+    ("why are trucks slow?", "I asked first."),
+    ("why are trucks wet?", "You haven't told me."),
+    ("take back trucks are wet", "You never said that. I would remember."),
+  ] {
+    expect at_her_idea([line]) == "Winnie: {remark}\nWinnie: Is it because trucks are wet?"
+  }
+}
+
+test "she has no idea to offer during a guess" {
+  expect at_the_truck([each("what do you think?", "why do you think?", "you tell me")])
+    == "Winnie: Is that a yes or a no?\nWinnie: Is that truck lucky?"
+}
+
+test "a maybe or an empty line leaves her why open, and her idea too" {
+  line = each("maybe", "I don't know", "it might", "")
+  expect at_her_idea([line]).ends_with("36 MILES --\nWinnie: Okay, but WHY are trucks slow?")
+  expect at_her_idea([line, "you tell me"]) == at_her_idea([])
+}
+
+test "oops takes back a yes, and she may have that idea again" {
+  expect at_her_idea(["yes", "oops"])
+    .starts_with("Winnie: Okay. I'm un-knowing the part where trucks are wet.")
+  expect at_her_idea(["yes", "oops", "you tell me"]) == at_her_idea([])
+}
+
+test "while her idea is waiting, oops is about my last line, and take that back about her claim" {
+  road = ["grass is wet and trucks are slow and hay is dull", "it isn't", "you tell me"]
+  expect after(road + ["oops"])
+    .starts_with("Winnie: Okay. I'm re-knowing the part where hay is dull.")
+  expect after(road + ["take that back"]).contains("un-knowing the part where grass is wet.")
+
+  slow = ["cows are slow because they are heavy", "trucks are slow", "you tell me"]
+  expect after(slow + ["oops"]).contains("un-knowing the part where trucks are slow.")
+  expect after(slow + ["take that back"]).contains("un-knowing the part where cows are heavy.")
+}

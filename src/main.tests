@@ -1193,3 +1193,193 @@ test "I can ask her why during a guess, and she forgets what I took back" with s
     speech,
   )
 }
+
+test "she tells me what I've told her, unless she asked first" with scenarios {
+  road = """
+    Winnie: I don't know. I'm FIVE.
+    Winnie: Why is there a giant lobster?
+
+    -- LOBSTER 38 MILES --
+    Winnie: Huh. Why are people bored?
+    Winnie: Because the town is poor. You said so at mile 40.
+    Winnie: Because people are bored. You said so at mile 40.
+    Winnie: Why are people bored?
+    Winnie: You haven't told me.
+    Winnie: Why are people bored?
+    Winnie: I asked first.
+    Winnie: Why are people bored?
+    Winnie: But you're a GROWN-UP.
+
+    -- LOBSTER 36 MILES --
+    Winnie: Wait, go back. Why is the town poor?
+    Winnie: At mile 38 you didn't give me a real because.
+    Winnie: Why is the town poor?
+
+    (You turn up the radio for 36 miles.)
+    """
+  speech = """
+    Winnie: Sit down, Grandma. I'm going to explain the whole universe.
+
+    [mile 38] In the beginning, people are bored, and even grown-ups don't know
+      why.
+    [mile 40] Now, the town is poor, and THAT, Grandma, is why there is a giant
+      lobster.
+    [mile 40] That's ALSO because people are bored.
+
+    Grandma: My goodness. I had no idea.
+    (Winnie climbs down, and takes your hand, and thinks.)
+    Winnie: But why is the town poor?
+    (It is forty miles home.)
+    """
+  expect_ride(
+    "what do you think?\nthe town is poor and people are bored\nWhy is there a giant lobster?\nwhy is the town poor?\nwhy are people bored?\nI don't know\nwhy are people bored\n",
+    road,
+    speech,
+  )
+}
+
+test "her idea answers her why if I say yes" with scenarios {
+  road = """
+
+    -- LOBSTER 38 MILES --
+    Winnie: Huh. Why are people bored?
+
+    -- LOBSTER 36 MILES --
+    Winnie: Okay, but WHY are rivers long?
+    Winnie: You said people are bored. Is it because rivers are bored?
+    Winnie: I'm a SCIENTIST.
+
+    -- LOBSTER 34 MILES --
+    (A cow watches you go by.)
+    Winnie: COW! You said rivers are bored. What about that cow? Is that cow
+      bored?
+
+    (You turn up the radio for 34 miles.)
+    """
+  speech = """
+    Winnie: Sit down, Grandma. I'm going to explain the whole universe.
+
+    [mile 36] In the beginning, rivers are bored, so rivers are long. That was
+      MY idea.
+    [mile 38] And so people are bored.
+    [mile 40] And THAT, Grandma, is why there is a giant lobster.
+
+    Grandma: My goodness. I had no idea.
+    (Winnie climbs down, and takes your hand, and thinks.)
+    Winnie: But why are rivers bored?
+    (It is forty miles home.)
+    """
+  expect_ride("people are bored\nrivers are long\nWhat do YOU think?\nyes\n", road, speech)
+}
+
+test "she borrows a reason for the same thing, and my reason explains her idea" with scenarios {
+  road = """
+
+    -- LOBSTER 38 MILES --
+    Winnie: Huh. Why are cows heavy?
+
+    -- LOBSTER 36 MILES --
+    Winnie: Okay, but WHY are trucks slow?
+    Winnie: You said cows are slow because cows are heavy. Is it because trucks
+      are heavy?
+    Winnie: I'm a SCIENTIST.
+
+    -- LOBSTER 34 MILES --
+    (A red truck roars past.)
+    Winnie: TRUCK! You said trucks carry rocks. And that truck is a truck. So
+      does that truck carry rocks?
+
+    (You turn up the radio for 34 miles.)
+    """
+  speech = """
+    Winnie: Sit down, Grandma. I'm going to explain the whole universe.
+
+    [mile 36] In the beginning, trucks carry rocks, so trucks are heavy.
+    [mile 36] And so trucks are slow. That was MY idea.
+    [mile 38] Meanwhile, grass is wet, so cows are heavy.
+    [mile 38] That's ALSO because trucks are slow.
+    [mile 40] And so cows are slow.
+    [mile 40] And THAT, Grandma, is why there is a giant lobster.
+
+    Grandma: My goodness. I had no idea.
+    (Winnie climbs down, and takes your hand, and thinks.)
+    Winnie: But why is grass wet?
+    (It is forty miles home.)
+    """
+  expect_ride(
+    "cows are slow because they are heavy\ngrass is wet and trucks are slow\nwhy do you think?\nyes, because trucks carry rocks\n",
+    road,
+    speech,
+  )
+}
+
+test "her idea stays when I take back what she borrowed" with scenarios {
+  road = """
+
+    -- LOBSTER 38 MILES --
+    Winnie: Huh. Why are rivers long?
+    Winnie: You said people are bored. Is it because rivers are bored?
+    Winnie: I'm a SCIENTIST.
+
+    -- LOBSTER 36 MILES --
+    Winnie: Wait, go back. Why are people bored?
+    Winnie: Okay. I'm un-knowing the part where people are bored.
+
+    -- LOBSTER 36 MILES --
+    Winnie: Okay, but WHY are rivers bored?
+    Winnie: Because rivers are bored. You said so at mile 38.
+    Winnie: Why are rivers bored?
+
+    (You turn up the radio for 36 miles.)
+    """
+  speech = """
+    Winnie: Sit down, Grandma. I'm going to explain the whole universe.
+
+    [mile 38] In the beginning, rivers are bored, so rivers are long. That was
+      MY idea.
+    [mile 40] And THAT, Grandma, is why there is a giant lobster.
+
+    Grandma: My goodness. I had no idea.
+    (Winnie climbs down, and takes your hand, and thinks.)
+    Winnie: But why are rivers bored?
+    (It is forty miles home.)
+    """
+  expect_ride(
+    "people are bored and rivers are long\nwhat do you think?\nyes\ntake back people are bored\nwhy are rivers long?\n",
+    road,
+    speech,
+  )
+}
+
+test "take that back means the claim that she borrowed" with scenarios {
+  road = """
+
+    -- LOBSTER 38 MILES --
+    Winnie: Huh. Why are cows heavy?
+    Winnie: That's not a because.
+    Winnie: Why are cows heavy?
+    Winnie: You said people are bored. Is it because cows are bored?
+    Winnie: Okay. I'm un-knowing the part where people are bored.
+
+    -- LOBSTER 38 MILES --
+    Winnie: Huh. Why are cows heavy?
+
+    (You turn up the radio for 38 miles.)
+    """
+  speech = """
+    Winnie: Sit down, Grandma. I'm going to explain the whole universe.
+
+    [mile 40] In the beginning, cows are heavy, and THAT, Grandma, is why there
+      is a giant lobster.
+
+    Grandma: My goodness. I had no idea.
+    (Winnie climbs down, and takes your hand, and thinks.)
+    Winnie: But why are cows heavy?
+    (It is forty miles home.)
+    """
+  expect_ride(
+    "people are bored and cows are heavy\nCows are heavy, so they can't fly\nwhat do you think?\ntake that back\n",
+    road,
+    speech,
+  )
+}

@@ -22,7 +22,7 @@ pub fn has_no_verdict(links: [Link]) -> Bool {
 }
 
 // One strand of the web. Every line is said at a different mile.
-pub data Told { mile: Int, about: Fact, answer: Answer }
+pub data Told { mile: Int, about: Fact, answer: Answer, is_her_idea: Bool = false }
 
 pub fn Told.reason(self) -> Fact? {
   match @answer {
@@ -66,14 +66,21 @@ pub fn Memory.learn(edit self, take told: Told) {
 }
 
 // Learns what one line said: its first link, and then any further ones that are news.
-pub fn Memory.learn_line(edit self, mile: Int, first: Link, further: [Link]) {
-  claim @told.has(Told { mile, about: first.about, answer: first.answer })
+pub fn Memory.learn_line(
+  edit self,
+  mile: Int,
+  first: Link,
+  further: [Link],
+  is_her_idea: Bool = false,
+) {
+  claim @told.has(Told { mile, about: first.about, answer: first.answer, is_her_idea })
   claim every link in further { @knows(link) }
   claim every told in old @told { @told.has(told) }
   claim (old @told).is_prefix_of(@told) and (old @told).size < @told.size
-  claim @told[(old @told).size] == Told { mile, about: first.about, answer: first.answer }
+  claim @told[(old @told).size]
+    == Told { mile, about: first.about, answer: first.answer, is_her_idea }
   claim every at in (old @told).size + 1..@told.size {
-    any link in further { is_link(@told[at], link) }
+    not @told[at].is_her_idea and any link in further { is_link(@told[at], link) }
   }
 
   // To hear more never takes a step out of her speech.
@@ -90,7 +97,7 @@ pub fn Memory.learn_line(edit self, mile: Int, first: Link, further: [Link]) {
         and (is_link(told, first) or any link in further { is_link(told, link) }))
   }
 
-  @learn(Told { mile, about: first.about, answer: first.answer })
+  @learn(Told { mile, about: first.about, answer: first.answer, is_her_idea })
   for link in further {
     if not @knows(link) {
       @learn(Told { mile, about: link.about, answer: link.answer })

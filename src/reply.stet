@@ -9,6 +9,7 @@ import ./memory { Told }
 import ./reasons { Explanation }
 import ./results { with_so }
 import ./ride { Question }
+import ./ruling { Ruling }
 import ./verdict { Verdict }
 import ./words
 
@@ -25,7 +26,9 @@ pub type Reply =
   | muddle(Muddle)
   | answer(Explanation)
   | verdict(Verdict)
+  | ruling(Ruling)
   | unsure
+  | your_idea
   | why(Fact?)  // There's no claim if the driver asks about one that hasn't come up.
   | denial      // This takes back the claim that she asked about.
   | take_back(Fact)
@@ -43,6 +46,7 @@ pub fn hear(line: Str, question: Question, told: [Told] = []) -> Reply {
 
   asked_about: List<Fact> = match question {
     :why(asked) => [asked]
+    :idea(idea) => [idea.asked, idea.hunch.if_yes, idea.hunch.if_no]
     :whether(guess) => [guess.hunch.if_yes, guess.hunch.if_no]
   }
 
@@ -61,6 +65,7 @@ pub fn hear(line: Str, question: Question, told: [Told] = []) -> Reply {
   topic = match question {
     :why(asked) => asked
     :whether(guess) => guess.hunch.basis
+    :idea(idea) => idea.hunch.basis
   }
 
   if not is_confession(heard, core) and retraction_in(core, topic, told) is some(retraction) {
@@ -73,6 +78,10 @@ pub fn hear(line: Str, question: Question, told: [Told] = []) -> Reply {
       if verdict.is_unsure(heard, guess.hunch) { return :unsure }
       :verdict(verdict.read(heard, guess.hunch) else return :muddle(:no_verdict))
     }
+    :idea(idea) => {
+      if verdict.is_unsure(heard, idea.hunch) { return :unsure }
+      :ruling(ruling.read(heard, idea) else return :muddle(:no_verdict))
+    }
   }
 }
 
@@ -82,12 +91,14 @@ fn why_in(line: Str, heard: [Text], question: Question, told: [Told]) -> Reply? 
   context = match question {
     :why(asked) => asked
     :whether(guess) => guess.hunch.if_yes
+    :idea(idea) => idea.asked
   }
 
   known = [context] + told.map(each => each.about) + told.filter_map(each => each.reason())
   match try asking.why_in(heard, line.has('"'), known, context) {
     :bare => :muddle(:asked_back)
-    :about(claimed) if question is :why(asked) and claimed.key == asked.key => :muddle(:asked_back)
+    :about(claimed) if question is not :whether(_) and claimed.key == context.key =>
+      :muddle(:asked_back)
     :about(claimed) => :why(claimed)
     :new => :why(none)
   }
@@ -95,6 +106,7 @@ fn why_in(line: Str, heard: [Text], question: Question, told: [Told]) -> Reply? 
 
 fn explanation_in(line: Str, heard: [Text], question: Fact, told: [Told]) -> Reply {
   sifted = doubts.sift(heard, question)
+  if asking.is_for_idea(sifted.core) and not sifted.opens_with_because { return :your_idea }
   if is_question(line, sifted.core) {
     return why_in(line, sifted.core, :why(question), told) else :muddle(:asked_back)
   }

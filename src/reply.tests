@@ -51,7 +51,7 @@ test "giving up is an answer" {
 
 test "some lines are no answer" {
   expect heard("  ") == :silence and heard("Help!") == :help and heard("quit") == :quit
-  expect heard(each("Why do you think?", "are you hungry?")) == :muddle(:asked_back)
+  expect heard(each("What for?", "are you hungry?")) == :muddle(:asked_back)
   expect heard("Are we there yet?") == :muddle(:there_yet) and heard("shh") == :muddle(:hush)
   expect heard(each("yes", "um...", "?!", "and")) == :muddle(:no_reason)
 }
@@ -84,7 +84,8 @@ test "repeating the question is no reason to drop a doubt for" {
 
 test "a doubt hides no denial or question" {
   expect heard("No idea. They don't!") == :denial
-  expect heard("I don't know. Why do you think?") == :muddle(:asked_back)
+  expect heard("I don't know. Why do you think?") == :your_idea
+  expect heard("I don't know. What for?") == :muddle(:asked_back)
 }
 
 test "the words that lead into a because are no denial, and no reason" {
@@ -116,4 +117,16 @@ test "a pet name can be what a reason is about" {
 
 test "the it is of a doubt leads into no because" {
   expect heard("I don't know why it is because I don't know") == heard("I don't know")
+}
+
+test "there are three ways to ask for her idea" {
+  said = each("what do you think", "Why do you think", "you tell me", "What do YOU think")
+  for shape in ["@", "@?", "Well, @, Winnie?", "So @, darling", "I don't know, @?", "@? No idea."] {
+    line = shape.replace("@", said)
+    expect (line, heard(line)) == (line, :your_idea)
+  }
+
+  expect reason_in("because you tell me") == "I tell you"
+  expect reason_in("you tell me stories") == "I tell you stories"
+  expect heard("what do you think of cows?") == :muddle(:asked_back)
 }

@@ -1,9 +1,11 @@
 // The forty miles, one question at a time.
 import ./fact { Fact, has_not }
 import ./guess { Guess, best }
+import ./idea { Idea, is_fresh }
 import ./memory { Answer, Link, Memory, Retraction, Told, is_link, root_stands, stands }
 import ./reasons { Explanation }
 import ./roadside { Sight }
+import ./ruling { Reasons }
 import ./verdict { Verdict }
 import ./wonders
 
@@ -13,11 +15,12 @@ const first_sight_mile = 34
 const miles_between_sights = 8
 const universe_mile = 6  // This near the end, she stops looking outside and starts to think big.
 
-pub type Question = why(Fact) | whether(Guess)
+pub type Question = why(Fact) | whether(Guess) | idea(Idea)
 
 spec fn is_open(question: Question, memory: Memory) -> Bool {
   match question {
     :why(asked) => not memory.is_answered(asked)
+    :idea(offered) => not memory.is_answered(offered.asked) and is_fresh(offered, memory)
     :whether(guess) =>
       not memory.mentions(guess.hunch.if_yes) and not memory.mentions(guess.hunch.if_no)
   }
@@ -88,6 +91,11 @@ pub type Ride {
   // She guesses only from what was said, and still stands.
   claim if @question is some(:whether(guess)) { @memory.claims().has(guess.hunch.basis) }
 
+  // So does what she borrows for an idea, and the claim that it would explain.
+  claim if @question is some(:idea(offered)) {
+    @memory.claims().has(offered.hunch.basis) and stands(offered.asked.key, @memory.told)
+  }
+
   claim has_sound_verdicts(@memory)
 
   // Each answer bears a mile of the road behind, so a new line can't be mixed up with an old one.
@@ -117,13 +125,17 @@ pub fn Ride.new() -> Ride {
 // contradiction.
 pub fn Ride.just_defied(self) -> Fact? {
   objection = try @memory.told.last_where(told => told.answer is :objected(_))
-  is_fresh = objection.mile == @miles_left + miles_per_turn
-  if is_fresh and @guesses.last()?.leap is not some(:stretch) { objection.basis() } else { none }
+  is_latest = objection.mile == @miles_left + miles_per_turn
+  if is_latest and @guesses.last()?.leap is not some(:stretch) { objection.basis() } else { none }
 }
 
 // Returns the claim that she has just thrown back at the driver, if there is one.
 pub fn Ride.just_quoted(self) -> Fact? {
-  if @question is some(:whether(guess)) { guess.hunch.basis } else { @just_defied() }
+  match @question {
+    some(:whether(guess)) => guess.hunch.basis
+    some(:idea(offered)) => offered.hunch.basis
+    some(:why(_)) | none => @just_defied()
+  }
 }
 
 // Two miles have gone by. She has all that she had, and something new from the mile of that line.
@@ -141,7 +153,8 @@ spec fn learned(before: Ride, after: Ride, further: [Link]) -> Bool {
   before.memory.told.size < after.memory.told.size
     and (every link in further { after.memory.knows(link) })
     and every at in before.memory.told.size + 1..after.memory.told.size {
-      any link in further { is_link(after.memory.told[at], link) }
+      not after.memory.told[at].is_her_idea
+        and any link in further { is_link(after.memory.told[at], link) }
     }
 }
 
@@ -153,6 +166,7 @@ pub spec fn took_answer(before: Ride, after: Ride, asked: Fact, explanation: Exp
     and learned(before, after, explanation.further)
     and after.memory.told[before.memory.told.size].about == asked
     and after.memory.told[before.memory.told.size].answer == explanation.answer
+    and not after.memory.told[before.memory.told.size].is_her_idea
 }
 
 pub spec fn took_verdict(before: Ride, after: Ride, guess: Guess, verdict: Verdict) -> Bool {
@@ -162,6 +176,27 @@ pub spec fn took_verdict(before: Ride, after: Ride, guess: Guess, verdict: Verdi
     and after.denial is none
     and learned(before, after, verdict.further)
     and is_verdict_on(after.memory.told[before.memory.told.size], guess, verdict.is_yes)
+    and not after.memory.told[before.memory.told.size].is_her_idea
+}
+
+// Her idea answers her why, and she knows that it was hers.
+pub spec fn took_yes(before: Ride, after: Ride, offered: Idea, further: [Link]) -> Bool {
+  opaque
+
+  is_one_line_on(after, before)
+    and after.denial is none
+    and learned(before, after, further)
+    and after.memory.told[before.memory.told.size].about == offered.asked
+    and after.memory.told[before.memory.told.size].answer == :because(offered.hunch.if_yes)
+    and after.memory.told[before.memory.told.size].is_her_idea
+}
+
+// Nothing has changed, but that she may now have an idea about the same why.
+pub spec fn only_thought(before: Ride, after: Ride) -> Bool {
+  identical(after, Ride { ..before, question: after.question })
+    and (after.question == before.question
+      or (after.question is some(:idea(offered))
+        and before.question == Question.why(offered.asked)))
 }
 
 pub spec fn Ride.goes_on_if_it_can(self) -> Bool {
@@ -239,6 +274,32 @@ pub fn Ride.judge(edit self, verdict: Verdict) {
     Link { about: guess.hunch.verdict(verdict.is_yes), answer },
     verdict.further,
   )
+  @drive_on()
+}
+
+// Puts her idea in place of her why, if she has one.
+pub fn Ride.think(edit self) {
+  require @question is some(:why(_))
+
+  claim only_thought(old self, self)
+  claim @goes_on_if_it_can()
+
+  some(:why(asked)) = @question else never
+  if idea.best(@memory, asked) is some(offered) { @question = :idea(offered) }
+}
+
+pub fn Ride.accept(edit self, further: Reasons) {
+  require @question is some(:idea(_))
+
+  claim if old @question is some(:idea(offered)) {
+    took_yes(old self, self, offered, further) and stands(offered.asked.key, @memory.told)
+  }
+
+  claim @goes_on_if_it_can()
+
+  some(:idea(offered)) = @question.take() else never
+  first = Link { about: offered.asked, answer: :because(offered.hunch.if_yes) }
+  @memory.learn_line(@miles_left, first, further, is_her_idea: true)
   @drive_on()
 }
 

@@ -2,6 +2,7 @@
 import ./circle { Circle }
 import ./fact { Fact, Listener }
 import ./guess { Guess }
+import ./idea { Idea }
 import ./memory { Retraction, Shrug, Told }
 import ./reply { Muddle }
 import ./ride { Ride }
@@ -20,6 +21,7 @@ pub const help: List<Text> = [
   "(Give a reason, such as \"people like big things\". Join reasons with \"and\" or \"because\".)",
   "(\"I don't know\" and \"just because\" are answers too. She'll remember them.)",
   "(\"Take that back\" undoes your last answer. For an older one, try \"take back cows are big\".)",
+  "(You can ask her back: \"why are cows big?\" for what she knows, or \"what do you think?\")",
   "(An empty line keeps your eyes on the road, and \"quit\" skips to the lobster.)",
 ]
 
@@ -70,10 +72,20 @@ pub fn whether(guess: Guess) -> List<Text> {
   ["({guess.sight.scene})", says("{guess.sight.name.upper_ascii()}! {argument} {asked}?")]
 }
 
+pub fn offer(idea: Idea) -> Text {
+  effect = if idea.precedent is some(about) { "{about.stated(:driver)} because " } else { "" }
+  says("You said {effect}{idea.hunch.basis.stated(:driver)}. {is_it_because(idea)}")
+}
+
+pub fn is_it_because(idea: Idea) -> Text { "Is it because {idea.hunch.if_yes.stated(:driver)}?" }
+
+pub const no_idea = "I don't know. I'm FIVE."
+pub const on_refusal = "Hm. It was a GOOD idea, though."
+
 // `told` is the first thing that the driver's line said.
 pub fn on_answer(ride: Ride, told: Told) -> List<Text> {
   match told.answer {
-    :because(_) => []
+    :because(_) => if told.is_her_idea { [says("I'm a SCIENTIST.")] } else { [] }
     :shrug(shrug) => [says(on_shrug(shrug))]
     :agreed(_) => [says(vary(ride, ["I KNEW it.", "I'm telling Grandma.", "I'm good at this."]))]
     :objected(_) => [says(on_objection(ride))]
