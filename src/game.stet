@@ -3,7 +3,9 @@ import ./circle
 import ./fact { Fact }
 import ./memory { Retraction, asserts }
 import ./reply { Reply }
-import ./ride { Denial, Question, Ride, only_thought, took_answer, took_verdict, took_yes, undid }
+import ./ride {
+  Denial, Question, Ride, only_thought, took_answer, took_no, took_verdict, took_yes, undid,
+}
 import ./voice { says }
 import ./words
 
@@ -22,13 +24,14 @@ spec fn obeys(heard: Reply, question: Question, before: Ride, after: Ride) -> Bo
   match heard {
     :quit | :help | :muddle(_) | :why(_) => identical(after, before)
     :your_idea => only_thought(before, after)
-    :silence | :unsure | :ruling(:no) => after.memory == before.memory
+    :silence | :unsure => after.memory == before.memory
       and after.miles_left == before.miles_left - 2
       and after.denial is none
     :answer(explanation) =>
       question is :why(asked) and took_answer(before, after, asked, explanation)
     :verdict(verdict) => question is :whether(guess) and took_verdict(before, after, guess, verdict)
     :ruling(:yes(further)) => question is :idea(idea) and took_yes(before, after, idea, further)
+    :ruling(:no(instead)) => question is :idea(idea) and took_no(before, after, idea, instead)
     :denial => question is :why(asked) and took_denial(before, after, asked)
     :take_back(claimed) => forgot_claim(before, after, claimed) and is_no_denial(before, after)
     :take_back_last => undid_last_line(before, after)
@@ -60,17 +63,19 @@ spec fn is_no_denial(before: Ride, after: Ride) -> Bool {
 spec fn forgot_claim(before: Ride, after: Ride, claimed: Fact) -> Bool {
   after.miles_left == before.miles_left
     and after.memory.told == before.memory.told.filter(told => not asserts(told, claimed.key))
+    and after.memory.refusals == before.memory.refusals
 }
 
 spec fn forgot_line(before: Ride, after: Ride, mile: Int) -> Bool {
   after.miles_left == before.miles_left
     and after.memory.told == before.memory.told.filter(told => told.mile != mile)
+    and after.memory.refusals == before.memory.refusals.filter(refusal => refusal.mile != mile)
 }
 
 spec fn undid_last_line(before: Ride, after: Ride) -> Bool {
   if before.denial is some(denial) { return undid(before, after, denial) }
-  last = before.memory.standing().last() else return identical(after, before)
-  forgot_line(before, after, last.mile) and after.denial is none
+  mile = before.memory.last_line() else return identical(after, before)
+  forgot_line(before, after, mile) and after.denial is none
 }
 
 // Plays one line, and returns her reaction and her next question. Returns none if the driver quits.
@@ -99,7 +104,7 @@ pub fn play(edit ride: Ride, line: Str) -> List<Text>? {
       return [voice.offer(idea)]
     }
     :denial => return deny(edit ride)
-    :take_back(claimed) => return take_back(edit ride, :reason(claimed))
+    :take_back(claimed) => return take_back(edit ride, claimed)
     :take_back_last => return take_back_last(edit ride)
     :take_back_that => {
       if ride.denial is not none and ride.question is not some(:idea(_)) {
@@ -107,7 +112,7 @@ pub fn play(edit ride: Ride, line: Str) -> List<Text>? {
       }
 
       quoted = ride.just_quoted() else return take_back_last(edit ride)
-      return take_back(edit ride, :reason(quoted))
+      return take_back(edit ride, quoted)
     }
     :silence => {
       ride.drive_on()
@@ -129,9 +134,9 @@ pub fn play(edit ride: Ride, line: Str) -> List<Text>? {
       ride.accept(further)
       reaction(ride, mile)
     }
-    :ruling(:no) => {
-      ride.drive_on()
-      [says(voice.on_refusal)]
+    :ruling(:no(instead)) => {
+      ride.refuse(instead)
+      [says(voice.on_refusal)] + if instead is none { [] } else { reaction(ride, mile) }
     }
   }
 
@@ -184,20 +189,22 @@ fn take_back_last(edit ride: Ride) -> List<Text> {
     return [voice.on_undone(claimed)] + prompt(ride)
   }
 
-  last = copy ride.memory.standing().last() else return rebuffed(ride, voice.nothing_said)
-  take_back(edit ride, :line(last.mile))
+  mile = ride.memory.last_line() else return rebuffed(ride, voice.nothing_said)
+  taken = copy ride.memory.told.first_where(told => told.mile == mile)
+  ride.take_back(:line(mile))
+
+  // A line that told her nothing was a bare no to her idea.
+  remark = taken.map(told => voice.on_take_back(:line(mile), told)) else says(voice.on_unrefused)
+  [remark] + prompt(ride)
 }
 
-fn take_back(edit ride: Ride, retraction: Retraction) -> List<Text> {
+fn take_back(edit ride: Ride, claimed: Fact) -> List<Text> {
   proved require ride.question is not none
   claim ride.goes_on_if_it_can()
-  claim match retraction {
-    :line(mile) => forgot_line(old ride, ride, mile)
-    :reason(claimed) => forgot_claim(old ride, ride, claimed)
-  }
-
+  claim forgot_claim(old ride, ride, claimed)
   claim is_no_denial(old ride, ride)
 
+  retraction = Retraction.reason(claimed)
   taken = copy ride.memory.told.first_where(told => told.falls_to(retraction))
     else return rebuffed(ride, voice.never_said)
   ride.take_back(retraction)

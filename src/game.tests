@@ -210,3 +210,47 @@ test "while her idea is waiting, oops is about my last line, and take that back 
   expect after(slow + ["oops"]).contains("un-knowing the part where trucks are slow.")
   expect after(slow + ["take that back"]).contains("un-knowing the part where cows are heavy.")
 }
+
+test "a no without a reason goes on as an empty line does" {
+  no = each("no", "it isn't", "they aren't", "trucks aren't wet", "No, silly")
+  expect at_her_idea([no]) == at_her_idea([""]).replace(voice.silence, says(voice.on_refusal))
+}
+
+test "a no holds for its own question, until its line is taken back" {
+  expect at_her_idea(["no", "you tell me"]).starts_with("Winnie: I don't know. I'm FIVE.")
+  expect at_her_idea(["no", each("oops", "take that back"), "you tell me"]) == at_her_idea([])
+
+  road = ["grass is wet and trucks are loud and trucks are slow", "you tell me", "no"]
+  expect after(road + ["take back trucks are slow", "you tell me"]) == at_her_idea([])
+}
+
+test "a no outlasts its reason, its question and what she borrowed" {
+  for detour in [
+    ["no, because hay isn't cheap", "take back hay isn't cheap"][..],
+    ["no", "they aren't", "oops"][..],
+    [
+      "no",
+      "take back trucks are slow",
+      "trucks are slow",
+      "take that back",
+      "grass is wet and trucks are slow",
+      "maybe",
+    ][..],
+  ] {
+    expect at_her_idea(detour + ["you tell me"]).ends_with("FIVE.\nWinnie: Why are trucks slow?")
+  }
+}
+
+test "oops takes back a no along with its reason, and passes over one whose why has fallen" {
+  road = ["no, because they are heavy", "oops"]
+  expect at_her_idea(road)
+    .starts_with("Winnie: Okay. I'm un-knowing the part where trucks are heavy.")
+  expect at_her_idea(road + ["you tell me"]) == at_her_idea([])
+  expect at_her_idea(["no", "take back trucks are slow", "oops"])
+    .starts_with("Winnie: Okay. I'm un-knowing the part where grass is wet.")
+}
+
+test "she reacts to the reason for a no as to any answer" {
+  expect at_her_idea(["no, because there is a lobster"]).lines()[1].ends_with("That's a CIRCLE!")
+  expect at_her_idea(["no, but I don't know why"]).lines()[1] == "Winnie: But you're a GROWN-UP."
+}

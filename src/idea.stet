@@ -13,12 +13,14 @@ pub type Idea {
   pub readonly precedent: Fact?,
 }
 
-// With or without a "not", it isn't her question, and it hasn't come up.
+// With or without a "not", it isn't her question, and it hasn't come up. Nor has the driver turned
+// it down for this question.
 pub spec fn is_fresh(idea: Idea, memory: Memory) -> Bool {
   idea.hunch.if_yes.key != idea.asked.key
     and idea.hunch.if_no.key != idea.asked.key
     and not memory.mentions(idea.hunch.if_yes)
     and not memory.mentions(idea.hunch.if_no)
+    and not memory.has_refused(idea.asked, idea.hunch.if_yes)
 }
 
 // An idea with a precedent wins, and then one from a newer claim.
@@ -28,9 +30,10 @@ pub fn best(memory: Memory, asked: Fact) -> Idea? {
   }
 
   all_ideas(memory, asked).first_where(idea => {
-    [idea.hunch.if_yes, idea.hunch.if_no].all(
-      each => each.key != asked.key and not memory.mentions(each)
-    )
+    not memory.has_refused(asked, idea.hunch.if_yes)
+      and [idea.hunch.if_yes, idea.hunch.if_no].all(
+        each => each.key != asked.key and not memory.mentions(each)
+      )
   })
 }
 

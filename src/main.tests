@@ -1383,3 +1383,81 @@ test "take that back means the claim that she borrowed" with scenarios {
     speech,
   )
 }
+
+test "she doesn't offer an idea that I turned down, until I take that back" with scenarios {
+  road = """
+
+    -- LOBSTER 38 MILES --
+    Winnie: Huh. Why are rivers long?
+    Winnie: You said people are bored. Is it because rivers are bored?
+    Winnie: Hm. It was a GOOD idea, though.
+
+    -- LOBSTER 36 MILES --
+    Winnie: Okay, but WHY are rivers long?
+    Winnie: I don't know. I'm FIVE.
+    Winnie: Why are rivers long?
+    Winnie: Okay. Then I might still be right.
+
+    -- LOBSTER 36 MILES --
+    Winnie: Okay, but WHY are rivers long?
+    Winnie: You said people are bored. Is it because rivers are bored?
+
+    (You turn up the radio for 36 miles.)
+    """
+  speech = """
+    Winnie: Sit down, Grandma. I'm going to explain the whole universe.
+
+    [mile 40] In the beginning, rivers are long, so people are bored.
+    [mile 40] And THAT, Grandma, is why there is a giant lobster.
+
+    Grandma: My goodness. I had no idea.
+    (Winnie climbs down, and takes your hand, and thinks.)
+    Winnie: But why are rivers long?
+    (It is forty miles home.)
+    """
+  expect_ride(
+    "people are bored because rivers are long\nyou tell me\nno\nwhat do you think\noops\nwhat do you think\n",
+    road,
+    speech,
+  )
+}
+
+test "a maybe leaves her idea, and the reason for a no answers her why" with scenarios {
+  road = """
+
+    -- LOBSTER 38 MILES --
+    Winnie: Huh. Why are rivers long?
+    Winnie: You said people are bored. Is it because rivers are bored?
+    Winnie: Is that a yes or a no?
+    Winnie: Is it because rivers are bored?
+    Winnie: We should have stopped and asked.
+
+    -- LOBSTER 36 MILES --
+    Winnie: Okay, but WHY are rivers long?
+    Winnie: You said people are bored. Is it because rivers are bored?
+    Winnie: Hm. It was a GOOD idea, though.
+
+    -- LOBSTER 34 MILES --
+    (A cow watches you go by.)
+    Winnie: COW! You said rivers are long. What about that cow? Is that cow long?
+
+    (You turn up the radio for 34 miles.)
+    """
+  speech = """
+    Winnie: Sit down, Grandma. I'm going to explain the whole universe.
+
+    [mile 36] In the beginning, the country is big, so rivers are long.
+    [mile 40] And so people are bored.
+    [mile 40] And THAT, Grandma, is why there is a giant lobster.
+
+    Grandma: My goodness. I had no idea.
+    (Winnie climbs down, and takes your hand, and thinks.)
+    Winnie: But why is the country big?
+    (It is forty miles home.)
+    """
+  expect_ride(
+    "people are bored because rivers are long\nwhat do you think?\nI like pie\nmaybe\nwhat do you think?\nNo, because the country is big\n",
+    road,
+    speech,
+  )
+}

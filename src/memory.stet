@@ -55,14 +55,31 @@ pub fn Told.falls_to(self, retraction: Retraction) -> Bool {
   }
 }
 
-pub type Memory { pub readonly told: List<Told> }  // Oldest first.
+// The driver said no to her idea of why something is so. That claims nothing, and answers nothing.
+pub data Refusal { mile: Int, about: Fact, idea: Fact }
+
+// Both lists have the oldest first.
+pub type Memory { pub readonly told: List<Told>, pub readonly refusals: List<Refusal> = [] }
 
 pub fn Memory.new() -> Memory { Memory { told: [] } }
 
 pub fn Memory.learn(edit self, take told: Told) {
-  claim @told == old @told + [old told]
+  claim @told == old @told + [old told] and @refusals == old @refusals
 
   @told.push(told)
+}
+
+pub fn Memory.refuse(edit self, take refusal: Refusal) {
+  claim @refusals == old @refusals + [old refusal] and @told == old @told
+
+  @refusals.push(refusal)
+}
+
+pub fn Memory.has_refused(self, about: Fact, idea: Fact) -> Bool {
+  claim result
+    == any each in @refusals { each.about.key == about.key and each.idea.key == idea.key }
+
+  @refusals.any(each => each.about.key == about.key and each.idea.key == idea.key)
 }
 
 // Learns what one line said: its first link, and then any further ones that are news.
@@ -75,6 +92,7 @@ pub fn Memory.learn_line(
 ) {
   claim @told.has(Told { mile, about: first.about, answer: first.answer, is_her_idea })
   claim every link in further { @knows(link) }
+  claim @refusals == old @refusals
   claim every told in old @told { @told.has(told) }
   claim (old @told).is_prefix_of(@told) and (old @told).size < @told.size
   claim @told[(old @told).size]
@@ -135,7 +153,14 @@ pub fn Memory.take_back(edit self, retraction: Retraction) {
     }
   }
 
+  // A no to her idea goes only with its own line.
+  claim @refusals == match retraction {
+    :line(mile) => (old @refusals).filter(each => each.mile != mile)
+    :reason(_) => old @refusals
+  }
+
   @told.retain(told => not told.falls_to(retraction))
+  if retraction is :line(mile) { @refusals.retain(each => each.mile != mile) }
 }
 
 // A claim needs no support if it's one of her own questions, or a verdict on a guess.
@@ -175,6 +200,28 @@ pub fn Memory.standing(self) -> List<Told> {
 
   live = live_keys(@told)
   @told.filter(told => live.has(told.about.key))
+}
+
+// Returns the mile of the latest line that stands. A no to her idea stands while its why does.
+pub fn Memory.last_line(self) -> Int? {
+  claim result == later_of(
+    @standing().last()?.mile,
+    @refusals.filter(each => stands(each.about.key, @told)).last()?.mile,
+  )
+
+  live = live_keys(@told)
+  answered = @standing().last()?.mile
+  refused = @refusals.filter(each => live.has(each.about.key)).last()?.mile else return answered
+  min(answered else refused, refused)
+}
+
+// The miles count down.
+pub spec fn later_of(one: Int?, other: Int?) -> Int? {
+  if one is some(first) and other is some(second) and second < first {
+    other
+  } else {
+    one else other
+  }
 }
 
 fn live_keys(told: [Told]) -> Set<Text> {

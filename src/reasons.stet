@@ -18,6 +18,13 @@ import ./words
 pub data Explanation { answer: Answer, further: List<Link> = [], is_denial: Bool = false }
   where answer is :because(_) | :shrug(_) and has_no_verdict(further)
 
+// Returns all that it says, as an answer to why `about` is so.
+pub fn Explanation.links(self, about: Fact) -> List<Link> {
+  claim has_no_verdict(result)
+
+  [Link { about, answer: @answer }] + @further
+}
+
 // One sentence of an answer. If it's a short answer, its claim is only a stump. A closer gets this
 // far if nothing set it apart, as in "I don't know so people stop", and it has a shrug.
 data Sentence { claimed: Fact, short: ShortAnswer?, shrug: Shrug? }

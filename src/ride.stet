@@ -2,7 +2,7 @@
 import ./fact { Fact, has_not }
 import ./guess { Guess, best }
 import ./idea { Idea, is_fresh }
-import ./memory { Answer, Link, Memory, Retraction, Told, is_link, root_stands, stands }
+import ./memory { Answer, Link, Memory, Refusal, Retraction, Told, is_link, root_stands, stands }
 import ./reasons { Explanation }
 import ./roadside { Sight }
 import ./ruling { Reasons }
@@ -104,6 +104,10 @@ pub type Ride {
     @miles_left <= told.mile <= trip_miles and (@question is none or @miles_left < told.mile)
   }
 
+  claim every refusal in @memory.refusals {
+    @miles_left <= refusal.mile and (@question is none or @miles_left < refusal.mile)
+  }
+
   // The questions stop at the lobster.
   claim if @miles_left <= 0 { @question is none }
 
@@ -114,6 +118,7 @@ pub type Ride {
       and is_next_why(claimed, before, @miles_left)
       and stands(claimed.key, before.told)
       and has_sound_verdicts(before)
+      and (every refusal in before.refusals { @miles_left < refusal.mile })
       and every told in before.told { @miles_left < told.mile <= trip_miles }
   }
 
@@ -161,6 +166,10 @@ spec fn learned(before: Ride, after: Ride, further: [Link]) -> Bool {
 pub spec fn took_answer(before: Ride, after: Ride, asked: Fact, explanation: Explanation) -> Bool {
   opaque
 
+  after.memory.refusals == before.memory.refusals and learned_why(before, after, asked, explanation)
+}
+
+spec fn learned_why(before: Ride, after: Ride, asked: Fact, explanation: Explanation) -> Bool {
   is_one_line_on(after, before)
     and after.denial is none
     and learned(before, after, explanation.further)
@@ -174,6 +183,7 @@ pub spec fn took_verdict(before: Ride, after: Ride, guess: Guess, verdict: Verdi
 
   is_one_line_on(after, before)
     and after.denial is none
+    and after.memory.refusals == before.memory.refusals
     and learned(before, after, verdict.further)
     and is_verdict_on(after.memory.told[before.memory.told.size], guess, verdict.is_yes)
     and not after.memory.told[before.memory.told.size].is_her_idea
@@ -185,10 +195,24 @@ pub spec fn took_yes(before: Ride, after: Ride, offered: Idea, further: [Link]) 
 
   is_one_line_on(after, before)
     and after.denial is none
+    and after.memory.refusals == before.memory.refusals
     and learned(before, after, further)
     and after.memory.told[before.memory.told.size].about == offered.asked
     and after.memory.told[before.memory.told.size].answer == :because(offered.hunch.if_yes)
     and after.memory.told[before.memory.told.size].is_her_idea
+}
+
+// She remembers the no, and learns nothing but the answer that came with it.
+pub spec fn took_no(before: Ride, after: Ride, offered: Idea, instead: Explanation?) -> Bool {
+  opaque
+
+  refusal = Refusal { mile: before.miles_left, about: offered.asked, idea: offered.hunch.if_yes }
+  after.memory.refusals == before.memory.refusals + [refusal] and match instead {
+    some(explanation) => learned_why(before, after, offered.asked, explanation)
+    none => after.memory.told == before.memory.told
+      and after.miles_left == before.miles_left - 2
+      and after.denial is none
+  }
 }
 
 // Nothing has changed, but that she may now have an idea about the same why.
@@ -303,12 +327,33 @@ pub fn Ride.accept(edit self, further: Reasons) {
   @drive_on()
 }
 
+pub fn Ride.refuse(edit self, instead: Explanation?) {
+  require @question is some(:idea(_))
+
+  claim if old @question is some(:idea(offered)) { took_no(old self, self, offered, instead) }
+  claim @goes_on_if_it_can()
+
+  some(:idea(offered)) = @question.take() else never
+  @memory.refuse(Refusal { mile: @miles_left, about: offered.asked, idea: offered.hunch.if_yes })
+  if instead is some(explanation) {
+    first = Link { about: offered.asked, answer: explanation.answer }
+    @memory.learn_line(@miles_left, first, explanation.further)
+  }
+
+  @drive_on()
+}
+
 // This takes no time, so a slip of the tongue costs no miles.
 pub fn Ride.take_back(edit self, retraction: Retraction) {
   require @question is not none
 
   // She forgets what was taken back, and nothing else.
   claim @memory.told == (old @memory.told).filter(told => not told.falls_to(retraction))
+  claim @memory.refusals == match retraction {
+    :line(mile) => (old @memory.refusals).filter(each => each.mile != mile)
+    :reason(_) => old @memory.refusals
+  }
+
   claim @miles_left == old @miles_left and @denial is none
   claim @goes_on_if_it_can()
 
@@ -326,7 +371,7 @@ pub fn Ride.deny(edit self) {
       and @denial == Denial { claimed: asked, before: old @memory }
   }
 
-  claim @miles_left == old @miles_left
+  claim @miles_left == old @miles_left and @memory.refusals == old @memory.refusals
   claim @goes_on_if_it_can()
 
   some(:why(asked)) = copy @question else never

@@ -7,7 +7,7 @@ import ./echoes { without_echoes }
 import ./fact { Fact }
 import ./hunch { Hunch }
 import ./memory { Link, has_no_verdict }
-import ./reasons
+import ./reasons { Explanation }
 import ./short_answer
 import ./stances
 import ./verbs
@@ -25,8 +25,16 @@ pub fn is_unsure(heard: [Text], hunch: Hunch) -> Bool {
 
 // Returns none unless the words say yes or no, and nothing in them says otherwise.
 pub fn read(heard: [Text], hunch: Hunch) -> Verdict? {
+  (is_yes, rest) = try split(heard, hunch)
+  about = hunch.verdict(is_yes)
+  given = reason_in(rest, about, is_yes == hunch.expects_yes()) else return Verdict { is_yes }
+  Verdict { is_yes, further: given.links(about) }
+}
+
+// Returns whether the words are a yes, and those of them that may give a reason.
+pub fn split(heard: [Text], hunch: Hunch) -> (Bool, List<Text>)? {
   given = try sole_verdict(heard, hunch)
-  with_reasons(given.is_yes, without_echoes(given.rest, given.is_yes, hunch), hunch)
+  (given.is_yes, without_echoes(given.rest, given.is_yes, hunch))
 }
 
 // A verdict, and the words after it.
@@ -223,16 +231,15 @@ pub fn said_back(heard: [Text], hunch: Hunch) -> Bool? {
   hunch.verdict_in(try reasons.last_claims(hunch.if_yes, heard).last())
 }
 
-// In "no, it is too small", the rest is a reason. In "no, silly" and "yes, it is", it's not.
-fn with_reasons(is_yes: Bool, rest: [Text], hunch: Hunch) -> Verdict {
-  about = hunch.verdict(is_yes)
+// Reads the words after a verdict as an answer to why `about` is so. In "no, it is too small",
+// they're a reason. In "no, silly" and "yes, it is", they're not.
+pub fn reason_in(rest: [Text], about: Fact, has_agreed: Bool) -> Explanation? {
   sifted = doubts.sift(rest, about)
-  given = reasons.explain(about, sifted) else return Verdict { is_yes }
-  explained = Verdict { is_yes, further: [Link { about, answer: given.answer }] + given.further }
+  given = try reasons.explain(about, sifted)
 
   // To agree with her is to give her rule as the reason.
   if given.answer == :shrug(:unknown) and doubts.doubts_why(rest) {
-    return if is_yes == hunch.expects_yes() { Verdict { is_yes } } else { explained }
+    return if has_agreed { none } else { given }
   }
 
   core = if sifted.core.is_empty() { without_padding(rest) } else { sifted.core[..] }
@@ -240,5 +247,5 @@ fn with_reasons(is_yes: Bool, rest: [Text], hunch: Hunch) -> Verdict {
   restates = given.answer is :because(reason) and reason.key == about.key
   is_short = stump(core) is not none or short_answer.read_about(core, about) is not none
   is_new_sentence = is_apart and parse(core) is not none and not is_short and not restates
-  if rest.has("because") or is_new_sentence { explained } else { Verdict { is_yes } }
+  if rest.has("because") or is_new_sentence { given } else { none }
 }

@@ -81,6 +81,7 @@ pub fn is_it_because(idea: Idea) -> Text { "Is it because {idea.hunch.if_yes.sta
 
 pub const no_idea = "I don't know. I'm FIVE."
 pub const on_refusal = "Hm. It was a GOOD idea, though."
+pub const on_unrefused = "Okay. Then I might still be right."
 
 // `told` is the first thing that the driver's line said.
 pub fn on_answer(ride: Ride, told: Told) -> List<Text> {
