@@ -7,8 +7,9 @@ pub fn steps_in(scene: [Text]) -> List<Text> {
   for line in scene {
     cited = line.strip_prefix("[mile ") else continue
     (mile, some(sentence)) = cited.cut_text("] ") else panic("each step names its mile")
-    step = in_full(sentence, before)
-    steps.push("[{mile}] {step}")
+    step = in_full(sentence.trim_suffix(" That was MY idea."), before)
+    credit = if sentence.ends_with(" That was MY idea.") { ". That was MY idea" } else { "" }
+    steps.push("[{mile}] {step}{credit}")
     before = effect_in(step)
   }
 

@@ -1,8 +1,15 @@
-// Reads the driver's yes or no to one of her ideas.
+// Reads the driver's yes or no to one of her ideas. She asked "is it because ...?", so unlike an
+// answer to a guess, it may say her question back with a "because".
+import ./chatter { phrases, starting }
+import ./clause
+import ./doubts
+import ./fact { Fact }
 import ./idea { Idea }
 import ./memory { Link, has_no_verdict }
 import ./reasons { Explanation }
+import ./stances
 import ./verdict
+import ./words
 
 pub type Reasons = List<Link> where has_no_verdict(it)
 
@@ -12,17 +19,88 @@ pub type Ruling = yes(Reasons) | no(Explanation?)
 // Returns none unless the words say yes or no, and nothing in them says otherwise.
 pub fn read(heard: [Text], idea: Idea) -> Ruling? {
   (is_yes, rest) = try verdict.split(heard, idea.hunch)
-  if is_yes { :yes(with_yes(rest, idea)) } else { :no(with_no(rest, idea)) }
+
+  // It isn't enough to end on her idea, as "not because trucks are wet" does.
+  only_ends_so = rest.is_empty() and stances.taken_in(heard, idea.hunch).is_empty()
+  if only_ends_so and heard.has("because") and verdict_as_answer(heard, idea) != is_yes {
+    return none
+  }
+
+  more = without_pointer(rest)
+  if is_yes { return :yes(with_yes(more, idea)) }
+  is_ruled_out = any at in 0..heard.size {
+    gives_idea(heard[at..], idea) and is_doubted(heard[..at])
+  }
+
+  reason = if is_ruled_out { ruling_out(more, idea) } else { more }
+  :no(answer_in(reason, idea.asked, has_agreed: false))
 }
 
-fn with_yes(rest: [Text], idea: Idea) -> Reasons {
-  given = verdict.reason_in(rest, idea.hunch.if_yes, has_agreed: true) else return []
-  given.links(idea.hunch.if_yes)
+const pointers = phrases("that is it / that is not it / that is not why")
+
+// "No, that's not it" only points at her idea.
+fn without_pointer(rest: [Text]) -> List<Text> {
+  start = rest.find_where(word => not words.is_mark(word)) else rest.size
+  size = starting(rest[start..], pointers)?.size else return copy rest
+  after = rest[start + size..]
+  if after is [] | ["," | ".", ..] { copy after } else { copy rest }
+}
+
+// Reads the words as an answer to her why, and returns what that says of her idea.
+fn verdict_as_answer(heard: [Text], idea: Idea) -> Bool? {
+  given = try reasons.explain(idea.asked, doubts.sift(heard, idea.asked))
+  if given.answer is :because(reason) { idea.hunch.verdict_in(reason) } else { none }
 }
 
 // To deny her claim is no reason for it, but "no, because they aren't, they're heavy" has one.
-fn with_no(rest: [Text], idea: Idea) -> Explanation? {
-  given = try verdict.reason_in(rest, idea.asked, has_agreed: false)
-  has_reason = given.answer is :because(reason) and not reason.contradicts(idea.asked)
+fn answer_in(rest: [Text], asked: Fact, has_agreed: Bool) -> Explanation? {
+  given = try verdict.reason_in(rest, asked, has_agreed)
+  has_reason = given.answer is :because(reason) and not reason.contradicts(asked)
   if given.is_denial and not has_reason { none } else { given }
+}
+
+// "Yes, they're slow because they're wet" says her why again, and makes no circle.
+fn with_yes(rest: [Text], idea: Idea) -> Reasons {
+  (asked, claimed) = (idea.asked, idea.hunch.if_yes)
+  for_idea = verdict.reason_in(rest, claimed, has_agreed: true)?.links(claimed) else []
+  for_why = answer_in(rest, asked, has_agreed: true)?.links(asked) else []
+  says_why_again = has_link(for_idea, claimed, asked) or has_link(for_why, asked, claimed)
+  if says_why_again and not has_link(for_why, asked, asked) { return for_why }
+  for_idea.filter(link => not has_link([link], claimed, claimed))
+}
+
+fn has_link(links: [Link], effect: Fact, cause: Fact) -> Bool {
+  links.any(link => {
+    link.about.key == effect.key and link.answer is :because(reason) and reason.key == cause.key
+  })
+}
+
+// Says whether the words start with "because" and her idea.
+fn gives_idea(heard: [Text], idea: Idea) -> Bool {
+  after = heard.strip_prefix(["because"]) else return false
+  size = after.find_where(word => word is "." | "but" | "because") else after.size
+  any end in 1..=size {
+    (end == size or after[end] is "," | "and" | "or")
+      and verdict.said_back(stances.without_tail(after[..end]), idea.hunch) == true
+  }
+}
+
+// Says whether the words end as "it's not", "I don't think it's" or "no way it's" does.
+fn is_doubted(before: [Text]) -> Bool {
+  lead = before[(before.find_last_where(word => words.is_joint(word)) else -1) + 1..]
+  lead.any(word => word is "not" | "never" | "doubt" | "way")
+    and lead.last_where(word => not clause.is_adverb(word))
+      is some("not" | "is" | "was" | "its" | "it")
+    and lead is not [.., "not", "just" | "only" | "simply"]
+}
+
+// The verdict has used up the "not" of "no, it's not because they're wet", so this puts one back.
+fn ruling_out(rest: [Text], idea: Idea) -> List<Text> {
+  var said = List<Text>()
+  for at, word in rest {
+    if gives_idea(rest[at..], idea) and said.last() != "not" { said.push("not") }
+    said.push(word)
+  }
+
+  said
 }

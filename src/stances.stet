@@ -125,7 +125,10 @@ pub fn answer_at(heard: [Text], stage: Stage, hunch: Hunch) -> Answer? {
 
   piece = first_piece(heard)
   if piece.is_empty() or chatter.opening_size(heard) is not none { return none }
-  if of_short(without_tail(piece), hunch) is some(stance) {
+  if of_short(without_tail(piece), hunch) is some(said) {
+    // To "is it because nobody is wet?", "nobody is" and "they are" would be heard backwards.
+    stance = if said is :yes | :no and hunch.if_yes.has_negative_word() { :unclear } else { said }
+
     // Further on, "no, but it was" and "no, it's old. It really is" are about something else.
     counts =
       is_at_once or stance is :maybe | :unclear or (stage is :answered and echoes(piece, hunch))
