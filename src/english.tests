@@ -14,9 +14,12 @@ pub table Verb | one: Str  | many: Str | one_helper: Str | many_helper: Str | ba
 
 pub data Claim { subject: Text, verb: Verb, rest: Text, is_denied: Bool = false }
 
-fn Claim.is_plural(self) -> Bool { @subject == "people" or @subject.ends_with("s") }
+fn Claim.is_plural(self) -> Bool { @subject is "people" | "I" or @subject.ends_with("s") }
+
+fn Claim.has_am(self) -> Bool { @subject == "I" and @verb is :be }
 
 fn Claim.helper(self) -> Text {
+  if @has_am() { return if @is_denied { "am not" } else { "am" } }
   helper = if @is_plural() { @verb.many_helper } else { @verb.one_helper }
   if @is_denied { "{helper}n't".replace("cann't", "can't") } else { helper }
 }
@@ -24,7 +27,7 @@ fn Claim.helper(self) -> Text {
 fn spaced(parts: [Str]) -> Text { parts.filter(part => not part.is_empty()).join(" ") }
 
 pub fn Claim.stated(self) -> Text {
-  if @is_denied { return spaced([@subject, @helper(), @verb.base, @rest]) }
+  if @is_denied or @has_am() { return spaced([@subject, @helper(), @verb.base, @rest]) }
   spaced([@subject, if @is_plural() { @verb.many } else { @verb.one }, @rest])
 }
 

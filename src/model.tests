@@ -7,7 +7,7 @@ import ./ride { Ride }
 
 type Answer = because(Claim) | shrug | agreed(rule: Claim) | objected(rule: Claim)
 
-data Said { mile: Int, about: Claim, answer: Answer }
+data Said { mile: Int, about: Claim, answer: Answer, is_her_idea: Bool = false }
 
 fn Said.reason(self) -> Claim? {
   if @answer is :because(reason) | :agreed(reason) { reason } else { none }
@@ -21,6 +21,7 @@ fn Said.is_verdict(self) -> Bool { @answer is :agreed(_) | :objected(_) }
 fn Said.step(self) -> Text {
   effect = @about.stated()
   "[{@mile}] " + match @answer {
+    :because(reason) if @is_her_idea => "{reason.stated()}, so {effect}. That was MY idea"
     :because(reason) => "{reason.stated()}, so {effect}"
     :shrug => "{effect}, and even grown-ups don't know why"
     :agreed(rule) => "{rule.stated()}, so {effect}. I asked"
@@ -39,8 +40,12 @@ fn reached(web: [Said], take from: List<Claim>) -> List<Claim> {
   from
 }
 
+fn live_claims(web: [Said]) -> List<Claim> {
+  reached(web, hers + web.filter(said => said.is_verdict()).map(said => said.about))
+}
+
 fn standing(web: [Said]) -> List<Said> {
-  live = reached(web, hers + web.filter(said => said.is_verdict()).map(said => said.about))
+  live = live_claims(web)
   web.filter(said => live.has(said.about))
 }
 
@@ -73,11 +78,15 @@ fn claims_in(web: [Said]) -> List<Claim> {
 // `claimed` is what a yes would say. For a stretch, she doesn't argue that the rule covers it.
 data Guess { mile: Int, sight: Text, rule: Claim, claimed: Claim, is_stretch: Bool }
 
+// `quoted` is what she reminds the driver of, which ends with the claim that she borrowed.
+data Idea { mile: Int, about: Claim, borrowed: Claim, quoted: Text, claimed: Claim }
+
 // `undenied` is the web as it was, if the last line that did anything was a denial.
 data Model {
   mile: Int = 40,
   web: List<Said> = [],
   guesses: List<Guess> = [],
+  turned_down: List<Idea> = [],
   undenied: List<Said>? = none,
 }
 
@@ -160,8 +169,76 @@ fn Model.oops(edit self) {
     return
   }
 
-  last = standing(@web).last()?.mile else return
+  noes = @turned_down.filter(idea => live_claims(@web).has(idea.about))
+  last = (standing(@web).map(said => said.mile) + noes.map(idea => idea.mile)).min() else return
   @web.retain(said => said.mile != last)
+  @turned_down.retain(idea => idea.mile != last)
+}
+
+// Returns her best idea for this why.
+fn Model.idea(self, about: Claim) -> Idea? {
+  if about.subject == "there" { return none }
+  var ideas = List<Idea>()
+  for borrowed in claims_in(@web) { ideas.push(@borrowing(borrowed, about, borrowed.stated())) }
+
+  for said in standing(@web) {
+    :because(reason) = said.answer else continue
+    is_same_thing = Claim { ..said.about, subject: about.subject } == about
+    if is_same_thing and reason.subject == said.about.subject {
+      ideas.push(@borrowing(reason, about, "{said.about.stated()} because {reason.stated()}"))
+    }
+  }
+
+  come_up = [about] + @web.map(said => said.about) + @web.filter_map(said => said.reason())
+  ideas.last_where(idea => {
+    subject = idea.borrowed.subject
+    subject != "there"
+      and not subject.starts_with("that ")
+      and not idea.borrowed.is_denied
+      and not come_up.has(idea.claimed)
+      and not come_up.has(idea.claimed.opposite())
+      and not @turned_down.any(no => no.about == about and no.claimed == idea.claimed)
+  })
+}
+
+fn Model.borrowing(self, borrowed: Claim, about: Claim, quoted: Str) -> Idea {
+  Idea {
+    mile: @mile,
+    about,
+    borrowed,
+    quoted,
+    claimed: Claim { ..borrowed, subject: about.subject },
+  }
+}
+
+fn Model.rule_on(edit self, idea: Idea, is_yes: Bool, reason: Claim?) {
+  if is_yes {
+    @web.push(Said {
+      mile: @mile,
+      about: idea.about,
+      answer: :because(idea.claimed),
+      is_her_idea: true,
+    })
+
+    if reason is some(cause) and cause != idea.claimed { @note(idea.claimed, :because(cause)) }
+  } else {
+    @turned_down.push(idea)
+    if reason is some(cause) and cause != idea.about.opposite() {
+      @note(idea.about, :because(cause))
+    }
+  }
+
+  @drive_on()
+}
+
+// Returns what she should say when she's asked why.
+fn Model.answers(self, about: Claim) -> List<Text> {
+  answers = standing(@web).filter(said => said.about == about and not said.is_objection())
+  if answers.is_empty() { return ["Winnie: You haven't told me."] }
+  answers.map(said => match said.reason() {
+    some(reason) => "Winnie: Because {reason.stated()}. You said so at mile {said.mile}."
+    none => "Winnie: At mile {said.mile} you didn't give me a real because."
+  })
 }
 
 type Move =
@@ -183,7 +260,9 @@ type Move =
 
 fn typed(sample: Sample) -> Text { claim_of(sample).stated() }
 
-fn in_my_words(claimed: Claim) -> Text { claimed.stated().replace("I can", "you can") }
+fn in_my_words(claimed: Claim) -> Text {
+  claimed.stated().replace("I am", "you are").replace("I ", "you ")
+}
 
 fn Move.line(self, about: Claim, model: Model) -> Text {
   match self {
@@ -203,7 +282,7 @@ fn Move.line(self, about: Claim, model: Model) -> Text {
     :oops => "oops"
     :take_back(one) => "take back {typed(one)}"
     :take_that_back => "take that back"
-    :take_back_verdict => "take back {model.last_verdict().stated()}"
+    :take_back_verdict => "take back {in_my_words(model.last_verdict())}"
   }
 }
 
@@ -234,7 +313,7 @@ fn Model.play(edit self, about: Claim, move: Move) {
   }
 }
 
-// What the driver says to a guess.
+// What the driver says to a guess or an idea.
 type Reply =
   | verdict(is_yes: Bool)
   | said_back(is_yes: Bool)
@@ -244,11 +323,11 @@ type Reply =
   | take_back(Sample)
   | take_that_back
 
-fn Reply.line(self, guess: Guess) -> Text {
+fn Reply.line(self, claimed: Claim) -> Text {
   match self {
     :verdict(is_yes) => if is_yes { "yes" } else { "no" }
-    :said_back(is_yes) => (if is_yes { guess.claimed } else { guess.claimed.opposite() }).stated()
-    :reasoned(is_yes, one) => "{Reply.verdict(is_yes).line(guess)}, because {typed(one)}"
+    :said_back(is_yes) => in_my_words(if is_yes { claimed } else { claimed.opposite() })
+    :reasoned(is_yes, one) => "{Reply.verdict(is_yes).line(claimed)}, because {typed(one)}"
     :maybe => "maybe"
     :oops => "oops"
     :take_back(one) => "take back {typed(one)}"
@@ -267,6 +346,17 @@ fn Model.reply(edit self, guess: Guess, reply: Reply) {
   }
 }
 
+fn Model.reply_to_idea(edit self, idea: Idea, reply: Reply) {
+  match reply {
+    :verdict(is_yes) | :said_back(is_yes) => @rule_on(idea, is_yes, none)
+    :reasoned(is_yes, one) => @rule_on(idea, is_yes, claim_of(one))
+    :maybe => @drive_on()
+    :oops => @oops()
+    :take_back(one) => @take_back(claim_of(one))
+    :take_that_back => @take_back(idea.borrowed)
+  }
+}
+
 // If she ended on a guess, it has to be a standing claim with the sight as its subject or object.
 fn last_guess(printed: [Text], model: Model) -> Guess? {
   (shout, argument) = (try printed.last()).trim_prefix("Winnie: ").cut_text("! You said ")
@@ -279,7 +369,7 @@ fn last_guess(printed: [Text], model: Model) -> Guess? {
   sight = "that {shout.lower_ascii()}"
   plain = Claim { ..rule, is_denied: false }
   claimed = [Claim { ..plain, subject: sight }, Claim { ..plain, rest: sight }].first_where(
-    each => (argument else "").lower_ascii().ends_with(" {each.asked()}?")
+    each => (argument else "").lower_ascii().ends_with(" {each.asked().lower_ascii()}?")
   ) else panic("her guess isn't her rule")
   Guess {
     mile: model.mile,
@@ -311,7 +401,10 @@ fn expect_true_recital(line: Str, web: [Said]) {
   links = recital.split_text(", and ").map(link => link.split_text(" because "))
   for at, link in links {
     expect link[1] == links[(at + 1) % links.size][0]
-    expect web.any(said => said.about.stated() == link[0] and said.reason()?.stated() == link[1])
+    expect web.any(said => {
+      said.about.stated().lower_ascii() == link[0]
+        and said.reason()?.stated().lower_ascii() == link[1]
+    })
   }
 }
 
@@ -338,17 +431,56 @@ fn expect_true_reaction(printed: [Text], mile: Int, web: [Said]) {
 // The driver has an answer ready for either kind of question.
 data Turn { move: Move, reply: Reply }
 
-fn expect_true_ride(turns: [Turn]) {
-  var ride = Ride.new(), printed = game.prompt(ride), model = Model {}, guess: Guess? = none
-  for turn in turns {
+// What the driver asks her back before a turn. `why` picks one of the claims so far.
+data Asking { why: u8?, wants_idea: Bool }
+
+// `own` is the why that she's asking.
+fn expect_true_answers(edit ride: Ride, model: Model, pick: u8, own: Claim?) {
+  claims = Sample.all.map(sample => claim_of(sample)) + model.web.map(said => said.about)
+  about = claims[Int(pick) % claims.size]
+  printed = game.play(edit ride, "why {about.asked()}?") else panic("nobody quit")
+  expected: List<Text> = if about == own {
+    ["Winnie: I asked first."]
+  } else {
+    model.answers(about)
+  }
+
+  expect printed[..printed.size - 1] == expected
+}
+
+fn expect_true_idea(edit ride: Ride, about: Claim, idea: Idea?) {
+  expected: List<Text> = match idea {
+    some(best) => ["Winnie: You said {best.quoted}. Is it because {best.claimed.stated()}?"]
+    none => ["Winnie: I don't know. I'm FIVE.", "Winnie: Why {about.asked()}?"]
+  }
+
+  expect game.play(edit ride, "what do you think?") == expected
+}
+
+fn expect_true_ride(turns: [Turn], askings: [Asking] = []) {
+  var ride = Ride.new(), printed = game.prompt(ride), model = Model {}
+  var guess: Guess? = none, idea: Idea? = none
+  for at, turn in turns {
+    why = if guess is none { model.next_why() else break } else { none }
+    asking = askings.get(at) else Asking { why: none, wants_idea: false }
+    if asking.wants_idea and idea is none and why is some(about) {
+      idea = model.idea(about)
+      expect_true_idea(edit ride, about, idea)
+    }
+
+    if asking.why is some(pick) { expect_true_answers(edit ride, model, pick, why) }
+
     mile = model.mile
-    known = model.web.size
+    known = (model.web.size, model.turned_down.size)
     var line = ""
     if guess is some(asked) {
-      line = turn.reply.line(asked)
+      line = turn.reply.line(asked.claimed)
       model.reply(asked, turn.reply)
+    } else if idea is some(asked) {
+      line = turn.reply.line(asked.claimed)
+      model.reply_to_idea(asked, turn.reply)
     } else {
-      about = model.next_why() else break
+      about = why else panic("she has just asked it")
       line = turn.move.line(about, model)
       model.play(about, turn.move)
     }
@@ -358,13 +490,19 @@ fn expect_true_ride(turns: [Turn]) {
     expect_true_reaction(printed, mile, model.web)
 
     // If there was no answer, or nothing to take back, her question stays.
-    if model.mile == mile and model.web.size == known {
+    if model.mile == mile and (model.web.size, model.turned_down.size) == known {
+      if idea is some(waiting) {
+        expect printed[1..] == ["Winnie: Is it because {waiting.claimed.stated()}?"]
+        continue
+      }
+
       question = guess?.claimed else model.next_why() else panic("she has just asked it")
       expect printed.size == 2
         and printed[1].lower_ascii().ends_with(" {question.asked().lower_ascii()}?")
       continue
     }
 
+    idea = none
     guess = last_guess(printed, model)
     if guess is some(asked) {
       expect_fair_guess(asked, model)
@@ -383,3 +521,7 @@ test "a short ride agrees with a plain model of what was said" (turns: List<Turn
 
 // Few drawn lists are long enough to get to the lobster.
 test "so does a whole ride" (turns: [Turn; 30]) { expect_true_ride(turns) }
+
+test "so does a ride in which I ask her back" (turns: [Turn; 30], askings: [Asking; 30]) {
+  expect_true_ride(turns, askings)
+}
