@@ -19,7 +19,10 @@ fn Claim.is_plural(self) -> Bool { @subject is "people" | "I" or @subject.ends_w
 fn Claim.has_am(self) -> Bool { @subject == "I" and @verb is :be }
 
 fn Claim.helper(self) -> Text {
-  if @has_am() { return if @is_denied { "am not" } else { "am" } }
+  if @has_am() {
+    return if @is_denied { "am not" } else { "am" }
+  }
+
   helper = if @is_plural() { @verb.many_helper } else { @verb.one_helper }
   if @is_denied { "{helper}n't".replace("cann't", "can't") } else { helper }
 }

@@ -257,18 +257,13 @@ pub fn Memory.is_answered(self, fact: Fact) -> Bool {
 
 // Returns the answers to a why about the claim that stand, oldest first.
 pub fn Memory.answers_to(self, fact: Fact) -> List<Told> {
-  claim result == @standing().filter(told => told.about.key == fact.key and told.is_answer())
+  // It's all that she was told about it and that still stands, and nothing else.
+  claim result == @told.filter(told => {
+    told.about.key == fact.key and told.answer is not :objected(_) and stands(fact.key, @told)
+  })
 
-  // It's all that she was told about it and still holds, and nothing else.
-  claim every told: Told {
-    result.has(told)
-      == (@told.has(told)
-        and told.about.key == fact.key
-        and told.answer is not :objected(_)
-        and stands(fact.key, @told))
-  }
-
-  @standing().filter(told => told.about.key == fact.key and told.is_answer())
+  is_live = live_keys(@told).has(fact.key)
+  @told.filter(told => told.about.key == fact.key and told.is_answer() and is_live)
 }
 
 // Says whether the claim has come up at all, on either side of a because.

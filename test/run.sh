@@ -17,9 +17,15 @@ awk 'BEGIN {
     for (link = 0; link < 25; link++) printf "because w%d-%d ", line, link
     print ""
   }
-}' | "$PROGRAM" > out
+}' > longest
+"$PROGRAM" < longest > out
 expect_text 'Two antennae rise over the trees.'
 [ "$(grep -c '^\[mile ' out)" = 500 ]
+
+# She can be asked back near the end of it.
+{ head -n 19 longest; echo 'why "w0-0"?'; echo 'you tell me'; } | timeout 20 "$PROGRAM" > out
+expect_text 'Because "w0-1". You said so at mile 40.'
+expect_text "I don't know. I'm FIVE."
 
 # The slowest lines to read: fifty words after a verdict, where each might start an aside.
 for word in 'well,' 'no,' 'know,know,'; do
@@ -33,6 +39,13 @@ for word in 'and now' "it's." "it's, so" 'therefore it'; do
   { printf 'the town is poor\nhay is dull '; yes "$word" | head -n 23 | tr '\n' ' '; } |
     timeout 20 "$PROGRAM" > out
   expect_text '[mile 38]'
+done
+
+# The same after her idea, where each "because" might lead to it.
+for word in 'because it,' 'and it' "not because" 'well, no,'; do
+  { printf 'grass is wet and trucks are slow\nyou tell me\nyes, because hay '; yes "$word" | head -n 23 | tr '\n' ' '; } |
+    timeout 20 "$PROGRAM" > out
+  expect_text 'That was'
 done
 
 # Every pronoun stands for all that the line before it said.
