@@ -223,7 +223,9 @@ fn Model.rule_on(edit self, idea: Idea, is_yes: Bool, reason: Claim?) {
     if reason is some(cause) and cause != idea.claimed { @note(idea.claimed, :because(cause)) }
   } else {
     @turned_down.push(idea)
-    if reason is some(cause) and cause != idea.about.opposite() {
+    if reason is some(cause)
+        and cause != idea.about.opposite()
+        and cause != idea.claimed.opposite() {
       @note(idea.about, :because(cause))
     }
   }

@@ -26,14 +26,16 @@ pub fn read(heard: [Text], idea: Idea) -> Ruling? {
     return none
   }
 
-  more = without_pointer(rest)
-  if is_yes { return :yes(with_yes(more, idea)) }
   is_ruled_out = any at in 0..heard.size {
     gives_idea(heard[at..], idea) and is_doubted(heard[..at])
   }
 
-  reason = if is_ruled_out { ruling_out(more, idea) } else { more }
-  :no(answer_in(reason, idea.asked, has_agreed: false))
+  more = without_pointer(rest)
+  if not is_yes {
+    return :no(with_no(if is_ruled_out { ruling_out(more, idea) } else { more }, idea))
+  }
+
+  if is_ruled_out { none } else { :yes(with_yes(more, idea)) }
 }
 
 const pointers = phrases("that is it / that is not it / that is not why")
@@ -59,14 +61,36 @@ fn answer_in(rest: [Text], asked: Fact, has_agreed: Bool) -> Explanation? {
   if given.is_denial and not has_reason { none } else { given }
 }
 
+// "No, because they aren't wet" only says the no again.
+fn with_no(rest: [Text], idea: Idea) -> Explanation? {
+  var links = (try answer_in(rest, idea.asked, has_agreed: false)).links(idea.asked)
+  links.retain(link => not has_link([link], idea.asked, idea.hunch.if_no))
+  first = links.remove(try links.find_where(link => link.about.key == idea.asked.key))
+  Explanation { answer: first.answer, further: links }
+}
+
 // "Yes, they're slow because they're wet" says her why again, and makes no circle.
 fn with_yes(rest: [Text], idea: Idea) -> Reasons {
   (asked, claimed) = (idea.asked, idea.hunch.if_yes)
   for_idea = verdict.reason_in(rest, claimed, has_agreed: true)?.links(claimed) else []
   for_why = answer_in(rest, asked, has_agreed: true)?.links(asked) else []
-  says_why_again = has_link(for_idea, claimed, asked) or has_link(for_why, asked, claimed)
-  if says_why_again and not has_link(for_why, asked, asked) { return for_why }
-  for_idea.filter(link => not has_link([link], claimed, claimed))
+  ends_with_why = any at in 0..rest.size {
+    rest[at] == "so" and reasons.opens_with_question(asked, [], rest[at + 1..])
+  }
+
+  names_idea = has_link(for_why, asked, claimed)
+  says_why_again = ends_with_why or names_idea or has_link(for_idea, claimed, asked)
+  if not says_why_again or has_link(for_why, asked, asked) {
+    return for_idea.filter(link => not has_link([link], claimed, claimed))
+  }
+
+  // In "yes, because it rained, so they're slow", the rain still explains her idea.
+  if names_idea or not ends_with_why { return for_why }
+  for_why.map(link => if link.about.key == asked.key {
+    Link { ..link, about: claimed }
+  } else {
+    link
+  })
 }
 
 fn has_link(links: [Link], effect: Fact, cause: Fact) -> Bool {

@@ -102,6 +102,8 @@ test "a reason after a yes explains her idea, unless I say that it answers her w
   for line in [
     "yes, because they're heavy",
     "Yes. They're heavy.",
+    "yes, because they're heavy, so they're slow",
+    "yes, they're wet because they're heavy, and that's why trucks are slow",
     "yes, they're wet because they're heavy",
     "yes, it's because they're wet because they're heavy",
   ] {
@@ -110,12 +112,15 @@ test "a reason after a yes explains her idea, unless I say that it answers her w
 
   for line in [
     "yes, they're slow because they're heavy",
-    "yes, because they're heavy, so they're slow",
     "yes, it's because they're wet and they're heavy",
   ] {
     expect_outcome(line, pleased, [her_step, heavy_step])
   }
 
+  expect_outcome("yes, because it rained, so they're slow", pleased, [
+    her_step,
+    "it rained, so trucks are wet",
+  ])
   expect_outcome("yes, but I don't know why", pleased, [her_step])
   expect_outcome("yes, because they're slow", pleased, [
     her_step,
@@ -159,6 +164,7 @@ test "a line that only ends on her idea is no yes" {
     "it can't be",
     "I doubt it's",
     "who says it's",
+    "yes, but not",
     "they aren't slow",
     "hay is dull",
     "I don't think they're slow",
@@ -174,6 +180,7 @@ test "a reason after a no answers her why, even if it's her idea" {
     "no it isn't because they're heavy",
     "no, they aren't wet, they're heavy",
     "no, because they aren't, they're heavy",
+    "no, because they aren't wet and they're heavy",
     "no, they're slow because they're heavy",
     "no, they're heavy so they're slow",
   )
@@ -181,11 +188,12 @@ test "a reason after a no answers her why, even if it's her idea" {
   expect_outcome("no, because they're wet", let_down, ["trucks are wet, so trucks are slow"])
 }
 
-test "to repeat or deny her claim after a no gives no reason" {
+test "to repeat the no, or to repeat or deny her claim, gives no reason" {
   line = each(
     "no, they're slow",
     "no, trucks aren't slow",
     "no, because they aren't",
+    "no, because they aren't wet",
     "no, they aren't slow because they're wet",
   )
   expect_outcome(line, let_down)
