@@ -201,6 +201,12 @@
   come up.
 - A no to her idea holds for that one question, and isn't a claim. Only taking back its line undoes
   it, so it stays if I take back its reason by name, or the claim that she borrowed.
-- Her idea's whole claim is "it's because ...". So "yes, it's because trucks are wet" is a plain
-  yes, and "it's not because trucks are wet" a plain no. If a yes goes on with her why or her idea,
-  as in "yes, they're slow because they're heavy", the rest answers her why and makes no circle.
+- When she moves "cows are animals" onto one thing, it's "an animal". She never makes a noun plural.
+- "Yes, it's because trucks are wet" is a plain yes to that idea. "No, it's not because trucks are
+  wet", "no, because they aren't wet" and "no, that's not why" are plain noes. "No, because trucks
+  are wet" gives her idea as my own reason.
+- To "not because trucks are wet", or "yes, but not because they're wet", she asks again. So she
+  does after a short answer to an idea about "nobody" or the like.
+- If a yes goes on with her why or her idea, as in "yes, they're slow because they're heavy", the
+  rest answers her why and makes no circle. In "yes, because A, so they're slow", A explains her
+  idea. "Yes, but I don't know why" is a plain yes.

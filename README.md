@@ -30,15 +30,30 @@ Type one short English sentence on each line. Part of a ride, with your lines ma
 | `yes`, `no`, `no, because it is a truck` or `no it isn't because it's old` | answer one of her guesses. If it's no clear yes or no, or it's both, as in `right, cows can't fly`, she asks again |
 | `no, but I don't know why` | answer her guess, with no reason for her to ask about |
 | `maybe`, `maybe not`, `it might` | leave her guess open |
+| `why is the town poor?` | hear what you've told her about that, at any question |
+| `what do you think?`, `why do you think?`, `you tell me` | get her own idea about her why, and then answer that as you would a guess |
 | `I don't know`, `just because`, `I said so`, `ask Grandma` | close a question without a cause |
 | `it isn't`, `no they don't`, `the town isn't anymore`, `it still is` | take back the claim that she asks about, if this goes against it, or else say "just because" |
 | `oops`, `oops I was wrong` | take back your last answer, or undo it if it denied her claim |
-| `take that back`, `please take that back` | the same, or take back the claim that she has just quoted at you |
+| `take that back`, `please take that back` | the same, or take back the claim that she has just quoted at you, or borrowed |
 | `take back the town is poor` | take back an older claim, one at a time |
 | an empty line, `help` or `quit` | say nothing, see these hints, or skip to the lobster |
 
 Each step of her speech names the mile at which you said it. She knows a little grammar and no
 more: what she can't parse she repeats in quotes, and if she mishears you, `oops` is free.
+
+Asking her back takes no miles. For an idea, she borrows something that you said about another
+subject:
+
+    Winnie: Okay, but WHY are trucks slow?
+    > What do YOU think?
+    Winnie: You said cows are slow because cows are heavy. Is it because trucks
+      are heavy?
+    > Yes, because they carry rocks.
+    Winnie: I'm a SCIENTIST.
+
+A yes makes it her answer, and she takes the credit at Grandma's. After a no she won't offer it for
+that question again, and `no, because they are old` gives your own answer in its place.
 
 "So" can lead to a result or to a purpose, and the words can't always settle which:
 
@@ -83,15 +98,25 @@ Two claims count as the same if she takes them to be.
   search misses no loop that the latest line is a step of, and none among the steps of her speech.
   That she then says so is only tested.
 - **Each line.** She learns all that an answer said, and nothing else, with the mile that it was
-  said at. Only taking back makes her forget. An answer, a maybe or an empty line takes two miles,
-  and nothing else takes any.
-- **Verdicts.** A yes is stored as agreeing with her guess and a no as objecting, or the other way
-  round if she guessed from a claim with a "not". Nothing else is stored as a verdict.
+  said at. Only taking back makes her forget. An answer, a yes, a no, a maybe or an empty line takes
+  two miles, and nothing else takes any.
+- **Verdicts.** A yes to a guess is stored as agreeing with it and a no as objecting, or the other
+  way round if she guessed from a claim with a "not". Nothing else is stored as a verdict.
+- **Asking her why.** It changes nothing. The answers that she looks up for a claim are just those
+  about it that stand, in the order that she heard them. Which claim you meant, and that she then
+  says those answers, are only tested.
+- **Her ideas.** To ask for one changes only her question. She borrows only a claim that stands. Her
+  idea has no "not" on its verb, and with or without one, it isn't her question, or a cause or an
+  effect that she holds. Nor is it one that you've turned down for that question, and she forgets a
+  no only when its line is taken back. A yes stores the idea as the answer to her why, and nothing
+  else is stored as her idea. A no stores no answer but what came with it, and a maybe stores
+  nothing. That she finds an idea when there is one is only tested.
 - **Taking back.** To take back a claim removes just the answers that give it as a reason, and the
   verdicts that say it or were guessed from it. A denial does the same. Right after one that
   removed something, `oops` and `take that back` bring back just the memory and the question that
-  she had before it, also after help or a line that she can't use. Otherwise `oops` removes just the
-  last line that stands.
+  she had before it, also after help, a why or a line that she can't use. So does `oops` after you
+  ask for her idea, but while that's waiting, `take that back` takes back what she borrowed.
+  Otherwise `oops` removes just the last line that stands, which may be a no to her idea.
 - **What stands.** An answer stands just if a line of reasons leads to its claim from one of her own
   questions or from a verdict. An answer to a why stands when it's given, and hearing more never
   makes one fall.
@@ -116,8 +141,8 @@ The program stops with a panic if one of these fails. No input is known to do th
   is, when two wordings are the same claim, and all that she prints.
 - Drawn rides are compared with a plain model, in src/model.tests, whose driver makes eight claims
   in a few shapes of line. It checks each question, each circle that she recites, when she may
-  guess, which claim `take that back` means, and the words, direction and sign of each printed step
-  of her speech.
+  guess, each idea, each reply to a why, which claim `take that back` means, and the words,
+  direction and sign of each printed step of her speech.
 - That a short answer or a way to close a question never becomes a reason, and that she hears a
   yes or a no only if you gave one, and not if you said maybe or both. These, denials, hedges,
   titles and singular nouns are tried on wordings that are built from their parts.
@@ -129,7 +154,10 @@ The program stops with a panic if one of these fails. No input is known to do th
 - That the words before a "because" add no reason and deny nothing, that a word stays on its side of
   a "not", that an "if" keeps its condition, which claim "take back" names, and that pronouns can't
   make a claim grow without end.
-- Which guess she prefers, and the order of her speech.
+- Which lines ask her back, and that saying her idea back, or ruling it out, makes no circle and
+  no reason of it.
+- Which guess or idea she prefers, which claims she may borrow, how she moves one onto her subject,
+  and the order of her speech.
 - That her searches for circles and for what stands come to an end, that the speech is printed
   at the lobster, after `quit` and at the end of the input, and that no input sends control
   characters to the terminal. If the input can't be read, there's no speech.
