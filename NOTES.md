@@ -115,8 +115,8 @@
   for the condition, perhaps after "very", "really" or "too", and an "it" or the like in the result.
   She quotes any other "if" or "when" whole.
 - To answer a why by denying its claim takes that claim back. Her own questions can't be taken back.
-- A line that opens with "oops" is `oops`, whatever follows. A "please" before or after a way to
-  take back changes nothing.
+- A line that opens with "oops" is `oops`, whatever follows. A "please" changes no way to take
+  back, but after a claim that's named, it's part of that claim.
 - `oops` and `take that back` undo a denial until another line changes something or takes miles.
   Asking for her idea leaves that to `oops`, since `take that back` then means what she borrowed.
   Only the latest denial can be undone, and "take back" with a claim can't be. If a denial leaves

@@ -130,7 +130,8 @@ fn retraction_in(core: [Text], question: Fact, told: [Told]) -> Reply? {
   phrase = try starting(request, retractions)
   after = request[phrase.size..]
   later = after[(after.find_where(word => word != "please") else after.size)..]
-  rest = if later is [] | ["," | ".", ..] { later } else { after }
+  is_only_polite = chatter.without_closings(after.filter(word => word != "please")).is_empty()
+  rest: [Text] = if is_only_polite { [] } else if later is ["," | ".", ..] { later } else { after }
 
   // As in "take back: the town is poor", but not "take back, sorry".
   names_claim = phrase is [.., "take", "back"] and rest is [",", ..] and not doubts.is_filler(rest)

@@ -1853,7 +1853,8 @@ fn roads_to_take_back() -> List<List<Text>> {
 }
 
 test "a please never changes what a retraction means" {
-  phrase = each("take that back", "take it back", "forget that", "scratch that", "undo")
+  phrase =
+    each("take that back", "take it back", "take back", "forget that", "scratch that", "undo")
   for road in roads_to_take_back() {
     expected = transcript(road + [phrase])
     for line in [
@@ -1861,6 +1862,7 @@ test "a please never changes what a retraction means" {
       "Sorry, Please, {phrase}!",
       "{phrase} please",
       "{phrase}, please",
+      "{phrase} Winnie please",
       "please {phrase} please",
       "please, please {phrase} please please",
     ] {
