@@ -1,24 +1,7 @@
 # Notes
 
 ## Open questions about the spec
-- **To "why are cows heavy?", is "Cows are heavy. So they can't fly" an answer?** Here it is, as a
-  purpose, since only a comma makes it a result. A period or a bare "and" could do that too.
-- **What does "no, trucks aren't slow" do to her idea of why they're slow?** Here it's a no without
-  a reason, and she asks her why again. It could take the claim back, as it does after the why.
-- **Does "no, I don't know why" to her idea close her why?** Here it does, by rule 2, and so does
-  "no, because I said so". Each could be a no without a reason.
-- **What does a bare "why?" get after a guess or an idea?** Here it's "I asked first." It could be
-  "Is that a yes or a no?", as other questions get there.
-- **What does `oops` do after a denial of her own question?** That denial takes nothing back, so
-  here `oops` takes back the last answer, as it does after any line that she can't use. By rule 12
-  it could do nothing.
-- **Is "it isn't always poor" a denial of "the town is poor"?** Here it is, and takes the claim
-  back, as "not very" and "not all" do. It could be one more reason, as "not just" is.
-- **Is "it's heavy so it can't fly" a no?** Here she asks again, unless it has a "no" before it.
-- **Should she guess from "cows have no wings"?** Here she doesn't, since a no would be unclear. She
-  could ask "does that cow have wings?"
-- **After "but at mile 40 you said ...", what does `take that back` mean?** Here it's the last line.
-  It could be the claim that she quoted, as it is after a guess.
+None.
 
 ## Rules that must always hold
 1. She calls my explanation a circle only when she can recite the loop, from things that I said.
@@ -91,7 +74,8 @@
 - In "A, so B", A explains B. But with "so that", or if B has "can", "will" or the like, B is the
   purpose of A, and explains it. Punctuation or "and" before such a plain "so" makes B a result
   again, and so does a "can't" or "couldn't" in B, unless A is missing or only repeats her question.
-  After her question, it takes both a comma and a "can't" or "couldn't" to make B a result.
+  After her question, it takes both punctuation, such as a comma or a period, and a "can't" or
+  "couldn't" to make B a result.
 - If Q is the claim that she asked about, "A so Q", "A so that Q", "Because A, Q" and "Since A, Q"
   give only A, whatever shape A has. Q may be a short answer, or have a pronoun for something in her
   question. Whatever follows Q answers her question too, but in "A so Q, so C", Q explains C. She
@@ -121,7 +105,10 @@
   Asking for her idea leaves that to `oops`, since `take that back` then means what she borrowed.
   Only the latest denial can be undone, and "take back" with a claim can't be. If a denial leaves
   her out of whys, the ride is over.
-- "It isn't just poor" doesn't deny or contradict "it's poor", and is no verdict on it.
+- A denial of her own question takes nothing back, so `oops` after it takes back the last answer.
+- After "but at mile 40 you said ...", `take that back` means the last line.
+- "It isn't just poor" doesn't deny or contradict "it's poor", and is no verdict on it. "It isn't
+  always poor" denies it, as "not very" and "not all" do.
 - A short answer is a pronoun and a helping verb, with or without "not", perhaps with a yes or a no
   before it, or "really", "just" or "actually" in it. If it goes against the claim that she asked
   about, it denies that claim in full. If it agrees, it's "just because". A claim such as "there is
@@ -143,6 +130,7 @@
 - She makes up to four guesses, at least eight miles apart, from mile 34 until mile 8. The cow and
   the truck come first. She tries each claim once, and prefers one that really covers the thing. She
   makes no guess that would have a "no", "nothing" or the like in it, except after "that" or "who".
+  So she doesn't guess from "cows have no wings".
 - A word before a "not" or a "never" stays there when she states the claim, as in "people just don't
   care" and "the town is still not rich". So it does in a why: "why do people just not care?"
 - When she moves "are", "aren't" or "were" and a plural noun onto one thing, the noun becomes
@@ -152,7 +140,7 @@
   ends or goes on with punctuation (`. , ; : ! ? - —`), "because", "but", a pet name, or a sentence
   whose subject is "it", "he", "she", "they", "that" or "that truck". Padding such as "well" may
   come first. A short answer, or the whole claim said back, is a verdict too. To anything else she
-  says "Is that a yes or a no?"
+  says "Is that a yes or a no?", even to "it's heavy so it can't fly" with no "no" before it.
 - "OK", "okay", "probably" and "I guess" also lead into other answers, so a verdict after one wins.
   Otherwise it's a yes if the line ends or goes on with "because", "but", a pet name, or punctuation
   and then a sentence about "it" or the like, and has no "not" or "never" before its "because".
@@ -191,7 +179,8 @@
   reads it in her own words first, so "why are you tired?" is about me. If that claim hasn't come
   up, she reads it in mine, and its pronouns point to her question.
 - A why that she couldn't have asked, such as "why not a crab?" or "why is that?", is like any other
-  question of mine. Her own why gets "I asked first", also while her idea about it is waiting.
+  question of mine. Her own why gets "I asked first", also while her idea about it is waiting. So
+  does a bare "why?", even after a guess or an idea.
 - The ways to ask for her idea may have padding or an "I don't know" with them. "Because you tell
   me" is a reason.
 - For her idea she prefers a reason that I gave for the same thing about another subject, and then
@@ -201,6 +190,8 @@
   come up.
 - A no to her idea holds for that one question, and isn't a claim. Only taking back its line undoes
   it, so it stays if I take back its reason by name, or the claim that she borrowed.
+- To her idea of why trucks are slow, "no, trucks aren't slow" is a plain no, and takes nothing back.
+  "No, I don't know why" and "no, because I said so" close her why.
 - When she moves "cows are animals" onto one thing, it's "an animal". She never makes a noun plural.
 - "Yes, it's because trucks are wet" is a plain yes to that idea. "No, it's not because trucks are
   wet", "no, because they aren't wet" and "no, that's not why" are plain noes. "No, because trucks

@@ -61,7 +61,7 @@ that question again, and `no, because they are old` gives your own answer in its
 |-|-|
 | `the fish left so people moved` | the fish leaving explains the moving |
 | `people stop so they can eat` | the eating explains the stopping. Before "can", "will" and the like, a plain "so" gives a purpose, unless it follows a comma |
-| `the fish left so people can't work` | the fish leaving explains the rest. Before "can't" or "couldn't", a plain "so" gives a result, unless nothing comes before it, or only her question with no comma |
+| `the fish left so people can't work` | the fish leaving explains the rest. Before "can't" or "couldn't", a plain "so" gives a result, unless nothing comes before it, or only her question with no comma or period |
 | `they hide so that we can't see them` | our not seeing them explains the hiding. "So that" marks a purpose |
 | `cows are heavy, that's why they can't fly` | the weight explains the rest. "That's why", "which is why" and "therefore" always give a result, and so does "and now" before her question |
 | `A because B so C` | B explains C, and C explains A. If you mean that C is a result of A, say `B, so A, so C` |

@@ -1461,3 +1461,30 @@ test "a maybe leaves her idea, and the reason for a no answers her why" with sce
     speech,
   )
 }
+
+test "a so after her question and a period leads to a result, if it has a can't" with scenarios {
+  road = """
+
+    -- LOBSTER 38 MILES --
+    Winnie: Huh. Why are cows heavy?
+    Winnie: That's not a because.
+    Winnie: Why are cows heavy?
+
+    -- LOBSTER 36 MILES --
+    Winnie: Okay, but WHY do cows eat grass?
+
+    (You turn up the radio for 36 miles.)
+    """
+  speech = """
+    Winnie: Sit down, Grandma. I'm going to explain the whole universe.
+
+    [mile 38] In the beginning, cows eat grass, so cows are heavy.
+    [mile 40] And THAT, Grandma, is why there is a giant lobster.
+
+    Grandma: My goodness. I had no idea.
+    (Winnie climbs down, and takes your hand, and thinks.)
+    Winnie: But why do cows eat grass?
+    (It is forty miles home.)
+    """
+  expect_ride("cows are heavy\nCows are heavy. So they can't fly\nthey eat grass\n", road, speech)
+}

@@ -347,15 +347,15 @@ fn starts_purpose(heard: [Text], at: Int, question: Fact) -> Bool {
   if not verbs.modals.has(said.verb.base) { return false }
 
   // "Cows are heavy, so they will sink" and "cows are heavy so they can't fly" give results. If she
-  // asked why cows are heavy, it takes both the comma and the "can't".
+  // asked why cows are heavy, it takes both the punctuation and the "can't".
   has_pause = heard[..at].last() is some(before) and (words.is_mark(before) or before == "and")
   has_cannot =
     after.find(said.verb.base) is some(verb) and after[verb..] is ["can" | "could", "not", ..]
   if not has_pause and not has_cannot { return true }
 
   earlier = sentences(heard[..at], question).map(each => Sentence(each, question))
-  has_comma = heard[..at] is [.., ","] | [.., ",", "and"]
-  if has_comma and has_cannot and earlier.any(each => each.repeats(question)) { return false }
+  has_mark = heard[..at] is [.., "," | "."] | [.., "," | ".", "and"]
+  if has_mark and has_cannot and earlier.any(each => each.repeats(question)) { return false }
   earlier.all(each => each.repeats(question) or each.shrug is not none)
 }
 

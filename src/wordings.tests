@@ -1558,6 +1558,8 @@ const only_results = [
   "#, so sheep leave so that they can eat",
   "#, so sheep can't sleep",
   "#, and so sheep couldn't sleep",
+  "#. So sheep can't sleep",
+  "#. And so sheep couldn't sleep",
   "#, so maybe sheep cannot sleep because fields are wet",
 ]
 
@@ -1591,7 +1593,8 @@ test "a line can go on from the results of her question, and answer it" (claimed
     ", so they can eat",
     ", so that sheep leave",
     ", so that sheep can't sleep",
-    ". So sheep can't sleep",
+    ". So they can eat",
+    " and so sheep can't sleep",
   ] {
     expect becauses([claimed.stated, claimed.stated + purpose])
         .count(link => link.starts_with(asked))
