@@ -1488,3 +1488,214 @@ test "a so after her question and a period leads to a result, if it has a can't"
     """
   expect_ride("cows are heavy\nCows are heavy. So they can't fly\nthey eat grass\n", road, speech)
 }
+
+test "that's silly is a plain no to her idea, and that's true adds nothing to a yes"
+    with scenarios {
+  road = """
+
+    -- LOBSTER 38 MILES --
+    Winnie: Huh. Why did the town want tourists?
+
+    -- LOBSTER 36 MILES --
+    Winnie: Okay, but WHY are trucks slow?
+    Winnie: You said the town wanted tourists. Is it because trucks wanted
+      tourists?
+    Winnie: Hm. It was a GOOD idea, though.
+
+    -- LOBSTER 34 MILES --
+    (A red truck roars past.)
+    Winnie: TRUCK! You said trucks are slow. And that truck is a truck. So is
+      that truck slow?
+    Winnie: I'm telling Grandma.
+
+    -- LOBSTER 32 MILES --
+    Winnie: But why are trucks slow?
+
+    (You turn up the radio for 32 miles.)
+    """
+  speech = """
+    Winnie: Sit down, Grandma. I'm going to explain the whole universe.
+
+    [mile 34] In the beginning, trucks are slow, so that truck is slow. I asked.
+    [mile 38] Now, trucks are slow, so the town wanted tourists.
+    [mile 40] And THAT, Grandma, is why there is a giant lobster.
+
+    Grandma: My goodness. I had no idea.
+    (Winnie climbs down, and takes your hand, and thinks.)
+    Winnie: But why are trucks slow?
+    (It is forty miles home.)
+    """
+  expect_ride(
+    "the town wanted tourists\ntrucks are slow\nwhat do you think?\nno, that's silly\nyes, that's true\n",
+    road,
+    speech,
+  )
+}
+
+test "a no with a kind word is taken back as a plain no is" with scenarios {
+  road = """
+
+    -- LOBSTER 38 MILES --
+    Winnie: Huh. Why did the town want tourists?
+
+    -- LOBSTER 36 MILES --
+    Winnie: Okay, but WHY are trucks slow?
+    Winnie: You said the town wanted tourists. Is it because trucks wanted
+      tourists?
+    Winnie: Hm. It was a GOOD idea, though.
+
+    -- LOBSTER 34 MILES --
+    (A red truck roars past.)
+    Winnie: TRUCK! You said trucks are slow. And that truck is a truck. So is
+      that truck slow?
+    Winnie: Okay. Then I might still be right.
+
+    -- LOBSTER 34 MILES --
+    Winnie: Oh. Why are trucks slow?
+
+    (You turn up the radio for 34 miles.)
+    """
+  speech = """
+    Winnie: Sit down, Grandma. I'm going to explain the whole universe.
+
+    [mile 38] In the beginning, trucks are slow, so the town wanted tourists.
+    [mile 40] And THAT, Grandma, is why there is a giant lobster.
+
+    Grandma: My goodness. I had no idea.
+    (Winnie climbs down, and takes your hand, and thinks.)
+    Winnie: But why are trucks slow?
+    (It is forty miles home.)
+    """
+  expect_ride(
+    "the town wanted tourists\ntrucks are slow\nwhat do you think?\nNo, but that's a good guess.\noops\n",
+    road,
+    speech,
+  )
+}
+
+test "a reason after a remark is heard as if the remark weren't there" with scenarios {
+  road = """
+
+    -- LOBSTER 38 MILES --
+    Winnie: Huh. Why did the town want tourists?
+
+    -- LOBSTER 36 MILES --
+    Winnie: Okay, but WHY are trucks slow?
+    Winnie: You said the town wanted tourists. Is it because trucks wanted
+      tourists?
+    Winnie: Hm. It was a GOOD idea, though.
+
+    -- LOBSTER 34 MILES --
+    (A red truck roars past.)
+    Winnie: TRUCK! You said trucks are heavy. And that truck is a truck. So is
+      that truck heavy?
+
+    (You turn up the radio for 34 miles.)
+    """
+  speech = """
+    Winnie: Sit down, Grandma. I'm going to explain the whole universe.
+
+    [mile 36] In the beginning, trucks are heavy, so trucks are slow.
+    [mile 38] And so the town wanted tourists.
+    [mile 40] And THAT, Grandma, is why there is a giant lobster.
+
+    Grandma: My goodness. I had no idea.
+    (Winnie climbs down, and takes your hand, and thinks.)
+    Winnie: But why are trucks heavy?
+    (It is forty miles home.)
+    """
+  expect_ride(
+    "the town wanted tourists\ntrucks are slow\nwhat do you think?\nno, that's silly. They are heavy\n",
+    road,
+    speech,
+  )
+}
+
+test "you got it and that doesn't make sense are no reasons" with scenarios {
+  road = """
+
+    -- LOBSTER 38 MILES --
+    Winnie: Huh. Why did the town want tourists?
+
+    -- LOBSTER 36 MILES --
+    Winnie: Okay, but WHY are trucks slow?
+    Winnie: You said the town wanted tourists. Is it because trucks wanted
+      tourists?
+    Winnie: I'm a SCIENTIST.
+
+    -- LOBSTER 34 MILES --
+    (A red truck roars past.)
+    Winnie: TRUCK! You said trucks wanted tourists. And that truck is a truck.
+      So did that truck want tourists?
+    Winnie: But you SAID trucks wanted tourists. You can take it back, you know.
+
+    -- LOBSTER 32 MILES --
+    Winnie: But why didn't that truck want tourists?
+
+    (You turn up the radio for 32 miles.)
+    """
+  speech = """
+    Winnie: Sit down, Grandma. I'm going to explain the whole universe.
+
+    [mile 34] In the beginning, trucks wanted tourists, but that truck didn't
+      want tourists. I asked.
+    [mile 36] Now, trucks wanted tourists, so trucks are slow. That was MY idea.
+    [mile 38] Which is why the town wanted tourists.
+    [mile 40] And THAT, Grandma, is why there is a giant lobster.
+
+    Grandma: My goodness. I had no idea.
+    (Winnie climbs down, and takes your hand, and thinks.)
+    Winnie: But why didn't that truck want tourists?
+    (It is forty miles home.)
+    """
+  expect_ride(
+    "the town wanted tourists\ntrucks are slow\nwhat do you think?\nYes, you got it!\nno, that doesn't make sense\n",
+    road,
+    speech,
+  )
+}
+
+test "a remark is no verdict on a guess, and no reason for one" with scenarios {
+  road = """
+
+    -- LOBSTER 38 MILES --
+    Winnie: Huh. Why can't cows fly?
+    Winnie: But you're a GROWN-UP.
+
+    -- LOBSTER 36 MILES --
+    Winnie: Hey. Why is the lobster so big?
+    (You watch the road. You can feel her waiting.)
+
+    -- LOBSTER 34 MILES --
+    (A cow watches you go by.)
+    Winnie: COW! You said cows can't fly. And that cow is a cow. So can that cow
+      fly?
+    Winnie: Is that a yes or a no?
+    Winnie: Can that cow fly?
+    Winnie: I'm telling Grandma.
+
+    -- LOBSTER 32 MILES --
+    Winnie: But why is that cow heavy?
+
+    (You turn up the radio for 32 miles.)
+    """
+  speech = """
+    Winnie: Sit down, Grandma. I'm going to explain the whole universe.
+
+    [mile 38] In the beginning, cows can't fly, and even grown-ups don't know why.
+    [mile 34] So that cow can't fly, too. I asked.
+    [mile 34] That's ALSO because that cow is heavy.
+    [mile 40] Also, cows can't fly, and THAT, Grandma, is why there is a giant
+      lobster.
+
+    Grandma: My goodness. I had no idea.
+    (Winnie climbs down, and takes your hand, and thinks.)
+    Winnie: But why is that cow heavy?
+    (It is forty miles home.)
+    """
+  expect_ride(
+    "cows can't fly\nI don't know\n\nthat's right\nno, that's true, because it is heavy\n",
+    road,
+    speech,
+  )
+}
