@@ -1,0 +1,265 @@
+// These build remarks from their parts, put them in answers to "is it because trucks are wet?" and
+// "is that truck lucky?", and judge by what she says on the road and tells Grandma.
+import ./arrival
+import ./game
+import ./grandma
+import ./ride { Ride }
+
+table Asked | road: Str                                      | mile: Int | subject: Str {
+  idea      | "grass is wet and trucks are slow/you tell me" | 38        | "trucks are"
+  guess     | "red things are lucky/I don't know/"           | 34        | "that truck is"
+}
+
+fn Asked.pronoun(self) -> Str {
+  if self is :idea { "they're" } else { "it's" }
+}
+
+// Returns all that's printed from this line on.
+fn Asked.after(self, line: Str) -> List<Text> {
+  var ride = Ride.new()
+  for each in @road.split('/') { _ = game.play(edit ride, each) }
+  (game.play(edit ride, line) else []) + arrival.scene(ride)
+}
+
+fn Asked.expect_same(self, line: Str, meant: Str) {
+  expect (self, line, @after(line)) == (self, line, @after(meant))
+}
+
+// Returns the causes that the line gave Grandma, apart from her own idea or rule.
+fn Asked.causes(self, line: Str) -> List<Text> {
+  grandma.steps_in(@after(line))
+    .filter(step => not step.ends_with("That was MY idea") and not step.ends_with("I asked"))
+    .filter_map(step => step.strip_prefix("[{@mile}] ")?.cut_text(", so ").0)
+    .map(cause => "{cause}")
+    .sorted()
+}
+
+// The ticket's list. The @ is where a "very" or the like may go.
+table Listed | plain: Str              | denied: Str                 | is_yes: Bool? {
+  right      | "# @right"              | "# not @right"              | true
+  accurate   | "# @true"               | "# not @true"               | true
+  correct    | "# @correct"            | "# @not correct"            | true
+  wrong      | "# @wrong"              | "# not @wrong"              | false
+  silly      | "# @silly"              | "# not @silly"              | none
+  ridiculous | "# @ridiculous"         | "# not @ridiculous"         | none
+  smart      | "# @smart"              | "# not @smart"              | none
+  close      | "# @close"              | "# @not close"              | none
+  idea       | "that is a @good idea"  | "that is not a @good idea"  | none
+  guess      | "that is @a good guess" | "that is not @a good guess" | none
+  attempt    | "that is a @good try"   | "that is @not a good try"   | none
+  it_is_true | "it @is true"           | "it is not @true"           | true
+  other      | "it is @something else" | "it is not @something else" | none
+  sense      | "that @makes sense"     | "that does not @make sense" | none
+  no_sense   | "that @makes no sense"  | "that @makes no sense"      | none
+  got_it     | "you @got it"           | "you @did not get it"       | true
+}
+
+type Spelling = in_full | short_verb | short_not | no_apostrophe | capitalized
+
+data Wording { listed: Listed, has_you: Bool, is_denied: Bool, stress: u8, spelling: Spelling }
+
+const emphases = ["", "so ", "very ", "really ", "exactly ", "so very ", "really, really "]
+
+fn Wording.text(self) -> Text {
+  said = (if @is_denied { @listed.denied } else { @listed.plain })
+    .replace("#", if @has_you { "you are" } else { "that is" })
+    .replace("@", emphases[Int(@stress) % emphases.size])
+  contracted = said.replace("t is", "t's").replace("u are", "u're")
+  match @spelling {
+    :in_full => said
+    :short_verb => contracted
+    :short_not => ["is", "are", "does", "did"]
+        .first_where(verb => said.contains("{verb} not"))
+        .map(verb => said.replace("{verb} not", "{verb}n't"))
+      else said
+    :no_apostrophe => contracted.replace("'", "")
+    :capitalized => contracted[..1].upper_ascii() + contracted[1..]
+  }
+}
+
+// Returns the verdict that it gives on an idea.
+fn Wording.verdict(self) -> Bool? {
+  is_yes = try @listed.is_yes
+  if not @is_denied { is_yes } else if is_yes { false } else { none }
+}
+
+fn Wording.can_follow(self, is_yes: Bool, asked: Asked) -> Bool {
+  asked is :guess or @verdict() != (not is_yes)
+}
+
+const ways_to_say_yes = ["yes", "Well, of course", "I think so", "it is", "yes, it is", "yep, yep"]
+
+const ways_to_say_no = [
+  "no", "probably not", "I don't think so", "it isn't", "no it isn't", "no, no",
+]
+
+test "a remark adds nothing to a yes or a no" (asked: Asked, is_yes: Bool, wording: Wording) {
+  if not wording.can_follow(is_yes, asked) { return }
+  for verdict in if is_yes { ways_to_say_yes } else { ways_to_say_no } {
+    for shape in [
+      ", @",
+      " @",
+      ". @!",
+      " - @, honey",
+      " honey @",
+      ", but @",
+      " but @ though",
+      ", although @",
+      ", and @",
+      ". Well, I think @",
+      ", I think that @ dear",
+      ", @ I guess",
+      ", @, you know",
+      ", @, right?",
+      ", maybe @",
+      ", @, @. @.",
+    ] {
+      line = verdict + shape.replace("@", wording.text())
+      asked.expect_same(line, if is_yes { "yes" } else { "no" })
+    }
+  }
+}
+
+// The @ is a remark, and the # is "they're" or "it's".
+const beside_reasons = [
+  (", @. # old", ". # old"),
+  (" @, # old", ", # old"),
+  (" @ # old", ", # old"),
+  (", @ and # old", ", # old"),
+  (", @, and # old", ", # old"),
+  (" @ but # old", ", but # old"),
+  (", @ even though # old", ", # old"),
+  (" but @. # old", ". # old"),
+  (", @, though. # old", ". # old"),
+  (", @, dear, # old", ", # old"),
+  (", @ because # old", " because # old"),
+  (", @, it's because # old because hay is dull", " because # old because hay is dull"),
+  (", # old. @", ", # old"),
+  (", # old and @", ", # old"),
+  (", # old so @", ", # old"),
+  (", # old, that's why @", ", # old"),
+  (", because # old, but @", ", because # old"),
+  (", because # old. @. # loud", ", because # old. # loud"),
+  (", # old. @ because # loud", ", # old. # loud"),
+  (", # old, @, because # loud", ", # old because # loud"),
+  (", not because hay is dull, @, # old", ", # old"),
+  (", @, but I don't know why", ", but I don't know why"),
+]
+
+test "a reason is heard as if the remark beside it weren't there" (
+  asked: Asked,
+  is_yes: Bool,
+  wording: Wording,
+) {
+  if not wording.can_follow(is_yes, asked) { return }
+  verdict = if is_yes { "yes" } else { "no" }
+  for (typed, meant) in beside_reasons {
+    asked.expect_same(
+      verdict + typed.replace("#", asked.pronoun()).replace("@", wording.text()),
+      verdict + meant.replace("#", asked.pronoun()),
+    )
+  }
+}
+
+table Joint | text: Str {
+  comma     | ", "
+  stop      | ". "
+  but       | ", but "
+  padded    | "! Well, "
+  hedged    | ". I think "
+}
+
+type Trait = old | loud | heavy
+type Part = remark(Wording) | reason(Trait)
+
+test "Grandma hears each real reason in a line, and no remark" (
+  asked: Asked,
+  is_yes: Bool,
+  parts: [(Joint, Part); 3],
+) {
+  var line: Text = if is_yes { "yes" } else { "no" }, reasons = List<Text>()
+  for (joint, part) in parts {
+    match part {
+      :remark(wording) => if wording.can_follow(is_yes, asked) {
+        line += joint.text + wording.text()
+      }
+      :reason(quality) => {
+        line += "{joint.text}{asked.pronoun()} {quality.name}"
+        reasons.push_unique("{asked.subject} {quality.name}")
+      }
+    }
+  }
+
+  expect (line, asked.causes(line)) == (line, reasons.sorted())
+}
+
+test "a remark is no verdict on a guess" (wording: Wording) {
+  for shape in ["@", "Well, @!", "I guess @", "probably @", "@, it's old", "@ because it's old"] {
+    Asked.guess.expect_same(shape.replace("@", wording.text()), "I like pie")
+  }
+}
+
+test "what's not on the list, or follows a because, is still a reason" {
+  asked = each(Asked.all)
+  for (line, cause) in [
+    ("no, that's a cow", "that is a cow"),
+    ("no, that was silly", "that was silly"),
+    ("no, that's too close", "that is too close"),
+    ("no, that's close to town", "that is close to town"),
+    ("no, that's silly and old", "that is silly and old"),
+    ("no, that's silly, old and loud", "that is silly old and loud"),
+    ("no, people say that's silly", "people say that is silly"),
+    ("no, because that's silly", "that is silly"),
+    ("no, it's because, well, I think that's silly", "that is silly"),
+  ] {
+    expect (line, asked.causes(line)) == (line, [cause])
+  }
+
+  expect asked.causes("no, because hay is dull and that's silly")
+    == ["hay is dull", "that is silly"]
+  expect Asked.guess.causes("no, it's silly") == ["that truck is silly"]
+  expect Asked.idea.causes("no, it's silly").size == 1
+}
+
+test "what shares a sentence with a remark is kept whole" {
+  asked = each(Asked.all)
+  for (line, meant) in [
+    ("no, that's silly and makes no sense", "no"),
+    ("no, that's silly and has wheels", "no, that has wheels"),
+    ("no, bees make wax and honey, that's silly", "no, bees make wax and honey"),
+    ("no, because I said so, that's silly", "no, because I said so"),
+    ("no, maybe, that's silly", "maybe"),
+    ("no, that's silly, take that back", "take that back"),
+    ("no, take back: you are smart", "take back you are smart"),
+  ] {
+    asked.expect_same(line, meant)
+  }
+
+  expect asked.causes("no, Grandma and you are smart").size == 1
+  expect asked.after("no, because hay is dull. If it rains, you are close")
+    .join(" ")
+    .contains("close")
+}
+
+test "an okay is a yes before a remark, unless that puts it in doubt" {
+  asked = each(Asked.all)
+  asked.expect_same(
+    each("okay, that's smart", "OK, you're smart", "okay honey that's smart"),
+    "yes",
+  )
+  for line in [
+    "okay, that's not a good idea",
+    "okay, that makes no sense",
+    "I guess that's silly",
+  ] {
+    asked.expect_same(line, "I like pie")
+  }
+
+  asked.expect_same("okay but maybe that's silly", "maybe")
+}
+
+test "her own claim said back is no remark" {
+  var ride = Ride.new()
+  for line in ["cows are silly and you are loud", "you tell me"] { _ = game.play(edit ride, line) }
+  expect game.play(edit ride, "yes, you're not silly")?.first() == "Winnie: Is that a yes or a no?"
+}
