@@ -1,7 +1,10 @@
 # Notes
 
 ## Open questions about the spec
-None.
+- **Is "that's a good guess, but no" a no?** Here she asks again, since a verdict has to open the
+  line, and only a remark after it is dropped. One before it could be dropped too.
+- **Is "okay, that's not a good idea" a yes?** Here she asks again, by rules 8 and 13, though "okay"
+  and "okay, that's silly" are yeses. The remark could add nothing, as it does after "yes".
 
 ## Rules that must always hold
 1. She calls my explanation a circle only when she can recite the loop, from things that I said.
@@ -20,6 +23,9 @@ None.
 13. Her idea becomes a reason only if I say yes to it, or give it myself.
 14. She never offers an idea again where I've turned it down, unless I took that back.
 15. Asking her why changes nothing, and she answers only with what I said and didn't take back.
+16. A remark with my yes or no never turns up in her speech as a reason, unless I put "because"
+    before it.
+17. A remark never costs me a real reason that I gave beside it.
 
 ## Other rules
 - A circular answer is an answer. She recites the loop, keeps it, and doesn't ask that question
@@ -143,7 +149,8 @@ None.
   says "Is that a yes or a no?", even to "it's heavy so it can't fly" with no "no" before it.
 - "OK", "okay", "probably" and "I guess" also lead into other answers, so a verdict after one wins.
   Otherwise it's a yes if the line ends or goes on with "because", "but", a pet name, or punctuation
-  and then a sentence about "it" or the like, and has no "not" or "never" before its "because".
+  and then a remark or a sentence about "it" or the like, and has no "not" or "never" before its
+  "because".
 - She also asks again if a stock yes or no is followed at once by a short answer, the whole claim or
   a stock answer that goes the other way. Later in the line, a stock answer or the whole claim does
   the same, unless it's a last "right?" or in a "because". So does a short answer with her own verb,
@@ -164,9 +171,16 @@ None.
   it isn't because B" rule B out.
 - "I don't think" is a stock no before "so", the whole claim, or a short answer with no "not". It
   may have "really" or "honestly" in it.
-- After a verdict, anything that alone would be the same verdict adds nothing, and neither do
-  "that's right" and "you're right". After "because", a short answer is still "just because", and
-  the whole claim is still a circle.
+- After a verdict, anything that alone would be the same verdict adds nothing. After "because", a
+  short answer is still "just because", and the whole claim is still a circle, but "that's right"
+  and "you're right" add nothing.
+- A remark may follow a verdict at once, as in "no you're silly", or be set apart by punctuation,
+  "and", "but", "though" or "so". Its padding goes with it, as in "no, maybe that's silly, honey".
+  "You've got it" counts as contracted. "That's silly and old" is one claim and no remark, and nor
+  is her own claim said back, or the result of an "if".
+- A remark has a "because" before it if it comes right after "because" or "since", or is the B of
+  "because A and B". After "because A", punctuation or "but" sets it apart again.
+- In "No, it's old. That's silly because it's slow", both reasons explain the no.
 - A verdict stands if a phrase for "I don't know" follows it that has a "why" or comes after
   "because". With no real reason beside it, that closes the new claim if I went against her, and
   adds nothing if I agreed. "No, I don't know" and "okay, I don't know why" are "maybe".

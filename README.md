@@ -55,6 +55,16 @@ subject:
 A yes makes it her answer, and she takes the credit at Grandma's. After a no she won't offer it for
 that question again, and `no, because they are old` gives your own answer in its place.
 
+After a yes or a no, to an idea or a guess, a remark adds nothing, so `no, that's silly. They are
+heavy` gives just the one reason. Words can't always tell a remark from a reason, so this list is
+the limit. A remark is a whole sentence that's one of these:
+- "That is" or "you are", with right, wrong, true, correct, silly, ridiculous, smart or close.
+- "That is", with a good idea, a good guess or a good try.
+- "It is true", "it is something else", "that makes sense", "that makes no sense" or "you got it".
+
+It may be contracted, may have a "not", and may have "so", "very", "really" or "exactly" in it.
+`no, it's silly` and `no, that's a cow` give a reason, and so does `no, because that's silly`.
+
 "So" can lead to a result or to a purpose, and the words can't always settle which:
 
 | Line | She takes it that |

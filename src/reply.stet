@@ -7,6 +7,7 @@ import ./fact { Fact }
 import ./hedges { without_hedges }
 import ./memory { Told }
 import ./reasons { Explanation }
+import ./remarks { without_remarks }
 import ./results { with_so }
 import ./ride { Question }
 import ./ruling { Ruling }
@@ -51,7 +52,33 @@ pub fn hear(line: Str, question: Question, told: [Told] = []) -> Reply {
   }
 
   // Each word may have a mark that joins it to another.
-  heard = with_so(doubts.words_of(line, 2 * max_words), asked_about)
+  typed = with_so(doubts.words_of(line, 2 * max_words), asked_about)
+  heard = match question {
+    :why(_) => copy typed
+    :whether(guess) => without_remarks(typed, guess.hunch)
+    :idea(idea) => without_remarks(typed, idea.hunch)
+  }
+
+  // A claim that's taken back may look like a remark, so the words as typed come first.
+  for said in [typed, heard] {
+    if command_in(said, question, told) is some(command) { return command }
+  }
+
+  match question {
+    :why(asked) => explanation_in(line, heard, asked, told)
+    :whether(guess) => {
+      if verdict.is_unsure(heard, guess.hunch) { return :unsure }
+      :verdict(verdict.read(heard, guess.hunch) else return :muddle(:no_verdict))
+    }
+    :idea(idea) => {
+      if verdict.is_unsure(heard, idea.hunch) { return :unsure }
+      :ruling(ruling.read(heard, idea) else return :muddle(:no_verdict))
+    }
+  }
+}
+
+// Reads the lines that mean the same at any question.
+fn command_in(heard: [Text], question: Question, told: [Told]) -> Reply? {
   core = without_padding(heard)
   match plain(core) {
     "help" => return :help
@@ -68,21 +95,7 @@ pub fn hear(line: Str, question: Question, told: [Told] = []) -> Reply {
     :idea(idea) => idea.hunch.basis
   }
 
-  if not is_confession(heard, core) and retraction_in(core, topic, told) is some(retraction) {
-    return retraction
-  }
-
-  match question {
-    :why(asked) => explanation_in(line, heard, asked, told)
-    :whether(guess) => {
-      if verdict.is_unsure(heard, guess.hunch) { return :unsure }
-      :verdict(verdict.read(heard, guess.hunch) else return :muddle(:no_verdict))
-    }
-    :idea(idea) => {
-      if verdict.is_unsure(heard, idea.hunch) { return :unsure }
-      :ruling(ruling.read(heard, idea) else return :muddle(:no_verdict))
-    }
-  }
+  if is_confession(heard, core) { none } else { retraction_in(core, topic, told) }
 }
 
 // `heard` has the words of the line that may be a why.

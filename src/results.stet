@@ -63,7 +63,7 @@ fn is_mid_sentence(before: [Text]) -> Bool {
   parse(sentence[start..]) is none
 }
 
-fn is_report(word: Str) -> Bool {
+pub fn is_report(word: Str) -> Bool {
   verbs.known(word)?.base is some("say" | "think" | "know" | "believe" | "hear")
     or word is "guess" | "suppose"
 }

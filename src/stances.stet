@@ -53,8 +53,6 @@ pub fn taken_in(heard: [Text], hunch: Hunch) -> List<Stance> {
     } else if after_padding(rest) is some(after) {
       if stage is :after_stock and first == "but" { stage = :answered }
       rest = after
-    } else if stage is :after_stock and verdict.agreement_size(rest, hunch) is some(size) {
-      rest = rest[size..]
     } else {
       if stage is :after_stock and starts_with_rule(rest, hunch) {
         found.push(of_verdict(hunch.expects_yes()))

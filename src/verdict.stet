@@ -8,6 +8,7 @@ import ./fact { Fact }
 import ./hunch { Hunch }
 import ./memory { Link, has_no_verdict }
 import ./reasons { Explanation }
+import ./remarks
 import ./short_answer
 import ./stances
 import ./verbs
@@ -37,8 +38,16 @@ pub fn split(heard: [Text], hunch: Hunch) -> (Bool, List<Text>)? {
   (given.is_yes, without_echoes(given.rest, given.is_yes, hunch))
 }
 
-// A verdict, and the words after it.
-data Given { is_yes: Bool, rest: [Text] = [] }
+// Returns whether the words before a remark open with a yes, if they open with a verdict. A mere
+// "okay" is none if the remark puts it in doubt, as in "okay, that's not right".
+pub fn given_before(before: [Text], remark: [Text], hunch: Hunch) -> Bool? {
+  given = try first_verdict(before, hunch)
+  if given.is_padded and sole_verdict(before + remark, hunch) is none { return none }
+  given.is_yes
+}
+
+// A verdict, and the words after it. One that's padded is only an "okay" or the like.
+data Given { is_yes: Bool, rest: [Text] = [], is_padded: Bool = false }
 
 fn sole_verdict(heard: [Text], hunch: Hunch) -> Given? {
   given = try first_verdict(heard, hunch)
@@ -146,7 +155,7 @@ fn disbelief_size(heard: [Text], hunch: Hunch) -> Int? {
 
 const agreements = phrases("that is right / you are right")
 
-// These go along with whichever verdict came before them.
+// Unlike other remarks, these add nothing even after a "because".
 pub fn agreement_size(heard: [Text], hunch: Hunch) -> Int? {
   claim if result is some(size) { 0 < size <= heard.size }
 
@@ -165,6 +174,11 @@ fn is_whole(heard: [Text], end: Int, is_yes: Bool, hunch: Hunch) -> Bool {
   short_answer.read(heard[..end + size]) is not none or said_back(rest[..size], hunch) == is_yes
 }
 
+// Says whether a plain yes or no would stand by itself before these words.
+pub fn ends_verdict(after: [Text], hunch: Hunch) -> Bool {
+  is_whole(["yes"] + after, 1, true, hunch) or is_whole(["no"] + after, 1, false, hunch)
+}
+
 const padded_yeses = phrases("ok / okay / probably / i guess")
 
 // These also lead into other answers, as in "okay, let me think" and "I guess it depends", so it
@@ -174,7 +188,9 @@ fn padded_yes(heard: [Text], hunch: Hunch) -> Given? {
   rest = heard[answer.size..]
   has_pause = rest.first() is some(next) and words.is_mark(next)
   stands = if has_pause {
-    moves_on(rest[1..]) or starts_sentence(rest[1..], hunch)
+    moves_on(rest[1..])
+      or starts_sentence(rest[1..], hunch)
+      or remarks.remark_at(rest[1..], hunch) is not none
   } else {
     moves_on(rest)
   }
@@ -182,7 +198,7 @@ fn padded_yes(heard: [Text], hunch: Hunch) -> Given? {
   before_reason = rest[..(rest.find("because") else rest.size)]
   only_doubts_why = doubts.doubts_why(rest) and says_no_more(rest, hunch.if_yes)
   is_denied = before_reason.any(word => words.negatives.has(word)) and not only_doubts_why
-  if stands and not is_denied { Given { is_yes: true, rest } } else { none }
+  if stands and not is_denied { Given { is_yes: true, rest, is_padded: true } } else { none }
 }
 
 // Returns the size of a first "okay" or the like, if it's all of its sentence.

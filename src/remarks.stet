@@ -1,0 +1,201 @@
+// Takes out each remark on her idea or her guess, such as "that's silly", so that it can't become a
+// reason, and no pronoun can point to it.
+import ./chatter { phrases, starting }
+import ./clause { parse }
+import ./doubts
+import ./hunch { Hunch }
+import ./reasons
+import ./remark_list { Remark }
+import ./results { is_report }
+import ./stances { first_piece }
+import ./verbs
+import ./verdict
+import ./words
+
+// `heard` is the whole line. A remark stays unless it comes after a yes or a no.
+pub fn without_remarks(heard: [Text], hunch: Hunch) -> List<Text> {
+  var kept = List<Text>(), rest = copy heard
+  while not rest.is_empty() {
+    decreases rest.size
+
+    start = lead_size(rest)
+    if remark_at(rest[start..], hunch) is some(remark)
+        and is_apart(kept, rest[..start], hunch)
+        and verdict.given_before(kept, rest[..start + remark.size], hunch) is not none
+        and not is_her_claim(rest[start..start + remark.size], hunch) {
+      rest = sequel(rest[..start], remark, rest[start + remark.size..])
+    } else {
+      kept.push(rest.remove(0))
+    }
+  }
+
+  kept
+}
+
+// As "you are silly" is, if she asked whether it's because she's silly.
+fn is_her_claim(said: [Text], hunch: Hunch) -> Bool {
+  verdict.said_back(stances.without_tail(said), hunch) is not none
+}
+
+// Returns the remark that the words start with, if its sentence ends there. Its size takes in any
+// last "honey" or the like.
+pub fn remark_at(heard: [Text], hunch: Hunch) -> Remark? {
+  claim if result is some(remark) { 2 <= remark.size <= heard.size }
+
+  for remark in reverse remark_list.starting(heard) {
+    size = remark.size + tags_size(heard[remark.size..])
+    if ends_sentence(remark, heard[size..], hunch) { return Remark { ..remark, size } }
+  }
+
+  none
+}
+
+const tags = phrases("""
+  though / too / really / actually / right / you know / i think / i guess / i suppose
+  """)
+
+fn tags_size(after: [Text]) -> Int {
+  claim 0 <= result <= after.size
+
+  var size = 0
+  loop {
+    decreases after.size - size
+
+    start = if after.get(size) == words.pause { size + 1 } else { size }
+    first = after.get(start) else return size
+    tag = if chatter.is_pet_name(first) { 1 } else { starting(after[start..], tags)?.size else 0 }
+    is_last = after.get(start + tag) is none | some("," | "." | "but" | "because")
+    if tag == 0 or not is_last { return size }
+    size = start + tag
+  }
+}
+
+fn ends_sentence(remark: Remark, after: [Text], hunch: Hunch) -> Bool {
+  match after {
+    ["and", ..] => shares_subject(remark, after) or not goes_on_with_list(after)
+    [",", word, "," | "and", ..] if words.adjectives.has(word) => not goes_on_with_list(after[2..])
+    ["so" | "though" | "although" | "since" | "cause", ..] | ["even", "though", ..] => true
+    else => verdict.ends_verdict(after, hunch) or not remark_list.starting(after).is_empty()
+  }
+}
+
+// As the "and old" of "that's silly and old" does, which is one claim.
+fn goes_on_with_list(after: [Text]) -> Bool {
+  joint = after.find("and") else return false
+  next = after[joint + 1..]
+  after[..joint].all(word => word == words.pause or words.adjectives.has(word))
+    and not reasons.is_sentence_over(after[joint..])
+    and doubts.closer_at(next) is none
+    and remark_list.starting(next[lead_size(next)..]).is_empty()
+}
+
+// As in "that's silly and makes no sense".
+fn shares_subject(remark: Remark, after: [Text]) -> Bool {
+  after is ["and", verb, _, ..]
+    and verbs.known(verb)?.form(clause.number_of([remark.subject])) == verb
+}
+
+// Counts the joints and the padding that the words start with.
+fn lead_size(heard: [Text]) -> Int {
+  claim 0 <= result <= heard.size
+
+  var size = 0
+  while size < heard.size {
+    decreases heard.size - size
+
+    size += padding_size(heard[size..]) else break
+  }
+
+  size
+}
+
+const paddings = phrases("""
+  i think that / i guess that / i suppose that / even though / so / then / really / honestly
+  """)
+
+fn padding_size(heard: [Text]) -> Int? {
+  require not heard.is_empty()
+  claim if result is some(size) { 0 < size <= heard.size }
+
+  if is_joint(heard[0]) or chatter.is_pet_name(heard[0]) { return 1 }
+
+  // The "that" of "I think that's silly" is the remark's own.
+  if starting(heard, paddings) is some(phrase)
+      and (phrase.last() != "that" or heard.get(3) is some("that" | "you" | "it" | "its")) {
+    return phrase.size
+  }
+
+  size = try chatter.opening_size(heard)
+  if heard[..size].any(word => is_because(word) or word is "yes" | "no") { none } else { size }
+}
+
+fn is_joint(word: Str) -> Bool { words.is_joint(word) or word is "though" | "although" }
+
+fn is_because(word: Str) -> Bool { word is "because" | "since" | "cause" }
+
+// Says whether a sentence of its own starts after `lead`, which has only joints and padding.
+fn is_apart(before: [Text], lead: [Text], hunch: Hunch) -> Bool {
+  // The "maybe" of "no, maybe, that's silly" is about the no.
+  last_mark = lead.find_last_where(word => words.is_mark(word))
+  if lead[..(last_mark else 0)].any(word => chatter.is_maybe(word)) { return false }
+  if lead.first() == words.stop { return true }
+
+  sentence = before[(before.find_last_where(word => word == words.stop) else -1) + 1..]
+  piece = sentence[(sentence.find_last_where(word => is_joint(word)) else -1) + 1..]
+  because = sentence.find_last_where(word => is_because(word))
+  if because is some(at) and lead_size(sentence[at + 1..]) == sentence.size - at - 1 {
+    return false
+  }
+
+  match lead {
+    [",", ..] => chatter.without_openings(piece).first() is not some("if" | "when")
+    ["but" | "though" | "although" | "even", ..] => true
+    ["and" | "also", ..] if sentence.has("because") => false
+    // The "honey" of "wax and honey, that's silly" is no padding.
+    ["and" | "also" | "so", ..] =>
+      last_mark is none and (is_answer(piece, hunch) or has_claim(sentence))
+    [name] if chatter.is_pet_name(name) =>
+      is_answer(piece, hunch) or verdict.lone_padded_yes(piece) is not none
+    else => lead.is_empty() and is_answer(piece, hunch)
+  }
+}
+
+// Says whether the words are only a yes or a no, such as "well no it isn't".
+fn is_answer(piece: [Text], hunch: Hunch) -> Bool {
+  var rest = piece
+  while not rest.is_empty() {
+    decreases rest.size
+
+    answer = stances.answer_at(rest, :opening, hunch)
+    if answer?.size == rest.size { return true }
+    rest = rest[(answer?.size else padding_size(rest) else break)..]
+  }
+
+  false
+}
+
+// There's none yet before the "and" of "Grandma and you are smart", or the "so" of "I said so".
+fn has_claim(sentence: [Text]) -> Bool {
+  sentence.last() is some(last)
+    and not is_report(last)
+    and sentence.split_where(word => is_joint(word)).any(piece => parse(piece) is not none)
+}
+
+// Returns the words after a remark, with one mark in place of it and its `lead`.
+fn sequel(lead: [Text], remark: Remark, after: [Text]) -> List<Text> {
+  claim result.size <= after.size + 1
+
+  if shares_subject(remark, after) { return [words.stop, remark.subject] + after[1..] }
+  end = after.find_where(word => not is_joint(word) and word != "even") else return []
+  start = if after[..end].last() == "even" { end - 1 } else { end }
+  (joints, next) = (after[..start], after[start..])
+  mark = if lead.has(words.stop) or joints.has(words.stop) { words.stop } else { words.pause }
+
+  // In "No, it's old. That's silly because it's slow", both explain the no.
+  if lead.has(words.stop) and after[0] == "because" { return [mark, "and"] + after }
+
+  // An "and" or a "though" that only tied a sentence to the remark goes with it.
+  is_sentence = parse(first_piece(next[lead_size(next)..])) is not none
+  ties = joints.filter(word => word is "but" | "also" or (word == "and" and not is_sentence))
+  [mark] + ties + next
+}
