@@ -1699,3 +1699,92 @@ test "a remark is no verdict on a guess, and no reason for one" with scenarios {
     speech,
   )
 }
+
+test "that's right is a yes to her idea, and she asks again if I say both" with scenarios {
+  road = """
+
+    -- LOBSTER 38 MILES --
+    Winnie: Huh. Why did the town want tourists?
+
+    -- LOBSTER 36 MILES --
+    Winnie: Okay, but WHY are trucks slow?
+    Winnie: You said the town wanted tourists. Is it because trucks wanted
+      tourists?
+    Winnie: Is that a yes or a no?
+    Winnie: Is it because trucks wanted tourists?
+    Winnie: Is that a yes or a no?
+    Winnie: Is it because trucks wanted tourists?
+    Winnie: Is that a yes or a no?
+    Winnie: Is it because trucks wanted tourists?
+    Winnie: I'm a SCIENTIST.
+
+    -- LOBSTER 34 MILES --
+    (A red truck roars past.)
+    Winnie: TRUCK! You said trucks carry rocks. And that truck is a truck. So
+      does that truck carry rocks?
+
+    (You turn up the radio for 34 miles.)
+    """
+  speech = """
+    Winnie: Sit down, Grandma. I'm going to explain the whole universe.
+
+    [mile 36] In the beginning, trucks carry rocks, so trucks wanted tourists.
+    [mile 36] And so trucks are slow. That was MY idea.
+    [mile 38] Which is why the town wanted tourists.
+    [mile 40] And THAT, Grandma, is why there is a giant lobster.
+
+    Grandma: My goodness. I had no idea.
+    (Winnie climbs down, and takes your hand, and thinks.)
+    Winnie: But why do trucks carry rocks?
+    (It is forty miles home.)
+    """
+  expect_ride(
+    "the town wanted tourists\ntrucks are slow\nwhat do you think?\nyes, that's wrong\nno, that's right\nthat's so silly\nThat's right, because they carry rocks.\n",
+    road,
+    speech,
+  )
+}
+
+test "that's not right is a no to her idea" with scenarios {
+  road = """
+
+    -- LOBSTER 38 MILES --
+    Winnie: Huh. Why did the town want tourists?
+
+    -- LOBSTER 36 MILES --
+    Winnie: Okay, but WHY are trucks slow?
+    Winnie: You said the town wanted tourists. Is it because trucks wanted
+      tourists?
+    Winnie: Hm. It was a GOOD idea, though.
+
+    -- LOBSTER 34 MILES --
+    (A red truck roars past.)
+    Winnie: TRUCK! You said trucks are old. And that truck is a truck. So is
+      that truck old?
+    Winnie: But you SAID trucks are old. You can take it back, you know.
+
+    -- LOBSTER 32 MILES --
+    Winnie: But why is that truck a toy?
+
+    (You turn up the radio for 32 miles.)
+    """
+  speech = """
+    Winnie: Sit down, Grandma. I'm going to explain the whole universe.
+
+    [mile 34] In the beginning, trucks are old, but that truck isn't old. I asked.
+    [mile 34] That's because that truck is a toy.
+    [mile 36] Meanwhile, trucks are old, so trucks are slow.
+    [mile 38] So the town wanted tourists.
+    [mile 40] And THAT, Grandma, is why there is a giant lobster.
+
+    Grandma: My goodness. I had no idea.
+    (Winnie climbs down, and takes your hand, and thinks.)
+    Winnie: But why is that truck a toy?
+    (It is forty miles home.)
+    """
+  expect_ride(
+    "the town wanted tourists\ntrucks are slow\nwhat do you think?\nThat's not right. They are old.\nno, you're so silly, it's a toy\n",
+    road,
+    speech,
+  )
+}
