@@ -320,6 +320,8 @@ type Reply =
   | verdict(is_yes: Bool)
   | said_back(is_yes: Bool)
   | reasoned(is_yes: Bool, Sample)
+  | remarked(is_yes: Bool, Sample?)
+  | judged(is_right: Bool)
   | maybe
   | oops
   | take_back(Sample)
@@ -330,6 +332,11 @@ fn Reply.line(self, claimed: Claim) -> Text {
     :verdict(is_yes) => if is_yes { "yes" } else { "no" }
     :said_back(is_yes) => in_my_words(if is_yes { claimed } else { claimed.opposite() })
     :reasoned(is_yes, one) => "{Reply.verdict(is_yes).line(claimed)}, because {typed(one)}"
+    :remarked(is_yes, one) => {
+      reason = one.map(each => ", because {typed(each)}") else ""
+      "{Reply.verdict(is_yes).line(claimed)}, that's silly{reason}"
+    }
+    :judged(is_right) => if is_right { "that's right" } else { "you're wrong" }
     :maybe => "maybe"
     :oops => "oops"
     :take_back(one) => "take back {typed(one)}"
@@ -341,6 +348,8 @@ fn Model.reply(edit self, guess: Guess, reply: Reply) {
   match reply {
     :verdict(is_yes) | :said_back(is_yes) => @judge(guess, is_yes, none)
     :reasoned(is_yes, one) => @judge(guess, is_yes, claim_of(one))
+    :remarked(is_yes, one) => @judge(guess, is_yes, one.map(each => claim_of(each)))
+    :judged(_) => {}
     :maybe => @drive_on()
     :oops => @oops()
     :take_back(one) => @take_back(claim_of(one))
@@ -350,7 +359,8 @@ fn Model.reply(edit self, guess: Guess, reply: Reply) {
 
 fn Model.reply_to_idea(edit self, idea: Idea, reply: Reply) {
   match reply {
-    :verdict(is_yes) | :said_back(is_yes) => @rule_on(idea, is_yes, none)
+    :verdict(is_yes) | :said_back(is_yes) | :judged(is_yes) => @rule_on(idea, is_yes, none)
+    :remarked(is_yes, one) => @rule_on(idea, is_yes, one.map(each => claim_of(each)))
     :reasoned(is_yes, one) => @rule_on(idea, is_yes, claim_of(one))
     :maybe => @drive_on()
     :oops => @oops()

@@ -263,3 +263,78 @@ test "her own claim said back is no remark" {
   for line in ["cows are silly and you are loud", "you tell me"] { _ = game.play(edit ride, line) }
   expect game.play(edit ride, "yes, you're not silly")?.first() == "Winnie: Is that a yes or a no?"
 }
+
+// The @ is a yes or a no.
+const around_verdict = [
+  "@",
+  "Well, @, honey!",
+  "I think @",
+  "okay, @",
+  "I guess @",
+  "I don't know, @",
+  "maybe @",
+  "@, maybe",
+  "yes, maybe @",
+  "@ because they're old",
+  "@. They're old.",
+  "@ they're old",
+  "@, it's because they're wet",
+  "@, it's not because they're wet",
+  "@, they aren't",
+  "@, trucks are wet",
+  "@, that's silly. They're old",
+  "@, but I don't know why",
+  "@, take that back",
+  "@, yes",
+  "@, but no",
+  "yes, @",
+  "no, @, they're old",
+  "it is, @",
+  "they aren't wet, @",
+  "No, they're old. @",
+  "okay, they're old, @",
+  "they're old, @",
+]
+
+test "to an idea, a remark that says right or wrong works as a yes or a no does" (
+  wording: Wording,
+) {
+  is_yes = wording.verdict() else return
+  for shape in around_verdict {
+    plain = shape.replace("@", if is_yes { "yes" } else { "no" })
+    Asked.idea.expect_same(shape.replace("@", wording.text()), plain)
+  }
+}
+
+test "she asks again if a remark goes against my yes or no to her idea" (wording: Wording) {
+  is_yes = wording.verdict() else return
+  others = if is_yes {
+    ways_to_say_no[..] + ["that's wrong"]
+  } else {
+    ways_to_say_yes[..] + ["you got it"]
+  }
+
+  for other in others {
+    for shape in [
+      " @",
+      ", @",
+      ". Well, @!",
+      ", but @",
+      ", @ and they're old",
+      ", @ because they're old",
+      ", they're old and @",
+      ", they're old, so @",
+      ", because they're old, @",
+      ", that's silly, @",
+    ] {
+      Asked.idea.expect_same(other + shape.replace("@", wording.text()), "I like pie")
+    }
+  }
+}
+
+test "any other remark is no verdict on an idea" (wording: Wording) {
+  if wording.verdict() is not none { return }
+  for shape in ["@", "Well, @!", "I guess @", "@. They're old", "@ because they're old"] {
+    Asked.idea.expect_same(shape.replace("@", wording.text()), "I like pie")
+  }
+}
