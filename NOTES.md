@@ -210,6 +210,8 @@
 - "Yes, it's because trucks are wet" is a plain yes to that idea. "No, it's not because trucks are
   wet", "no, because they aren't wet" and "no, that's not why" are plain noes. "No, because trucks
   are wet" gives her idea as my own reason.
+- To an idea, "yes, because A, that's wrong" is both answers, and "yes, maybe that's right" is a
+  maybe.
 - To "not because trucks are wet", or "yes, but not because they're wet", she asks again. So she
   does after a short answer to an idea about "nobody" or the like.
 - If a yes goes on with her why or her idea, as in "yes, they're slow because they're heavy", the

@@ -65,6 +65,11 @@ the limit. A remark is a whole sentence that's one of these:
 It may be contracted, may have a "not", and may have "so", "very", "really" or "exactly" in it.
 `no, it's silly` and `no, that's a cow` give a reason, and so does `no, because that's silly`.
 
+To an idea, a remark with right, true or correct is a yes, and so is `you got it`. One with wrong is
+a no. A "not" turns a yes into a no, and `that's not wrong` is neither. She asks again after any
+other remark on its own, and after both answers, as in `yes, that's wrong`. To a guess, a remark is
+never a verdict and never changes one, since it may be about the claim that she quoted.
+
 "So" can lead to a result or to a purpose, and the words can't always settle which:
 
 | Line | She takes it that |
@@ -166,6 +171,8 @@ The program stops with a panic if one of these fails. No input is known to do th
   make a claim grow without end.
 - Which lines ask her back, and that saying her idea back, or ruling it out, makes no circle and
   no reason of it.
+- That a remark never becomes a reason and never costs one, and which remarks are a yes or a no to
+  an idea. These are tried on remarks and lines that are drawn from their parts.
 - Which guess or idea she prefers, which claims she may borrow, how she moves one onto her subject,
   and the order of her speech.
 - That her searches for circles and for what stands come to an end, that the speech is printed

@@ -3,8 +3,8 @@
 import unicode
 import ./words
 
-// `size` counts its words.
-pub data Remark { subject: Text, size: Int }
+// `size` counts its words, and `is_yes` is any verdict that it gives on an idea.
+pub data Remark { subject: Text, size: Int, is_yes: Bool? }
 
 const stresses = words.set("so very really exactly")
 
@@ -27,8 +27,8 @@ pub fn starting(heard: [Text]) -> List<Remark> {
     }
 
     if said.size > max_words { break }
-    if word is not "not" | "so" | "," and is_listed(said) {
-      found.push(Remark { subject: said[0], size: at + 1 })
+    if word is not "not" | "so" | "," and sense_of(said) is some(sense) {
+      found.push(Remark { subject: said[0], size: at + 1, is_yes: verdict_of(sense, is_denied) })
     }
   }
 
@@ -38,16 +38,26 @@ pub fn starting(heard: [Text]) -> List<Remark> {
 // The longest is "that is a good idea".
 const max_words = 5
 
+type Sense = right | wrong | neither
+
 // The words have lost their "not", their "very" and the like.
-fn is_listed(said: [Text]) -> Bool {
+fn sense_of(said: [Text]) -> Sense? {
   match said {
-    ["that" | "you", "is" | "are", quality] =>
-      quality is "right" | "true" | "correct" | "wrong" | "silly" | "ridiculous" | "smart" | "close"
-    ["that", "is", "a", "good", "idea" | "guess" | "try"] => true
-    ["it", "is", "true"] | ["it", "is", "something", "else"] => true
-    ["that", "makes", "sense"] | ["that", "does", "make", "sense"] => true
-    ["that", "makes", "no", "sense"] => true
-    ["you", "got", "it"] | ["you", "have", "got", "it"] | ["you", "did", "get", "it"] => true
-    else => false
+    ["that" | "you", "is" | "are", "right" | "true" | "correct"] | ["it", "is", "true"] => :right
+    ["you", "got", "it"] | ["you", "have", "got", "it"] | ["you", "did", "get", "it"] => :right
+    ["that" | "you", "is" | "are", "wrong"] => :wrong
+    ["that" | "you", "is" | "are", "silly" | "ridiculous" | "smart" | "close"] => :neither
+    ["that", "is", "a", "good", "idea" | "guess" | "try"] => :neither
+    ["it", "is", "something", "else"] => :neither
+    ["that", "makes", "sense"] | ["that", "does", "make", "sense"] => :neither
+    ["that", "makes", "no", "sense"] => :neither
+    else => none
   }
+}
+
+table verdict_of(sense: Sense, is_denied: Bool) -> Bool? {
+  :right | false => true
+  :right | true  => false
+  :wrong | false => false
+  _      | _     => none
 }

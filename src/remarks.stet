@@ -12,24 +12,55 @@ import ./verbs
 import ./verdict
 import ./words
 
-// `heard` is the whole line. A remark stays unless it comes after a yes or a no.
-pub fn without_remarks(heard: [Text], hunch: Hunch) -> List<Text> {
+// `heard` is the whole line. Only to an idea can a remark be a verdict.
+pub fn without_remarks(heard: [Text], hunch: Hunch, is_idea: Bool) -> List<Text> {
   var kept = List<Text>(), rest = copy heard
   while not rest.is_empty() {
     decreases rest.size
 
     start = lead_size(rest)
-    if remark_at(rest[start..], hunch) is some(remark)
-        and is_apart(kept, rest[..start], hunch)
-        and verdict.given_before(kept, rest[..start + remark.size], hunch) is not none
-        and not is_her_claim(rest[start..start + remark.size], hunch) {
-      rest = sequel(rest[..start], remark, rest[start + remark.size..])
-    } else {
-      kept.push(rest.remove(0))
+    if remark_at(rest[start..], hunch) is some(remark) {
+      end = start + remark.size
+      is_yes = if is_idea { remark.is_yes } else { none }
+      if in_place_of(kept, rest[..start], rest[start..end], is_yes, hunch) is some(left) {
+        kept.append(left)
+        rest = sequel(rest[..start], remark, rest[end..])
+        continue
+      }
     }
+
+    kept.push(rest.remove(0))
   }
 
   kept
+}
+
+// Returns what's left of a remark and the `lead` to it, which is a plain yes or no if it gives a
+// verdict that's news, and otherwise nothing. Returns none if it has to stay as it is.
+fn in_place_of(
+  before: [Text],
+  lead: [Text],
+  said: [Text],
+  is_yes: Bool?,
+  hunch: Hunch,
+) -> List<Text>? {
+  // "I think so" looks like padding, but it's a verdict.
+  if before.is_empty() and not lead.has("so") { return lead + [plain_verdict(try is_yes)] }
+  if not is_apart(before, lead, hunch) { return none }
+
+  given = verdict.given_before(before, lead + said, hunch)
+  maybes = lead.filter(word => chatter.is_maybe(word))
+  if is_yes is some(meant) and (given != meant or not maybes.is_empty()) {
+    // With a period, it can't be taken for a part of the reason for an earlier verdict.
+    mark = if given is none and not lead.has(words.stop) { words.pause } else { words.stop }
+    return words.list(mark) + maybes + [plain_verdict(meant)]
+  }
+
+  if given is none or is_her_claim(said, hunch) { none } else { [] }
+}
+
+fn plain_verdict(is_yes: Bool) -> Text {
+  if is_yes { "yes" } else { "no" }
 }
 
 // As "you are silly" is, if she asked whether it's because she's silly.

@@ -111,12 +111,14 @@ test "a remark adds nothing to a yes or a no" (asked: Asked, is_yes: Bool, wordi
       ", @ I guess",
       ", @, you know",
       ", @, right?",
-      ", maybe @",
       ", @, @. @.",
     ] {
       line = verdict + shape.replace("@", wording.text())
       asked.expect_same(line, if is_yes { "yes" } else { "no" })
     }
+
+    is_doubt = asked is :idea and wording.verdict() is not none  // It's as "yes, maybe yes" is.
+    asked.expect_same("{verdict}, maybe {wording.text()}", if is_doubt { "maybe" } else { verdict })
   }
 }
 
@@ -303,6 +305,14 @@ test "to an idea, a remark that says right or wrong works as a yes or a no does"
   for shape in around_verdict {
     plain = shape.replace("@", if is_yes { "yes" } else { "no" })
     Asked.idea.expect_same(shape.replace("@", wording.text()), plain)
+  }
+}
+
+test "a remark that's my verdict keeps the reason beside it" (wording: Wording) {
+  if wording.verdict() is none { return }
+  for joint in [" and ", ", and ", " but ", ", though ", ", honey. "] {
+    line = "{wording.text()}{joint}they're old"
+    expect (line, Asked.idea.causes(line)) == (line, ["trucks are old"])
   }
 }
 

@@ -55,8 +55,8 @@ pub fn hear(line: Str, question: Question, told: [Told] = []) -> Reply {
   typed = with_so(doubts.words_of(line, 2 * max_words), asked_about)
   heard = match question {
     :why(_) => copy typed
-    :whether(guess) => without_remarks(typed, guess.hunch)
-    :idea(idea) => without_remarks(typed, idea.hunch)
+    :whether(guess) => without_remarks(typed, guess.hunch, is_idea: false)
+    :idea(idea) => without_remarks(typed, idea.hunch, is_idea: true)
   }
 
   // A claim that's taken back may look like a remark, so the words as typed come first.

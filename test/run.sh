@@ -48,6 +48,13 @@ for word in 'because it,' 'and it' "not because" 'well, no,'; do
   expect_text 'That was'
 done
 
+# The same where each word might lead to a remark, or be a part of one.
+for word in "that's silly," "you're right," 'so really' 'and honey,' "it's, that's"; do
+  { printf "grass is wet and trucks are slow\nyou tell me\nthat's right, "; yes "$word" | head -n 24 | tr '\n' ' '; } |
+    timeout 20 "$PROGRAM" > out
+  expect_text 'That was'
+done
+
 # Every pronoun stands for all that the line before it said.
 yes "people like $(yes it | head -n 48 | tr '\n' ' ')" | head -n 20 | timeout 20 "$PROGRAM" > out
 expect_text 'THAT, Grandma'
