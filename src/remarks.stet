@@ -116,8 +116,13 @@ fn goes_on_with_list(after: [Text]) -> Bool {
   next = after[joint + 1..]
   after[..joint].all(word => word == words.pause or words.adjectives.has(word))
     and not reasons.is_sentence_over(after[joint..])
-    and doubts.closer_at(next) is none
+    and not says_nothing(first_piece(next))
     and remark_list.starting(next[lead_size(next)..]).is_empty()
+}
+
+// Says whether the words are only filler, or a way to close a question.
+fn says_nothing(piece: [Text]) -> Bool {
+  doubts.is_filler(piece) or doubts.closer_at(piece) is not none
 }
 
 // As in "that's silly and makes no sense".
@@ -182,9 +187,10 @@ fn is_apart(before: [Text], lead: [Text], hunch: Hunch) -> Bool {
     [",", ..] => chatter.without_openings(piece).first() is not some("if" | "when")
     ["but" | "though" | "although" | "even", ..] => true
     ["and" | "also", ..] if sentence.has("because") => false
+    ["so", ..] if is_report(piece.last() else "") => false  // As in "I said so".
     // The "honey" of "wax and honey, that's silly" is no padding.
     ["and" | "also" | "so", ..] =>
-      last_mark is none and (is_answer(piece, hunch) or has_claim(sentence))
+      last_mark is none and (is_answer(piece, hunch) or says_nothing(piece) or has_claim(sentence))
     [name] if chatter.is_pet_name(name) =>
       is_answer(piece, hunch) or verdict.lone_padded_yes(piece) is not none
     else => lead.is_empty() and is_answer(piece, hunch)
@@ -205,11 +211,9 @@ fn is_answer(piece: [Text], hunch: Hunch) -> Bool {
   false
 }
 
-// There's none yet before the "and" of "Grandma and you are smart", or the "so" of "I said so".
+// There's none yet before the "and" of "Grandma and you are smart".
 fn has_claim(sentence: [Text]) -> Bool {
-  sentence.last() is some(last)
-    and not is_report(last)
-    and sentence.split_where(word => is_joint(word)).any(piece => parse(piece) is not none)
+  sentence.split_where(word => is_joint(word)).any(piece => parse(piece) is not none)
 }
 
 // Returns the words after a remark, with one mark in place of it and its `lead`.
@@ -226,7 +230,8 @@ fn sequel(lead: [Text], remark: Remark, after: [Text]) -> List<Text> {
   if lead.has(words.stop) and after[0] == "because" { return [mark, "and"] + after }
 
   // An "and" or a "though" that only tied a sentence to the remark goes with it.
-  is_sentence = parse(first_piece(next[lead_size(next)..])) is not none
-  ties = joints.filter(word => word is "but" | "also" or (word == "and" and not is_sentence))
+  piece = first_piece(next[lead_size(next)..])
+  is_own = next[0] != "because" and (parse(piece) is not none or says_nothing(piece))
+  ties = joints.filter(word => word is "but" | "also" or (word == "and" and not is_own))
   [mark] + ties + next
 }

@@ -230,6 +230,12 @@ test "what shares a sentence with a remark is kept whole" {
     ("no, that's silly and has wheels", "no, that has wheels"),
     ("no, bees make wax and honey, that's silly", "no, bees make wax and honey"),
     ("no, because I said so, that's silly", "no, because I said so"),
+    ("no, ask Grandma and that's silly", "no, ask Grandma"),
+    ("no, hay is dull, that's silly and no", "no, hay is dull"),
+    (
+      "no, hay is dull because it rains, that's silly, and because roads are long",
+      "no, hay is dull because it rains and because roads are long",
+    ),
     ("no, maybe, that's silly", "maybe"),
     ("no, that's silly, take that back", "take that back"),
     ("no, take back: you are smart", "take back you are smart"),
