@@ -218,7 +218,7 @@ fn has_claim(sentence: [Text]) -> Bool {
 
 // Returns the words after a remark, with one mark in place of it and its `lead`.
 fn sequel(lead: [Text], remark: Remark, after: [Text]) -> List<Text> {
-  claim result.size <= after.size + 1
+  claim result.size <= lead.size + after.size + 1
 
   if shares_subject(remark, after) { return [words.stop, remark.subject] + after[1..] }
   end = after.find_where(word => not is_joint(word) and word != "even") else return []
