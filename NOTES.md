@@ -204,8 +204,8 @@
   come up.
 - A no to her idea holds for that one question, and isn't a claim. Only taking back its line undoes
   it, so it stays if I take back its reason by name, or the claim that she borrowed.
-- To her idea of why trucks are slow, "no, trucks aren't slow" is a plain no, and takes nothing back.
-  "No, I don't know why" and "no, because I said so" close her why.
+- To her idea of why trucks are slow, "no, trucks aren't slow" is a plain no, and takes nothing
+  back. "No, I don't know why" and "no, because I said so" close her why.
 - When she moves "cows are animals" onto one thing, it's "an animal". She never makes a noun plural.
 - "Yes, it's because trucks are wet" is a plain yes to that idea. "No, it's not because trucks are
   wet", "no, because they aren't wet" and "no, that's not why" are plain noes. "No, because trucks
