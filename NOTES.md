@@ -1,10 +1,13 @@
 # Notes
 
 ## Open questions about the spec
-- **Is "that's a good guess, but no" a no?** Here she asks again, since a verdict has to open the
-  line, and only a remark after it is dropped. One before it could be dropped too.
-- **Is "okay, that's not a good idea" a yes?** Here she asks again, by rules 8 and 13, though "okay"
-  and "okay, that's silly" are yeses. The remark could add nothing, as it does after "yes".
+- **What does a correction replace after `oops`, a maybe or a line that she couldn't use?** Here it
+  un-knows nothing, since what I've just said left her nothing to un-know. It could reach back to
+  the answer before that, as `oops` does.
+- **Does a correction take two miles if the rest is a denial?** Here it takes none, like any denial,
+  since by rule 12 `oops` has to undo it, and two miles would end that.
+- **Is a bare "I meant" or "no wait, I mean" a reason?** Here she asks again, by rule 18, though
+  it's no correction. It could be heard as any other words are.
 
 ## Rules that must always hold
 1. She calls my explanation a circle only when she can recite the loop, from things that I said.
@@ -26,6 +29,8 @@
 16. A remark with my yes or no never turns up in her speech as a reason, unless I put "because"
     before it.
 17. A remark never costs me a real reason that I gave beside it.
+18. The words that open a correction never turn up in her speech as a reason.
+19. Corrections, and skipping "I mean", change nothing about a line with no "I mean" or "I meant".
 
 ## Other rules
 - A circular answer is an answer. She recites the loop, keeps it, and doesn't ask that question
@@ -105,8 +110,18 @@
   for the condition, perhaps after "very", "really" or "too", and an "it" or the like in the result.
   She quotes any other "if" or "when" whole.
 - To answer a why by denying its claim takes that claim back. Her own questions can't be taken back.
-- A line that opens with "oops" is `oops`, whatever follows. A "please" changes no way to take
-  back, but after a claim that's named, it's part of that claim.
+- A line that opens with "oops" is `oops`, whatever follows, unless it's a correction. A "please"
+  changes no way to take back, but after a claim that's named, it's part of that claim.
+- A correction replaces my last try at an answer, and answers the question that I was answering
+  then, be it a why, a guess or an idea. It passes over an empty line, help and asking her back. If
+  she has made a new guess since, that's dropped, as it is by `oops`.
+- A correction undoes a denial whenever `oops` would, unless I've tried another answer since. After
+  any other taking back, the rest is simply my answer.
+- If she can't use the rest of a correction, she still un-knows what it replaces, and asks that
+  question again. If the rest is help, `quit`, a question or a way to take back, it replaces
+  nothing, and she hears it as a line of its own. But "what do you think?" does replace an answer.
+- Several openings in a row make one correction, and they count toward the line's 50 words. No
+  padding may come before them. Punctuation makes no correction of "I meant: to pay them".
 - `oops` and `take that back` undo a denial until another line changes something or takes miles.
   Asking for her idea leaves that to `oops`, since `take that back` then means what she borrowed.
   Only the latest denial can be undone, and "take back" with a claim can't be. If a denial leaves
@@ -147,6 +162,8 @@
   whose subject is "it", "he", "she", "they", "that" or "that truck". Padding such as "well" may
   come first. A short answer, or the whole claim said back, is a verdict too. To anything else she
   says "Is that a yes or a no?", even to "it's heavy so it can't fly" with no "no" before it.
+- A remark before a verdict isn't dropped, so she asks again after "that's a good guess, but no".
+  So she does after "okay, that's not a good idea", though "okay, that's silly" is a yes.
 - "OK", "okay", "probably" and "I guess" also lead into other answers, so a verdict after one wins.
   Otherwise it's a yes if the line ends or goes on with "because", "but", a pet name, or punctuation
   and then a remark or a sentence about "it" or the like, and has no "not" or "never" before its
