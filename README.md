@@ -100,8 +100,8 @@ I forgot, I can't remember, I don't remember, who knows, nobody knows, no one kn
 a mystery, don't ask me, and (that's a) good question. Beside a real reason, she drops the phrase,
 and any other way to close a question. Alone after a later "because", it closes the claim before it.
 
-She skips "maybe", "perhaps", "probably", "I think", "I guess", "I suppose" and "well," at the start
-of any reason, and after a comma at its end.
+She skips "maybe", "perhaps", "probably", "I think", "I mean", "I guess", "I suppose" and "well," at
+the start of any reason, and after a comma at its end.
 
 The period of Mr., Mrs., Ms., Dr., St. or Mt. doesn't end a sentence, and she prints the title with
 its capital and period. These six are the limit: the period of any other abbreviation ends one.

@@ -20,13 +20,13 @@ const openings = phrases("""
   , / . / well / wait / sorry / um / uh / oh / hmm / ok / okay / honey / sweetie / sweetheart / kiddo /
   Winnie / maybe / perhaps / probably / actually / basically / i think / i guess / i suppose / you see , /
   good question / it is because / that is because / just because / because / cause / since / but /
-  yes , / no , / that is a good question /
+  yes , / no , / that is a good question / i mean /
   a long time ago / long ago / once upon a time / one day / obviously / apparently
   """)
 
 const closings = phrases("""
   , / . / , honey / sweetie / sweetheart / kiddo / Winnie / , okay / , ok / i think /
-  i guess / i suppose / that is why / , you know / , too
+  i guess / i suppose / i mean / that is why / , you know / , too
   """)
 
 const pet_names = words.set("honey sweetie sweetheart kiddo winnie hon dear darling pumpkin buddy")
@@ -106,7 +106,14 @@ pub fn without_closings(heard: [Text]) -> [Text] {
 
 // A phrase for "I don't know" means the same with or without the words that these two drop.
 pub fn without_candor(heard: [Text]) -> List<Text> {
-  heard.filter(word => unicode.lower(word) is not "really" | "honestly")
+  var kept = List<Text>()
+  for at, word in heard {
+    // "I really mean" mustn't turn into "I mean", which is padding.
+    is_in_i_mean = kept.last() == "i" and unicode.lower(heard.get(at + 1) else "") == "mean"
+    if is_in_i_mean or unicode.lower(word) is not "really" | "honestly" { kept.push(word) }
+  }
+
+  kept
 }
 
 fn without_object(heard: [Text]) -> Text {

@@ -4,7 +4,8 @@ import ./clause { parse }
 import ./verbs
 import ./words
 
-const hedges = phrases("maybe / perhaps / probably / i think / i guess / i suppose / well ,")
+const hedges =
+  phrases("maybe / perhaps / probably / i think / i guess / i suppose / i mean / well ,")
 
 pub fn without_hedges(heard: [Text]) -> List<Text> {
   var kept = List<Text>(), rest = heard

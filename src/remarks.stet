@@ -82,7 +82,7 @@ pub fn remark_at(heard: [Text], hunch: Hunch) -> Remark? {
 }
 
 const tags = phrases("""
-  though / too / really / actually / right / you know / i think / i guess / i suppose
+  though / too / really / actually / right / you know / i think / i guess / i suppose / i mean
   """)
 
 fn tags_size(after: [Text]) -> Int {
@@ -146,7 +146,8 @@ fn lead_size(heard: [Text]) -> Int {
 }
 
 const paddings = phrases("""
-  i think that / i guess that / i suppose that / even though / so / then / really / honestly
+  i think that / i guess that / i suppose that / i mean that / even though / so / then / really /
+  honestly
   """)
 
 fn padding_size(heard: [Text]) -> Int? {

@@ -108,7 +108,9 @@ test "a remark adds nothing to a yes or a no" (asked: Asked, is_yes: Bool, wordi
       ", and @",
       ". Well, I think @",
       ", I think that @ dear",
+      ", I mean that @",
       ", @ I guess",
+      ", @, I mean",
       ", @, you know",
       ", @, right?",
       ", @, @. @.",

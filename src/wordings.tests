@@ -613,6 +613,8 @@ const hedges = [
   "I think",
   "I guess",
   "I suppose",
+  "I mean",
+  "I mean,",
   "well,",
   "Well, I think, maybe",
 ]
@@ -665,7 +667,16 @@ const with_ends = [
 ]
 
 test "a reason means the same with a comma and a hedge at its end" {
-  hedge = each("maybe", "Perhaps", "probably", "I think", "I guess", "I suppose", "I think, maybe")
+  hedge = each(
+    "maybe",
+    "Perhaps",
+    "probably",
+    "I think",
+    "I guess",
+    "I suppose",
+    "I mean",
+    "I think, maybe",
+  )
   for sentence in with_ends {
     line = sentence.replace("@", ", {hedge}")
     expect (line, transcript(roads[0] + [line]))
@@ -1891,4 +1902,30 @@ test "a please doesn't change which claim is named, and can be part of one" {
   expect transcript(road + ["please take back {claimed}"])
     == transcript(road + ["take back {claimed}"])
   expect becauses(road + ["take back {claimed}"]).size == 1
+}
+
+test "she skips I mean wherever she skips I think" {
+  road = roads[each(0..roads.size)]
+  for sentence in [
+    "@, yes",
+    "no, @ it isn't",
+    "@ that the town is poor",
+    "the town is poor @",
+    "@ I don't know",
+    "ask Grandma, @",
+    "the town is poor. @ that's why roads are long",
+    "@ take that back",
+    "take back @ hay is dull",
+    "@ you tell me",
+  ] {
+    line = sentence.replace("@", "I mean")
+    expect (line, transcript(road + [line]))
+      == (line, transcript(road + [sentence.replace("@", "I think")]))
+  }
+}
+
+test "I really mean is no padding" {
+  said = each("I really mean", "I honestly mean", "I really really mean")
+  expect becauses(["{said} I don't know"]).size == 1
+  expect becauses(["{said}, ask Grandma"]).size == 1
 }
