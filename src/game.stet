@@ -22,7 +22,7 @@ pub fn prompt(ride: Ride) -> List<Text> {
 // Says whether her memory and the miles went from `before` to `after` as this reply calls for.
 spec fn obeys(heard: Reply, question: Question, before: Ride, after: Ride) -> Bool {
   match heard {
-    :quit | :help | :muddle(_) | :why(_) => identical(after, before)
+    :quit | :help | :muddle(_) | :false_start | :why(_) => identical(after, before)
     :your_idea => only_thought(before, after)
     :silence | :unsure => after.memory == before.memory
       and after.miles_left == before.miles_left - 2
@@ -94,6 +94,10 @@ pub fn play(edit ride: Ride, line: Str) -> List<Text>? {
     :quit => return none
     :help => return voice.help + repeated(ride)
     :muddle(muddle) => return rebuffed(ride, voice.on_muddle(muddle))
+    :false_start => {
+      is_why = ride.question is some(:why(_))
+      return rebuffed(ride, voice.on_muddle(if is_why { :no_reason } else { :no_verdict }))
+    }
     :why(claimed) => {
       answers = claimed.map(each => ride.memory.answers_to(each)) else []
       return voice.on_why(answers) + repeated(ride)

@@ -2,6 +2,7 @@
 import unicode
 import ./asking
 import ./chatter { phrases, plain, starting, without_padding }
+import ./correction
 import ./doubts
 import ./fact { Fact }
 import ./hedges { without_hedges }
@@ -25,6 +26,7 @@ pub type Reply =
   | help
   | quit
   | muddle(Muddle)
+  | false_start  // The line opens a correction, and stops there.
   | answer(Explanation)
   | verdict(Verdict)
   | ruling(Ruling)
@@ -63,6 +65,8 @@ pub fn hear(line: Str, question: Question, told: [Told] = []) -> Reply {
   for said in [typed, heard] {
     if command_in(said, question, told) is some(command) { return command }
   }
+
+  if correction.is_only_opening(line) { return :false_start }
 
   match question {
     :why(asked) => explanation_in(line, heard, asked, told)
