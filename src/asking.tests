@@ -128,5 +128,8 @@ test "a why is no verdict, and hides none" {
 
 test "a denial can still be undone after a why" {
   road = ["cows moo", "hay is dull"]
-  expect driven(road + ["it isn't", "why is there a lobster?", "oops"]) == driven(road)
+
+  // The last "um" leaves both rides with the same line to correct.
+  expect driven(road + ["it isn't", "why is there a lobster?", "oops", "um"])
+    == driven(road + ["um"])
 }

@@ -1,5 +1,6 @@
 import ./arrival
 import ./game
+import ./grandma
 import ./ride { Ride }
 
 // Returns every opening on the ticket's list, with `gap` between its words.
@@ -79,4 +80,103 @@ test "an opening with nothing after it is no answer, unless it's an oops" {
     expect (opening, reply_to(road, opening)) == (opening, reply_to(road, same))
     expect speech("{road}{opening}/") == speech("{road}{same}/")
   }
+}
+
+const unknown_fish = "Winnie: Okay. I'm un-knowing the part where the fish stayed."
+
+fn steps(road: Str) -> List<Text> { grandma.steps_in(speech(road)) }
+
+test "a correction passes over the lines that answer nothing" {
+  aside = each("help", "why is there a lobster?", "why?", "you tell me", "no wait, I mean...")
+  road = "{to_a_why}the fish stayed/"
+  expect speech("{road}{aside}/I meant the fish left/") == speech("{road}I meant the fish left/")
+  expect reply_to("{road}/", "I meant the fish left")[0] == unknown_fish
+}
+
+test "a verdict on a guess can be corrected" {
+  road = "{to_a_guess}yes/"
+  expect reply_to(road, "no wait, I mean no")[..2] == [
+    "Winnie: Okay. I'm un-knowing the part where that truck is lucky.",
+    "Winnie: But you SAID red things are lucky. You can take it back, you know.",
+  ]
+  expect steps("{road}no wait, I mean no, it's old/").filter(step => step.contains("truck")) == [
+    "[32] red things are lucky, but that truck isn't lucky. I asked",
+    "[32] that truck is old, so that truck isn't lucky",
+  ]
+  expect speech("{road}oops, I mean maybe/") == speech("{to_a_guess}maybe//")
+}
+
+test "a verdict that's corrected until her next guess is still about its own" {
+  road = "roads are long and {to_a_guess}yes/I meant yes/I meant yes/"
+  printed = reply_to(road, "I meant no")
+  expect printed[printed.size - 1].contains("What about that cow?")
+  expect printed[1].starts_with("Winnie: But you SAID red things are lucky.")
+}
+
+test "a yes or a no to her idea can be corrected" {
+  expect reply_to("{to_an_idea}no/", "sorry, I mean yes")[..2]
+    == ["Winnie: Okay. Then I might still be right.", "Winnie: I'm a SCIENTIST."]
+  expect reply_to("{to_an_idea}yes/", "sorry, I mean no")[..2] == [
+    "Winnie: Okay. I'm un-knowing the part where trucks are wet.",
+    "Winnie: Hm. It was a GOOD idea, though.",
+  ]
+  expect reply_to("{to_an_idea}yes/I meant no/maybe/", "you tell me")[0].contains("I'm FIVE")
+}
+
+test "to correct a maybe, or a line that she couldn't use, costs me no reason" {
+  said = each("maybe", "I don't know", "trucks are loud", "moo ".repeat(51))
+  for road in [to_a_guess, to_an_idea] {
+    miles = if said is "maybe" | "I don't know" { 2 } else { 0 }
+    cited = ride_along(road).miles_left
+    expect steps("{road}{said}/sorry, I mean yes/")
+      == steps("{road}yes/").map(step => step.replace("[{cited}]", "[{cited - miles}]"))
+  }
+
+  for (road, unused) in [(to_a_why, "yes"), ("just because/", "it isn't")] {
+    expect reply_to("{road}{unused}/", "I meant hay is dull") == reply_to(road, "hay is dull")
+  }
+}
+
+test "nor does a correction after I've taken something back" {
+  retraction = each("oops", "take back the fish stayed", "they didn't/oops")
+  road = "{to_a_why}the fish stayed/{retraction}/"
+  expect reply_to(road, "I meant the fish left") == reply_to(road, "the fish left")
+}
+
+test "a denial can be corrected" {
+  expect reply_to("{to_a_why}it isn't/", "oops, I mean the fish left")
+    == ["Winnie: Okay. I'm re-knowing the part where the town is poor."]
+      + reply_to(to_a_why, "the fish left")
+}
+
+test "a correction may be a denial, and oops undoes just that" {
+  road = "{to_a_why}the fish stayed/"
+  expect reply_to(road, "I meant it isn't")[..2]
+    == [unknown_fish, "Winnie: Okay. I'm un-knowing the part where the town is poor."]
+  expect speech("{road}I meant it isn't/oops/") == speech("{road}oops/")
+}
+
+test "near the lobster, a correction doesn't answer why there's a universe" {
+  road = "{"/".repeat(16)}the fish stayed/"
+  expect steps("{road}I meant the fish left/") == ["[6] the fish left, so there is a giant lobster"]
+  expect reply_to(road, "I meant um").last() == "Winnie: Why is there a giant lobster?"
+}
+
+test "if she can't use the rest, she asks that question again" {
+  expect reply_to("{to_a_why}the fish stayed/", "I meant um")
+    == [unknown_fish, "Winnie: That's not a because.", "Winnie: Why is the town poor?"]
+  expect reply_to("{to_a_guess}yes/", "I meant yes, no")[1..]
+    == ["Winnie: Is that a yes or a no?", "Winnie: Is that truck lucky?"]
+}
+
+test "an aside replaces nothing" {
+  aside = each("help", "quit", "why is the town poor?", "what for?", "oops", "take back pie is hot")
+  road = "{to_a_why}the fish stayed/"
+  expect reply_to(road, "wait, I mean {aside}") == reply_to(road, aside)
+  expect speech("{road}wait, I mean {aside}/") == speech("{road}{aside}/")
+}
+
+test "the opening counts toward a line's 50 words" {
+  expect reply_to(to_a_why, "I meant{" moo".repeat(48)}")[0].contains("un-knowing")
+  expect reply_to(to_a_why, "oops I meant{" moo".repeat(48)}")[0].contains("too many words")
 }

@@ -49,7 +49,7 @@ spec fn obeys(heard: Reply, question: Question, before: Ride, after: Ride) -> Bo
 spec fn took_denial(before: Ride, after: Ride, asked: Fact) -> Bool {
   forgot_claim(before, after, asked)
     and if any told in before.memory.told { asserts(told, asked.key) } {
-      after.denial == Denial { claimed: asked, before: before.memory }
+      after.denial == Denial { claimed: asked, asked_at: before.asked_at, before: before.memory }
     } else {
       identical(after, before)
     }
@@ -80,6 +80,31 @@ spec fn undid_last_line(before: Ride, after: Ride) -> Bool {
 
 // Plays one line, and returns her reaction and her next question. Returns none if the driver quits.
 pub fn play(edit ride: Ride, line: Str) -> List<Text>? {
+  if ride.question is none { return none }
+  rest = reply.correction_in(line) else return respond(edit ride, line)
+  earlier = ride.rewound()
+  if is_aside(rest, ride) or is_aside(rest, earlier) { return respond(edit ride, rest) }
+
+  unknowing = on_rewinding(ride)
+  ride = earlier
+  unknowing + try respond(edit ride, rest)
+}
+
+fn is_aside(line: Str, ride: Ride) -> Bool {
+  ride.question is some(question) and reply.hear(line, question, ride.memory.told).is_aside()
+}
+
+// A maybe, or a line that she couldn't use, has left her nothing to un-know.
+fn on_rewinding(ride: Ride) -> List<Text> {
+  if ride.last_turn is some(turn) {
+    if ride.memory == turn.before { [] } else { [on_forgetting(ride, turn.mile)] }
+  } else {
+    if ride.denial is some(denial) { [voice.on_undone(denial.claimed)] } else { [] }
+  }
+}
+
+// Plays a line that's no correction, or else the rest of one.
+fn respond(edit ride: Ride, line: Str) -> List<Text>? {
   claim match old ride.question {
     some(question) =>
       obeys(reply.hear(line, question, old ride.memory.told), question, old ride, ride)
@@ -93,7 +118,10 @@ pub fn play(edit ride: Ride, line: Str) -> List<Text>? {
   lines: List<Text> = match reply.hear(line, try ride.question, ride.memory.told) {
     :quit => return none
     :help => return voice.help + repeated(ride)
-    :muddle(muddle) => return rebuffed(ride, voice.on_muddle(muddle))
+    :muddle(muddle) => {
+      if muddle.is_try() { ride.begin_turn() }
+      return rebuffed(ride, voice.on_muddle(muddle))
+    }
     :false_start => {
       is_why = ride.question is some(:why(_))
       return rebuffed(ride, voice.on_muddle(if is_why { :no_reason } else { :no_verdict }))
@@ -123,6 +151,7 @@ pub fn play(edit ride: Ride, line: Str) -> List<Text>? {
       [voice.silence]
     }
     :unsure => {
+      ride.begin_turn()
       ride.drive_on()
       [says(voice.on_unsure)]
     }
@@ -194,12 +223,16 @@ fn take_back_last(edit ride: Ride) -> List<Text> {
   }
 
   mile = ride.memory.last_line() else return rebuffed(ride, voice.nothing_said)
-  taken = copy ride.memory.told.first_where(told => told.mile == mile)
+  remark = on_forgetting(ride, mile)
   ride.take_back(:line(mile))
-
-  // A line that told her nothing was a bare no to her idea.
-  remark = taken.map(told => voice.on_take_back(:line(mile), told)) else says(voice.on_unrefused)
   [remark] + prompt(ride)
+}
+
+// A line that told her nothing was a bare no to her idea.
+fn on_forgetting(ride: Ride, mile: Int) -> Text {
+  taken =
+    ride.memory.told.first_where(told => told.mile == mile) else return says(voice.on_unrefused)
+  voice.on_take_back(:line(mile), taken)
 }
 
 fn take_back(edit ride: Ride, claimed: Fact) -> List<Text> {
@@ -222,8 +255,11 @@ fn deny(edit ride: Ride) -> List<Text> {
 
   some(:why(asked)) = copy ride.question else never
   retraction = Retraction.reason(asked)
-  taken = copy ride.memory.told.first_where(told => told.falls_to(retraction))
-    else return rebuffed(ride, voice.never_said)
+  taken = copy ride.memory.told.first_where(told => told.falls_to(retraction)) else {
+    ride.begin_turn()
+    return rebuffed(ride, voice.never_said)
+  }
+
   ride.deny()
   [voice.on_take_back(retraction, taken)] + prompt(ride)
 }

@@ -1788,3 +1788,270 @@ test "that's not right is a no to her idea" with scenarios {
     speech,
   )
 }
+
+test "no wait, I mean replaces my answer" with scenarios {
+  road = """
+
+    -- LOBSTER 38 MILES --
+    Winnie: Huh. Why is the town rich?
+    Winnie: Okay. I'm un-knowing the part where the town is rich.
+
+    -- LOBSTER 36 MILES --
+    Winnie: Okay, but WHY is the town poor?
+
+    (You turn up the radio for 36 miles.)
+    """
+  speech = """
+    Winnie: Sit down, Grandma. I'm going to explain the whole universe.
+
+    [mile 38] In the beginning, the town is poor, and THAT, Grandma, is why
+      there is a giant lobster.
+
+    Grandma: My goodness. I had no idea.
+    (Winnie climbs down, and takes your hand, and thinks.)
+    Winnie: But why is the town poor?
+    (It is forty miles home.)
+    """
+  expect_ride("the town is rich\nno wait, I mean the town is poor\n", road, speech)
+}
+
+test "a correction may give two reasons" with scenarios {
+  road = """
+
+    -- LOBSTER 38 MILES --
+    Winnie: Huh. Why is the town poor?
+
+    -- LOBSTER 36 MILES --
+    Winnie: Okay, but WHY did the fish stay?
+    Winnie: Okay. I'm un-knowing the part where the fish stayed.
+
+    -- LOBSTER 34 MILES --
+    (A cow watches you go by.)
+    Winnie: COW! You said the factory closed. What about that cow? Did that cow
+      close?
+
+    (You turn up the radio for 34 miles.)
+    """
+  speech = """
+    Winnie: Sit down, Grandma. I'm going to explain the whole universe.
+
+    [mile 36] In the beginning, the fish left, so the town is poor.
+    [mile 36] That's ALSO because the factory closed.
+    [mile 40] And THAT, Grandma, is why there is a giant lobster.
+
+    Grandma: My goodness. I had no idea.
+    (Winnie climbs down, and takes your hand, and thinks.)
+    Winnie: But why did the factory close?
+    (It is forty miles home.)
+    """
+  expect_ride(
+    "the town is poor\nthe fish stayed\nOops, I mean the fish left and the factory closed\n",
+    road,
+    speech,
+  )
+}
+
+test "a correction may replace I don't know" with scenarios {
+  road = """
+    Winnie: But you're a GROWN-UP.
+
+    -- LOBSTER 38 MILES --
+    Winnie: I have a new question. Why is the lobster so big?
+    Winnie: I KNEW there was a real reason.
+
+    -- LOBSTER 36 MILES --
+    Winnie: Okay, but WHY do people like big things?
+    Winnie: Because people like big things. You said so at mile 38.
+    Winnie: Why do people like big things?
+
+    (You turn up the radio for 36 miles.)
+    """
+  speech = """
+    Winnie: Sit down, Grandma. I'm going to explain the whole universe.
+
+    [mile 38] In the beginning, people like big things, and THAT, Grandma, is
+      why there is a giant lobster.
+
+    Grandma: My goodness. I had no idea.
+    (Winnie climbs down, and takes your hand, and thinks.)
+    Winnie: But why do people like big things?
+    (It is forty miles home.)
+    """
+  expect_ride(
+    "I don't know\nI meant people like big things\nwhy is there a giant lobster?\n",
+    road,
+    speech,
+  )
+}
+
+test "a pronoun in a correction points to the question that it answers" with scenarios {
+  road = """
+
+    -- LOBSTER 38 MILES --
+    Winnie: Huh. Why did the town want tourists?
+
+    -- LOBSTER 36 MILES --
+    Winnie: Okay, but WHY are tourists fun?
+    Winnie: Okay. I'm un-knowing the part where tourists are fun.
+
+    -- LOBSTER 34 MILES --
+    (A cow watches you go by.)
+    Winnie: COW! You said tourists have money. What about that cow? Does that
+      cow have money?
+
+    (You turn up the radio for 34 miles.)
+    """
+  speech = """
+    Winnie: Sit down, Grandma. I'm going to explain the whole universe.
+
+    [mile 36] In the beginning, tourists have money, so the town wanted tourists.
+    [mile 40] And THAT, Grandma, is why there is a giant lobster.
+
+    Grandma: My goodness. I had no idea.
+    (Winnie climbs down, and takes your hand, and thinks.)
+    Winnie: But why do tourists have money?
+    (It is forty miles home.)
+    """
+  expect_ride(
+    "the town wanted tourists\nthey are fun\nSorry! I meant to say: they have money\n",
+    road,
+    speech,
+  )
+}
+
+test "a correction can be corrected" with scenarios {
+  road = """
+
+    -- LOBSTER 38 MILES --
+    Winnie: Huh. Why is the town rich?
+    Winnie: Okay. I'm un-knowing the part where the town is rich.
+
+    -- LOBSTER 36 MILES --
+    Winnie: Okay, but WHY is the town old?
+    Winnie: Okay. I'm un-knowing the part where the town is old.
+    Winnie: But you're a GROWN-UP.
+
+    -- LOBSTER 34 MILES --
+    Winnie: Um. Also. Why is the lobster so big?
+
+    (You turn up the radio for 34 miles.)
+    """
+  speech = """
+    Winnie: Sit down, Grandma. I'm going to explain the whole universe.
+
+    [mile 36] In the beginning, there is a giant lobster, and even grown-ups
+      don't know why.
+
+    Winnie: And that's everything. The end.
+    Grandma: Seventy-one years, and nobody ever told me.
+    """
+  expect_ride(
+    "the town is rich\nwait I mean the town is old\nNo, wait. I meant I don't know\n",
+    road,
+    speech,
+  )
+}
+
+test "a correction can make a circle" with scenarios {
+  road = """
+
+    -- LOBSTER 38 MILES --
+    Winnie: Huh. Why do people like big things?
+
+    -- LOBSTER 36 MILES --
+    Winnie: Okay, but WHY are big things fun?
+    Winnie: Okay. I'm un-knowing the part where big things are fun.
+    Winnie: Wait. People like big things because people like big things. That's
+      a very small circle.
+
+    -- LOBSTER 34 MILES --
+    (A cow watches you go by.)
+    Winnie: COW! You said people like big things. And that cow is big. So do
+      people like that cow?
+
+    (You turn up the radio for 34 miles.)
+    """
+  speech = """
+    Winnie: Sit down, Grandma. I'm going to explain the whole universe.
+
+    [mile 36] In the beginning, people like big things, so people like big things.
+    [mile 40] And THAT, Grandma, is why there is a giant lobster.
+
+    Winnie: One part is a circle, so it never runs out. People like big things
+      because people like big things.
+    Winnie: And that's everything. The end.
+    Grandma: Seventy-one years, and nobody ever told me.
+    """
+  expect_ride(
+    "people like big things\nbig things are fun\noops I meant people like big things\n",
+    road,
+    speech,
+  )
+}
+
+test "oops takes back a correction, and doesn't bring back what it replaced" with scenarios {
+  road = """
+
+    -- LOBSTER 38 MILES --
+    Winnie: Huh. Why is the town poor?
+
+    -- LOBSTER 36 MILES --
+    Winnie: Okay, but WHY did the fish stay?
+    Winnie: Okay. I'm un-knowing the part where the fish stayed.
+
+    -- LOBSTER 34 MILES --
+    (A cow watches you go by.)
+    Winnie: COW! You said the fish left. What about that cow? Did that cow leave?
+    Winnie: Okay. I'm un-knowing the part where the fish left.
+
+    -- LOBSTER 34 MILES --
+    Winnie: Oh. Why is the town poor?
+
+    (You turn up the radio for 34 miles.)
+    """
+  speech = """
+    Winnie: Sit down, Grandma. I'm going to explain the whole universe.
+
+    [mile 40] In the beginning, the town is poor, and THAT, Grandma, is why
+      there is a giant lobster.
+
+    Grandma: My goodness. I had no idea.
+    (Winnie climbs down, and takes your hand, and thinks.)
+    Winnie: But why is the town poor?
+    (It is forty miles home.)
+    """
+  expect_ride(
+    "I meant the town is poor\nI mean, the fish stayed\nsorry, I mean the fish left\noops\n",
+    road,
+    speech,
+  )
+}
+
+test "I meant to is a reason, and a bare oops, I mean is an oops" with scenarios {
+  road = """
+
+    -- LOBSTER 38 MILES --
+    Winnie: Huh. Why are the workers happy?
+
+    -- LOBSTER 36 MILES --
+    Winnie: Okay, but WHY did you mean to pay the workers?
+    Winnie: Okay. I'm un-knowing the part where you meant to pay the workers.
+
+    -- LOBSTER 36 MILES --
+    Winnie: Okay, but WHY are the workers happy?
+
+    (You turn up the radio for 36 miles.)
+    """
+  speech = """
+    Winnie: Sit down, Grandma. I'm going to explain the whole universe.
+
+    [mile 40] In the beginning, the workers are happy, and THAT, Grandma, is why
+      there is a giant lobster.
+
+    Grandma: My goodness. I had no idea.
+    (Winnie climbs down, and takes your hand, and thinks.)
+    Winnie: But why are the workers happy?
+    (It is forty miles home.)
+    """
+  expect_ride("the workers are happy\nI meant to pay them\noops, I mean\n", road, speech)
+}

@@ -38,12 +38,35 @@ pub type Reply =
   | take_back_that  // This is the claim that she has just quoted, or else the last line.
   | take_back_last
 
+// Says whether the line was meant to answer her.
+pub fn Muddle.is_try(self) -> Bool { self is :too_long | :no_reason | :no_verdict }
+
+// An aside is about something other than her question, so it can't take the place of an answer.
+pub fn Reply.is_aside(self) -> Bool {
+  match self {
+    :answer(_) | :verdict(_) | :ruling(_) | :unsure | :denial | :your_idea => false
+    :muddle(muddle) => not muddle.is_try()
+    :silence | :help | :quit | :false_start | :why(_) => true
+    :take_back(_) | :take_back_that | :take_back_last => true
+  }
+}
+
+// Returns the rest of the line, if it's a correction.
+pub fn correction_in(line: Str) -> Str? {
+  claim terminates
+
+  rest = try correction.rest_of(line)
+  if is_too_long(line) { none } else { rest }
+}
+
+fn is_too_long(line: Str) -> Bool { unicode.words(line).size > max_words }
+
 // `told` is what she remembers, which shows what a claim that's named had meant.
 pub fn hear(line: Str, question: Question, told: [Told] = []) -> Reply {
   claim terminates
 
   if line.is_blank() { return :silence }
-  if unicode.words(line).size > max_words { return :muddle(:too_long) }
+  if is_too_long(line) { return :muddle(:too_long) }
 
   if why_in(line, words.split(line), question, told) is some(why) { return why }
 

@@ -58,7 +58,11 @@ spec fn is_out_of_whys(memory: Memory) -> Bool {
 }
 
 // A claim that the driver denied when she asked about it, and all that she knew until then.
-pub data Denial { claimed: Fact, before: Memory }
+pub data Denial { claimed: Fact, asked_at: Int, before: Memory }
+
+// The driver's try at answering a question, the mile of that line, and all that she knew until
+// then.
+pub data Turn { mile: Int, question: Question, asked_at: Int, before: Memory }
 
 // She'll never say "cows can't fly, so that cow can", or "cows moo, but that cow moos".
 spec fn has_sound_verdicts(memory: Memory) -> Bool {
@@ -74,16 +78,18 @@ spec fn has_sound_verdicts(memory: Memory) -> Bool {
 pub type Ride {
   pub readonly miles_left: Int = trip_miles,
   pub readonly memory: Memory,
-  pub readonly question: Question?,     // There's none once the ride is over, or she's out of whys.
+  pub readonly question: Question?,  // There's none once the ride is over, or she's out of whys.
   pub readonly denial: Denial? = none,  // There's one if the last line that did anything was one.
-  guesses: List<Guess> = [],            // Those that she has made so far.
+  pub readonly last_turn: Turn? = none,  // Taking something back leaves none to correct.
+  pub readonly asked_at: Int = trip_miles,  // It's behind us if a correction reopened her question.
+  guesses: List<Guess> = [],  // Those that she has made so far.
   next_sight_mile: Int = first_sight_mile,
 }
   // She never asks about something that has an answer.
   claim if @question is some(question) { is_open(question, @memory) }
 
   claim if @question is some(:why(asked)) { is_least_explained(asked, @memory) }
-  claim if @question is some(:why(asked)) { is_next_why(asked, @memory, @miles_left) }
+  claim if @question is some(:why(asked)) { is_next_why(asked, @memory, @asked_at) }
 
   // What she asks about stands, so the answer will be in her speech.
   claim if @question is some(:why(asked)) { stands(asked.key, @memory.told) }
@@ -112,10 +118,10 @@ pub type Ride {
   claim if @miles_left <= 0 { @question is none }
 
   // All of this still holds if she goes back to before a denial.
-  claim if @denial is some(Denial { claimed, before }) {
+  claim if @denial is some(Denial { claimed, asked_at, before }) {
     not before.is_answered(claimed)
       and is_least_explained(claimed, before)
-      and is_next_why(claimed, before, @miles_left)
+      and is_next_why(claimed, before, asked_at)
       and stands(claimed.key, before.told)
       and has_sound_verdicts(before)
       and (every refusal in before.refusals { @miles_left < refusal.mile })
@@ -131,7 +137,10 @@ pub fn Ride.new() -> Ride {
 pub fn Ride.just_defied(self) -> Fact? {
   objection = try @memory.told.last_where(told => told.answer is :objected(_))
   is_latest = objection.mile == @miles_left + miles_per_turn
-  if is_latest and @guesses.last()?.leap is not some(:stretch) { objection.basis() } else { none }
+
+  // Corrections can put a verdict off until she has made her next guess.
+  guess = @guesses.last_where(each => each.hunch.basis == objection.basis())
+  if is_latest and guess?.leap is not some(:stretch) { objection.basis() } else { none }
 }
 
 // Returns the claim that she has just thrown back at the driver, if there is one.
@@ -229,6 +238,28 @@ pub spec fn Ride.goes_on_if_it_can(self) -> Bool {
   @question is not none or @miles_left == 0 or is_out_of_whys(@memory)
 }
 
+// Notes where a correction would go back to.
+pub fn Ride.begin_turn(edit self) {
+  require @question is not none
+
+  question = @question else never
+  @last_turn = Turn { mile: @miles_left, question, asked_at: @asked_at, before: @memory }
+}
+
+// Puts her back at the question that the driver last tried to answer, if that can still be undone.
+// The miles stay as they are.
+pub fn Ride.rewound(self) -> Ride {
+  require @question is not none
+
+  if @last_turn is some(turn) {
+    return Ride { ..self, memory: turn.before, question: turn.question, asked_at: turn.asked_at }
+  }
+
+  var earlier = copy self
+  if @denial is not none { earlier.undo_denial() }
+  earlier
+}
+
 pub fn Ride.answer(edit self, explanation: Explanation) {
   require @question is some(:why(_))
 
@@ -253,6 +284,7 @@ pub fn Ride.answer(edit self, explanation: Explanation) {
     }
   }
 
+  @begin_turn()
   some(:why(asked)) = @question.take() else never
   @memory.learn_line(
     @miles_left,
@@ -286,6 +318,7 @@ pub fn Ride.judge(edit self, verdict: Verdict) {
     }
   }
 
+  @begin_turn()
   some(:whether(guess)) = @question.take() else never
   answer: Answer = if verdict.is_yes == guess.hunch.expects_yes() {
     :agreed(guess.hunch.basis)
@@ -321,6 +354,7 @@ pub fn Ride.accept(edit self, further: Reasons) {
 
   claim @goes_on_if_it_can()
 
+  @begin_turn()
   some(:idea(offered)) = @question.take() else never
   first = Link { about: offered.asked, answer: :because(offered.hunch.if_yes) }
   @memory.learn_line(@miles_left, first, further, is_her_idea: true)
@@ -333,6 +367,7 @@ pub fn Ride.refuse(edit self, instead: Explanation?) {
   claim if old @question is some(:idea(offered)) { took_no(old self, self, offered, instead) }
   claim @goes_on_if_it_can()
 
+  @begin_turn()
   some(:idea(offered)) = @question.take() else never
   @memory.refuse(Refusal { mile: @miles_left, about: offered.asked, idea: offered.hunch.if_yes })
   if instead is some(explanation) {
@@ -358,7 +393,9 @@ pub fn Ride.take_back(edit self, retraction: Retraction) {
   claim @goes_on_if_it_can()
 
   @denial = none
+  @last_turn = none
   @memory.take_back(retraction)
+  @asked_at = @miles_left
   @question = next_why(@memory, @miles_left).map(asked => Question.why(asked))
 }
 
@@ -368,14 +405,14 @@ pub fn Ride.deny(edit self) {
 
   claim if old @question is some(:why(asked)) {
     @memory.told == (old @memory.told).filter(told => not told.falls_to(:reason(asked)))
-      and @denial == Denial { claimed: asked, before: old @memory }
+      and @denial == Denial { claimed: asked, asked_at: old @asked_at, before: old @memory }
   }
 
   claim @miles_left == old @miles_left and @memory.refusals == old @memory.refusals
   claim @goes_on_if_it_can()
 
   some(:why(asked)) = copy @question else never
-  denial = Denial { claimed: asked, before: @memory }
+  denial = Denial { claimed: asked, asked_at: @asked_at, before: @memory }
   @take_back(:reason(asked))
   @denial = denial
 }
@@ -397,6 +434,8 @@ pub fn Ride.undo_denial(edit self) {
   denial = @denial.take() else never
   @memory = denial.before
   @question = :why(denial.claimed)
+  @asked_at = denial.asked_at
+  @last_turn = none
 }
 
 // The car moves whether or not you answer.
@@ -408,6 +447,7 @@ pub fn Ride.drive_on(edit self) {
 
   @denial = none
   @miles_left -= miles_per_turn
+  @asked_at = @miles_left
   if @miles_left <= 0 {
     @question = none
   } else if universe_mile < @miles_left <= @next_sight_mile

@@ -1886,7 +1886,7 @@ test "a please never changes what a retraction means" {
 }
 
 test "a line that opens with oops works as oops does" {
-  sequel = each("I was wrong", "I meant hay is dull", "sorry", "no", "take that back")
+  sequel = each("I was wrong", "I meant to pay them", "I mean", "sorry", "no", "take that back")
   for road in roads_to_take_back() {
     expected = transcript(road + ["oops"])
     for line in ["oops {sequel}", "Oops, {sequel}", "Well, oops {sequel}"] {
