@@ -180,3 +180,27 @@ test "the opening counts toward a line's 50 words" {
   expect reply_to(to_a_why, "I meant{" moo".repeat(48)}")[0].contains("un-knowing")
   expect reply_to(to_a_why, "oops I meant{" moo".repeat(48)}")[0].contains("too many words")
 }
+
+const parts = [
+  "hay is dull", "they are wet", "it isn't", "yes", "no", "maybe", "I don't know", "because", "and",
+  "so", ",", ".", "that's silly", "money",
+]
+
+type Part = Int where 0 <= it < 14
+type Pick = Int where 0 <= it < 14
+
+data Line { openings: List<Pick>, said: [Part?; 4] }
+
+test "the words that open a correction never get to Grandma" (lines: [Line; 6]) {
+  var road: Text = each("", to_a_guess, to_an_idea)
+  for line in lines {
+    for pick in line.openings.first_items(3) { road.add("{openings(" ")[pick]}, ") }
+    road.add("{line.said.filter_map(part => parts[try part]).join(" ")}/")
+  }
+
+  for step in steps(road) {
+    for word in ["oops", "sorry", "wait", "mean", "say"] {
+      expect (road, step, step.lower_ascii().contains(word)) == (road, step, false)
+    }
+  }
+}

@@ -81,22 +81,36 @@ data Guess { mile: Int, sight: Text, rule: Claim, claimed: Claim, is_stretch: Bo
 // `quoted` is what she reminds the driver of, which ends with the claim that she borrowed.
 data Idea { mile: Int, about: Claim, borrowed: Claim, quoted: Text, claimed: Claim }
 
-// `undenied` is the web as it was, if the last line that did anything was a denial.
+// A line that was meant as an answer, and what she had asked. An idea comes with its why.
+data Attempt { mile: Int, why: Claim?, guess: Guess?, idea: Idea? }
+
+// `undenied` is the web as it was and the claim, if the last line that did anything was a denial.
+// `reopened` is a why that she has gone back to.
 data Model {
   mile: Int = 40,
   web: List<Said> = [],
   guesses: List<Guess> = [],
   turned_down: List<Idea> = [],
-  undenied: List<Said>? = none,
+  undenied: (List<Said>, Claim)? = none,
+  just_said: Attempt? = none,
+  reopened: Claim? = none,
 }
 
 fn Model.drive_on(edit self) {
   @mile -= 2
   @undenied = none
+  @reopened = none
+}
+
+fn Model.after_taking_back(edit self) {
+  @undenied = none
+  @just_said = none
+  @reopened = none
 }
 
 fn Model.next_why(self) -> Claim? {
   if @mile == 0 { return none }
+  if @reopened is some(why) { return why }
   var claims = [lobster] + claims_in(@web)
   if @mile <= 6 { claims.push(universe) }
   least_explained(claims, @web) else hers.first_where(each => not is_answered(each, @web))
@@ -142,21 +156,22 @@ fn Model.take_back(edit self, claimed: Claim) {
     :agreed(rule) | :objected(rule) => rule != claimed and said.about != claimed
   })
 
-  if @web.size < known { @undenied = none }
+  if @web.size < known { @after_taking_back() }
 }
 
 fn Model.deny(edit self, claimed: Claim) {
   before = copy @web
   @take_back(claimed)
-  if @web != before { @undenied = before }
+  if @web != before { @undenied = (before, claimed) }
 }
 
 // After "But you SAID", this is the rule that she quoted.
 fn Model.take_that_back(edit self) {
-  guess = @guesses.last() else return @oops()
-  has_objected = @web.any(said => said.mile == guess.mile and said.is_objection())
-  is_quoted = has_objected and guess.mile == @mile + 2 and not guess.is_stretch
-  if is_quoted and @undenied is none { @take_back(guess.rule) } else { @oops() }
+  objection = copy @web.first_where(said => said.mile == @mile + 2 and said.is_objection())
+    else return @oops()
+  guess = copy @guesses.first_where(each => objection.answer == :objected(each.rule))
+    else panic("she guessed from it")
+  if not guess.is_stretch and @undenied is none { @take_back(guess.rule) } else { @oops() }
 }
 
 fn Model.last_verdict(self) -> Claim {
@@ -164,15 +179,45 @@ fn Model.last_verdict(self) -> Claim {
 }
 
 fn Model.oops(edit self) {
-  if @undenied.take() is some(web) {
+  if @undenied.take() is some((web, denied)) {
+    @after_taking_back()
     @web = web
+    @reopened = denied
     return
   }
 
   noes = @turned_down.filter(idea => live_claims(@web).has(idea.about))
   last = (standing(@web).map(said => said.mile) + noes.map(idea => idea.mile)).min() else return
-  @web.retain(said => said.mile != last)
-  @turned_down.retain(idea => idea.mile != last)
+  @forget(last)
+  @after_taking_back()
+}
+
+fn Model.forget(edit self, mile: Int) {
+  @web.retain(said => said.mile != mile)
+  @turned_down.retain(idea => idea.mile != mile)
+}
+
+// Returns the line that a correction would replace.
+fn Model.replaced(self) -> Attempt? {
+  if @just_said is some(attempt) { return attempt }
+  Attempt { mile: @mile, why: (try @undenied).1, guess: none, idea: none }
+}
+
+// Un-knows that line, and returns what she should say about it.
+fn Model.unsay(edit self, replaced: Attempt) -> Text? {
+  if @just_said is none {
+    @oops()
+    return "Winnie: Okay. I'm re-knowing the part where {(try replaced.why).stated()}."
+  }
+
+  first = copy @web.first_where(said => said.mile == replaced.mile)
+  was_no = @turned_down.any(idea => idea.mile == replaced.mile)
+  @forget(replaced.mile)
+  @reopened = replaced.why
+  said = first else return if was_no { "Winnie: Okay. Then I might still be right." } else { none }
+  if said.answer is :shrug { return "Winnie: I KNEW there was a real reason." }
+  taken = if said.answer is :because(reason) { reason } else { said.about }
+  "Winnie: Okay. I'm un-knowing the part where {taken.stated()}."
 }
 
 // Returns her best idea for this why.
@@ -222,7 +267,7 @@ fn Model.rule_on(edit self, idea: Idea, is_yes: Bool, reason: Claim?) {
 
     if reason is some(cause) and cause != idea.claimed { @note(idea.claimed, :because(cause)) }
   } else {
-    @turned_down.push(idea)
+    @turned_down.push(Idea { ..idea, mile: @mile })
     if reason is some(cause)
         and cause != idea.about.opposite()
         and cause != idea.claimed.opposite() {
@@ -443,6 +488,22 @@ fn expect_true_reaction(printed: [Text], mile: Int, web: [Said]) {
 // The driver has an answer ready for either kind of question.
 data Turn { move: Move, reply: Reply }
 
+fn Turn.is_answer(self, attempt: Attempt) -> Bool {
+  if attempt.guess is none and attempt.idea is none {
+    @move is not :silence | :oops | :take_back(_) | :take_that_back | :take_back_verdict
+  } else {
+    @reply is not :oops | :take_back(_) | :take_that_back
+  }
+}
+
+table Opening | text: Str {
+  meant       | "I meant "
+  oops        | "Oops, I mean "
+  sorry       | "sorry! I meant to say: "
+  wait        | "wait I meant "
+  no_wait     | "No, wait...I mean, "
+}
+
 // What the driver asks her back before a turn. `why` picks one of the claims so far.
 data Asking { why: u8?, wants_idea: Bool }
 
@@ -469,11 +530,11 @@ fn expect_true_idea(edit ride: Ride, about: Claim, idea: Idea?) {
   expect game.play(edit ride, "what do you think?") == expected
 }
 
-fn expect_true_ride(turns: [Turn], askings: [Asking] = []) {
+fn expect_true_ride(turns: [Turn], askings: [Asking] = [], openings: [Opening?] = []) {
   var ride = Ride.new(), printed = game.prompt(ride), model = Model {}
   var guess: Guess? = none, idea: Idea? = none
   for at, turn in turns {
-    why = if guess is none { model.next_why() else break } else { none }
+    var why = if guess is none { model.next_why() else break } else { none }
     asking = askings.get(at) else Asking { why: none, wants_idea: false }
     if asking.wants_idea and idea is none and why is some(about) {
       idea = model.idea(about)
@@ -481,6 +542,22 @@ fn expect_true_ride(turns: [Turn], askings: [Asking] = []) {
     }
 
     if asking.why is some(pick) { expect_true_answers(edit ride, model, pick, why) }
+
+    var opening = "", unknowing: Text? = none
+    replaced = model.replaced()
+    var attempt = Attempt { mile: model.mile, why, guess, idea }
+    if openings.get(at) is some(some(drawn)) and turn.is_answer(replaced else attempt) {
+      opening = drawn.text
+      if replaced is some(earlier) {
+        unknowing = model.unsay(earlier)
+        attempt = Attempt { ..earlier, mile: model.mile }
+        why = attempt.why
+        guess = attempt.guess
+        idea = attempt.idea
+      }
+    }
+
+    if turn.is_answer(attempt) { model.just_said = attempt }
 
     mile = model.mile
     known = (model.web.size, model.turned_down.size)
@@ -497,7 +574,9 @@ fn expect_true_ride(turns: [Turn], askings: [Asking] = []) {
       model.play(about, turn.move)
     }
 
-    printed = game.play(edit ride, line) else panic("nobody quit")
+    printed = game.play(edit ride, opening + line) else panic("nobody quit")
+    if unknowing is some(remark) { expect printed.remove(0) == remark }
+    if opening != "" { expect printed.count(each => each.contains("MILES")) <= 1 }
     expect ride.miles_left == model.mile
     expect_true_reaction(printed, mile, model.web)
 
@@ -536,4 +615,12 @@ test "so does a whole ride" (turns: [Turn; 30]) { expect_true_ride(turns) }
 
 test "so does a ride in which I ask her back" (turns: [Turn; 30], askings: [Asking; 30]) {
   expect_true_ride(turns, askings)
+}
+
+test "so does one in which I correct myself" (
+  turns: [Turn; 30],
+  askings: [Asking; 30],
+  openings: [Opening?; 30],
+) {
+  expect_true_ride(turns, askings, openings)
 }
