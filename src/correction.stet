@@ -2,8 +2,6 @@
 // so that the rest can be heard just as a line of its own would be.
 import unicode
 
-const apologies = ["oops", "sorry", "wait", "no wait"]
-
 // Returns what follows the opening, if the line is a correction. Several openings count as one.
 pub fn rest_of(line: Str) -> Str? {
   claim terminates
@@ -26,33 +24,28 @@ pub fn is_only_opening(line: Str) -> Bool {
 fn after_opening(line: Str) -> Str? {
   claim if result is some(rest) { rest.size < line.size }
 
-  for apology in apologies {
-    said = after(apology, line) else continue
-    return after("i mean", said) else after_i_meant(said)
-  }
+  apologized = after_apology(line)
+  said = try after("i", apologized else line)
+  if apologized is not none and after("mean", said) is some(rest) { return rest }
 
-  after_i_meant(line)
-}
-
-fn after_i_meant(said: Str) -> Str? {
-  rest = try after("i meant", said)
-  if after("to say", rest) is some(later) { return later }
+  meant = try after("meant", said)
+  purpose = after("to", meant) else return meant
 
   // "I meant to pay them" is a reason, but "to-go" is another word.
-  if after("to", rest) is some(later) and not later.starts_with("-") { none } else { rest }
+  after("say", purpose) else if purpose.starts_with("-") { meant } else { none }
 }
 
-// Returns what follows the phrase, if the text starts with its words in any case and punctuation.
-fn after(phrase: Str, text: Str) -> Str? {
-  var rest = text
-  for word in phrase.words() {
-    start = unicode.split_prefix_where(rest, c => is_gap(c)).1
-    (typed, later) = unicode.split_prefix_where(start, c => not is_gap(c))
-    if not typed.equals_no_case_ascii(word) { return none }
-    rest = later
-  }
+fn after_apology(line: Str) -> Str? {
+  after("oops", line) else after("sorry", line) else after("wait", after("no", line) else line)
+}
 
-  rest
+// Returns what follows the word, if the text starts with it in any case, or with punctuation first.
+fn after(word: Str, text: Str) -> Str? {
+  claim if result is some(rest) { rest.size <= text.size - word.size }
+
+  start = unicode.split_prefix_where(text, c => is_gap(c)).1
+  (typed, rest) = unicode.split_prefix_where(start, c => not is_gap(c))
+  if typed.equals_no_case_ascii(word) { rest } else { none }
 }
 
 fn has_words(text: Str) -> Bool { text.chars.any(c => not is_gap(c)) }

@@ -4,7 +4,8 @@ import ./fact { Fact }
 import ./memory { Retraction, asserts }
 import ./reply { Reply }
 import ./ride {
-  Denial, Question, Ride, only_thought, took_answer, took_no, took_verdict, took_yes, undid,
+  Denial, Question, Ride, is_one_turn_on, only_thought, only_tried, took_answer, took_no,
+  took_verdict, took_yes, undid,
 }
 import ./voice { says }
 import ./words
@@ -22,11 +23,16 @@ pub fn prompt(ride: Ride) -> List<Text> {
 // Says whether her memory and the miles went from `before` to `after` as this reply calls for.
 spec fn obeys(heard: Reply, question: Question, before: Ride, after: Ride) -> Bool {
   match heard {
+    :muddle(:too_long | :no_reason | :no_verdict) => only_tried(before, after)
     :quit | :help | :muddle(_) | :false_start | :why(_) => identical(after, before)
     :your_idea => only_thought(before, after)
-    :silence | :unsure => after.memory == before.memory
+    :silence => after.memory == before.memory
       and after.miles_left == before.miles_left - 2
+      and after.asked_at == after.miles_left
       and after.denial is none
+      and after.last_turn == before.last_turn
+    :unsure =>
+      after.memory == before.memory and is_one_turn_on(after, before) and after.denial is none
     :answer(explanation) =>
       question is :why(asked) and took_answer(before, after, asked, explanation)
     :verdict(verdict) => question is :whether(guess) and took_verdict(before, after, guess, verdict)
@@ -50,14 +56,20 @@ spec fn took_denial(before: Ride, after: Ride, asked: Fact) -> Bool {
   forgot_claim(before, after, asked)
     and if any told in before.memory.told { asserts(told, asked.key) } {
       after.denial == Denial { claimed: asked, asked_at: before.asked_at, before: before.memory }
+        and starts_afresh(after)
     } else {
-      identical(after, before)
+      only_tried(before, after)
     }
 }
 
 // A line that did something else leaves no denial to undo.
 spec fn is_no_denial(before: Ride, after: Ride) -> Bool {
-  after.denial is none or identical(after, before)
+  (after.denial is none and starts_afresh(after)) or identical(after, before)
+}
+
+// She has chosen her question at this mile, and there's no line to correct.
+spec fn starts_afresh(ride: Ride) -> Bool {
+  ride.asked_at == ride.miles_left and ride.last_turn is none
 }
 
 spec fn forgot_claim(before: Ride, after: Ride, claimed: Fact) -> Bool {
@@ -75,19 +87,39 @@ spec fn forgot_line(before: Ride, after: Ride, mile: Int) -> Bool {
 spec fn undid_last_line(before: Ride, after: Ride) -> Bool {
   if before.denial is some(denial) { return undid(before, after, denial) }
   mile = before.memory.last_line() else return identical(after, before)
-  forgot_line(before, after, mile) and after.denial is none
+  forgot_line(before, after, mile) and after.denial is none and starts_afresh(after)
 }
 
 // Plays one line, and returns her reaction and her next question. Returns none if the driver quits.
 pub fn play(edit ride: Ride, line: Str) -> List<Text>? {
+  claim match (old ride.question, reply.correction_in(line)) {
+    (none, _) => identical(ride, old ride)
+    (some(_), some(rest)) if replaces_answer(rest, old ride) => {
+      earlier = (old ride).rewound()
+      earlier.question is some(question)
+        and obeys(reply.hear(rest, question, earlier.memory.told), question, earlier, ride)
+    }
+    (some(question), rest) =>
+      obeys(reply.hear(rest else line, question, old ride.memory.told), question, old ride, ride)
+  }
+
+  // No line ends the ride early.
+  claim if old ride.question is not none { ride.goes_on_if_it_can() }
+
   if ride.question is none { return none }
   rest = reply.correction_in(line) else return respond(edit ride, line)
-  earlier = ride.rewound()
-  if is_aside(rest, ride) or is_aside(rest, earlier) { return respond(edit ride, rest) }
+  if not replaces_answer(rest, ride) { return respond(edit ride, rest) }
 
   unknowing = on_rewinding(ride)
-  ride = earlier
+  ride = ride.rewound()
   unknowing + try respond(edit ride, rest)
+}
+
+// `rest` is the rest of a correction. It mustn't be an aside at her question or at the earlier one.
+fn replaces_answer(rest: Str, ride: Ride) -> Bool {
+  require ride.question is not none
+
+  not is_aside(rest, ride) and not is_aside(rest, ride.rewound())
 }
 
 fn is_aside(line: Str, ride: Ride) -> Bool {
@@ -111,7 +143,6 @@ fn respond(edit ride: Ride, line: Str) -> List<Text>? {
     none => identical(ride, old ride)
   }
 
-  // No line ends the ride early.
   claim if old ride.question is not none { ride.goes_on_if_it_can() }
 
   mile = ride.miles_left

@@ -60,8 +60,7 @@ spec fn is_out_of_whys(memory: Memory) -> Bool {
 // A claim that the driver denied when she asked about it, and all that she knew until then.
 pub data Denial { claimed: Fact, asked_at: Int, before: Memory }
 
-// The driver's try at answering a question, the mile of that line, and all that she knew until
-// then.
+// A line that was meant to answer this question, and all that she knew until then.
 pub data Turn { mile: Int, question: Question, asked_at: Int, before: Memory }
 
 // She'll never say "cows can't fly, so that cow can", or "cows moo, but that cow moos".
@@ -75,13 +74,21 @@ spec fn has_sound_verdicts(memory: Memory) -> Bool {
   }
 }
 
+// She has all that she had before the turn, and nothing else but what its line said.
+spec fn is_turn_apart(turn: Turn, memory: Memory) -> Bool {
+  turn.before.told.is_prefix_of(memory.told)
+    and turn.before.refusals.is_prefix_of(memory.refusals)
+    and (every told in memory.told { turn.before.told.has(told) or told.mile == turn.mile })
+    and every no in memory.refusals { turn.before.refusals.has(no) or no.mile == turn.mile }
+}
+
 pub type Ride {
   pub readonly miles_left: Int = trip_miles,
   pub readonly memory: Memory,
   pub readonly question: Question?,  // There's none once the ride is over, or she's out of whys.
   pub readonly denial: Denial? = none,  // There's one if the last line that did anything was one.
   pub readonly last_turn: Turn? = none,  // Taking something back leaves none to correct.
-  pub readonly asked_at: Int = trip_miles,  // It's behind us if a correction reopened her question.
+  pub readonly asked_at: Int = trip_miles,  // Only a correction takes her back to an earlier mile.
   guesses: List<Guess> = [],  // Those that she has made so far.
   next_sight_mile: Int = first_sight_mile,
 }
@@ -128,7 +135,29 @@ pub type Ride {
       and every told in before.told { @miles_left < told.mile <= trip_miles }
   }
 
+  // So it does if a correction takes her back to before a turn.
+  claim if @last_turn is some(Turn { mile, question, asked_at, before }) {
+    is_open(question, before)
+      and has_sound_verdicts(before)
+      and @miles_left <= mile
+      and (every refusal in before.refusals { mile < refusal.mile })
+      and (every told in before.told { mile < told.mile <= trip_miles })
+      and match question {
+        :why(asked) => is_least_explained(asked, before)
+          and is_next_why(asked, before, asked_at)
+          and stands(asked.key, before.told)
+        :whether(guess) => before.claims().has(guess.hunch.basis)
+        :idea(offered) =>
+          before.claims().has(offered.hunch.basis) and stands(offered.asked.key, before.told)
+      }
+  }
+
+  // A correction costs just one line, and brings back nothing that was taken back.
+  claim if @last_turn is some(turn) { is_turn_apart(turn, @memory) }
+
 pub fn Ride.new() -> Ride {
+  claim result.asked_at == result.miles_left and result.last_turn is none
+
   Ride { memory: Memory.new(), question: :why(wonders.lobster) }
 }
 
@@ -154,7 +183,7 @@ pub fn Ride.just_quoted(self) -> Fact? {
 
 // Two miles have gone by. She has all that she had, and something new from the mile of that line.
 spec fn is_one_line_on(ride: Ride, before: Ride) -> Bool {
-  ride.miles_left == before.miles_left - 2
+  is_one_turn_on(ride, before)
     and before.memory.told.is_prefix_of(ride.memory.told)
     and (any told in ride.memory.told { told.mile == before.miles_left })
     and every told in ride.memory.told {
@@ -219,7 +248,7 @@ pub spec fn took_no(before: Ride, after: Ride, offered: Idea, instead: Explanati
   after.memory.refusals == before.memory.refusals + [refusal] and match instead {
     some(explanation) => learned_why(before, after, offered.asked, explanation)
     none => after.memory.told == before.memory.told
-      and after.miles_left == before.miles_left - 2
+      and is_one_turn_on(after, before)
       and after.denial is none
   }
 }
@@ -238,9 +267,32 @@ pub spec fn Ride.goes_on_if_it_can(self) -> Bool {
   @question is not none or @miles_left == 0 or is_out_of_whys(@memory)
 }
 
+// A correction would now go back to `before`.
+pub spec fn Ride.follows_turn_at(self, before: Ride) -> Bool {
+  @last_turn is some(turn)
+    and turn.mile == before.miles_left
+    and before.question == turn.question
+    and turn.asked_at == before.asked_at
+    and turn.before == before.memory
+}
+
+// Nothing has changed, but that there's a new line to correct.
+pub spec fn only_tried(before: Ride, after: Ride) -> Bool {
+  identical(after, Ride { ..before, last_turn: after.last_turn }) and after.follows_turn_at(before)
+}
+
+// Two miles have gone by since a turn, and she has chosen her question here.
+pub spec fn is_one_turn_on(ride: Ride, before: Ride) -> Bool {
+  ride.miles_left == before.miles_left - 2
+    and ride.asked_at == ride.miles_left
+    and ride.follows_turn_at(before)
+}
+
 // Notes where a correction would go back to.
 pub fn Ride.begin_turn(edit self) {
   require @question is not none
+
+  claim only_tried(old self, self)
 
   question = @question else never
   @last_turn = Turn { mile: @miles_left, question, asked_at: @asked_at, before: @memory }
@@ -251,8 +303,17 @@ pub fn Ride.begin_turn(edit self) {
 pub fn Ride.rewound(self) -> Ride {
   require @question is not none
 
+  claim result.question is not none and result.miles_left == @miles_left
+  claim match (@last_turn, @denial) {
+    (some(turn), _) =>
+      result.memory == turn.before and result.question == turn.question and result.denial == @denial
+    (none, some(denial)) => undid(self, result, denial)
+    (none, none) => identical(result, self)
+  }
+
   if @last_turn is some(turn) {
-    return Ride { ..self, memory: turn.before, question: turn.question, asked_at: turn.asked_at }
+    Turn { question, asked_at, before, .. } = copy turn
+    return Ride { ..copy self, memory: before, question, asked_at }
   }
 
   var earlier = copy self
@@ -390,6 +451,7 @@ pub fn Ride.take_back(edit self, retraction: Retraction) {
   }
 
   claim @miles_left == old @miles_left and @denial is none
+  claim @asked_at == @miles_left and @last_turn is none
   claim @goes_on_if_it_can()
 
   @denial = none
@@ -409,6 +471,7 @@ pub fn Ride.deny(edit self) {
   }
 
   claim @miles_left == old @miles_left and @memory.refusals == old @memory.refusals
+  claim @asked_at == @miles_left and @last_turn is none
   claim @goes_on_if_it_can()
 
   some(:why(asked)) = copy @question else never
@@ -422,7 +485,9 @@ pub spec fn undid(before: Ride, after: Ride, denial: Denial) -> Bool {
   after.memory == denial.before
     and after.question == Question.why(denial.claimed)
     and after.miles_left == before.miles_left
+    and after.asked_at == denial.asked_at
     and after.denial is none
+    and after.last_turn is none
 }
 
 pub fn Ride.undo_denial(edit self) {
@@ -443,6 +508,7 @@ pub fn Ride.drive_on(edit self) {
   require @miles_left > 0
   claim @memory == old @memory and @denial is none
   claim @miles_left == old @miles_left - miles_per_turn
+  claim @asked_at == @miles_left and @last_turn == old @last_turn
   claim @goes_on_if_it_can()
 
   @denial = none
