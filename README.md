@@ -34,6 +34,7 @@ Type one short English sentence on each line. Part of a ride, with your lines ma
 | `what do you think?`, `why do you think?`, `you tell me` | get her own idea about her why, and then answer that as you would a guess |
 | `I don't know`, `just because`, `I said so`, `ask Grandma` | close a question without a cause |
 | `it isn't`, `no they don't`, `the town isn't anymore`, `it still is` | take back the claim that she asks about, if this goes against it, or else say "just because" |
+| `no wait, I mean the town is poor` | replace what you've just said |
 | `oops`, `oops I was wrong` | take back your last answer, or undo it if it denied her claim |
 | `take that back`, `please take that back` | the same, or take back the claim that she has just quoted at you, or borrowed |
 | `take back the town is poor` | take back an older claim, one at a time |
@@ -41,6 +42,22 @@ Type one short English sentence on each line. Part of a ride, with your lines ma
 
 Each step of her speech names the mile at which you said it. She knows a little grammar and no
 more: what she can't parse she repeats in quotes, and if she mishears you, `oops` is free.
+
+You can correct yourself in one line:
+
+    Winnie: Huh. Why is the town rich?
+    > No wait, I mean the town is poor.
+    Winnie: Okay. I'm un-knowing the part where the town is rich.
+
+She hears the rest as your answer to the question that you had just answered, which may be a guess
+or an idea, and it takes two miles as any answer does. You can correct a correction, or take it back
+by `oops`, which doesn't bring back what it replaced. This list is the limit. A correction opens in
+one of these ways, whatever the case and punctuation, and has more words after that:
+- "I meant" or "I meant to say".
+- "Oops", "sorry", "wait" or "no wait", and then either of those, or "I mean".
+
+Any other "I meant to", as in `I meant to pay them`, is no correction. Nor is `because I meant it`,
+or a bare `oops, I mean`, which is just `oops`.
 
 Asking her back takes no miles. For an idea, she borrows something that you said about another
 subject:
@@ -113,8 +130,8 @@ Two claims count as the same if she takes them to be.
   search misses no loop that the latest line is a step of, and none among the steps of her speech.
   That she then says so is only tested.
 - **Each line.** She learns all that an answer said, and nothing else, with the mile that it was
-  said at. Only taking back makes her forget. An answer, a yes, a no, a maybe or an empty line takes
-  two miles, and nothing else takes any.
+  said at. Only taking back or a correction makes her forget. An answer, a yes, a no, a maybe or an
+  empty line takes two miles, in a correction too, and nothing else takes any.
 - **Verdicts.** A yes to a guess is stored as agreeing with it and a no as objecting, or the other
   way round if she guessed from a claim with a "not". Nothing else is stored as a verdict.
 - **Asking her why.** It changes nothing. The answers that she looks up for a claim are just those
@@ -123,24 +140,30 @@ Two claims count as the same if she takes them to be.
 - **Her ideas.** To ask for one changes only her question. She borrows only a claim that stands. Her
   idea has no "not" on its verb, and with or without one, it isn't her question, or a cause or an
   effect that she holds. Nor is it one that you've turned down for that question, and she forgets a
-  no only when its line is taken back. A yes stores the idea as the answer to her why, and nothing
-  else is stored as her idea. A no stores no answer but what came with it, and a maybe stores
-  nothing. That she finds an idea when there is one is only tested.
+  no only when its line is taken back or corrected. A yes stores the idea as the answer to her why,
+  and nothing else is stored as her idea. A no stores no answer but what came with it, and a maybe
+  stores nothing. That she finds an idea when there is one is only tested.
 - **Taking back.** To take back a claim removes just the answers that give it as a reason, and the
   verdicts that say it or were guessed from it. A denial does the same. Right after one that
   removed something, `oops` and `take that back` bring back just the memory and the question that
   she had before it, also after help, a why or a line that she can't use. So does `oops` after you
   ask for her idea, but while that's waiting, `take that back` takes back what she borrowed.
   Otherwise `oops` removes just the last line that stands, which may be a no to her idea.
+- **Corrections.** One puts back the memory and the question that she had before your last try at an
+  answer, and then the rest is heard as any line is, at the current mile. She loses only what that
+  one line said, and nothing that you took back returns, unless that line was a denial. After any
+  other taking back, it replaces nothing. Which lines are corrections, which of those are only
+  asides, such as `wait, I mean help`, and what she says she's un-knowing, are only tested.
 - **What stands.** An answer stands just if a line of reasons leads to its claim from one of her own
   questions or from a verdict. An answer to a why stands when it's given, and hearing more never
   makes one fall.
 - **Her questions on the road.** She never asks why about a claim that has an answer in her memory,
   and answering puts one there. She asks about the open claim whose subject has the fewest answers,
-  the newest on a tie, or else the next of her own questions. She stops only when those or the miles
-  run out. She guesses only from a claim that stands, and never at one that she already holds as a
-  cause or an effect. Her guess has no "not" on its verb. Nor does its subject, or what follows its
-  verb, have a word from her list of negatives, such as "no", before any "that", "who" or "which".
+  the newest on a tie, or else the next of her own questions. A why that a correction reopens was
+  chosen that way when she first asked it. She stops only when the whys or the miles run out. She
+  guesses only from a claim that stands, and never at one that she already holds as a cause or an
+  effect. Her guess has no "not" on its verb. Nor does its subject, or what follows its verb, have a
+  word from her list of negatives, such as "no", before any "that", "who" or "which".
 - **Her speech.** Its steps are just the answers that stand, each of them once.
 - **Crashes.** No index, range or requirement in the program can fail, and reading a line always
   comes to an end.
@@ -156,8 +179,8 @@ The program stops with a panic if one of these fails. No input is known to do th
   is, when two wordings are the same claim, and all that she prints.
 - Drawn rides are compared with a plain model, in src/model.tests, whose driver makes eight claims
   in a few shapes of line. It checks each question, each circle that she recites, when she may
-  guess, each idea, each reply to a why, which claim `take that back` means, and the words,
-  direction and sign of each printed step of her speech.
+  guess, each idea, each reply to a why, which claim `take that back` means, what a correction
+  replaces, and the words, direction and sign of each printed step of her speech.
 - That a short answer or a way to close a question never becomes a reason, and that she hears a
   yes or a no only if you gave one, and not if you said maybe or both. These, denials, hedges,
   titles and singular nouns are tried on wordings that are built from their parts.
@@ -173,6 +196,8 @@ The program stops with a panic if one of these fails. No input is known to do th
   no reason of it.
 - That a remark never becomes a reason and never costs one, and which remarks are a yes or a no to
   an idea. These are tried on remarks and lines that are drawn from their parts.
+- That the words that open a correction never become a reason, which is tried on drawn lines, and
+  that "I mean" is skipped as "I think" is.
 - Which guess or idea she prefers, which claims she may borrow, how she moves one onto her subject,
   and the order of her speech.
 - That her searches for circles and for what stands come to an end, that the speech is printed

@@ -55,6 +55,16 @@ for word in "that's silly," "you're right," 'so really' 'and honey,' "it's, that
   expect_text 'That was'
 done
 
+# The longest ride again, with every line a correction of the one before it.
+sed 's/^because/I meant/; s/because [^ ]* $//' longest | timeout 20 "$PROGRAM" > out
+expect_text 'Two antennae rise over the trees.'
+[ "$(grep -c '^\[mile 2\]' out)" = 24 ] && [ "$(grep -c '^\[mile ' out)" = 24 ] || exit 1
+
+# A megabyte of openings with no spaces between them is one correction.
+{ echo 'hay is dull'; yes I.meant | head -n 125000 | tr '\n' .; echo ' pie is hot'; } |
+  timeout 20 "$PROGRAM" > out
+expect_text '[mile 38] In the beginning, pie is hot, and THAT'
+
 # Every pronoun stands for all that the line before it said.
 yes "people like $(yes it | head -n 48 | tr '\n' ' ')" | head -n 20 | timeout 20 "$PROGRAM" > out
 expect_text 'THAT, Grandma'
