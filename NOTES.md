@@ -121,7 +121,8 @@
   question again. If the rest is help, `quit`, a question or a way to take back, it replaces
   nothing, and she hears it as a line of its own. But "what do you think?" does replace an answer.
 - Several openings in a row make one correction, and they count toward the line's 50 words. No
-  padding may come before them. Punctuation makes no correction of "I meant: to pay them".
+  padding may come before them. Punctuation makes no correction of "I meant: to pay them". The
+  "that" of "I meant that the town is poor" is skipped wherever that of "I think that" is.
 - `oops` and `take that back` undo a denial until another line changes something or takes miles.
   Asking for her idea leaves that to `oops`, since `take that back` then means what she borrowed.
   Only the latest denial can be undone, and "take back" with a claim can't be. If a denial leaves

@@ -1,6 +1,9 @@
 // Reads the words that open a correction, such as "no wait, I mean". It works on the line as typed,
 // so that the rest can be heard just as a line of its own would be.
 import unicode
+import ./hedges
+import ./verbs
+import ./words
 
 // Returns what follows the opening, if the line is a correction. Several openings count as one.
 pub fn rest_of(line: Str) -> Str? {
@@ -19,6 +22,14 @@ pub fn rest_of(line: Str) -> Str? {
 
 pub fn is_only_opening(line: Str) -> Bool {
   after_opening(line) is some(rest) and not has_words(rest)
+}
+
+// The "that" of "I meant that the town is poor" goes with the opening, as it does with a hedge.
+pub fn without_that(rest: Str) -> Str {
+  later = after("that", rest) else return rest
+  heard = words.split(rest)
+  is_subject = heard is [_, next, ..] and verbs.known(next) is not none
+  if is_subject or hedges.without_that(heard) == heard { rest } else { later }
 }
 
 fn after_opening(line: Str) -> Str? {

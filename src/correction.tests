@@ -181,6 +181,17 @@ test "the opening counts toward a line's 50 words" {
   expect reply_to(to_a_why, "oops I meant{" moo".repeat(48)}")[0].contains("too many words")
 }
 
+test "that goes with the opening, unless it points at something" {
+  for reason in ["the fish left", "people like it", "it is small"] {
+    expect steps("{to_a_why}pie is hot/I meant to say that {reason}/")
+      == steps("{to_a_why}/{reason}/")
+  }
+
+  for pointed in ["that cow is sad", "that's life", "that's the way people are"] {
+    expect steps("I meant {pointed}/") == steps("{pointed}/")
+  }
+}
+
 const parts = [
   "hay is dull", "they are wet", "it isn't", "yes", "no", "maybe", "I don't know", "because", "and",
   "so", ",", ".", "that's silly", "money",

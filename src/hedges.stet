@@ -98,7 +98,7 @@ fn first_piece(heard: [Text]) -> [Text] {
 }
 
 // The "that" of "I think that the town is poor" goes with the hedge, unlike that of "that town".
-fn without_that(heard: [Text]) -> [Text] {
+pub fn without_that(heard: [Text]) -> [Text] {
   rest = heard.strip_prefix(["that"]) else return heard
   said = parse(first_piece(rest)) else return heard
   is_whole = words.determiners.has(rest[0])

@@ -56,7 +56,7 @@ pub fn correction_in(line: Str) -> Str? {
   claim terminates
 
   rest = try correction.rest_of(line)
-  if is_too_long(line) { none } else { rest }
+  if is_too_long(line) { none } else { correction.without_that(rest) }
 }
 
 fn is_too_long(line: Str) -> Bool { unicode.words(line).size > max_words }
