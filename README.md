@@ -124,54 +124,55 @@ The period of Mr., Mrs., Ms., Dr., St. or Mt. doesn't end a sentence, and she pr
 its capital and period. These six are the limit: the period of any other abbreviation ends one.
 
 ## What's proved
-The proofs start from a line as she understood it, and stop before she puts anything into words.
-Two claims count as the same if she takes them to be.
-- **Circles.** A circle that she finds is a closed loop, and each of its steps is in her memory. Her
-  search misses no loop that the latest line is a step of, and none among the steps of her speech.
-  That she then says so is only tested.
+The proofs cover what she does with a line once she has understood it. They don't show that she
+understood you, or that she prints what she has worked out. Both are only tested, and REVIEWS.md has
+lines that she mishears. Two claims count as the same if she takes them to be.
 - **Each line.** She learns all that an answer said, and nothing else, with the mile that it was
   said at. Only taking back or a correction makes her forget. An answer, a yes, a no, a maybe or an
   empty line takes two miles, in a correction too, and nothing else takes any.
-- **Verdicts.** A yes to a guess is stored as agreeing with it and a no as objecting, or the other
-  way round if she guessed from a claim with a "not". Nothing else is stored as a verdict.
-- **Asking her why.** It changes nothing. The answers that she looks up for a claim are just those
-  about it that stand, in the order that she heard them. Which claim you meant, and that she then
-  says those answers, are only tested.
-- **Her ideas.** To ask for one changes only her question. She borrows only a claim that stands. Her
-  idea has no "not" on its verb, and with or without one, it isn't her question, or a cause or an
-  effect that she holds. Nor is it one that you've turned down for that question, and she forgets a
-  no only when its line is taken back or corrected. A yes stores the idea as the answer to her why,
-  and nothing else is stored as her idea. A no stores no answer but what came with it, and a maybe
-  stores nothing. That she finds an idea when there is one is only tested.
-- **Taking back.** To take back a claim removes just the answers that give it as a reason, and the
-  verdicts that say it or were guessed from it. A denial does the same. Right after one that
-  removed something, `oops` and `take that back` bring back just the memory and the question that
-  she had before it, also after help, a why or a line that she can't use. So does `oops` after you
-  ask for her idea, but while that's waiting, `take that back` takes back what she borrowed.
-  Otherwise `oops` removes just the last line that stands, which may be a no to her idea.
-- **Corrections.** One puts back the memory and the question that she had before your last try at an
-  answer, and then the rest is heard as any line is, at the current mile. She loses only what that
-  one line said, and nothing that you took back returns, unless that line was a denial. After any
-  other taking back, it replaces nothing. Which lines are corrections, which of those are only
-  asides, such as `wait, I mean help`, and what she says she's un-knowing, are only tested.
-- **What stands.** An answer stands just if a line of reasons leads to its claim from one of her own
-  questions or from a verdict. An answer to a why stands when it's given, and hearing more never
-  makes one fall.
-- **Her questions on the road.** She never asks why about a claim that has an answer in her memory,
-  and answering puts one there. She asks about the open claim whose subject has the fewest answers,
-  the newest on a tie, or else the next of her own questions. A why that a correction reopens was
-  chosen that way when she first asked it. She stops only when the whys or the miles run out. She
-  guesses only from a claim that stands, and never at one that she already holds as a cause or an
-  effect. Her guess has no "not" on its verb. Nor does its subject, or what follows its verb, have a
-  word from her list of negatives, such as "no", before any "that", "who" or "which".
+- **What stands.** An answer *stands* just if it explains one of her own questions or a yes or a no
+  to a guess, directly or through other answers. An answer to a why stands when you give it, and
+  hearing more never makes one fall.
 - **Her speech.** Its steps are just the answers that stand, each of them once.
-- **Crashes.** No index, range or requirement in the program can fail, and reading a line always
-  comes to an end.
+- **Circles.** A circle that she finds is a closed loop, and each of its steps is in her memory. She
+  misses no loop that runs through your latest line, and none among the steps of her speech.
+- **Her whys.** She never asks why about a claim that has an answer in her memory, and answering
+  puts one there. She picks the open claim whose subject has the fewest answers, or else the next of
+  her own questions. If you reopen a why by a correction or by undoing a denial, she doesn't pick
+  afresh. She has a question for you until the whys or the miles run out. That the newest claim wins
+  a tie, and that no line but `quit` cuts the ride short, are only tested.
+- **Her guesses.** She guesses only from a claim that stands, and never at one that has already come
+  up as a cause or an effect. A guess has no "not" on its verb. Nor is there a "no", a "nothing" or
+  the like in its subject or after its verb, except after "that", "who" or "which".
+- **Verdicts.** A yes to a guess is stored as agreeing with her and a no as objecting, or the other
+  way round if she guessed from a claim with a "not". Nothing else is stored as a verdict.
+- **Her ideas.** To ask for one changes only her question. She borrows only a claim that stands.
+  - An idea has no "not" on its verb. Neither it nor its opposite is her question, or has already
+    come up as a cause or an effect.
+  - She doesn't offer one that you've turned down for that question, unless you take back or correct
+    that line.
+  - A yes stores the idea as the answer to her why, and nothing else is stored as her idea. A no
+    stores no answer but what you gave with it, and a maybe stores nothing.
+- **Asking her why.** It changes nothing. She looks up just the answers about that claim that stand,
+  in the order that she heard them.
+- **Taking back.** To take back a claim, or to deny the one that she asks about, removes just the
+  answers that give it as a reason, and the verdicts that say it or were guessed from it.
+  - Right after a denial that removed something, `oops` or `take that back` restores her memory and
+    her question. Help, a why, a line that she can't use or asking for her idea may come in between.
+    But while her idea is waiting, `take that back` takes back the claim that she borrowed.
+  - At any other time, `oops` removes just your last line that stands, which may be a no to an idea.
+- **Corrections.** A correction puts back the memory and the question that she had before your last
+  try at an answer. She then hears the rest as she does any line, at the current mile. She loses
+  only what that one try said. If it was a denial, the claim comes back, but nothing else that you
+  took back does. Right after any other taking back, a correction replaces nothing.
+- **Crashes.** No index, range or requirement in this project's code can fail, and working out what
+  a line means always comes to an end.
 
 ## What's checked at run time
 The program stops with a panic if one of these fails. No input is known to do that.
 - That there's enough stack and memory. A line's 50 words keep the stack shallow, and test/run.sh
   plays the longest ride, and one that's full of pronouns.
+- That no index or range fails inside the libraries that it uses, such as the one that wraps lines.
 - That each step has a place in her speech. This is proved too, but the sort still checks it.
 
 ## What's only tested
@@ -192,14 +193,15 @@ The program stops with a panic if one of these fails. No input is known to do th
 - That the words before a "because" add no reason and deny nothing, that a word stays on its side of
   a "not", that an "if" keeps its condition, which claim "take back" names, and that pronouns can't
   make a claim grow without end.
-- Which lines ask her back, and that saying her idea back, or ruling it out, makes no circle and
-  no reason of it.
+- Which lines ask her back, which claim your why is about, and that saying her idea back, or ruling
+  it out, makes no circle and no reason of it.
 - That a remark never becomes a reason and never costs one, and which remarks are a yes or a no to
   an idea. These are tried on remarks and lines that are drawn from their parts.
-- That the words that open a correction never become a reason, which is tried on drawn lines, and
-  that "I mean" is skipped as "I think" is.
-- Which guess or idea she prefers, which claims she may borrow, how she moves one onto her subject,
-  and the order of her speech.
+- Which lines are corrections, and which of those replace nothing, such as `wait, I mean help`. That
+  the words that open one never become a reason, which is tried on drawn lines, and that "I mean" is
+  skipped as "I think" is.
+- That she has a guess or an idea when there's one to have, which she prefers, which claims she may
+  borrow, how she moves one onto her subject, and the order of her speech.
 - That her searches for circles and for what stands come to an end, that the speech is printed
   at the lobster, after `quit` and at the end of the input, and that no input sends control
   characters to the terminal. If the input can't be read, there's no speech.
