@@ -1,13 +1,7 @@
 # Notes
 
 ## Open questions about the spec
-- **What does a correction replace after `oops`, a maybe or a line that she couldn't use?** Here it
-  un-knows nothing, since what I've just said left her nothing to un-know. It could reach back to
-  the answer before that, as `oops` does.
-- **Does a correction take two miles if the rest is a denial?** Here it takes none, like any denial,
-  since by rule 12 `oops` has to undo it, and two miles would end that.
-- **Is a bare "I meant" or "no wait, I mean" a reason?** Here she asks again, by rule 18, though
-  it's no correction. It could be heard as any other words are.
+None.
 
 ## Rules that must always hold
 1. She calls my explanation a circle only when she can recite the loop, from things that I said.
@@ -117,6 +111,9 @@
   she has made a new guess since, that's dropped, as it is by `oops`.
 - A correction undoes a denial whenever `oops` would, unless I've tried another answer since. After
   any other taking back, the rest is simply my answer.
+- After `oops`, a maybe or a line that she couldn't use, a correction un-knows nothing.
+- If the rest of a correction is a denial, it takes no miles, like any denial.
+- After a bare "I meant" or "no wait, I mean", she asks again.
 - If she can't use the rest of a correction, she still un-knows what it replaces, and asks that
   question again. If the rest is help, `quit`, a question or a way to take back, it replaces
   nothing, and she hears it as a line of its own. But "what do you think?" does replace an answer.
