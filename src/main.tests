@@ -2055,3 +2055,82 @@ test "I meant to is a reason, and a bare oops, I mean is an oops" with scenarios
     """
   expect_ride("the workers are happy\nI meant to pay them\noops, I mean\n", road, speech)
 }
+
+test "I don't think it's because rules a cause out, and so does or because" with scenarios {
+  input = """
+    the town is poor
+    I don't think it's because people are lazy
+    It's not because people are lazy, or because the mayor is bad
+    I don't think it's because people are lazy. The fish left
+
+    """
+  road = """
+
+    -- LOBSTER 38 MILES --
+    Winnie: Huh. Why is the town poor?
+    Winnie: That's not a because.
+    Winnie: Why is the town poor?
+    Winnie: That's not a because.
+    Winnie: Why is the town poor?
+
+    -- LOBSTER 36 MILES --
+    Winnie: Okay, but WHY did the fish leave?
+
+    (You turn up the radio for 36 miles.)
+    """
+  speech = """
+    Winnie: Sit down, Grandma. I'm going to explain the whole universe.
+
+    [mile 38] In the beginning, the fish left, so the town is poor.
+    [mile 40] And THAT, Grandma, is why there is a giant lobster.
+
+    Grandma: My goodness. I had no idea.
+    (Winnie climbs down, and takes your hand, and thinks.)
+    Winnie: But why did the fish leave?
+    (It is forty miles home.)
+    """
+  expect_ride(input, road, speech)
+}
+
+test "a cause that I don't believe in is no reason for my no" with scenarios {
+  road = """
+
+    -- LOBSTER 38 MILES --
+    Winnie: Huh. Why are red things lucky?
+    Winnie: But you're a GROWN-UP.
+
+    -- LOBSTER 36 MILES --
+    Winnie: Hey. Why is the lobster so big?
+    (You watch the road. You can feel her waiting.)
+
+    -- LOBSTER 34 MILES --
+    (A red truck roars past.)
+    Winnie: TRUCK! You said red things are lucky. And that truck is red. So is
+      that truck lucky?
+    Winnie: But you SAID red things are lucky. You can take it back, you know.
+
+    -- LOBSTER 32 MILES --
+    Winnie: But why isn't that truck lucky?
+
+    (You turn up the radio for 32 miles.)
+    """
+  speech = """
+    Winnie: Sit down, Grandma. I'm going to explain the whole universe.
+
+    [mile 38] In the beginning, red things are lucky, and even grown-ups don't
+      know why.
+    [mile 34] But that truck isn't lucky. I asked.
+    [mile 40] Meanwhile, red things are lucky, and THAT, Grandma, is why there
+      is a giant lobster.
+
+    Grandma: My goodness. I had no idea.
+    (Winnie climbs down, and takes your hand, and thinks.)
+    Winnie: But why isn't that truck lucky?
+    (It is forty miles home.)
+    """
+  expect_ride(
+    "red things are lucky\nI don't know\n\nNo, I don't think it's because it's red\n",
+    road,
+    speech,
+  )
+}
