@@ -1929,3 +1929,123 @@ test "I really mean is no padding" {
   expect becauses(["{said} I don't know"]).size == 1
   expect becauses(["{said}, ask Grandma"]).size == 1
 }
+
+// The ways to think that something isn't so, and what may stand between one and its "because".
+const disbeliefs = [
+  "I don't think",
+  "I do not think that",
+  "I really don't think",
+  "I don't really think",
+  "I honestly dont think",
+  "I just don't think",
+  "I don't believe",
+  "I don't suppose",
+  "I doubt",
+]
+
+const stumps = ["it's", "its", "that's", "it was", "this is", "it's really", "it can be"]
+
+data Disbelief { way: u8, stump: u8 }
+
+fn Disbelief.text(self) -> Text {
+  "{disbeliefs[Int(@way) % disbeliefs.size]} {stumps[Int(@stump) % stumps.size]} because"
+}
+
+const to_idea: List<Text> = ["grass is wet and trucks are slow", "you tell me"]
+
+test "I don't think it's because is heard as that's not because" (disbelief: Disbelief) {
+  for road in roads {
+    for lead in ["", "no, ", "No ", "Nope. ", "yes, but "] {
+      for (typed, _) in around_ruled_out {
+        line = lead + typed.replace("@", disbelief.text())
+        expect (line, transcript(road + [line]))
+          == (line, transcript(road + [lead + typed.replace("@", "that's not because")]))
+      }
+    }
+  }
+
+  expect transcript(["hay is dull", "I don't think it's just because roads are long"])
+    == transcript(["hay is dull", "roads are long"])
+}
+
+test "I don't think it's because is a no to her idea, whatever cause it names" (
+  disbelief: Disbelief,
+) {
+  if disbelief.text().starts_with("I doubt") { return }  // To that, she asks again.
+  for cause in ["they're wet", "they're old", "of mud"] {
+    for (typed, meant) in [
+      ("@", "no"),
+      ("Well, @, honey", "no"),
+      ("No, @", "no"),
+      ("I don't know. @", "no"),
+      ("@. They're heavy.", "no, they're heavy"),
+      ("@, it's because they're heavy", "no, they're heavy"),
+      ("No, they're heavy, though @", "no, they're heavy"),
+      ("yes, but @", "yes, no"),
+    ] {
+      line = typed.replace("@", "{disbelief.text()} {cause}")
+      expect (line, transcript(to_idea + [line])) == (line, transcript(to_idea + [meant]))
+    }
+  }
+}
+
+// What may come before a cause is ruled out.
+table Before | text: Str {
+  nothing    | ""
+  sure       | "I'm sure "
+  stop       | "roads are long. "
+  but        | "roads are long but "
+  so         | "roads are long so "
+  though     | "roads are long, though "
+  even       | "roads are long even though "
+}
+
+// What ties one more cause to those that are ruled out.
+table Nor  | text: Str {
+  bare     | " or because"
+  comma    | ", or because"
+  dash     | " - or because"
+  stop     | ". Or because"
+  sentence | ", or"
+  nor      | ", nor because"
+  capital  | ", Nor because"
+  inverted | "; nor is it because"
+}
+
+test "no cause that I only rule out is ever a reason, and a real one beside it is" (
+  before: Before,
+  disbelief: Disbelief?,
+  more: [Nor?; 2],
+  has_sequel: Bool,
+) {
+  for way in [
+    "it's not because",
+    "that wasn't because",
+    disbelief?.text() else "it isn't because",
+  ] {
+    var line = "{before.text}{way} pie is cheap"
+    for nor in more.filter_map(each => each) { line.add("{nor.text} pie is hot") }
+    if has_sequel { line.add(". Days are short.") }
+
+    for (road, lead) in [(roads[0], ""), (roads[1], "No, but "), (to_idea, "No, but ")] {
+      reasons = becauses(road + [lead + line])[becauses(road).size..]
+      real = ["roads are long", "days are short"].filter(each => line.lower_ascii().contains(each))
+      expect (line, reasons.filter_map(link => link.cut_text(" < ").1)) == (line, real)
+    }
+  }
+}
+
+test "neither and nor rule out both causes" {
+  lead = each("neither", "It's neither", "that was neither")
+  line = "{lead} because pie is cheap{each("", ",")} nor because pie is hot"
+  expect transcript(["hay is dull", line]) == transcript(["hay is dull", "um"])
+}
+
+test "her idea is no reason if it's among the causes that I rule out" (nor: Nor) {
+  for (first, second) in [("they're old", "they're wet"), ("they're wet", "they're old")] {
+    ruled_out = "not because {first}{nor.text} {second}"
+    for (line, meant) in [("yes, but {ruled_out}", "yes, no"), ("no, it's {ruled_out}", "no")] {
+      expect (line, transcript(to_idea + [line])) == (line, transcript(to_idea + [meant]))
+    }
+  }
+}
