@@ -25,6 +25,7 @@ None.
 17. A remark never costs me a real reason that I gave beside it.
 18. The words that open a correction never turn up in her speech as a reason.
 19. Corrections, and skipping "I mean", change nothing about a line with no "I mean" or "I meant".
+20. A cause that I only rule out never turns up in her speech as a reason.
 
 ## Other rules
 - A circular answer is an answer. She recites the loop, keeps it, and doesn't ask that question
@@ -74,6 +75,14 @@ None.
   wasn't", or with "really" beside the "not". After any other helping verb, the "not" goes with that
   verb, so "they don't because B" denies the claim that she asked about. So does "it's not, because
   B", with its comma.
+- "I don't think it's because B" is "that's not because B", also with "believe" or "suppose", with
+  "I doubt", or with another lead-in. To a guess it's no verdict. To her idea it's a no, whatever B
+  is, unless it has "I doubt". With a comma, "I don't think it is, because B" gives B.
+- A "so", "though", "although", "I'm sure", "I know" or "I believe" just before "it's not because B"
+  is dropped with it.
+- What's ruled out goes on past a comma with "or" or "nor", and past a period with "nor" or "or
+  because". "Neither because A nor because B" rules out both. If her idea is among them, she asks
+  again after a yes.
 - "Not just because B" and "not only because B" give B. The next "because" that's set apart gives a
   second reason for the same claim.
 - In "A, so B", A explains B. But with "so that", or if B has "can", "will" or the like, B is the
@@ -182,8 +191,8 @@ None.
   asks again after "no, it's too small, maybe".
 - To a guess, "not because B" is no verdict, so "yes, but not because B" is a plain yes.
 - Right after a stock no, "it isn't because B" or "it's not because B" gives B, unless another
-  "because" follows. So does "it wasn't", if she asked with "was". "That's not because B" and "but
-  it isn't because B" rule B out.
+  "because" follows, or a "nor" or ", or". So does "it wasn't", if she asked with "was". "That's not
+  because B" and "but it isn't because B" rule B out.
 - "I don't think" is a stock no before "so", the whole claim, or a short answer with no "not". It
   may have "really" or "honestly" in it.
 - After a verdict, anything that alone would be the same verdict adds nothing. After "because", a

@@ -26,6 +26,7 @@ Type one short English sentence on each line. Part of a ride, with your lines ma
 | `the town is poor and tourists have money` | give two reasons |
 | `the town is poor because the fish left` | give a reason, and the reason for that |
 | `it's not because the fish left, it's because the factory closed` | rule out one cause, and give another. `it's not, because ...` denies her claim |
+| `I don't think it's because the fish left, or because hay is dull` | rule out both causes, and give none. To her idea, it's a no |
 | `all red things are lucky` | give a rule, which she'll try on something |
 | `yes`, `no`, `no, because it is a truck` or `no it isn't because it's old` | answer one of her guesses. If it's no clear yes or no, or it's both, as in `right, cows can't fly`, she asks again |
 | `no, but I don't know why` | answer her guess, with no reason for her to ask about |
@@ -111,6 +112,11 @@ exception: where her question names the lobster, the "it" of "built it" is the l
 just before "built it" stays "they". Those very words are the limit. In "the town wanted tourists,
 so they made it", she takes it that tourists made the town, so name the lobster there.
 
+To rule a cause out, put the "not" by its "because", as in `it's not because ...` or `I don't think
+it's because ...`. It lasts as far as its punctuation or its "but", and an "or" or a "nor" carries it
+on. That's the limit: she mishears `I don't think it's poor because people are lazy`, and takes the
+B of `not because A, B, or C` for a reason.
+
 She goes by a list of phrases for "I don't know", and takes any other wording as a reason. The list
 is: (I) don't know, dunno, idk, (I have) no idea, (I have) no clue, (I'm) not sure, I forget,
 I forgot, I can't remember, I don't remember, who knows, nobody knows, no one knows, beats me, it's
@@ -188,6 +194,8 @@ The program stops with a panic if one of these fails. No input is known to do th
 - That opening or ending a reason with her question makes no circle, that its results are no answer,
   that ruling out a cause takes nothing back and is no verdict, and that saying a verdict again adds
   no reason and loses none. These are tried in the same way.
+- That a cause that's ruled out never becomes a reason, and costs none beside it. This is tried on
+  drawn lines, after a why, a guess and an idea.
 - Which lines are a denial or an `oops`, that "that's why" and the like work as ", so" does, and
   what "built it" is about.
 - That the words before a "because" add no reason and deny nothing, that a word stays on its side of

@@ -1,6 +1,7 @@
 // Takes out the words that only lead into a "because", such as "it was mostly". They look like a
 // short answer or a claim, and are neither.
 import unicode
+import ./chatter { phrases, starting }
 import ./clause
 import ./doubts
 import ./verbs
@@ -53,17 +54,63 @@ fn lead_in_at_end(heard: [Text]) -> LeadIn {
     return LeadIn { before, said }
   }
 
+  for at in 0..said.size {
+    if is_tied_denial(said[at..]) {
+      return LeadIn { before: heard[..start + at], said: said[at..] }
+    }
+  }
+
   var end = (heard.find_last_where(word => not qualifiers.has(word)) else -1) + 1
   if heard[..end].last() == "not" and not owns_next_not(heard[..end - 1]) { end -= 1 }
   LeadIn { before: heard[..end], said: heard[end..] }
 }
+
+const ties = phrases("so / though / although / even though / i am sure / i know / i believe")
+
+// As in "so it's not" and "though I'm sure it wasn't", which only lead to a cause that's ruled out.
+fn is_tied_denial(said: [Text]) -> Bool {
+  var rest = said
+  while starting(rest, ties) is some(tie) {
+    decreases rest.size
+
+    rest = rest[tie.size..]
+  }
+
+  rest.size < said.size and rest.has("not") and not is_not_just(rest) and is_stump(rest)
+}
+
+// Words such as "I don't think it's just", which begin at `start`, and mean "that is not just".
+// Unlike an "I doubt", an "I don't think" can also be a no.
+pub data Disbelief { start: Int, meant: List<Text>, is_no: Bool }
+
+// `heard` is all that comes before a "because".
+pub fn disbelief_at_end(heard: [Text]) -> Disbelief? {
+  claim if result is some(found) { 0 <= found.start < heard.size }
+
+  start = try heard.find_last_where(word => word == "i")
+  said = heard[start..].map(word => unicode.lower(word))
+  at = try said.find_last_where(word => is_pointer(word))
+  (thought, stump) = (said[..at].strip_suffix(["that"]) else said[..at], said[at..])
+  if not is_stump(stump) or stump.any(word => word is "not" | "never") { return none }
+
+  // "I don't just think it's because B" gives B.
+  if thought is [.., "not", "just", _] { return none }
+  bare = thought.filter(word => word is not "really" | "honestly" | "actually" | "just" | "still")
+  is_no = bare is ["i", "do", "not", "think" | "believe" | "suppose"]
+  if not is_no and bare != ["i", "doubt"] { return none }
+
+  limit = stump.last_items(1).filter(word => qualifiers.has(word))
+  Disbelief { start, meant: words.list("that is not") + limit, is_no }
+}
+
+fn is_pointer(word: Str) -> Bool { word is "it" | "that" | "this" | "its" }
 
 fn is_boundary(word: Str) -> Bool { words.is_mark(word) or word is "and" | "but" | "because" }
 
 // Says whether the words are only an "it is" or the like, with its filler, adverbs and "not". That
 // of "I don't know why it is" belongs to the doubt.
 fn is_stump(said: [Text]) -> Bool {
-  at = said.find_last_where(word => word is "it" | "that" | "this" | "its") else return false
+  at = said.find_last_where(word => is_pointer(word)) else return false
   bare = said[at..].filter(word => {
     word == "never" or not (qualifiers.has(word) or clause.is_adverb(word) or word == "not")
   })

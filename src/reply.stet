@@ -11,6 +11,7 @@ import ./reasons { Explanation }
 import ./remarks { without_remarks }
 import ./results { with_so }
 import ./ride { Question }
+import ./ruled_out { with_plain_nots }
 import ./ruling { Ruling }
 import ./verdict { Verdict }
 import ./words
@@ -77,7 +78,9 @@ pub fn hear(line: Str, question: Question, told: [Told] = []) -> Reply {
   }
 
   // Each word may have a mark that joins it to another.
-  typed = with_so(doubts.words_of(line, 2 * max_words), asked_about)
+  split = doubts.words_of(line, 2 * max_words)
+  idea_about = if question is :idea(idea) { copy idea.asked } else { none }
+  typed = with_so(with_plain_nots(split, idea_about), asked_about)
   heard = match question {
     :why(_) => copy typed
     :whether(guess) => without_remarks(typed, guess.hunch, is_idea: false)

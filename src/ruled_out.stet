@@ -1,14 +1,43 @@
 // Takes each cause that's ruled out from an answer, so that it's neither a reason nor a denial.
-import ./lead_ins { owns_next_not, without_lead_ins }
+import unicode
+import ./doubts
+import ./fact { Fact }
+import ./lead_ins { disbelief_at_end, owns_next_not, without_lead_ins }
 import ./words
 
-// Drops each "not because B" or "it's not because B", as far as its punctuation or its "but". Each
-// "because" that's left has lost its lead-in.
+// Puts "that's not because" for "I don't think it's because", and "not" for the "neither" of
+// "neither because A nor because B". If she has offered an idea about `idea_about`, a line that
+// opens with "I don't think it's because" is also a no.
+pub fn with_plain_nots(heard: [Text], idea_about: Fact?) -> List<Text> {
+  var kept = List<Text>()
+  for at, word in heard {
+    if word == "because" and disbelief_at_end(kept) is some(found) {
+      kept.truncate(found.start)
+      if found.is_no and idea_about is some(asked) and doubts.sift(kept, asked).core.is_empty() {
+        kept.append(["no", words.pause])
+      }
+
+      kept.extend(found.meant)
+    }
+
+    is_neither =
+      unicode.lower(word) == "neither" and heard.get(at + 1) == "because" and heard[at..].has("nor")
+    kept.push(if is_neither { "not" } else { word })
+  }
+
+  kept
+}
+
+// Drops each "not because B" or "it's not because B", as far as its punctuation or its "but", and
+// any "or because C" after that. Each "because" that's left has lost its lead-in.
 pub fn without_ruled_out(typed: [Text]) -> List<Text> {
   heard = without_lead_ins(typed)
   var kept = List<Text>(), is_ruled_out = false
   for at, word in heard {
-    if words.is_mark(word) or word == "but" { is_ruled_out = false }
+    if word == "but" or (words.is_mark(word) and not adds_cause(heard[at..])) {
+      is_ruled_out = false
+    }
+
     if is_ruled_out { continue }
     if heard[at..] is ["not", "because", ..] and not owns_next_not(kept) {
       if kept.last() == "because" { _ = kept.pop() }
@@ -19,4 +48,16 @@ pub fn without_ruled_out(typed: [Text]) -> List<Text> {
   }
 
   kept
+}
+
+// The words start with a mark. After a period, "Or maybe the fish left" rules nothing out.
+fn adds_cause(heard: [Text]) -> Bool {
+  heard.first_items(3).map(word => unicode.lower(word)) is [_, "nor", ..]
+    | [",", "or", ..]
+    | [".", "or", "because"]
+}
+
+// Says whether a cause that came right after these words would be ruled out.
+pub fn rules_out_next(heard: [Text]) -> Bool {
+  without_ruled_out(heard + ["because"]).last() != "because"
 }

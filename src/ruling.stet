@@ -7,6 +7,7 @@ import ./fact { Fact }
 import ./idea { Idea }
 import ./memory { Link, has_no_verdict }
 import ./reasons { Explanation }
+import ./ruled_out { rules_out_next }
 import ./stances
 import ./verdict
 import ./words
@@ -35,7 +36,16 @@ pub fn read(heard: [Text], idea: Idea) -> Ruling? {
     return :no(with_no(if is_ruled_out { ruling_out(more, idea) } else { more }, idea))
   }
 
-  if is_ruled_out { none } else { :yes(with_yes(more, idea)) }
+  if is_ruled_out or is_among_ruled_out(heard, idea) { none } else { :yes(with_yes(more, idea)) }
+}
+
+// As in "not because they're old, or because they're wet".
+fn is_among_ruled_out(heard: [Text], idea: Idea) -> Bool {
+  any at in 0..heard.size {
+    heard[at] is "because" | "or" | "nor"
+      and rules_out_next(if heard[at] == "because" { heard[..at] } else { heard[..at + 1] })
+      and gives_idea(["because"] + heard[at + 1..], idea)
+  }
 }
 
 const pointers = phrases("that is it / that is not it / that is not why")

@@ -74,11 +74,15 @@ fn first_verdict(heard: [Text], hunch: Hunch) -> Given? {
 }
 
 // In "no, it isn't because it's old", the "it isn't" says the no again. It rules that cause out
-// only if another "because" follows. `heard` is all that comes after the no.
+// only if another "because" follows, or a "nor" or ", or". `heard` is all that comes after the no.
 fn without_it_isnt(heard: [Text], hunch: Hunch) -> [Text] {
   at = heard.find("because") else return heard
   start = heard.find_where(word => word is "it" | "its") else return heard
-  if at < start or heard[at + 1..].has("because") { return heard }
+  has_more = any later in at + 1..heard.size {
+    heard[later..] is ["because" | "nor", ..] | [",", "or", ..]
+  }
+
+  if at < start or has_more { return heard }
 
   (lead, said) = (heard[..start], heard[start..at])
   short = short_answer.read(said) else return heard

@@ -1019,7 +1019,7 @@ test "the same verdict again adds nothing" {
 
     for shape in ["@, it is old", "@ because it is old", "it is old. @", "it is old, @. @."] {
       rest = shape.replace("@", again)
-      rules_out = rest.starts_with("not because")
+      rules_out = rest.starts_with("not because") or rest.starts_with("I don't think it is because")
       asked.expect_same("{plain}, {rest}", if rules_out { plain } else { "{plain}, it is old" })
     }
   }
@@ -1977,7 +1977,7 @@ test "I don't think it's because is a no to her idea, whatever cause it names" (
       ("@", "no"),
       ("Well, @, honey", "no"),
       ("No, @", "no"),
-      ("I don't know. @", "no"),
+      ("I don't know, @", "no"),
       ("@. They're heavy.", "no, they're heavy"),
       ("@, it's because they're heavy", "no, they're heavy"),
       ("No, they're heavy, though @", "no, they're heavy"),
