@@ -2134,3 +2134,81 @@ test "a cause that I don't believe in is no reason for my no" with scenarios {
     speech,
   )
 }
+
+test "a no with a period, or a nope, can come before I take it back" with scenarios {
+  input = """
+    the town is poor
+    No. I take it back.
+    the town is rich
+    Nope, I take it back
+    the fish left
+
+    """
+  road = """
+
+    -- LOBSTER 38 MILES --
+    Winnie: Huh. Why is the town poor?
+    Winnie: Okay. I'm un-knowing the part where the town is poor.
+
+    -- LOBSTER 38 MILES --
+    Winnie: Why is there a giant lobster?
+
+    -- LOBSTER 36 MILES --
+    Winnie: Okay, but WHY is the town rich?
+    Winnie: Okay. I'm un-knowing the part where the town is rich.
+
+    -- LOBSTER 36 MILES --
+    Winnie: Why is there a giant lobster?
+
+    -- LOBSTER 34 MILES --
+    (A cow watches you go by.)
+    Winnie: COW! You said the fish left. What about that cow? Did that cow leave?
+
+    (You turn up the radio for 34 miles.)
+    """
+  speech = """
+    Winnie: Sit down, Grandma. I'm going to explain the whole universe.
+
+    [mile 36] In the beginning, the fish left, and THAT, Grandma, is why there
+      is a giant lobster.
+
+    Grandma: My goodness. I had no idea.
+    (Winnie climbs down, and takes your hand, and thinks.)
+    Winnie: But why did the fish leave?
+    (It is forty miles home.)
+    """
+  expect_ride(input, road, speech)
+}
+
+test "fine, I take it back takes back what she has just quoted" with scenarios {
+  road = """
+
+    -- LOBSTER 38 MILES --
+    Winnie: Huh. Why are red things lucky?
+    Winnie: But you're a GROWN-UP.
+
+    -- LOBSTER 36 MILES --
+    Winnie: Hey. Why is the lobster so big?
+    (You watch the road. You can feel her waiting.)
+
+    -- LOBSTER 34 MILES --
+    (A red truck roars past.)
+    Winnie: TRUCK! You said red things are lucky. And that truck is red. So is
+      that truck lucky?
+    Winnie: But you SAID red things are lucky. You can take it back, you know.
+
+    -- LOBSTER 32 MILES --
+    Winnie: But why isn't that truck lucky?
+    Winnie: Okay. I'm un-knowing the part where red things are lucky.
+
+    -- LOBSTER 32 MILES --
+    Winnie: I have a new question. Why is there a giant lobster?
+
+    (You turn up the radio for 32 miles.)
+    """
+  speech = """
+    Winnie: Grandma, nobody told me ANYTHING.
+    (Grandma gives you a look.)
+    """
+  expect_ride("red things are lucky\nI don't know\n\nno\nFine, I take it back\n", road, speech)
+}
