@@ -2049,3 +2049,78 @@ test "her idea is no reason if it's among the causes that I rule out" (nor: Nor)
     }
   }
 }
+
+table Gap | text: Str {
+  space   | " "
+  comma   | ", "
+  stop    | ". "
+  loud    | "! "
+  query   | "? "
+  colon   | ": "
+  dash    | " - "
+  glued   | ","
+  dots    | "..."
+  trailed | "… "
+  long    | "—"
+  padded  | ", honey. Well, "
+}
+
+table Retraction | text: Str {
+  it             | "I take it back."
+  that           | "Take that back"
+  polite         | "please scratch that"
+  never_mind     | "never mind"
+  wrong          | "I was wrong"
+  undo           | "undo"
+  oops           | "oops"
+  named          | "take back hay is dull"
+  unknown        | "I take back: the moon is cheese"
+}
+
+const concessions = """
+  okay/OK/fine/Fine/alright/Alright/all right/Oh, Fine/okay fine/no no/Yes, yes/you're right/
+  that's wrong/I really don't think so
+  """
+
+test "any yes or no before a way to take back works as no and a comma do" (
+  gap: Gap,
+  retraction: Retraction,
+  place: u8,
+) {
+  all = roads_to_take_back() + [to_idea]
+  road = all[Int(place) % all.size]
+  expected = transcript(road + ["No, {retraction.text}"])
+  for lead in "{stock_yeses}/{stock_noes}/{concessions}".split('/').map(each => each.trim()) {
+    // "Never take that back" says the opposite.
+    if lead is "never" | "not" and gap is :space and not retraction.text.starts_with("I ") {
+      continue
+    }
+
+    line = "{lead}{gap.text}{retraction.text}"
+    expect (line, transcript(road + [line])) == (line, expected)
+  }
+}
+
+test "a longer answer to a guess can come before a way to take back" (
+  asked: Asked,
+  is_yes: Bool,
+  retraction: Retraction,
+) {
+  for verdict in asked.verdicts(is_yes) {
+    for lead in [copy verdict, "{if is_yes { "Yes" } else { "No" }}, {verdict}"] {
+      asked.expect_same("{lead}. {retraction.text}", "No, {retraction.text}")
+    }
+  }
+}
+
+test "a yes or a no makes no retraction of a reason" {
+  line = each(
+    "Nope, because I lied",
+    "No. I lied to the mayor",
+    "fine people take it back",
+    "no one can take it back",
+    "never forget that",
+    "right turns undo",
+  )
+  expect becauses(["hay is dull", line]).size >= 2
+}
