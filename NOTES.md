@@ -115,6 +115,10 @@ None.
 - To answer a why by denying its claim takes that claim back. Her own questions can't be taken back.
 - A line that opens with "oops" is `oops`, whatever follows, unless it's a correction. A "please"
   changes no way to take back, but after a claim that's named, it's part of that claim.
+- The yes or no before a way to take back may be any stock answer, "okay", "all right", or a remark
+  that's a yes or a no to an idea, and there may be several. To a guess or an idea it may also be a
+  short answer or the whole claim, but to a why, "It isn't. I take it back" is a denial. A bare
+  "never" or "not" needs punctuation or an "I" after it, so "never forget that" takes nothing back.
 - A correction replaces my last try at an answer, and answers the question that I was answering
   then, be it a why, a guess or an idea. It passes over an empty line, help and asking her back. If
   she has made a new guess since, that's dropped, as it is by `oops`.

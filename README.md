@@ -38,6 +38,7 @@ Type one short English sentence on each line. Part of a ride, with your lines ma
 | `no wait, I mean the town is poor` | replace what you've just said |
 | `oops`, `oops I was wrong` | take back your last answer, or undo it if it denied her claim |
 | `take that back`, `please take that back` | the same, or take back the claim that she has just quoted at you, or borrowed |
+| `No. I take it back.`, `Fine, take that back` | the same. Any yes or no, "fine" or "alright" may come before a way to take back |
 | `take back the town is poor` | take back an older claim, one at a time |
 | an empty line, `help` or `quit` | say nothing, see these hints, or skip to the lobster |
 
@@ -196,6 +197,7 @@ The program stops with a panic if one of these fails. No input is known to do th
   no reason and loses none. These are tried in the same way.
 - That a cause that's ruled out never becomes a reason, and costs none beside it. This is tried on
   drawn lines, after a why, a guess and an idea.
+- That a yes, a no or a "fine" before a way to take back works as "No," does.
 - Which lines are a denial or an `oops`, that "that's why" and the like work as ", so" does, and
   what "built it" is about.
 - That the words before a "because" add no reason and deny nothing, that a word stays on its side of

@@ -2,10 +2,12 @@
 import unicode
 import ./asking
 import ./chatter { phrases, plain, starting, without_padding }
+import ./concession
 import ./correction
 import ./doubts
 import ./fact { Fact }
 import ./hedges { without_hedges }
+import ./hunch { Hunch }
 import ./memory { Told }
 import ./reasons { Explanation }
 import ./remarks { without_remarks }
@@ -92,6 +94,13 @@ pub fn hear(line: Str, question: Question, told: [Told] = []) -> Reply {
     if command_in(said, question, told) is some(command) { return command }
   }
 
+  // As in "No...I take it back".
+  if words.spaced_out(line) is some(spaced)
+      and unicode.words(spaced).size <= 2 * max_words
+      and retraction_after_concession(words.split(spaced), question, told) is some(retraction) {
+    return retraction
+  }
+
   if correction.is_only_opening(line) { return :false_start }
 
   match question {
@@ -109,8 +118,7 @@ pub fn hear(line: Str, question: Question, told: [Told] = []) -> Reply {
 
 // Reads the lines that mean the same at any question.
 fn command_in(heard: [Text], question: Question, told: [Told]) -> Reply? {
-  core = without_padding(heard)
-  match plain(core) {
+  match plain(without_padding(heard)) {
     "help" => return :help
     "quit" | "exit" => return :quit
     "are we there yet" => return :muddle(:there_yet)
@@ -119,6 +127,33 @@ fn command_in(heard: [Text], question: Question, told: [Told]) -> Reply? {
     else => {}
   }
 
+  taking_back_in(heard, question, told) else retraction_after_concession(heard, question, told)
+}
+
+// Hears "Fine. I take it back" as "No, I take it back".
+fn retraction_after_concession(heard: [Text], question: Question, told: [Told]) -> Reply? {
+  hunch: Hunch? = match question {
+    :why(_) => none
+    :whether(guess) => guess.hunch
+    :idea(idea) => idea.hunch
+  }
+
+  var rest = heard
+  while concession.after_first(rest, hunch) is some(after) {
+    decreases rest.size
+
+    if taking_back_in(["no", words.pause] + after, question, told) is some(retraction) {
+      return retraction
+    }
+
+    rest = after
+  }
+
+  none
+}
+
+fn taking_back_in(heard: [Text], question: Question, told: [Told]) -> Reply? {
+  core = without_padding(heard)
   topic = match question {
     :why(asked) => asked
     :whether(guess) => guess.hunch.basis

@@ -118,6 +118,11 @@ const yeses = phrases("""
   certainly / i guess so / i think so / i suppose so / why not / uh huh / uh-huh / true / y
   """)
 
+// Says whether the words are just a stock yes or no, with or without a "really".
+pub fn is_stock(said: [Text]) -> Bool {
+  [copy said, chatter.without_candor(said)].any(each => noes.has(each) or yeses.has(each))
+}
+
 // If the words start with a whole stock answer, returns whether it's a yes, and its size.
 pub fn stock_answer(heard: [Text], hunch: Hunch) -> (Bool, Int)? {
   claim if result is some((_, size)) { 0 < size <= heard.size }
