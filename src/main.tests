@@ -2212,3 +2212,56 @@ test "fine, I take it back takes back what she has just quoted" with scenarios {
     """
   expect_ride("red things are lucky\nI don't know\n\nno\nFine, I take it back\n", road, speech)
 }
+
+test "its points where it would" with scenarios {
+  road = """
+
+    -- LOBSTER 38 MILES --
+    Winnie: Huh. Why do people like the lobster?
+
+    -- LOBSTER 36 MILES --
+    Winnie: Okay, but WHY are the lobster's claws big?
+
+    (You turn up the radio for 36 miles.)
+    """
+  speech = """
+    Winnie: Sit down, Grandma. I'm going to explain the whole universe.
+
+    [mile 38] In the beginning, the lobster's claws are big, so people like the
+      lobster.
+    [mile 40] And THAT, Grandma, is why there is a giant lobster.
+
+    Grandma: My goodness. I had no idea.
+    (Winnie climbs down, and takes your hand, and thinks.)
+    Winnie: But why are the lobster's claws big?
+    (It is forty miles home.)
+    """
+  expect_ride("people like the lobster\nIts claws are big\n", road, speech)
+}
+
+test "his stays where he would, and the mine is no mine of mine" with scenarios {
+  road = """
+
+    -- LOBSTER 38 MILES --
+    Winnie: Huh. Why do people love the mayor?
+
+    -- LOBSTER 36 MILES --
+    Winnie: Okay, but WHY are his jokes funny?
+
+    (You turn up the radio for 36 miles.)
+    """
+  speech = """
+    Winnie: Sit down, Grandma. I'm going to explain the whole universe.
+
+    [mile 38] In the beginning, his jokes are funny, so people love the mayor.
+    [mile 40] Now, the mine closed, and THAT, Grandma, is why there is a giant
+      lobster.
+    [mile 40] That's ALSO because people love the mayor.
+
+    Grandma: My goodness. I had no idea.
+    (Winnie climbs down, and takes your hand, and thinks.)
+    Winnie: But why are his jokes funny?
+    (It is forty miles home.)
+    """
+  expect_ride("the mine closed and people love the mayor\nHis jokes are funny\n", road, speech)
+}
