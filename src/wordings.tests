@@ -2124,3 +2124,105 @@ test "a yes or a no makes no retraction of a reason" {
   )
   expect becauses(["hay is dull", line]).size >= 2
 }
+
+table Context | text: Str {
+  liked       | "people like the lobster"
+  loved       | "people love the mayor"
+  eaten       | "people eat lobsters"
+  wanted      | "the town wants tourists"
+  built       | "a man built the pier"
+  poor        | "the town is poor"
+  fly         | "cows can't fly"
+  fair        | "there is a fair"
+  care        | "I like pie"
+  unnamed     | "they sell pie"
+  money       | "money"
+}
+
+table Owner | word: Str | pronoun: Str {
+  thing     | "its"     | "it"
+  several   | "their"   | "they"
+  man       | "his"     | "he"
+  woman     | "her"     | "she"
+}
+
+// Returns the reason that the line gives, after her question or after a sentence in the same line.
+fn reason_after(context: Context, line: Str, is_same_line: Bool) -> Text {
+  lines: List<Text> = if is_same_line {
+    ["hay is dull", "{context.text}. {line}"]
+  } else {
+    [context.text, line]
+  }
+
+  becauses(lines).last()?.cut_text(" < ").1 else panic("the line gives a reason")
+}
+
+test "an owner is whatever its pronoun would stand for" (context: Context, is_same_line: Bool) {
+  for owner in Owner.all {
+    for said in ["can float", "looked old", "got wet", "must be hungry"] {
+      meant = reason_after(context, "{owner.pronoun} {said}", is_same_line).trim_suffix(" {said}")
+      whose = if meant == owner.pronoun {
+        owner.word
+      } else {
+        "{meant}{if meant.ends_with("s") { "'" } else { "'s" }}"
+      }
+
+      expect reason_after(context, "{owner.word} boat {said}", is_same_line)
+        == "{whose} boat {said}"
+    }
+  }
+}
+
+test "after a verb, its points where it would, unless the subject could be the owner" (
+  context: Context,
+  is_same_line: Bool,
+) {
+  for said in ["kids paint", "kids look at", "kids can see"] {
+    meant = reason_after(context, "{said} it", is_same_line)
+    expect reason_after(context, "{said} its side", is_same_line)
+      == if meant.ends_with(" it") { "{meant}s side" } else { "{meant}'s side" }
+  }
+
+  for line in [
+    "the factory lost its roof",
+    "kids like the zoo and its bears",
+    "kids love their pets",
+  ] {
+    expect reason_after(context, line, is_same_line) == line
+  }
+}
+
+test "a mine is heard like any other thing" {
+  phrase = each(
+    "the @",
+    "a gold @",
+    "the very old coal @",
+    "this @",
+    "the closed @",
+    "my @",
+    "Grandma's @",
+    "one @",
+    "the @ in town",
+  )
+  for sentence in ["# closed", "# isn't safe", "people work in #", "people say # is deep"] {
+    line = sentence.replace("#", phrase)
+    expect transcript([line.replace("@", "mine")])
+      == transcript([line.replace("@", "shop")]).replace("shop", "mine")
+  }
+}
+
+test "what's mine is still the driver's" {
+  for line in [
+    "the truck is @",
+    "the truck is all @",
+    "the truck is no longer @",
+    "@ is red",
+    "a friend of @ left",
+    "people want a truck like @",
+    "people think the truck is @",
+    "people like the red truck and @",
+  ] {
+    told = transcript([line.replace("@", "mine")])
+    expect told.contains(" yours") and told.contains(line.replace("@", "my grown-up's"))
+  }
+}
