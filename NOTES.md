@@ -34,6 +34,7 @@ None.
   fewest answers about. The newest wins a tie.
 - A line has at most 50 words. She refuses a longer one whole.
 - A pronoun never stands for a phrase of more than 500 bytes. She leaves it as it is.
+- "Their" and the like stay as they are if they'd point to another pronoun, such as "they".
 - An answer or an empty line takes two miles. Help, asking her, taking back and a line that she
   can't use take none. The end of the input is the same as `quit`, and input that can't be read
   exits with 2.

@@ -113,6 +113,16 @@ exception: where her question names the lobster, the "it" of "built it" is the l
 just before "built it" stays "they". Those very words are the limit. In "the town wanted tourists,
 so they made it", she takes it that tourists made the town, so name the lobster there.
 
+"Its", "their", "his" and "her" point wherever "it", "they", "he" and "she" would, and stay as you
+said them where those would. She goes by number, and not by sense, so that can be wrong. "He" and
+"she", and so "his" and "her", only ever mean the subject before them, and only if it's one thing.
+After `Grandma helps Grandpa`, she takes `he can't walk` and `his legs hurt` to be about Grandma,
+and after `people love the mayor` she leaves them as they are. After a verb, she names an owner only
+for an "its" that opens the object and can't mean the subject, as in `people like its claws`.
+
+"Mine" is a noun after "the", "a", an owner or the like, as in `a gold mine`. Otherwise it means
+yours, so she mishears `mine workers left`.
+
 To rule a cause out, put the "not" by its "because", as in `it's not because ...` or `I don't think
 it's because ...`. It lasts as far as its punctuation or its "but", and an "or" or a "nor" carries it
 on. That's the limit: she mishears `I don't think it's poor because people are lazy`, and takes the
@@ -198,6 +208,7 @@ The program stops with a panic if one of these fails. No input is known to do th
 - That a cause that's ruled out never becomes a reason, and costs none beside it. This is tried on
   drawn lines, after a why, a guess and an idea.
 - That a yes, a no or a "fine" before a way to take back works as "No," does.
+- That "its", "their", "his" and "her" point where their pronouns would, and which "mine" is a noun.
 - Which lines are a denial or an `oops`, that "that's why" and the like work as ", so" does, and
   what "built it" is about.
 - That the words before a "because" add no reason and deny nothing, that a word stays on its side of

@@ -201,6 +201,8 @@ fn turned(heard: [Text], listener: Listener, is_subject: Bool = false) -> Text {
   for at, word in heard {
     if subject.take() is some(person) and verbs.known(word) is some(verb) {
       said.push(verb.form(person))
+    } else if word == "mine" and awaits_noun(heard[..at]) {
+      said.push(word)
     } else if word == "you" {
       leads_clause = heard.get(at + 1) is some(next) and verbs.known(next) is not none
       said.push(if is_subject or leads_clause { "I" } else { "me" })
@@ -214,6 +216,25 @@ fn turned(heard: [Text], listener: Listener, is_subject: Bool = false) -> Text {
   }
 
   said.join(" ")
+}
+
+// Says whether the words end as "the" or "a gold" does, and not as "the truck is" or "all" does.
+fn awaits_noun(heard: [Text]) -> Bool {
+  start = heard.find_last_where(word => {
+    (words.determiners.has(word) and word != "all")
+      or word is "one" | "another"
+      or word.ends_with("'s")
+      or word.ends_with("s'")
+  }) else return false
+
+  // The first may look like a verb, as in "the closed mine".
+  modifiers = heard[start + 1..]
+  modifiers != ["longer"]
+    and not modifiers.any(
+      word => words.prepositions.has(word) or word is "and" | "or" | "but" | "not"
+    )
+    and (every at in 1..modifiers.size { verbs.known(modifiers[at]) is none })
+    and verbs.known(modifiers.first() else "")?.base != "be"
 }
 
 table in_her_words(word: Str, listener: Listener) -> Str {

@@ -20,11 +20,24 @@ pub fn resolved(take said: Clause, context: Fact, keeps_subject: Bool = false) -
       said.subject = meant.name
       said.person = meant.person
     }
-  } else if said.subject[0] is "its" | "their" | "his" | "her" and subject is some(owner) {
-    said.subject = possessive(owner.name) + said.subject[1..]
+  } else if pronoun_for(said.subject[0]) is some(pronoun)
+      and meant_by(pronoun, said, before, subject, object) is some(owner)
+      and possessive(owner.name) is some(whose) {
+    said.subject = whose + said.subject[1..]
   }
 
   others = [object, subject].filter_map(other => other).filter(other => other.name != said.subject)
+
+  // The "its" of "the town lost its fish" is the town's own, and that of "people like its claws"
+  // can't be.
+  if said.person is not :singular
+      and object_of(said) is ["its", _, ..]
+      and said.rest.find("its") is some(at)
+      and others.first_where(other => fits("it", other)) is some(owner)
+      and possessive(owner.name) is some(whose) {
+    said.rest = said.rest[..at] + whose + said.rest[at + 1..]
+  }
+
   said.rest =
     with_objects(said.rest, pronoun => { others.first_where(other => fits(pronoun, other))?.name })
   said
@@ -190,9 +203,21 @@ fn ends_phrase(word: Str) -> Bool {
   words.prepositions.has(word) or word is "when" | "if" | "who"
 }
 
-fn possessive(name: [Text]) -> List<Text> {
+table pronoun_for(owner: Str) -> Str? {
+  "its"   => "it"
+  "their" => "they"
+  "his"   => "he"
+  "her"   => "she"
+  else    => none
+}
+
+const without_possessive = words.set("he she they we him her us this that these those mine yours")
+
+// Returns none if the name is itself a pronoun, since "they's" is no word.
+fn possessive(name: [Text]) -> List<Text>? {
   require not name.is_empty()
 
+  if name is [word] and without_possessive.has(word) { return none }
   var owner = copy name
   edit last = owner[owner.size - 1]
   last.add(if last.ends_with("s") { "'" } else { "'s" })

@@ -2211,6 +2211,10 @@ test "a mine is heard like any other thing" {
   }
 }
 
+test "a mine keeps its name when she names its owner" {
+  expect becauses(["workers are sad", "their mine closed"])[1].ends_with("workers' mine closed")
+}
+
 test "what's mine is still the driver's" {
   for line in [
     "the truck is @",
