@@ -2265,3 +2265,33 @@ test "his stays where he would, and the mine is no mine of mine" with scenarios 
     """
   expect_ride("the mine closed and people love the mayor\nHis jokes are funny\n", road, speech)
 }
+
+test "a verb after and stays with the verb that it may go with" with scenarios {
+  road = """
+
+    -- LOBSTER 38 MILES --
+    Winnie: Huh. Why do signs make tourists stop and buy food?
+
+    -- LOBSTER 36 MILES --
+    Winnie: Okay, but WHY do people hate foxes that come and eat chickens?
+
+    (You turn up the radio for 36 miles.)
+    """
+  speech = """
+    Winnie: Sit down, Grandma. I'm going to explain the whole universe.
+
+    [mile 38] In the beginning, people hate foxes that come and eat chickens, so
+      signs make tourists stop and buy food.
+    [mile 40] And THAT, Grandma, is why there is a giant lobster.
+
+    Grandma: My goodness. I had no idea.
+    (Winnie climbs down, and takes your hand, and thinks.)
+    Winnie: But why do people hate foxes that come and eat chickens?
+    (It is forty miles home.)
+    """
+  expect_ride(
+    "signs make tourists stop and buy food\npeople hate foxes that come and eat chickens\n",
+    road,
+    speech,
+  )
+}
