@@ -69,6 +69,7 @@ None.
   after "for", "loves" and the like.
 - In "A and B because C", C explains only B. So it does in "A, so B because C". But in "A and
   because B", B is one more reason for whatever A explains.
+- A verb after a comma goes by the same rule as one after "and". After "but", it's a second claim.
 - Words that only lead into a "because" add nothing and deny nothing. They're "it", "that" or "this"
   with "is", "was", "must be" or the like, and a "just", "only" or "mostly" right before it. It
   takes a comma, as in "it was, because B", to make them a short answer.

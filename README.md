@@ -103,6 +103,15 @@ never a verdict and never changes one, since it may be about the claim that she 
 The limit is that "they hide so we can't see them" is heard as a result, so say "so that" there. So
 is any "so" before what looks like a sentence, as in "it got so small people left".
 
+A verb after "and" starts a second claim only if it can't go with anything but the subject, as in
+`people stop and buy food` and `signs make people stop and are cheap`. She keeps one claim if the
+words before it may have another verb of its form, as in `signs make tourists stop and buy food`,
+`people will stop and eat` and `people hate foxes that come and eat chickens`, or have a word such as
+"rarely" or "no" before their verb. The limit is that she goes by those words alone. So `cows can
+swim and have legs` is one claim too, and you have to say the subject again to make it two. And she
+misses a verb that she doesn't know if nothing such as "to", "that" or "make" leads to it, so `signs
+have people linger and buy food` is two.
+
 You can end a reason with the claim that she asked about. To "why can't cows fly?", `they are heavy
 so they can't fly` and `because they are heavy, they can't fly` give just the one reason. You
 can open with it too, as in `They can't fly. They are heavy.` or `they can't fly since they are
@@ -209,6 +218,7 @@ The program stops with a panic if one of these fails. No input is known to do th
   drawn lines, after a why, a guess and an idea.
 - That a yes, a no or a "fine" before a way to take back works as "No," does.
 - That "its", "their", "his" and "her" point where their pronouns would, and which "mine" is a noun.
+- Whether a verb after "and" starts a second claim.
 - Which lines are a denial or an `oops`, that "that's why" and the like work as ", so" does, and
   what "built it" is about.
 - That the words before a "because" add no reason and deny nothing, that a word stays on its side of

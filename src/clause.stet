@@ -100,7 +100,9 @@ fn is_common_verb(heard: [Text], at: Int) -> Bool {
   require 0 < at < heard.size
 
   verb = verbs.known(heard[at]) else return false
-  if verb.base == "be" or verbs.modals.has(verb.base) { return heard[at - 1] is not "a" | "the" }
+  if verb.base == "be" or verbs.modals.has(verb.base) {
+    return heard[at - 1] is not "a" | "the" | "and"
+  }
 
   // In "lobster traps are cheap", the real verb comes next.
   if heard.get(at + 1) is some(next) and next is "is" | "are" | "was" | "were" { return false }
@@ -135,6 +137,7 @@ fn ends_like_subject(before: [Text]) -> Bool {
     and not words.prepositions.has(last)
     and (is_titled or not words.adjectives.has(last))
     and not last.ends_with("'s")
+    and last != "and"
 }
 
 fn agrees(before: [Text], word: Str, verb: Verb) -> Bool {

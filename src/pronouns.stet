@@ -192,10 +192,15 @@ pub fn object_of(said: Clause) -> [Text] {
   if rest is [first, ..] and words.prepositions.has(first) { rest = rest[1..] }
   phrase = rest[..(rest.find_where(word => ends_phrase(word)) else rest.size)]
   last = phrase.last() else return []
-  if words.adjectives.has(last) or not_nouns.has(last) or last.ends_with("ly") {
-    []
-  } else {
-    phrase
+  is_noun = not (words.adjectives.has(last) or not_nouns.has(last) or last.ends_with("ly"))
+  if is_noun and not has_second_verb(phrase) { phrase } else { [] }
+}
+
+// As what follows "will stop" or "make" may, but not "foxes that come and eat chickens".
+fn has_second_verb(phrase: [Text]) -> Bool {
+  main = clause.before_relative(phrase)
+  main.first() == "and" or any at in 0..main.size {
+    main[at..] is ["and", verb, _, ..] and verbs.known(verb)?.base == verb
   }
 }
 

@@ -9,6 +9,7 @@ import ./fact { Fact }
 import ./hedges { without_hedges }
 import ./memory { Answer, Link, Shrug, has_no_verdict }
 import ./pronouns
+import ./second_verb
 import ./short_answer { ShortAnswer }
 import ./verbs
 import ./words
@@ -393,7 +394,7 @@ fn sentences(heard: [Text], question: Fact) -> List<List<Text>> {
     } else if found.is_empty() or joints.has(words.stop) {
       found.push(piece)
     } else if not is_mid_verb(joints, piece)
-        and new_sentence(found[found.size - 1], piece) is some(sentence) {
+        and new_sentence(found[found.size - 1], joints, piece) is some(sentence) {
       found.push(sentence)
     } else {
       // An "if" needs its commas, to show where its condition ends.
@@ -426,14 +427,21 @@ fn without_yes_or_no(heard: [Text]) -> List<Text> {
 
 // Returns the sentence that `piece` makes, unless it only goes on with the one before it. In
 // "lobsters are red and have claws", it borrows the subject.
-fn new_sentence(before: [Text], piece: [Text]) -> List<Text>? {
+fn new_sentence(before: [Text], joints: [Text], piece: [Text]) -> List<Text>? {
   require not piece.is_empty()
 
   verb = verbs.known(piece[0])
     else return if is_sentence(before) and is_sentence(piece) { copy piece } else { none }
   earlier = try parse(before)
   shares_subject = piece.size > 1 and piece[0] == verb.form(earlier.person)
-  if shares_subject and not earlier.is_denied { earlier.subject + piece } else { none }
+  if not shares_subject or earlier.is_denied { return none }
+
+  is_apart = joints.has("but") or joints.has(words.stop)
+  if is_apart or second_verb.is_own_claim(earlier, piece[0]) {
+    earlier.subject + piece
+  } else {
+    none
+  }
 }
 
 fn is_sentence(heard: [Text]) -> Bool {

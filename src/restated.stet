@@ -54,7 +54,7 @@ fn reason_after_question(question: Fact, sifted: Sifted, end: Int) -> List<Layer
   is_apart = lead.has(words.stop)
     or piece is ["no" | "to", ..] | ["in", "order", "to", ..]
     or starts_result(piece, 0)
-  sentence = new_sentence(without_closings(heard[..end]), piece)
+  sentence = new_sentence(without_closings(heard[..end]), lead, piece)
     else if is_apart { copy piece } else { return none }
 
   layers = concluded_layers(question, Sifted {

@@ -2284,6 +2284,16 @@ test "one claim with two verbs gets to Grandma as I said it" {
   expect becauses([line]) == ["there is a giant lobster < {line}"]
 }
 
+test "no pronoun stands for a part of a claim that has its second verb" {
+  first = each("rarely stop", "will stop", "used to stop", "want to nap", "make kids stop")
+  line = "people {first} and buy food"
+  for said in ["are tired", "are busy"] {
+    expect becauses([line, "they {said}"])[1] == "{line} < people {said}"
+  }
+
+  expect transcript(["people rarely stop and are happy"]).contains("do people rarely stop and")
+}
+
 test "a verb that can only go with the subject is a second claim" {
   for (subject, first, joint, second) in [
     ("people", "stop", "and", "buy food"),
