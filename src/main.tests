@@ -2295,3 +2295,55 @@ test "a verb after and stays with the verb that it may go with" with scenarios {
     speech,
   )
 }
+
+test "a tag adds nothing to a claim, a short answer or a no" with scenarios {
+  input = """
+    Red things are lucky, aren't they?
+    They just are, right?
+
+    No, it's old, isn't it?
+    The wheels squeak, you see
+
+    """
+  road = """
+
+    -- LOBSTER 38 MILES --
+    Winnie: Huh. Why are red things lucky?
+    Winnie: Just because. Okay. I'm going to use that at bedtime.
+
+    -- LOBSTER 36 MILES --
+    Winnie: Hey. Why is the lobster so big?
+    (You watch the road. You can feel her waiting.)
+
+    -- LOBSTER 34 MILES --
+    (A red truck roars past.)
+    Winnie: TRUCK! You said red things are lucky. And that truck is red. So is
+      that truck lucky?
+    Winnie: But you SAID red things are lucky. You can take it back, you know.
+
+    -- LOBSTER 32 MILES --
+    Winnie: But why is that truck old?
+
+    -- LOBSTER 30 MILES --
+    Winnie: Why do the wheels squeak?
+
+    (You turn up the radio for 30 miles.)
+    """
+  speech = """
+    Winnie: Sit down, Grandma. I'm going to explain the whole universe.
+
+    [mile 38] In the beginning, red things are lucky, just because.
+    [mile 32] Now, the wheels squeak, so that truck is old.
+    [mile 34] Meanwhile, red things are lucky, but that truck isn't lucky. I
+      asked.
+    [mile 34] That's because that truck is old.
+    [mile 40] Now, red things are lucky, and THAT, Grandma, is why there is a
+      giant lobster.
+
+    Grandma: My goodness. I had no idea.
+    (Winnie climbs down, and takes your hand, and thinks.)
+    Winnie: But why do the wheels squeak?
+    (It is forty miles home.)
+    """
+  expect_ride(input, road, speech)
+}
