@@ -26,13 +26,15 @@ None.
 18. The words that open a correction never turn up in her speech as a reason.
 19. Corrections, and skipping "I mean", change nothing about a line with no "I mean" or "I meant".
 20. A cause that I only rule out never turns up in her speech as a reason.
+21. A tag never changes what she learns from a line.
 
 ## Other rules
 - A circular answer is an answer. She recites the loop, keeps it, and doesn't ask that question
   again unless you take it back. "I don't know" and "just because" count too.
 - Among the claims that have no answer, the least explained is the one whose subject she has the
   fewest answers about. The newest wins a tie.
-- A line has at most 50 words. She refuses a longer one whole.
+- A line has at most 50 words, apart from its tags. She refuses a longer one whole, and looks for no
+  tags in one with more than 100 words or runs of punctuation.
 - A pronoun never stands for a phrase of more than 500 bytes. She leaves it as it is.
 - "Their" and the like stay as they are if they'd point to another pronoun, such as "they".
 - An answer or an empty line takes two miles. Help, asking her, taking back and a line that she
@@ -65,6 +67,11 @@ None.
   "because", and after a comma at the end of a reason. Inside a reason it stays, as in "people like
   lobsters and maybe crabs". "Perhaps" counts wherever "maybe" does, so "perhaps I was wrong" takes
   something back too.
+- A tag may end any sentence or clause of a line, may have a pet name after it, and may follow a way
+  to close a question. Brackets, and punctuation with no space after it, set it apart too. With no
+  question mark, "have it", "do that" and "has nothing" are no tags.
+- A last helping verb and pronoun is no tag after only padding, a stock yes or no, "I don't know" or
+  a question of mine, so "I don't know, do you?" is a question. To "no, right?" she asks again.
 - A pet name is padding unless a verb follows it, as in "honey is sweet". A last "Winnie" stays
   after "for", "loves" and the like.
 - In "A and B because C", C explains only B. So it does in "A, so B because C". But in "A and

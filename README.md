@@ -146,6 +146,12 @@ and any other way to close a question. Alone after a later "because", it closes 
 She skips "maybe", "perhaps", "probably", "I think", "I mean", "I guess", "I suppose" and "well," at
 the start of any reason, and after a comma at its end.
 
+She hears a line just as she does without its tag, at a why, a guess or an idea. A tag comes after a
+claim or a short answer, and is set apart by punctuation. This list is the limit:
+- "You see".
+- "Right?", with its question mark.
+- A helping verb and a pronoun, with or without "not", as in `people like lobsters, don't they?`
+
 The period of Mr., Mrs., Ms., Dr., St. or Mt. doesn't end a sentence, and she prints the title with
 its capital and period. These six are the limit: the period of any other abbreviation ends one.
 
@@ -219,6 +225,7 @@ The program stops with a panic if one of these fails. No input is known to do th
 - That a yes, a no or a "fine" before a way to take back works as "No," does.
 - That "its", "their", "his" and "her" point where their pronouns would, and which "mine" is a noun.
 - Whether a verb after "and" starts a second claim.
+- That a tag changes nothing. This is tried on tags that are drawn from their parts.
 - Which lines are a denial or an `oops`, that "that's why" and the like work as ", so" does, and
   what "built it" is about.
 - That the words before a "because" add no reason and deny nothing, that a word stays on its side of

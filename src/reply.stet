@@ -15,6 +15,7 @@ import ./results { with_so }
 import ./ride { Question }
 import ./ruled_out { with_plain_nots }
 import ./ruling { Ruling }
+import ./tags
 import ./verdict { Verdict }
 import ./words
 
@@ -59,15 +60,18 @@ pub fn correction_in(line: Str) -> Str? {
   claim terminates
 
   rest = try correction.rest_of(line)
-  if is_too_long(line) { none } else { correction.without_that(rest) }
+  if is_too_long(without_tags(line)) { none } else { correction.without_that(rest) }
 }
 
 fn is_too_long(line: Str) -> Bool { unicode.words(line).size > max_words }
 
+fn without_tags(line: Str) -> Text { tags.without_tags(line, 2 * max_words) }
+
 // `told` is what she remembers, which shows what a claim that's named had meant.
-pub fn hear(line: Str, question: Question, told: [Told] = []) -> Reply {
+pub fn hear(tagged: Str, question: Question, told: [Told] = []) -> Reply {
   claim terminates
 
+  line = without_tags(tagged)
   if line.is_blank() { return :silence }
   if is_too_long(line) { return :muddle(:too_long) }
 

@@ -2366,6 +2366,7 @@ const tagged_whys = [
   "people live on Main St.#",
   "not because pie is cheap#",
   "ask Grandma#",
+  "just because#",
   "it's a mystery#",
   "take back hay is dull#",
   "no wait, I mean roads are long#",

@@ -146,7 +146,7 @@ fn sign_of(bare: Str, typed: Str) -> Text {
   if edge is "-" | "−" | "." | "-." { edge } else { "" }
 }
 
-fn title_for(bare: Str) -> Text? {
+pub fn title_for(bare: Str) -> Text? {
   title = "{capitalized(bare.lower_ascii())}."
   if titles.has(title) { title } else { none }
 }

@@ -55,6 +55,17 @@ for word in "that's silly," "you're right," 'so really' 'and honey,' "it's, that
   expect_text 'That was'
 done
 
+# The same where each word might be a tag, a yes or a no before a retraction, or a cause ruled out.
+for word in 'right?' 'a,is it?' 'no, fine,' "it isn't." 'not because or' 'or or' 'stop and'; do
+  { printf 'grass is wet and trucks are slow\nyou tell me\nyes, '; yes "$word" | head -n 16 | tr '\n' ' '; } |
+    timeout 20 "$PROGRAM" > out
+  expect_text 'THAT, Grandma'
+done
+
+# A megabyte of tags with no spaces between them is one word.
+{ printf 'hay is dull,'; yes 'right?' | head -n 170000 | tr -d '\n'; } | timeout 20 "$PROGRAM" > out
+expect_text 'THAT, Grandma'
+
 # The longest ride again, with every line a correction of the one before it.
 sed 's/^because/I meant/; s/because [^ ]* $//' longest | timeout 20 "$PROGRAM" > out
 expect_text 'Two antennae rise over the trees.'
