@@ -90,8 +90,8 @@ None.
 - A "so", "though", "although", "I'm sure", "I know" or "I believe" just before "it's not because B"
   is dropped with it.
 - What's ruled out goes on past a comma with "or" or "nor", and past a period with "nor" or "or
-  because". "Neither because A nor because B" rules out both. If her idea is among them, she asks
-  again after a yes.
+  because". "Neither because A nor because B" rules out both, and "not because A, because B, or
+  because C" all three. If her idea is among them, she asks again after a yes.
 - "Not just because B" and "not only because B" give B. The next "because" that's set apart gives a
   second reason for the same claim.
 - In "A, so B", A explains B. But with "so that", or if B has "can", "will" or the like, B is the

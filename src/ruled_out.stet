@@ -5,9 +5,9 @@ import ./fact { Fact }
 import ./lead_ins { disbelief_at_end, owns_next_not, without_lead_ins }
 import ./words
 
-// Puts "that's not because" for "I don't think it's because", and "not" for the "neither" of
-// "neither because A nor because B". If she has offered an idea about `idea_about`, a line that
-// opens with "I don't think it's because" is also a no.
+// Puts "that's not because" for "I don't think it's because", and words a list of ruled-out causes
+// with "not" and "or". If she has offered an idea about `idea_about`, a line that opens with "I
+// don't think it's because" is also a no.
 pub fn with_plain_nots(heard: [Text], idea_about: Fact?) -> List<Text> {
   var kept = List<Text>()
   for at, word in heard {
@@ -20,12 +20,20 @@ pub fn with_plain_nots(heard: [Text], idea_about: Fact?) -> List<Text> {
       kept.extend(found.meant)
     }
 
-    is_neither =
-      unicode.lower(word) == "neither" and heard.get(at + 1) == "because" and heard[at..].has("nor")
-    kept.push(if is_neither { "not" } else { word })
+    kept.push(in_list(kept, heard[at..]) else word)
   }
 
   kept
+}
+
+// Returns what to put for the first of the words, if it's the "neither" of "neither because A nor
+// because B", or the first comma of "not because A, because B, or because C".
+fn in_list(before: [Text], heard: [Text]) -> Str? {
+  [first, "because", ..] = heard else return none
+  sentence = heard[..(heard.find_where(word => word is "." | "but") else heard.size)]
+  has_more = any at in 0..sentence.size { sentence[at..] is ["or" | "nor", "because", ..] }
+  if unicode.lower(first) == "neither" and sentence.has("nor") { return "not" }
+  if first == words.pause and has_more and rules_out_next(before) { "or" } else { none }
 }
 
 // Drops each "not because B" or "it's not because B", as far as its punctuation or its "but", and

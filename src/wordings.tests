@@ -2009,6 +2009,7 @@ table Nor  | text: Str {
   sentence | ", or"
   nor      | ", nor because"
   capital  | ", Nor because"
+  listed   | ", because pie is big, or because"
   inverted | "; nor is it because"
 }
 
