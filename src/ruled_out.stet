@@ -33,7 +33,7 @@ fn in_list(before: [Text], heard: [Text]) -> Str? {
   sentence = heard[..(heard.find_where(word => word is "." | "but") else heard.size)]
   has_more = any at in 0..sentence.size { sentence[at..] is ["or" | "nor", "because", ..] }
   if unicode.lower(first) == "neither" and sentence.has("nor") { return "not" }
-  if first == words.pause and has_more and rules_out_next(before) { "or" } else { none }
+  if first == words.pause and has_more and rules_out_next(before + ["or"]) { "or" } else { none }
 }
 
 // Drops each "not because B" or "it's not because B", as far as its punctuation or its "but", and

@@ -2042,6 +2042,11 @@ test "neither and nor rule out both causes" {
   expect transcript(["hay is dull", line]) == transcript(["hay is dull", "um"])
 }
 
+test "an or after it's not and a comma leaves the denial" {
+  expect transcript(["hay is dull", "it's not, because pie is cheap or because pie is hot"])
+    == transcript(["hay is dull", "it isn't"])
+}
+
 test "her idea is no reason if it's among the causes that I rule out" (nor: Nor) {
   for (first, second) in [("they're old", "they're wet"), ("they're wet", "they're old")] {
     ruled_out = "not because {first}{nor.text} {second}"
