@@ -106,8 +106,8 @@ is any "so" before what looks like a sentence, as in "it got so small people lef
 A verb after "and" starts a second claim only if it can't go with anything but the subject, as in
 `people stop and buy food` and `signs make people stop and are cheap`. She keeps one claim if the
 words before it may have another verb of its form, as in `signs make tourists stop and buy food`,
-`people will stop and eat` and `people hate foxes that come and eat chickens`, or have a word such as
-"rarely" or "no" before their verb. The limit is that she goes by those words alone. So `cows can
+`people will stop and eat` and `people hate foxes that come and eat chickens`, or have a word such
+as "rarely" or "no" before their verb. The limit is that she goes by those words alone. So `cows can
 swim and have legs` is one claim too, and you have to say the subject again to make it two. And she
 misses a verb that she doesn't know if nothing such as "to", "that" or "make" leads to it, so `signs
 have people linger and buy food` is two.
@@ -133,9 +133,9 @@ for an "its" that opens the object and can't mean the subject, as in `people lik
 yours, so she mishears `mine workers left`.
 
 To rule a cause out, put the "not" by its "because", as in `it's not because ...` or `I don't think
-it's because ...`. It lasts as far as its punctuation or its "but", and an "or" or a "nor" carries it
-on. That's the limit: she mishears `I don't think it's poor because people are lazy`, and takes the
-B of `not because A, B, or C` for a reason.
+it's because ...`. It lasts as far as its punctuation or its "but", and an "or" or a "nor" carries
+it on. That's the limit: she mishears `I don't think it's poor because people are lazy`, and takes
+the B of `not because A, B, or C` for a reason.
 
 She goes by a list of phrases for "I don't know", and takes any other wording as a reason. The list
 is: (I) don't know, dunno, idk, (I have) no idea, (I have) no clue, (I'm) not sure, I forget,
