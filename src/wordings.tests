@@ -2273,7 +2273,8 @@ test "a verb after and makes no claim of its own if it may go with another" (fra
     }
   }
 
-  claims = becauses([frame.text.replace("@", "stop") + " and are happy"])
+  be = if frame is :might { "am" } else { "are" }
+  claims = becauses([frame.text.replace("@", "stop") + " and {be} happy"])
   expect claims.size == if frame.has_clause { 1 } else { 2 }
 }
 
