@@ -2347,3 +2347,445 @@ test "a tag adds nothing to a claim, a short answer or a no" with scenarios {
     """
   expect_ride(input, road, speech)
 }
+
+test "help and the lines that she can't use take no miles, and nothing is read after quit"
+    with scenarios {
+  input = """
+    help
+    Are we there yet?
+    stop asking
+    people like {"very ".repeat(47)}big things
+    the town is poor
+    quit
+    the fish left
+
+    """
+  road = """
+    (Give a reason, such as "people like big things". Join reasons with "and" or
+      "because".)
+    ("I don't know" and "just because" are answers too. She'll remember them.)
+    ("Take that back" undoes your last answer. For an older one, try "take back
+      cows are big".)
+    (You can ask her back: "why are cows big?" for what she knows, or "what do
+      you think?")
+    (An empty line keeps your eyes on the road, and "quit" skips to the lobster.)
+    Winnie: Why is there a giant lobster?
+    Winnie: That's MY line.
+    Winnie: Why is there a giant lobster?
+    Winnie: I will. Right after this one.
+    Winnie: Why is there a giant lobster?
+    Winnie: That's too many words. I'm FIVE.
+    Winnie: Why is there a giant lobster?
+
+    -- LOBSTER 38 MILES --
+    Winnie: Huh. Why is the town poor?
+
+    (You turn up the radio for 38 miles.)
+    """
+  speech = """
+    Winnie: Sit down, Grandma. I'm going to explain the whole universe.
+
+    [mile 40] In the beginning, the town is poor, and THAT, Grandma, is why
+      there is a giant lobster.
+
+    Grandma: My goodness. I had no idea.
+    (Winnie climbs down, and takes your hand, and thinks.)
+    Winnie: But why is the town poor?
+    (It is forty miles home.)
+    """
+  expect_ride(input, road, speech)
+}
+
+test "she takes back one claim at a time, and only one that I made" with scenarios {
+  input = """
+    oops
+    the town is poor and roads are long
+    take back hay is dull
+    take back the town is poor and roads are long
+    take back: the town is poor
+
+    """
+  road = """
+    Winnie: Take WHAT back? You haven't told me anything.
+    Winnie: Why is there a giant lobster?
+
+    -- LOBSTER 38 MILES --
+    Winnie: Huh. Why are roads long?
+    Winnie: You never said that. I would remember.
+    Winnie: Why are roads long?
+    Winnie: One at a time. I can't un-know that fast.
+    Winnie: Why are roads long?
+    Winnie: Okay. I'm un-knowing the part where the town is poor.
+
+    -- LOBSTER 38 MILES --
+    Winnie: Huh. Why are roads long?
+
+    (You turn up the radio for 38 miles.)
+    """
+  speech = """
+    Winnie: Sit down, Grandma. I'm going to explain the whole universe.
+
+    [mile 40] In the beginning, roads are long, and THAT, Grandma, is why there
+      is a giant lobster.
+
+    Grandma: My goodness. I had no idea.
+    (Winnie climbs down, and takes your hand, and thinks.)
+    Winnie: But why are roads long?
+    (It is forty miles home.)
+    """
+  expect_ride(input, road, speech)
+}
+
+test "she keeps both sides of a contradiction, and knows a reason that I've explained"
+    with scenarios {
+  input = """
+    the town is poor because the fish left
+    boats are loud because the town isn't poor
+    I said so
+    maybe
+    the fish left
+
+    """
+  road = """
+
+    -- LOBSTER 38 MILES --
+    Winnie: Huh. Why did the fish leave?
+    Winnie: But at mile 40 you said the town is poor. Now I have to know BOTH.
+
+    -- LOBSTER 36 MILES --
+    Winnie: Okay, but WHY isn't the town poor?
+    Winnie: Wow. I didn't know you were in charge of that.
+
+    -- LOBSTER 34 MILES --
+    (A cow watches you go by.)
+    Winnie: COW! You said boats are loud. What about that cow? Is that cow loud?
+    Winnie: We should have stopped and asked.
+
+    -- LOBSTER 32 MILES --
+    Winnie: I have a new question. Why is the lobster so big?
+    Winnie: I know that one! That's because boats are loud.
+
+    -- LOBSTER 30 MILES --
+    Winnie: Hey. Why is the lobster red?
+
+    (You turn up the radio for 30 miles.)
+    """
+  speech = """
+    Winnie: Sit down, Grandma. I'm going to explain the whole universe.
+
+    [mile 36] In the beginning, the town isn't poor, because my grown-up said so.
+    [mile 38] And so boats are loud.
+    [mile 38] Which is why the fish left.
+    [mile 32] So the lobster is so big.
+    [mile 40] Now, the fish left, so the town is poor.
+    [mile 40] And THAT, Grandma, is why there is a giant lobster.
+
+    Winnie: And that's everything. The end.
+    Grandma: Seventy-one years, and nobody ever told me.
+    """
+  expect_ride(input, road, speech)
+}
+
+test "a purpose becomes a wish, and an if becomes a rule to guess from" with scenarios {
+  input = """
+    to sell pie
+    If something is big, people like it
+    when you're older
+    no
+
+    """
+  road = """
+
+    -- LOBSTER 38 MILES --
+    Winnie: Huh. Why did somebody want to sell pie?
+
+    -- LOBSTER 36 MILES --
+    Winnie: Okay, but WHY do people like big things?
+    Winnie: I'm older now. ...How about now?
+
+    -- LOBSTER 34 MILES --
+    (A cow watches you go by.)
+    Winnie: COW! You said people like big things. And that cow is big. So do
+      people like that cow?
+    Winnie: But you SAID people like big things. You can take it back, you know.
+
+    -- LOBSTER 32 MILES --
+    Winnie: But why don't people like that cow?
+
+    (You turn up the radio for 32 miles.)
+    """
+  speech = """
+    Winnie: Sit down, Grandma. I'm going to explain the whole universe.
+
+    [mile 36] In the beginning, people like big things, and I get to find out
+      why when I'm older.
+    [mile 34] But people don't like that cow. I asked.
+    [mile 38] Meanwhile, people like big things, so somebody wanted to sell pie.
+    [mile 40] And THAT, Grandma, is why there is a giant lobster.
+
+    Grandma: My goodness. I had no idea.
+    (Winnie climbs down, and takes your hand, and thinks.)
+    Winnie: But why don't people like that cow?
+    (It is forty miles home.)
+    """
+  expect_ride(input, road, speech)
+}
+
+test "she guesses that the same cause has the same effect" with scenarios {
+  input = """
+    the town is sleepy
+    it is quiet
+    I don't know
+    yes
+
+    """
+  road = """
+
+    -- LOBSTER 38 MILES --
+    Winnie: Huh. Why is the town sleepy?
+
+    -- LOBSTER 36 MILES --
+    Winnie: Okay, but WHY is the town quiet?
+    Winnie: But you're a GROWN-UP.
+
+    -- LOBSTER 34 MILES --
+    (A cow watches you go by.)
+    Winnie: COW! You said the town is sleepy because the town is quiet. And that
+      cow is quiet too. So is that cow sleepy?
+    Winnie: I'm telling Grandma.
+
+    -- LOBSTER 32 MILES --
+    Winnie: I have a new question. Why is the lobster so big?
+
+    (You turn up the radio for 32 miles.)
+    """
+  speech = """
+    Winnie: Sit down, Grandma. I'm going to explain the whole universe.
+
+    [mile 36] In the beginning, the town is quiet, and even grown-ups don't know
+      why.
+    [mile 38] And so the town is sleepy.
+    [mile 34] So that cow is sleepy, too. I asked.
+    [mile 40] Also, the town is sleepy, and THAT, Grandma, is why there is a
+      giant lobster.
+
+    Winnie: And that's everything. The end.
+    Grandma: Seventy-one years, and nobody ever told me.
+    """
+  expect_ride(input, road, speech)
+}
+
+test "she sleeps once I've closed all her questions" with scenarios {
+  input = """
+    I said so
+    when you're older
+    ask Grandma
+    just because
+    no idea
+    I said so
+    when you're older
+    ask Grandma
+    just because
+    no idea
+    no reason
+
+    """
+  road = """
+    Winnie: Wow. I didn't know you were in charge of that.
+
+    -- LOBSTER 38 MILES --
+    Winnie: I have a new question. Why is the lobster so big?
+    Winnie: I'm older now. ...How about now?
+
+    -- LOBSTER 36 MILES --
+    Winnie: Hey. Why is the lobster red?
+    Winnie: Okay. I'm making her a list.
+
+    -- LOBSTER 34 MILES --
+    Winnie: Um. Also. Why do lobsters have claws?
+    Winnie: Just because. Okay. I'm going to use that at bedtime.
+
+    -- LOBSTER 32 MILES --
+    Winnie: I have a new question. Why does Grandma live so far away?
+    Winnie: But you're a GROWN-UP.
+
+    -- LOBSTER 30 MILES --
+    Winnie: Hey. Why is the ocean salty?
+    Winnie: Wow. I didn't know you were in charge of that.
+
+    -- LOBSTER 28 MILES --
+    Winnie: Um. Also. Why is the sky blue?
+    Winnie: I'm older now. ...How about now?
+
+    -- LOBSTER 26 MILES --
+    Winnie: I have a new question. Why does the moon follow our car?
+    Winnie: Okay. I'm making her a list.
+
+    -- LOBSTER 24 MILES --
+    Winnie: Hey. Why can't I drive?
+    Winnie: Just because. Okay. I'm going to use that at bedtime.
+
+    -- LOBSTER 22 MILES --
+    Winnie: Um. Also. Why do people get old?
+    Winnie: But you're a GROWN-UP.
+
+    -- LOBSTER 20 MILES --
+    Winnie: I have a new question. Why is there a universe?
+    Winnie: Just because. Okay. I'm going to use that at bedtime.
+
+    (Winnie finds that she's out of whys. She sleeps for 18 miles.)
+    """
+  speech = """
+    Winnie: Sit down, Grandma. I'm going to explain the whole universe.
+
+    [mile 20] In the beginning, there is a universe, just because.
+    [mile 22] Now, people get old, and even grown-ups don't know why.
+    [mile 24] Meanwhile, I can't drive, just because.
+    [mile 26] Also, the moon follows our car, and YOU'RE supposed to know why.
+    [mile 28] Now, the sky is blue, and I get to find out why when I'm older.
+    [mile 30] Meanwhile, the ocean is salty, because my grown-up said so.
+    [mile 32] Also, Grandma lives so far away, and even grown-ups don't know why.
+    [mile 34] Now, lobsters have claws, just because.
+    [mile 36] Meanwhile, the lobster is red, and YOU'RE supposed to know why.
+    [mile 38] Also, the lobster is so big, and I get to find out why when I'm
+      older.
+    [mile 40] Now, there is a giant lobster, because my grown-up said so.
+
+    Winnie: And that's everything. The end.
+    Grandma: Seventy-one years, and nobody ever told me.
+    """
+  expect_ride(input, road, speech)
+}
+
+test "a whole ride passes four sights, and gets to the universe" with scenarios {
+  input = """
+    the town wanted tourists
+    tourists have money
+    people work hard
+    no
+    cows are lazy
+    grass is free
+    red things are lucky
+    yes
+    birds are greedy
+    fries are tasty
+    salt is good
+    yes
+    old things are quiet
+
+    I don't know
+    yes
+    the paint was cheap
+    something exploded
+    it was hot
+    I don't know
+    this is never read
+
+    """
+  road = """
+
+    -- LOBSTER 38 MILES --
+    Winnie: Huh. Why did the town want tourists?
+
+    -- LOBSTER 36 MILES --
+    Winnie: Okay, but WHY do tourists have money?
+
+    -- LOBSTER 34 MILES --
+    (A cow watches you go by.)
+    Winnie: COW! You said people work hard. What about that cow? Does that cow
+      work hard?
+    Winnie: Hm.
+
+    -- LOBSTER 32 MILES --
+    Winnie: But why doesn't that cow work hard?
+
+    -- LOBSTER 30 MILES --
+    Winnie: You still didn't say. Why do people work hard?
+
+    -- LOBSTER 28 MILES --
+    Winnie: Huh. Why is grass free?
+
+    -- LOBSTER 26 MILES --
+    (A red truck roars past.)
+    Winnie: TRUCK! You said red things are lucky. And that truck is red. So is
+      that truck lucky?
+    Winnie: I KNEW it.
+
+    -- LOBSTER 24 MILES --
+    Winnie: Oh. Why are red things lucky?
+
+    -- LOBSTER 22 MILES --
+    Winnie: But why are birds greedy?
+
+    -- LOBSTER 20 MILES --
+    Winnie: Why are fries tasty?
+
+    -- LOBSTER 18 MILES --
+    (A seagull flaps alongside, holding a french fry.)
+    Winnie: SEAGULL! You said birds are greedy. And that seagull is a bird. So
+      is that seagull greedy?
+    Winnie: I'm good at this.
+
+    -- LOBSTER 16 MILES --
+    Winnie: Wait, go back. Why is salt good?
+
+    -- LOBSTER 14 MILES --
+    Winnie: Oh. Why are old things quiet?
+    (You watch the road. You can feel her waiting.)
+
+    -- LOBSTER 12 MILES --
+    Winnie: But why are old things quiet?
+    Winnie: But you're a GROWN-UP.
+
+    -- LOBSTER 10 MILES --
+    (A farmer waves from a tractor.)
+    Winnie: FARMER! You said old things are quiet. And that farmer is old. So is
+      that farmer quiet?
+    Winnie: I'm telling Grandma.
+
+    -- LOBSTER 8 MILES --
+    Winnie: Wait, go back. Why are cows lazy?
+
+    -- LOBSTER 6 MILES --
+    Winnie: Hey. Why is there a universe?
+
+    -- LOBSTER 4 MILES --
+    Winnie: Oh. Why did something explode?
+
+    -- LOBSTER 2 MILES --
+    Winnie: You still didn't say. Why was the paint cheap?
+    Winnie: But you're a GROWN-UP.
+
+    (Two antennae rise over the trees.)
+    """
+  speech = """
+    Winnie: Sit down, Grandma. I'm going to explain the whole universe.
+
+    [mile 4] In the beginning, something was hot, so something exploded.
+    [mile 6] And so there is a universe.
+    [mile 12] Meanwhile, old things are quiet, and even grown-ups don't know why.
+    [mile 16] So salt is good.
+    [mile 20] And so fries are tasty.
+    [mile 22] Which is why birds are greedy.
+    [mile 24] So red things are lucky.
+    [mile 28] And so grass is free.
+    [mile 30] Which is why people work hard.
+    [mile 2] Also, the paint was cheap, and even grown-ups don't know why.
+    [mile 8] And so cows are lazy.
+    [mile 34] Meanwhile, people work hard, but that cow doesn't work hard. I
+      asked.
+    [mile 32] That's because cows are lazy.
+    [mile 26] Now, red things are lucky, so that truck is lucky. I asked.
+    [mile 18] Meanwhile, birds are greedy, so that seagull is greedy. I asked.
+    [mile 10] Also, old things are quiet, so that farmer is quiet. I asked.
+    [mile 36] Now, people work hard, so tourists have money.
+    [mile 38] Which is why the town wanted tourists.
+    [mile 40] And THAT, Grandma, is why there is a giant lobster.
+
+    Grandma: My goodness. I had no idea.
+    (Winnie climbs down, and takes your hand, and thinks.)
+    Winnie: But why was something hot?
+    (It is forty miles home.)
+    """
+  expect_ride(input, road, speech)
+}
