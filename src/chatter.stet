@@ -15,19 +15,27 @@ pub fn starting(heard: [Text], known: [List<Text>]) -> List<Text>? {
   known.first_where(phrase => heard.first_items(phrase.size) == phrase)
 }
 
+// A hedge says that the driver isn't sure. The kinds differ in where else they count: a maybe also
+// leaves a guess open, and only a personal one can end an answer without a comma.
+const maybes = phrases("maybe / perhaps")
+pub const personal_hedges = phrases("i think / i guess / i suppose / i mean")
+pub const hedges = maybes + phrases("probably") + personal_hedges
+
 // What people say around an answer. Where one phrase starts another, the longer comes first.
 const openings = phrases("""
-  , / . / well / wait / sorry / um / uh / oh / hmm / ok / okay / honey / sweetie / sweetheart / kiddo /
-  Winnie / maybe / perhaps / probably / actually / basically / i think / i guess / i suppose / you see , /
-  good question / it is because / that is because / just because / because / cause / since / but /
-  yes , / no , / that is a good question / i mean /
+  , / . / well / wait / sorry / um / uh / oh / hmm / ok / okay / honey / sweetie / sweetheart /
+  kiddo / Winnie / actually / basically / you see , / good question / it is because /
+  that is because / just because / but / yes , / no , / that is a good question /
   a long time ago / long ago / once upon a time / one day / obviously / apparently
   """)
+  + hedges
+  + words.becauses.map(word => words.list(word))
 
 const closings = phrases("""
-  , / . / , honey / sweetie / sweetheart / kiddo / Winnie / , okay / , ok / i think /
-  i guess / i suppose / i mean / that is why / , you know / , too
+  , / . / , honey / sweetie / sweetheart / kiddo / Winnie / , okay / , ok / that is why /
+  , you know / , too
   """)
+  + personal_hedges
 
 const pet_names = words.set("honey sweetie sweetheart kiddo winnie hon dear darling pumpkin buddy")
 
@@ -38,7 +46,7 @@ pub fn without_pet_name(said: [Text]) -> [Text] {
 }
 
 pub fn is_maybe(word: Str) -> Bool {
-  word.equals_no_case_ascii("maybe") or word.equals_no_case_ascii("perhaps")
+  maybes.any(maybe => maybe is [only] and word.equals_no_case_ascii(only))
 }
 
 // Returns the words after one opening, if they start with one.
@@ -93,6 +101,9 @@ pub fn without_openings(heard: [Text]) -> [Text] {
   while after_opening(core) is some(rest) { core = rest }
   core
 }
+
+// Returns all the padding that the words open with.
+pub fn openings_of(heard: [Text]) -> [Text] { heard[..heard.size - without_openings(heard).size] }
 
 pub fn without_closings(heard: [Text]) -> [Text] {
   var core = heard

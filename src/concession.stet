@@ -5,8 +5,10 @@ import ./hunch { Hunch }
 import ./remark_list
 import ./stances
 import ./verdict
+import ./words
 
-const concessions = phrases("fine / alright / all right / ok / okay / probably / i guess")
+// "Fine" gives in, but unlike "okay", it's no yes to a guess.
+const concessions = phrases("fine / alright / all right") + verdict.padded_yeses
 
 // Returns the words after the first one, if only padding comes before it. `hunch` is her guess or
 // her idea, if she has one.
@@ -23,9 +25,7 @@ pub fn after_first(heard: [Text], hunch: Hunch?) -> [Text]? {
 
     // "Because of course I lied" is a reason.
     rest = try chatter.after_opening(heard[at..])
-    if heard[at..heard.size - rest.size].any(word => word is "because" | "since" | "cause") {
-      return none
-    }
+    if heard[at..heard.size - rest.size].any(word => words.is_because(word)) { return none }
 
     at = heard.size - rest.size
   }

@@ -41,12 +41,11 @@ pub fn sift(typed: [Text], question: Fact) -> Sifted {
   }
 
   padded = without_hedges(kept)
-  opening = padded[..padded.size - chatter.without_openings(padded).size]
   Sifted {
     core: without_padding(padded),
     closing: if has_closer { shrugs.last() } else { leading_shrug(all) },
     is_after_because,
-    opens_with_because: opening.any(word => word is "because" | "since" | "cause"),
+    opens_with_because: chatter.openings_of(padded).any(word => words.is_because(word)),
   }
 }
 

@@ -44,7 +44,7 @@ fn echo_after(joint: Str, heard: [Text], is_yes: Bool, hunch: Hunch) -> Int? {
     if echo_size(joint, heard[start..], is_yes, hunch) is some(size) { return start + size }
     if words.is_joint(heard[start]) and start == 0 { return none }
     padding = if heard[start] == "so" { 1 } else { try chatter.opening_size(heard[start..]) }
-    if heard[start..][..padding].any(word => word is "." | "because" | "since" | "cause") {
+    if heard[start..][..padding].any(word => word == words.stop or words.is_because(word)) {
       return none
     }
 

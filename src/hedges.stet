@@ -4,8 +4,8 @@ import ./clause { parse }
 import ./verbs
 import ./words
 
-const hedges =
-  phrases("maybe / perhaps / probably / i think / i guess / i suppose / i mean / well ,")
+// "Well" is skipped as a hedge is, but it needs its comma, because of "well water".
+const skippable = chatter.hedges + phrases("well ,")
 
 pub fn without_hedges(heard: [Text]) -> List<Text> {
   var kept = List<Text>(), rest = heard
@@ -38,7 +38,7 @@ pub fn without_last_hedge(heard: [Text]) -> [Text] {
 // Counts the words of all the hedges in a row, as in "well, I think, maybe".
 fn hedge_size(heard: [Text]) -> Int {
   var size = 0
-  while hedges.first_where(hedge => starts_with(heard[size..], hedge)) is some(hedge) {
+  while skippable.first_where(hedge => starts_with(heard[size..], hedge)) is some(hedge) {
     size += hedge.size
     if heard.get(size) == words.pause { size += 1 }
   }

@@ -283,6 +283,8 @@ fn lead_to(heard: [Text], start: Int, is_fronted: Bool) -> Lead? {
   if before.last() != words.pause { return none }
   for at in reverse 1..start {
     if before[at] == words.stop { return none }
+
+    // A "cause" here may be a verb, as in "cows stray and cause trouble".
     if before[at] is "because" | "since" and before[at - 1] is "." | "and" {
       return Lead { earlier: before[..at], reason: before[at + 1..] }
     }

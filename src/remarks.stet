@@ -1,6 +1,6 @@
 // Takes out each remark on her idea or her guess, such as "that's silly", so that it can't become a
 // reason, and no pronoun can point to it.
-import ./chatter { phrases, starting }
+import ./chatter { personal_hedges, phrases, starting }
 import ./clause { parse }
 import ./doubts
 import ./hunch { Hunch }
@@ -81,9 +81,7 @@ pub fn remark_at(heard: [Text], hunch: Hunch) -> Remark? {
   none
 }
 
-const tags = phrases("""
-  though / too / really / actually / right / you know / i think / i guess / i suppose / i mean
-  """)
+const tags = phrases("though / too / really / actually / right / you know") + personal_hedges
 
 fn tags_size(after: [Text]) -> Int {
   claim 0 <= result <= after.size
@@ -145,10 +143,9 @@ fn lead_size(heard: [Text]) -> Int {
   size
 }
 
-const paddings = phrases("""
-  i think that / i guess that / i suppose that / i mean that / even though / so / then / really /
-  honestly
-  """)
+// These may lead to a remark, as well as all that may open an answer.
+const paddings = personal_hedges.map(hedge => hedge + ["that"])
+  + phrases("even though / so / then / really / honestly")
 
 fn padding_size(heard: [Text]) -> Int? {
   require not heard.is_empty()
@@ -163,12 +160,14 @@ fn padding_size(heard: [Text]) -> Int? {
   }
 
   size = try chatter.opening_size(heard)
-  if heard[..size].any(word => is_because(word) or word is "yes" | "no") { none } else { size }
+  if heard[..size].any(word => words.is_because(word) or word is "yes" | "no") {
+    none
+  } else {
+    size
+  }
 }
 
 fn is_joint(word: Str) -> Bool { words.is_joint(word) or word is "though" | "although" }
-
-fn is_because(word: Str) -> Bool { word is "because" | "since" | "cause" }
 
 // Says whether a sentence of its own starts after `lead`, which has only joints and padding.
 fn is_apart(before: [Text], lead: [Text], hunch: Hunch) -> Bool {
@@ -179,7 +178,7 @@ fn is_apart(before: [Text], lead: [Text], hunch: Hunch) -> Bool {
 
   sentence = before[(before.find_last_where(word => word == words.stop) else -1) + 1..]
   piece = sentence[(sentence.find_last_where(word => is_joint(word)) else -1) + 1..]
-  because = sentence.find_last_where(word => is_because(word))
+  because = sentence.find_last_where(word => words.is_because(word))
   if because is some(at) and lead_size(sentence[at + 1..]) == sentence.size - at - 1 {
     return false
   }

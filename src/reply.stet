@@ -249,8 +249,8 @@ fn as_first_meant(named: [Text], told: [Told]) -> Fact? {
 
 // "Because I lied" is a reason.
 fn is_confession(heard: [Text], core: [Text]) -> Bool {
-  opening = heard[..heard.size - chatter.without_openings(heard).size]
-  opening.last() is some("because" | "since" | "cause") and core is ["i", "lied" | "was", ..]
+  before = chatter.openings_of(heard).last() else return false
+  words.is_because(before) and core is ["i", "lied" | "was", ..]
 }
 
 // "People like lobsters?" is a hesitant answer, and not a question.

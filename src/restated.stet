@@ -26,7 +26,7 @@ fn outcome_after_question(question: Fact, sifted: Sifted, end: Int) -> Outcome? 
     and short_answer.read_about(heard[..end], question) is none
     and parse(before_first(rest, word => words.is_joint(word))) is not none
   has_so = not rest.is_empty()
-    and not heard[end..start].any(word => word is "because" | "since" | "cause")
+    and not heard[end..start].any(word => words.is_because(word))
     and starts_outcome(heard, start, question)
   if not is_fronted and not has_so { return none }
   outcome = try outcome_at(heard, start, question)
@@ -42,8 +42,9 @@ fn reason_after_question(question: Fact, sifted: Sifted, end: Int) -> List<Layer
   heard = sifted.core[..]
   rest = without_lead(heard[end..])
   lead = heard[end..heard.size - rest.size]
-  has_since = lead.any(word => word is "since" | "cause")
-  if lead.has("because") or not (has_since or lead.any(word => words.is_mark(word))) { return none }
+  if lead.has("because") { return none }
+  has_since = lead.any(word => words.is_because(word))
+  if not has_since and not lead.any(word => words.is_mark(word)) { return none }
 
   piece =
     before_first(rest, word => if has_since { words.is_mark(word) } else { words.is_joint(word) })

@@ -84,7 +84,8 @@ fn is_about_guess(after: [Text], hunch: Hunch) -> Bool {
 // The "it is" of "no, it's just because it's a truck" is no answer.
 fn starts_reason(heard: [Text]) -> Bool {
   match heard {
-    ["because" | "since" | "cause", ..] | ["it" | "that", "is", "because", ..] => true
+    [first, ..] if words.is_because(first) => true
+    ["it" | "that", "is", "because", ..] => true
     ["it" | "that", "is", stress, "because", ..] => clause.is_adverb(stress)
     else => false
   }

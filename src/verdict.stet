@@ -188,7 +188,7 @@ pub fn ends_verdict(after: [Text], hunch: Hunch) -> Bool {
   is_whole(["yes"] + after, 1, true, hunch) or is_whole(["no"] + after, 1, false, hunch)
 }
 
-const padded_yeses = phrases("ok / okay / probably / i guess")
+pub const padded_yeses = phrases("ok / okay / probably / i guess")
 
 // These also lead into other answers, as in "okay, let me think" and "I guess it depends", so it
 // takes more to show that one is a yes.

@@ -184,6 +184,12 @@ fn mark_for(punctuation: Str) -> Str? {
 
 pub fn is_mark(word: Str) -> Bool { word == pause or word == stop }
 
+// Each of these can lead to a reason. Only "because" always does, as "since 1990" and "cows cause
+// trouble" show, so code that divides a line at a reason looks for that word alone.
+pub const becauses = list("because cause since")
+
+pub fn is_because(word: Str) -> Bool { becauses.has(word) }
+
 // Says whether a new sentence can start after this word.
 pub fn is_joint(word: Str) -> Bool { is_mark(word) or word is "and" | "but" | "also" }
 
