@@ -2,6 +2,7 @@
 // closes a question without a cause, such as "ask Grandma". A doubt is one for "I don't know".
 import unicode
 import ./chatter { shrug_in, without_padding }
+import ./clause_ends { ends_closer, is_though, starts_with_but }
 import ./fact { Fact }
 import ./hedges { without_hedges }
 import ./memory { Shrug }
@@ -101,7 +102,7 @@ fn pieces(heard: [Text]) -> List<Piece> {
     decreases rest.size
 
     var start = 0
-    while is_joint(rest[start..]) and closer_at(rest[start..]) is none { start += 1 }
+    while ends_closer(rest[start..]) and closer_at(rest[start..]) is none { start += 1 }
     closer = closer_at(rest[start..])
     end = start + (closer?.size else size_before_closer(rest[start..]))
     found.push(Piece { lead: rest[..start], said: rest[start..end], shrug: closer?.shrug })
@@ -111,24 +112,16 @@ fn pieces(heard: [Text]) -> List<Piece> {
   found
 }
 
-fn is_joint(heard: [Text]) -> Bool {
-  heard is ["," | "." | "and" | "because", ..] | ["just", "because", ..] or is_but(heard)
-}
-
-fn is_but(heard: [Text]) -> Bool {
-  heard is ["but" | "though" | "although", ..] | ["even", "though", ..]
-}
-
 fn piece_size(heard: [Text]) -> Int {
   var size = 0
-  while size < heard.size and not is_joint(heard[size..]) { size += 1 }
+  while size < heard.size and not ends_closer(heard[size..]) { size += 1 }
   size
 }
 
 // A piece also ends at a "so" that leads to a closer, as in "it's old so ask Grandma".
 fn size_before_closer(heard: [Text]) -> Int {
   claim 0 <= result <= heard.size
-  claim if not heard.is_empty() and not is_joint(heard) { result > 0 }
+  claim if not heard.is_empty() and not ends_closer(heard) { result > 0 }
 
   size = piece_size(heard)
   for at in 1..size {
@@ -171,7 +164,7 @@ fn sentence_size(heard: [Text]) -> Int {
   claim 0 < result <= heard.size
 
   for at in 1..heard.size {
-    if heard[at] == words.stop or (heard[at] == words.pause and is_but(heard[at + 1..])) {
+    if heard[at] == words.stop or (heard[at] == words.pause and starts_with_but(heard[at + 1..])) {
       return at
     }
   }
@@ -264,7 +257,7 @@ fn with_buts(heard: [Text]) -> List<Text> {
     is_apart = is_aside(all, at) or (at > 0 and is_aside(all, at - 1))
     for word in piece.lead {
       if not is_apart or word != "even" {
-        turned.push(if is_apart and is_but([word]) { "but" } else { word })
+        turned.push(if is_apart and is_though(word) { "but" } else { word })
       }
     }
 

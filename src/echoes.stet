@@ -1,5 +1,6 @@
 // Takes out the words that only give a verdict again, so that it can't become its own reason.
 import ./chatter
+import ./clause_ends { before_first, ends_answer, ends_claim, is_joint }
 import ./doubts
 import ./hunch { Hunch }
 import ./reasons
@@ -33,16 +34,16 @@ pub fn without_echoes(heard: [Text], is_yes: Bool, hunch: Hunch) -> List<Text> {
 fn echo_after(joint: Str, heard: [Text], is_yes: Bool, hunch: Hunch) -> Int? {
   claim if result is some(size) { 0 < size <= heard.size }
 
-  if not words.is_joint(joint) and joint != "because" { return none }
+  if not ends_claim(joint) { return none }
 
   // One word after "and" ends a list, as in "it's loud and wrong".
-  if joint == "and" and stances.first_piece(heard).size == 1 { return none }
+  if joint == "and" and before_first(heard, ends_answer).size == 1 { return none }
   var start = 0
   while start < heard.size {
     decreases heard.size - start
 
     if echo_size(joint, heard[start..], is_yes, hunch) is some(size) { return start + size }
-    if words.is_joint(heard[start]) and start == 0 { return none }
+    if is_joint(heard[start]) and start == 0 { return none }
     padding = if heard[start] == "so" { 1 } else { try chatter.opening_size(heard[start..]) }
     if heard[start..][..padding].any(word => word == words.stop or words.is_because(word)) {
       return none

@@ -1,6 +1,7 @@
 // Skips the "maybe" or "I think" at either end of a reason, so that it isn't a part of the claim.
 import ./chatter { phrases }
 import ./clause { parse }
+import ./clause_ends { before_first, ends_claim, is_joint }
 import ./verbs
 import ./words
 
@@ -27,9 +28,7 @@ pub fn without_hedges(heard: [Text]) -> List<Text> {
 // Drops a hedge that has opened a sentence, if it's all of it so far.
 pub fn without_last_hedge(heard: [Text]) -> [Text] {
   for at in 1..heard.size {
-    if words.is_joint(heard[at - 1]) and hedge_size(heard[at..]) == heard.size - at {
-      return heard[..at]
-    }
+    if is_joint(heard[at - 1]) and hedge_size(heard[at..]) == heard.size - at { return heard[..at] }
   }
 
   heard
@@ -54,15 +53,15 @@ fn starts_with(heard: [Text], hedge: [Text]) -> Bool {
 
 // Tells "people like it and maybe it is big" from "people like lobsters and maybe crabs".
 fn leads_reason(before: [Text], hedge: [Text], after: [Text]) -> Bool {
-  next = first_piece(after)
+  next = before_first(after, ends_claim)
   if next is ["so" | "not"] { return false }
 
   so_far = sentence_so_far(before)
   if so_far is [] | [.., "so" | "then"] | [.., "so", "that"] { return true }
 
   joint = before[before.size - 1]
-  if after.first() == "because" { return words.is_joint(joint) or hedge.size == 1 }
-  if not words.is_joint(joint) { return false }
+  if after.first() == "because" { return is_joint(joint) or hedge.size == 1 }
+  if not is_joint(joint) { return false }
 
   // "Tourists and maybe locals like it" has one subject.
   if joint is "and" | "also" and parse(so_far) is none { return false }
@@ -76,9 +75,10 @@ fn ends_reason(heard: [Text]) -> Bool {
 
   if chatter.without_closings(heard).is_empty() { return true }
   after = heard[1..]
-  start = after.find_where(word => not words.is_joint(word) and word is not "so" | "because")
-    else return after.last() != "so"
-  start > 0 and (after[..start].has(words.stop) or is_clause(first_piece(after[start..])))
+  start =
+    after.find_where(word => not ends_claim(word) and word != "so") else return after.last() != "so"
+  start > 0
+    and (after[..start].has(words.stop) or is_clause(before_first(after[start..], ends_claim)))
 }
 
 // It may borrow the subject of the clause before it.
@@ -90,17 +90,13 @@ fn is_clause(heard: [Text]) -> Bool {
 fn sentence_so_far(heard: [Text]) -> List<Text> {
   start = heard.find_last_where(word => word == words.stop or word == "because") else -1
   said = heard[start + 1..].filter(word => word != words.pause)
-  said[(said.find_where(word => not words.is_joint(word) and word != "so") else said.size)..]
-}
-
-fn first_piece(heard: [Text]) -> [Text] {
-  heard[..(heard.find_where(word => words.is_joint(word) or word == "because") else heard.size)]
+  said[(said.find_where(word => not is_joint(word) and word != "so") else said.size)..]
 }
 
 // The "that" of "I think that the town is poor" goes with the hedge, unlike that of "that town".
 pub fn without_that(heard: [Text]) -> [Text] {
   rest = heard.strip_prefix(["that"]) else return heard
-  said = parse(first_piece(rest)) else return heard
+  said = parse(before_first(rest, ends_claim)) else return heard
   is_whole = words.determiners.has(rest[0])
     or clause.is_pronoun(rest[0])
     or (said.person is :plural and not said.subject.any(word => word.ends_with("'s")))

@@ -3,6 +3,7 @@
 import unicode
 import ./chatter { phrases, starting }
 import ./clause
+import ./clause_ends { ends_lead_in, is_joint }
 import ./doubts
 import ./verbs
 import ./words
@@ -20,7 +21,7 @@ pub fn without_lead_ins(heard: [Text]) -> List<Text> {
       lead_in = lead_in_at_end(kept)
       is_one_of_more = is_not_just(lead_in.said) and not has_no_cause
       kept = lead_in.before
-      is_apart = kept.last() is some(last) and words.is_joint(last)
+      is_apart = kept.last() is some(last) and is_joint(last)
       if lead_in.said.has("not") and not is_one_of_more {
         kept.push("not")
       } else if is_closer {
@@ -45,7 +46,7 @@ data LeadIn { before: List<Text>, said: List<Text> }
 
 // `heard` is all that comes before the "because".
 fn lead_in_at_end(heard: [Text]) -> LeadIn {
-  start = (heard.find_last_where(word => is_boundary(word)) else -1) + 1
+  start = (heard.find_last_where(word => ends_lead_in(word)) else -1) + 1
   var said = heard[start..].map(word => unicode.lower(word))
   if said.last() == "never" { said[said.size - 1] = "not" }
   if is_stump(said) {
@@ -104,8 +105,6 @@ pub fn disbelief_at_end(heard: [Text]) -> Disbelief? {
 }
 
 fn is_pointer(word: Str) -> Bool { word is "it" | "that" | "this" | "its" }
-
-fn is_boundary(word: Str) -> Bool { words.is_mark(word) or word is "and" | "but" | "because" }
 
 // Says whether the words are only an "it is" or the like, with its filler, adverbs and "not". That
 // of "I don't know why it is" belongs to the doubt.

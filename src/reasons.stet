@@ -3,6 +3,7 @@ part restated
 
 import ./chatter { without_closings }
 import ./clause { parse }
+import ./clause_ends { before_first, ends_restatement, is_joint }
 import ./conditions
 import ./doubts { Sifted }
 import ./fact { Fact }
@@ -199,7 +200,7 @@ fn conclusion_in(heard: [Text], question: Fact, is_fronted: Bool, is_closed: Boo
   claim if result is some(found) { 0 < found.end <= heard.size }
 
   for start in 0..heard.size {
-    if words.is_joint(heard[start]) { continue }
+    if is_joint(heard[start]) { continue }
     lead = lead_to(heard, start, is_fronted) else continue
     given = layers_of(question, without_closings(lead.reason))
 
@@ -274,7 +275,7 @@ fn lead_to(heard: [Text], start: Int, is_fronted: Bool) -> Lead? {
   before = heard[..start]
   if before is [.., "so"] { return Lead { reason: before[..start - 1] } }
   if before is [.., "so", "that" | ","] { return Lead { reason: before[..start - 2] } }
-  if not words.is_joint(try before.last()) { return none }
+  if not is_joint(try before.last()) { return none }
 
   // As in "A, so B and Q".
   joint = before.find_last_where(word => word is "." | "because" | "so")
@@ -295,11 +296,10 @@ fn lead_to(heard: [Text], start: Int, is_fronted: Bool) -> Lead? {
 
 // Says whether the sentence before these words is over, and leads to no result.
 pub fn is_sentence_over(after: [Text]) -> Bool {
-  start = after.find_where(word => not words.is_joint(word)) else return true
+  start = after.find_where(word => not is_joint(word)) else return true
   next = after[start..]
   if next[0] is "because" | "so" { return next[0] == "because" }
-  piece = next[..(next.find_where(word => words.is_joint(word)) else next.size)]
-  start > 0 and (after[..start].has(words.stop) or is_sentence(piece))
+  start > 0 and (after[..start].has(words.stop) or is_sentence(before_first(next, is_joint)))
 }
 
 // Returns the deepest reasons in the words, which are the B and C of "A because B and C".
@@ -373,10 +373,10 @@ fn starts_result(heard: [Text], at: Int) -> Bool {
 }
 
 // Leaves out the words that it splits at.
-fn split_at(heard: [Text], is_joint: fn(Int) -> Bool) -> List<List<Text>> {
+fn split_at(heard: [Text], is_cut: fn(Int) -> Bool) -> List<List<Text>> {
   var parts: List<List<Text>> = [[]]
   for at, word in heard {
-    if is_joint(at) { parts.push([]) } else { parts[parts.size - 1].push(word) }
+    if is_cut(at) { parts.push([]) } else { parts[parts.size - 1].push(word) }
   }
 
   parts
@@ -387,8 +387,8 @@ fn sentences(heard: [Text], question: Fact) -> List<List<Text>> {
   claim every sentence in result { not sentence.is_empty() }
 
   var found = List<List<Text>>(), joints = List<Text>()
-  for piece in without_yes_or_no(heard).chunks_by(word => words.is_joint(word)) {
-    if words.is_joint(piece[0]) {
+  for piece in without_yes_or_no(heard).chunks_by(word => is_joint(word)) {
+    if is_joint(piece[0]) {
       joints = piece
     } else if not found.is_empty()
         and short_answer.read_about(found[found.size - 1] + piece, question) is not none {

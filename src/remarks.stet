@@ -2,12 +2,13 @@
 // reason, and no pronoun can point to it.
 import ./chatter { personal_hedges, phrases, starting }
 import ./clause { parse }
+import ./clause_ends { before_first, ends_answer, ends_remark }
 import ./doubts
 import ./hunch { Hunch }
 import ./reasons
 import ./remark_list { Remark }
 import ./results { is_report }
-import ./stances { first_piece }
+import ./stances
 import ./verbs
 import ./verdict
 import ./words
@@ -114,7 +115,7 @@ fn goes_on_with_list(after: [Text]) -> Bool {
   next = after[joint + 1..]
   after[..joint].all(word => word == words.pause or words.adjectives.has(word))
     and not reasons.is_sentence_over(after[joint..])
-    and not says_nothing(first_piece(next))
+    and not says_nothing(before_first(next, ends_answer))
     and remark_list.starting(next[lead_size(next)..]).is_empty()
 }
 
@@ -151,7 +152,7 @@ fn padding_size(heard: [Text]) -> Int? {
   require not heard.is_empty()
   claim if result is some(size) { 0 < size <= heard.size }
 
-  if is_joint(heard[0]) or chatter.is_pet_name(heard[0]) { return 1 }
+  if ends_remark(heard[0]) or chatter.is_pet_name(heard[0]) { return 1 }
 
   // The "that" of "I think that's silly" is the remark's own.
   if starting(heard, paddings) is some(phrase)
@@ -167,8 +168,6 @@ fn padding_size(heard: [Text]) -> Int? {
   }
 }
 
-fn is_joint(word: Str) -> Bool { words.is_joint(word) or word is "though" | "although" }
-
 // Says whether a sentence of its own starts after `lead`, which has only joints and padding.
 fn is_apart(before: [Text], lead: [Text], hunch: Hunch) -> Bool {
   // The "maybe" of "no, maybe, that's silly" is about the no.
@@ -177,7 +176,7 @@ fn is_apart(before: [Text], lead: [Text], hunch: Hunch) -> Bool {
   if lead.first() == words.stop { return true }
 
   sentence = before[(before.find_last_where(word => word == words.stop) else -1) + 1..]
-  piece = sentence[(sentence.find_last_where(word => is_joint(word)) else -1) + 1..]
+  piece = sentence[(sentence.find_last_where(word => ends_remark(word)) else -1) + 1..]
   because = sentence.find_last_where(word => words.is_because(word))
   if because is some(at) and lead_size(sentence[at + 1..]) == sentence.size - at - 1 {
     return false
@@ -213,7 +212,7 @@ fn is_answer(piece: [Text], hunch: Hunch) -> Bool {
 
 // There's none yet before the "and" of "Grandma and you are smart".
 fn has_claim(sentence: [Text]) -> Bool {
-  sentence.split_where(word => is_joint(word)).any(piece => parse(piece) is not none)
+  sentence.split_where(word => ends_remark(word)).any(piece => parse(piece) is not none)
 }
 
 // Returns the words after a remark, with one mark in place of it and its `lead`.
@@ -221,7 +220,7 @@ fn sequel(lead: [Text], remark: Remark, after: [Text]) -> List<Text> {
   claim result.size <= lead.size + after.size + 1
 
   if shares_subject(remark, after) { return [words.stop, remark.subject] + after[1..] }
-  end = after.find_where(word => not is_joint(word) and word != "even") else return []
+  end = after.find_where(word => not ends_remark(word) and word != "even") else return []
   start = if after[..end].last() == "even" { end - 1 } else { end }
   (joints, next) = (after[..start], after[start..])
   mark = if lead.has(words.stop) or joints.has(words.stop) { words.stop } else { words.pause }
@@ -230,7 +229,7 @@ fn sequel(lead: [Text], remark: Remark, after: [Text]) -> List<Text> {
   if lead.has(words.stop) and after[0] == "because" { return [mark, "and"] + after }
 
   // An "and" or a "though" that only tied a sentence to the remark goes with it.
-  piece = first_piece(next[lead_size(next)..])
+  piece = before_first(next[lead_size(next)..], ends_answer)
   is_own = next[0] != "because" and (parse(piece) is not none or says_nothing(piece))
   ties = joints.filter(word => word is "but" | "also" or (word == "and" and not is_own))
   [mark] + ties + next

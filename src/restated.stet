@@ -5,12 +5,10 @@ part of reasons
 fn is_restated(question: Fact, heard: [Text], end: Int) -> Bool {
   require 0 < end < heard.size
 
-  if is_link(heard[end - 1]) or not is_link(heard[end]) { return false }
+  if ends_restatement(heard[end - 1]) or not ends_restatement(heard[end]) { return false }
   said = sentences(without_closings(heard[..end]), question)
   not said.is_empty() and said.all(each => Sentence(each, question).repeats(question))
 }
-
-fn is_link(word: Str) -> Bool { words.is_joint(word) or word is "so" | "since" }
 
 // Returns the results, if they're what follows her question, as in "It's poor, so people moved" and
 // "Since it's poor, people moved". `end` is where her question ends.
@@ -24,7 +22,7 @@ fn outcome_after_question(question: Fact, sifted: Sifted, end: Int) -> Outcome? 
   is_fronted = sifted.opens_with_because
     and heard[end..start] == [words.pause]
     and short_answer.read_about(heard[..end], question) is none
-    and parse(before_first(rest, word => words.is_joint(word))) is not none
+    and parse(before_first(rest, is_joint)) is not none
   has_so = not rest.is_empty()
     and not heard[end..start].any(word => words.is_because(word))
     and starts_outcome(heard, start, question)
@@ -46,8 +44,7 @@ fn reason_after_question(question: Fact, sifted: Sifted, end: Int) -> List<Layer
   has_since = lead.any(word => words.is_because(word))
   if not has_since and not lead.any(word => words.is_mark(word)) { return none }
 
-  piece =
-    before_first(rest, word => if has_since { words.is_mark(word) } else { words.is_joint(word) })
+  piece = before_first(rest, word => if has_since { words.is_mark(word) } else { is_joint(word) })
   if piece.is_empty() { return none }
   if not has_since and (starts_result(rest, 0) or starts_purpose(rest, 0, question)) { return none }
 
@@ -72,12 +69,8 @@ fn reason_after_question(question: Fact, sifted: Sifted, end: Int) -> List<Layer
 fn without_lead(heard: [Text]) -> [Text] {
   claim result.size <= heard.size
 
-  start = heard.find_where(word => not words.is_joint(word)) else heard.size
+  start = heard.find_where(word => not is_joint(word)) else heard.size
   chatter.without_openings(heard[start..])
-}
-
-fn before_first(heard: [Text], is_end: fn(Text) -> Bool) -> [Text] {
-  heard[..(heard.find_where(is_end) else heard.size)]
 }
 
 // Says whether the first sentence of the words is her question. `before` is what was said so far.

@@ -1,12 +1,13 @@
 // Puts ", so" for the other ways to lead to a result, such as "that's why".
 import ./chatter { phrases, starting, without_padding }
 import ./clause { parse }
+import ./clause_ends { is_joint }
 import ./doubts
 import ./fact { Fact }
 import ./hedges { without_last_hedge }
-import ./reasons
 import ./verbs
 import ./words
+import ./reasons
 
 const therefores = phrases("that is why / which is why / therefore")
 
@@ -45,7 +46,7 @@ fn follows_reason(before: [Text], after: [Text]) -> Bool {
   if without_padding(without_joints(before)).is_empty() { return false }
 
   has_result = leads_nowhere(after) or starts_sentence(without_pause(after))
-  if words.is_joint(last) or last == "so" {
+  if is_joint(last) or last == "so" {
     has_result or after.first() != words.pause  // "The town, therefore, is poor" is one claim.
   } else {
     has_result and not is_mid_sentence(before)
@@ -58,8 +59,8 @@ fn is_mid_sentence(before: [Text]) -> Bool {
   last = before.last() else return true
   if last is "because" | "if" | "that" or is_report(last) { return true }
   sentence = before[(before.find_last_where(word => words.is_mark(word)) else -1) + 1..]
-  start = sentence.find_where(word => not words.is_joint(word) and word is not "so" | "then")
-    else return true
+  start =
+    sentence.find_where(word => not is_joint(word) and word is not "so" | "then") else return true
   parse(sentence[start..]) is none
 }
 

@@ -2,6 +2,7 @@
 // answer to a guess, it may say her question back with a "because".
 import ./chatter { phrases, starting }
 import ./clause
+import ./clause_ends { is_joint }
 import ./doubts
 import ./fact { Fact }
 import ./idea { Idea }
@@ -121,7 +122,7 @@ fn gives_idea(heard: [Text], idea: Idea) -> Bool {
 
 // Says whether the words end as "it's not", "I don't think it's" or "no way it's" does.
 fn is_doubted(before: [Text]) -> Bool {
-  lead = before[(before.find_last_where(word => words.is_joint(word)) else -1) + 1..]
+  lead = before[(before.find_last_where(word => is_joint(word)) else -1) + 1..]
   lead.any(word => word is "not" | "never" | "doubt" | "way")
     and lead.last_where(word => not clause.is_adverb(word))
       is some("not" | "is" | "was" | "its" | "it")

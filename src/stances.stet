@@ -2,6 +2,9 @@
 import unicode
 import ./chatter
 import ./clause { Clause, parse }
+import ./clause_ends {
+  before_first, ends_answer, ends_claim, ends_long_answer, from_first, is_joint,
+}
 import ./doubts
 import ./fact { Fact }
 import ./hunch { Hunch }
@@ -41,7 +44,7 @@ pub fn taken_in(heard: [Text], hunch: Hunch) -> List<Stance> {
       rest = from_first(rest, word => word == words.stop)
     } else if rest is ["not", "because", ..] {
       stage = :strayed
-      rest = from_first(rest[2..], word => ends_answer(word))
+      rest = from_first(rest[2..], ends_long_answer)
     } else if answer_at(rest, stage, hunch) is some(answer) {
       is_late_doubt = stage is :strayed and answer.stance is :maybe
       found.push(if is_late_doubt { :unclear } else { answer.stance })
@@ -59,25 +62,19 @@ pub fn taken_in(heard: [Text], hunch: Hunch) -> List<Stance> {
       }
 
       stage = :strayed
-      rest = from_first(rest, word => ends_answer(word))
+      rest = from_first(rest, ends_long_answer)
     }
   }
 
   found
 }
 
-fn from_first(heard: [Text], is_wanted: fn(Text) -> Bool) -> [Text] {
-  heard[(heard.find_where(is_wanted) else heard.size)..]
-}
-
-fn ends_answer(word: Str) -> Bool { words.is_mark(word) or word is "but" | "because" }
-
 // Tells the "maybe" of "no, maybe it is" from that of "no, maybe it is too small".
 fn is_about_guess(after: [Text], hunch: Hunch) -> Bool {
   next = after.first() else return true
-  words.is_joint(next)
+  is_joint(next)
     or chatter.is_pet_name(next)
-    or first_piece(after) == ["so"]
+    or before_first(after, ends_answer) == ["so"]
     or answer_at(after, :opening, hunch) is not none
 }
 
@@ -91,16 +88,11 @@ fn starts_reason(heard: [Text]) -> Bool {
   }
 }
 
-pub fn first_piece(heard: [Text]) -> [Text] {
-  end = heard.find_where(word => words.is_joint(word) or word is "or" | "because")
-  heard[..(end else heard.size)]
-}
-
 fn after_padding(heard: [Text]) -> [Text]? {
   require not heard.is_empty()
-  claim if result is some(after) { after.size < heard.size } else { not ends_answer(heard[0]) }
+  claim if result is some(after) { after.size < heard.size } else { not ends_long_answer(heard[0]) }
 
-  piece = first_piece(heard)
+  piece = before_first(heard, ends_answer)
   if piece.is_empty() or chatter.is_pet_name(piece[0]) { return heard[1..] }
   if chatter.opening_size(heard) is some(size) { return heard[size..] }
   if doubts.closer_at(heard) is some(closer) and closer.shrug is :unknown {
@@ -122,7 +114,7 @@ pub fn answer_at(heard: [Text], stage: Stage, hunch: Hunch) -> Answer? {
     return Answer { stance: of_verdict(is_yes), size, is_stock: true }
   }
 
-  piece = first_piece(heard)
+  piece = before_first(heard, ends_answer)
   if piece.is_empty() or chatter.opening_size(heard) is not none { return none }
   if of_short(without_tail(piece), hunch) is some(said) {
     // To "is it because nobody is wet?", "nobody is" and "they are" would be heard backwards.
@@ -143,7 +135,7 @@ pub fn answer_at(heard: [Text], stage: Stage, hunch: Hunch) -> Answer? {
 
 // The whole claim may go on past a joint, as "it is loud, old and lucky" does.
 fn listed_claim(heard: [Text], hunch: Hunch) -> Answer? {
-  after_piece = from_first(heard, word => ends_answer(word))
+  after_piece = from_first(heard, ends_long_answer)
   after_sentence = from_first(heard, word => word is "." | "because")
   for after in [after_piece, after_sentence] {
     size = heard.size - after.size
@@ -159,7 +151,7 @@ fn listed_claim(heard: [Text], hunch: Hunch) -> Answer? {
 // The rule is the claim that she guessed from, as in "right, cows can't fly".
 fn starts_with_rule(heard: [Text], hunch: Hunch) -> Bool {
   for end in 1..=heard.size {
-    is_end = end == heard.size or words.is_joint(heard[end]) or heard[end] is "because" | "so"
+    is_end = end == heard.size or ends_claim(heard[end]) or heard[end] == "so"
     if is_end and claim_in(heard[..end], hunch.basis)?.key == hunch.basis.key { return true }
   }
 

@@ -2,6 +2,7 @@
 import unicode
 import ./chatter { phrases, shrug_in, starting, without_padding }
 import ./clause { Clause, parse }
+import ./clause_ends { before_first, ends_answer, ends_long_answer }
 import ./doubts
 import ./echoes { without_echoes }
 import ./fact { Fact }
@@ -144,7 +145,7 @@ pub fn stock_answer(heard: [Text], hunch: Hunch) -> (Bool, Int)? {
 fn disbelief_size(heard: [Text], hunch: Hunch) -> Int? {
   claim if result is some(size) { 0 < size <= heard.size }
 
-  piece = stances.first_piece(heard)
+  piece = before_first(heard, ends_answer)
   if piece.is_empty() { return none }
   bare = chatter.without_candor(stances.without_tail(piece))
   said = try bare.strip_prefix(["i", "do", "not", "think"])
@@ -179,7 +180,7 @@ fn is_whole(heard: [Text], end: Int, is_yes: Bool, hunch: Hunch) -> Bool {
 
   rest = heard[end..]
   if moves_on(rest) or words.is_mark(rest[0]) or starts_sentence(rest, hunch) { return true }
-  size = rest.find_where(word => words.is_mark(word) or word is "because" | "but") else rest.size
+  size = before_first(rest, ends_long_answer).size
   short_answer.read(heard[..end + size]) is not none or said_back(rest[..size], hunch) == is_yes
 }
 

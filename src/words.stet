@@ -190,9 +190,6 @@ pub const becauses = list("because cause since")
 
 pub fn is_because(word: Str) -> Bool { becauses.has(word) }
 
-// Says whether a new sentence can start after this word.
-pub fn is_joint(word: Str) -> Bool { is_mark(word) or word is "and" | "but" | "also" }
-
 fn spell_out(typed: Str, may_be_name: Bool = false) -> List<Text> {
   word = unicode.lower(typed)
   if spelled_out.get(word) is some(full) { return list(full) }
