@@ -1,7 +1,7 @@
 // Finds the yes, the no or the "fine" that may come before a way to take back.
 import unicode
 import ./chatter { phrases, starting }
-import ./hunch { Hunch }
+import ./question { Question }
 import ./remark_list
 import ./stances
 import ./verdict
@@ -10,9 +10,8 @@ import ./words
 // "Fine" gives in, but unlike "okay", it's no yes to a guess.
 const concessions = phrases("fine / alright / all right") + verdict.padded_yeses
 
-// Returns the words after the first one, if only padding comes before it. `hunch` is her guess or
-// her idea, if she has one.
-pub fn after_first(heard: [Text], hunch: Hunch?) -> [Text]? {
+// Returns the words after the first one, if only padding comes before it.
+pub fn after_first(heard: [Text], question: Question) -> [Text]? {
   claim if result is some(rest) { rest.size < heard.size }
 
   lowered = heard.map(word => unicode.lower(word))
@@ -20,7 +19,7 @@ pub fn after_first(heard: [Text], hunch: Hunch?) -> [Text]? {
   while at < heard.size {
     decreases heard.size - at
 
-    size = size_of(lowered[at..], hunch)
+    size = size_of(lowered[at..], question)
     if size > 0 { return heard[at + size..] }
 
     // "Because of course I lied" is a reason.
@@ -34,7 +33,7 @@ pub fn after_first(heard: [Text], hunch: Hunch?) -> [Text]? {
 }
 
 // Counts the words of the longest one that these start with, if any.
-fn size_of(heard: [Text], hunch: Hunch?) -> Int {
+fn size_of(heard: [Text], question: Question) -> Int {
   claim 0 <= result <= heard.size
 
   var size = starting(heard, concessions)?.size else 0
@@ -50,8 +49,8 @@ fn size_of(heard: [Text], hunch: Hunch?) -> Int {
   }
 
   // To a why, "it isn't" is a denial, and no mere no.
-  if hunch is some(asked)
-      and stances.answer_at(heard, :opening, asked) is some(answer)
+  if question.hunch() is some(hunch)
+      and stances.answer_at(heard, :opening, hunch) is some(answer)
       and answer.stance is :yes | :no {
     return answer.size
   }

@@ -2,10 +2,11 @@
 import ./circle
 import ./fact { Fact }
 import ./memory { Retraction, asserts }
+import ./question { Question }
 import ./reply { Reply }
 import ./ride {
-  Denial, Question, Ride, is_one_turn_on, only_thought, only_tried, took_answer, took_no,
-  took_verdict, took_yes, undid,
+  Denial, Ride, is_one_turn_on, only_thought, only_tried, took_answer, took_no, took_verdict,
+  took_yes, undid,
 }
 import ./voice { says }
 import ./words

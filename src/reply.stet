@@ -7,12 +7,11 @@ import ./correction
 import ./doubts
 import ./fact { Fact }
 import ./hedges { without_hedges }
-import ./hunch { Hunch }
 import ./memory { Told }
+import ./question { Question }
 import ./reasons { Explanation }
 import ./remarks { without_remarks }
 import ./results { with_so }
-import ./ride { Question }
 import ./ruled_out { with_plain_nots }
 import ./ruling { Ruling }
 import ./tags
@@ -77,16 +76,10 @@ pub fn hear(tagged: Str, question: Question, told: [Told] = []) -> Reply {
 
   if why_in(line, words.split(line), question, told) is some(why) { return why }
 
-  asked_about: List<Fact> = match question {
-    :why(asked) => [asked]
-    :idea(idea) => [idea.asked, idea.hunch.if_yes, idea.hunch.if_no]
-    :whether(guess) => [guess.hunch.if_yes, guess.hunch.if_no]
-  }
-
   // Each word may have a mark that joins it to another.
   split = doubts.words_of(line, 2 * max_words)
   idea_about = if question is :idea(idea) { copy idea.asked } else { none }
-  typed = with_so(with_plain_nots(split, idea_about), asked_about)
+  typed = with_so(with_plain_nots(split, idea_about), question.claims())
   heard = match question {
     :why(_) => copy typed
     :whether(guess) => without_remarks(typed, guess.hunch, is_idea: false)
@@ -136,14 +129,8 @@ fn command_in(heard: [Text], question: Question, told: [Told]) -> Reply? {
 
 // Hears "Fine. I take it back" as "No, I take it back".
 fn retraction_after_concession(heard: [Text], question: Question, told: [Told]) -> Reply? {
-  hunch: Hunch? = match question {
-    :why(_) => none
-    :whether(guess) => guess.hunch
-    :idea(idea) => idea.hunch
-  }
-
   var rest = heard
-  while concession.after_first(rest, hunch) is some(after) {
+  while concession.after_first(rest, question) is some(after) {
     decreases rest.size
 
     if taking_back_in(["no", words.pause] + after, question, told) is some(retraction) {
@@ -158,24 +145,13 @@ fn retraction_after_concession(heard: [Text], question: Question, told: [Told]) 
 
 fn taking_back_in(heard: [Text], question: Question, told: [Told]) -> Reply? {
   core = without_padding(heard)
-  topic = match question {
-    :why(asked) => asked
-    :whether(guess) => guess.hunch.basis
-    :idea(idea) => idea.hunch.basis
-  }
-
-  if is_confession(heard, core) { none } else { retraction_in(core, topic, told) }
+  if is_confession(heard, core) { none } else { retraction_in(core, question.premise(), told) }
 }
 
 // `heard` has the words of the line that may be a why.
 fn why_in(line: Str, heard: [Text], question: Question, told: [Told]) -> Reply? {
   if not heard.has("why") { return none }
-  context = match question {
-    :why(asked) => asked
-    :whether(guess) => guess.hunch.if_yes
-    :idea(idea) => idea.asked
-  }
-
+  context = question.asked()
   known = [context] + told.map(each => each.about) + told.filter_map(each => each.reason())
   match try asking.why_in(heard, line.has('"'), known, context) {
     :bare => :muddle(:asked_back)

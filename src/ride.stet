@@ -3,6 +3,7 @@ import ./fact { Fact, has_not }
 import ./guess { Guess, best }
 import ./idea { Idea, is_fresh }
 import ./memory { Answer, Link, Memory, Refusal, Retraction, Told, is_link, root_stands, stands }
+import ./question { Question }
 import ./reasons { Explanation }
 import ./roadside { Sight }
 import ./ruling { Reasons }
@@ -14,8 +15,6 @@ const miles_per_turn = 2
 const first_sight_mile = 34
 const miles_between_sights = 8
 const universe_mile = 6  // This near the end, she stops looking outside and starts to think big.
-
-pub type Question = why(Fact) | whether(Guess) | idea(Idea)
 
 spec fn is_open(question: Question, memory: Memory) -> Bool {
   match question {
