@@ -1,12 +1,10 @@
 // Works out what the driver meant by a line.
 import unicode
 import ./asking
-import ./chatter { phrases, plain, starting, without_padding }
-import ./concession
+import ./chatter { plain, without_padding }
 import ./correction
 import ./doubts
 import ./fact { Fact }
-import ./hedges { without_hedges }
 import ./memory { Told }
 import ./question { Question }
 import ./reasons { Explanation }
@@ -15,6 +13,7 @@ import ./results { with_so }
 import ./ruled_out { with_plain_nots }
 import ./ruling { Ruling }
 import ./tags
+import ./taking_back { Request }
 import ./verdict { Verdict }
 import ./words
 
@@ -94,8 +93,8 @@ pub fn hear(tagged: Str, question: Question, told: [Told] = []) -> Reply {
   // As in "No...I take it back".
   if words.spaced_out(line) is some(spaced)
       and unicode.words(spaced).size <= 2 * max_words
-      and retraction_after_concession(words.split(spaced), question, told) is some(retraction) {
-    return retraction
+      and taking_back.after_concessions(words.split(spaced), question, told) is some(request) {
+    return reply_for(request)
   }
 
   if correction.is_only_opening(line) { return :false_start }
@@ -124,28 +123,16 @@ fn command_in(heard: [Text], question: Question, told: [Told]) -> Reply? {
     else => {}
   }
 
-  taking_back_in(heard, question, told) else retraction_after_concession(heard, question, told)
+  reply_for(try taking_back.request_in(heard, question, told))
 }
 
-// Hears "Fine. I take it back" as "No, I take it back".
-fn retraction_after_concession(heard: [Text], question: Question, told: [Told]) -> Reply? {
-  var rest = heard
-  while concession.after_first(rest, question) is some(after) {
-    decreases rest.size
-
-    if taking_back_in(["no", words.pause] + after, question, told) is some(retraction) {
-      return retraction
-    }
-
-    rest = after
+fn reply_for(request: Request) -> Reply {
+  match request {
+    :last_line => :take_back_last
+    :that => :take_back_that
+    :named(claimed) => :take_back(claimed)
+    :several_claims => :muddle(:several_claims)
   }
-
-  none
-}
-
-fn taking_back_in(heard: [Text], question: Question, told: [Told]) -> Reply? {
-  core = without_padding(heard)
-  if is_confession(heard, core) { none } else { retraction_in(core, question.premise(), told) }
 }
 
 // `heard` has the words of the line that may be a why.
@@ -173,60 +160,6 @@ fn explanation_in(line: Str, heard: [Text], question: Fact, told: [Told]) -> Rep
 
   // To answer "why are cows sad?" with "they aren't sad" or "they aren't" is to take it back.
   if explanation.is_denial { :denial } else { :answer(explanation) }
-}
-
-const retractions = phrases("""
-  take that back / take it back / i take that back / i take it back / take back that / take back /
-  i take back that / i take back / forget that / forget it / never mind / nevermind / i was wrong /
-  scratch that / i lied / undo
-  """)
-
-// After a phrase such as "take back" comes the claim, or else nothing.
-fn retraction_in(core: [Text], question: Fact, told: [Told]) -> Reply? {
-  if core.first() == "oops" { return :take_back_last }
-  request = without_pleases(core)
-  phrase = try starting(request, retractions)
-  after = request[phrase.size..]
-  later = after[(after.find_where(word => word != "please") else after.size)..]
-  is_only_polite = chatter.without_closings(after.filter(word => word != "please")).is_empty()
-  rest: [Text] = if is_only_polite { [] } else if later is ["," | ".", ..] { later } else { after }
-
-  // As in "take back: the town is poor", but not "take back, sorry".
-  names_claim = phrase is [.., "take", "back"] and rest is [",", ..] and not doubts.is_filler(rest)
-  if rest.is_empty() or (words.is_mark(rest[0]) and not names_claim) {
-    return if phrase == ["undo"] { :take_back_last } else { :take_back_that }
-  }
-
-  if not phrase.has("back") { return none }  // "I lied to the mayor" is a reason.
-  named = without_hedges(rest)
-  match reasons.last_claims(question, named) {
-    [] => :take_back_that
-    [claimed] => :take_back(as_first_meant(named, told) else claimed)
-    else => :muddle(:several_claims)
-  }
-}
-
-fn without_pleases(heard: [Text]) -> [Text] {
-  var rest = heard
-  while rest is ["please", ..] { rest = chatter.without_openings(rest[1..]) }
-  rest
-}
-
-// Returns the latest reason that these very words would have given, as an answer at that time. The
-// "it" of "take back people like it" points into the question that she had asked then.
-fn as_first_meant(named: [Text], told: [Told]) -> Fact? {
-  for each in reverse told {
-    :because(reason) = each.answer else continue
-    if reasons.last_claims(each.about, named).last() == reason { return reason }
-  }
-
-  none
-}
-
-// "Because I lied" is a reason.
-fn is_confession(heard: [Text], core: [Text]) -> Bool {
-  before = chatter.openings_of(heard).last() else return false
-  words.is_because(before) and core is ["i", "lied" | "was", ..]
 }
 
 // "People like lobsters?" is a hesitant answer, and not a question.
