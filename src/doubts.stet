@@ -233,14 +233,12 @@ fn is_aside(all: [Piece], at: Int) -> Bool {
     or all[at..].first_where(piece => not piece.says_nothing())?.shrug is not none
 }
 
-// Returns the words of a line. Brackets, and punctuation with no space after it, count as marks
-// only in a line where they set a closer apart, as in "no idea...people like it". A line that
-// they'd break into more than `max_words` is left as it is.
-pub fn words_of(line: Str, max_words: Int) -> List<Text> {
-  heard = with_buts(words.split(line))
-  spaced_line = words.spaced_out(line) else return heard
-  if unicode.words(spaced_line).size > max_words { return heard }
-  spaced = with_buts(words.split(spaced_line))
+// Returns the words with a plain mark or a "but" beside each closer. In `spaced_out`, brackets and
+// punctuation with no space after it are marks too. They count only in a line where they set a
+// closer apart, as in "no idea...people like it".
+pub fn with_closers_apart(typed: [Text], spaced_out: List<Text>?) -> List<Text> {
+  heard = with_buts(typed)
+  spaced = with_buts(spaced_out else return heard)
   has_closer = pieces(spaced).any(piece => piece.is_closer())
   if has_closer and asides(spaced) != asides(heard) { spaced } else { heard }
 }

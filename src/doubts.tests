@@ -1,4 +1,8 @@
-fn sifted(line: Str) -> Sifted { sift(words_of(line, 50), fact.of("cows moo")) }
+import ./rewrites { spaced_words }
+
+fn words_of(line: Str) -> List<Text> { with_closers_apart(words.split(line), spaced_words(line)) }
+
+fn sifted(line: Str) -> Sifted { sift(words_of(line), fact.of("cows moo")) }
 
 fn left_of(line: Str) -> Text { chatter.plain(sifted(line).core) }
 
@@ -29,7 +33,7 @@ test "brackets and bare punctuation count only in a line where they set a doubt 
   expect left_of(each("hay costs $3.50 (I don't know why)", "No idea…hay costs $3.50"))
     == "hay costs $3.50"
   line = each("hay is dull—very dull", "no idea, hay (from farms.com) is dull")
-  expect words_of(line, 50) == words.split(line)
+  expect words_of(line) == words.split(line)
 }
 
 test "an excuse for not knowing is no reason" {

@@ -1,5 +1,4 @@
 // Works out what the driver meant by a line.
-import unicode
 import ./asking
 import ./chatter { plain, without_padding }
 import ./correction
@@ -8,17 +7,11 @@ import ./fact { Fact }
 import ./memory { Told }
 import ./question { Question }
 import ./reasons { Explanation }
-import ./remarks { without_remarks }
-import ./results { with_so }
-import ./ruled_out { with_plain_nots }
+import ./rewrites { is_too_long, without_tags }
 import ./ruling { Ruling }
-import ./tags
 import ./taking_back { Request }
 import ./verdict { Verdict }
 import ./words
-
-// The spec asks for short sentences.
-const max_words = 50
 
 // Why she can't use a line.
 pub type Muddle = too_long | asked_back | no_reason | no_verdict | there_yet | hush | several_claims
@@ -61,69 +54,48 @@ pub fn correction_in(line: Str) -> Str? {
   if is_too_long(without_tags(line)) { none } else { correction.without_that(rest) }
 }
 
-fn is_too_long(line: Str) -> Bool { unicode.words(line).size > max_words }
-
-fn without_tags(line: Str) -> Text { tags.without_tags(line, 2 * max_words) }
-
 // `told` is what she remembers, which shows what a claim that's named had meant.
-pub fn hear(tagged: Str, question: Question, told: [Told] = []) -> Reply {
+pub fn hear(whole_line: Str, question: Question, told: [Told] = []) -> Reply {
   claim terminates
 
-  line = without_tags(tagged)
+  // Tags go first, since their words don't count, and their question marks ask nothing.
+  line = without_tags(whole_line)
   if line.is_blank() { return :silence }
   if is_too_long(line) { return :muddle(:too_long) }
 
-  if why_in(line, words.split(line), question, told) is some(why) { return why }
+  // A why is matched against her own words, which a rewrite might change.
+  typed = words.split(line)
+  if why_in(line, typed, question, told) is some(why) { return why }
 
-  // Each word may have a mark that joins it to another.
-  split = doubts.words_of(line, 2 * max_words)
-  idea_about = if question is :idea(idea) { copy idea.asked } else { none }
-  typed = with_so(with_plain_nots(split, idea_about), question.claims())
-  heard = match question {
-    :why(_) => copy typed
-    :whether(guess) => without_remarks(typed, guess.hunch, is_idea: false)
-    :idea(idea) => without_remarks(typed, idea.hunch, is_idea: true)
-  }
+  // Nearly any words would pass for a reason, so an answer is the last thing to look for.
+  said = rewrites.wordings_of(line, typed, question)
+  if (command_in(said.with_remarks) else command_in(said.plain)) is some(command) { return command }
+  if taking_back.request_in(said, question, told) is some(request) { return reply_for(request) }
 
-  // A claim that's taken back may look like a remark, so the words as typed come first.
-  for said in [typed, heard] {
-    if command_in(said, question, told) is some(command) { return command }
-  }
-
-  // As in "No...I take it back".
-  if words.spaced_out(line) is some(spaced)
-      and unicode.words(spaced).size <= 2 * max_words
-      and taking_back.after_concessions(words.split(spaced), question, told) is some(request) {
-    return reply_for(request)
-  }
-
+  // This comes after taking back, since a bare "oops, I mean" is an "oops".
   if correction.is_only_opening(line) { return :false_start }
 
+  answer_in(line, said.plain, question, told)
+}
+
+fn answer_in(line: Str, heard: [Text], question: Question, told: [Told]) -> Reply {
+  if question.hunch() is some(hunch) and verdict.is_unsure(heard, hunch) { return :unsure }
   match question {
     :why(asked) => explanation_in(line, heard, asked, told)
-    :whether(guess) => {
-      if verdict.is_unsure(heard, guess.hunch) { return :unsure }
-      :verdict(verdict.read(heard, guess.hunch) else return :muddle(:no_verdict))
-    }
-    :idea(idea) => {
-      if verdict.is_unsure(heard, idea.hunch) { return :unsure }
-      :ruling(ruling.read(heard, idea) else return :muddle(:no_verdict))
-    }
+    :whether(guess) => :verdict(verdict.read(heard, guess.hunch) else return :muddle(:no_verdict))
+    :idea(idea) => :ruling(ruling.read(heard, idea) else return :muddle(:no_verdict))
   }
 }
 
-// Reads the lines that mean the same at any question.
-fn command_in(heard: [Text], question: Question, told: [Told]) -> Reply? {
+// Reads the stock lines that mean the same at any question.
+fn command_in(heard: [Text]) -> Reply? {
   match plain(without_padding(heard)) {
-    "help" => return :help
-    "quit" | "exit" => return :quit
-    "are we there yet" => return :muddle(:there_yet)
-    "stop asking" | "stop asking why" | "stop" | "be quiet" | "hush" | "shh" =>
-      return :muddle(:hush)
-    else => {}
+    "help" => :help
+    "quit" | "exit" => :quit
+    "are we there yet" => :muddle(:there_yet)
+    "stop asking" | "stop asking why" | "stop" | "be quiet" | "hush" | "shh" => :muddle(:hush)
+    else => none
   }
-
-  reply_for(try taking_back.request_in(heard, question, told))
 }
 
 fn reply_for(request: Request) -> Reply {

@@ -8,6 +8,7 @@ import ./memory { Told }
 import ./question { Question }
 import ./reasons
 import ./remark_list
+import ./rewrites { Wordings }
 import ./stances
 import ./verdict
 import ./words
@@ -19,8 +20,25 @@ pub type Request =
   | several_claims
 
 // `told` is what she remembers, which shows what a claim that's named had meant.
-pub fn request_in(heard: [Text], question: Question, told: [Told]) -> Request? {
-  at_start(heard, question, told) else after_concessions(heard, question, told)
+pub fn request_in(said: Wordings, question: Question, told: [Told]) -> Request? {
+  for reading in readings(said) {
+    Reading { heard, needs_concession } = reading
+    if not needs_concession and at_start(heard, question, told) is some(request) { return request }
+    if after_concessions(heard, question, told) is some(request) { return request }
+  }
+
+  none
+}
+
+data Reading { heard: [Text], needs_concession: Bool = false }
+
+// Returns the words to look in, from the best. A claim that's named may look like a remark, so the
+// remarks stay in at first. A mark with no space counts only as in "No...I take it back".
+fn readings(said: Wordings) -> List<Reading> {
+  var found: List<Reading> = [Reading { heard: said.with_remarks }]
+  if said.plain != said.with_remarks { found.push(Reading { heard: said.plain }) }
+  if said.spaced is some(heard) { found.push(Reading { heard, needs_concession: true }) }
+  found
 }
 
 fn at_start(heard: [Text], question: Question, told: [Told]) -> Request? {
@@ -29,7 +47,7 @@ fn at_start(heard: [Text], question: Question, told: [Told]) -> Request? {
 }
 
 // Hears "Fine. I take it back" as "No, I take it back".
-pub fn after_concessions(heard: [Text], question: Question, told: [Told]) -> Request? {
+fn after_concessions(heard: [Text], question: Question, told: [Told]) -> Request? {
   var rest = heard
   while without_concession(rest, question) is some(after) {
     decreases rest.size
