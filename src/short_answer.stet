@@ -1,6 +1,9 @@
-// Answers such as "no, it isn't", which only echo a claim, and so can't be a reason for one.
+// Reads answers such as "no, it isn't", which only affirm or deny a claim, and give no reason for
+// it. `read` and `read_about` go by the words, so they allow loose typing, such as "nope, its not",
+// but few adverbs. `parse` and `of_clause` go by her grammar, so they allow any, as in "it never
+// is".
 import unicode
-import ./clause
+import ./clause { Clause }
 import ./fact { Fact }
 import ./verbs { Verb }
 import ./words
@@ -35,6 +38,22 @@ pub fn read_about(typed: [Text], question: Fact) -> ShortAnswer? {
   has_no = heard is ["no", next, ..]
     and not (words.is_mark(next) or words.is_name(next) or words.determiners.has(next))
   ShortAnswer { ..short, is_denied: short.is_denied or has_no or starts_with_no(named) }
+}
+
+// Returns none unless the words are a clause with only a pronoun and a helping verb.
+pub fn parse(heard: [Text]) -> ShortAnswer? {
+  var said = try clause.parse(heard)
+  if said.subject.size != 1 { return none }
+  said.subject[0] = unicode.lower(said.subject[0])
+  if clause.is_pronoun(said.subject[0]) { of_clause(said) } else { none }
+}
+
+// Returns none unless the clause ends at a helping verb. It may have any subject, as "cows never
+// do" has.
+pub fn of_clause(said: Clause) -> ShortAnswer? {
+  if not said.rest.is_empty() or not (said.is_helper or said.verb.base == "do") { return none }
+  is_denied = said.is_denied or words.negatives.has(said.subject[0])
+  ShortAnswer { helper: said.verb, is_denied, is_insistent: said.adverbs.has("just") }
 }
 
 // If the words end with a helping verb, returns all that's before it, and what the verb says.

@@ -9,7 +9,7 @@ import ./doubts
 import ./fact { Fact }
 import ./hunch { Hunch }
 import ./pronouns
-import ./short_answer
+import ./short_answer { ShortAnswer }
 import ./verbs { Verb }
 import ./verdict
 import ./words
@@ -116,7 +116,7 @@ pub fn answer_at(heard: [Text], stage: Stage, hunch: Hunch) -> Answer? {
 
   piece = before_first(heard, ends_answer)
   if piece.is_empty() or chatter.opening_size(heard) is not none { return none }
-  if of_short(without_tail(piece), hunch) is some(said) {
+  if short_stance(without_tail(piece), hunch) is some(said) {
     // To "is it because nobody is wet?", "nobody is" and "they are" would be heard backwards.
     stance = if said is :yes | :no and hunch.if_yes.has_negative_word() { :unclear } else { said }
 
@@ -178,30 +178,30 @@ pub fn without_tail(said: [Text]) -> [Text] {
   chatter.without_closings(chatter.without_pet_name(said))
 }
 
-fn of_short(heard: [Text], hunch: Hunch) -> Stance? {
-  if short_answer.read(heard) is some(short) {
-    return of_verb(short.helper, short.is_denied, hunch)
-  }
+// Returns the stance of a short answer, which may name the subject that she asked about.
+fn short_stance(heard: [Text], hunch: Hunch) -> Stance? {
+  if short_answer.read(heard) is some(short) { return stance_of(short, hunch) }
 
   said = try parse(heard)
   is_pronoun = said.subject is [word] and clause.is_pronoun(word)
   if not is_pronoun and said.subject != asked(hunch).subject { return none }
-  stance = of_verb(said.verb, said.is_denied or words.negatives.has(said.subject[0]), hunch)
-  if said.rest.is_empty() and (said.is_helper or said.verb.base == "do") { return stance }
+  if short_answer.of_clause(said) is some(short) { return stance_of(short, hunch) }
+  if is_longer_doubt(said, hunch) { :unclear } else { none }
+}
 
-  // "It might be" and "it may be lucky" are doubts too, but "it couldn't be" is none.
-  is_firm = said.is_denied and said.verb.base == "could"
-  is_doubt = stance is :maybe and not is_firm and predicate(hunch).starts_with(said.rest)
-  if is_doubt { :unclear } else { none }
+fn stance_of(short: ShortAnswer, hunch: Hunch) -> Stance {
+  if is_verb_of_doubt(short.helper, hunch) { :maybe } else { of_verdict(not short.is_denied) }
 }
 
 // "It could" is a yes only to "could that cow fly?"
-fn of_verb(helper: Verb, is_denied: Bool, hunch: Hunch) -> Stance {
-  if helper.base is "might" | "may" | "could" and asked(hunch).verb.base != helper.base {
-    return :maybe
-  }
+fn is_verb_of_doubt(helper: Verb, hunch: Hunch) -> Bool {
+  helper.base is "might" | "may" | "could" and asked(hunch).verb.base != helper.base
+}
 
-  of_verdict(not is_denied)
+// "It might be" and "it may be lucky" are doubts too, but "it couldn't be" is none.
+fn is_longer_doubt(said: Clause, hunch: Hunch) -> Bool {
+  is_firm = said.is_denied and said.verb.base == "could"
+  is_verb_of_doubt(said.verb, hunch) and not is_firm and predicate(hunch).starts_with(said.rest)
 }
 
 // Returns what would follow "might" in her guess, such as "be lucky".

@@ -1,7 +1,7 @@
 // Reads the driver's yes or no to one of her guesses.
 import unicode
 import ./chatter { phrases, shrug_in, starting, without_padding }
-import ./clause { Clause, parse }
+import ./clause { parse }
 import ./clause_ends { before_first, ends_answer, ends_long_answer }
 import ./doubts
 import ./echoes { without_echoes }
@@ -66,7 +66,7 @@ fn first_verdict(heard: [Text], hunch: Hunch) -> Given? {
     }
 
     if padded is none { padded = padded_yes(rest, hunch) }
-    if short_verdict(rest) is some(is_yes) { return Given { is_yes } }
+    if short_answer.parse(rest) is some(short) { return Given { is_yes: not short.is_denied } }
     rest = chatter.after_opening(rest) else break
   }
 
@@ -96,7 +96,8 @@ fn without_it_isnt(heard: [Text], hunch: Hunch) -> [Text] {
 // with "I don't know why".
 fn verdict_with_asides(heard: [Text], hunch: Hunch) -> Given? {
   size = (try stances.answer_at(heard, :opening, hunch)).size
-  is_yes = short_verdict(heard[..size]) else try said_back(heard[..size], hunch)
+  is_yes = short_answer.parse(heard[..size]).map(short => not short.is_denied)
+    else try said_back(heard[..size], hunch)
   rest = without_echoes(heard[size..], is_yes, hunch)
   has_aside = rest != heard[size..] or doubts.doubts_why(rest)
   if has_aside and says_no_more(rest, hunch.verdict(is_yes)) {
@@ -237,21 +238,6 @@ fn starts_sentence(rest: [Text], hunch: Hunch) -> Bool {
   }
 }
 
-// Reads an answer such as "it does" or "they are not" as a yes or a no.
-fn short_verdict(heard: [Text]) -> Bool? {
-  said = try stump(heard)
-  subject = unicode.lower(said.subject[0])
-  if not clause.is_pronoun(subject) { return none }
-  not said.is_denied and not words.negatives.has(subject)
-}
-
-// Returns the clause if it's one word and a helping verb, such as "cows never do".
-fn stump(heard: [Text]) -> Clause? {
-  said = try parse(heard)
-  is_short = said.subject.size == 1 and said.rest.is_empty()
-  if is_short and (said.is_helper or said.verb.base == "do") { said } else { none }
-}
-
 // She also takes the whole claim for an answer, as in "that cow is not famous".
 pub fn said_back(heard: [Text], hunch: Hunch) -> Bool? {
   hunch.verdict_in(try reasons.last_claims(hunch.if_yes, heard).last())
@@ -268,10 +254,14 @@ pub fn reason_in(rest: [Text], about: Fact, has_agreed: Bool) -> Explanation? {
     return if has_agreed { none } else { given }
   }
 
+  if rest.has("because") { return given }
+
+  // With no "because", it takes a new sentence to give a reason.
   core = if sifted.core.is_empty() { without_padding(rest) } else { sifted.core[..] }
+  said = try parse(core)
   is_apart = rest.first() is some("," | "." | "it" | "he" | "she" | "they" | "that")
   restates = given.answer is :because(reason) and reason.key == about.key
-  is_short = stump(core) is not none or short_answer.read_about(core, about) is not none
-  is_new_sentence = is_apart and parse(core) is not none and not is_short and not restates
-  if rest.has("because") or is_new_sentence { given } else { none }
+  is_short = (said.subject.size == 1 and short_answer.of_clause(said) is not none)
+    or short_answer.read_about(core, about) is not none
+  if is_apart and not is_short and not restates { given } else { none }
 }
