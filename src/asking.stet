@@ -1,10 +1,9 @@
 // Reads the questions that the driver asks her back.
 import unicode
-import ./chatter { phrases, starting }
+import ./chatter { phrases, starting, without_tail }
 import ./clause
 import ./fact { Fact }
 import ./pronouns
-import ./stances { without_tail }
 import ./words
 
 // A new why is about a claim that hasn't come up.

@@ -115,6 +115,9 @@ pub fn without_closings(heard: [Text]) -> [Text] {
   core
 }
 
+// Drops a last pet name, and then the closings.
+pub fn without_tail(said: [Text]) -> [Text] { without_closings(without_pet_name(said)) }
+
 // A phrase for "I don't know" means the same with or without the words that these two drop.
 pub fn without_candor(heard: [Text]) -> List<Text> {
   var kept = List<Text>()

@@ -6,7 +6,7 @@ import ./hunch { Hunch }
 import ./reasons
 import ./ruled_out { without_ruled_out }
 import ./stances
-import ./verdict
+import ./stock_answers { agreement_size, lone_padded_yes }
 import ./words
 
 // `heard` is all that follows the verdict.
@@ -58,8 +58,8 @@ fn echo_after(joint: Str, heard: [Text], is_yes: Bool, hunch: Hunch) -> Int? {
 fn echo_size(joint: Str, heard: [Text], is_yes: Bool, hunch: Hunch) -> Int? {
   claim if result is some(size) { 0 < size <= heard.size }
 
-  if verdict.agreement_size(heard, hunch) is some(size) { return size }
-  if is_yes and verdict.lone_padded_yes(heard) is some(size) { return size }
+  if agreement_size(heard, hunch) is some(size) { return size }
+  if is_yes and lone_padded_yes(heard) is some(size) { return size }
   answer = try stances.answer_at(heard, :opening, hunch)
   if answer.stance != stances.of_verdict(is_yes) { return none }
 

@@ -1,6 +1,6 @@
 // Takes out each remark on her idea or her guess, such as "that's silly", so that it can't become a
 // reason, and no pronoun can point to it.
-import ./chatter { personal_hedges, phrases, starting }
+import ./chatter { personal_hedges, phrases, starting, without_tail }
 import ./clause { parse }
 import ./clause_ends { before_first, ends_answer, ends_remark }
 import ./doubts
@@ -9,8 +9,10 @@ import ./reasons
 import ./remark_list { Remark }
 import ./results { is_report }
 import ./stances
+import ./stock_answers { ends_verdict, lone_padded_yes }
 import ./verbs
 import ./verdict
+import ./whole_claim { said_back }
 import ./words
 
 // `heard` is the whole line. Only to an idea can a remark be a verdict.
@@ -66,7 +68,7 @@ fn plain_verdict(is_yes: Bool) -> Text {
 
 // As "you are silly" is, if she asked whether it's because she's silly.
 fn is_her_claim(said: [Text], hunch: Hunch) -> Bool {
-  verdict.said_back(stances.without_tail(said), hunch) is not none
+  said_back(without_tail(said), hunch) is not none
 }
 
 // Returns the remark that the words start with, if its sentence ends there. Its size takes in any
@@ -105,7 +107,7 @@ fn ends_sentence(remark: Remark, after: [Text], hunch: Hunch) -> Bool {
     ["and", ..] => shares_subject(remark, after) or not goes_on_with_list(after)
     [",", word, "," | "and", ..] if words.adjectives.has(word) => not goes_on_with_list(after[2..])
     ["so" | "though" | "although" | "since" | "cause", ..] | ["even", "though", ..] => true
-    else => verdict.ends_verdict(after, hunch) or not remark_list.starting(after).is_empty()
+    else => ends_verdict(after, hunch) or not remark_list.starting(after).is_empty()
   }
 }
 
@@ -191,7 +193,7 @@ fn is_apart(before: [Text], lead: [Text], hunch: Hunch) -> Bool {
     ["and" | "also" | "so", ..] =>
       last_mark is none and (is_answer(piece, hunch) or says_nothing(piece) or has_claim(sentence))
     [name] if chatter.is_pet_name(name) =>
-      is_answer(piece, hunch) or verdict.lone_padded_yes(piece) is not none
+      is_answer(piece, hunch) or lone_padded_yes(piece) is not none
     else => lead.is_empty() and is_answer(piece, hunch)
   }
 }

@@ -1,6 +1,6 @@
 // Reads the driver's yes or no to one of her ideas. She asked "is it because ...?", so unlike an
 // answer to a guess, it may say her question back with a "because".
-import ./chatter { phrases, starting }
+import ./chatter { phrases, starting, without_tail }
 import ./clause
 import ./clause_ends { is_joint }
 import ./doubts
@@ -11,6 +11,7 @@ import ./reasons { Explanation }
 import ./ruled_out { rules_out_next }
 import ./stances
 import ./verdict
+import ./whole_claim { said_back }
 import ./words
 
 pub type Reasons = List<Link> where has_no_verdict(it)
@@ -116,7 +117,7 @@ fn gives_idea(heard: [Text], idea: Idea) -> Bool {
   size = after.find_where(word => word is "." | "but" | "because") else after.size
   any end in 1..=size {
     (end == size or after[end] is "," | "and" | "or")
-      and verdict.said_back(stances.without_tail(after[..end]), idea.hunch) == true
+      and said_back(without_tail(after[..end]), idea.hunch) == true
   }
 }
 

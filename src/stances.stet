@@ -1,6 +1,6 @@
 // Finds all that an answer to a guess says about it, since its first word may not be its last.
 import unicode
-import ./chatter
+import ./chatter { without_tail }
 import ./clause { Clause, parse }
 import ./clause_ends {
   before_first, ends_answer, ends_claim, ends_long_answer, from_first, is_joint,
@@ -10,8 +10,9 @@ import ./fact { Fact }
 import ./hunch { Hunch }
 import ./pronouns
 import ./short_answer { ShortAnswer }
+import ./stock_answers { is_stock, stock_answer }
 import ./verbs { Verb }
-import ./verdict
+import ./whole_claim { said_back }
 import ./words
 
 // One that's unclear is a doubt, but not so plain a one that she lets her question go.
@@ -110,7 +111,7 @@ pub fn answer_at(heard: [Text], stage: Stage, hunch: Hunch) -> Answer? {
 
   is_at_once = stage is :opening | :after_stock
   if heard == ["right"] and not is_at_once { return none }  // As in "no, it isn't, right?"
-  if heard is not ["no", "one", ..] and verdict.stock_answer(heard, hunch) is some((is_yes, size)) {
+  if heard is not ["no", "one", ..] and stock_answer(heard, hunch) is some((is_yes, size)) {
     return Answer { stance: of_verdict(is_yes), size, is_stock: true }
   }
 
@@ -126,7 +127,7 @@ pub fn answer_at(heard: [Text], stage: Stage, hunch: Hunch) -> Answer? {
     return if counts { Answer { stance, size: piece.size } } else { none }
   }
 
-  if verdict.said_back(without_tail(piece), hunch) is some(is_yes) {
+  if said_back(without_tail(piece), hunch) is some(is_yes) {
     return Answer { stance: of_verdict(is_yes), size: piece.size }
   }
 
@@ -172,10 +173,6 @@ pub fn echoes(short: [Text], hunch: Hunch) -> Bool {
   said.subject is not ["i" | "you" | "we"]
     and said.verb.base == helper.base
     and (said.verb.past is none) == (helper.past is none)
-}
-
-pub fn without_tail(said: [Text]) -> [Text] {
-  chatter.without_closings(chatter.without_pet_name(said))
 }
 
 // Returns the stance of a short answer, which may name the subject that she asked about.

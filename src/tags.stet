@@ -4,8 +4,8 @@ import unicode
 import ./chatter { without_openings }
 import ./clause
 import ./doubts
+import ./stock_answers { is_stock }
 import ./verbs
-import ./verdict
 import ./words
 
 // A line with more than `max_words` words or marks is left as it is.
@@ -126,7 +126,7 @@ fn Stage.after(self, heard: [Text]) -> Stage {
   core = without_openings(heard)
   shrug = chatter.shrug_in(heard)
   if self is :statement { return self }
-  if verdict.is_stock(heard) or verdict.is_stock(core) { return :yes_or_no }
+  if is_stock(heard) or is_stock(core) { return :yes_or_no }
   if shrug is none and doubts.is_filler(heard) { return self }
 
   // "It's a mystery" and "nobody knows" take a tag as a claim does.

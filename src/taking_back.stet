@@ -10,7 +10,7 @@ import ./reasons
 import ./remark_list
 import ./rewrites { Wordings }
 import ./stances
-import ./verdict
+import ./stock_answers { is_stock, padded_yeses }
 import ./words
 
 pub type Request =
@@ -116,7 +116,7 @@ fn is_confession(heard: [Text], core: [Text]) -> Bool {
 
 // A concession is the yes, the no or the "fine" that may come before a way to take back.
 // "Fine" gives in, but unlike "okay", it's no yes to a guess.
-const concessions = phrases("fine / alright / all right") + verdict.padded_yeses
+const concessions = phrases("fine / alright / all right") + padded_yeses
 
 // Returns the words after the first concession, if only padding comes before it.
 fn without_concession(heard: [Text], question: Question) -> [Text]? {
@@ -146,7 +146,7 @@ fn concession_size(heard: [Text], question: Question) -> Int {
 
   var size = starting(heard, concessions)?.size else 0
   for end in 1..=heard.size {
-    if verdict.is_stock(heard[..end]) { size = end }
+    if is_stock(heard[..end]) { size = end }
   }
 
   // "Never forget that" takes nothing back.
