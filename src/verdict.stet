@@ -7,7 +7,7 @@ import ./fact { Fact }
 import ./hunch { Hunch }
 import ./memory { Link, has_no_verdict }
 import ./reasons { Explanation }
-import ./remarks
+import ./remark_bounds { remark_at }
 import ./short_answer
 import ./stances
 import ./stock_answers { moves_on, padded_yeses, starts_sentence, stock_answer }
@@ -118,7 +118,7 @@ fn padded_yes(heard: [Text], hunch: Hunch) -> Given? {
   stands = if has_pause {
     moves_on(rest[1..])
       or starts_sentence(rest[1..], hunch)
-      or remarks.remark_at(rest[1..], hunch) is not none
+      or remark_at(rest[1..], hunch) is not none
   } else {
     moves_on(rest)
   }
