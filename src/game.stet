@@ -36,9 +36,11 @@ spec fn obeys(heard: Reply, question: Question, before: Ride, after: Ride) -> Bo
       after.memory == before.memory and is_one_turn_on(after, before) and after.denial is none
     :answer(explanation) =>
       question is :why(asked) and took_answer(before, after, asked, explanation)
-    :verdict(verdict) => question is :whether(guess) and took_verdict(before, after, guess, verdict)
-    :ruling(:yes(further)) => question is :idea(idea) and took_yes(before, after, idea, further)
-    :ruling(:no(instead)) => question is :idea(idea) and took_no(before, after, idea, instead)
+    :guess_verdict(verdict) =>
+      question is :whether(guess) and took_verdict(before, after, guess, verdict)
+    :idea_verdict(:yes(further)) =>
+      question is :idea(idea) and took_yes(before, after, idea, further)
+    :idea_verdict(:no(instead)) => question is :idea(idea) and took_no(before, after, idea, instead)
     :denial => question is :why(asked) and took_denial(before, after, asked)
     :take_back(claimed) => forgot_claim(before, after, claimed) and is_no_denial(before, after)
     :take_back_last => undid_last_line(before, after)
@@ -191,15 +193,15 @@ fn respond(edit ride: Ride, line: Str) -> List<Text>? {
       ride.answer(explanation)
       reaction(ride, mile)
     }
-    :verdict(verdict) => {
+    :guess_verdict(verdict) => {
       ride.judge(verdict)
       reaction(ride, mile)
     }
-    :ruling(:yes(further)) => {
+    :idea_verdict(:yes(further)) => {
       ride.accept(further)
       reaction(ride, mile)
     }
-    :ruling(:no(instead)) => {
+    :idea_verdict(:no(instead)) => {
       ride.refuse(instead)
       [says(voice.on_refusal)] + if instead is none { [] } else { reaction(ride, mile) }
     }

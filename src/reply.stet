@@ -4,13 +4,14 @@ import ./chatter { plain, without_padding }
 import ./correction
 import ./doubts
 import ./fact { Fact }
+import ./guess_verdict { GuessVerdict }
+import ./idea_verdict { IdeaVerdict }
 import ./memory { Told }
 import ./question { Question }
 import ./reasons { Explanation }
 import ./rewrites { is_too_long, without_tags }
-import ./ruling { Ruling }
 import ./taking_back { Request }
-import ./verdict { Verdict }
+import ./verdict
 import ./words
 
 // Why she can't use a line.
@@ -23,8 +24,8 @@ pub type Reply =
   | muddle(Muddle)
   | false_start  // The line opens a correction, and stops there.
   | answer(Explanation)
-  | verdict(Verdict)
-  | ruling(Ruling)
+  | guess_verdict(GuessVerdict)
+  | idea_verdict(IdeaVerdict)
   | unsure
   | your_idea
   | why(Fact?)  // There's no claim if the driver asks about one that hasn't come up.
@@ -39,7 +40,7 @@ pub fn Muddle.is_try(self) -> Bool { self is :too_long | :no_reason | :no_verdic
 // An aside is about something other than her question, so it can't take the place of an answer.
 pub fn Reply.is_aside(self) -> Bool {
   match self {
-    :answer(_) | :verdict(_) | :ruling(_) | :unsure | :denial | :your_idea => false
+    :answer(_) | :guess_verdict(_) | :idea_verdict(_) | :unsure | :denial | :your_idea => false
     :muddle(muddle) => not muddle.is_try()
     :silence | :help | :quit | :false_start | :why(_) => true
     :take_back(_) | :take_back_that | :take_back_last => true
@@ -82,8 +83,9 @@ fn answer_in(line: Str, heard: [Text], question: Question, told: [Told]) -> Repl
   if question.hunch() is some(hunch) and verdict.is_unsure(heard, hunch) { return :unsure }
   match question {
     :why(asked) => explanation_in(line, heard, asked, told)
-    :whether(guess) => :verdict(verdict.read(heard, guess.hunch) else return :muddle(:no_verdict))
-    :idea(idea) => :ruling(ruling.read(heard, idea) else return :muddle(:no_verdict))
+    :whether(guess) =>
+      :guess_verdict(guess_verdict.read(heard, guess.hunch) else return :muddle(:no_verdict))
+    :idea(idea) => :idea_verdict(idea_verdict.read(heard, idea) else return :muddle(:no_verdict))
   }
 }
 

@@ -1,13 +1,13 @@
 // The forty miles, one question at a time.
 import ./fact { Fact, has_not }
 import ./guess { Guess, best }
+import ./guess_verdict { GuessVerdict }
 import ./idea { Idea, is_fresh }
+import ./idea_verdict { Reasons }
 import ./memory { Answer, Link, Memory, Refusal, Retraction, Told, is_link, root_stands, stands }
 import ./question { Question }
 import ./reasons { Explanation }
 import ./roadside { Sight }
-import ./ruling { Reasons }
-import ./verdict { Verdict }
 import ./wonders
 
 const trip_miles = 40
@@ -215,7 +215,7 @@ spec fn learned_why(before: Ride, after: Ride, asked: Fact, explanation: Explana
     and not after.memory.told[before.memory.told.size].is_her_idea
 }
 
-pub spec fn took_verdict(before: Ride, after: Ride, guess: Guess, verdict: Verdict) -> Bool {
+pub spec fn took_verdict(before: Ride, after: Ride, guess: Guess, verdict: GuessVerdict) -> Bool {
   opaque
 
   is_one_line_on(after, before)
@@ -354,7 +354,7 @@ pub fn Ride.answer(edit self, explanation: Explanation) {
   @drive_on()
 }
 
-pub fn Ride.judge(edit self, verdict: Verdict) {
+pub fn Ride.judge(edit self, verdict: GuessVerdict) {
   require @question is some(:whether(_))
 
   claim if old @question is some(:whether(guess)) { took_verdict(old self, self, guess, verdict) }

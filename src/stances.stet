@@ -122,8 +122,9 @@ pub fn answer_at(heard: [Text], stage: Stage, hunch: Hunch) -> Answer? {
     stance = if said is :yes | :no and hunch.if_yes.has_negative_word() { :unclear } else { said }
 
     // Further on, "no, but it was" and "no, it's old. It really is" are about something else.
-    counts =
-      is_at_once or stance is :maybe | :unclear or (stage is :answered and echoes(piece, hunch))
+    counts = is_at_once
+      or stance is :maybe | :unclear
+      or (stage is :answered and has_her_verb(piece, hunch))
     return if counts { Answer { stance, size: piece.size } } else { none }
   }
 
@@ -166,7 +167,7 @@ fn claim_in(heard: [Text], context: Fact) -> Fact? {
 }
 
 // Says whether a short answer has her helping verb, and isn't about the two of us.
-pub fn echoes(short: [Text], hunch: Hunch) -> Bool {
+pub fn has_her_verb(short: [Text], hunch: Hunch) -> Bool {
   said = parse(short) else return false
   question = asked(hunch)
   helper = if question.is_helper { question.verb } else { question.verb.stand_in() }

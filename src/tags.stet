@@ -92,7 +92,8 @@ fn one_gap(before: Str, after: Str) -> Text {
   "{if before.starts_with(".") { "." } else { "" }}{after.replace("?", mark)} "
 }
 
-type Tag = you_see | right | echo
+// A question tag is a helping verb and a pronoun, as in "don't they?"
+type Tag = you_see | right | question_tag
 
 fn tag_in(piece: Piece) -> Tag? {
   heard = piece.heard().filter(word => word != words.pause)
@@ -100,16 +101,17 @@ fn tag_in(piece: Piece) -> Tag? {
   match chatter.without_pet_name(heard) {
     ["you", "see"] => :you_see
     ["right"] if is_asked => :right
-    [verb, "not", pronoun] if is_echo(verb, pronoun) => :echo
-    [verb, pronoun, "not"] if is_echo(verb, pronoun) => :echo
-    [verb, pronoun] if is_echo(verb, pronoun) and (is_asked or not is_object(verb, pronoun)) =>
-      :echo
+    [verb, "not", pronoun] if is_question_tag(verb, pronoun) => :question_tag
+    [verb, pronoun, "not"] if is_question_tag(verb, pronoun) => :question_tag
+    [verb, pronoun]
+      if is_question_tag(verb, pronoun) and (is_asked or not is_object(verb, pronoun)) =>
+        :question_tag
     else => none
   }
 }
 
 // The verb may be a "wasnt" with no apostrophe.
-fn is_echo(verb: Str, pronoun: Str) -> Bool {
+fn is_question_tag(verb: Str, pronoun: Str) -> Bool {
   is_helper = verb == "shall" or verbs.known(verb.trim_suffix("nt"))?.can_help() == true
   is_helper and clause.is_pronoun(pronoun)
 }

@@ -1,22 +1,19 @@
-// Reads the driver's yes or no to one of her guesses.
+// Finds the driver's yes, no or maybe, and the reason after it. This much is the same for a guess
+// and an idea, and guess_verdict.stet and idea_verdict.stet each go on from here.
 import ./chatter { shrug_in, starting, without_padding }
 import ./clause { parse }
 import ./doubts
-import ./echoes { without_echoes }
 import ./fact { Fact }
 import ./hunch { Hunch }
-import ./memory { Link, has_no_verdict }
 import ./reasons { Explanation }
 import ./remark_bounds { remark_at }
+import ./repeated_verdicts { without_repeats }
 import ./short_answer
 import ./stances
 import ./stock_answers { moves_on, padded_yeses, starts_sentence, stock_answer }
 import ./verbs
 import ./whole_claim { said_back }
 import ./words
-
-// `further` has any reasons that came with the verdict.
-pub data Verdict { is_yes: Bool, further: List<Link> = [] } where has_no_verdict(further)
 
 // "No, I don't know" is a doubt about her guess, but "no, I don't know why" is a no.
 pub fn is_unsure(heard: [Text], hunch: Hunch) -> Bool {
@@ -25,18 +22,10 @@ pub fn is_unsure(heard: [Text], hunch: Hunch) -> Bool {
     and not (sole_verdict(heard, hunch) is some(given) and doubts.doubts_why(given.rest))
 }
 
-// Returns none unless the words say yes or no, and nothing in them says otherwise.
-pub fn read(heard: [Text], hunch: Hunch) -> Verdict? {
-  (is_yes, rest) = try split(heard, hunch)
-  about = hunch.verdict(is_yes)
-  given = reason_in(rest, about, is_yes == hunch.expects_yes()) else return Verdict { is_yes }
-  Verdict { is_yes, further: given.links(about) }
-}
-
 // Returns whether the words are a yes, and those of them that may give a reason.
 pub fn split(heard: [Text], hunch: Hunch) -> (Bool, List<Text>)? {
   given = try sole_verdict(heard, hunch)
-  (given.is_yes, without_echoes(given.rest, given.is_yes, hunch))
+  (given.is_yes, without_repeats(given.rest, given.is_yes, hunch))
 }
 
 // Returns whether the words before a remark open with a yes, if they open with a verdict. A mere
@@ -88,7 +77,7 @@ fn without_it_isnt(heard: [Text], hunch: Hunch) -> [Text] {
   (lead, said) = (heard[..start], heard[start..at])
   short = short_answer.read(said) else return heard
   is_at_once = doubts.is_filler(lead) and not lead.has("but")
-  has_fitting_verb = short.helper == verbs.read("is") or stances.echoes(said, hunch)
+  has_fitting_verb = short.helper == verbs.read("is") or stances.has_her_verb(said, hunch)
   if is_at_once and said.last() == "not" and has_fitting_verb { heard[at..] } else { heard }
 }
 
@@ -98,7 +87,7 @@ fn verdict_with_asides(heard: [Text], hunch: Hunch) -> Given? {
   size = (try stances.answer_at(heard, :opening, hunch)).size
   is_yes = short_answer.parse(heard[..size]).map(short => not short.is_denied)
     else try said_back(heard[..size], hunch)
-  rest = without_echoes(heard[size..], is_yes, hunch)
+  rest = without_repeats(heard[size..], is_yes, hunch)
   has_aside = rest != heard[size..] or doubts.doubts_why(rest)
   if has_aside and says_no_more(rest, hunch.verdict(is_yes)) {
     Given { is_yes, rest: heard[size..] }

@@ -223,15 +223,15 @@ test "a short answer, or the whole claim, is a verdict" {
 }
 
 // The ways to go on after a stock answer, as a yes and as a no.
-table Echo | yes: Str              | no: Str {
-  short    | "it is"               | "it isn't"
-  stressed | "it really is"        | "it never is"
-  misfit   | "they do"             | "I don't"
-  named    | "that truck is"       | "that truck isn't"
-  whole    | "it's lucky"          | "it isn't lucky"
-  in_full  | "that truck is lucky" | "that truck is not lucky"
-  stock    | "Yeah"                | "no"
-  phrase   | "I think so"          | "of course not"
+table FollowUp | yes: Str              | no: Str {
+  short        | "it is"               | "it isn't"
+  stressed     | "it really is"        | "it never is"
+  misfit       | "they do"             | "I don't"
+  named        | "that truck is"       | "that truck isn't"
+  whole        | "it's lucky"          | "it isn't lucky"
+  in_full      | "that truck is lucky" | "that truck is not lucky"
+  stock        | "Yeah"                | "no"
+  phrase       | "I think so"          | "of course not"
 }
 
 table Aside | text: Str {
@@ -242,9 +242,17 @@ table Aside | text: Str {
   stop      | ". Trucks are loud"
 }
 
-test "a stock answer that's contradicted at once is no verdict" (echo: Echo, aside: Aside) {
+test "a stock answer that's contradicted at once is no verdict" (
+  follow_up: FollowUp,
+  aside: Aside,
+) {
   for (listed, is_yes) in [(stock_yeses, true), (stock_noes, false)] {
-    (same, other) = if is_yes { (echo.yes, echo.no) } else { (echo.no, echo.yes) }
+    (same, other) = if is_yes {
+      (follow_up.yes, follow_up.no)
+    } else {
+      (follow_up.no, follow_up.yes)
+    }
+
     for stock in listed.split('/').map(each => each.trim()) {
       for mark in [" ", ", ", ". ", " - "] {
         line = "{stock}{mark}{other}{aside.text}"

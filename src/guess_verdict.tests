@@ -1,3 +1,4 @@
+import ./fact
 import ./guess
 import ./helpers { remembering }
 import ./words
@@ -8,35 +9,35 @@ fn about_the_cow() -> Hunch {
   guess.best(memory, [:cow], [])?.hunch else panic("the rule covers a cow")
 }
 
-fn answering(line: Str) -> Verdict? { read(words.split(line), about_the_cow()) }
+fn answering(line: Str) -> GuessVerdict? { read(words.split(line), about_the_cow()) }
 
 test "ways to say yes" {
   line =
     each("Yes!", "um, I guess so", "probably", "yes, it does", "it does", "yep, it wants money")
-  expect answering(line) == Verdict { is_yes: true }
+  expect answering(line) == GuessVerdict { is_yes: true }
 }
 
 test "ways to say no" {
   line = each("no way", "No, silly.", "probably not", "it doesn't", "that cow doesn't want money")
-  expect answering(line) == Verdict { is_yes: false }
+  expect answering(line) == GuessVerdict { is_yes: false }
 }
 
 test "a reason can come with the verdict" {
   line = each("no, it is a cow", "No because it's a cow", "no way, it's a cow")
   about = fact.of("that cow doesn't want money")
   link = Link { about, answer: :because(fact.of("that cow is a cow")) }
-  expect answering(line) == Verdict { is_yes: false, further: [link] }
+  expect answering(line) == GuessVerdict { is_yes: false, further: [link] }
 }
 
 test "other lines are no verdict" {
   expect answering(each("cows are nice", "look at the barn", "no cows want money")) is none
-  expect is_unsure(words.split(each("maybe", "no idea", "I'm not sure")), about_the_cow())
+  expect verdict.is_unsure(words.split(each("maybe", "no idea", "I'm not sure")), about_the_cow())
 }
 
 test "a short answer is no reason for a verdict" {
   link = Link { about: fact.of("that cow doesn't want money"), answer: :shrug(:just_because) }
-  expect answering("no, because it doesn't") == Verdict { is_yes: false, further: [link] }
-  expect answering("no, it doesn't really") == Verdict { is_yes: false }
+  expect answering("no, because it doesn't") == GuessVerdict { is_yes: false, further: [link] }
+  expect answering("no, it doesn't really") == GuessVerdict { is_yes: false }
 }
 
 test "a yes that's then firmly denied is no verdict" {
@@ -46,12 +47,12 @@ test "a yes that's then firmly denied is no verdict" {
 test "I don't think, before the whole claim, is a no" {
   expect answering(each("yes, I don't think it wants money", "yes, I really don't think so"))
     is none
-  expect answering("no, I really don't think so") == Verdict { is_yes: false }
+  expect answering("no, I really don't think so") == GuessVerdict { is_yes: false }
 }
 
 test "a cause that's ruled out is no verdict, and no reason for one" {
   expect answering("not because it is a cow") is none
-  expect answering("no, not because it is a cow") == Verdict { is_yes: false }
+  expect answering("no, not because it is a cow") == GuessVerdict { is_yes: false }
 }
 
 test "the so of I don't think so leads to no claim" {

@@ -10,12 +10,12 @@ import ./stock_answers { agreement_size, lone_padded_yes }
 import ./words
 
 // `heard` is all that follows the verdict.
-pub fn without_echoes(heard: [Text], is_yes: Bool, hunch: Hunch) -> List<Text> {
+pub fn without_repeats(heard: [Text], is_yes: Bool, hunch: Hunch) -> List<Text> {
   var kept = List<Text>(), rest = heard
   while rest is [word, ..] {
     decreases rest.size
 
-    if echo_after(kept.last() else words.pause, rest, is_yes, hunch) is some(size) {
+    if repeat_after(kept.last() else words.pause, rest, is_yes, hunch) is some(size) {
       rest = rest[size..]
       if kept.last() == "because" { _ = kept.pop() }
 
@@ -30,8 +30,8 @@ pub fn without_echoes(heard: [Text], is_yes: Bool, hunch: Hunch) -> List<Text> {
   kept
 }
 
-// If the words start with an echo, returns its size, along with that of any padding before it.
-fn echo_after(joint: Str, heard: [Text], is_yes: Bool, hunch: Hunch) -> Int? {
+// If the words start with a repeat, returns its size, along with that of any padding before it.
+fn repeat_after(joint: Str, heard: [Text], is_yes: Bool, hunch: Hunch) -> Int? {
   claim if result is some(size) { 0 < size <= heard.size }
 
   if not ends_claim(joint) { return none }
@@ -42,7 +42,7 @@ fn echo_after(joint: Str, heard: [Text], is_yes: Bool, hunch: Hunch) -> Int? {
   while start < heard.size {
     decreases heard.size - start
 
-    if echo_size(joint, heard[start..], is_yes, hunch) is some(size) { return start + size }
+    if repeat_size(joint, heard[start..], is_yes, hunch) is some(size) { return start + size }
     if is_joint(heard[start]) and start == 0 { return none }
     padding = if heard[start] == "so" { 1 } else { try chatter.opening_size(heard[start..]) }
     if heard[start..][..padding].any(word => word == words.stop or words.is_because(word)) {
@@ -55,7 +55,7 @@ fn echo_after(joint: Str, heard: [Text], is_yes: Bool, hunch: Hunch) -> Int? {
   none
 }
 
-fn echo_size(joint: Str, heard: [Text], is_yes: Bool, hunch: Hunch) -> Int? {
+fn repeat_size(joint: Str, heard: [Text], is_yes: Bool, hunch: Hunch) -> Int? {
   claim if result is some(size) { 0 < size <= heard.size }
 
   if agreement_size(heard, hunch) is some(size) { return size }
@@ -68,7 +68,7 @@ fn echo_size(joint: Str, heard: [Text], is_yes: Bool, hunch: Hunch) -> Int? {
   rules_out = after.first() == "because" and without_ruled_out(heard[..answer.size + 1]).is_empty()
   if rules_out and heard is not ["not", "really", ..] { return none }
 
-  is_echo = if answer.is_stock {
+  is_repeat = if answer.is_stock {
     joint != "because" or doubts.closer_at(heard) is none  // "Because why not" closes the claim.
   } else {
     // "Because it isn't lucky" is a real circle. "It's lucky and fast" and "it's slow so it won't
@@ -78,5 +78,5 @@ fn echo_size(joint: Str, heard: [Text], is_yes: Bool, hunch: Hunch) -> Int? {
       and not heard[..answer.size].has("so")
   }
 
-  if is_echo { answer.size } else { none }
+  if is_repeat { answer.size } else { none }
 }

@@ -17,10 +17,10 @@ import ./words
 pub type Reasons = List<Link> where has_no_verdict(it)
 
 // The reasons that come with a yes explain her idea, and those that come with a no answer her why.
-pub type Ruling = yes(Reasons) | no(Explanation?)
+pub type IdeaVerdict = yes(Reasons) | no(Explanation?)
 
 // Returns none unless the words say yes or no, and nothing in them says otherwise.
-pub fn read(heard: [Text], idea: Idea) -> Ruling? {
+pub fn read(heard: [Text], idea: Idea) -> IdeaVerdict? {
   (is_yes, rest) = try verdict.split(heard, idea.hunch)
 
   // It isn't enough to end on her idea, as "not because trucks are wet" does.
