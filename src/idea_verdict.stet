@@ -3,12 +3,12 @@
 import ./chatter { phrases, starting, without_tail }
 import ./clause
 import ./clause_ends { is_joint }
-import ./doubts
 import ./fact { Fact }
 import ./idea { Idea }
 import ./memory { Link, has_no_verdict }
 import ./reasons { Explanation }
 import ./ruled_out { rules_out_next }
+import ./sifting { sift }
 import ./stances
 import ./verdict
 import ./whole_claim { said_back }
@@ -62,7 +62,7 @@ fn without_pointer(rest: [Text]) -> List<Text> {
 
 // Reads the words as an answer to her why, and returns what that says of her idea.
 fn verdict_as_answer(heard: [Text], idea: Idea) -> Bool? {
-  given = try reasons.explain(idea.asked, doubts.sift(heard, idea.asked))
+  given = try reasons.explain(idea.asked, sift(heard, idea.asked))
   if given.answer is :because(reason) { idea.hunch.verdict_in(reason) } else { none }
 }
 

@@ -4,7 +4,8 @@ import unicode
 import ./chatter { phrases, starting }
 import ./clause
 import ./clause_ends { ends_lead_in, is_joint }
-import ./doubts
+import ./closers { closer_at }
+import ./filler { is_filler }
 import ./verbs
 import ./words
 
@@ -16,7 +17,7 @@ pub fn without_lead_ins(heard: [Text]) -> List<Text> {
   var kept = List<Text>(), has_more_causes = false
   for at, word in heard {
     if word == "because" {
-      has_no_cause = doubts.closer_at(["just"] + heard[at..]) is not none
+      has_no_cause = closer_at(["just"] + heard[at..]) is not none
       is_closer = kept.last() == "just" and has_no_cause
       lead_in = lead_in_at_end(kept)
       is_one_of_more = is_not_just(lead_in.said) and not has_no_cause
@@ -116,7 +117,7 @@ fn is_stump(said: [Text]) -> Bool {
 
   has_only_be =
     bare is ["its"] | [_, "is" | "was"] | [_, "must" | "might" | "may" | "can" | "could", "be"]
-  has_only_be and doubts.is_filler(said[..at]) and not said.has("why")
+  has_only_be and is_filler(said[..at]) and not said.has("why")
 }
 
 // The "not" of "they really do not because ..." belongs to its verb, and that of "why not" to its

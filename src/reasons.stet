@@ -4,14 +4,15 @@ part restated
 import ./chatter { without_closings }
 import ./clause { parse }
 import ./clause_ends { before_first, ends_restatement, is_joint }
+import ./closers { closer_at }
 import ./conditions
-import ./doubts { Sifted }
 import ./fact { Fact }
 import ./hedges { without_hedges }
 import ./memory { Answer, Link, Shrug, has_no_verdict }
 import ./pronouns
 import ./second_verb
 import ./short_answer { ShortAnswer }
+import ./sifting { Sifted, sift }
 import ./verbs
 import ./words
 
@@ -35,7 +36,7 @@ data Sentence { claimed: Fact, short: ShortAnswer?, shrug: Shrug? }
 fn Sentence.new(heard: [Text], question: Fact, context: Fact? = none) -> Sentence {
   require not heard.is_empty()
 
-  closer = doubts.closer_at(heard)
+  closer = closer_at(heard)
   Sentence {
     claimed: to_fact(heard, question, context else question),
     short: short_answer.read_about(if heard[0] == "then" { heard[1..] } else { heard }, question),

@@ -2,7 +2,8 @@
 import ./chatter { personal_hedges, phrases, starting }
 import ./clause
 import ./clause_ends { before_first, ends_answer, ends_remark }
-import ./doubts
+import ./closers { closer_at }
+import ./filler { is_filler }
 import ./hunch { Hunch }
 import ./reasons
 import ./remark_list { Remark }
@@ -67,9 +68,7 @@ fn goes_on_with_list(after: [Text]) -> Bool {
 }
 
 // Says whether the words are only filler, or a way to close a question.
-pub fn says_nothing(piece: [Text]) -> Bool {
-  doubts.is_filler(piece) or doubts.closer_at(piece) is not none
-}
+pub fn says_nothing(piece: [Text]) -> Bool { is_filler(piece) or closer_at(piece) is not none }
 
 // As in "that's silly and makes no sense".
 pub fn shares_subject(remark: Remark, after: [Text]) -> Bool {

@@ -1,7 +1,7 @@
 // Takes out the words that only give a verdict again, so that it can't become its own reason.
 import ./chatter
 import ./clause_ends { before_first, ends_answer, ends_claim, is_joint }
-import ./doubts
+import ./closers { closer_at }
 import ./hunch { Hunch }
 import ./reasons
 import ./ruled_out { without_ruled_out }
@@ -69,7 +69,7 @@ fn repeat_size(joint: Str, heard: [Text], is_yes: Bool, hunch: Hunch) -> Int? {
   if rules_out and heard is not ["not", "really", ..] { return none }
 
   is_repeat = if answer.is_stock {
-    joint != "because" or doubts.closer_at(heard) is none  // "Because why not" closes the claim.
+    joint != "because" or closer_at(heard) is none  // "Because why not" closes the claim.
   } else {
     // "Because it isn't lucky" is a real circle. "It's lucky and fast" and "it's slow so it won't
     // win" say more than the claim.

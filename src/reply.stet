@@ -2,7 +2,6 @@
 import ./asking
 import ./chatter { plain, without_padding }
 import ./correction
-import ./doubts
 import ./fact { Fact }
 import ./guess_verdict { GuessVerdict }
 import ./idea_verdict { IdeaVerdict }
@@ -10,6 +9,7 @@ import ./memory { Told }
 import ./question { Question }
 import ./reasons { Explanation }
 import ./rewrites { is_too_long, without_tags }
+import ./sifting { sift }
 import ./taking_back { Request }
 import ./verdict
 import ./words
@@ -124,7 +124,7 @@ fn why_in(line: Str, heard: [Text], question: Question, told: [Told]) -> Reply? 
 }
 
 fn explanation_in(line: Str, heard: [Text], question: Fact, told: [Told]) -> Reply {
-  sifted = doubts.sift(heard, question)
+  sifted = sift(heard, question)
   if asking.is_for_idea(sifted.core) and not sifted.opens_with_because { return :your_idea }
   if is_question(line, sifted.core) {
     return why_in(line, sifted.core, :why(question), told) else :muddle(:asked_back)

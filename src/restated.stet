@@ -82,7 +82,7 @@ pub fn opens_with_question(question: Fact, before: [Text], typed: [Text]) -> Boo
     if not contexts.any(context => Sentence(said, question, context).repeats(question)) { continue }
     next = heard.size - without_lead(heard[end..]).size
     if next == heard.size or starts_result(heard, next) { return true }
-    if is_sentence_over(heard[end..]) or doubts.sift(heard[end..], question).core.is_empty() {
+    if is_sentence_over(heard[end..]) or sift(heard[end..], question).core.is_empty() {
       return true
     }
   }

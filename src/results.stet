@@ -2,12 +2,13 @@
 import ./chatter { phrases, starting, without_padding }
 import ./clause { parse }
 import ./clause_ends { is_joint }
-import ./doubts
+import ./closers { closer_at }
 import ./fact { Fact }
+import ./filler { is_filler }
 import ./hedges { without_last_hedge }
+import ./reasons
 import ./verbs
 import ./words
-import ./reasons
 
 const therefores = phrases("that is why / which is why / therefore")
 
@@ -70,12 +71,12 @@ pub fn is_report(word: Str) -> Bool {
 }
 
 fn leads_nowhere(after: [Text]) -> Bool {
-  doubts.is_filler(after[..(after.find(words.stop) else after.size)])
+  is_filler(after[..(after.find(words.stop) else after.size)])
 }
 
 fn starts_sentence(heard: [Text]) -> Bool {
   first = heard.first() else return false
-  doubts.closer_at(heard) is not none or (verbs.known(first) is none and parse(heard) is not none)
+  closer_at(heard) is not none or (verbs.known(first) is none and parse(heard) is not none)
 }
 
 fn without_and_nows(heard: [Text], asked: [Fact]) -> List<Text> {

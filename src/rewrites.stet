@@ -1,6 +1,6 @@
 // Puts a line into the few plain wordings that the rest of the program reads.
 import unicode
-import ./doubts
+import ./closer_marks { with_closers_apart }
 import ./question { Question }
 import ./remarks { without_remarks }
 import ./results { with_so }
@@ -29,7 +29,7 @@ pub data Wordings {
 pub fn wordings_of(line: Str, typed: [Text], question: Question) -> Wordings {
   // The marks come first, since the other rewrites go by where a clause ends.
   spaced = spaced_words(line)
-  marked = doubts.with_closers_apart(typed, spaced)
+  marked = with_closers_apart(typed, spaced)
 
   // To put ", so" for an "and now", she reads the rest as an answer, which needs its nots plain.
   idea_about = if question is :idea(idea) { copy idea.asked } else { none }

@@ -1,8 +1,8 @@
 // Takes each cause that's ruled out from an answer, so that it's neither a reason nor a denial.
 import unicode
-import ./doubts
 import ./fact { Fact }
 import ./lead_ins { disbelief_at_end, owns_next_not, without_lead_ins }
+import ./sifting { sift }
 import ./words
 
 // Puts "that's not because" for "I don't think it's because", and words a list of ruled-out causes
@@ -13,7 +13,7 @@ pub fn with_plain_nots(heard: [Text], idea_about: Fact?) -> List<Text> {
   for at, word in heard {
     if word == "because" and disbelief_at_end(kept) is some(found) {
       kept.truncate(found.start)
-      if found.is_no and idea_about is some(asked) and doubts.sift(kept, asked).core.is_empty() {
+      if found.is_no and idea_about is some(asked) and sift(kept, asked).core.is_empty() {
         kept.append(["no", words.pause])
       }
 

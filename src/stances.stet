@@ -5,8 +5,9 @@ import ./clause { Clause, parse }
 import ./clause_ends {
   before_first, ends_answer, ends_claim, ends_long_answer, from_first, is_joint,
 }
-import ./doubts
+import ./closers { closer_at }
 import ./fact { Fact }
+import ./filler { is_filler }
 import ./hunch { Hunch }
 import ./pronouns
 import ./short_answer { ShortAnswer }
@@ -96,11 +97,9 @@ fn after_padding(heard: [Text]) -> [Text]? {
   piece = before_first(heard, ends_answer)
   if piece.is_empty() or chatter.is_pet_name(piece[0]) { return heard[1..] }
   if chatter.opening_size(heard) is some(size) { return heard[size..] }
-  if doubts.closer_at(heard) is some(closer) and closer.shrug is :unknown {
-    return heard[closer.size..]
-  }
+  if closer_at(heard) is some(closer) and closer.shrug is :unknown { return heard[closer.size..] }
 
-  if doubts.is_filler(piece) { heard[piece.size..] } else { none }
+  if is_filler(piece) { heard[piece.size..] } else { none }
 }
 
 // `size` counts its words.

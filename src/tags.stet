@@ -3,7 +3,7 @@
 import unicode
 import ./chatter { without_openings }
 import ./clause
-import ./doubts
+import ./filler { is_filler }
 import ./stock_answers { is_stock }
 import ./verbs
 import ./words
@@ -129,7 +129,7 @@ fn Stage.after(self, heard: [Text]) -> Stage {
   shrug = chatter.shrug_in(heard)
   if self is :statement { return self }
   if is_stock(heard) or is_stock(core) { return :yes_or_no }
-  if shrug is none and doubts.is_filler(heard) { return self }
+  if shrug is none and is_filler(heard) { return self }
 
   // "It's a mystery" and "nobody knows" take a tag as a claim does.
   if shrug is some(:unknown) and core is not ["it" | "nobody", ..] { return :doubt }

@@ -1,8 +1,8 @@
 // Reads the ways to take something back, such as "oops" and "Fine. Take back the town is poor".
 import unicode
 import ./chatter { phrases, starting, without_padding }
-import ./doubts
 import ./fact { Fact }
+import ./filler { is_filler }
 import ./hedges { without_hedges }
 import ./memory { Told }
 import ./question { Question }
@@ -77,7 +77,7 @@ fn retraction_in(core: [Text], premise: Fact, told: [Told]) -> Request? {
   rest: [Text] = if is_only_polite { [] } else if later is ["," | ".", ..] { later } else { after }
 
   // As in "take back: the town is poor", but not "take back, sorry".
-  names_claim = phrase is [.., "take", "back"] and rest is [",", ..] and not doubts.is_filler(rest)
+  names_claim = phrase is [.., "take", "back"] and rest is [",", ..] and not is_filler(rest)
   if rest.is_empty() or (words.is_mark(rest[0]) and not names_claim) {
     return if phrase == ["undo"] { :last_line } else { :that }
   }

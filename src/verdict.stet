@@ -2,13 +2,15 @@
 // and an idea, and guess_verdict.stet and idea_verdict.stet each go on from here.
 import ./chatter { shrug_in, starting, without_padding }
 import ./clause { parse }
-import ./doubts
+import ./closers { doubts_why }
 import ./fact { Fact }
+import ./filler { is_filler }
 import ./hunch { Hunch }
 import ./reasons { Explanation }
 import ./remark_bounds { remark_at }
 import ./repeated_verdicts { without_repeats }
 import ./short_answer
+import ./sifting { sift }
 import ./stances
 import ./stock_answers { moves_on, padded_yeses, starts_sentence, stock_answer }
 import ./verbs
@@ -19,7 +21,7 @@ import ./words
 pub fn is_unsure(heard: [Text], hunch: Hunch) -> Bool {
   if stances.taken_in(heard, hunch).has(:maybe) { return true }
   shrug_in(heard) is some(:unknown)
-    and not (sole_verdict(heard, hunch) is some(given) and doubts.doubts_why(given.rest))
+    and not (sole_verdict(heard, hunch) is some(given) and doubts_why(given.rest))
 }
 
 // Returns whether the words are a yes, and those of them that may give a reason.
@@ -76,7 +78,7 @@ fn without_it_isnt(heard: [Text], hunch: Hunch) -> [Text] {
 
   (lead, said) = (heard[..start], heard[start..at])
   short = short_answer.read(said) else return heard
-  is_at_once = doubts.is_filler(lead) and not lead.has("but")
+  is_at_once = is_filler(lead) and not lead.has("but")
   has_fitting_verb = short.helper == verbs.read("is") or stances.has_her_verb(said, hunch)
   if is_at_once and said.last() == "not" and has_fitting_verb { heard[at..] } else { heard }
 }
@@ -88,7 +90,7 @@ fn verdict_with_asides(heard: [Text], hunch: Hunch) -> Given? {
   is_yes = short_answer.parse(heard[..size]).map(short => not short.is_denied)
     else try said_back(heard[..size], hunch)
   rest = without_repeats(heard[size..], is_yes, hunch)
-  has_aside = rest != heard[size..] or doubts.doubts_why(rest)
+  has_aside = rest != heard[size..] or doubts_why(rest)
   if has_aside and says_no_more(rest, hunch.verdict(is_yes)) {
     Given { is_yes, rest: heard[size..] }
   } else {
@@ -96,7 +98,7 @@ fn verdict_with_asides(heard: [Text], hunch: Hunch) -> Given? {
   }
 }
 
-fn says_no_more(rest: [Text], claimed: Fact) -> Bool { doubts.sift(rest, claimed).core.is_empty() }
+fn says_no_more(rest: [Text], claimed: Fact) -> Bool { sift(rest, claimed).core.is_empty() }
 
 // These also lead into other answers, as in "okay, let me think" and "I guess it depends", so it
 // takes more to show that one is a yes.
@@ -113,7 +115,7 @@ fn padded_yes(heard: [Text], hunch: Hunch) -> Given? {
   }
 
   before_reason = rest[..(rest.find("because") else rest.size)]
-  only_doubts_why = doubts.doubts_why(rest) and says_no_more(rest, hunch.if_yes)
+  only_doubts_why = doubts_why(rest) and says_no_more(rest, hunch.if_yes)
   is_denied = before_reason.any(word => words.negatives.has(word)) and not only_doubts_why
   if stands and not is_denied { Given { is_yes: true, rest, is_padded: true } } else { none }
 }
@@ -121,11 +123,11 @@ fn padded_yes(heard: [Text], hunch: Hunch) -> Given? {
 // Reads the words after a verdict as an answer to why `about` is so. In "no, it is too small",
 // they're a reason. In "no, silly" and "yes, it is", they're not.
 pub fn reason_in(rest: [Text], about: Fact, has_agreed: Bool) -> Explanation? {
-  sifted = doubts.sift(rest, about)
+  sifted = sift(rest, about)
   given = try reasons.explain(about, sifted)
 
   // To agree with her is to give her rule as the reason.
-  if given.answer == :shrug(:unknown) and doubts.doubts_why(rest) {
+  if given.answer == :shrug(:unknown) and doubts_why(rest) {
     return if has_agreed { none } else { given }
   }
 

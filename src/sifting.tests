@@ -1,3 +1,4 @@
+import ./closer_marks { with_closers_apart }
 import ./rewrites { spaced_words }
 
 fn words_of(line: Str) -> List<Text> { with_closers_apart(words.split(line), spaced_words(line)) }
