@@ -4,16 +4,14 @@ part restated
 import ./chatter { without_closings }
 import ./clause { parse }
 import ./clause_ends { before_first, ends_restatement, is_joint }
-import ./closers { closer_at }
-import ./conditions
 import ./fact { Fact }
 import ./hedges { without_hedges }
 import ./memory { Answer, Link, Shrug, has_no_verdict }
-import ./pronouns
-import ./second_verb
-import ./short_answer { ShortAnswer }
+import ./purposes { starts_outcome, starts_purpose, starts_result }
+import ./sentence { Sentence }
+import ./sentence_breaks { is_sentence_over, new_sentence, sentences }
+import ./short_answer
 import ./sifting { Sifted, sift }
-import ./verbs
 import ./words
 
 // An answer to her question, and whatever else the same line explained. `is_denial` says that the
@@ -27,38 +25,6 @@ pub fn Explanation.links(self, about: Fact) -> List<Link> {
 
   [Link { about, answer: @answer }] + @further
 }
-
-// One sentence of an answer. If it's a short answer, its claim is only a stump. A closer gets this
-// far if nothing set it apart, as in "I don't know so people stop", and it has a shrug.
-data Sentence { claimed: Fact, short: ShortAnswer?, shrug: Shrug? }
-
-// `context` is the fact that came just before it, unless that's her question.
-fn Sentence.new(heard: [Text], question: Fact, context: Fact? = none) -> Sentence {
-  require not heard.is_empty()
-
-  closer = closer_at(heard)
-  Sentence {
-    claimed: to_fact(heard, question, context else question),
-    short: short_answer.read_about(if heard[0] == "then" { heard[1..] } else { heard }, question),
-    shrug: if closer?.size == heard.size { closer?.shrug } else { none },
-  }
-}
-
-fn Sentence.is_reason(self) -> Bool { @short is none and @shrug is none }
-
-fn Sentence.denies(self, question: Fact) -> Bool {
-  if @short is some(short) { short.goes_against(question) } else { @claimed.contradicts(question) }
-}
-
-fn Sentence.repeats(self, question: Fact) -> Bool {
-  if @short is some(short) {
-    not short.goes_against(question)
-  } else {
-    @claimed.key == question.key
-  }
-}
-
-fn Sentence.is_news(self, question: Fact) -> Bool { @is_reason() and not @repeats(question) }
 
 // How some sentences tie in with the rest of the line. In "A, so B because C and because D", A
 // explains B, which was typed after it. So does C, and D explains whatever C does. A
@@ -236,12 +202,6 @@ fn conclusion_in(heard: [Text], question: Fact, is_fronted: Bool, is_closed: Boo
   none
 }
 
-fn starts_outcome(heard: [Text], at: Int, question: Fact) -> Bool {
-  require 0 <= at < heard.size
-
-  starts_result(heard, at) and not starts_purpose(heard, at, question)
-}
-
 // What her question leads to, and where the words for it end.
 data Outcome { layers: List<Layer>, end: Int }
 
@@ -295,14 +255,6 @@ fn lead_to(heard: [Text], start: Int, is_fronted: Bool) -> Lead? {
   if is_fronted { Lead { reason: before } } else { none }
 }
 
-// Says whether the sentence before these words is over, and leads to no result.
-pub fn is_sentence_over(after: [Text]) -> Bool {
-  start = after.find_where(word => not is_joint(word)) else return true
-  next = after[start..]
-  if next[0] is "because" | "so" { return next[0] == "because" }
-  start > 0 and (after[..start].has(words.stop) or is_sentence(before_first(next, is_joint)))
-}
-
 // Returns the deepest reasons in the words, which are the B and C of "A because B and C".
 pub fn last_claims(question: Fact, heard: [Text]) -> List<Fact> {
   layers = layers_of(question, heard)
@@ -338,41 +290,6 @@ fn layers_of(question: Fact, heard: [Text]) -> List<Layer> {
   layers
 }
 
-// As in "they stop so they can eat". Both words of "so that" count.
-fn starts_purpose(heard: [Text], at: Int, question: Fact) -> Bool {
-  require 0 <= at < heard.size
-
-  if heard[at] == "that" { return heard[..at].last() == "so" }
-  if heard[at] != "so" { return false }
-  after = heard[at + 1..]
-  if after.first() == "that" { return true }
-  if after.first() == "then" and heard[..at].last() == words.pause { return false }
-  said = parse(after) else return false
-  if not verbs.modals.has(said.verb.base) { return false }
-
-  // "Cows are heavy, so they will sink" and "cows are heavy so they can't fly" give results. If she
-  // asked why cows are heavy, it takes both the punctuation and the "can't".
-  has_pause = heard[..at].last() is some(before) and (words.is_mark(before) or before == "and")
-  has_cannot =
-    after.find(said.verb.base) is some(verb) and after[verb..] is ["can" | "could", "not", ..]
-  if not has_pause and not has_cannot { return true }
-
-  earlier = sentences(heard[..at], question).map(each => Sentence(each, question))
-  has_mark = heard[..at] is [.., "," | "."] | [.., "," | ".", "and"]
-  if has_mark and has_cannot and earlier.any(each => each.repeats(question)) { return false }
-  earlier.all(each => each.repeats(question) or each.shrug is not none)
-}
-
-// As in "they are hungry, so they stop", but not "they are so hungry".
-fn starts_result(heard: [Text], at: Int) -> Bool {
-  require 0 <= at < heard.size
-
-  is_degree = at > 0 and verbs.known(heard[at - 1])?.base == "be"
-  if heard[at] != "so" or is_degree { return false }
-  after = heard[at + 1..]
-  parse(after) is not none or (after.first() == "then" and parse(after[1..]) is not none)
-}
-
 // Leaves out the words that it splits at.
 fn split_at(heard: [Text], is_cut: fn(Int) -> Bool) -> List<List<Text>> {
   var parts: List<List<Text>> = [[]]
@@ -381,112 +298,4 @@ fn split_at(heard: [Text], is_cut: fn(Int) -> Bool) -> List<List<Text>> {
   }
 
   parts
-}
-
-// Splits "it is big and people like it", but not "it is big and red".
-fn sentences(heard: [Text], question: Fact) -> List<List<Text>> {
-  claim every sentence in result { not sentence.is_empty() }
-
-  var found = List<List<Text>>(), joints = List<Text>()
-  for piece in without_yes_or_no(heard).chunks_by(word => is_joint(word)) {
-    if is_joint(piece[0]) {
-      joints = piece
-    } else if not found.is_empty()
-        and short_answer.read_about(found[found.size - 1] + piece, question) is not none {
-      found[found.size - 1].append(piece)  // "It is, really" is one answer.
-    } else if found.is_empty() or joints.has(words.stop) {
-      found.push(piece)
-    } else if not is_mid_verb(joints, piece)
-        and new_sentence(found[found.size - 1], joints, piece) is some(sentence) {
-      found.push(sentence)
-    } else {
-      // An "if" needs its commas, to show where its condition ends.
-      edit last = found[found.size - 1]
-      is_if = last.first() is some("if" | "when")
-      last.append(joints.filter(word => is_if or not words.is_mark(word)) + piece)
-    }
-  }
-
-  found
-}
-
-// As in "cows can also eat grass".
-fn is_mid_verb(joints: [Text], piece: [Text]) -> Bool {
-  first = piece.first() else return false
-  joints == ["also"] and (verbs.known(first) is not none or clause.is_adverb(first))
-}
-
-// Drops each yes or no that opens a sentence, and is set apart from the rest of it.
-fn without_yes_or_no(heard: [Text]) -> List<Text> {
-  var kept = List<Text>()
-  for at, word in heard {
-    is_opening = kept.last_where(before => before != words.pause) is none | some(".")
-    is_apart = heard.get(at + 1) is none | some("," | ".")
-    if not (is_opening and is_apart and short_answer.yes_or_no.has(word)) { kept.push(word) }
-  }
-
-  kept
-}
-
-// Returns the sentence that `piece` makes, unless it only goes on with the one before it. In
-// "lobsters are red and have claws", it borrows the subject.
-fn new_sentence(before: [Text], joints: [Text], piece: [Text]) -> List<Text>? {
-  require not piece.is_empty()
-
-  verb = verbs.known(piece[0])
-    else return if is_sentence(before) and is_sentence(piece) { copy piece } else { none }
-  earlier = try parse(before)
-  shares_subject = piece.size > 1 and piece[0] == verb.form(earlier.person)
-  if not shares_subject or earlier.is_denied { return none }
-
-  is_apart = joints.has("but") or joints.has(words.stop)
-  if is_apart or second_verb.is_own_claim(earlier, piece[0]) {
-    earlier.subject + piece
-  } else {
-    none
-  }
-}
-
-fn is_sentence(heard: [Text]) -> Bool {
-  parse(heard) is not none or short_answer.read(short_answer.without_time(heard)) is not none
-}
-
-// `context` is the fact that came just before this one.
-fn to_fact(sentence: [Text], question: Fact, context: Fact) -> Fact {
-  require not sentence.is_empty()
-
-  match sentence {
-    ["in", "order", "to", _, ..] => wish(sentence[2..], context)
-    ["then", _, ..] => to_fact(sentence[1..], question, context)
-    ["to", _, ..] => wish(sentence, context)
-    ["of", _, ..] => fact.of_words(sentence[1..])
-    ["if" | "when", ..] => conditions.fact_for(sentence)
-    ["its", ..] if parse(sentence) is none =>
-      in_context(["it", "is"] + sentence[1..], question, context)
-    else => in_context(sentence, question, context)
-  }
-}
-
-fn in_context(sentence: [Text], question: Fact, context: Fact) -> Fact {
-  require not sentence.is_empty()
-
-  said = parse(sentence) else return fact.of_words(sentence)
-  claimed = fact.of_clause(pronouns.resolved(said, context))
-
-  // To "why did the town build the lobster?", "they built it" is only her question again.
-  if claimed.key == question.key { return claimed }
-  named = pronouns.with_lobster_built(sentence, question) else return claimed
-  built = parse(named) else return claimed
-  keeps_subject = sentence is ["they", "built", "it", ..]
-  fact.of_clause(pronouns.resolved(built, context, keeps_subject))
-}
-
-// Turns a purpose, such as "to get milk", into a wish of whoever acted.
-fn wish(purpose: [Text], action: Fact) -> Fact {
-  if action.form is :clause(done) and not done.is_helper {
-    want = if done.verb.past is none { verbs.read("want").form(done.person) } else { "wanted" }
-    return fact.of_words(done.subject + [want] + purpose)
-  }
-
-  fact.of_words(words.list("somebody wanted") + purpose)
 }

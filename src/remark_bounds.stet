@@ -5,8 +5,8 @@ import ./clause_ends { before_first, ends_answer, ends_remark }
 import ./closers { closer_at }
 import ./filler { is_filler }
 import ./hunch { Hunch }
-import ./reasons
 import ./remark_list { Remark }
+import ./sentence_breaks { is_sentence_over }
 import ./stock_answers { ends_verdict }
 import ./verbs
 import ./words
@@ -62,7 +62,7 @@ fn goes_on_with_list(after: [Text]) -> Bool {
   joint = after.find("and") else return false
   next = after[joint + 1..]
   after[..joint].all(word => word == words.pause or words.adjectives.has(word))
-    and not reasons.is_sentence_over(after[joint..])
+    and not is_sentence_over(after[joint..])
     and not says_nothing(before_first(next, ends_answer))
     and remark_list.starting(next[lead_size(next)..]).is_empty()
 }

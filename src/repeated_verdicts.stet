@@ -3,8 +3,8 @@ import ./chatter
 import ./clause_ends { before_first, ends_answer, ends_claim, is_joint }
 import ./closers { closer_at }
 import ./hunch { Hunch }
-import ./reasons
 import ./ruled_out { without_ruled_out }
+import ./sentence_breaks { is_sentence_over }
 import ./stances
 import ./stock_answers { agreement_size, lone_padded_yes }
 import ./words
@@ -74,7 +74,7 @@ fn repeat_size(joint: Str, heard: [Text], is_yes: Bool, hunch: Hunch) -> Int? {
     // "Because it isn't lucky" is a real circle. "It's lucky and fast" and "it's slow so it won't
     // win" say more than the claim.
     joint != "because"
-      and (after.first() is not some("and" | "or") or reasons.is_sentence_over(after))
+      and (after.first() is not some("and" | "or") or is_sentence_over(after))
       and not heard[..answer.size].has("so")
   }
 
