@@ -7,6 +7,7 @@ import ./fact { Fact }
 import ./idea { Idea }
 import ./memory { Link, has_no_verdict }
 import ./reasons { Explanation }
+import ./restated { opens_with_question }
 import ./ruled_out { rules_out_next }
 import ./sifting { sift }
 import ./stances
@@ -87,7 +88,7 @@ fn with_yes(rest: [Text], idea: Idea) -> Reasons {
   for_idea = verdict.reason_in(rest, claimed, has_agreed: true)?.links(claimed) else []
   for_why = answer_in(rest, asked, has_agreed: true)?.links(asked) else []
   ends_with_why = any at in 0..rest.size {
-    rest[at] == "so" and reasons.opens_with_question(asked, [], rest[at + 1..])
+    rest[at] == "so" and opens_with_question(asked, [], rest[at + 1..])
   }
 
   names_idea = has_link(for_why, asked, claimed)

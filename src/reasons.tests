@@ -1,4 +1,5 @@
 import ./ruled_out { without_ruled_out }
+import ./words
 
 // Returns each link that an answer makes, as "effect < cause".
 fn links(question: Str, answer: Str) -> List<Text> {

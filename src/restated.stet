@@ -1,5 +1,36 @@
 // Reads a line that opens by saying her question again, so that this can't become its own reason.
-part of reasons
+import ./chatter { without_closings }
+import ./clause { parse }
+import ./clause_ends { before_first, ends_restatement, is_joint }
+import ./conclusions { Outcome, concluded_layers, conclusion_in, outcome_at, without_lead }
+import ./fact { Fact }
+import ./hedges { without_hedges }
+import ./layers { Layer, back_to, last_claims }
+import ./purposes { starts_outcome, starts_purpose, starts_result }
+import ./sentence { Sentence }
+import ./sentence_breaks { is_sentence_over, new_sentence, sentences }
+import ./short_answer
+import ./sifting { Sifted, sift }
+import ./words
+
+// If the line opens with her question, that answers nothing.
+pub fn line_layers(question: Fact, sifted: Sifted) -> List<Layer> {
+  decreases sifted.core.size
+
+  back = [back_to(question)]
+  for end in reverse 1..sifted.core.size {
+    if not is_restated(question, sifted.core, end) { continue }
+    if outcome_after_question(question, sifted, end) is some(outcome) {
+      rest = Sifted { ..sifted, core: sifted.core[outcome.end..], opens_with_because: false }
+      if rest.core.is_empty() { return back + outcome.layers }
+      return back + outcome.layers + back + line_layers(question, rest)
+    }
+
+    if reason_after_question(question, sifted, end) is some(given) { return back + given }
+  }
+
+  concluded_layers(question, sifted)
+}
 
 // Says whether the words before `end` only say her question, and something else may start there.
 fn is_restated(question: Fact, heard: [Text], end: Int) -> Bool {
@@ -63,14 +94,6 @@ fn reason_after_question(question: Fact, sifted: Sifted, end: Int) -> List<Layer
 
   said = layers.flat_map(layer => layer.sentences)
   if said.any(each => each.is_news(question) or each.shrug is not none) { layers } else { none }
-}
-
-// Drops the joints and the padding that the words start with.
-fn without_lead(heard: [Text]) -> [Text] {
-  claim result.size <= heard.size
-
-  start = heard.find_where(word => not is_joint(word)) else heard.size
-  chatter.without_openings(heard[start..])
 }
 
 // Says whether the first sentence of the words is her question. `before` is what was said so far.

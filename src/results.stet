@@ -6,7 +6,7 @@ import ./closers { closer_at }
 import ./fact { Fact }
 import ./filler { is_filler }
 import ./hedges { without_last_hedge }
-import ./reasons
+import ./restated { opens_with_question }
 import ./verbs
 import ./words
 
@@ -86,7 +86,7 @@ fn without_and_nows(heard: [Text], asked: [Fact]) -> List<Text> {
 
     if rest is ["and", "now", ..]
         and not without_padding(kept).is_empty()
-        and asked.any(question => reasons.opens_with_question(question, kept, rest[2..])) {
+        and asked.any(question => opens_with_question(question, kept, rest[2..])) {
       rest = without_pause(rest[2..])
       kept = ending_in_so(kept, rest)
     } else {

@@ -4,9 +4,9 @@ import ./chatter { phrases, starting, without_padding }
 import ./fact { Fact }
 import ./filler { is_filler }
 import ./hedges { without_hedges }
+import ./layers { last_claims }
 import ./memory { Told }
 import ./question { Question }
-import ./reasons
 import ./remark_list
 import ./rewrites { Wordings }
 import ./stances
@@ -84,7 +84,7 @@ fn retraction_in(core: [Text], premise: Fact, told: [Told]) -> Request? {
 
   if not phrase.has("back") { return none }  // "I lied to the mayor" is a reason.
   named = without_hedges(rest)
-  match reasons.last_claims(premise, named) {
+  match last_claims(premise, named) {
     [] => :that
     [claimed] => :named(as_first_meant(named, told) else claimed)
     else => :several_claims
@@ -102,7 +102,7 @@ fn without_pleases(heard: [Text]) -> [Text] {
 fn as_first_meant(named: [Text], told: [Told]) -> Fact? {
   for each in reverse told {
     :because(reason) = each.answer else continue
-    if reasons.last_claims(each.about, named).last() == reason { return reason }
+    if last_claims(each.about, named).last() == reason { return reason }
   }
 
   none
