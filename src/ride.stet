@@ -52,6 +52,19 @@ spec fn is_next_why(asked: Fact, memory: Memory, miles_left: Int) -> Bool {
   }
 }
 
+// She never asks about something that has an answer. What she asks why about stands, so the answer
+// will be in her speech. She guesses and borrows only from what was said, and still stands.
+spec fn is_sound_question(question: Question, memory: Memory, asked_at: Int) -> Bool {
+  is_open(question, memory) and match question {
+    :why(asked) => is_least_explained(asked, memory)
+      and is_next_why(asked, memory, asked_at)
+      and stands(asked.key, memory.told)
+    :whether(guess) => memory.claims().has(guess.hunch.basis)
+    :idea(offered) =>
+      memory.claims().has(offered.hunch.basis) and stands(offered.asked.key, memory.told)
+  }
+}
+
 spec fn is_out_of_whys(memory: Memory) -> Bool {
   every each in wonders.all + memory.claims() { memory.is_answered(each) }
 }
@@ -73,6 +86,13 @@ spec fn has_sound_verdicts(memory: Memory) -> Bool {
   }
 }
 
+// All of it was said on the road before `mile`, so a new line can't be mixed up with an old one.
+spec fn is_sound_memory(memory: Memory, mile: Int) -> Bool {
+  has_sound_verdicts(memory)
+    and (every told in memory.told { mile < told.mile <= trip_miles })
+    and every refusal in memory.refusals { mile < refusal.mile }
+}
+
 // She has all that she had before the turn, and nothing else but what its line said.
 spec fn is_turn_apart(turn: Turn, memory: Memory) -> Bool {
   turn.before.told.is_prefix_of(memory.told)
@@ -91,64 +111,26 @@ pub type Ride {
   guesses: List<Guess> = [],  // Those that she has made so far.
   next_sight_mile: Int = first_sight_mile,
 }
-  // She never asks about something that has an answer.
-  claim if @question is some(question) { is_open(question, @memory) }
+  claim if @question is some(question) { is_sound_question(question, @memory, @asked_at) }
 
-  claim if @question is some(:why(asked)) { is_least_explained(asked, @memory) }
-  claim if @question is some(:why(asked)) { is_next_why(asked, @memory, @asked_at) }
+  // While she has no question, she may be learning the line of this very mile.
+  claim is_sound_memory(@memory, if @question is none { @miles_left - 1 } else { @miles_left })
 
-  // What she asks about stands, so the answer will be in her speech.
-  claim if @question is some(:why(asked)) { stands(asked.key, @memory.told) }
-
-  // She guesses only from what was said, and still stands.
-  claim if @question is some(:whether(guess)) { @memory.claims().has(guess.hunch.basis) }
-
-  // So does what she borrows for an idea, and the claim that it would explain.
-  claim if @question is some(:idea(offered)) {
-    @memory.claims().has(offered.hunch.basis) and stands(offered.asked.key, @memory.told)
-  }
-
-  claim has_sound_verdicts(@memory)
-
-  // Each answer bears a mile of the road behind, so a new line can't be mixed up with an old one.
   claim 0 <= @miles_left <= trip_miles and @miles_left % miles_per_turn == 0
-  claim every told in @memory.told {
-    @miles_left <= told.mile <= trip_miles and (@question is none or @miles_left < told.mile)
-  }
-
-  claim every refusal in @memory.refusals {
-    @miles_left <= refusal.mile and (@question is none or @miles_left < refusal.mile)
-  }
 
   // The questions stop at the lobster.
   claim if @miles_left <= 0 { @question is none }
 
-  // All of this still holds if she goes back to before a denial.
+  // Her question and her memory are still sound if she goes back to before a denial.
   claim if @denial is some(Denial { claimed, asked_at, before }) {
-    not before.is_answered(claimed)
-      and is_least_explained(claimed, before)
-      and is_next_why(claimed, before, asked_at)
-      and stands(claimed.key, before.told)
-      and has_sound_verdicts(before)
-      and (every refusal in before.refusals { @miles_left < refusal.mile })
-      and every told in before.told { @miles_left < told.mile <= trip_miles }
+    is_sound_question(:why(claimed), before, asked_at) and is_sound_memory(before, @miles_left)
   }
 
-  // So it does if a correction takes her back to before a turn.
+  // So they are if a correction takes her back to before a turn.
   claim if @last_turn is some(Turn { mile, question, asked_at, before }) {
-    is_open(question, before)
-      and has_sound_verdicts(before)
+    is_sound_question(question, before, asked_at)
+      and is_sound_memory(before, mile)
       and @miles_left <= mile
-      and (every refusal in before.refusals { mile < refusal.mile })
-      and (every told in before.told { mile < told.mile <= trip_miles })
-      and match question {
-        :why(asked) => is_least_explained(asked, before)
-          and is_next_why(asked, before, asked_at)
-          and stands(asked.key, before.told)
-        :whether(guess) => before.claims().has(guess.hunch.basis)
-        :idea(offered) =>
-          before.claims().has(offered.hunch.basis) and stands(offered.asked.key, before.told)
-      }
   }
 
   // A correction costs just one line, and brings back nothing that was taken back.
