@@ -182,6 +182,8 @@ spec fn learned(before: Ride, after: Ride, further: [Link]) -> Bool {
     }
 }
 
+// Her why has its answer. She has learned all that the line said and nothing else, and lost
+// nothing.
 pub spec fn took_answer(before: Ride, after: Ride, asked: Fact, explanation: Explanation) -> Bool {
   opaque
 
@@ -197,6 +199,7 @@ spec fn learned_why(before: Ride, after: Ride, asked: Fact, explanation: Explana
     and not after.memory.told[before.memory.told.size].is_her_idea
 }
 
+// She has learned the verdict, the reasons that came with it and nothing else, and lost nothing.
 pub spec fn took_verdict(before: Ride, after: Ride, guess: Guess, verdict: GuessVerdict) -> Bool {
   opaque
 
@@ -308,23 +311,8 @@ pub fn Ride.answer(edit self, explanation: Explanation) {
   claim if old @question is some(:why(asked)) { took_answer(old self, self, asked, explanation) }
   claim @goes_on_if_it_can()
 
-  // The question now has an answer, and nothing that she knew is lost.
-  claim if old @question is some(:why(asked)) {
-    @memory.is_answered(asked) and stands(asked.key, @memory.told)
-  }
-
-  claim every told in old @memory.told { @memory.told.has(told) }
-
-  // She learns all that the line said, and nothing else.
-  claim every link in explanation.further { @memory.knows(link) }
-  claim if old @question is some(:why(asked)) {
-    first = Link { about: asked, answer: explanation.answer }
-    @memory.knows(first) and every told in @memory.told {
-      (old @memory.told).has(told)
-        or is_link(told, first)
-        or any link in explanation.further { is_link(told, link) }
-    }
-  }
+  // The answer will be in her speech.
+  claim if old @question is some(:why(asked)) { stands(asked.key, @memory.told) }
 
   @begin_turn()
   some(:why(asked)) = @question.take() else never
@@ -341,24 +329,6 @@ pub fn Ride.judge(edit self, verdict: GuessVerdict) {
 
   claim if old @question is some(:whether(guess)) { took_verdict(old self, self, guess, verdict) }
   claim @goes_on_if_it_can()
-
-  // The verdict is remembered, and nothing that she knew is lost.
-  claim if old @question is some(:whether(guess)) {
-    @memory.mentions(guess.hunch.verdict(verdict.is_yes))
-      and any told in @memory.told { is_verdict_on(told, guess, verdict.is_yes) }
-  }
-
-  claim every told in old @memory.told { @memory.told.has(told) }
-
-  // She learns the reasons that came with it, and nothing else.
-  claim every link in verdict.further { @memory.knows(link) }
-  claim if old @question is some(:whether(guess)) {
-    every told in @memory.told {
-      (old @memory.told).has(told)
-        or is_verdict_on(told, guess, verdict.is_yes)
-        or any link in verdict.further { is_link(told, link) }
-    }
-  }
 
   @begin_turn()
   some(:whether(guess)) = @question.take() else never
