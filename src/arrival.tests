@@ -1,10 +1,6 @@
-import ./game
+import ./driving { ride_after, to_the_truck }
 
-fn speech_after(lines: [Str]) -> Text {
-  var ride = Ride.new()
-  for line in lines { _ = game.play(edit ride, line) }
-  address(ride.memory).join("\n")
-}
+fn speech_after(lines: [Text]) -> Text { address(ride_after(lines).memory).join("\n") }
 
 test "she builds up to the lobster, and says where she heard each step" {
   expect speech_after(["people like big things", "they are rare", "I hid them"]) == """
@@ -45,7 +41,6 @@ test "she doesn't repeat what was taken back, or what hung from it" {
 }
 
 test "she reports what she found out on the road" {
-  road = ["red things are lucky", "I don't know", ""]
-  expect speech_after(road + ["yes"]).contains("[mile 34] So that truck is lucky, too.")
-  expect speech_after(road + ["no"]).contains("[mile 34] But that truck isn't lucky.")
+  expect speech_after(to_the_truck + ["yes"]).contains("[mile 34] So that truck is lucky, too.")
+  expect speech_after(to_the_truck + ["no"]).contains("[mile 34] But that truck isn't lucky.")
 }

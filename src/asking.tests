@@ -1,16 +1,10 @@
 // These judge by what she says when she's asked.
+import ./driving { ride_after, to_the_truck }
 import ./game
-import ./ride { Ride }
-
-fn driven(lines: [Str]) -> Ride {
-  var ride = Ride.new()
-  for line in lines { _ = game.play(edit ride, line) }
-  ride
-}
 
 // Returns what she says before she repeats her question. The line has to change nothing.
-fn answer_to(line: Str, road: [Str]) -> Text {
-  before = driven(road)
+fn answer_to(line: Str, road: [Text]) -> Text {
+  before = ride_after(road)
   var ride = copy before
   printed = game.play(edit ride, line) else panic("nobody quit")
   expect (line, ride == before) == (line, true)
@@ -21,7 +15,7 @@ fn answer_to(line: Str, road: [Str]) -> Text {
 const hay = "Because hay is dull. You said so at mile 38."
 
 test "she gives each answer that stands, oldest first" {
-  road = ["cows moo", "hay is dull and I lied", "cows moo because I don't know"]
+  road: List<Text> = ["cows moo", "hay is dull and I lied", "cows moo because I don't know"]
   expect answer_to("why do cows moo?", road)
     == "{hay} / Because you lied. You said so at mile 38. / "
       + "At mile 36 you didn't give me a real because."
@@ -49,7 +43,7 @@ test "any why that she has asked, I can ask her back in her own words" {
     "money",
     "if it rains, people stop",
   )
-  asked = (game.prompt(driven([claimed])).last() else "").trim_prefix("Winnie: Huh. Why ")
+  asked = (game.prompt(ride_after([claimed])).last() else "").trim_prefix("Winnie: Huh. Why ")
   for lead in ["why", "Why", "Okay, but WHY", "Wait, go back. Why", "So why", "Winnie, why"] {
     for said in [asked, asked.trim_suffix("?"), asked.replace("?", ", honey?")] {
       line = "{lead} {said}"
@@ -81,14 +75,14 @@ test "another claim isn't the one that I explained" {
 }
 
 test "her own words come before mine" {
-  road = ["you are tired and I am tired", "hay is dull"]
+  road: List<Text> = ["you are tired and I am tired", "hay is dull"]
   expect answer_to("why are you tired?", road) == hay
   expect answer_to("why am I tired?", road + ["dunno", "maybe", "cows moo"])
     == "Because cows moo. You said so at mile 32."
 }
 
 test "what I took back is no answer, and nor is what only explained it" {
-  road = ["roads are long", "cows moo because hay is dull"]
+  road: List<Text> = ["roads are long", "cows moo because hay is dull"]
   for line in ["why are roads long?", "why do cows moo?"] {
     expect answer_to(line, road).starts_with("Because ")
   }
@@ -101,8 +95,6 @@ test "what I took back is no answer, and nor is what only explained it" {
   taken = each("take back hay is dull", "it isn't")
   expect answer_to("why do cows moo?", road + [taken]) == "I asked first."
 }
-
-const to_the_truck = ["red things are lucky", "I don't know", ""]
 
 test "to agree with a guess is an answer, and to go against it is none" {
   expect answer_to("why is that truck lucky?", to_the_truck) == "You haven't told me."
@@ -122,14 +114,14 @@ test "a why is no verdict, and hides none" {
   expect answer_to("Okay, but why are red things lucky?", to_the_truck)
     == "At mile 38 you didn't give me a real because."
   for (line, meant) in [("why not", "yes"), ("No, why would it be?", "no")] {
-    expect driven(to_the_truck + [line]) == driven(to_the_truck + [meant])
+    expect ride_after(to_the_truck + [line]) == ride_after(to_the_truck + [meant])
   }
 }
 
 test "a denial can still be undone after a why" {
-  road = ["cows moo", "hay is dull"]
+  road: List<Text> = ["cows moo", "hay is dull"]
 
   // The last "um" leaves both rides with the same line to correct.
-  expect driven(road + ["it isn't", "why is there a lobster?", "oops", "um"])
-    == driven(road + ["um"])
+  expect ride_after(road + ["it isn't", "why is there a lobster?", "oops", "um"])
+    == ride_after(road + ["um"])
 }

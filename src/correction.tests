@@ -1,9 +1,7 @@
-import ./arrival
-import ./game
+import ./driving { last_reply, ride_after, scene_after, to_a_guess_from, to_her_idea, to_the_truck }
 import ./grandma
-import ./ride { Ride }
 
-// Returns every opening on the ticket's list, with `gap` between its words.
+// Returns every opening that README.md lists, with `gap` between its words.
 fn openings(gap: Str) -> List<Text> {
   var all: List<Text> = ["I meant", "I meant to say"]
   for apology in ["oops", "sorry", "wait", "no wait"] {
@@ -53,142 +51,131 @@ test "several openings make one correction" {
   expect rest_of("oops I mean, no wait, I meant to say I meant hay is dull") == " hay is dull"
 }
 
-// `road` has a slash after each line.
-fn ride_along(road: Str) -> Ride {
-  var ride = Ride.new()
-  lines = road.split('/').list()
-  for line in lines[..lines.size - 1] { _ = game.play(edit ride, line) }
-  ride
-}
-
 // Returns what she says to the line.
-fn reply_to(road: Str, line: Str) -> List<Text> {
-  var ride = ride_along(road)
-  game.play(edit ride, line) else []
-}
+fn reply_to(road: [Text], line: Str) -> List<Text> { last_reply(road + [line]) }
 
-fn speech(road: Str) -> List<Text> { arrival.scene(ride_along(road)) }
-
-const to_a_why = "the town is poor/"
-const to_a_guess = "red things are lucky/I don't know//"
-const to_an_idea = "grass is wet and trucks are slow/you tell me/"
+const to_the_town: List<Text> = ["the town is poor"]
 
 test "an opening with nothing after it is no answer, unless it's an oops" {
-  road = each(to_a_why, to_a_guess, to_an_idea)
+  road = each(to_the_town, to_the_truck, to_her_idea)
   for opening in openings(", ") {
     same = if opening.starts_with("oops") { "oops" } else { "um" }
     expect (opening, reply_to(road, opening)) == (opening, reply_to(road, same))
-    expect speech("{road}{opening}/") == speech("{road}{same}/")
+    expect scene_after(road + [opening]) == scene_after(road + [same])
   }
 }
 
 const unknown_fish = "Winnie: Okay. I'm un-knowing the part where the fish stayed."
 
-fn steps(road: Str) -> List<Text> { grandma.steps_in(speech(road)) }
+fn steps(road: [Text]) -> List<Text> { grandma.steps_in(scene_after(road)) }
 
 test "a correction passes over the lines that answer nothing" {
   aside = each("help", "why is there a lobster?", "why?", "you tell me", "no wait, I mean...")
-  road = "{to_a_why}the fish stayed/"
-  expect speech("{road}{aside}/I meant the fish left/") == speech("{road}I meant the fish left/")
-  expect reply_to("{road}/", "I meant the fish left")[0] == unknown_fish
+  road = to_the_town + ["the fish stayed"]
+  expect scene_after(road + [aside, "I meant the fish left"])
+    == scene_after(road + ["I meant the fish left"])
+  expect reply_to(road + [""], "I meant the fish left")[0] == unknown_fish
 }
 
 test "a verdict on a guess can be corrected" {
-  road = "{to_a_guess}yes/"
+  road = to_the_truck + ["yes"]
   expect reply_to(road, "no wait, I mean no")[..2] == [
     "Winnie: Okay. I'm un-knowing the part where that truck is lucky.",
     "Winnie: But you SAID red things are lucky. You can take it back, you know.",
   ]
-  expect steps("{road}no wait, I mean no, it's old/").filter(step => step.contains("truck")) == [
+  expect steps(road + ["no wait, I mean no, it's old"]).filter(step => step.contains("truck")) == [
     "[32] red things are lucky, but that truck isn't lucky. I asked",
     "[32] that truck is old, so that truck isn't lucky",
   ]
-  expect speech("{road}oops, I mean maybe/") == speech("{to_a_guess}maybe//")
+  expect scene_after(road + ["oops, I mean maybe"]) == scene_after(to_the_truck + ["maybe", ""])
 }
 
 test "a verdict that's corrected until her next guess is still about its own" {
-  road = "roads are long and {to_a_guess}yes/I meant yes/I meant yes/"
+  road = to_a_guess_from("roads are long and red things are lucky")
+    + ["yes", "I meant yes", "I meant yes"]
   printed = reply_to(road, "I meant no")
   expect printed[printed.size - 1].contains("What about that cow?")
   expect printed[1].starts_with("Winnie: But you SAID red things are lucky.")
 }
 
 test "a yes or a no to her idea can be corrected" {
-  expect reply_to("{to_an_idea}no/", "sorry, I mean yes")[..2]
+  expect reply_to(to_her_idea + ["no"], "sorry, I mean yes")[..2]
     == ["Winnie: Okay. Then I might still be right.", "Winnie: I'm a SCIENTIST."]
-  expect reply_to("{to_an_idea}yes/", "sorry, I mean no")[..2] == [
+  expect reply_to(to_her_idea + ["yes"], "sorry, I mean no")[..2] == [
     "Winnie: Okay. I'm un-knowing the part where trucks are wet.",
     "Winnie: Hm. It was a GOOD idea, though.",
   ]
-  expect reply_to("{to_an_idea}yes/I meant no/maybe/", "you tell me")[0].contains("I'm FIVE")
+  expect reply_to(to_her_idea + ["yes", "I meant no", "maybe"], "you tell me")[0]
+    .contains("I'm FIVE")
 }
 
 test "to correct a maybe, or a line that she couldn't use, costs me no reason" {
   said = each("maybe", "I don't know", "trucks are loud", "moo ".repeat(51))
-  for road in [to_a_guess, to_an_idea] {
+  for road in [to_the_truck, to_her_idea] {
     miles = if said is "maybe" | "I don't know" { 2 } else { 0 }
-    cited = ride_along(road).miles_left
-    expect steps("{road}{said}/sorry, I mean yes/")
-      == steps("{road}yes/").map(step => step.replace("[{cited}]", "[{cited - miles}]"))
+    cited = ride_after(road).miles_left
+    expect steps(road + [said, "sorry, I mean yes"])
+      == steps(road + ["yes"]).map(step => step.replace("[{cited}]", "[{cited - miles}]"))
   }
 
-  for (road, unused) in [(to_a_why, "yes"), ("just because/", "it isn't")] {
-    expect reply_to("{road}{unused}/", "I meant hay is dull") == reply_to(road, "hay is dull")
+  for (road, unused) in [(to_the_town, "yes"), (["just because"], "it isn't")] {
+    expect reply_to(road + [unused], "I meant hay is dull") == reply_to(road, "hay is dull")
   }
 }
 
 test "nor does a correction after I've taken something back" {
-  retraction = each("oops", "take back the fish stayed", "they didn't/oops")
-  road = "{to_a_why}the fish stayed/{retraction}/"
+  retractions: List<List<Text>> = [["oops"], ["take back the fish stayed"], ["they didn't", "oops"]]
+  road = to_the_town + ["the fish stayed"] + retractions[each(0..retractions.size)]
   expect reply_to(road, "I meant the fish left") == reply_to(road, "the fish left")
 }
 
 test "a denial can be corrected" {
-  expect reply_to("{to_a_why}it isn't/", "oops, I mean the fish left")
+  expect reply_to(to_the_town + ["it isn't"], "oops, I mean the fish left")
     == ["Winnie: Okay. I'm re-knowing the part where the town is poor."]
-      + reply_to(to_a_why, "the fish left")
+      + reply_to(to_the_town, "the fish left")
 }
 
 test "a correction may be a denial, and oops undoes just that" {
-  road = "{to_a_why}the fish stayed/"
+  road = to_the_town + ["the fish stayed"]
   expect reply_to(road, "I meant it isn't")[..2]
     == [unknown_fish, "Winnie: Okay. I'm un-knowing the part where the town is poor."]
-  expect speech("{road}I meant it isn't/oops/") == speech("{road}oops/")
+  expect scene_after(road + ["I meant it isn't", "oops"]) == scene_after(road + ["oops"])
 }
 
 test "near the lobster, a correction doesn't answer why there's a universe" {
-  road = "{"/".repeat(16)}the fish stayed/"
-  expect steps("{road}I meant the fish left/") == ["[6] the fish left, so there is a giant lobster"]
+  road: List<Text> = List.filled(16, "") + ["the fish stayed"]
+  expect steps(road + ["I meant the fish left"])
+    == ["[6] the fish left, so there is a giant lobster"]
   expect reply_to(road, "I meant um").last() == "Winnie: Why is there a giant lobster?"
 }
 
 test "if she can't use the rest, she asks that question again" {
-  expect reply_to("{to_a_why}the fish stayed/", "I meant um")
+  expect reply_to(to_the_town + ["the fish stayed"], "I meant um")
     == [unknown_fish, "Winnie: That's not a because.", "Winnie: Why is the town poor?"]
-  expect reply_to("{to_a_guess}yes/", "I meant yes, no")[1..]
+  expect reply_to(to_the_truck + ["yes"], "I meant yes, no")[1..]
     == ["Winnie: Is that a yes or a no?", "Winnie: Is that truck lucky?"]
 }
 
 test "an aside replaces nothing" {
   aside = each("help", "quit", "why is the town poor?", "what for?", "oops", "take back pie is hot")
-  road = "{to_a_why}the fish stayed/"
+  road = to_the_town + ["the fish stayed"]
   expect reply_to(road, "wait, I mean {aside}") == reply_to(road, aside)
-  expect speech("{road}wait, I mean {aside}/") == speech("{road}{aside}/")
+  expect scene_after(road + ["wait, I mean {aside}"]) == scene_after(road + [aside])
 }
 
 test "the opening counts toward a line's 50 words" {
-  expect reply_to(to_a_why, "I meant{" moo".repeat(48)}")[0].contains("un-knowing")
-  expect reply_to(to_a_why, "oops I meant{" moo".repeat(48)}")[0].contains("too many words")
+  expect reply_to(to_the_town, "I meant{" moo".repeat(48)}")[0].contains("un-knowing")
+  expect reply_to(to_the_town, "oops I meant{" moo".repeat(48)}")[0].contains("too many words")
 }
 
 test "that goes with the opening, unless it points at something" {
   for reason in ["the fish left", "people like it", "it is small"] {
-    expect steps("{to_a_why}pie is hot/I meant to say that {reason}/")
-      == steps("{to_a_why}/{reason}/")
+    expect steps(to_the_town + ["pie is hot", "I meant to say that {reason}"])
+      == steps(to_the_town + ["", reason])
   }
 
   for pointed in ["that cow is sad", "that's life", "that's the way people are"] {
-    expect steps("I meant {pointed}/") == steps("{pointed}/")
+    expect steps(["I meant {pointed}"]) == steps([pointed])
   }
 }
 
@@ -203,10 +190,10 @@ type Pick = Int where 0 <= it < 14
 data Line { openings: List<Pick>, said: [Part?; 4] }
 
 test "the words that open a correction never get to Grandma" (lines: [Line; 6]) {
-  var road: Text = each("", to_a_guess, to_an_idea)
+  var road = each(List<Text>(), to_the_truck, to_her_idea)
   for line in lines {
-    for pick in line.openings.first_items(3) { road.add("{openings(" ")[pick]}, ") }
-    road.add("{line.said.filter_map(part => parts[try part]).join(" ")}/")
+    opening = line.openings.first_items(3).map(pick => "{openings(" ")[pick]}, ").join("")
+    road.push(opening + line.said.filter_map(part => parts[try part]).join(" "))
   }
 
   for step in steps(road) {

@@ -1,9 +1,7 @@
+import ./driving { last_reply, to_a_guess_from, to_an_idea_from, to_her_idea, to_the_truck }
+
 // Plays the lines, and returns all that's printed after the last of them.
-fn after(lines: [Str]) -> Text {
-  var ride = Ride.new(), printed = prompt(ride)
-  for line in lines { printed = play(edit ride, line) else [] }
-  printed.join("\n")
-}
+fn after(lines: [Text]) -> Text { last_reply(lines).join("\n") }
 
 test "she asks about the reason that you gave" {
   expect after(["Because people like big things."])
@@ -28,8 +26,8 @@ test "silence takes two miles, and a muddle takes none" {
 }
 
 test "near the end she asks about the universe" {
-  lines = List.filled(16, "") + ["people like lobsters"]
-  expect after(lines.map(line => line[..])).ends_with("is there a universe?")
+  lines: List<Text> = List.filled(16, "") + ["people like lobsters"]
+  expect after(lines).ends_with("is there a universe?")
 }
 
 test "she recites a circle, and then moves on" {
@@ -64,9 +62,7 @@ test "you can't take back what you never said" {
     .contains("You never said that.")
 }
 
-const to_the_truck = ["red things are lucky", "I don't know", ""]
-
-fn at_the_truck(lines: [Str]) -> Text { after(to_the_truck + lines) }
+fn at_the_truck(lines: [Text]) -> Text { after(to_the_truck + lines) }
 
 test "she tries a rule on a passing truck" {
   expect at_the_truck([]).ends_with(
@@ -107,14 +103,14 @@ test "denying the claim that she asks about takes it back" {
 }
 
 test "turning down a stretch contradicts nothing" {
-  road = ["lobsters are lucky", "I don't know", "", "no"]
+  road = to_a_guess_from("lobsters are lucky") + ["no"]
   expect not after(road).contains("SAID")
   expect after(road + ["take that back"]).contains("the part where that cow isn't lucky")
 }
 
 test "a noun whose singular looks like a small word doesn't crash the car" {
   noun = each("theses", "somes", "some theses")
-  expect after(["cows are {noun}", "I don't know", ""]).contains("So is that cow a ")
+  expect after(to_a_guess_from("cows are {noun}")).contains("So is that cow a ")
 }
 
 test "a line full of pronouns doesn't multiply the claim before it" {
@@ -128,9 +124,9 @@ test "not just is no denial" {
 }
 
 test "she takes back no less than I named, and nothing that I didn't" {
-  road = ["the town is poor", "the fish left and roads are long"]
-  expect after(road[..] + ["take back: the town is poor"]).contains("part where the town is poor")
-  expect not after(road[..] + ["take back the fish left and roads are long"]).contains("un-knowing")
+  road: List<Text> = ["the town is poor", "the fish left and roads are long"]
+  expect after(road + ["take back: the town is poor"]).contains("part where the town is poor")
+  expect not after(road + ["take back the fish left and roads are long"]).contains("un-knowing")
   expect not after(["Grandma is sad", "because I lied"]).contains("un-knowing")
 }
 
@@ -160,9 +156,7 @@ test "a short answer can name the subject in other words" {
   expect after(["the town is poor", "the mayor isn't"]).ends_with("isn't the mayor?")
 }
 
-const to_her_idea = ["grass is wet and trucks are slow", "what do you think?"]
-
-fn at_her_idea(lines: [Str]) -> Text { after(to_her_idea + lines) }
+fn at_her_idea(lines: [Text]) -> Text { after(to_her_idea + lines) }
 
 test "help tells of both ways to ask her back" {
   expect after(["help"]).contains("why are cows big?")
@@ -171,6 +165,7 @@ test "help tells of both ways to ask her back" {
 
 test "when she has to repeat her idea, she only asks it" {
   expect at_her_idea([]) == "Winnie: You said grass is wet. Is it because trucks are wet?"
+  expect after([to_her_idea[0], "what do you think?"]) == at_her_idea([])
   for (line, remark) in [
     ("you tell me", "Is that a yes or a no?"),
     ("yes, no", "Is that a yes or a no?"),
@@ -201,12 +196,12 @@ test "oops takes back a yes, and she may have that idea again" {
 }
 
 test "while her idea is waiting, oops is about my last line, and take that back about her claim" {
-  road = ["grass is wet and trucks are slow and hay is dull", "it isn't", "you tell me"]
+  road: List<Text> = ["grass is wet and trucks are slow and hay is dull", "it isn't", "you tell me"]
   expect after(road + ["oops"])
     .starts_with("Winnie: Okay. I'm re-knowing the part where hay is dull.")
   expect after(road + ["take that back"]).contains("un-knowing the part where grass is wet.")
 
-  slow = ["cows are slow because they are heavy", "trucks are slow", "you tell me"]
+  slow: List<Text> = ["cows are slow because they are heavy", "trucks are slow", "you tell me"]
   expect after(slow + ["oops"]).contains("un-knowing the part where trucks are slow.")
   expect after(slow + ["take that back"]).contains("un-knowing the part where cows are heavy.")
 }
@@ -220,14 +215,14 @@ test "a no holds for its own question, until its line is taken back" {
   expect at_her_idea(["no", "you tell me"]).starts_with("Winnie: I don't know. I'm FIVE.")
   expect at_her_idea(["no", each("oops", "take that back"), "you tell me"]) == at_her_idea([])
 
-  road = ["grass is wet and trucks are loud and trucks are slow", "you tell me", "no"]
+  road = to_an_idea_from("grass is wet and trucks are loud and trucks are slow") + ["no"]
   expect after(road + ["take back trucks are slow", "you tell me"]) == at_her_idea([])
 }
 
 test "a no outlasts its reason, its question and what she borrowed" {
-  for detour in [
-    ["no, because hay isn't cheap", "take back hay isn't cheap"][..],
-    ["no", "they aren't", "oops"][..],
+  detours: List<List<Text>> = [
+    ["no, because hay isn't cheap", "take back hay isn't cheap"],
+    ["no", "they aren't", "oops"],
     [
       "no",
       "take back trucks are slow",
@@ -235,14 +230,16 @@ test "a no outlasts its reason, its question and what she borrowed" {
       "take that back",
       "grass is wet and trucks are slow",
       "maybe",
-    ][..],
-  ] {
+    ],
+  ]
+
+  for detour in detours {
     expect at_her_idea(detour + ["you tell me"]).ends_with("FIVE.\nWinnie: Why are trucks slow?")
   }
 }
 
 test "oops takes back a no along with its reason, and passes over one whose why has fallen" {
-  road = ["no, because they are heavy", "oops"]
+  road: List<Text> = ["no, because they are heavy", "oops"]
   expect at_her_idea(road)
     .starts_with("Winnie: Okay. I'm un-knowing the part where trucks are heavy.")
   expect at_her_idea(road + ["you tell me"]) == at_her_idea([])

@@ -1,15 +1,12 @@
 // These build answers to "is it because trucks are wet?", and judge by what she tells Grandma.
 import ./arrival
-import ./game
+import ./driving { last_reply, ride_after, scene_after, to_an_idea_from, to_her_idea, to_the_truck }
 import ./grandma
-import ./ride { Ride }
 
 // Returns her remark, and then each step of her speech that the line gave.
-fn outcome(line: Str, road: Str = "grass is wet and trucks are slow") -> List<Text> {
-  var ride = Ride.new()
-  for each in [road, "you tell me"] { _ = game.play(edit ride, each) }
-  remark = game.play(edit ride, line)?.first() else panic("she says something")
-  steps = grandma.steps_in(arrival.scene(ride)).filter(step => step.starts_with("[38] "))
+fn outcome(line: Str, road: [Text] = to_her_idea) -> List<Text> {
+  remark = last_reply(road + [line]).first() else panic("she says something")
+  steps = grandma.steps_in(scene_after(road + [line])).filter(step => step.starts_with("[38] "))
   [remark.replace("Winnie: ", "")] + steps.map(step => step.replace("[38] ", "")).sorted()
 }
 
@@ -55,11 +52,7 @@ test "she hears a yes, a no or a maybe as she does after a guess" {
     " now",
   ] {
     line = opening + sequel
-    var ride = Ride.new()
-    for each in ["red things are lucky", "I don't know", "", line.replace("they are", "it is")] {
-      _ = game.play(edit ride, each)
-    }
-
+    ride = ride_after(to_the_truck + [line.replace("they are", "it is")])
     speech = arrival.scene(ride).join(" ")
     remark = if ride.miles_left == 34 {
       asked_again
@@ -208,7 +201,7 @@ test "that's it and that's not why are no reasons" {
 }
 
 test "a short answer is no verdict on an idea about nobody" {
-  road = "grass is wet and nobody cares"
+  road = to_an_idea_from("grass is wet and nobody cares")
   expect outcome(each("nobody is", "they are"), road) == [asked_again]
   expect outcome(each("yes", "nobody is wet"), road)[0] == pleased
   expect outcome("no", road) == [let_down]

@@ -1,13 +1,11 @@
 // These build remarks from their parts, put them in answers to "is it because trucks are wet?" and
 // "is that truck lucky?", and judge by what she says on the road and tells Grandma.
-import ./arrival
-import ./game
+import ./driving { last_reply, reply_and_scene, to_an_idea_from, to_her_idea, to_the_truck }
 import ./grandma
-import ./ride { Ride }
 
-table Asked | road: Str                                      | mile: Int | subject: Str {
-  idea      | "grass is wet and trucks are slow/you tell me" | 38        | "trucks are"
-  guess     | "red things are lucky/I don't know/"           | 34        | "that truck is"
+table Asked | mile: Int | subject: Str {
+  idea      | 38        | "trucks are"
+  guess     | 34        | "that truck is"
 }
 
 fn Asked.pronoun(self) -> Str {
@@ -16,9 +14,7 @@ fn Asked.pronoun(self) -> Str {
 
 // Returns all that's printed from this line on.
 fn Asked.after(self, line: Str) -> List<Text> {
-  var ride = Ride.new()
-  for each in @road.split('/') { _ = game.play(edit ride, each) }
-  (game.play(edit ride, line) else []) + arrival.scene(ride)
+  reply_and_scene((if self is :idea { to_her_idea } else { to_the_truck }) + [line])
 }
 
 fn Asked.expect_same(self, line: Str, meant: Str) {
@@ -34,7 +30,7 @@ fn Asked.causes(self, line: Str) -> List<Text> {
     .sorted()
 }
 
-// The ticket's list. The @ is where a "very" or the like may go.
+// Each remark that README.md lists. The @ is where a "very" or the like may go.
 table Listed | plain: Str              | denied: Str                 | is_yes: Bool? {
   right      | "# @right"              | "# not @right"              | true
   accurate   | "# @true"               | "# not @true"               | true
@@ -269,9 +265,8 @@ test "an okay is a yes before a remark, unless that puts it in doubt" {
 }
 
 test "her own claim said back is no remark" {
-  var ride = Ride.new()
-  for line in ["cows are silly and you are loud", "you tell me"] { _ = game.play(edit ride, line) }
-  expect game.play(edit ride, "yes, you're not silly")?.first() == "Winnie: Is that a yes or a no?"
+  road = to_an_idea_from("cows are silly and you are loud")
+  expect last_reply(road + ["yes, you're not silly"])[0] == "Winnie: Is that a yes or a no?"
 }
 
 // The @ is a yes or a no.

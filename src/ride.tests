@@ -1,5 +1,6 @@
 // These play whole rides, and judge the rules by what's printed.
 import ./arrival
+import ./driving { ride_after }
 import ./game
 
 fn last_question(printed: [Text]) -> Text? {
@@ -61,8 +62,7 @@ test "twenty answers end the ride, and pass a cow, a truck and two more sights" 
 }
 
 test "a driver who never explains anything runs her out of whys" {
-  var ride = Ride.new()
-  for _ in wonders.all { _ = game.play(edit ride, "because") }
+  ride = ride_after(List.filled(wonders.all.size, "because"))
   expect arrival.scene(ride).has("(Winnie finds that she's out of whys. She sleeps for 18 miles.)")
 }
 

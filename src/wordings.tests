@@ -1,16 +1,12 @@
 // These build every wording of one kind from its parts, and judge by what she says on the road and
 // tells Grandma.
-import ./arrival
+import ./driving {
+  becauses, ride_after, scene_after, to_a_guess_from, to_a_why, to_her_idea, to_the_truck,
+  transcript,
+}
 import ./game
 import ./grandma
 import ./ride { Ride }
-
-// Returns all that's printed in a ride with these answers.
-fn transcript(lines: [Text]) -> Text {
-  var ride = Ride.new(), printed = game.prompt(ride)
-  for line in lines { printed.append(game.play(edit ride, line) else []) }
-  (printed + arrival.scene(ride)).join("\n")
-}
 
 table Claim | stated: Str | denied: Str | pronoun: Str | helper: Str | contracted: Str
     | is_negative: Bool {
@@ -138,7 +134,7 @@ test "a short answer is no reason after another one" (
 // Returns what she tells Grandma after this answer to "is that truck lucky?": true for a yes, false
 // for a no, and none if she has asked again.
 fn reported(line: Str) -> Bool? {
-  told = transcript(["red things are lucky", "I don't know", "", line])
+  told = transcript(to_the_truck + [line])
   if told.contains("Is that a yes or a no?") {
     expect not told.contains("32 MILES") and not told.contains("I asked.")
     return none
@@ -279,7 +275,7 @@ test "she reports no verdict if I said both" {
 }
 
 test "a claim with an and in it can be contradicted too" {
-  road: List<Text> = ["red things are loud, old and lucky", "I don't know", ""]
+  road = to_a_guess_from("red things are loud, old and lucky")
   expect transcript(road + ["no, it's loud, old and lucky"]).contains("Is that a yes or a no?")
 }
 
@@ -302,7 +298,7 @@ test "what only sounds like the other answer leaves the verdict" {
 
 // Expects this answer to "is that truck lucky?" to make the same ride as "maybe" does.
 fn expect_maybe(line: Str) {
-  expect (line, transcript(roads[1] + [line])) == (line, transcript(roads[1] + ["maybe"]))
+  expect (line, transcript(to_the_truck + [line])) == (line, transcript(to_the_truck + ["maybe"]))
 }
 
 table Preface | text: Str {
@@ -343,7 +339,7 @@ test "a short answer with might, may or could is maybe" (preface: Preface, short
 
 test "a verb of doubt is a verdict if she asked with that very verb" {
   asked = each("might", "may", "could", "can")
-  road: List<Text> = ["cows {asked} fly", "I don't know", ""]
+  road = to_a_guess_from("cows {asked} fly")
   for verb in ["might", "may", "could"] {
     for (line, verdict) in [("it {verb}", "yes"), ("no, it {verb} not", "no")] {
       meant = if verb == asked { verdict } else { "maybe" }
@@ -361,7 +357,7 @@ test "she reports no verdict if I also said maybe" {
       "maybe", "perhaps not", "maybe it is", "it might", "it could be", "it may be lucky",
     ] {
       line = "{verdict}{joint}{doubt}"
-      expect (line, transcript(roads[1] + [line]).contains("I asked.")) == (line, false)
+      expect (line, transcript(to_the_truck + [line]).contains("I asked.")) == (line, false)
     }
   }
 }
@@ -378,7 +374,8 @@ test "a doubt about the reason leaves the verdict" {
 }
 
 test "a maybe doesn't stop me from taking something back" {
-  expect transcript(roads[1] + ["maybe I was wrong"]) == transcript(roads[1] + ["take that back"])
+  expect transcript(to_the_truck + ["maybe I was wrong"])
+    == transcript(to_the_truck + ["take that back"])
 }
 
 const not_knowing = """
@@ -414,11 +411,8 @@ fn Dressing.on(self, phrase: Str) -> Text {
   said.join(" ")
 }
 
-// These lead up to a why, and to a guess.
-const roads: List<List<Text>> = [["hay is dull"], ["red things are lucky", "I don't know", ""]]
-
 test "every way of not knowing means the same" (dressing: Dressing, tail: Tail) {
-  for road in roads {
+  for road in [to_a_why, to_the_truck] {
     meant = transcript(road + ["I don't know"])
     for phrase in not_knowing.split('/') {
       line = dressing.on(phrase) + tail.text
@@ -428,7 +422,7 @@ test "every way of not knowing means the same" (dressing: Dressing, tail: Tail) 
 }
 
 test "not knowing means the same before an answer" (dressing: Dressing) {
-  for (road, answer) in [(roads[0], "roads are long"), (roads[1], "yes")] {
+  for (road, answer) in [(to_a_why, "roads are long"), (to_the_truck, "yes")] {
     meant = transcript(road + [answer])
     for (phrase, joint) in [("I don't know", ", "), ("I dunno", " but "), ("good question", ". ")] {
       line = dressing.on(phrase) + joint + answer
@@ -468,7 +462,7 @@ table Joint | text: Str {
 
 test "not knowing is dropped beside a real reason" (dressing: Dressing, joint: Joint) {
   apart = joint.text
-  expect_same_with_doubt(roads[0], dressing, [
+  expect_same_with_doubt(to_a_why, dressing, [
     ("@{apart}it is dry", "it is dry"),
     ("it is dry{if joint is :padded { ". Well, " } else { apart }}@", "it is dry"),
     ("Roads are long. @{apart}they are flat", "Roads are long. They are flat"),
@@ -482,7 +476,7 @@ const other_closers: List<Text> = [
 
 test "of several ways to close a question, the last counts" (dressing: Dressing, joint: Joint) {
   for closer in other_closers {
-    expect_same_with_doubt(roads[0], dressing, [
+    expect_same_with_doubt(to_a_why, dressing, [
       ("@{joint.text}{closer}", closer),
       ("{closer}{joint.text}@", "I don't know"),
     ])
@@ -517,7 +511,7 @@ test "every way to close a question is dropped beside a real reason" (joint: Joi
       ),
     ] {
       if joint is :padded and line.starts_with("it is dry, honey") { continue }
-      expect (line, transcript(roads[0] + [line])) == (line, transcript(roads[0] + [meant]))
+      expect (line, transcript(to_a_why + [line])) == (line, transcript(to_a_why + [meant]))
     }
   }
 }
@@ -539,7 +533,7 @@ test "every way to close a question closes the claim before its because" (tail: 
 }
 
 test "not knowing closes the claim before its because" (dressing: Dressing) {
-  expect_same_with_doubt(roads[0], dressing, [("hay is dull because @", "I don't know")])
+  expect_same_with_doubt(to_a_why, dressing, [("hay is dull because @", "I don't know")])
   for phrase in not_knowing.split('/') {
     told = transcript(["roads are long because {dressing.on(phrase)}"])
     expect told.contains("roads are long, and even grown-ups don't know why.\n[mile 40] And THAT")
@@ -563,7 +557,7 @@ test "not knowing why goes on to the end of its sentence, or a comma and a but" 
 ) {
   dressing = Dressing { candor, place, has_comma: false, ending: :why }
   for more in ["they cut it", "it is dry, and cows eat it because it's cheap"] {
-    expect_same_with_doubt(roads[0], dressing, [
+    expect_same_with_doubt(to_a_why, dressing, [
       ("@ {more}", "I don't know"),
       ("@ {more}. Roads are long.", "roads are long"),
       ("@ {more}, but roads are long", "roads are long"),
@@ -604,9 +598,8 @@ test "no way to close a question is ever a reason" (parts: [Part; 4]) {
     })
   }
 
-  for (road, lead) in [(roads[0], ""), (roads[1], "nope, ")] {
-    var ride = Ride.new()
-    for each in road + [lead + line] { _ = game.play(edit ride, each) }
+  for (road, lead) in [(to_a_why, ""), (to_the_truck, "nope, ")] {
+    ride = ride_after(road + [lead + line])
     for reason in ride.memory.told.filter_map(told => told.reason()) {
       stated = reason.stated(:driver)
       expect real.has(stated) or stated is "hay is dull" | "red things are lucky"
@@ -651,9 +644,9 @@ const with_reasons = [
 
 test "a reason means the same after a hedge, wherever it stands" {
   hedge = hedges[each(0..hedges.size)]
-  for road in [["the town is poor", "just because"], roads[1]] {
+  for road in [["the town is poor", "just because"], to_the_truck] {
     for sentence in with_reasons {
-      if road == roads[1] and sentence.starts_with("@") { continue }  // That would be a maybe.
+      if road == to_the_truck and sentence.starts_with("@") { continue }  // That would be a maybe.
       line = sentence.replace("@", "{hedge} ")
       expect (line, transcript(road + [line]))
         == (line, transcript(road + [sentence.replace("@", "")]))
@@ -687,8 +680,8 @@ test "a reason means the same with a comma and a hedge at its end" {
   )
   for sentence in with_ends {
     line = sentence.replace("@", ", {hedge}")
-    expect (line, transcript(roads[0] + [line]))
-      == (line, transcript(roads[0] + [sentence.replace("@", "")]))
+    expect (line, transcript(to_a_why + [line]))
+      == (line, transcript(to_a_why + [sentence.replace("@", "")]))
   }
 }
 
@@ -778,7 +771,7 @@ fn expect_of_one_cow(several: Str, one: Str) {
     ("aren't", "no", "is", "isn't"),
     ("were", "yes", "was", "was"),
   ] {
-    printed = transcript(["cows {verb} {several}", "I don't know", "", verdict])
+    printed = transcript(to_a_guess_from("cows {verb} {several}") + [verdict])
     expect printed.contains("{asked} that cow {one}?")
     expect printed.contains("So that cow {told} {one}, too. I asked.")
   }
@@ -840,9 +833,8 @@ test "a denial gets to Grandma with its not, and with every other word" {
   for adverb in ["", "really", "just", "still", "often", "actually", "totally"] {
     for form in ["* HELPER not", "HELPER * not", "HELPER not *", "HELPER * never"] {
       verb = form.replace("*", adverb)
-      var ride = Ride.new()
-      _ = game.play(edit ride, "{said.typed} {verb.replace("HELPER", said.helper)} {said.rest}")
-      [step] = grandma.steps_in(arrival.scene(ride)) else panic("one claim is one step")
+      line = "{said.typed} {verb.replace("HELPER", said.helper)} {said.rest}"
+      [step] = grandma.steps_in(scene_after([line])) else panic("one claim is one step")
       told = step.trim_prefix("[40] ").trim_suffix(", so there is a giant lobster")
       expect told.starts_with(said.told) and told.ends_with(said.rest)
       expect sorted_words(told)
@@ -1006,7 +998,7 @@ table Asked | rule: Str              | yes: Str | no: Str {
 }
 
 fn Asked.after(self, line: Str) -> (Text, Text) {
-  (line, transcript([@rule, "I don't know", "", line]))
+  (line, transcript(to_a_guess_from(@rule) + [line]))
 }
 
 fn Asked.expect_same(self, line: Str, meant: Str) { expect @after(line) == (line, @after(meant).1) }
@@ -1108,7 +1100,7 @@ test "a stock answer is no verdict if her rule follows it and goes the other way
         (", you're right, ", rule.stated),
       ] {
         line = "{stock}{joint}{said}{aside.text}"
-        told = transcript([rule.stated, "I don't know", "", line])
+        told = transcript(to_a_guess_from(rule.stated) + [line])
         expect (line, told.contains("I asked.")) == (line, is_yes == rule.is_yes)
         expect told.contains("I asked.") != told.contains("Is that a yes or a no?")
       }
@@ -1136,7 +1128,7 @@ test "a word gets to Grandma on the side of its don't that it was said on" {
 }
 
 test "a word stays before its don't in a guess, and in a why" {
-  told = transcript(["cows just don't care", "I don't know", "", "no"])
+  told = transcript(to_a_guess_from("cows just don't care") + ["no"])
   expect told.contains("Why do cows just not care?") and told.contains("does that cow just care?")
   expect told.contains("So that cow just doesn't care, too. I asked.")
   expect transcript(["cows just never care"]).contains("cows just don't ever care")
@@ -1171,8 +1163,8 @@ const around_lead_in = [
 
 test "a because means the same whatever leads into it" (claimed: Claim) {
   qualifier = qualifiers[each(0..qualifiers.size)]
-  for road in [[claimed.stated], roads[1]] {
-    verdict = if road == roads[1] { "No, silly. " } else { "" }
+  for road in [[claimed.stated], to_the_truck] {
+    verdict = if road == to_the_truck { "No, silly. " } else { "" }
     for sentence in around_lead_in[..] + ["roads are long @ because hay is dull"] {
       expected = transcript(road + [verdict + sentence.replace("@", "")])
       for lead_in in if around_lead_in.has(sentence) { [""] + ways_to_lead_in[..] } else { [""] } {
@@ -1235,10 +1227,9 @@ test "each word gets to Grandma on the side of its not that it was said on" {
       "HELPER never *",
       "* never HELPER",
     ] {
-      var ride = Ride.new()
       verb = form.replace("*", adverb).replace("HELPER", said.helper)
-      _ = game.play(edit ride, "{said.typed} {verb} {said.rest}")
-      [step] = grandma.steps_in(arrival.scene(ride)) else panic("one claim is one step")
+      line = "{said.typed} {verb} {said.rest}"
+      [step] = grandma.steps_in(scene_after([line])) else panic("one claim is one step")
       (before, some(after)) =
         step.replace("n't", " not").cut_text(" not ") else panic("it has a not")
       is_early = form.cut('*').1?.contains(" n") == true
@@ -1319,15 +1310,6 @@ test "a claim that's not just so is neither taken back nor contradicted" {
 
   expect transcript([claimed, "{said.typed} {said.helper} just not {said.rest}"])
     .contains("un-knowing")
-}
-
-// Returns each because that she holds after these lines.
-fn becauses(lines: [Text]) -> List<Text> {
-  var ride = Ride.new()
-  for line in lines { _ = game.play(edit ride, line) }
-  ride.memory.told.filter_map(told => {
-    "{told.about.stated(:driver)} < {(try told.reason()).stated(:driver)}"
-  })
 }
 
 test "what her question leads to is remembered, and is no part of the answer" (claimed: Claim) {
@@ -1432,7 +1414,7 @@ test "a line means the same with a capital after its padding" {
     undo/help/quit/why?/are we there yet?/stop asking/maybe/okay
     """
 
-  for road in roads {
+  for road in [to_a_why, to_the_truck] {
     for said in listed.split('/').map(each => each.trim()) {
       line = "{padding}{said[..1].upper_ascii()}{said[1..]}"
       expect (line, transcript(road + [line])) == (line, transcript(road + [padding + said]))
@@ -1710,7 +1692,7 @@ test "each way to lead to a result works as a comma and a so do" (claimed: Claim
     "take back {claimed.stated}@ sheep leave",
     "no, it is old@ it is slow",
   ] {
-    road = if shape.starts_with("no,") { roads[1] } else { [claimed.stated] }
+    road = if shape.starts_with("no,") { to_the_truck } else { [claimed.stated] }
     line = shape.replace("@", way)
     expect (line, transcript(road + [line]))
       == (line, transcript(road + [shape.replace("@", ", so")]))
@@ -1754,8 +1736,6 @@ test "and now leads to a result only before her question" (claimed: Claim) {
     ] {
       for reason in ["hay is dull", "roads are long, so hay is dull", "{claimed.stated}"] {
         line = "{reason}{joint}{opening}{sequel}"
-
-        // Not "so that".
 
         // After her question, a plain "so" gives a purpose before "that", "can" or "will".
         may_be_purpose = reason == claimed.stated and claimed is :life | :fly | :come
@@ -1846,7 +1826,7 @@ test "a no that's said again keeps its reason, whatever the commas" {
 }
 
 test "so does a no to a guess about the past" {
-  road: List<Text> = ["red things were lucky", "I don't know", ""]
+  road = to_a_guess_from("red things were lucky")
   expect transcript(road + ["no it wasn't because it's old"])
     == transcript(road + ["no, because it's old"])
 }
@@ -1871,7 +1851,7 @@ test "she asks about each word on the side of its not that it was said on" {
 }
 
 fn roads_to_take_back() -> List<List<Text>> {
-  roads + [[], ["hay is dull", "it isn't"], roads[1] + ["no"]]
+  [to_a_why, to_the_truck, [], ["hay is dull", "it isn't"], to_the_truck + ["no"]]
 }
 
 test "a please never changes what a retraction means" {
@@ -1913,7 +1893,7 @@ test "a please doesn't change which claim is named, and can be part of one" {
 }
 
 test "she skips I mean wherever she skips I think" {
-  road = roads[each(0..roads.size)]
+  road = each(to_a_why, to_the_truck)
   for sentence in [
     "@, yes",
     "no, @ it isn't",
@@ -1959,10 +1939,8 @@ fn Disbelief.text(self) -> Text {
   "{disbeliefs[Int(@way) % disbeliefs.size]} {stumps[Int(@stump) % stumps.size]} because"
 }
 
-const to_idea: List<Text> = ["grass is wet and trucks are slow", "you tell me"]
-
 test "I don't think it's because is heard as that's not because" (disbelief: Disbelief) {
-  for road in roads {
+  for road in [to_a_why, to_the_truck] {
     for lead in ["", "no, ", "No ", "Nope. ", "yes, but "] {
       for (typed, _) in around_ruled_out {
         line = lead + typed.replace("@", disbelief.text())
@@ -1992,7 +1970,7 @@ test "I don't think it's because is a no to her idea, whatever cause it names" (
       ("yes, but @", "yes, no"),
     ] {
       line = typed.replace("@", "{disbelief.text()} {cause}")
-      expect (line, transcript(to_idea + [line])) == (line, transcript(to_idea + [meant]))
+      expect (line, transcript(to_her_idea + [line])) == (line, transcript(to_her_idea + [meant]))
     }
   }
 }
@@ -2036,7 +2014,7 @@ test "no cause that I only rule out is ever a reason, and a real one beside it i
     for nor in more.filter_map(each => each) { line.add("{nor.text} pie is hot") }
     if has_sequel { line.add(". Days are short.") }
 
-    for (road, lead) in [(roads[0], ""), (roads[1], "No, but "), (to_idea, "No, but ")] {
+    for (road, lead) in [(to_a_why, ""), (to_the_truck, "No, but "), (to_her_idea, "No, but ")] {
       reasons = becauses(road + [lead + line])[becauses(road).size..]
       real = ["roads are long", "days are short"].filter(each => line.lower_ascii().contains(each))
       expect (line, reasons.filter_map(link => link.cut_text(" < ").1)) == (line, real)
@@ -2059,7 +2037,7 @@ test "her idea is no reason if it's among the causes that I rule out" (nor: Nor)
   for (first, second) in [("they're old", "they're wet"), ("they're wet", "they're old")] {
     ruled_out = "not because {first}{nor.text} {second}"
     for (line, meant) in [("yes, but {ruled_out}", "yes, no"), ("no, it's {ruled_out}", "no")] {
-      expect (line, transcript(to_idea + [line])) == (line, transcript(to_idea + [meant]))
+      expect (line, transcript(to_her_idea + [line])) == (line, transcript(to_her_idea + [meant]))
     }
   }
 }
@@ -2101,7 +2079,7 @@ test "any yes or no before a way to take back works as no and a comma do" (
   retraction: Retraction,
   place: u8,
 ) {
-  all = roads_to_take_back() + [to_idea]
+  all = roads_to_take_back() + [to_her_idea]
   road = all[Int(place) % all.size]
   expected = transcript(road + ["No, {retraction.text}"])
   for lead in "{stock_yeses}/{stock_noes}/{concessions}".split('/').map(each => each.trim()) {
@@ -2274,7 +2252,7 @@ test "a verb after and makes no claim of its own if it may go with another" (fra
   for first in ["stop", "linger", "come to town"] {
     for more in [" and buy food", " and have lunch", " and also buy food and eat it"] {
       line = frame.text.replace("@", first) + more
-      for (road, lead) in [(List<Text>(), ""), (roads[1], "no, because ")] {
+      for (road, lead) in [(List<Text>(), ""), (to_the_truck, "no, because ")] {
         added = becauses(road + [lead + line]).size - becauses(road).size
         expect (line, added) == (line, 1)
       }
@@ -2403,8 +2381,8 @@ const tagged_verdicts = [
 ]
 
 test "a tag never changes what she makes of a line" (tag: Tag, setting: Setting) {
-  for road in roads + [to_idea] {
-    for typed in if road == roads[0] { tagged_whys[..] } else { tagged_verdicts[..] } {
+  for road in [to_a_why, to_the_truck, to_her_idea] {
+    for typed in if road == to_a_why { tagged_whys[..] } else { tagged_verdicts[..] } {
       line = typed.replace("#", setting.text.replace("@", tag.text()))
       expect (line, transcript(road + [line]))
         == (line, transcript(road + [typed.replace("#", "")]))
@@ -2415,12 +2393,12 @@ test "a tag never changes what she makes of a line" (tag: Tag, setting: Setting)
 test "a tag needs no question mark, and may have more of its sentence after it" (tag: Tag) {
   if tag.form is :right or tag.text().lower_ascii() is "do it" | "do that" { return }
   for (road, typed) in [
-    (roads[0], "people like lobsters#"),
-    (roads[0], "people like lobsters#, because they are tasty"),
-    (roads[0], "roads are long#, so people stop"),
-    (roads[0], "it isn't#, because roads are long"),
-    (roads[1], "no, it's old#, and it's slow"),
-    (roads[1], "no#, it's old"),
+    (to_a_why, "people like lobsters#"),
+    (to_a_why, "people like lobsters#, because they are tasty"),
+    (to_a_why, "roads are long#, so people stop"),
+    (to_a_why, "it isn't#, because roads are long"),
+    (to_the_truck, "no, it's old#, and it's slow"),
+    (to_the_truck, "no#, it's old"),
   ] {
     line = typed.replace("#", ", {tag.text()}")
     expect (line, transcript(road + [line])) == (line, transcript(road + [typed.replace("#", "")]))
@@ -2446,7 +2424,7 @@ test "what only looks like a tag is kept" {
   }
 
   for line in ["is it?", "Well, isn't it?", "I don't know, do you?", "Is it dry, is it?"] {
-    expect (line, transcript(roads[0] + [line]).contains("I asked first.")) == (line, true)
+    expect (line, transcript(to_a_why + [line]).contains("I asked first.")) == (line, true)
   }
 
   expect reported("no, right?") is none
