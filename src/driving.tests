@@ -54,3 +54,29 @@ pub fn becauses(lines: [Text]) -> List<Text> {
     "{told.about.stated(:driver)} < {(try told.reason()).stated(:driver)}"
   })
 }
+
+// Plays the lines, and returns all that's printed after the last of them.
+pub fn after(lines: [Text]) -> Text { last_reply(lines).join("\n") }
+
+pub fn at_the_truck(lines: [Text]) -> Text { after(to_the_truck + lines) }
+
+pub fn at_her_idea(lines: [Text]) -> Text { after(to_her_idea + lines) }
+
+// Returns what she tells Grandma after this answer to "is that truck lucky?": true for a yes, false
+// for a no, and none if she has asked again.
+pub fn reported(line: Str) -> Bool? {
+  told = transcript(to_the_truck + [line])
+  if told.contains("Is that a yes or a no?") {
+    expect not told.contains("32 MILES") and not told.contains("I asked.")
+    return none
+  }
+
+  is_yes = told.replace(", too. I asked.", ". I asked.").contains("that truck is lucky. I asked.")
+  expect is_yes != told.contains("that truck isn't lucky. I asked.")
+  is_yes
+}
+
+// Expects this answer to "is that truck lucky?" to make the same ride as "maybe" does.
+pub fn expect_maybe(line: Str) {
+  expect (line, transcript(to_the_truck + [line])) == (line, transcript(to_the_truck + ["maybe"]))
+}

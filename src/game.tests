@@ -1,7 +1,4 @@
-import ./driving { last_reply, to_a_guess_from, to_an_idea_from, to_her_idea, to_the_truck }
-
-// Plays the lines, and returns all that's printed after the last of them.
-fn after(lines: [Text]) -> Text { last_reply(lines).join("\n") }
+import ./driving { after, at_her_idea, at_the_truck, to_a_guess_from, to_an_idea_from, to_her_idea }
 
 test "she asks about the reason that you gave" {
   expect after(["Because people like big things."])
@@ -61,8 +58,6 @@ test "you can't take back what you never said" {
   expect after(["towns need money", "take back there is a lobster"])
     .contains("You never said that.")
 }
-
-fn at_the_truck(lines: [Text]) -> Text { after(to_the_truck + lines) }
 
 test "she tries a rule on a passing truck" {
   expect at_the_truck([]).ends_with(
@@ -155,8 +150,6 @@ test "a short answer can name the subject in other words" {
   expect after([each("no cows fly", "cows can't fly"), "no cows do"]).contains("Just because.")
   expect after(["the town is poor", "the mayor isn't"]).ends_with("isn't the mayor?")
 }
-
-fn at_her_idea(lines: [Text]) -> Text { after(to_her_idea + lines) }
 
 test "help tells of both ways to ask her back" {
   expect after(["help"]).contains("why are cows big?")

@@ -1,5 +1,10 @@
 import ./fact
-import ./memory { Memory, Told }
+import ./memory { Link, Memory, Told }
+import ./reasons { Explanation, explain }
+import ./reply { Reply, hear }
+import ./ruled_out { without_ruled_out }
+import ./sifting { Sifted }
+import ./words
 
 // Makes a memory from lines such as "cows moo because cows are bored", a mile apart from 40 down.
 pub fn remembering(lines: [Str]) -> Memory {
@@ -10,4 +15,23 @@ pub fn remembering(lines: [Str]) -> Memory {
   }
 
   memory
+}
+
+// Reads the line as an answer to "why do cows moo?"
+pub fn heard(line: Str) -> Reply { hear(line, :why(fact.of("cows moo"))) }
+
+pub fn reason_in(line: Str) -> Text? {
+  :answer(Explanation { answer: :because(reason), .. }) = heard(line) else return none
+  reason.stated(:driver)
+}
+
+// Returns each link that an answer makes, as "effect < cause".
+pub fn links(question: Str, answer: Str) -> List<Text> {
+  about = fact.of(question)
+  explanation =
+    explain(about, Sifted { core: without_ruled_out(words.split(answer)) }) else return []
+  ([Link { about, answer: explanation.answer }] + explanation.further).map(link => {
+    :because(reason) = link.answer else panic("a reason is never a shrug")
+    "{link.about.stated(:driver)} < {reason.stated(:driver)}"
+  })
 }

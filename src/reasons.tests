@@ -1,16 +1,4 @@
-import ./ruled_out { without_ruled_out }
-import ./words
-
-// Returns each link that an answer makes, as "effect < cause".
-fn links(question: Str, answer: Str) -> List<Text> {
-  about = fact.of(question)
-  explanation =
-    explain(about, Sifted { core: without_ruled_out(words.split(answer)) }) else return []
-  ([Link { about, answer: explanation.answer }] + explanation.further).map(link => {
-    :because(reason) = link.answer else panic("a reason is never a shrug")
-    "{link.about.stated(:driver)} < {reason.stated(:driver)}"
-  })
-}
+import ./helpers { links }
 
 test "two sentences are two reasons" {
   answer = each("grass is dull and days are long", "Grass is dull. Days are long.")

@@ -1,11 +1,5 @@
+import ./helpers { heard, reason_in }
 import ./memory { Shrug }
-
-fn heard(line: Str) -> Reply { hear(line, :why(fact.of("cows moo"))) }
-
-fn reason_in(line: Str) -> Text? {
-  :answer(Explanation { answer: :because(reason), .. }) = heard(line) else return none
-  reason.stated(:driver)
-}
 
 test "what's said around an answer is dropped" {
   line = each(

@@ -1,89 +1,18 @@
 // These build every wording of one kind from its parts, and judge by what she says on the road and
 // tells Grandma.
 import ./driving {
-  becauses, ride_after, scene_after, to_a_guess_from, to_a_why, to_her_idea, to_the_truck,
-  transcript,
+  after, becauses, expect_maybe, reported, ride_after, scene_after, to_a_guess_from, to_a_why,
+  to_her_idea, to_the_truck, transcript,
 }
 import ./game
 import ./grandma
+import ./phrasebook {
+  Candor, Claim, Dressing, Guessed, Length, Place, Sequel, ShortWording, Tail, not_knowing,
+  stock_noes, stock_yeses,
+}
 import ./ride { Ride }
 
-table Claim | stated: Str | denied: Str | pronoun: Str | helper: Str | contracted: Str
-    | is_negative: Bool {
-  poor | "the town is poor"     | "the town isn't poor"   | "it"    | "is"   | "isn't"  | false
-  rich | "the town wasn't rich" | "the town was rich"     | "it"    | "was"  | "wasn't" | true
-  like | "people like pie"      | "people don't like pie" | "they"  | "do"   | "don't"  | false
-  fly  | "cows can't fly"       | "cows can fly"          | "they"  | "can"  | "can't"  | true
-  moo  | "cows never moo"       | "cows moo"              | "they"  | "do"   | "don't"  | true
-  paid | "a man paid"           | "a man didn't pay"      | "he"    | "did"  | "didn't" | false
-  left | "the mayor has gone"   | "the mayor hasn't gone" | "she"   | "has"  | "hasn't" | false
-  come | "we will come"         | "we won't come"         | "we"    | "will" | "won't"  | false
-  care | "I don't care"         | "I care"                | "I"     | "do"   | "don't"  | true
-  five | "you are five"         | "you aren't five"       | "you"   | "are"  | "aren't" | false
-  fair | "there is a fair"      | "there isn't a fair"    | "there" | "is"   | "isn't"  | false
-  life | "that is life"         | "that isn't life"       | "that"  | "is"   | "isn't"  | false
-}
-
-table Lead | text: Str {
-  bare     | ""
-  yes      | "yes "
-  no       | "No "
-  no_comma | "no, "
-  no_stop  | "No. "
-  padded   | "Well, because "
-}
-
-table Stress | text: Str {
-  plain      | ""
-  really     | " really"
-  just       | " just"
-  actually   | " actually"
-}
-
-table Tail | text: Str {
-  bare     | ""
-  loud     | "!"
-  fond     | ", sweetie"
-}
-
-type Polarity = affirmed | contracted | spelled_out
-
-data ShortAnswer {
-  lead: Lead,
-  stress: Stress,
-  is_stressed_late: Bool,
-  polarity: Polarity,
-  tail: Tail,
-}
-
-// What only a short answer to a why may have.
-data Length { has_subject: Bool, has_still: Bool, has_anymore: Bool }
-
-fn Claim.subject(self) -> Text {
-  size = if self is :poor | :rich | :paid | :left { 2 } else { 1 }
-  @stated.words().list().first_items(size).join(" ")
-}
-
-fn ShortAnswer.about(self, claimed: Claim, length: Length) -> Text {
-  stress = "{if length.has_still { " still" } else { "" }}{@stress.text}"
-  (early, late) = if @is_stressed_late { ("", stress[..]) } else { (stress[..], "") }
-  verb = match @polarity {
-    :affirmed => "{claimed.helper}{late}"
-    :contracted => "{claimed.contracted}{late}"
-    :spelled_out => "{claimed.helper}{late} not"
-  }
-
-  subject = if length.has_subject { claimed.subject() } else { "{claimed.pronoun}" }
-  "{@lead.text}{subject}{early} {verb}{if length.has_anymore { " anymore" } else { "" }}{@tail.text}"
-}
-
-fn ShortAnswer.agrees_with(self, claimed: Claim, length: Length) -> Bool {
-  // "No cows do".
-  is_about_none = @lead is :no and length.has_subject and claimed is :like | :fly | :moo
-  (@polarity is not :affirmed or is_about_none) == claimed.is_negative
-}
-
-test "a short answer is a full denial, or else just because" (short: ShortAnswer, length: Length) {
+test "a short answer is a full denial, or else just because" (short: ShortWording, length: Length) {
   for claimed in Claim.all {
     meant = if short.agrees_with(claimed, length) { "just because" } else { claimed.denied }
     expect transcript([claimed.stated, short.about(claimed, length)])
@@ -93,11 +22,11 @@ test "a short answer is a full denial, or else just because" (short: ShortAnswer
 
 test "a short answer is no reason when the line goes on" (
   claimed: Claim,
-  short: ShortAnswer,
+  short: ShortWording,
   length: Length,
 ) {
   meant = if short.agrees_with(claimed, length) { "hay is dull" } else { claimed.denied }
-  bare = ShortAnswer { ..short, tail: :bare }.about(claimed, length)
+  bare = ShortWording { ..short, tail: :bare }.about(claimed, length)
   for joint in [". ", ", ", ", because "] {
     expect transcript([claimed.stated, "{bare}{joint}hay is dull"])
       == transcript([claimed.stated, meant])
@@ -121,62 +50,14 @@ test "a short answer is no reason when the line goes on" (
 
 test "a short answer is no reason after another one" (
   claimed: Claim,
-  short: ShortAnswer,
+  short: ShortWording,
   length: Length,
 ) {
-  bare = ShortAnswer { ..short, lead: :bare }.about(claimed, length)
+  bare = ShortWording { ..short, lead: :bare }.about(claimed, length)
   for joint in [". ", " and ", " because "] {
     told = transcript([claimed.stated, "hay is dull{joint}{bare}"])
     expect told.count("[mile 38]") - told.count("hay is dull, just because") == 1
   }
-}
-
-// Returns what she tells Grandma after this answer to "is that truck lucky?": true for a yes, false
-// for a no, and none if she has asked again.
-fn reported(line: Str) -> Bool? {
-  told = transcript(to_the_truck + [line])
-  if told.contains("Is that a yes or a no?") {
-    expect not told.contains("32 MILES") and not told.contains("I asked.")
-    return none
-  }
-
-  is_yes = told.replace(", too. I asked.", ". I asked.").contains("that truck is lucky. I asked.")
-  expect is_yes != told.contains("that truck isn't lucky. I asked.")
-  is_yes
-}
-
-const stock_yeses = """
-  yes/yeah/yep/yup/sure/right/correct/exactly/of course/definitely/absolutely/certainly/I guess so/
-  I think so/I suppose so/why not/uh huh/uh-huh/true/y
-  """
-
-const stock_noes = """
-  no/nope/nah/never/not/of course not/probably not/I guess not/definitely not/n/
-  absolutely not/certainly not/I don't think so/I doubt it/wrong/no way/not really/not at all
-  """
-
-// `keeps_verdict` says whether the words before it still stand as a whole answer.
-table Sequel | text: Str                  | keeps_verdict: Bool {
-  nothing    | ""                         | true
-  comma      | ", silly"                  | true
-  stop       | "! Trucks are loud"        | true
-  dash       | " - look at it"            | true
-  because    | " because trucks are loud" | true
-  but        | " but who cares"           | true
-  pet_name   | " sweetie"                 | true
-  it         | " it's a truck"            | true
-  he         | " he drives it"            | true
-  she        | " she said so"             | true
-  they       | " they crash"              | true
-  that       | " that's silly"            | true
-  thought    | " thought about it"        | false
-  now        | " now it isn't"            | false
-  noun       | " trucks are loud"         | false
-  helper     | " was"                     | false
-  thing      | " that truck"              | false
-  degree     | " that lucky"              | false
-  hedge      | " that I know of"          | false
-  owner      | " its wheels are flat"     | false
 }
 
 test "opening words are a verdict only if they're a whole answer" (sequel: Sequel) {
@@ -296,11 +177,6 @@ test "what only sounds like the other answer leaves the verdict" {
   expect reported(each("yes, no doubt", "yes, it isn't blue", "yes, it's loud and wrong")) == true
 }
 
-// Expects this answer to "is that truck lucky?" to make the same ride as "maybe" does.
-fn expect_maybe(line: Str) {
-  expect (line, transcript(to_the_truck + [line])) == (line, transcript(to_the_truck + ["maybe"]))
-}
-
 table Preface | text: Str {
   bare        | ""
   well        | "Well, "
@@ -326,7 +202,7 @@ test "the whole claim doesn't hide a maybe before it" {
   )
 }
 
-test "a short answer with might, may or could is maybe" (preface: Preface, short: ShortAnswer) {
+test "a short answer with might, may or could is maybe" (preface: Preface, short: ShortWording) {
   for pronoun in ["it", "they", "that", "I"] {
     for verb in ["might", "may", "could"] {
       denial = if short.polarity is :affirmed { "" } else { " not" }
@@ -376,39 +252,6 @@ test "a doubt about the reason leaves the verdict" {
 test "a maybe doesn't stop me from taking something back" {
   expect transcript(to_the_truck + ["maybe I was wrong"])
     == transcript(to_the_truck + ["take that back"])
-}
-
-const not_knowing = """
-  I don't know/don't know/dunno/idk/I don't know why/no idea/I have no idea/no clue/I'm not sure/
-  not sure/who knows/nobody knows/no one knows/beats me/it's a mystery/don't ask me/I forget/
-  I forgot/I can't remember/good question/that's a good question/I have no clue/I don't remember
-  """
-
-table Candor | text: Str {
-  bare       | ""
-  really     | "really"
-  honestly   | "honestly"
-}
-
-table Ending | text: Str {
-  bare       | ""
-  why        | " why"
-  that       | " that"
-  about      | " about that"
-}
-
-type Place = Int where 0 <= it <= 4
-
-// `place` counts the words that come before the added one.
-data Dressing { candor: Candor, place: Place, has_comma: Bool, ending: Ending }
-
-fn Dressing.on(self, phrase: Str) -> Text {
-  var said = (phrase + @ending.text).words().map(word => "{word}")
-  if @candor is :bare { return said.join(" ") }
-  at = @place % (said.size + 1)
-  said.insert(at, if @has_comma and at == 0 { "{@candor.text}," } else { @candor.text })
-  if @has_comma and at > 0 and at == said.size - 1 { said[at - 1].add(",") }
-  said.join(" ")
 }
 
 test "every way of not knowing means the same" (dressing: Dressing, tail: Tail) {
@@ -989,27 +832,8 @@ test "a plain so that leads to can't gives a result, unless no reason comes befo
   }
 }
 
-// A guess for each sign of rule, with the same verdict in the ways that aren't stock answers.
-table Asked | rule: Str              | yes: Str | no: Str {
-  truck     | "red things are lucky" | "it is/it's lucky/that truck is lucky/okay"
-    | "it isn't/it never is/it isn't lucky/that truck isn't lucky/I don't think it is"
-  cow       | "cows can't fly"       | "it can/it really can/that cow can fly/I guess"
-    | "it can't/it can't fly/that cow can't fly/I don't think that it can"
-}
-
-fn Asked.after(self, line: Str) -> (Text, Text) {
-  (line, transcript(to_a_guess_from(@rule) + [line]))
-}
-
-fn Asked.expect_same(self, line: Str, meant: Str) { expect @after(line) == (line, @after(meant).1) }
-
-fn Asked.verdicts(self, is_yes: Bool) -> List<Text> {
-  listed = if is_yes { "{stock_yeses}/{@yes}" } else { "{stock_noes}/{@no}" }
-  listed.split('/').map(each => "{each.trim()}")
-}
-
 test "the same verdict again adds nothing" {
-  asked = each(Asked.all)
+  asked = each(Guessed.all)
   is_yes = each(true, false)
   plain = if is_yes { "yes" } else { "no" }
   for again in asked.verdicts(is_yes) + ["that's right", "you're right"] {
@@ -1040,7 +864,7 @@ test "what only begins like the same verdict is still a reason" {
     ("no, I don't think it is new", "my grown-up doesn't think that truck is new"),
     ("no, because it isn't lucky", "very small circle"),
   ] {
-    expect (line, Asked.truck.after(line).1.contains(reason)) == (line, true)
+    expect (line, Guessed.truck.after(line).1.contains(reason)) == (line, true)
   }
 }
 
@@ -1049,7 +873,7 @@ test "I don't think, before a short answer, goes against a yes" {
     is none
 }
 
-test "a verdict stands if I don't know why" (asked: Asked, is_yes: Bool, candor: Candor) {
+test "a verdict stands if I don't know why" (asked: Guessed, is_yes: Bool, candor: Candor) {
   plain = if is_yes { "yes" } else { "no" }
   agrees = is_yes == (asked is :truck)
   meant = if agrees { plain } else { "{plain}, because I don't know" }
@@ -1262,8 +1086,8 @@ test "a claim is the same claim however sure I am of it" {
   ] {
     said = line.replace("@", sure)
     (same, other) = if meant { ("yes", "no") } else { ("no", "yes") }
-    Asked.truck.expect_same(said, same)
-    Asked.truck.expect_same("{same}, {said}", same)
+    Guessed.truck.expect_same(said, same)
+    Guessed.truck.expect_same("{same}, {said}", same)
     expect (said, reported("{other}, {said}")) == (said, none)
   }
 
@@ -1272,7 +1096,7 @@ test "a claim is the same claim however sure I am of it" {
 }
 
 test "not to think a yes is a no" {
-  asked = each(Asked.all)
+  asked = each(Guessed.all)
   for doubt in [
     "I don't think",
     "I really don't think",
@@ -1452,7 +1276,7 @@ const it_isnts = ["It's not", "it isn't", "its not", "it's really not", "it just
 fn says_it_isnt(way: Str) -> Bool { it_isnts.has(way.trim_suffix(" because")) }
 
 test "a cause that's ruled out after a guess never gets to Grandma" {
-  asked = each(Asked.all)
+  asked = each(Guessed.all)
   for way in ways_to_rule_out {
     if way == "not really because" { continue }  // "Not really" is a whole no.
     for lead in ["", "Well, ", "no, ", "No. ", "yes, ", "yes, but "] {
@@ -1483,15 +1307,6 @@ test "whatever I gave as a reason, its own words take it back" (said: [Pointer; 
   before = becauses(lines)
   meant = before[at % 3].cut_text(" < ").1 else panic("each line gave one reason")
   expect becauses(lines + ["take back {typed}"]) == before.filter(link => not link.ends_with(meant))
-}
-
-// The ways to say her question again.
-fn Claim.repeats(self) -> List<Text> {
-  [
-    "{@stated}",
-    "Well, yes, {@stated}",
-    "{@pronoun} {if @is_negative { @contracted } else { @helper }}",
-  ]
 }
 
 test "a reason means the same after her question" (claimed: Claim) {
@@ -1781,7 +1596,7 @@ test "a denial and then oops leave her just as she was" (said: [Pointer; 4], pau
 }
 
 test "to rule a cause out is no verdict" {
-  asked = each(Asked.all)
+  asked = each(Guessed.all)
   for cause in ["it's red", "of its wheels", "I said so"] {
     for way in ways_to_rule_out {
       if way == "not really because" { continue }  // "Not really" is a whole no.
@@ -1811,18 +1626,18 @@ test "a no that's said again keeps its reason, whatever the commas" {
       if joint == " " and again == "its not" and stock is not "no" | "nope" | "nah" { continue }
 
       for before in ["{stock}{joint}{again}", "{stock}{joint}{again},"] {
-        Asked.truck.expect_same("{before} because it's old", "no, because it's old")
+        Guessed.truck.expect_same("{before} because it's old", "no, because it's old")
       }
 
-      Asked.truck.expect_same(
+      Guessed.truck.expect_same(
         "{stock}{joint}{again} because it's old, it's because it's slow",
         "no, because it's slow",
       )
     }
   }
 
-  Asked.truck.expect_same("no, but {again} because it's old", "no")
-  Asked.truck.expect_same("no, it's slow. {again} because it's old", "no, it's slow")
+  Guessed.truck.expect_same("no, but {again} because it's old", "no")
+  Guessed.truck.expect_same("no, it's slow. {again} because it's old", "no, it's slow")
 }
 
 test "so does a no to a guess about the past" {
@@ -2094,7 +1909,7 @@ test "any yes or no before a way to take back works as no and a comma do" (
 }
 
 test "a longer answer to a guess can come before a way to take back" (
-  asked: Asked,
+  asked: Guessed,
   is_yes: Bool,
   retraction: Retraction,
 ) {
