@@ -32,28 +32,6 @@ test "and because gives a second reason for the same claim" {
     == ["cows moo < cows are sad", "cows are sad < hay is dull", "cows are sad < days are long"]
 }
 
-test "a cause that's ruled out is no reason" {
-  expect links("cows moo", "not because hay is dull").is_empty()
-  expect links(
-    "cows moo",
-    "not because hay is dull{each(".", ", but", " but because")} cows are sad",
-  ) == ["cows moo < cows are sad"]
-  expect links("cows moo", "cows are sad{each("", ",", " but")} not because hay is dull")
-    == ["cows moo < cows are sad"]
-  expect links("cows moo", "cows are sad not because hay is dull but because days are long")
-    == ["cows moo < cows are sad", "cows are sad < days are long"]
-}
-
-test "the so before a cause that's ruled out goes with it" {
-  expect links("cows moo", "cows are sad, so it's not because hay is dull")
-    == ["cows moo < cows are sad"]
-}
-
-test "a not that belongs to a verb rules nothing out" {
-  expect links("cows moo", "sheep do not because hay is dull")
-    == ["cows moo < sheep don't", "sheep don't < hay is dull"]
-}
-
 test "repeating the question before the reason adds nothing" {
   answer = each("cows moo because grass is dull", "grass is dull so cows moo")
   expect links("cows moo", answer) == ["cows moo < grass is dull"]

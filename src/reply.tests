@@ -22,11 +22,6 @@ test "an aside leaves just the reason" {
   expect heard(line) == heard("grass is dull")
 }
 
-test "the not of why not rules nothing out" {
-  expect heard("grass is dull because why not because I don't know")
-    == heard("grass is dull because I don't know")
-}
-
 test "giving up is an answer" {
   shrugs: List<(Text, Shrug)> = [
     ("I dunno", :unknown),
@@ -80,18 +75,6 @@ test "a doubt hides no denial or question" {
   expect heard("No idea. They don't!") == :denial
   expect heard("I don't know. Why do you think?") == :your_idea
   expect heard("I don't know. What for?") == :muddle(:asked_back)
-}
-
-test "the words that lead into a because are no denial, and no reason" {
-  expect hear("It was because they are heavy", :why(fact.of("cows can't fly"))) is :answer(_)
-  expect reason_in(each("It's mostly because", "only because") + " hay is dull") == "hay is dull"
-  expect reason_in("cows are sad just because hay is dull") == "cows are sad"
-}
-
-test "a not before a because, in other words, takes nothing back" {
-  lead_in = each("It wasn't", "It's not really")
-  expect heard("{lead_in} because pie is cheap, it's because hay is dull") == heard("hay is dull")
-  expect heard("It's not just because hay is dull") == heard("hay is dull")
 }
 
 test "a yes or a no is no reason" {

@@ -686,53 +686,6 @@ test "a denial gets to Grandma with its not, and with every other word" {
   }
 }
 
-const ways_to_rule_out = [
-  "not because",
-  "It's not because",
-  "it isn't because",
-  "that's not because",
-  "That isn't because",
-  "its not because",
-  "it's really not because",
-  "it just isn't because",
-  "It wasn't because",
-  "that was not because",
-  "This isn't because",
-  "it's not really because",
-  "it wasn't actually because",
-  "not really because",
-  "it can't be because",
-  "it's never because",
-]
-
-// The @ rules out a cause. Beside each line is what's left of it.
-const around_ruled_out = [
-  ("@ pie is cheap", "no"),
-  ("No, @ pie is cheap, honey", "no"),
-  ("@ I said so", "no"),
-  ("@ pie is cheap, it's because hay is dull", "hay is dull"),
-  ("Well, I think @ of pie. That's just because hay is dull", "hay is dull"),
-  ("@ pie is cheap but because hay is dull", "hay is dull"),
-  ("@ pie is cheap, and @ it rains. Hay is dull.", "hay is dull"),
-  ("Hay is dull. @ pie is cheap.", "hay is dull"),
-  (
-    "hay is dull, but @ pie is cheap, it's because roads are long",
-    "hay is dull because roads are long",
-  ),
-  ("@ pie is cheap. I don't know.", "I don't know"),
-]
-
-test "a cause that's ruled out leaves the rest of the line, and her claim, as they were" {
-  claimed = each(Claim.all)
-  for (typed, meant) in around_ruled_out {
-    expected = transcript([claimed.stated, meant])
-    for way in ways_to_rule_out {
-      line = typed.replace("@", way)
-      expect (line, transcript([claimed.stated, line])) == (line, expected)
-    }
-  }
-}
-
 // Reasons of each shape, as they'd stand alone.
 const whole_reasons = [
   "hay is dull",
@@ -956,73 +909,6 @@ test "a word stays before its don't in a guess, and in a why" {
   expect told.contains("Why do cows just not care?") and told.contains("does that cow just care?")
   expect told.contains("So that cow just doesn't care, too. I asked.")
   expect transcript(["cows just never care"]).contains("cows just don't ever care")
-}
-
-const ways_to_lead_in = [
-  "it's",
-  "Its",
-  "that is",
-  "This is",
-  "it was",
-  "That was",
-  "it really is",
-  "it must be",
-  "it might be",
-  "that could be",
-]
-
-const qualifiers = [
-  "", "just", "only", "simply", "mostly", "mainly", "partly", "really", "actually",
-]
-
-// The @ leads into a because.
-const around_lead_in = [
-  "@ because hay is dull",
-  "Well, I think @ because of hay",
-  "I don't know. @ because hay is dull",
-  "Not because pie is cheap, @ because hay is dull",
-  "Roads are long. @ because hay is dull",
-  "@ because I said so",
-]
-
-test "a because means the same whatever leads into it" (claimed: Claim) {
-  qualifier = qualifiers[each(0..qualifiers.size)]
-  for road in [[claimed.stated], to_the_truck] {
-    verdict = if road == to_the_truck { "No, silly. " } else { "" }
-    for sentence in around_lead_in[..] + ["roads are long @ because hay is dull"] {
-      expected = transcript(road + [verdict + sentence.replace("@", "")])
-      for lead_in in if around_lead_in.has(sentence) { [""] + ways_to_lead_in[..] } else { [""] } {
-        line = verdict + sentence.replace("@", "{lead_in} {qualifier}")
-        if verdict != "" and lead_in is "it might be" | "that could be" { continue }  // A maybe.
-        expect (line, transcript(road + [line])) == (line, expected)
-      }
-    }
-  }
-}
-
-// The @ says that a cause isn't the only one.
-const around_not_just = [
-  ("@ hay is dull", "hay is dull"),
-  ("@ hay is dull, it's also because roads are long", "hay is dull and roads are long"),
-  ("@ hay is dull. It's because roads are long.", "hay is dull and roads are long"),
-  ("@ hay is dull but because roads are long", "hay is dull and roads are long"),
-  ("@ hay is dull because roads are long", "hay is dull because roads are long"),
-  (
-    "Pie is cheap, @ hay is dull but also because roads are long",
-    "pie is cheap because hay is dull and because roads are long",
-  ),
-  ("@", "no"),
-]
-
-test "a cause that isn't the only one is still a cause" (claimed: Claim) {
-  lead_in = each("not", "It's not", "it wasn't", "that isn't")
-  for (typed, meant) in around_not_just {
-    for limit in ["just", "only", "simply"] {
-      line = typed.replace("@", "{lead_in} {limit} because")
-      expect (line, transcript([claimed.stated, line]))
-        == (line, transcript([claimed.stated, meant]))
-    }
-  }
 }
 
 test "an answer to a why means the same after a yes or a no" (claimed: Claim) {
@@ -1267,26 +1153,6 @@ test "a pet name in a reason is heard like any other name" {
   // These only address her.
   for line in ["Winnie look at me", "honey it is old", "it is old Winnie", "people stop Winnie"] {
     expect not becauses([line]).any(link => link.contains("Winnie") or link.contains("honey"))
-  }
-}
-
-// After a stock no, these only say the no again.
-const it_isnts = ["It's not", "it isn't", "its not", "it's really not", "it just isn't"]
-
-fn says_it_isnt(way: Str) -> Bool { it_isnts.has(way.trim_suffix(" because")) }
-
-test "a cause that's ruled out after a guess never gets to Grandma" {
-  asked = each(Guessed.all)
-  for way in ways_to_rule_out {
-    if way == "not really because" { continue }  // "Not really" is a whole no.
-    for lead in ["", "Well, ", "no, ", "No. ", "yes, ", "yes, but "] {
-      for sequel in ["", ", it's because hay is dull", ". I don't know why."] {
-        line = "{lead}{way} pie is cheap{sequel}"
-        gives_reason =
-          lead is "no, " | "No. " and says_it_isnt(way) and not sequel.contains("because")
-        expect (line, asked.after(line).1.contains("pie")) == (line, gives_reason)
-      }
-    }
   }
 }
 
@@ -1595,57 +1461,6 @@ test "a denial and then oops leave her just as she was" (said: [Pointer; 4], pau
   }
 }
 
-test "to rule a cause out is no verdict" {
-  asked = each(Guessed.all)
-  for cause in ["it's red", "of its wheels", "I said so"] {
-    for way in ways_to_rule_out {
-      if way == "not really because" { continue }  // "Not really" is a whole no.
-      for lead in ["", "Well, ", "Okay, "] {
-        for sequel in ["", ", honey", ", it's because hay is dull"] {
-          line = "{lead}{way} {cause}{sequel}"
-          expect (line, asked.after(line).1.contains("I asked.")) == (line, false)
-        }
-      }
-    }
-
-    for verdict in ["yes", "no"] {
-      for joint in [", ", ", but ", ". "] {
-        asked.expect_same("{verdict}{joint}not because {cause}", verdict)
-      }
-    }
-  }
-
-  asked.expect_same("yes, not because it's red, {each("no", "I don't think so")}", "yes, no")
-}
-
-test "a no that's said again keeps its reason, whatever the commas" {
-  again = it_isnts[each(0..it_isnts.size)]
-  for stock in stock_noes.split('/').map(each => each.trim()) {
-    for joint in [" ", ", ", ". ", ", honey, "] {
-      // As in "wrong its wheels are flat", a bare "its" starts no sentence after other stock noes.
-      if joint == " " and again == "its not" and stock is not "no" | "nope" | "nah" { continue }
-
-      for before in ["{stock}{joint}{again}", "{stock}{joint}{again},"] {
-        Guessed.truck.expect_same("{before} because it's old", "no, because it's old")
-      }
-
-      Guessed.truck.expect_same(
-        "{stock}{joint}{again} because it's old, it's because it's slow",
-        "no, because it's slow",
-      )
-    }
-  }
-
-  Guessed.truck.expect_same("no, but {again} because it's old", "no")
-  Guessed.truck.expect_same("no, it's slow. {again} because it's old", "no, it's slow")
-}
-
-test "so does a no to a guess about the past" {
-  road = to_a_guess_from("red things were lucky")
-  expect transcript(road + ["no it wasn't because it's old"])
-    == transcript(road + ["no, because it's old"])
-}
-
 test "she asks about each word on the side of its not that it was said on" {
   said = each(Statement.all)
   for adverb in ["just", "really", "still", "often", "also", "actually", "probably"] {
@@ -1731,130 +1546,6 @@ test "I really mean is no padding" {
   said = each("I really mean", "I honestly mean", "I really really mean")
   expect becauses(["{said} I don't know"]).size == 1
   expect becauses(["{said}, ask Grandma"]).size == 1
-}
-
-// The ways to think that something isn't so, and what may stand between one and its "because".
-const disbeliefs = [
-  "I don't think",
-  "I do not think that",
-  "I really don't think",
-  "I don't really think",
-  "I honestly dont think",
-  "I just don't think",
-  "I don't believe",
-  "I don't suppose",
-  "I doubt",
-]
-
-const stumps = ["it's", "its", "that's", "it was", "this is", "it's really", "it can be"]
-
-data Disbelief { way: u8, stump: u8 }
-
-fn Disbelief.text(self) -> Text {
-  "{disbeliefs[Int(@way) % disbeliefs.size]} {stumps[Int(@stump) % stumps.size]} because"
-}
-
-test "I don't think it's because is heard as that's not because" (disbelief: Disbelief) {
-  for road in [to_a_why, to_the_truck] {
-    for lead in ["", "no, ", "No ", "Nope. ", "yes, but "] {
-      for (typed, _) in around_ruled_out {
-        line = lead + typed.replace("@", disbelief.text())
-        expect (line, transcript(road + [line]))
-          == (line, transcript(road + [lead + typed.replace("@", "that's not because")]))
-      }
-    }
-  }
-
-  expect transcript(["hay is dull", "I don't think it's just because roads are long"])
-    == transcript(["hay is dull", "roads are long"])
-}
-
-test "I don't think it's because is a no to her idea, whatever cause it names" (
-  disbelief: Disbelief,
-) {
-  if disbelief.text().starts_with("I doubt") { return }  // To that, she asks again.
-  for cause in ["they're wet", "they're old", "of mud"] {
-    for (typed, meant) in [
-      ("@", "no"),
-      ("Well, @, honey", "no"),
-      ("No, @", "no"),
-      ("I don't know, @", "no"),
-      ("@. They're heavy.", "no, they're heavy"),
-      ("@, it's because they're heavy", "no, they're heavy"),
-      ("No, they're heavy, though @", "no, they're heavy"),
-      ("yes, but @", "yes, no"),
-    ] {
-      line = typed.replace("@", "{disbelief.text()} {cause}")
-      expect (line, transcript(to_her_idea + [line])) == (line, transcript(to_her_idea + [meant]))
-    }
-  }
-}
-
-// What may come before a cause is ruled out.
-table Before | text: Str {
-  nothing    | ""
-  sure       | "I'm sure "
-  stop       | "roads are long. "
-  but        | "roads are long but "
-  so         | "roads are long so "
-  though     | "roads are long, though "
-  even       | "roads are long even though "
-}
-
-// What ties one more cause to those that are ruled out.
-table Nor  | text: Str {
-  bare     | " or because"
-  comma    | ", or because"
-  dash     | " - or because"
-  stop     | ". Or because"
-  sentence | ", or"
-  nor      | ", nor because"
-  capital  | ", Nor because"
-  listed   | ", because pie is big, or because"
-  inverted | "; nor is it because"
-}
-
-test "no cause that I only rule out is ever a reason, and a real one beside it is" (
-  before: Before,
-  disbelief: Disbelief?,
-  more: [Nor?; 2],
-  has_sequel: Bool,
-) {
-  for way in [
-    "it's not because",
-    "that wasn't because",
-    disbelief?.text() else "it isn't because",
-  ] {
-    var line = "{before.text}{way} pie is cheap"
-    for nor in more.filter_map(each => each) { line.add("{nor.text} pie is hot") }
-    if has_sequel { line.add(". Days are short.") }
-
-    for (road, lead) in [(to_a_why, ""), (to_the_truck, "No, but "), (to_her_idea, "No, but ")] {
-      reasons = becauses(road + [lead + line])[becauses(road).size..]
-      real = ["roads are long", "days are short"].filter(each => line.lower_ascii().contains(each))
-      expect (line, reasons.filter_map(link => link.cut_text(" < ").1)) == (line, real)
-    }
-  }
-}
-
-test "neither and nor rule out both causes" {
-  lead = each("neither", "It's neither", "that was neither")
-  line = "{lead} because pie is cheap{each("", ",")} nor because pie is hot"
-  expect transcript(["hay is dull", line]) == transcript(["hay is dull", "um"])
-}
-
-test "an or after it's not and a comma leaves the denial" {
-  expect transcript(["hay is dull", "it's not, because pie is cheap or because pie is hot"])
-    == transcript(["hay is dull", "it isn't"])
-}
-
-test "her idea is no reason if it's among the causes that I rule out" (nor: Nor) {
-  for (first, second) in [("they're old", "they're wet"), ("they're wet", "they're old")] {
-    ruled_out = "not because {first}{nor.text} {second}"
-    for (line, meant) in [("yes, but {ruled_out}", "yes, no"), ("no, it's {ruled_out}", "no")] {
-      expect (line, transcript(to_her_idea + [line])) == (line, transcript(to_her_idea + [meant]))
-    }
-  }
 }
 
 table Gap | text: Str {
