@@ -41,24 +41,6 @@ test "a claim can't be its own reason" {
   expect not after(["the town is poor", "it was always poor"]).contains("circle")
 }
 
-test "she asks again once you take an answer back" {
-  expect after(["people like it", "it is famous and it is red", each("Take that back.", "oops")])
-    == "Winnie: Okay. I'm un-knowing the part where the giant lobster is famous.\n\n-- LOBSTER 36 MILES --\n"
-      + "Winnie: Okay, but WHY do people like the giant lobster?"
-  expect after(["dunno", "never mind"]).ends_with("Why is there a giant lobster?")
-}
-
-test "an older claim can be taken back by name" {
-  expect after(["towns need money", "roads are long", "I take back that all towns need money"])
-    .ends_with("is there a giant lobster?")
-}
-
-test "you can't take back what you never said" {
-  expect after(["oops"]).contains("You haven't told me anything.")
-  expect after(["towns need money", "take back there is a lobster"])
-    .contains("You never said that.")
-}
-
 test "she tries a rule on a passing truck" {
   expect at_the_truck([]).ends_with(
     "34 MILES --\n(A red truck roars past.)\n"
@@ -75,26 +57,11 @@ test "a yes explains itself, and a no needs explaining" {
   expect at_the_truck(["no"]).ends_with("isn't that truck lucky?")
 }
 
-test "a rule that she throws back at you can be taken back" {
-  for printed in [at_the_truck(["I take it back"]), at_the_truck(["no", "I take it back"])] {
-    expect printed.starts_with("Winnie: Okay. I'm un-knowing the part where red things are lucky.")
-    expect printed.ends_with("is there a giant lobster?")
-  }
-
-  expect at_the_truck(["no", "oops"])
-    .starts_with("Winnie: Okay. I'm un-knowing the part where that truck isn't")
-}
-
 test "she notices a contradiction, and a reason that she can already explain" {
   expect after(["cows are sad", "grass is dull because cows aren't sad"])
     .starts_with("Winnie: But at mile 40 you said cows are sad.")
   expect after(["cows are sad because grass is dull", "dunno", "cows are sad"])
     .starts_with("Winnie: I know that one! That's because grass is dull.")
-}
-
-test "denying the claim that she asks about takes it back" {
-  expect after(["cows are sad", "they aren't sad"]).ends_with("is there a giant lobster?")
-  expect at_the_truck(["no", "it is lucky"]).contains("the part where that truck isn't lucky")
 }
 
 test "turning down a stretch contradicts nothing" {
@@ -116,18 +83,6 @@ test "a line full of pronouns doesn't multiply the claim before it" {
 test "not just is no denial" {
   expect not after(["the town is poor", "It's not just poor, it's broke"]).contains("un-knowing")
   expect not at_the_truck(["it's not just lucky"]).contains("isn't that truck lucky")
-}
-
-test "she takes back no less than I named, and nothing that I didn't" {
-  road: List<Text> = ["the town is poor", "the fish left and roads are long"]
-  expect after(road + ["take back: the town is poor"]).contains("part where the town is poor")
-  expect not after(road + ["take back the fish left and roads are long"]).contains("un-knowing")
-  expect not after(["Grandma is sad", "because I lied"]).contains("un-knowing")
-}
-
-test "a claim can be taken back in the words that it was said in" {
-  expect after(["people like it", "the town is poor", "take back people like it"])
-    .contains("the part where people like the giant lobster.")
 }
 
 test "her question with only a result after it is no answer" {
@@ -182,23 +137,6 @@ test "a maybe or an empty line leaves her why open, and her idea too" {
   expect at_her_idea([line, "you tell me"]) == at_her_idea([])
 }
 
-test "oops takes back a yes, and she may have that idea again" {
-  expect at_her_idea(["yes", "oops"])
-    .starts_with("Winnie: Okay. I'm un-knowing the part where trucks are wet.")
-  expect at_her_idea(["yes", "oops", "you tell me"]) == at_her_idea([])
-}
-
-test "while her idea is waiting, oops is about my last line, and take that back about her claim" {
-  road: List<Text> = ["grass is wet and trucks are slow and hay is dull", "it isn't", "you tell me"]
-  expect after(road + ["oops"])
-    .starts_with("Winnie: Okay. I'm re-knowing the part where hay is dull.")
-  expect after(road + ["take that back"]).contains("un-knowing the part where grass is wet.")
-
-  slow: List<Text> = ["cows are slow because they are heavy", "trucks are slow", "you tell me"]
-  expect after(slow + ["oops"]).contains("un-knowing the part where trucks are slow.")
-  expect after(slow + ["take that back"]).contains("un-knowing the part where cows are heavy.")
-}
-
 test "a no without a reason goes on as an empty line does" {
   no = each("no", "it isn't", "they aren't", "trucks aren't wet", "No, silly")
   expect at_her_idea([no]) == at_her_idea([""]).replace(voice.silence, says(voice.on_refusal))
@@ -229,15 +167,6 @@ test "a no outlasts its reason, its question and what she borrowed" {
   for detour in detours {
     expect at_her_idea(detour + ["you tell me"]).ends_with("FIVE.\nWinnie: Why are trucks slow?")
   }
-}
-
-test "oops takes back a no along with its reason, and passes over one whose why has fallen" {
-  road: List<Text> = ["no, because they are heavy", "oops"]
-  expect at_her_idea(road)
-    .starts_with("Winnie: Okay. I'm un-knowing the part where trucks are heavy.")
-  expect at_her_idea(road + ["you tell me"]) == at_her_idea([])
-  expect at_her_idea(["no", "take back trucks are slow", "oops"])
-    .starts_with("Winnie: Okay. I'm un-knowing the part where grass is wet.")
 }
 
 test "she reacts to the reason for a no as to any answer" {

@@ -50,21 +50,9 @@ test "a sentence has to be short" {
   expect heard(each("moo ", "moo\u{2003}").repeat(51)) == :muddle(:too_long)
 }
 
-test "a retraction has to be the whole sentence, unless it names a claim" {
-  expect heard(each("Wait, I lied.", "Sorry, I was wrong, okay?", "take back, sorry"))
-    == :take_back_that
-  expect heard("take back cows are sad because grass is dull")
-    == :take_back(fact.of("grass is dull"))
-  expect reason_in("I lied to the cows") == "you lied to the cows"
-}
-
 test "a reason can be about not knowing, and keeps its words" {
   line = each("cows really like that", "nobody really knows the way", "farmers do not know why")
   expect reason_in(line) == line.replace("do not", "don't")
-}
-
-test "a claim can be taken back with the hedge that it was said with" {
-  expect heard("take back maybe grass is dull") == :take_back(fact.of("grass is dull"))
 }
 
 test "repeating the question is no reason to drop a doubt for" {

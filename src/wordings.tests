@@ -4,13 +4,11 @@ import ./driving {
   after, becauses, expect_maybe, reported, ride_after, scene_after, to_a_guess_from, to_a_why,
   to_her_idea, to_the_truck, transcript,
 }
-import ./game
 import ./grandma
 import ./phrasebook {
   Candor, Claim, Dressing, Guessed, Length, Place, Sequel, ShortWording, Tail, not_knowing,
   stock_noes, stock_yeses,
 }
-import ./ride { Ride }
 
 test "a short answer is a full denial, or else just because" (short: ShortWording, length: Length) {
   for claimed in Claim.all {
@@ -247,11 +245,6 @@ test "a doubt about the reason leaves the verdict" {
     "no, it couldn't be",
   )
   expect reported(line) == false
-}
-
-test "a maybe doesn't stop me from taking something back" {
-  expect transcript(to_the_truck + ["maybe I was wrong"])
-    == transcript(to_the_truck + ["take that back"])
 }
 
 test "every way of not knowing means the same" (dressing: Dressing, tail: Tail) {
@@ -1086,34 +1079,6 @@ test "an if becomes just the rule that I gave, or else is quoted whole" {
   }
 }
 
-const three_claims: List<Text> = ["the town is poor and hay is dull and roads are long"]
-
-test "she forgets every claim that I name, or else says that she has forgotten none" {
-  lead = each("take back", "Take back:", "I take back,", "Sorry, I take back -", "take back that")
-  known = becauses(three_claims)
-  for named in [
-    ["the town is poor"][..],
-    ["hay is dull"][..],
-    ["hay is dull", "roads are long"][..],
-  ] {
-    for joint in [" and ", ", ", ". "] {
-      line = "{lead} {named.join(joint)}"
-      is_refused = transcript(three_claims + [line]).contains("One at a time.")
-      expect (line, is_refused) == (line, named.size > 1)
-      left = known.filter(link => is_refused or not named.any(each => link.ends_with(each)))
-      expect (line, becauses(three_claims + [line])) == (line, left)
-    }
-  }
-}
-
-test "a reason that's given with because takes nothing back" {
-  lead = each("because", "Well, because", "It's because", "since", "it was only because")
-  for reason in ["I lied", "I was wrong", "I lied, and Grandma found out"] {
-    line = "{lead} {reason}"
-    expect (line, becauses(["Grandma is sad", line]).size >= 2) == (line, true)
-  }
-}
-
 test "a line means the same with a capital after its padding" {
   padding = each("Well, ", "Um - ", "Honey: ")
   listed = "{stock_yeses}/{stock_noes}/{not_knowing}/" + """
@@ -1154,25 +1119,6 @@ test "a pet name in a reason is heard like any other name" {
   for line in ["Winnie look at me", "honey it is old", "it is old Winnie", "people stop Winnie"] {
     expect not becauses([line]).any(link => link.contains("Winnie") or link.contains("honey"))
   }
-}
-
-table Pointer | text: Str {
-  liked       | "people like it"
-  famous      | "it is famous"
-  claws       | "its claws are stuck"
-  bored       | "they are bored"
-  purpose     | "to sell pie"
-  plain       | "cows eat hay"
-}
-
-test "whatever I gave as a reason, its own words take it back" (said: [Pointer; 3], at: u8) {
-  typed = said[at % 3].text
-  lines = said.map(each => "{each.text}")
-  if lines.count(line => line == typed) > 1 { return }
-
-  before = becauses(lines)
-  meant = before[at % 3].cut_text(" < ").1 else panic("each line gave one reason")
-  expect becauses(lines + ["take back {typed}"]) == before.filter(link => not link.ends_with(meant))
 }
 
 test "a reason means the same after her question" (claimed: Claim) {
@@ -1433,34 +1379,6 @@ test "and now leads to a result only before her question" (claimed: Claim) {
   }
 }
 
-// Lines that change nothing.
-table Pause | text: Str {
-  help      | "help"
-  asked     | "why not a crab?"
-  empty     | "um"
-  unknown   | "take back the moon is cheese"
-}
-
-test "a denial and then oops leave her just as she was" (said: [Pointer; 4], pauses: List<Pause>) {
-  undo = each("oops", "take that back")
-  var ride = Ride.new()
-  for line in said {
-    _ = game.play(edit ride, line.text)
-    if ride.question is some(:whether(_)) { _ = game.play(edit ride, "no") }
-    some(:why(asked)) = copy ride.question else return
-
-    before = copy ride
-    denial =
-      game.play(edit ride, if asked.stated(:driver).contains("n't") { "it is" } else { "it isn't" })
-    if denial?.first()?.contains("un-knowing") != true { continue }  // It's her own question.
-    for pause in pauses.first_items(3) { _ = game.play(edit ride, pause.text) }
-
-    remark = "Winnie: Okay. I'm re-knowing the part where {asked.stated(:driver)}."
-    expect game.play(edit ride, undo) == [remark] + game.prompt(before)
-    expect ride.memory.told == before.memory.told and ride.miles_left == before.miles_left
-  }
-}
-
 test "she asks about each word on the side of its not that it was said on" {
   said = each(Statement.all)
   for adverb in ["just", "really", "still", "often", "also", "actually", "probably"] {
@@ -1478,48 +1396,6 @@ test "she asks about each word on the side of its not that it was said on" {
       expect after.ends_with(said.rest)
     }
   }
-}
-
-fn roads_to_take_back() -> List<List<Text>> {
-  [to_a_why, to_the_truck, [], ["hay is dull", "it isn't"], to_the_truck + ["no"]]
-}
-
-test "a please never changes what a retraction means" {
-  phrase =
-    each("take that back", "take it back", "take back", "forget that", "scratch that", "undo")
-  for road in roads_to_take_back() {
-    expected = transcript(road + [phrase])
-    for line in [
-      "Please {phrase}",
-      "Sorry, Please, {phrase}!",
-      "{phrase} please",
-      "{phrase}, please",
-      "{phrase} Winnie please",
-      "please {phrase} please",
-      "please, please {phrase} please please",
-    ] {
-      expect (line, transcript(road + [line])) == (line, expected)
-    }
-  }
-}
-
-test "a line that opens with oops works as oops does" {
-  sequel = each("I was wrong", "I meant to pay them", "I mean", "sorry", "no", "take that back")
-  for road in roads_to_take_back() {
-    expected = transcript(road + ["oops"])
-    for line in ["oops {sequel}", "Oops, {sequel}", "Well, oops {sequel}"] {
-      expect (line, transcript(road + [line])) == (line, expected)
-    }
-  }
-}
-
-test "a please doesn't change which claim is named, and can be part of one" {
-  claimed = each("hay is dull", "people say please", "please is a word")
-  road: List<Text> = [claimed, "roads are long"]
-  expect becauses(road).size == 2
-  expect transcript(road + ["please take back {claimed}"])
-    == transcript(road + ["take back {claimed}"])
-  expect becauses(road + ["take back {claimed}"]).size == 1
 }
 
 test "she skips I mean wherever she skips I think" {
@@ -1546,81 +1422,6 @@ test "I really mean is no padding" {
   said = each("I really mean", "I honestly mean", "I really really mean")
   expect becauses(["{said} I don't know"]).size == 1
   expect becauses(["{said}, ask Grandma"]).size == 1
-}
-
-table Gap | text: Str {
-  space   | " "
-  comma   | ", "
-  stop    | ". "
-  loud    | "! "
-  query   | "? "
-  colon   | ": "
-  dash    | " - "
-  glued   | ","
-  dots    | "..."
-  trailed | "… "
-  long    | "—"
-  padded  | ", honey. Well, "
-}
-
-table Retraction | text: Str {
-  it             | "I take it back."
-  that           | "Take that back"
-  polite         | "please scratch that"
-  never_mind     | "never mind"
-  wrong          | "I was wrong"
-  undo           | "undo"
-  oops           | "oops"
-  named          | "take back hay is dull"
-  unknown        | "I take back: the moon is cheese"
-}
-
-const concessions = """
-  okay/OK/fine/Fine/alright/Alright/all right/Oh, Fine/okay fine/no no/Yes, yes/you're right/
-  that's wrong/I really don't think so
-  """
-
-test "any yes or no before a way to take back works as no and a comma do" (
-  gap: Gap,
-  retraction: Retraction,
-  place: u8,
-) {
-  all = roads_to_take_back() + [to_her_idea]
-  road = all[Int(place) % all.size]
-  expected = transcript(road + ["No, {retraction.text}"])
-  for lead in "{stock_yeses}/{stock_noes}/{concessions}".split('/').map(each => each.trim()) {
-    // "Never take that back" says the opposite.
-    if lead is "never" | "not" and gap is :space and not retraction.text.starts_with("I ") {
-      continue
-    }
-
-    line = "{lead}{gap.text}{retraction.text}"
-    expect (line, transcript(road + [line])) == (line, expected)
-  }
-}
-
-test "a longer answer to a guess can come before a way to take back" (
-  asked: Guessed,
-  is_yes: Bool,
-  retraction: Retraction,
-) {
-  for verdict in asked.verdicts(is_yes) {
-    for lead in [copy verdict, "{if is_yes { "Yes" } else { "No" }}, {verdict}"] {
-      asked.expect_same("{lead}. {retraction.text}", "No, {retraction.text}")
-    }
-  }
-}
-
-test "a yes or a no makes no retraction of a reason" {
-  line = each(
-    "Nope, because I lied",
-    "No. I lied to the mayor",
-    "fine people take it back",
-    "no one can take it back",
-    "never forget that",
-    "right turns undo",
-  )
-  expect becauses(["hay is dull", line]).size >= 2
 }
 
 table Context | text: Str {
