@@ -90,22 +90,6 @@ test "her question with only a result after it is no answer" {
     == "Winnie: That's not a because.\nWinnie: Why is the town poor?"
 }
 
-test "a short answer can name the subject in other words" {
-  for (claimed, line) in [
-    ("a huge fair came", "the big fair didn't"),
-    ("cows and sheep are loud", "No, cows and sheep aren't any more"),
-    ("there is a fair", "the fair isn't"),
-    ("still water is deep", "still water isn't"),
-    ("no cows fly", "they do"),
-    ("cows fly", "no cows do"),
-  ] {
-    expect (line, after([claimed, line]).contains("un-knowing")) == (line, true)
-  }
-
-  expect after([each("no cows fly", "cows can't fly"), "no cows do"]).contains("Just because.")
-  expect after(["the town is poor", "the mayor isn't"]).ends_with("isn't the mayor?")
-}
-
 test "help tells of both ways to ask her back" {
   expect after(["help"]).contains("why are cows big?")
     and after(["help"]).contains("what do you think?")

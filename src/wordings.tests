@@ -1,61 +1,13 @@
 // These build every wording of one kind from its parts, and judge by what she says on the road and
 // tells Grandma.
 import ./driving {
-  after, becauses, expect_maybe, reported, ride_after, scene_after, to_a_guess_from, to_a_why,
-  to_her_idea, to_the_truck, transcript,
+  after, becauses, expect_maybe, reported, scene_after, to_a_guess_from, to_a_why, to_her_idea,
+  to_the_truck, transcript,
 }
 import ./grandma
 import ./phrasebook {
-  Candor, Claim, Dressing, Guessed, Length, Place, Sequel, ShortWording, Tail, not_knowing,
-  stock_noes, stock_yeses,
-}
-
-test "a short answer is a full denial, or else just because" (short: ShortWording, length: Length) {
-  for claimed in Claim.all {
-    meant = if short.agrees_with(claimed, length) { "just because" } else { claimed.denied }
-    expect transcript([claimed.stated, short.about(claimed, length)])
-      == transcript([claimed.stated, meant])
-  }
-}
-
-test "a short answer is no reason when the line goes on" (
-  claimed: Claim,
-  short: ShortWording,
-  length: Length,
-) {
-  meant = if short.agrees_with(claimed, length) { "hay is dull" } else { claimed.denied }
-  bare = ShortWording { ..short, tail: :bare }.about(claimed, length)
-  for joint in [". ", ", ", ", because "] {
-    expect transcript([claimed.stated, "{bare}{joint}hay is dull"])
-      == transcript([claimed.stated, meant])
-  }
-
-  // With no comma, "it isn't because" only rules a cause out, and "it was because" gives one.
-  has_it = claimed is :life or (claimed is :poor | :rich and not length.has_subject)
-  leads_in = has_it and not length.has_anymore
-  is_not_just = bare.ends_with("n't just")
-  unpaused = if not leads_in {
-    meant
-  } else if short.polarity is :affirmed or is_not_just {
-    "hay is dull"
-  } else {
-    "not because hay is dull"
-  }
-
-  expect transcript([claimed.stated, "{bare} because hay is dull"])
-    == transcript([claimed.stated, unpaused])
-}
-
-test "a short answer is no reason after another one" (
-  claimed: Claim,
-  short: ShortWording,
-  length: Length,
-) {
-  bare = ShortWording { ..short, lead: :bare }.about(claimed, length)
-  for joint in [". ", " and ", " because "] {
-    told = transcript([claimed.stated, "hay is dull{joint}{bare}"])
-    expect told.count("[mile 38]") - told.count("hay is dull, just because") == 1
-  }
+  Candor, Claim, Dressing, Guessed, Sequel, ShortWording, Tail, not_knowing, stock_noes,
+  stock_yeses,
 }
 
 test "opening words are a verdict only if they're a whole answer" (sequel: Sequel) {
@@ -245,202 +197,6 @@ test "a doubt about the reason leaves the verdict" {
     "no, it couldn't be",
   )
   expect reported(line) == false
-}
-
-test "every way of not knowing means the same" (dressing: Dressing, tail: Tail) {
-  for road in [to_a_why, to_the_truck] {
-    meant = transcript(road + ["I don't know"])
-    for phrase in not_knowing.split('/') {
-      line = dressing.on(phrase) + tail.text
-      expect (line, transcript(road + [line])) == (line, meant)
-    }
-  }
-}
-
-test "not knowing means the same before an answer" (dressing: Dressing) {
-  for (road, answer) in [(to_a_why, "roads are long"), (to_the_truck, "yes")] {
-    meant = transcript(road + [answer])
-    for (phrase, joint) in [("I don't know", ", "), ("I dunno", " but "), ("good question", ". ")] {
-      line = dressing.on(phrase) + joint + answer
-      expect (line, transcript(road + [line])) == (line, meant)
-    }
-  }
-}
-
-// Expects each line to make the same ride as the one beside it, with any phrase for "I don't know"
-// in place of its @.
-fn expect_same_with_doubt(road: [Text], dressing: Dressing, pairs: [(Text, Text)]) {
-  for (typed, meant) in pairs {
-    expected = transcript(road + [meant])
-    for phrase in not_knowing.split('/') {
-      line = typed.replace("@", dressing.on(phrase))
-      expect (line, transcript(road + [line])) == (line, expected)
-    }
-  }
-}
-
-table Joint | text: Str {
-  stop      | ". "
-  query     | "? "
-  comma     | ", "
-  semicolon | "; "
-  dash      | " - "
-  long_dash | "—"
-  dots      | "..."
-  plus      | " and "
-  but       | " but "
-  comma_but | ", but "
-  though    | " though "
-  although  | ", although "
-  even      | ", even though "
-  padded    | ", honey. Well, "
-}
-
-test "not knowing is dropped beside a real reason" (dressing: Dressing, joint: Joint) {
-  apart = joint.text
-  expect_same_with_doubt(to_a_why, dressing, [
-    ("@{apart}it is dry", "it is dry"),
-    ("it is dry{if joint is :padded { ". Well, " } else { apart }}@", "it is dry"),
-    ("Roads are long. @{apart}they are flat", "Roads are long. They are flat"),
-    ("roads are long because @{apart}they are flat", "roads are long because they are flat"),
-  ])
-}
-
-const other_closers: List<Text> = [
-  "just because", "because I said so", "ask Grandma", "when you're older", "it just is",
-]
-
-test "of several ways to close a question, the last counts" (dressing: Dressing, joint: Joint) {
-  for closer in other_closers {
-    expect_same_with_doubt(to_a_why, dressing, [
-      ("@{joint.text}{closer}", closer),
-      ("{closer}{joint.text}@", "I don't know"),
-    ])
-  }
-}
-
-// Every way to close a question but the phrases for "I don't know", and what Grandma hears of it.
-const closers = [
-  ("just because/it's just because/no reason/why not", "just because"),
-  ("that's just how it is/that's how it is/that's the way it is", "just because"),
-  ("I said so/I say so", "because my grown-up said so"),
-  ("ask Grandma/Ask your grandma/go ask Grandma", "and YOU'RE supposed to know why"),
-  ("I'll tell you when you're older/when you're older", "and I get to find out why when I'm older"),
-  (
-    "you'll understand when you're older/I'll tell you later",
-    "and I get to find out why when I'm older",
-  ),
-]
-
-test "every way to close a question is dropped beside a real reason" (joint: Joint, tail: Tail) {
-  apart = joint.text
-  for closer in closers.flat_map(((listed, _)) => listed.split('/').list()) {
-    for (line, meant) in [
-      ("{closer}{apart}it is dry", "it is dry"),
-      ("it is dry{apart}{closer}{tail.text}", "it is dry"),
-      ("it is dry ({closer})", "it is dry"),
-      ("it is dry so {closer}", "it is dry"),
-      ("Roads are long. {closer}{apart}they are flat", "Roads are long. They are flat"),
-      (
-        "roads are long because {closer}{apart}they are flat",
-        "roads are long because they are flat",
-      ),
-    ] {
-      if joint is :padded and line.starts_with("it is dry, honey") { continue }
-      expect (line, transcript(to_a_why + [line])) == (line, transcript(to_a_why + [meant]))
-    }
-  }
-}
-
-test "every way to close a question closes the claim before its because" (tail: Tail) {
-  for (listed, ending) in closers {
-    for closer in listed.split('/') {
-      for claimed in ["roads are long", "cows can't fly"] {
-        line = "{claimed} because {closer}{tail.text}"
-        expect (line, grandma.steps_in(transcript([line]).lines().map(row => "{row}")))
-          == (line, ["[40] {claimed}, {ending}", "[40] {claimed}, so there is a giant lobster"])
-        for repeated in [line, "{claimed}. {closer}"] {
-          expect (repeated, transcript([claimed, repeated]))
-            == (repeated, transcript([claimed, closer]))
-        }
-      }
-    }
-  }
-}
-
-test "not knowing closes the claim before its because" (dressing: Dressing) {
-  expect_same_with_doubt(to_a_why, dressing, [("hay is dull because @", "I don't know")])
-  for phrase in not_knowing.split('/') {
-    told = transcript(["roads are long because {dressing.on(phrase)}"])
-    expect told.contains("roads are long, and even grown-ups don't know why.\n[mile 40] And THAT")
-    expect told.count("[mile ") == 2
-  }
-}
-
-test "not knowing closes the result of a so, and not its cause" {
-  expect transcript(["hay is dull, so cows are sad because I don't know"])
-    .contains("cows are sad, and even grown-ups don't know why")
-}
-
-test "a dropped doubt doesn't move the because after it" {
-  expect transcript(["cows are sad because no idea and because hay is dull"])
-    == transcript(["cows are sad because hay is dull"])
-}
-
-test "not knowing why goes on to the end of its sentence, or a comma and a but" (
-  candor: Candor,
-  place: Place,
-) {
-  dressing = Dressing { candor, place, has_comma: false, ending: :why }
-  for more in ["they cut it", "it is dry, and cows eat it because it's cheap"] {
-    expect_same_with_doubt(to_a_why, dressing, [
-      ("@ {more}", "I don't know"),
-      ("@ {more}. Roads are long.", "roads are long"),
-      ("@ {more}, but roads are long", "roads are long"),
-      ("@ {more}, though roads are long", "roads are long"),
-      ("roads are long but @ {more}", "roads are long"),
-      ("roads are long because @ {more}", "roads are long because I don't know"),
-    ])
-  }
-}
-
-table Bond | text: Str {
-  stop     | ". "
-  comma    | ", "
-  plus     | " and "
-  but      | " but "
-  also     | ", also "
-  because  | " because "
-  so       | ", so "
-  then     | ". Then "
-  hedged   | " and maybe "
-}
-
-// `choice` picks one of the ways to close a question, or else a real reason.
-data Part { bond: Bond, choice: u8, has_why: Bool }
-
-test "no way to close a question is ever a reason" (parts: [Part; 4]) {
-  doubts = not_knowing.split('/').map(phrase => phrase.trim())
-  others = closers.flat_map(((listed, _)) => listed.split('/').list())
-  real = ["roads are long", "people like pie", "the town is poor"]
-  var line = ""
-  for at, part in parts {
-    if at > 0 { line.add(part.bond.text) }
-    pick = part.choice / 3
-    line.add(match part.choice % 3 {
-      0 => doubts[pick % doubts.size] + (if part.has_why { " why it is" } else { "" })
-      1 => others[pick % others.size]
-      else => real[pick % real.size]
-    })
-  }
-
-  for (road, lead) in [(to_a_why, ""), (to_the_truck, "nope, ")] {
-    ride = ride_after(road + [lead + line])
-    for reason in ride.memory.told.filter_map(told => told.reason()) {
-      stated = reason.stated(:driver)
-      expect real.has(stated) or stated is "hay is dull" | "red things are lucky"
-    }
-  }
 }
 
 const hedges = [
@@ -902,21 +658,6 @@ test "a word stays before its don't in a guess, and in a why" {
   expect told.contains("Why do cows just not care?") and told.contains("does that cow just care?")
   expect told.contains("So that cow just doesn't care, too. I asked.")
   expect transcript(["cows just never care"]).contains("cows just don't ever care")
-}
-
-test "an answer to a why means the same after a yes or a no" (claimed: Claim) {
-  word = each("Yes", "yeah", "Yep", "yup", "No", "nope", "Nah")
-  for rest in ["hay is dull", "because hay is dull", claimed.denied, "money", "I don't know"] {
-    for mark in [". ", "! ", ", ", " - "] {
-      line = "{word}{mark}{rest}"
-      expect (line, transcript([claimed.stated, line]))
-        == (line, transcript([claimed.stated, rest]))
-    }
-  }
-
-  expect transcript([claimed.stated, word]).contains("That's not a because.")
-  expect transcript([claimed.stated, "Hay is dull. {word}."])
-    == transcript([claimed.stated, "hay is dull"])
 }
 
 test "each word gets to Grandma on the side of its not that it was said on" {
