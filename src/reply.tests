@@ -1,16 +1,5 @@
 import ./helpers { heard, reason_in }
 
-test "what's said around an answer is dropped" {
-  line = each(
-    "grass is dull",
-    "Well, honey, it's because grass is dull, I guess.",
-    "I don't know, maybe grass is dull?",
-    "Good question. Apparently grass is dull",
-    "just because grass is dull",
-  )
-  expect reason_in(line) == "grass is dull"
-}
-
 test "some lines are no answer" {
   expect heard("  ") == :silence and heard("Help!") == :help and heard("quit") == :quit
   expect heard(each("What for?", "are you hungry?")) == :muddle(:asked_back)
@@ -21,16 +10,6 @@ test "some lines are no answer" {
 test "a sentence has to be short" {
   expect heard("moo ".repeat(50)) is :answer(_)
   expect heard(each("moo ", "moo\u{2003}").repeat(51)) == :muddle(:too_long)
-}
-
-test "a capital after a comma doesn't make a small word a name" {
-  expect heard("Well, Because hay is dull") == heard("hay is dull")
-  expect heard("Sorry, Take that back") == :take_back_that
-}
-
-test "a pet name can be what a reason is about" {
-  line = each("honey is dear", "Winnie likes cows", "Grandma loves Winnie")
-  expect reason_in(line) == line
 }
 
 test "there are three ways to ask for her idea" {

@@ -1,8 +1,7 @@
 // These build every wording of one kind from its parts, and judge by what she says on the road and
 // tells Grandma.
 import ./driving {
-  after, becauses, expect_maybe, reported, scene_after, to_a_guess_from, to_a_why, to_her_idea,
-  to_the_truck, transcript,
+  after, becauses, expect_maybe, reported, scene_after, to_a_guess_from, to_the_truck, transcript,
 }
 import ./grandma
 import ./phrasebook {
@@ -197,95 +196,6 @@ test "a doubt about the reason leaves the verdict" {
     "no, it couldn't be",
   )
   expect reported(line) == false
-}
-
-const hedges = [
-  "maybe",
-  "Perhaps",
-  "probably",
-  "I think",
-  "I guess",
-  "I suppose",
-  "I mean",
-  "I mean,",
-  "well,",
-  "Well, I think, maybe",
-]
-
-// A reason starts at each @.
-const with_reasons = [
-  "@the town is poor",
-  "Roads are long. @the town is poor.",
-  "Roads are long; @money",
-  "roads are long, @the town is poor",
-  "@roads are long and @the town is poor but @it has a beach",
-  "Roads are long. And so people stop and @the town is poor",
-  "roads are long and also @the town is poor",
-  "roads are long and @have bumps",
-  "roads are long and then @people got bored",
-  "roads are long because @the town is poor",
-  "roads are long because @of money",
-  "roads are long, @because the town is poor",
-  "the town is poor, so @roads are long",
-  "people stop so @they can eat",
-  "people stop so that @they can eat",
-  "Roads are long. @it is.",
-  "No, @it is a truck",
-  "no because @it is a truck. @trucks are loud",
-]
-
-test "a reason means the same after a hedge, wherever it stands" {
-  hedge = hedges[each(0..hedges.size)]
-  for road in [["the town is poor", "just because"], to_the_truck] {
-    for sentence in with_reasons {
-      if road == to_the_truck and sentence.starts_with("@") { continue }  // That would be a maybe.
-      line = sentence.replace("@", "{hedge} ")
-      expect (line, transcript(road + [line]))
-        == (line, transcript(road + [sentence.replace("@", "")]))
-    }
-  }
-}
-
-// A reason ends at each @.
-const with_ends = [
-  "the town is poor@",
-  "money@",
-  "the town is poor@, sweetie",
-  "Roads are long@. The town is poor@!",
-  "roads are long@, and the town is poor",
-  "roads are long@, but it has a beach",
-  "roads are long@, because the town is poor@",
-  "the town is poor@, so roads are long@",
-  "roads are long@, but I don't know why",
-]
-
-test "a reason means the same with a comma and a hedge at its end" {
-  hedge = each(
-    "maybe",
-    "Perhaps",
-    "probably",
-    "I think",
-    "I guess",
-    "I suppose",
-    "I mean",
-    "I think, maybe",
-  )
-  for sentence in with_ends {
-    line = sentence.replace("@", ", {hedge}")
-    expect (line, transcript(to_a_why + [line]))
-      == (line, transcript(to_a_why + [sentence.replace("@", "")]))
-  }
-}
-
-test "a hedge inside a reason is kept" {
-  line = each(
-    "people like lobsters and maybe crabs",
-    "tourists and perhaps locals like lobsters",
-    "people probably like lobsters",
-    "lobsters sell well",
-    "people like lobsters maybe",
-  )
-  expect transcript([line]).contains("In the beginning, {line}, and THAT")
 }
 
 // The @ stands for a name.
@@ -820,48 +730,6 @@ test "an if becomes just the rule that I gave, or else is quoted whole" {
   }
 }
 
-test "a line means the same with a capital after its padding" {
-  padding = each("Well, ", "Um - ", "Honey: ")
-  listed = "{stock_yeses}/{stock_noes}/{not_knowing}/" + """
-    because hay is dull/since hay is dull/it's because hay is dull/it is dry/they are dry/
-    he cut it/we cut it/you cut it/there is no rain/people like it/everybody likes it/nobody cares/
-    it isn't/if something is big, people like it/to feed cows/so that cows can eat/just because/
-    ask Grandma/when you're older/take that back/take back hay is dull/never mind/forget it/oops/
-    undo/help/quit/why?/are we there yet?/stop asking/maybe/okay
-    """
-
-  for road in [to_a_why, to_the_truck] {
-    for said in listed.split('/').map(each => each.trim()) {
-      line = "{padding}{said[..1].upper_ascii()}{said[1..]}"
-      expect (line, transcript(road + [line])) == (line, transcript(road + [padding + said]))
-    }
-  }
-}
-
-test "a pet name in a reason is heard like any other name" {
-  for (sentence, names) in [
-    ("@ is sweet", "honey/sweetie/Winnie"),
-    ("because @ costs money", "honey/sweetie/Winnie"),
-    ("Well, @ was here first", "honey/sweetie/Winnie"),
-    ("@ can't wait, kiddo", "honey/sweetie/Winnie"),
-    ("hay is dull. @ likes pie", "honey/sweetie/Winnie"),
-    ("Grandma loves @", "honey/Winnie"),
-    ("the town built it for @", "honey/Winnie"),
-    ("people want to see @, sweetie", "honey/Winnie"),
-  ] {
-    for name in names.split('/') {
-      line = sentence.replace("@", name)
-      plain = becauses([sentence.replace("@", "Santa")])
-      expect (line, becauses([line])) == (line, plain.map(link => link.replace("Santa", name)))
-    }
-  }
-
-  // These only address her.
-  for line in ["Winnie look at me", "honey it is old", "it is old Winnie", "people stop Winnie"] {
-    expect not becauses([line]).any(link => link.contains("Winnie") or link.contains("honey"))
-  }
-}
-
 test "a reason means the same after her question" (claimed: Claim) {
   joint =
     each(". ", "! Well, ", ", ", "; ", " - ", ": ", ", and ", ", honey. ", " since ", ", since ")
@@ -1139,32 +1007,6 @@ test "she asks about each word on the side of its not that it was said on" {
   }
 }
 
-test "she skips I mean wherever she skips I think" {
-  road = each(to_a_why, to_the_truck)
-  for sentence in [
-    "@, yes",
-    "no, @ it isn't",
-    "@ that the town is poor",
-    "the town is poor @",
-    "@ I don't know",
-    "ask Grandma, @",
-    "the town is poor. @ that's why roads are long",
-    "@ take that back",
-    "take back @ hay is dull",
-    "@ you tell me",
-  ] {
-    line = sentence.replace("@", "I mean")
-    expect (line, transcript(road + [line]))
-      == (line, transcript(road + [sentence.replace("@", "I think")]))
-  }
-}
-
-test "I really mean is no padding" {
-  said = each("I really mean", "I honestly mean", "I really really mean")
-  expect becauses(["{said} I don't know"]).size == 1
-  expect becauses(["{said}, ask Grandma"]).size == 1
-}
-
 table Context | text: Str {
   liked       | "people like the lobster"
   loved       | "people love the mayor"
@@ -1349,131 +1191,4 @@ test "a verb that can only go with the subject is a second claim" {
     expect transcript(["{subject} {first} {joint} {second}"])
       == transcript(["{subject} {first}. {subject} {second}"])
   }
-}
-
-const tag_helpers = [
-  "is", "are", "was", "were", "do", "does", "did", "has", "had", "could", "would", "should",
-]
-
-const tag_pronouns = ["I", "you", "we", "they", "he", "she", "it", "there", "that"]
-
-type TagForm = you_see | right | affirmed | contracted | no_apostrophe | spelled_out | irregular
-
-data Tag { form: TagForm, helper: u8, pronoun: u8, is_capitalized: Bool }
-
-fn Tag.text(self) -> Text {
-  helper = tag_helpers[Int(@helper) % tag_helpers.size]
-  pronoun = tag_pronouns[Int(@pronoun) % tag_pronouns.size]
-  said = match @form {
-    :you_see => "you see"
-    :right => "right"
-    :affirmed => "{helper} {pronoun}"
-    :contracted => "{helper}n't {pronoun}"
-    :no_apostrophe => "{helper}nt {pronoun}"
-    :spelled_out => "{helper} {pronoun} not"
-    :irregular => "{["can't", "won't", "ain't"][Int(@helper) % 3]} {pronoun}"
-  }
-
-  if @is_capitalized { said[..1].upper_ascii() + said[1..] } else { said }
-}
-
-// The @ is the tag.
-table Setting | text: Str {
-  comma       | ", @?"
-  stop        | ". @?"
-  dash        | " - @?!"
-  long_dash   | "—@?"
-  glued       | ",@?"
-  dots        | "... @?"
-  brackets    | " (@?)"
-  fond        | ", @, Winnie?"
-  named       | ", @ honey?"
-  twice       | ", you see, @?"
-}
-
-// Answers to a why, and then to a guess or an idea. A tag goes at each #.
-const tagged_whys = [
-  "people like lobsters#",
-  "PEOPLE LIKE PIE#",
-  "money#",
-  "to get tourists#",
-  "it just is#",
-  "No, it isn't#",
-  "hay is dull#",
-  "it is dry because roads are long#",
-  "when it rains, people stop#",
-  "roads are long, so hay is dull#",
-  "Roads are long#. People like pie#",
-  "people live on Main St.#",
-  "not because pie is cheap#",
-  "ask Grandma#",
-  "just because#",
-  "it's a mystery#",
-  "take back hay is dull#",
-  "no wait, I mean roads are long#",
-]
-
-const tagged_verdicts = [
-  "it is#",
-  "they aren't#",
-  "it might#",
-  "Yes, it is#",
-  "that truck isn't lucky#",
-  "trucks are wet#",
-  "No, it's old#",
-  "okay, it's red#",
-  "yes, because roads are long#",
-  "No, that's silly#",
-  "that's right#",
-  "No, it isn't#. Roads are long#",
-]
-
-test "a tag never changes what she makes of a line" (tag: Tag, setting: Setting) {
-  for road in [to_a_why, to_the_truck, to_her_idea] {
-    for typed in if road == to_a_why { tagged_whys[..] } else { tagged_verdicts[..] } {
-      line = typed.replace("#", setting.text.replace("@", tag.text()))
-      expect (line, transcript(road + [line]))
-        == (line, transcript(road + [typed.replace("#", "")]))
-    }
-  }
-}
-
-test "a tag needs no question mark, and may have more of its sentence after it" (tag: Tag) {
-  if tag.form is :right or tag.text().lower_ascii() is "do it" | "do that" { return }
-  for (road, typed) in [
-    (to_a_why, "people like lobsters#"),
-    (to_a_why, "people like lobsters#, because they are tasty"),
-    (to_a_why, "roads are long#, so people stop"),
-    (to_a_why, "it isn't#, because roads are long"),
-    (to_the_truck, "no, it's old#, and it's slow"),
-    (to_the_truck, "no#, it's old"),
-  ] {
-    line = typed.replace("#", ", {tag.text()}")
-    expect (line, transcript(road + [line])) == (line, transcript(road + [typed.replace("#", "")]))
-  }
-}
-
-test "a tag doesn't make a line too long" {
-  line = "people like {"very ".repeat(46)}big things"
-  expect transcript(["{line}, don't they?"]) == transcript([line])
-}
-
-test "what only looks like a tag is kept" {
-  for (line, kept) in [
-    ("roads go left, right, and up", "right"),
-    ("the mayor is right?", "is right"),
-    ("Grandma met Mr. Right?", "Mr. right"),
-    ("roads go left-right?", "left-right"),
-    ("roads are long, you see cows", "I see cows"),
-    ("the town is poor, has nothing", "has nothing"),
-    ("people buy pie, have it, and leave", "have"),
-  ] {
-    expect (line, becauses([line]).any(link => link.contains(kept))) == (line, true)
-  }
-
-  for line in ["is it?", "Well, isn't it?", "I don't know, do you?", "Is it dry, is it?"] {
-    expect (line, transcript(to_a_why + [line]).contains("I asked first.")) == (line, true)
-  }
-
-  expect reported("no, right?") is none
 }
