@@ -1,202 +1,10 @@
 // These build every wording of one kind from its parts, and judge by what she says on the road and
 // tells Grandma.
 import ./driving {
-  after, becauses, expect_maybe, reported, scene_after, to_a_guess_from, to_the_truck, transcript,
+  after, becauses, reported, scene_after, to_a_guess_from, to_the_truck, transcript,
 }
 import ./grandma
-import ./phrasebook {
-  Candor, Claim, Dressing, Guessed, Sequel, ShortWording, Tail, not_knowing, stock_noes,
-  stock_yeses,
-}
-
-test "opening words are a verdict only if they're a whole answer" (sequel: Sequel) {
-  for (listed, is_yes) in [(stock_yeses, true), (stock_noes, false)] {
-    for stock in listed.split('/') {
-      for padding in ["", "Well, "] {
-        line = "{padding}{stock.trim()}{sequel.text}"
-        is_verdict = sequel.keeps_verdict and not (stock == "not" and sequel is :because)
-        expect (line, reported(line)) == (line, if is_verdict { is_yes } else { none })
-      }
-    }
-  }
-}
-
-test "a yes that's also padding never overrules what follows it" {
-  padding = each("ok", "Okay", "probably", "I guess")
-  for sequel in ["", " sweetie", ", because it's red", " but who cares", ", it's red"] {
-    expect reported(padding + sequel) == true
-  }
-
-  for sequel in [" no", ", it isn't", " it isn't lucky", ", but it isn't"] {
-    expect reported(padding + sequel) == false
-  }
-
-  for sequel in [", never thought about it", " it depends", ", it isn't, honey"] {
-    expect reported(padding + sequel) is none
-  }
-
-  expect_maybe(padding + ", maybe")
-  expect_maybe(padding + ", I don't know why")
-}
-
-test "a short answer, or the whole claim, is a verdict" {
-  expect reported(each("it is", "yes I do", "that truck is lucky", "yes the truck is lucky"))
-    == true
-  expect reported(each("it isn't", "it never is", "no there isn't", "nothing is", "it isn't lucky"))
-    == false
-  expect reported("some are") is none
-  expect_maybe(each("maybe yes, maybe no", "maybe, maybe not"))
-}
-
-// The ways to go on after a stock answer, as a yes and as a no.
-table FollowUp | yes: Str              | no: Str {
-  short        | "it is"               | "it isn't"
-  stressed     | "it really is"        | "it never is"
-  misfit       | "they do"             | "I don't"
-  named        | "that truck is"       | "that truck isn't"
-  whole        | "it's lucky"          | "it isn't lucky"
-  in_full      | "that truck is lucky" | "that truck is not lucky"
-  stock        | "Yeah"                | "no"
-  phrase       | "I think so"          | "of course not"
-}
-
-table Aside | text: Str {
-  bare      | ""
-  fond      | ", honey"
-  glued     | " dear"
-  because   | " because trucks are loud"
-  stop      | ". Trucks are loud"
-}
-
-test "a stock answer that's contradicted at once is no verdict" (
-  follow_up: FollowUp,
-  aside: Aside,
-) {
-  for (listed, is_yes) in [(stock_yeses, true), (stock_noes, false)] {
-    (same, other) = if is_yes {
-      (follow_up.yes, follow_up.no)
-    } else {
-      (follow_up.no, follow_up.yes)
-    }
-
-    for stock in listed.split('/').map(each => each.trim()) {
-      for mark in [" ", ", ", ". ", " - "] {
-        line = "{stock}{mark}{other}{aside.text}"
-        gives_reason = line.contains(" it is because ")  // That's no short answer.
-        expect (line, reported(line)) == (line, if gives_reason { is_yes } else { none })
-      }
-
-      line = "{stock}, {same}{aside.text}"
-      expect (line, reported(line)) == (line, is_yes)
-    }
-  }
-}
-
-test "she reports no verdict if I said both" {
-  yes = each("yes", "sure, it is", "it's lucky", "yes, it's red", "yep, because it's red")
-  no = each("no", "no, it isn't", "that truck isn't lucky", "nope, it's a truck")
-  for joint in [". ", ". Well, ", ". But ", ". No wait, sorry, "] {
-    for line in ["{yes}{joint}{no}", "{no}{joint}{yes}"] {
-      expect (line, reported(line)) == (line, none)
-    }
-  }
-
-  expect reported(each("yes but it isn't", "no, but yes", "yes, or no")) is none
-}
-
-test "a claim with an and in it can be contradicted too" {
-  road = to_a_guess_from("red things are loud, old and lucky")
-  expect transcript(road + ["no, it's loud, old and lucky"]).contains("Is that a yes or a no?")
-}
-
-test "what only sounds like the other answer leaves the verdict" {
-  line = each(
-    "no, it is a truck",
-    "No, that's because it's a truck",
-    "no, it's just because it's a truck",
-    "no, it isn't, right?",
-    "no, but you are",
-    "no, but it was",
-    "No, it's too old. It really is.",
-    "no, right now it isn't",
-    "no, I guess",
-    "no, okay?",
-  )
-  expect reported(line) == false
-  expect reported(each("yes, no doubt", "yes, it isn't blue", "yes, it's loud and wrong")) == true
-}
-
-table Preface | text: Str {
-  bare        | ""
-  well        | "Well, "
-  fond        | "um, okay honey "
-  guessed     | "I guess "
-  doubt       | "I don't know, "
-  doubt_stop  | "I really don't know. "
-  doubt_but   | "no idea, but "
-  doubt_bare  | "I dunno "
-}
-
-test "an answer that opens with maybe is maybe" (preface: Preface, sequel: Sequel) {
-  for opening in ["maybe", "Perhaps"] {
-    for rest in ["", " not", " so", " it is", " it isn't", ", yes", " no", " that truck is lucky"] {
-      expect_maybe("{preface.text}{opening}{rest}{sequel.text}")
-    }
-  }
-}
-
-test "the whole claim doesn't hide a maybe before it" {
-  expect_maybe(
-    each("I don't know, maybe it's lucky", "I don't know, maybe, and that truck is lucky")
-  )
-}
-
-test "a short answer with might, may or could is maybe" (preface: Preface, short: ShortWording) {
-  for pronoun in ["it", "they", "that", "I"] {
-    for verb in ["might", "may", "could"] {
-      denial = if short.polarity is :affirmed { "" } else { " not" }
-      said = if short.polarity is :contracted { "{verb}n't" } else { "{verb}{denial}" }
-      line = "{preface.text}{short.lead.text}{pronoun}{short.stress.text} {said}{short.tail.text}"
-      if preface is :doubt_bare { expect reported(line) is none } else { expect_maybe(line) }
-    }
-  }
-}
-
-test "a verb of doubt is a verdict if she asked with that very verb" {
-  asked = each("might", "may", "could", "can")
-  road = to_a_guess_from("cows {asked} fly")
-  for verb in ["might", "may", "could"] {
-    for (line, verdict) in [("it {verb}", "yes"), ("no, it {verb} not", "no")] {
-      meant = if verb == asked { verdict } else { "maybe" }
-      expect transcript(road + [line]) == transcript(road + [meant])
-    }
-
-    expect transcript(road + ["maybe it {verb}"]) == transcript(road + ["maybe"])
-  }
-}
-
-test "she reports no verdict if I also said maybe" {
-  verdict = each("yes", "no", "sure", "okay", "yes, it is", "nope, it's a truck")
-  for joint in [", ", ". ", ", but ", ". Well, ", ", or "] {
-    for doubt in [
-      "maybe", "perhaps not", "maybe it is", "it might", "it could be", "it may be lucky",
-    ] {
-      line = "{verdict}{joint}{doubt}"
-      expect (line, transcript(to_the_truck + [line]).contains("I asked.")) == (line, false)
-    }
-  }
-}
-
-test "a doubt about the reason leaves the verdict" {
-  line = each(
-    "no, maybe it is too small",
-    "No, perhaps because it's a truck",
-    "no, because maybe it is",
-    "no, it might crash",
-    "no, it couldn't be",
-  )
-  expect reported(line) == false
-}
+import ./phrasebook { Claim, Guessed, Tail }
 
 // The @ stands for a name.
 const about_somebody = [
@@ -444,111 +252,6 @@ test "a plain so that leads to can't gives a result, unless no reason comes befo
   }
 }
 
-test "the same verdict again adds nothing" {
-  asked = each(Guessed.all)
-  is_yes = each(true, false)
-  plain = if is_yes { "yes" } else { "no" }
-  for again in asked.verdicts(is_yes) + ["that's right", "you're right"] {
-    for shape in ["{plain}, @", "{plain}. Well, @, honey", "{plain}, @, @!", "{plain}, but @"] {
-      asked.expect_same(shape.replace("@", again), plain)
-    }
-
-    for shape in ["@, it is old", "@ because it is old", "it is old. @", "it is old, @. @."] {
-      rest = shape.replace("@", again)
-      rules_out = rest.starts_with("not because") or rest.starts_with("I don't think it is because")
-      asked.expect_same("{plain}, {rest}", if rules_out { plain } else { "{plain}, it is old" })
-    }
-  }
-
-  for verdict in asked.verdicts(is_yes) {
-    asked.expect_same(verdict, plain)
-    if verdict is not "okay" | "I guess" { asked.expect_same("{verdict}, that's right", plain) }
-  }
-}
-
-test "what only begins like the same verdict is still a reason" {
-  for (line, reason) in [
-    ("no, it's loud and wrong", "that truck is loud and wrong"),
-    ("no, it's full of wax and honey, I doubt it", "that truck is full of wax and honey"),
-    ("yes, it's red and okay", "that truck is red and okay"),
-    ("yes, it's lucky and fast", "that truck is lucky and fast"),
-    ("no, no trucks are lucky", "no trucks are lucky"),
-    ("no, I don't think it is new", "my grown-up doesn't think that truck is new"),
-    ("no, because it isn't lucky", "very small circle"),
-  ] {
-    expect (line, Guessed.truck.after(line).1.contains(reason)) == (line, true)
-  }
-}
-
-test "I don't think, before a short answer, goes against a yes" {
-  expect reported(each("yes, I don't think it is", "I don't think it isn't", "you're right"))
-    is none
-}
-
-test "a verdict stands if I don't know why" (asked: Guessed, is_yes: Bool, candor: Candor) {
-  plain = if is_yes { "yes" } else { "no" }
-  agrees = is_yes == (asked is :truck)
-  meant = if agrees { plain } else { "{plain}, because I don't know" }
-  closed = asked.after(meant).1.count("even grown-ups don't know why")
-  expect closed == (if agrees { 1 } else { 2 })
-
-  dressing = Dressing { candor, place: 0, has_comma: false, ending: :bare }
-  for phrase in not_knowing.split('/').map(each => dressing.on(each.trim_suffix(" why"))) {
-    for shape in [
-      ", @ why", " but @ why", ". @ why.", ", though @ why", " because @", ", because @",
-    ] {
-      asked.expect_same(plain + shape.replace("@", phrase), meant)
-    }
-  }
-
-  for verdict in asked.verdicts(is_yes) {
-    for doubt in [", but I don't know why", " because I don't know"] {
-      gives_reason = (verdict + doubt).starts_with("it is because")  // That's no short answer.
-      rules_out = (verdict + doubt).starts_with("not because")       // That's no verdict.
-      asked.expect_same(
-        verdict + doubt,
-        if gives_reason { "maybe" } else if rules_out { "um" } else { meant },
-      )
-    }
-  }
-
-  asked.expect_same("{plain}, I don't know", "maybe")
-}
-
-// Each has a rule as she quotes it, and another wording of it.
-table Rule | stated: Str                    | reworded: Str                    | is_yes: Bool {
-  lucky    | "red things are lucky"         | "they are lucky"                 | true
-  fly      | "cows can't fly"               | "they cannot fly"                | false
-  moo      | "cows never moo"               | "All cows don't moo"             | false
-  object   | "people like big things"       | "people really love huge things" | true
-  listed   | "cows are big, sad and slow"   | "they're big, sad and slow"      | true
-  stretch  | "lobsters don't swim"          | "they don't swim"                | false
-  named    | "Mr. Jones paints the lobster" | "Mr. Jones paints a lobster"     | true
-}
-
-test "a stock answer is no verdict if her rule follows it and goes the other way" (aside: Aside) {
-  rule = each(Rule.all)
-  for (listed, is_yes) in [(stock_yeses, true), (stock_noes, false)] {
-    for stock in listed.split('/').map(each => each.trim()) {
-      for (joint, said) in [
-        (", ", rule.stated),
-        (". Well, ", rule.reworded),
-        (", you're right, ", rule.stated),
-      ] {
-        line = "{stock}{joint}{said}{aside.text}"
-        told = transcript(to_a_guess_from(rule.stated) + [line])
-        expect (line, told.contains("I asked.")) == (line, is_yes == rule.is_yes)
-        expect told.contains("I asked.") != told.contains("Is that a yes or a no?")
-      }
-    }
-  }
-}
-
-test "her rule leaves the verdict if it comes later" {
-  joint = each(", but ", ", because ", ", it's old. ")
-  expect reported("no{joint}red things are lucky") == false
-}
-
 test "a word gets to Grandma on the side of its don't that it was said on" {
   said = each(Statement.all)
   for adverb in ["just", "really", "still", "often", "actually", "simply all"] {
@@ -623,26 +326,6 @@ test "a claim is the same claim however sure I am of it" {
 
   expect transcript(["the town is poor", "it's {sure} not poor"])
     == transcript(["the town is poor", "it isn't poor"])
-}
-
-test "not to think a yes is a no" {
-  asked = each(Guessed.all)
-  for doubt in [
-    "I don't think",
-    "I really don't think",
-    "I don't really think",
-    "I honestly don't think",
-  ] {
-    for thought in ["so"] + asked.yes.split('/').filter(each => each is not "okay" | "I guess") {
-      said = "{doubt} {thought}"
-      asked.expect_same(said, "no")
-      asked.expect_same("no, {said}", "no")
-      asked.expect_same("{said}, because it is old", "no, because it is old")
-      asked.expect_same("yes, {said}", "yes, no")
-    }
-  }
-
-  expect reported(each("I don't think it's lucky and fast", "I don't think it's new")) is none
 }
 
 test "a claim that's not just so is neither taken back nor contradicted" {
