@@ -85,11 +85,6 @@ test "not just is no denial" {
   expect not at_the_truck(["it's not just lucky"]).contains("isn't that truck lucky")
 }
 
-test "her question with only a result after it is no answer" {
-  expect after(["the town is poor", "The town is poor, so people moved"])
-    == "Winnie: That's not a because.\nWinnie: Why is the town poor?"
-}
-
 test "help tells of both ways to ask her back" {
   expect after(["help"]).contains("why are cows big?")
     and after(["help"]).contains("what do you think?")

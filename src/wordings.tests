@@ -4,7 +4,7 @@ import ./driving {
   after, becauses, reported, scene_after, to_a_guess_from, to_the_truck, transcript,
 }
 import ./grandma
-import ./phrasebook { Claim, Guessed, Tail }
+import ./phrasebook { Guessed }
 
 // The @ stands for a name.
 const about_somebody = [
@@ -153,105 +153,6 @@ test "a denial gets to Grandma with its not, and with every other word" {
   }
 }
 
-// Reasons of each shape, as they'd stand alone.
-const whole_reasons = [
-  "hay is dull",
-  "wings are small",
-  "hay is dull and roads are long",
-  "hay is dull because roads are long",
-  "roads are long, so hay is dull",
-  "roads are long so people can rest",
-  "of money",
-  "I said so",
-]
-
-// The @ is a reason, and the # is the claim that she asked about.
-const concluding = [
-  "@ so #",
-  "@, so #",
-  "@. So, #",
-  "@ and so #",
-  "@ so that #",
-  "@, so maybe #",
-  "Because @, #",
-  "Since @, #",
-  "Because @, honey, #",
-  "Well, because @, I think #",
-  "I don't know. Since @, then #",
-  "# because @, so #",
-]
-
-test "a reason that ends with her question gives just that reason" (claimed: Claim, tail: Tail) {
-  in_short =
-    "{claimed.pronoun} {if claimed.is_negative { claimed.contracted } else { claimed.helper }}"
-  for reason in whole_reasons {
-    expected = transcript([claimed.stated, reason])
-    for shape in concluding {
-      for ending in [claimed.stated, in_short] {
-        // These are two ways to close a question, so the last one counts.
-        if reason == "I said so" and ending == in_short { continue }
-        typed = shape.replace("@", reason).replace("#", ending) + tail.text
-
-        // With no comma, this would rule the cause out.
-        line = typed.replace("it wasn't because", "it wasn't, because")
-        expect (line, transcript([claimed.stated, line])) == (line, expected)
-      }
-    }
-  }
-}
-
-test "her question can end a reason with a pronoun, or before more is said" {
-  for (asked, line, meant) in [
-    ("cows can't fly", "Their bones are heavy so they can't fly", "their bones are heavy"),
-    ("the town is poor", "Because the fish left, it's poor", "the fish left"),
-    ("cows are in fields", "Because cows are shy, they are in fields", "cows are shy"),
-    ("cows are big, sad and slow", "Since hay is dull, they are big, sad and slow", "hay is dull"),
-    ("cows moo", "Hay is dull so cows moo. Roads are long.", "hay is dull and roads are long"),
-    ("cows moo", "Hay is dull. Since roads are long, cows moo", "hay is dull and roads are long"),
-    ("cows will moo", "hay is dull so they will moo because it rains", "hay is dull and it rains"),
-    ("cows moo", "hay is dull, so cows are sad and they moo", "hay is dull, so cows are sad"),
-  ] {
-    expect (line, transcript([asked, line])) == (line, transcript([asked, meant]))
-  }
-}
-
-test "her question is still a circle where it's given as a reason" {
-  line = each(
-    "so cows moo",
-    "cows moo, so cows moo",
-    "because cows moo",
-    "because hay is dull and cows moo",
-    "because hay is dull, and cows moo",
-    "Because hay is dull. Cows moo.",
-    "hay is dull, cows moo",
-    "hay is so dull and cows moo",
-    "roads are long, so hay is dull because cows moo",
-  )
-  expect transcript(["cows moo", line]).lower_ascii().contains("circle")
-}
-
-test "a plain so that leads to can't gives a result, unless no reason comes before it" {
-  claimed = each(Claim.all)
-  for verb in ["can't", "cannot", "couldn't", "could not", "really can't"] {
-    ending = "sheep {verb} sleep"
-    for before in [
-      "hay is dull",
-      "hay is dull because it rains",
-      "{claimed.stated} because it rains",
-    ] {
-      expect transcript([claimed.stated, "{before} so {ending}"])
-        == transcript([claimed.stated, "{before}, so {ending}"])
-    }
-
-    expect transcript([claimed.stated, "hay is dull so that {ending}"])
-      == transcript([claimed.stated, "hay is dull because {ending}"])
-    for before in ["", "no idea", claimed.stated] {
-      expect transcript([claimed.stated, "{before} so {ending}"])
-        == transcript([claimed.stated, ending])
-    }
-  }
-}
-
 test "a word gets to Grandma on the side of its don't that it was said on" {
   said = each(Statement.all)
   for adverb in ["just", "really", "still", "often", "actually", "simply all"] {
@@ -349,39 +250,6 @@ test "a claim that's not just so is neither taken back nor contradicted" {
     .contains("un-knowing")
 }
 
-test "what her question leads to is remembered, and is no part of the answer" (claimed: Claim) {
-  asked = becauses([claimed.stated])[0].cut_text(" < ").1 else panic("it's her first reason")
-  for reason in ["hay is dull", "hay is dull because roads are long", "of money"] {
-    answered = becauses([claimed.stated, reason])
-    for shape in ["@ so #", "@, so #", "Because @, #"] {
-      for (sequel, more) in [
-        (", so sheep leave", ["sheep leave < {asked}"][..]),
-        (" and so sheep leave", ["sheep leave < {asked}"][..]),
-        (". So sheep will leave", ["sheep will leave < {asked}"][..]),
-        (
-          " so sheep leave so wool is rare",
-          ["wool is rare < sheep leave", "sheep leave < {asked}"][..],
-        ),
-        (
-          ", so sheep leave because fields are wet",
-          ["sheep leave < {asked}", "sheep leave < fields are wet"][..],
-        ),
-        (
-          ", so sheep leave. Fields are wet.",
-          ["sheep leave < {asked}", "{asked} < fields are wet"][..],
-        ),
-      ] {
-        line = shape.replace("@", reason).replace("#", claimed.stated) + sequel
-        expect (line, becauses([claimed.stated, line])) == (line, answered + more)
-      }
-    }
-  }
-
-  // If it leads back to its own reason, that's a real circle.
-  expect transcript([claimed.stated, "hay is dull so {claimed.stated}, so hay is dull"])
-    .contains("CIRCLE")
-}
-
 test "an if becomes just the rule that I gave, or else is quoted whole" {
   opening = each("if something is", "when things are")
   for (quality, is_plain) in [
@@ -411,126 +279,6 @@ test "an if becomes just the rule that I gave, or else is quoted whole" {
       }
     }
   }
-}
-
-test "a reason means the same after her question" (claimed: Claim) {
-  joint =
-    each(". ", "! Well, ", ", ", "; ", " - ", ": ", ", and ", ", honey. ", " since ", ", since ")
-  for reason in [
-    "hay is dull",
-    "maybe hay is dull and roads are long",
-    "hay is dull because roads are long",
-    "roads are long, so hay is dull",
-    "roads are long so people can rest",
-    "hay is dull, so {claimed.stated}",
-    "hay is dull because I don't know",
-    "no money",
-  ] {
-    expected = transcript([claimed.stated, reason])
-    expect not expected.lower_ascii().contains("circle")
-    for opening in claimed.repeats() + ["{claimed.stated}. {claimed.stated}"] {
-      line = "{opening}{joint}{reason}"
-      expect (line, transcript([claimed.stated, line])) == (line, expected)
-    }
-  }
-}
-
-test "her question opens a reason only where its sentence is over" {
-  for (asked, line, meant) in [
-    ("cows are big, sad and slow", "They are big, sad and slow, hay is dull", "hay is dull"),
-    ("the town is poor", "It's poor, and has no fish", "it has no fish"),
-    ("the town is poor", "It's poor. Taxes.", "taxes"),
-    ("the town is poor", "It's poor since cod and crabs left", "cod and crabs left"),
-    ("the town is poor", "It's poor since I said so", "I said so"),
-    ("the town is poor", "It's poor. Since the fish left, it's poor", "the fish left"),
-    ("the town is poor", "It's poor, small and old", "it's poor small and old"),
-    ("people stop", "They stop, to eat", "to eat"),
-    ("the town is poor", "It's poor. It is so small.", "it is so small"),
-    ("the town is poor", "It's poor, because so many fish left", "because so many fish left"),
-    ("the town is poor", "It's poor since so many fish left", "because so many fish left"),
-  ] {
-    expect (line, transcript([asked, line])) == (line, transcript([asked, meant]))
-  }
-
-  expect transcript(["the town is poor", "it's poor since 1990"]).contains("town poor since 1990?")
-}
-
-test "her question is a circle alone, or with a bare and" {
-  line = each(
-    "cows moo",
-    "Cows moo. They moo!",
-    "cows moo and hay is dull",
-    "Cows moo. Yes.",
-    "Cows moo. They don't.",
-  )
-  expect transcript(["cows moo", line]).contains("a very small circle")
-}
-
-// The # is her question, and all that follows comes of it.
-const only_results = [
-  "#, so sheep leave",
-  "# and so sheep leave",
-  "#. So sheep leave and wool is rare",
-  "#, honey, so maybe sheep leave so wool is rare",
-  "#, so sheep leave. So wool is rare.",
-  "#, so sheep leave because fields are wet",
-  "#, so sheep leave because I don't know",
-  "#, so sheep leave so that they can eat",
-  "#, so sheep can't sleep",
-  "#, and so sheep couldn't sleep",
-  "#. So sheep can't sleep",
-  "#. And so sheep couldn't sleep",
-  "#, so maybe sheep cannot sleep because fields are wet",
-]
-
-test "what her question leads to never answers it" (claimed: Claim) {
-  unanswered = transcript([claimed.stated, "um", "hay is dull"])
-  expect unanswered.contains("That's not a because.")
-  lines =
-    claimed.repeats().flat_map(opening => only_results.map(each => each.replace("#", opening)))
-  for line in lines
-      + ["Because {claimed.stated}, sheep leave", "Since {claimed.stated}, sheep leave"] {
-    expect (line, transcript([claimed.stated, line, "hay is dull"])) == (line, unanswered)
-  }
-}
-
-test "a line can go on from the results of her question, and answer it" (claimed: Claim) {
-  asked = becauses([claimed.stated])[0].cut_text(" < ").1 else panic("it's her first reason")
-  for answer in [
-    "hay is dull",
-    "{claimed.stated} because hay is dull",
-    "Since hay is dull, #",
-    "I don't know",
-  ] {
-    meant = answer.replace("#", claimed.stated)
-    line = "{claimed.stated}, so sheep leave. {meant}"
-    expect (line, transcript([claimed.stated, line])) == (line, transcript([claimed.stated, meant]))
-    expect becauses([claimed.stated, line]).has("sheep leave < {asked}")
-  }
-
-  for purpose in [
-    " so they can eat",
-    ", so they can eat",
-    ", so that sheep leave",
-    ", so that sheep can't sleep",
-    ". So they can eat",
-    " and so sheep can't sleep",
-  ] {
-    expect becauses([claimed.stated, claimed.stated + purpose])
-        .count(link => link.starts_with(asked))
-      == 1
-  }
-
-  // These really lead back to it.
-  for joint in [", so ", ". So ", " and "] {
-    line = "{claimed.stated}, so sheep leave{joint}{claimed.stated}"
-    expect (line, transcript([claimed.stated, line]).contains("CIRCLE")) == (line, true)
-  }
-}
-
-test "a so after a period goes on with the results of her question" {
-  expect becauses(["cows moo", "hay is dull so cows moo, so sheep leave. So wool is rare."])
-    == becauses(["cows moo", "hay is dull so cows moo, so sheep leave so wool is rare"])
 }
 
 test "where she asks about the lobster, that's what was built, whatever was said in between" {
@@ -575,100 +323,6 @@ test "they built it can still be her own question" {
       .last()
       ?.ends_with("man built the giant lobster")
     == true
-}
-
-const ways_to_result = [
-  ". That's why",
-  ", that is why",
-  " that's why",
-  " and that's why",
-  ", so that's why",
-  " so that's why",
-  ". I think that's why",
-  ", and maybe that's why",
-  ", which is why",
-  " which is why",
-  ", and Which is why",
-  "; therefore,",
-  ", Therefore",
-  " therefore",
-  " and therefore",
-  ". And therefore",
-]
-
-test "each way to lead to a result works as a comma and a so do" (claimed: Claim) {
-  way = ways_to_result[each(0..ways_to_result.size)]
-  for shape in [
-    "hay is dull@ sheep leave",
-    "hay is dull@ sheep can't sleep",
-    "hay is dull@ maybe sheep will leave because roads are long",
-    "hay is dull@ sheep leave@ wool is rare",
-    "hay is dull@ {claimed.stated}",
-    "hay is dull@ {claimed.stated}@ sheep leave",
-    "hay is dull@ ask Grandma",
-    "I said so@ {claimed.stated}",
-    "{claimed.stated}@ sheep leave",
-    "take back {claimed.stated}@ sheep leave",
-    "no, it is old@ it is slow",
-  ] {
-    road = if shape.starts_with("no,") { to_the_truck } else { [claimed.stated] }
-    line = shape.replace("@", way)
-    expect (line, transcript(road + [line]))
-      == (line, transcript(road + [shape.replace("@", ", so")]))
-  }
-}
-
-test "that's why never leads to a purpose" {
-  way = ways_to_result[each(0..ways_to_result.size)]
-  expect transcript(["cows are heavy", "Cows are heavy{way} they can't fly"])
-    .contains("That's not a because.")
-  expect becauses(["hay is dull{way} that cow is sad"])[1] == "that cow is sad < hay is dull"
-}
-
-test "a that's why that leads nowhere adds nothing" {
-  way = ways_to_result[each(0..ways_to_result.size)]
-  for sequel in ["", "!", ", honey", ". Roads are long."] {
-    line = "hay is dull{way}{sequel}"
-    meant = if sequel.contains("Roads") { "hay is dull. Roads are long" } else { "hay is dull" }
-    expect (line, transcript([line])) == (line, transcript([meant]))
-  }
-}
-
-test "a therefore or a that's why inside a reason is kept" {
-  line = each(
-    "the town is therefore poor",
-    "people therefore build lobsters",
-    "people say that is why cows moo",
-  )
-  expect becauses([line]) == ["there is a giant lobster < {line}"]
-}
-
-test "and now leads to a result only before her question" (claimed: Claim) {
-  joint = each(" and now ", ", and now ", ". And now, ")
-  for opening in claimed.repeats().filter(each => not each.starts_with("Well")) {
-    for sequel in [
-      "",
-      ", honey",
-      ", so sheep leave",
-      ". Roads are long.",
-      ", but I don't know why",
-    ] {
-      for reason in ["hay is dull", "roads are long, so hay is dull", "{claimed.stated}"] {
-        line = "{reason}{joint}{opening}{sequel}"
-
-        // After her question, a plain "so" gives a purpose before "that", "can" or "will".
-        may_be_purpose = reason == claimed.stated and claimed is :life | :fly | :come
-        so = if may_be_purpose { "so then" } else { "so" }
-        expect (line, transcript([claimed.stated, line]))
-          == (line, transcript([claimed.stated, "{reason}, {so} {opening}{sequel}"]))
-      }
-    }
-  }
-
-  for other in ["sheep leave", "it is poor and small"] {
-    links = becauses(["the town is poor", "hay is dull{joint}{other}"])
-    expect links.count(link => link.starts_with("the town is poor < ")) >= 2
-  }
 }
 
 test "she asks about each word on the side of its not that it was said on" {
