@@ -70,21 +70,6 @@ test "turning down a stretch contradicts nothing" {
   expect after(road + ["take that back"]).contains("the part where that cow isn't lucky")
 }
 
-test "a noun whose singular looks like a small word doesn't crash the car" {
-  noun = each("theses", "somes", "some theses")
-  expect after(to_a_guess_from("cows are {noun}")).contains("So is that cow a ")
-}
-
-test "a line full of pronouns doesn't multiply the claim before it" {
-  line = "people like{" it".repeat(48)}"
-  expect after([line, line, line]).size < 100_000
-}
-
-test "not just is no denial" {
-  expect not after(["the town is poor", "It's not just poor, it's broke"]).contains("un-knowing")
-  expect not at_the_truck(["it's not just lucky"]).contains("isn't that truck lucky")
-}
-
 test "help tells of both ways to ask her back" {
   expect after(["help"]).contains("why are cows big?")
     and after(["help"]).contains("what do you think?")

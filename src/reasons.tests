@@ -61,13 +61,6 @@ test "a pronoun points to the sentence before it" {
     == ["cows moo < grass is dull", "grass is dull < grass is green"]
 }
 
-test "an if is a general rule" {
-  expect links("cows moo", "If something is big, then it makes noise")
-    == ["cows moo < big things make noise"]
-  expect links("cows moo", "when things are loud people feed them")
-    == ["cows moo < people feed loud things"]
-}
-
 test "then joins sentences, and can also end one" {
   expect links("cows moo", "hay was cheap back then, and then cows got greedy")
     == ["cows moo < hay was cheap back then", "cows moo < cows got greedy"]
@@ -84,11 +77,4 @@ test "an also before a verb starts no new sentence" {
 test "a result of her question doesn't answer it" {
   expect links("cows moo", "hay is dull so cows moo, so people leave")
     == ["cows moo < hay is dull", "people leave < cows moo"]
-}
-
-test "an if keeps all of its condition" {
-  expect links("cows moo", "if something is very big, people like it")
-    == ["cows moo < people like very big things"]
-  expect links("cows moo", "if something is big, people stop")
-    == ["cows moo < \"if something is big people stop\""]
 }

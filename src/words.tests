@@ -1,3 +1,5 @@
+import ./driving { after, transcript }
+
 fn spaced(line: Str) -> Text { split(line).join(" ") }
 
 test "words are in lower case, apart from names" {
@@ -44,4 +46,29 @@ test "a number is heard as it was typed" (digits: u16) {
   }
 
   expect spaced("well ...{digits}") == "well {digits}"
+}
+
+// The @ stands for a name.
+const about_somebody = [
+  "@ built it",
+  "@ donated it",
+  "people like @",
+  "the town paid @ and roads are long",
+  "Roads are long. @ is bored.",
+  "hay is dull because @ doesn't water it",
+  "Well, @'s works attract people",
+  "@ and @ built it",
+]
+
+test "a name with a title is heard like any other name" {
+  title = each("Mr.", "Mrs.", "Ms.", "Dr.", "St.", "Mt.")
+  for sentence in about_somebody {
+    plain = transcript([sentence.replace("@", "Santa"), "he likes pie"])
+    for typed in [title, title.lower_ascii(), title.upper_ascii()] {
+      for name in ["Brown", "Alfred", "Jones", "brown"] {
+        told = transcript([sentence.replace("@", "{typed} {name}"), "he likes pie"])
+        expect told == plain.replace("Santa", "{title} {name}")
+      }
+    }
+  }
 }
