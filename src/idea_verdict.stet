@@ -5,6 +5,7 @@ import ./clause
 import ./clause_ends { is_joint }
 import ./fact { Fact }
 import ./idea { Idea }
+import ./lead_ins { is_not_just }
 import ./memory { Link, has_no_verdict }
 import ./reasons { Explanation }
 import ./restated { opens_with_question }
@@ -128,7 +129,7 @@ fn is_doubted(before: [Text]) -> Bool {
   lead.any(word => word is "not" | "never" | "doubt" | "way")
     and lead.last_where(word => not clause.is_adverb(word))
       is some("not" | "is" | "was" | "its" | "it")
-    and lead is not [.., "not", "just" | "only" | "simply"]
+    and not is_not_just(lead)
 }
 
 // The verdict has used up the "not" of "no, it's not because they're wet", so this puts one back.

@@ -40,7 +40,7 @@ pub fn without_lead_ins(heard: [Text]) -> List<Text> {
   kept
 }
 
-fn is_not_just(said: [Text]) -> Bool { said is [.., "not", "just" | "only" | "simply"] }
+pub fn is_not_just(said: [Text]) -> Bool { said is [.., "not", "just" | "only" | "simply"] }
 
 // `said` may be empty. It's in lower case, with "not" for a last "never".
 data LeadIn { before: List<Text>, said: List<Text> }

@@ -48,6 +48,7 @@ fn trailers_size(after: [Text]) -> Int {
   }
 }
 
+// A remark ends wherever a plain yes or no would, as before "because", and in a few more places.
 fn ends_sentence(remark: Remark, after: [Text], hunch: Hunch) -> Bool {
   match after {
     ["and", ..] => shares_subject(remark, after) or not goes_on_with_list(after)

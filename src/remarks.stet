@@ -6,9 +6,9 @@ import ./clause_ends { before_first, ends_answer, ends_remark }
 import ./hunch { Hunch }
 import ./remark_bounds { lead_size, padding_size, remark_at, says_nothing, shares_subject }
 import ./remark_list { Remark }
-import ./results { is_report }
 import ./stances
 import ./stock_answers { lone_padded_yes }
+import ./verbs { is_report }
 import ./verdict
 import ./whole_claim { said_back }
 import ./words

@@ -7,7 +7,7 @@ import ./fact { Fact }
 import ./filler { is_filler }
 import ./hedges { without_last_hedge }
 import ./restated { opens_with_question }
-import ./verbs
+import ./verbs { is_report }
 import ./words
 
 const therefores = phrases("that is why / which is why / therefore")
@@ -63,11 +63,6 @@ fn is_mid_sentence(before: [Text]) -> Bool {
   start =
     sentence.find_where(word => not is_joint(word) and word is not "so" | "then") else return true
   parse(sentence[start..]) is none
-}
-
-pub fn is_report(word: Str) -> Bool {
-  verbs.known(word)?.base is some("say" | "think" | "know" | "believe" | "hear")
-    or word is "guess" | "suppose"
 }
 
 fn leads_nowhere(after: [Text]) -> Bool {

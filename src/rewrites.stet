@@ -1,10 +1,10 @@
 // Puts a line into the few plain wordings that the rest of the program reads.
 import unicode
 import ./closer_marks { with_closers_apart }
+import ./plain_nots { with_plain_nots }
 import ./question { Question }
 import ./remarks { without_remarks }
 import ./results { with_so }
-import ./ruled_out { with_plain_nots }
 import ./tags
 import ./words
 

@@ -1,8 +1,7 @@
 // Decides whether the verb after an "and" makes a claim of its own. In doubt, it doesn't, since one
 // long claim is still what the driver said.
 import ./clause { Clause }
-import ./results { is_report }
-import ./verbs
+import ./verbs { is_report }
 import ./words
 
 // Says whether the verb `next` can only be one more thing that the subject does.

@@ -54,6 +54,8 @@ pub fn sift(typed: [Text], question: Fact) -> Sifted {
 fn leading_shrug(all: [Piece]) -> Shrug? {
   for at in reverse 1..all.size {
     closer = all[at - 1]
+
+    // A "since" doesn't divide pieces, so it's among the closer's own words.
     is_fronted = closer.lead.has("because") or closer.said.has("since")
     leads = all[at].said.first() == "so" or (is_fronted and all[at].lead == [words.pause])
     if leads and closer.is_closer() { return closer.shrug }

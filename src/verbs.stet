@@ -134,3 +134,9 @@ pub fn in_past(base: Str) -> Verb {
 
   Verb { base, past: regular_past(base) }
 }
+
+// Says whether a clause may follow the verb, as in "people say that's why".
+pub fn is_report(word: Str) -> Bool {
+  known(word)?.base is some("say" | "think" | "know" | "believe" | "hear")
+    or word is "guess" | "suppose"
+}
