@@ -1,68 +1,103 @@
 # Why Is There a Lobster
 
-It's forty miles to the giant lobster, and Winnie, who is five, wants to know why it's there. She
+This is a small word game for the terminal, about how hard it is to explain things to a child. It's
+forty miles to a giant roadside lobster, and Winnie, who is five, wants to know why it's there. She
 remembers every because, spots circles, and tries your reasons on passing cows and trucks. When you
-arrive, she explains the whole universe to Grandma.
+arrive, she explains the whole universe to Grandma, using your reasons. There's no score: you play
+to hear what she makes of them.
+
+## How to play
+Build the game and start it:
 
     stet build
     tmp/main
 
-Type one short English sentence on each line. Part of a ride, with your lines marked `>`:
+Answer each question with one short English sentence. Here is a whole ride, with your lines marked
+by `>`, which you don't type:
 
+    WHY IS THERE A LOBSTER
+
+    Grandma is waiting at the giant lobster, forty miles up the coast.
+    You are driving. Winnie is five, and has just seen the billboard.
+
+    (Answer in short sentences. Type "help" for more.)
+
+    -- LOBSTER 40 MILES --
     Winnie: Why is there a giant lobster?
     > Because people like big things.
+
+    -- LOBSTER 38 MILES --
     Winnie: Huh. Why do people like big things?
     > They are famous.
+
+    -- LOBSTER 36 MILES --
     Winnie: Okay, but WHY are big things famous?
     > People like them.
     Winnie: Wait. Big things are famous because people like big things, and
       people like big things because big things are famous. That's a CIRCLE!
+
+    -- LOBSTER 34 MILES --
     (A cow watches you go by.)
     Winnie: COW! You said people like big things. And that cow is big. So do
       people like that cow?
+    > yes
+    Winnie: I'm telling Grandma.
+
+    -- LOBSTER 32 MILES --
+    Winnie: I have a new question. Why is the lobster so big?
+    > quit
+
+    (You turn up the radio for 32 miles.)
+
+    -- THE LOBSTER --
+    (It is thirty-five feet long and very red. Grandma is waiting under the left
+      claw. Winnie climbs onto a picnic table.)
+
+    Winnie: Sit down, Grandma. I'm going to explain the whole universe.
+
+    [mile 36] In the beginning, people like big things, so big things are famous.
+    [mile 38] And so people like big things.
+    [mile 34] So people like that cow, too. I asked.
+    [mile 40] Also, people like big things, and THAT, Grandma, is why there is a
+      giant lobster.
+
+    Winnie: One part is a circle, so it never runs out. Big things are famous
+      because people like big things, and people like big things because big
+      things are famous.
+    Winnie: And that's everything. The end.
+    Grandma: Seventy-one years, and nobody ever told me.
+
+Each answer takes two miles, and so does an empty line. Help, asking her back, taking something back
+and a line that she can't use take none. Each step of her speech names the mile at which you said
+it. She knows a little grammar and no more. What she can't parse she repeats in quotes, and if she
+mishears you, `oops` is free.
+
+### Answering a why
+| Type | To |
+|-|-|
+| `the town is poor` | give a reason |
+| `the town is poor and tourists have money` | give two reasons |
+| `the town is poor because the fish left` | give a reason, and the reason for that |
+| `all red things are lucky` | give a rule, which she'll try on something |
+| `I don't know`, `just because`, `I said so`, `ask Grandma` | close a question without a cause |
+| an empty line, `help` or `quit` | say nothing, see some hints, or skip to the lobster |
+
+### Answering a guess
+When she tries one of your reasons on something by the road, that's a *guess*. Your yes or no is a
+*verdict*. If a line is no clear yes or no, or is both, as in `right, cows can't fly`, she asks
+again.
 
 | Type | To |
 |-|-|
-| `the town is poor and tourists have money` | give two reasons |
-| `the town is poor because the fish left` | give a reason, and the reason for that |
-| `it's not because the fish left, it's because the factory closed` | rule out one cause, and give another. `it's not, because ...` denies her claim |
-| `I don't think it's because the fish left, or because hay is dull` | rule out both causes, and give none. To her idea, it's a no |
-| `all red things are lucky` | give a rule, which she'll try on something |
-| `yes`, `no`, `no, because it is a truck` or `no it isn't because it's old` | answer one of her guesses. If it's no clear yes or no, or it's both, as in `right, cows can't fly`, she asks again |
-| `no, but I don't know why` | answer her guess, with no reason for her to ask about |
+| `yes` or `no` | give your verdict |
+| `no, because it is a truck`, `no it isn't because it's old` | give a reason with it |
+| `no, but I don't know why` | give it with no reason for her to ask about |
 | `maybe`, `maybe not`, `it might` | leave her guess open |
-| `why is the town poor?` | hear what you've told her about that, at any question |
-| `what do you think?`, `why do you think?`, `you tell me` | get her own idea about her why, and then answer that as you would a guess |
-| `I don't know`, `just because`, `I said so`, `ask Grandma` | close a question without a cause |
-| `it isn't`, `no they don't`, `the town isn't anymore`, `it still is` | take back the claim that she asks about, if this goes against it, or else say "just because" |
-| `no wait, I mean the town is poor` | replace what you've just said |
-| `oops`, `oops I was wrong` | take back your last answer, or undo it if it denied her claim |
-| `take that back`, `please take that back` | the same, or take back the claim that she has just quoted at you, or borrowed |
-| `No. I take it back.`, `Fine, take that back` | the same. Any yes or no, "fine" or "alright" may come before a way to take back |
-| `take back the town is poor` | take back an older claim, one at a time |
-| an empty line, `help` or `quit` | say nothing, see these hints, or skip to the lobster |
 
-Each step of her speech names the mile at which you said it. She knows a little grammar and no
-more: what she can't parse she repeats in quotes, and if she mishears you, `oops` is free.
-
-You can correct yourself in one line:
-
-    Winnie: Huh. Why is the town rich?
-    > No wait, I mean the town is poor.
-    Winnie: Okay. I'm un-knowing the part where the town is rich.
-
-She hears the rest as your answer to the question that you had just answered, which may be a guess
-or an idea, and it takes two miles as any answer does. You can correct a correction, or take it back
-by `oops`, which doesn't bring back what it replaced. This list is the limit. A correction opens in
-one of these ways, whatever the case and punctuation, and has more words after that:
-- "I meant" or "I meant to say".
-- "Oops", "sorry", "wait" or "no wait", and then either of those, or "I mean".
-
-Any other "I meant to", as in `I meant to pay them`, is no correction. Nor is `because I meant it`,
-or a bare `oops, I mean`, which is just `oops`.
-
-Asking her back takes no miles. For an idea, she borrows something that you said about another
-subject:
+### Asking her back
+At any question, you can ask `why is the town poor?` to hear what you've told her about that. At a
+why, `what do you think?`, `why do you think?` or `you tell me` gets her own *idea*, which you
+answer as you would a guess. She borrows it from something that you said about another subject:
 
     Winnie: Okay, but WHY are trucks slow?
     > What do YOU think?
@@ -74,49 +109,89 @@ subject:
 A yes makes it her answer, and she takes the credit at Grandma's. After a no she won't offer it for
 that question again, and `no, because they are old` gives your own answer in its place.
 
-After a yes or a no, to an idea or a guess, a remark adds nothing, so `no, that's silly. They are
-heavy` gives just the one reason. Words can't always tell a remark from a reason, so this list is
-the limit. A remark is a whole sentence that's one of these:
-- "That is" or "you are", with right, wrong, true, correct, silly, ridiculous, smart or close.
-- "That is", with a good idea, a good guess or a good try.
-- "It is true", "it is something else", "that makes sense", "that makes no sense" or "you got it".
-
-It may be contracted, may have a "not", and may have "so", "very", "really" or "exactly" in it.
-`no, it's silly` and `no, that's a cow` give a reason, and so does `no, because that's silly`.
-
-To an idea, a remark with right, true or correct is a yes, and so is `you got it`. One with wrong is
-a no. A "not" turns a yes into a no, and `that's not wrong` is neither. She asks again after any
-other remark on its own, and after both answers, as in `yes, that's wrong`. To a guess, a remark is
-never a verdict and never changes one, since it may be about the claim that she quoted.
-
-"So" can lead to a result or to a purpose, and the words can't always settle which:
-
-| Line | She takes it that |
+### Taking something back
+| Type | To |
 |-|-|
-| `the fish left so people moved` | the fish leaving explains the moving |
-| `people stop so they can eat` | the eating explains the stopping. Before "can", "will" and the like, a plain "so" gives a purpose, unless it follows a comma |
-| `the fish left so people can't work` | the fish leaving explains the rest. Before "can't" or "couldn't", a plain "so" gives a result, unless nothing comes before it, or only her question with no comma or period |
-| `they hide so that we can't see them` | our not seeing them explains the hiding. "So that" marks a purpose |
-| `cows are heavy, that's why they can't fly` | the weight explains the rest. "That's why", "which is why" and "therefore" always give a result, and so does "and now" before her question |
-| `A because B so C` | B explains C, and C explains A. If you mean that C is a result of A, say `B, so A, so C` |
+| `oops`, `oops I was wrong` | take back your last answer, or undo it if it denied her claim |
+| `take that back`, `please take that back` | the same, or take back the claim that she has just quoted at you, or borrowed |
+| `No. I take it back.`, `Fine, take that back` | the same. Any yes or no, "fine" or "alright" may come before a way to take back |
+| `take back the town is poor` | take back an older claim, one at a time |
+| `it isn't`, `no they don't`, `the town isn't anymore`, `it still is` | deny the claim that she asks about, which takes it back. If this agrees with the claim, it's "just because" |
+| `no wait, I mean the town is poor` | replace what you've just said |
 
-The limit is that "they hide so we can't see them" is heard as a result, so say "so that" there. So
-is any "so" before what looks like a sentence, as in "it got so small people left".
+You can also correct yourself in one line:
 
-A verb after "and" starts a second claim only if it can't go with anything but the subject, as in
-`people stop and buy food` and `signs make people stop and are cheap`. She keeps one claim if the
-words before it may have another verb of its form, as in `signs make tourists stop and buy food`,
-`people will stop and eat` and `people hate foxes that come and eat chickens`, or have a word such
-as "rarely" or "no" before their verb. The limit is that she goes by those words alone. So `cows can
-swim and have legs` is one claim too, and you have to say the subject again to make it two. And she
-misses a verb that she doesn't know if nothing such as "to", "that" or "make" leads to it, so `signs
-have people linger and buy food` is two.
+    Winnie: Huh. Why is the town rich?
+    > No wait, I mean the town is poor.
+    Winnie: Okay. I'm un-knowing the part where the town is rich.
 
-You can end a reason with the claim that she asked about. To "why can't cows fly?", `they are heavy
-so they can't fly` and `because they are heavy, they can't fly` give just the one reason. You
-can open with it too, as in `They can't fly. They are heavy.` or `they can't fly since they are
-heavy`. But `they can't fly, so they walk` only says what it leads to, and she asks again.
+She hears the rest as your answer to the question that you had just answered, which may be a guess
+or an idea, and it takes two miles as any answer does. You can correct a correction, or take it back
+by `oops`, which doesn't bring back what it replaced.
 
+## What she mishears
+She goes by the words, and not by their sense. **When she mishears, her speech can have a step that
+you never meant, or lose one that you did.** These are the cases that are known.
+
+She can take a line to mean something else:
+- `Yes, but that's not why` accepts her idea.
+- `It isn't poor because A, it's poor because B` is a denial, and loses B. So is a short answer
+  about someone else, as in `I don't, but B` when she asks why people like lobsters.
+- She hears a verdict backwards after `none of the cows can fly`, so a cow that flies agrees with
+  it.
+- `Okay, it depends` is a yes to a guess.
+
+She can take back or correct the wrong thing, or nothing:
+- `No, I meant ...` is no correction, and `undo that` and `I never said that` take nothing back. At
+  a why, they become reasons.
+- `Take it back: the town is poor` takes back the last answer, whatever it names. So does `Never
+  mind, it's complicated`.
+- A result of her question can't be taken back by name. After `It's poor, so people moved. The fish
+  left.`, she answers `take back people moved` with "You never said that".
+- A correction answers her earlier question. So the "it" of `no wait, I mean it's poor` points to
+  that, and `no wait, I mean yes`, as your first reply to a guess, costs you the answer before it.
+- If you gave one of her own questions as a reason, she says that she's un-knowing it when you take
+  it back, but still tells Grandma your answer to it.
+
+She can find a reason where you gave none. Each of these becomes one:
+- `, even though ...`, `, unless ...` or `, which is ...` after a reason.
+- A last `, though` after a cause that you ruled out.
+- Some questions of yours, such as `Did the fish leave?`
+- `it wasnt` and `they werent`, with no apostrophe.
+
+She can get the words wrong:
+- She confuses "here" with "there", and "this" with "that".
+- She misreads "they'd spent" as "they would spent", and "it's lost its fish" as having an "is".
+- She makes up verb forms, such as "agreeds".
+- She misses a circle that's in other words, as when the town is poor because it's broke.
+- She drops emoji and signs such as "&", and misses the "because" of `the fish left...because B`.
+
+The next section gives the limits of each thing that she does understand.
+
+## The fine points of her grammar
+You can play without these. NOTES.md has the remaining rules.
+
+### Not knowing
+She goes by a list of phrases for "I don't know", and takes any other wording as a reason. The list
+is: (I) don't know, dunno, idk, (I have) no idea, (I have) no clue, (I'm) not sure, I forget,
+I forgot, I can't remember, I don't remember, who knows, nobody knows, no one knows, beats me, it's
+a mystery, don't ask me, and (that's a) good question. Beside a real reason, she drops the phrase,
+and any other way to close a question. Alone after a later "because", it closes the claim before it.
+
+### Hedges, tags and titles
+She skips "maybe", "perhaps", "probably", "I think", "I mean", "I guess", "I suppose" and "well," at
+the start of any reason, and after a comma at its end.
+
+She hears a line just as she does without its tag, at a why, a guess or an idea. A tag comes after a
+claim or a short answer, and is set apart by punctuation. This list is the limit:
+- "You see".
+- "Right?", with its question mark.
+- A helping verb and a pronoun, with or without "not", as in `people like lobsters, don't they?`
+
+The period of Mr., Mrs., Ms., Dr., St. or Mt. doesn't end a sentence, and she prints the title with
+its capital and period. These six are the limit: the period of any other abbreviation ends one.
+
+### Pronouns
 A pronoun points to the sentence before it, or to her question if there's none. There's one
 exception: where her question names the lobster, the "it" of "built it" is the lobster, and a "they"
 just before "built it" stays "they". Those very words are the limit. In "the town wanted tourists,
@@ -132,33 +207,76 @@ for an "its" that opens the object and can't mean the subject, as in `people lik
 "Mine" is a noun after "the", "a", an owner or the like, as in `a gold mine`. Otherwise it means
 yours, so she mishears `mine workers left`.
 
+### Two verbs
+A verb after "and" starts a second claim only if it can't go with anything but the subject, as in
+`people stop and buy food` and `signs make people stop and are cheap`. She keeps one claim if the
+words before it may have another verb of its form, as in `signs make tourists stop and buy food`,
+`people will stop and eat` and `people hate foxes that come and eat chickens`, or have a word such
+as "rarely" or "no" before their verb. The limit is that she goes by those words alone. So `cows can
+swim and have legs` is one claim too, and you have to say the subject again to make it two. And she
+misses a verb that she doesn't know if nothing such as "to", "that" or "make" leads to it, so `signs
+have people linger and buy food` is two.
+
+### Results and purposes
+"So" can lead to a result or to a purpose, and the words can't always settle which:
+
+| Line | She takes it that |
+|-|-|
+| `the fish left so people moved` | the fish leaving explains the moving |
+| `people stop so they can eat` | the eating explains the stopping. Before "can", "will" and the like, a plain "so" gives a purpose, unless it follows a comma |
+| `the fish left so people can't work` | the fish leaving explains the rest. Before "can't" or "couldn't", a plain "so" gives a result, unless nothing comes before it, or only her question with no comma or period |
+| `they hide so that we can't see them` | our not seeing them explains the hiding. "So that" marks a purpose |
+| `cows are heavy, that's why they can't fly` | the weight explains the rest. "That's why", "which is why" and "therefore" always give a result, and so does "and now" before her question |
+| `A because B so C` | B explains C, and C explains A. If you mean that C is a result of A, say `B, so A, so C` |
+
+The limit is that "they hide so we can't see them" is heard as a result, so say "so that" there. So
+is any "so" before what looks like a sentence, as in "it got so small people left".
+
+### Saying her question again
+You can end a reason with the claim that she asked about. To "why can't cows fly?", `they are heavy
+so they can't fly` and `because they are heavy, they can't fly` give just the one reason. You
+can open with it too, as in `They can't fly. They are heavy.` or `they can't fly since they are
+heavy`. But `they can't fly, so they walk` only says what it leads to, and she asks again.
+
+### Ruling a cause out
+`it's not because the fish left, it's because the factory closed` rules out one cause and gives
+another, but `it's not, because ...` denies her claim. `I don't think it's because the fish left, or
+because hay is dull` rules out both causes and gives none. To her idea, it's a no.
+
 To rule a cause out, put the "not" by its "because", as in `it's not because ...` or `I don't think
 it's because ...`. It lasts as far as its punctuation or its "but", and an "or" or a "nor" carries
 it on. That's the limit: she mishears `I don't think it's poor because people are lazy`, and takes
 the B of `not because A, B, or C` for a reason.
 
-She goes by a list of phrases for "I don't know", and takes any other wording as a reason. The list
-is: (I) don't know, dunno, idk, (I have) no idea, (I have) no clue, (I'm) not sure, I forget,
-I forgot, I can't remember, I don't remember, who knows, nobody knows, no one knows, beats me, it's
-a mystery, don't ask me, and (that's a) good question. Beside a real reason, she drops the phrase,
-and any other way to close a question. Alone after a later "because", it closes the claim before it.
+### Remarks
+After a yes or a no, to an idea or a guess, a remark adds nothing, so `no, that's silly. They are
+heavy` gives just the one reason. Words can't always tell a remark from a reason, so this list is
+the limit. A remark is a whole sentence that's one of these:
+- "That is" or "you are", with right, wrong, true, correct, silly, ridiculous, smart or close.
+- "That is", with a good idea, a good guess or a good try.
+- "It is true", "it is something else", "that makes sense", "that makes no sense" or "you got it".
 
-She skips "maybe", "perhaps", "probably", "I think", "I mean", "I guess", "I suppose" and "well," at
-the start of any reason, and after a comma at its end.
+It may be contracted, may have a "not", and may have "so", "very", "really" or "exactly" in it.
+`no, it's silly` and `no, that's a cow` give a reason, and so does `no, because that's silly`.
 
-She hears a line just as she does without its tag, at a why, a guess or an idea. A tag comes after a
-claim or a short answer, and is set apart by punctuation. This list is the limit:
-- "You see".
-- "Right?", with its question mark.
-- A helping verb and a pronoun, with or without "not", as in `people like lobsters, don't they?`
+To an idea, a remark with right, true or correct is a yes, and so is `you got it`. One with wrong is
+a no. A "not" turns a yes into a no, and `that's not wrong` is neither. She asks again after any
+other remark on its own, and after both answers, as in `yes, that's wrong`. To a guess, a remark is
+never a verdict and never changes one, since it may be about the claim that she quoted.
 
-The period of Mr., Mrs., Ms., Dr., St. or Mt. doesn't end a sentence, and she prints the title with
-its capital and period. These six are the limit: the period of any other abbreviation ends one.
+### Corrections
+A correction opens in one of these ways, whatever the case and punctuation, and has more words after
+that. This list is the limit:
+- "I meant" or "I meant to say".
+- "Oops", "sorry", "wait" or "no wait", and then either of those, or "I mean".
+
+Any other "I meant to", as in `I meant to pay them`, is no correction. Nor is `because I meant it`,
+or a bare `oops, I mean`, which is just `oops`.
 
 ## What's proved
-The proofs cover what she does with a line once she has understood it. They don't show that she
-understood you, or that she prints what she has worked out. Both are only tested, and REVIEWS.md has
-lines that she mishears. Two claims count as the same if she takes them to be.
+The compiler proves the rules below for every possible ride. They cover what she does with a line
+once she has understood it. They don't show that she understood you, or that she prints what she has
+worked out, and both of those are only tested. Two claims count as the same if she takes them to be.
 - **Each line.** She learns all that an answer said, and nothing else, with the mile that it was
   said at. Only taking back or a correction makes her forget. An answer, a yes, a no, a maybe or an
   empty line takes two miles, in a correction too, and nothing else takes any.
@@ -208,38 +326,56 @@ The program stops with a panic if one of these fails. No input is known to do th
 - That each step has a place in her speech. This is proved too, but the sort still checks it.
 
 ## What's only tested
-- Her English: parsing, pronouns, which claim a "because" or a "so" is about, what a claim's subject
-  is, when two wordings are the same claim, and all that she prints.
-- Drawn rides are compared with a plain model, in src/model.tests, whose driver makes eight claims
-  in a few shapes of line. It checks each question, each circle that she recites, when she may
-  guess, each idea, each reply to a why, which claim `take that back` means, what a correction
-  replaces, and the words, direction and sign of each printed step of her speech.
-- That a short answer or a way to close a question never becomes a reason, and that she hears a
-  yes or a no only if you gave one, and not if you said maybe or both. These, denials, hedges,
-  titles and singular nouns are tried on wordings that are built from their parts.
-- That opening or ending a reason with her question makes no circle, that its results are no answer,
-  that ruling out a cause takes nothing back and is no verdict, and that saying a verdict again adds
-  no reason and loses none. These are tried in the same way.
-- That a cause that's ruled out never becomes a reason, and costs none beside it. This is tried on
-  drawn lines, after a why, a guess and an idea.
-- That a yes, a no or a "fine" before a way to take back works as "No," does.
-- That "its", "their", "his" and "her" point where their pronouns would, and which "mine" is a noun.
-- Whether a verb after "and" starts a second claim.
-- That a tag changes nothing. This is tried on tags that are drawn from their parts.
-- Which lines are a denial or an `oops`, that "that's why" and the like work as ", so" does, and
-  what "built it" is about.
-- That the words before a "because" add no reason and deny nothing, that a word stays on its side of
-  a "not", that an "if" keeps its condition, which claim "take back" names, and that pronouns can't
-  make a claim grow without end.
-- Which lines ask her back, which claim your why is about, and that saying her idea back, or ruling
-  it out, makes no circle and no reason of it.
-- That a remark never becomes a reason and never costs one, and which remarks are a yes or a no to
-  an idea. These are tried on remarks and lines that are drawn from their parts.
-- Which lines are corrections, and which of those replace nothing, such as `wait, I mean help`. That
-  the words that open one never become a reason, which is tried on drawn lines, and that "I mean" is
-  skipped as "I think" is.
-- That she has a guess or an idea when there's one to have, which she prefers, which claims she may
-  borrow, how she moves one onto her subject, and the order of her speech.
-- That her searches for circles and for what stands come to an end, that the speech is printed
-  at the lobster, after `quit` and at the end of the input, and that no input sends control
-  characters to the terminal. If the input can't be read, there's no speech.
+Tests try all the rest on examples. Many build their lines from parts, and draw those at random.
+- **Whole rides.** Drawn rides are compared with a plain model, in src/model.tests, whose driver
+  makes eight claims in a few shapes of line. It checks each question, each circle that she recites,
+  when she may guess, each idea, each reply to a why, which claim `take that back` means, what a
+  correction replaces, and the words, direction and sign of each printed step of her speech.
+- **Her English.** Tests cover how she parses a claim, what its subject is, when two wordings are
+  the same claim, and all that she prints. That includes titles, singular nouns, which "mine" is a
+  noun, and that a word stays on its side of a "not".
+- **Pronouns.** Tests check where a pronoun points, and that "its", "their", "his" and "her" point
+  there too. They check what "built it" is about, and that no claim grows without end.
+- **Reasons.** Tests check which claim a "because" or a "so" is about, and whether a verb after
+  "and" starts a second claim. They check that "that's why" and the like work as ", so" does, and
+  that an "if" keeps its condition.
+- **Words that are no reason.** Tests check that a short answer or a way to close a question never
+  becomes a reason, and that the words before a "because" add none and deny nothing. They check that
+  hedges such as "I think" and "I mean" are skipped, and that a tag changes nothing.
+- **Her question, said again.** Tests check that opening or ending a reason with it makes no circle,
+  and that its results are no answer.
+- **Causes that you rule out.** Tests check that one never becomes a reason, costs none beside it,
+  takes nothing back and is no verdict on a guess.
+- **Verdicts and remarks.** Tests check that she hears a yes or a no only if you gave one, and not
+  if you said maybe or both. They check that a remark, or the same verdict again, adds no reason and
+  loses none, and which remarks are a yes or a no to an idea.
+- **Guesses, ideas and asking her back.** Tests check which lines ask her back, and which claim your
+  why is about. They check that she has a guess or an idea when there's one to have, which she
+  prefers, which claims she may borrow, and how she moves one onto her subject. They also check that
+  saying her idea back, or ruling it out, makes no circle and no reason of it.
+- **Taking back and corrections.** Tests check which lines are a denial, an `oops` or a correction,
+  and which claim "take back" names. They check that a yes, a no or a "fine" before a way to take
+  back works as "No," does, that `wait, I mean help` and the like replace nothing, and
+  that the words that open a correction never become a reason.
+- **The end of the ride.** Tests check the order of her speech, and that it's printed at the
+  lobster, after `quit` and at the end of the input. If the input can't be read, there's no speech.
+- **Safety.** Tests check that her searches for circles and for what stands come to an end, and that
+  no input sends control characters to the terminal.
+
+## Working on it
+`stet test` runs the tests, and `stet prove` checks the proofs. NOTES.md has the rules that must
+always hold. The code is in src/, and these are the places to start:
+
+| For | Read |
+|-|-|
+| playing one line | game.stet, and then ride.stet and memory.stet |
+| what kind of line it is | reply.stet, rewrites.stet, taking_back.stet and correction.stet |
+| an answer to a why | sifting.stet, restated.stet, layers.stet and reasons.stet |
+| a yes or a no | verdict.stet, and then guess_verdict.stet or idea_verdict.stet |
+| her grammar and word lists | words.stet, chatter.stet, clause_ends.stet, clause.stet and fact.stet |
+| what she thinks of | guess.stet, idea.stet and circle.stet |
+| what she says | voice.stet, speech.stet and arrival.stet |
+
+The tests of each subject are beside its module, and main.tests has whole rides. They play by the
+helpers in driving.tests, and share the word lists in phrasebook.tests. Those lists, model.tests,
+english.tests and the spec functions repeat the code on purpose, so don't merge them with it.

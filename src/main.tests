@@ -21,6 +21,26 @@ test "long lines are wrapped" with scenarios {
   })
 }
 
+const readme: [u8] = embed "../README.md"
+
+test "the ride in README.md runs as shown" with scenarios {
+  rows = (readme.utf8() else panic("it's text")).lines()
+  start = rows.find("    WHY IS THERE A LOBSTER") else panic("it has a whole ride")
+  var typed = "", printed = ""
+  for row in rows[start..] {
+    if not row.is_empty() and not row.starts_with("    ") { break }
+    if row.strip_prefix("    > ") is some(line) {
+      typed.add("{line}\n")
+    } else {
+      printed.add("{row.trim_prefix("    ")}\n")
+    }
+  }
+
+  with_game(() => {
+    expect run_command("", input: typed).stdout == printed.trim_suffix("\n")
+  })
+}
+
 const departure = """
   WHY IS THERE A LOBSTER
 
